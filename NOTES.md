@@ -1,0 +1,53 @@
+# Notes
+
+## Open questions
+The brief leaves these open. Each says what the app does today.
+
+- **How far apart is "sharply"?** Two or more points on a scale of five, between referees who share a month of the same position.
+- **Does a referee speak for one position, or for whatever the candidate did in those months?** For one, so that a boss at a day job doesn't cover freelance work on the side. The same person can be asked about several.
+- **Is the candidate told that a referee declined?** No. That's an opinion too, so they see "Not answered".
+- **May a referee see the dates that the candidate gave?** No, or they'd copy them.
+- **Do recruiters share checks?** No, and a check can't be handed over, even if its recruiter leaves. Whoever could reassign checks could read their own references.
+
+## Rules that always hold
+A *check* is one recruiter's look at one candidate. The same person may be the recruiter of one check, the candidate of another and a referee in a third.
+
+### Who sees what
+- The recruiter sees all of their own checks, for as long as they're a recruiter.
+- The candidate sees their own work history, who was asked about it, and which of them have answered.
+- The candidate never sees a rating, a comment or a referee's dates, even if they're a recruiter or an admin.
+- A referee sees who is asking, about whom and which position, and their own reference. They see no other reference.
+- Nobody else sees anything of a check, or can tell that it exists. That includes admins.
+
+### Who does what
+- Only an admin sees the list of accounts, gives roles and disables people.
+- Only a recruiter opens a check, and never on themselves. Admins are recruiters too.
+- A check's recruiter and its candidate never change.
+- Only its recruiter closes, reopens or deletes a check, or sends a history back for corrections.
+- Only the candidate writes their work history. Once they've sent it, it's fixed unless it's sent back.
+- A position that a referee was asked about stays, with its employer and its title.
+- Only the recruiter asks referees. Neither the candidate nor the recruiter can be one.
+- Nobody is asked twice about the same position.
+- Only the referee writes their reference, or declines to.
+- Nobody can drop a reference that they don't like. It goes only when its whole check is deleted.
+- Nothing in a closed check changes. Only a closed check can be deleted, and none of its rows are left.
+
+### Months
+- No dates end before they start, or lie in the future.
+- A month is covered only if it's inside both the position and the dates that one of its referees stated.
+- A month counts once, however many referees or positions share it.
+- Every month of a position is either covered or shown as a gap.
+
+## Other rules that a user would notice
+- Dates include both their first and their last month. Someone who is still in a position gives this month as its last.
+- Dates begin in 1950 or later. A month can be given as soon as it has begun anywhere on Earth.
+- Positions may overlap. In the totals, a month is covered if it's covered in any of them, and each position still shows its own gaps.
+- Months between positions are shown, but aren't counted as worked or as gaps.
+- A month in which referees disagree is still covered.
+- Percentages are rounded down, so 100% means every month.
+- A referee's dates are accepted even if they're outside the position. The recruiter is alerted if three or more months are.
+- A referee can revise their reference until the check is closed, and can give one after declining. They can't decline after giving one.
+- People are matched to checks by their confirmed email address, ignoring case, so they can be asked before they have an account.
+- A history has up to 30 positions, and a position up to 10 referees.
+- Someone can be reminded once in 24 hours.
+- No email has a rating, a comment or anyone's dates.
