@@ -1,0 +1,13 @@
+// The kinds of text that people type. A form shows the message that follows each `where`.
+import email { Email }
+
+pub type Name = Text where is_one_line(it), "Enter a name of up to 100 characters."
+pub type JobTitle = Text where is_one_line(it), "Enter a job title of up to 100 characters."
+
+// Someone who may not have an account yet.
+pub data Contact { name: Name, email: Email }
+
+// Names and titles go in the subjects of emails, where a line break has no place.
+fn is_one_line(text: Str) -> Bool {
+  not text.is_blank() and text.char_count() <= 100 and text.bytes.all(byte => byte >= ' ')
+}

@@ -1,0 +1,27 @@
+// A recruiter opens checks and lists them.
+import server/backend { Tx, User }
+import ../share/words { Contact, JobTitle }
+import ./access
+import ./state { Check, State }
+
+pub data ListedCheck { key id: Text, candidate: Text, vacancy: Text }
+
+export query list(user: User, db: State) -> List<ListedCheck> {
+  access.checks_of_recruiter(db, user).map(((id, saved)) => {
+    ListedCheck { id, candidate: saved.candidate.name, vacancy: saved.vacancy }
+  })
+}
+
+// Returns the new check's id.
+export mutation open(
+  user: User,
+  edit db: State,
+  edit tx: Tx,
+  candidate: Contact,
+  vacancy: JobTitle,
+) -> Text {
+  access.require_recruiter(user)
+  id = tx.new_id()
+  db.checks.insert(id, Check { recruiter_id: user.id, candidate, vacancy, opened_at: tx.now })
+  id
+}

@@ -1,0 +1,29 @@
+import test_tabs { css }
+import server/scenarios { anonymous }
+import ../share/words { contact }
+import ./account { joined }
+import ./main { play }
+import ./people { invited }
+
+with scenarios
+
+test "a recruiter opens a check, which no other recruiter is shown" with test_tabs {
+  play(() => {
+    ((rita, _), (rob, _)) = (invited("rita", :recruiter), invited("rob", :recruiter))
+    tab = rita.open_tab("/")
+    tab.type("Candidate's name", "Ann")
+    tab.type("Candidate's email", "ann@example.com")
+    tab.type("Applying for", "Head of Design")
+    tab.click("Open the check")
+    expect tab.texts(css("li")) == ["Ann, for Head of Design"]
+    expect rob.send(Server.checks.list()).is_empty()
+  })
+}
+
+test "only a recruiter can open a check" {
+  play(() => {
+    opening = Server.checks.open(contact("Ann"), "Cook")
+    expect joined("bo").send(opening) fails e and e.message == "Only a recruiter can do that."
+    expect anonymous().send(opening) fails e and e.kind is :signed_out
+  })
+}
