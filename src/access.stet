@@ -3,9 +3,13 @@
 import calls
 import server/backend { User }
 import ./roles { Role }
-import ./state { Check, State }
+import ./state { Account, Check, State }
 
 pub fn is_admin(user: User) -> Bool { user.role >= Role.admin.rank() }
+
+pub fn own_account(db: State, user: User) -> Account {
+  db.accounts.get(user.id) else panic("joining saves an account")
+}
 
 // ## Recruiters
 

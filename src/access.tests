@@ -1,6 +1,7 @@
 import server/access_test { Customer }
 import server/scenarios { anonymous }
 import server/two_worlds
+import ../share/words { contact }
 import ./account { joined, signed_in }
 import ./main { play }
 import ./people { invited }
@@ -26,8 +27,8 @@ test "only an admin can tell what a member's email address is" with scenarios {
     _ = worlds.secretly_either(
       owner: admin,
       outsiders: [bo, anonymous()],
-      () => admin.post_call(Server.people.invite("Ann", "ann@example.com", :member)),
-      () => admin.post_call(Server.people.invite("Ann", "amy@example.com", :member)),
+      () => admin.post_call(Server.people.invite("Ann", contact("ann").email, :member)),
+      () => admin.post_call(Server.people.invite("Ann", contact("amy").email, :member)),
     )
   })
 }

@@ -1,22 +1,20 @@
 // Joining, signing in, and a user's own account.
-import calls
+import calls { Edit }
+import email { Email }
 import server/backend { Password, Session, User }
 import ../share/joining { anyone_may_join }
 import ../share/words { Name }
 import ./access
 import ./account_mail
-import ./state { database, State }
+import ./state { Account, database, State }
 
-pub fn name_of(db: State, user_id: Str) -> Text { db.names.get(user_id) else "" }
+pub fn name_of(db: State, user_id: Str) -> Text { db.accounts.get(user_id)?.name else "" }
 
-pub data Me { name: Text, is_recruiter: Bool, is_admin: Bool }
+pub data Me { name: Name, email: Email, is_recruiter: Bool, is_admin: Bool }
 
 export query me(user: User, db: State) -> Me {
-  Me {
-    name: name_of(db, user.id),
-    is_recruiter: access.is_recruiter(user),
-    is_admin: access.is_admin(user),
-  }
+  Account { name, email } = access.own_account(db, user)
+  Me { name, email, is_recruiter: access.is_recruiter(user), is_admin: access.is_admin(user) }
 }
 
 // The page calls this twice: the first call mails a code, and the second brings it. Without that, a
@@ -26,7 +24,7 @@ export query me(user: User, db: State) -> Me {
 export mutation join(
   edit session: Session,
   name: Name,
-  email: Text,
+  email: Email,
   password: Password,
   code: Text?,
 ) by anyone {
@@ -34,8 +32,8 @@ export mutation join(
 
   if not anyone_may_join { fail calls.forbidden("You need an invitation to join.") }
   account_mail.check_can_send()
-  backend.sign_up_with_code(edit session, email, password, code, database, (draft, user) => {
-    draft.state.names.insert(user.id, name)
+  backend.sign_up_with_code(edit session, "{email}", password, code, database, (draft, user) => {
+    draft.state.accounts.insert(user.id, Account { name, email })
   })
 }
 
@@ -43,6 +41,14 @@ export mutation sign_in(edit session: Session, email: Text, password: Password) 
   safe to repeat
 
   backend.sign_in(edit session, email, password, database)
+}
+
+// Candidates and referees are told a recruiter's name, and the first admin starts out as "Admin".
+export mutation rename(user: User, edit db: State, name: Edit<Name>) -> Name {
+  var saved = access.own_account(db, user)
+  saved.name = name.over(saved.name)
+  db.accounts.put(user.id, saved)
+  saved.name
 }
 
 export mutation change_password(

@@ -1,4 +1,5 @@
 // A recruiter opens checks and lists them.
+import calls
 import server/backend { Tx, User }
 import ../share/words { Contact, JobTitle }
 import ./access
@@ -21,6 +22,10 @@ export mutation open(
   vacancy: JobTitle,
 ) -> Text {
   access.require_recruiter(user)
+  if db.has_email(user.id, candidate.email) {
+    fail calls.invalid("You can't check your own references.", field: "candidate.email")
+  }
+
   id = tx.new_id()
   db.checks.insert(id, Check { recruiter_id: user.id, candidate, vacancy, opened_at: tx.now })
   id

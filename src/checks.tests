@@ -27,3 +27,11 @@ test "only a recruiter can open a check" {
     expect anonymous().send(opening) fails e and e.kind is :signed_out
   })
 }
+
+test "a recruiter can't check themselves, however they spell their address" {
+  play(() => {
+    (rita, _) = invited("rita", :recruiter)
+    expect rita.send(Server.checks.open(contact("RITA"), "Cook")) fails e
+      and e.message == "You can't check your own references."
+  })
+}

@@ -1,5 +1,6 @@
 import test_tabs { open_tab }
 import server/scenarios { TestClient, anonymous, checkpoint }
+import ../share/words { contact }
 import ./account { mailed_code, signed_in }
 import ./main { play }
 import ./people
@@ -10,14 +11,14 @@ import ./checks
 // Returns someone whom the admin has invited, and their account's id.
 pub fn invited(name: Str, role: Role = :member) -> (TestClient, Text) {
   (admin, since) = (signed_in("admin"), checkpoint())
-  admin.send(Server.people.invite(name, "{name}@example.com", role))
+  admin.send(Server.people.invite(name, contact(name).email, role))
   anonymous().send(Server.reset.set_password(mailed_code(name, since), "a-password"))
   (signed_in(name), id_of(admin, name))
 }
 
 fn id_of(staff: TestClient, name: Str) -> Text {
   everyone = staff.send(Server.people.list())
-  copy (everyone.first_where(it => it.email == "{name}@example.com") else panic("not listed")).id
+  copy (everyone.first_where(it => it.email == "{contact(name).email}") else panic("not listed")).id
 }
 
 test "an admin invites someone as a recruiter, demotes them, and disables them"
@@ -43,7 +44,7 @@ test "an admin invites someone as a recruiter, demotes them, and disables them"
 test "a recruiter can't list, invite, promote or disable anyone" with scenarios {
   play(() => {
     ((ann, _), (_, bo_id)) = (invited("ann", :recruiter), invited("bo"))
-    inviting = Server.people.invite("cy", "cy@example.com", :member)
+    inviting = Server.people.invite("cy", contact("cy").email, :member)
     expect ann.send(Server.people.list()) fails e and e.kind is :forbidden
     expect ann.send(inviting) fails e and e.kind is :forbidden
     expect ann.send(Server.people.set_role(bo_id, :recruiter)) fails e and e.kind is :forbidden

@@ -8,7 +8,14 @@ import ./state { State }
 
 pub fn only_own_details(before: State, after: State, tx: Tx) -> Bool {
   tx.role >= Role.admin.rank()
-    or after.names.all_changes(before.names, (id, _, _) => id == tx.user_id)
+    or after.accounts.all_changes(before.accounts, (id, _, _) => id == tx.user_id)
+}
+
+pub fn emails_are_fixed(before: State, after: State) -> Bool {
+  after.accounts.all_changes(before.accounts, (_, old_account, new_account) => {
+    (some(was), some(now)) = (old_account, new_account) else return true
+    was.email == now.email
+  })
 }
 
 // ## Checks
@@ -25,5 +32,12 @@ pub fn parties_are_fixed(before: State, after: State) -> Bool {
   after.checks.all_changes(before.checks, (_, old_check, new_check) => {
     (some(was), some(now)) = (old_check, new_check) else return true
     was.recruiter_id == now.recruiter_id and was.candidate == now.candidate
+  })
+}
+
+pub fn nobody_checks_themselves(before: State, after: State) -> Bool {
+  after.checks.all_changes(before.checks, (_, old_check, new_check) => {
+    (none, some(added)) = (old_check, new_check) else return true
+    not after.has_email(added.recruiter_id, added.candidate.email)
   })
 }

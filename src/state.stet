@@ -1,11 +1,15 @@
 // What the server saves, and the rules that it follows. Rows are held in memory, and each change is
 // synced to a log on disk before the reply is sent.
+import email { Email }
 import server/members
 import server/saved_state
 import server/store
 import ../share/words { Contact, JobTitle, Name }
 import ./roles { Role }
 import ./rules
+
+// Candidates and referees are matched to checks by `email`, which they've shown is theirs.
+pub data Account { name: Name, email: Email }
 
 // One recruiter's look at one candidate, who has applied for `vacancy`.
 pub data Check { recruiter_id: Text, candidate: Contact, vacancy: JobTitle, opened_at: Moment }
@@ -17,11 +21,18 @@ pub CheckIndexes is store.Indexes<Text, Check> {
 }
 
 pub type State {
-  pub names: store.Table<Text, Name> = store.Table(),  // by account id
+  pub accounts: store.Table<Text, Account> = store.Table(),
   pub checks: store.Table<Text, Check, store.InMemory, CheckIndexes> = store.Table(),
 }
 
 pub State is store.Tables
+
+pub fn State.has_email(self, account_id: Str, email: Email) -> Bool {
+  // The rules and access.stet both call this, so only this claim would notice a mistake in it.
+  claim result == (@accounts.row(account_id) is some(account) and account.email == email)
+
+  @accounts.get(account_id)?.email == email
+}
 
 pub const database = saved_state.Database<State>.new()
 
@@ -45,13 +56,17 @@ pub State is saved_state.Stored {
   // proved for all of them, including any that's added later.
   fn rules(before: State, after: State, edit tx: saved_state.Tx) {
     // A new table won't compile until it's listed here.
-    State { names: _, checks: _ } = after
+    State { accounts: _, checks: _ } = after
 
     kept_details = tx.keeps_rule(
-      "only an admin can set someone else's name",
+      "only an admin can set someone else's details",
       rules.only_own_details(before, after, tx),
     )
     proved require kept_details
+
+    kept_emails =
+      tx.keeps_rule("nobody takes over another address", rules.emails_are_fixed(before, after))
+    proved require kept_emails
 
     kept_opener = tx.keeps_rule(
       "only a recruiter opens a check, and in their own name",
@@ -64,5 +79,9 @@ pub State is saved_state.Stored {
       rules.parties_are_fixed(before, after),
     )
     proved require kept_parties
+
+    kept_apart =
+      tx.keeps_rule("nobody checks themselves", rules.nobody_checks_themselves(before, after))
+    proved require kept_apart
   }
 }

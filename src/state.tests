@@ -12,8 +12,11 @@ fn sample_check() -> Check {
   }
 }
 
+fn account_of(name: Str) -> Account { Account { name, email: contact(name).email } }
+
 fn sample_state() -> State {
   var sample = State {}
+  for id in ["ann", "bo", "cy", "rita", "rob"] { sample.accounts.insert(id, account_of(id)) }
   sample.checks.insert("check", sample_check())
   sample
 }
@@ -35,10 +38,20 @@ fn broken_by(user_id: Str, before: State, make_edit: fn(edit State)) -> Text {
   if tx.broken_rule is some(rule) { "{rule.text()}" } else { "" }
 }
 
-test "only an admin can set someone else's name" {
-  expect broken_by(each("ann", "admin"), sample_state(), db => db.names.put("ann", "Ann")) == ""
-  expect broken_by("rita", sample_state(), db => db.names.put("ann", "Ann"))
-    == "only an admin can set someone else's name"
+test "only an admin can set someone else's details" {
+  renamed = Account { ..account_of("ann"), name: "Annie" }
+  expect broken_by(each("ann", "admin"), sample_state(), db => db.accounts.put("ann", renamed))
+    == ""
+  expect broken_by("rita", sample_state(), db => db.accounts.put("ann", renamed))
+    == "only an admin can set someone else's details"
+}
+
+test "nobody takes over another address" {
+  expect broken_by(
+    each("ann", "admin"),
+    sample_state(),
+    db => db.accounts.put("ann", account_of("di")),
+  ) == "nobody takes over another address"
 }
 
 test "only a recruiter opens a check, and in their own name" {
@@ -58,4 +71,10 @@ test "a check's recruiter and candidate never change" {
   )
   expect broken_by("rob", sample_state(), db => db.checks.put("check", changed))
     == "a check's recruiter and candidate never change"
+}
+
+test "nobody checks themselves" {
+  on_herself = Check { ..sample_check(), candidate: contact("Rita") }
+  expect broken_by("rita", sample_state(), db => db.checks.put("new", on_herself))
+    == "nobody checks themselves"
 }

@@ -1,12 +1,28 @@
 // A user's own account.
+import editing { Draft }
+import widgets/toasts
 import ../../src/account
 import ./layout { Field, NarrowPage }
 
 view AccountScreen() at "/account" in NarrowPage {
+  live me = await Server.account.me()
+  var name = Draft.of(@me.name)
   var is_changed = false
 
   <title>"Your account"</title>
-  <h1>"Your account"</h1>
+  <hgroup><h1>"Your account"</h1><p>"{@me.email}"</p></hgroup>
+  <form
+    class="card"
+    edits={edit @name}
+    key={1}
+    on.submit={
+      await Server.account.rename(form)
+      toasts.show("Your name has been changed.", kind: :success)
+    }
+  >
+    <Field label="Your name" value={edit @name} required autocomplete="name"/>
+    <button>"Change name"</button>
+  </form>
   <form
     class="card"
     on.submit={
@@ -30,7 +46,7 @@ view AccountScreen() at "/account" in NarrowPage {
       required
       autocomplete="new-password"
     />
-    <button class="primary">"Change password"</button>
+    <button>"Change password"</button>
     <p role="status">
       if @is_changed { "Your password has been changed." }
     </p>

@@ -2,6 +2,7 @@
 import avatar { Avatar }
 import icons { Icon }
 import router
+import widgets/toasts
 import ../../src/account
 import ./sign_in { SignInAgain }
 
@@ -49,6 +50,7 @@ pub view Shell(children: view()) in Layout {
     </header>
     children()
   </div>
+  <toasts.ToastList/>
 }
 
 // One column, for the screens that are mostly a form.
