@@ -2,6 +2,7 @@
 import email { Email }
 
 pub type Name = Text where is_one_line(it), "Enter a name of up to 100 characters."
+pub type Employer = Text where is_one_line(it), "Enter an employer of up to 100 characters."
 pub type JobTitle = Text where is_one_line(it), "Enter a job title of up to 100 characters."
 
 // Someone who may not have an account yet.

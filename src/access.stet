@@ -3,7 +3,12 @@
 import calls
 import server/backend { User }
 import ./roles { Role }
-import ./state { Account, Check, State }
+import ./rows { Account, Check, Position }
+import ./state { State }
+
+// A stranger gets the same answer whether or not a row exists.
+const no_check = "That check has been deleted, or is for another account."
+const no_position = "That position is no longer in the history."
 
 pub fn is_admin(user: User) -> Bool { user.role >= Role.admin.rank() }
 
@@ -23,4 +28,34 @@ pub fn require_recruiter(user: User) {
 pub fn checks_of_recruiter(db: State, user: User) -> List<(Text, Check)> {
   require_recruiter(user)
   db.checks.all_with_key(it => it.recruiter, user.id).to_list()
+}
+
+// ## Candidates
+
+// A check that's about the user. Only this module can make one, so a query can't skip the test.
+pub check AsCandidate { pub readonly id: Text, pub readonly check: Check }
+
+pub fn as_candidate(db: State, user: User, id: Str) -> AsCandidate {
+  find_as_candidate(db, user, id) else fail calls.not_found(no_check)
+}
+
+fn find_as_candidate(db: State, user: User, id: Str) -> AsCandidate? {
+  saved = try db.checks.get(id)
+  if db.has_email(user.id, saved.candidate.email) { AsCandidate { id, check: saved } } else { none }
+}
+
+pub fn AsCandidate.positions(self, db: State) -> List<(Text, Position)> { positions_in(db, @id) }
+
+pub fn position_of_candidate(db: State, user: User, id: Str) -> Position {
+  position = db.positions.get(id) else fail calls.not_found(no_position)
+  if find_as_candidate(db, user, position.check_id) is none { fail calls.not_found(no_position) }
+  position
+}
+
+// Latest first, as on a résumé.
+fn positions_in(db: State, check_id: Str) -> List<(Text, Position)> {
+  db.positions.all_with_key(it => it.check, check_id).to_list().sorted_by(((_, position)) => {
+    period = position.job.dates.period()
+    (-period.last, -period.first)
+  })
 }

@@ -6,7 +6,8 @@ import ../share/joining { anyone_may_join }
 import ../share/words { Name }
 import ./access
 import ./account_mail
-import ./state { Account, database, State }
+import ./rows { Account }
+import ./state { database, State }
 
 pub fn name_of(db: State, user_id: Str) -> Text { db.accounts.get(user_id)?.name else "" }
 

@@ -3,7 +3,8 @@ import calls
 import server/backend { Tx, User }
 import ../share/words { Contact, JobTitle }
 import ./access
-import ./state { Check, State }
+import ./rows { Check }
+import ./state { State }
 
 pub data ListedCheck { key id: Text, candidate: Text, vacancy: Text }
 

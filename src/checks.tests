@@ -1,11 +1,18 @@
 import test_tabs { css }
-import server/scenarios { anonymous }
+import server/scenarios { TestClient, anonymous }
 import ../share/words { contact }
 import ./account { joined }
 import ./main { play }
 import ./people { invited }
 
 with scenarios
+
+// Rita opens a check on Ann. Returns the two of them, and its id.
+pub fn opened() -> (TestClient, TestClient, Text) {
+  (rita, _) = invited("Rita", :recruiter)
+  id = rita.send(Server.checks.open(contact("Ann"), "Head of Design"))
+  (rita, joined("Ann"), id)
+}
 
 test "a recruiter opens a check, which no other recruiter is shown" with test_tabs {
   play(() => {

@@ -13,7 +13,8 @@ import ./account
 import ./account_mail
 import ./roles
 import ./roles { Role }
-import ./state { Account, database, State }
+import ./rows { Account }
+import ./state { database, State }
 
 // If the role went to whoever joined first, a stranger could take over a new server. If no admin
 // can sign in, a new ADMIN_EMAIL adds another, who can then disable the old ones.

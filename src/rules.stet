@@ -2,6 +2,7 @@
 // one after it, and looks only at the rows that differ.
 import server/saved_state { Tx }
 import ./roles { Role }
+import ./rows { Check }
 import ./state { State }
 
 // ## People
@@ -40,4 +41,44 @@ pub fn nobody_checks_themselves(before: State, after: State) -> Bool {
     (none, some(added)) = (old_check, new_check) else return true
     not after.has_email(added.recruiter_id, added.candidate.email)
   })
+}
+
+// All that anyone else can do to a check is send their own history.
+pub fn run_by_recruiter(before: State, after: State, tx: Tx) -> Bool {
+  after.checks.all_changes(before.checks, (id, old_check, new_check) => {
+    was = old_check else return true
+    is_its_recruiter(was, tx)
+      or (is_writing_history(before, tx, id) and new_check == Check { ..was, history: :sent })
+  })
+}
+
+fn is_its_recruiter(check: Check, tx: Tx) -> Bool {
+  check.recruiter_id == tx.user_id and tx.role >= Role.recruiter.rank()
+}
+
+// ## Positions
+
+pub fn written_by_candidate(before: State, after: State, tx: Tx) -> Bool {
+  after.positions.all_old_rows(
+    before.positions,
+    was => is_writing_history(before, tx, was.check_id),
+  )
+    and after.positions.all_new_values(
+      before.positions,
+      position => position.check_id,
+      id => is_writing_history(before, tx, id),
+    )
+}
+
+fn is_writing_history(db: State, tx: Tx, check_id: Str) -> Bool {
+  check = db.checks.get(check_id) else return false
+  db.has_email(tx.user_id, check.candidate.email) and check.history is not :sent
+}
+
+pub fn positions_are_past(before: State, after: State, tx: Tx) -> Bool {
+  after.positions.all_new_values(
+    before.positions,
+    position => position.job.dates,
+    dates => not dates.reach_future(tx.now),
+  )
 }

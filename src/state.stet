@@ -4,25 +4,14 @@ import email { Email }
 import server/members
 import server/saved_state
 import server/store
-import ../share/words { Contact, JobTitle, Name }
 import ./roles { Role }
+import ./rows { Account, Check, CheckIndexes, Position, PositionIndexes }
 import ./rules
-
-// Candidates and referees are matched to checks by `email`, which they've shown is theirs.
-pub data Account { name: Name, email: Email }
-
-// One recruiter's look at one candidate, who has applied for `vacancy`.
-pub data Check { recruiter_id: Text, candidate: Contact, vacancy: JobTitle, opened_at: Moment }
-
-pub data CheckIndexes { recruiter: store.Index<Text> }
-
-pub CheckIndexes is store.Indexes<Text, Check> {
-  fn add_keys(edit self, _id: Text, check: Check) { @recruiter.add(check.recruiter_id) }
-}
 
 pub type State {
   pub accounts: store.Table<Text, Account> = store.Table(),
   pub checks: store.Table<Text, Check, store.InMemory, CheckIndexes> = store.Table(),
+  pub positions: store.Table<Text, Position, store.InMemory, PositionIndexes> = store.Table(),
 }
 
 pub State is store.Tables
@@ -56,7 +45,7 @@ pub State is saved_state.Stored {
   // proved for all of them, including any that's added later.
   fn rules(before: State, after: State, edit tx: saved_state.Tx) {
     // A new table won't compile until it's listed here.
-    State { accounts: _, checks: _ } = after
+    State { accounts: _, checks: _, positions: _ } = after
 
     kept_details = tx.keeps_rule(
       "only an admin can set someone else's details",
@@ -83,5 +72,21 @@ pub State is saved_state.Stored {
     kept_apart =
       tx.keeps_rule("nobody checks themselves", rules.nobody_checks_themselves(before, after))
     proved require kept_apart
+
+    kept_control =
+      tx.keeps_rule("only its recruiter runs a check", rules.run_by_recruiter(before, after, tx))
+    proved require kept_control
+
+    kept_history = tx.keeps_rule(
+      "only the candidate writes their history, until they send it",
+      rules.written_by_candidate(before, after, tx),
+    )
+    proved require kept_history
+
+    kept_past = tx.keeps_rule(
+      "no position reaches into the future",
+      rules.positions_are_past(before, after, tx),
+    )
+    proved require kept_past
   }
 }

@@ -1,6 +1,7 @@
 // These tests break each rule in `State.rules` on purpose. The mutations never do, so nothing else
 // would notice if a rule were weakened or removed.
 import ../share/words { contact }
+import ./history { job }
 
 // Rita's check on Ann.
 fn sample_check() -> Check {
@@ -18,7 +19,20 @@ fn sample_state() -> State {
   var sample = State {}
   for id in ["ann", "bo", "cy", "rita", "rob"] { sample.accounts.insert(id, account_of(id)) }
   sample.checks.insert("check", sample_check())
+  sample.positions.insert("acme", position_at("Acme"))
   sample
+}
+
+// The same, once Ann has sent her history.
+fn sent_state() -> State {
+  var sample = sample_state()
+  sample.checks.put("check", Check { ..sample_check(), history: :sent })
+  sample
+}
+
+// These tests take place in January 1970.
+fn position_at(employer: Str, end: Str = "1969-12") -> Position {
+  Position { check_id: "check", job: job(employer, "1965-01", end) }
 }
 
 fn role_of(user_id: Str) -> Role {
@@ -77,4 +91,32 @@ test "nobody checks themselves" {
   on_herself = Check { ..sample_check(), candidate: contact("Rita") }
   expect broken_by("rita", sample_state(), db => db.checks.put("new", on_herself))
     == "nobody checks themselves"
+}
+
+test "only its recruiter runs a check" {
+  rule = "only its recruiter runs a check"
+  sent = Check { ..sample_check(), history: :sent }
+  expect broken_by("ann", sample_state(), db => db.checks.put("check", sent)) == ""
+  expect broken_by("bo", sample_state(), db => db.checks.put("check", sent)) == rule
+  expect broken_by("rita", sent_state(), db => db.checks.put("check", sample_check())) == ""
+  for other in ["ann", "rob", "admin"] {
+    expect broken_by(other, sent_state(), db => db.checks.put("check", sample_check())) == rule
+  }
+}
+
+test "only the candidate writes their history, until they send it" {
+  rule = "only the candidate writes their history, until they send it"
+  (id, birch) = (each("acme", "new"), position_at("Birch"))
+  expect broken_by("ann", sample_state(), db => db.positions.put(id, birch)) == ""
+  expect broken_by("rita", sample_state(), db => db.positions.put(id, birch)) == rule
+  expect broken_by("ann", sent_state(), db => db.positions.put(id, birch)) == rule
+  expect broken_by("ann", sent_state(), db => db.positions.remove("acme")) == rule
+}
+
+test "no position reaches into the future" {
+  expect broken_by(
+    "ann",
+    sample_state(),
+    db => db.positions.put("acme", position_at("Acme", end: "1970-02")),
+  ) == "no position reaches into the future"
 }

@@ -1,0 +1,97 @@
+// The candidate's side of a check: they write their work history, and send it to the recruiter.
+import calls { Edit, Seen }
+import server/backend { Tx, User }
+import ./access
+import ./account
+import ./rows { HistoryStatus, Job, Position }
+import ./state { State }
+
+const max_positions = 30
+
+pub data Entry { key id: Text, job: Job }
+
+pub data History {
+  vacancy: Text,
+  recruiter: Text,
+  status: HistoryStatus,
+  may_edit: Bool,
+  entries: List<Entry>,
+}
+
+export query get(user: User, db: State, check_id: Text) -> History {
+  own = access.as_candidate(db, user, check_id)
+  History {
+    vacancy: own.check.vacancy,
+    recruiter: account.name_of(db, own.check.recruiter_id),
+    status: own.check.history,
+    may_edit: own.check.awaits_history(),
+    entries: entries_of(db, own),
+  }
+}
+
+fn entries_of(db: State, own: access.AsCandidate) -> List<Entry> {
+  own.positions(db).map(((id, position)) => Entry { id, job: position.job })
+}
+
+// Returns the new position's id.
+export mutation add(user: User, edit db: State, edit tx: Tx, check_id: Text, job: Job) -> Text {
+  own = to_edit(db, user, check_id)
+  if own.positions(db).size >= max_positions {
+    fail calls.invalid("A history can have up to {max_positions} positions.")
+  }
+
+  refuse_future(job, tx.now)
+  id = tx.new_id()
+  db.positions.insert(id, Position { check_id, job })
+  id
+}
+
+export mutation update(
+  user: User,
+  edit db: State,
+  edit tx: Tx,
+  id: Text,
+  change: Edit<Job>,
+) -> Job {
+  var position = access.position_of_candidate(db, user, id)
+  _ = to_edit(db, user, position.check_id)
+  job = change.over(position.job)
+  refuse_future(job, tx.now)
+  position.job = job
+  db.positions.put(id, position)
+  job
+}
+
+export mutation remove(user: User, edit db: State, seen: Seen<Entry>) {
+  id = seen.value.id
+  position = access.position_of_candidate(db, user, id)
+  _ = to_edit(db, user, position.check_id)
+  seen.check_unchanged(Entry { id, job: position.job })
+  db.positions.remove(id)
+}
+
+// This fixes the history, so it's refused if that isn't the one that the candidate was looking at.
+export mutation send(user: User, edit db: State, check_id: Text, seen: Seen<List<Entry>>) {
+  own = to_edit(db, user, check_id)
+  entries = entries_of(db, own)
+  seen.check_unchanged(entries)
+  if entries.is_empty() { fail calls.invalid("Add at least one position first.") }
+  db.checks.put(check_id, rows.Check { ..own.check, history: :sent })
+}
+
+fn to_edit(db: State, user: User, check_id: Str) -> access.AsCandidate {
+  own = access.as_candidate(db, user, check_id)
+  if own.check.history is :sent {
+    fail calls.invalid("You've sent your history. To change it, ask the recruiter to send it back.")
+  }
+
+  own
+}
+
+fn refuse_future(job: Job, now: Moment) {
+  if job.dates.reach_future(now) {
+    fail calls.invalid(
+      "That's in the future. If you still work there, give this month as the last."
+    )
+  }
+}
