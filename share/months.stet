@@ -25,6 +25,14 @@ pub fn month_label(month: Month) -> Text {
   "{time.month_names[month % 12].first_bytes(3)} {month / 12}"
 }
 
+// As in "2 years 3 months".
+pub fn length_label(months: Int) -> Text {
+  (years, rest) = (months / 12, months % 12)
+  if years == 0 { return rest.with_noun("month", "months") }
+  if rest == 0 { return years.with_noun("year", "years") }
+  "{years.with_noun("year", "years")} {rest.with_noun("month", "months")}"
+}
+
 // A run of months, including both its first and its last.
 pub data Period { first: Month, last: Month } where first <= last
 

@@ -30,3 +30,8 @@ test "a month stops being in the future once it has begun somewhere" {
   expect april.reach_future(time.parse("2027-03-31T09:59:59Z") else never)
   expect not april.reach_future(time.parse("2027-03-31T10:00:00Z") else never)
 }
+
+test "a length is given in years and months" {
+  expect [0, 1, 12, 13, 27].map(length_label)
+    == ["0 months", "1 month", "1 year", "1 year 1 month", "2 years 3 months"]
+}

@@ -1,7 +1,10 @@
 @import "stet/look";
 
-/* The build works out the page's colors from this one. `stet doc PAGE-PARTS.look` has the other settings, and the classes. */
-@palette { color: #0f766e }
+@palette { color: #27478c; gray: warm }
+
+:root { --font-heading: "Iowan Old Style", "Palatino Linotype", Palatino, Charter, Georgia, serif }
+
+main.reading { max-width: 48rem }
 
 .sign-in { width: 100%; max-width: 24rem; margin-inline: auto }
 .signed-out { visibility: hidden }
@@ -11,3 +14,4 @@
 .sign-in-again::backdrop { background: var(--background) }
 fieldset[name=code] { display: contents }
 .me { display: flex; align-items: center; gap: .5rem; color: inherit; text-decoration: none }
+main > .alert { max-width: none }

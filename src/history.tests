@@ -1,3 +1,4 @@
+import test_tabs { BrowserTab, css }
 import server/scenarios { TestClient }
 import ../share/months { dates }
 import ../share/words { Employer }
@@ -93,5 +94,68 @@ test "nobody but the candidate writes their history, not even the recruiter" {
       expect other.send(Server.history.remove(Seen.of(entry))) fails e and e.kind is :not_found
       expect other.send(Server.history.send(id, Seen.of([entry]))) fails e and e.kind is :not_found
     }
+  })
+}
+
+// ## Through the page
+
+// Takes months as in "March 2021".
+pub fn type_dates(tab: BrowserTab, start: Str, end: Str) {
+  for (label, typed) in [("First", start), ("Last", end)] {
+    (month, year) = typed.cut(' ')
+    tab.type("{label} month", month)
+    tab.type("{label} year", year else "")
+  }
+}
+
+fn begin_position(tab: BrowserTab, employer: Str, start: Str, end: Str) {
+  tab.click("Add a position")
+  tab.type("Employer", employer)
+  tab.type("Job title", "Designer")
+  type_dates(tab, start, end)
+}
+
+test "a candidate writes their history on the page, and sends it" with test_tabs {
+  play(() => {
+    (_, ann, id) = opened()
+    tab = ann.open_tab("/history/{id}")
+    expect tab.is_visible("You haven't added any positions.") and not tab.is_visible("Send to Rita")
+    for employer in ["Acme", "Oops"] {
+      begin_position(tab, employer, "January 2018", "March 2019")
+      tab.click("Save")
+    }
+
+    begin_position(tab, "Birch", "April 2025", "April 2025")
+    tab.click("I still work there")
+    tab.click("Save")
+    tab.click("Remove Designer at Oops")
+    tab.click("Remove it")
+    tab.click("Edit Designer at Acme")
+    tab.type("Last month", "December")
+    tab.click("Save")
+    expect tab.texts(css(".entries strong")) == ["Designer at Birch", "Designer at Acme"]
+    expect tab.texts(css(".entries small"))
+      == ["Apr 2025 – Mar 2027 · 2 years", "Jan 2018 – Dec 2019 · 2 years"]
+
+    tab.click("Send to Rita")
+    tab.click("Send it")
+    expect tab.is_visible("You've sent your history. There's nothing more for you to do.")
+    expect tab.count(css("main button")) == 0
+  })
+}
+
+test "dates that can't be right are explained, and what was typed stays" with test_tabs {
+  play(() => {
+    (_, ann, id) = opened()
+    tab = ann.open_tab("/history/{id}")
+    begin_position(tab, "Acme", "June 2019", "May 2019")
+    tab.click("Save")
+    expect tab.has_text(css("dialog"), "The last month can't be before the first.")
+    tab.type("First year", "19")
+    tab.click("Save")
+    expect tab.is_visible("Enter a year from 1950 on, such as 2019.")
+    type_dates(tab, "June 2019", "May 2091")
+    tab.click("Save")
+    expect tab.has_text(css("dialog"), "That's in the future.") and tab.value("Employer") == "Acme"
   })
 }

@@ -2,6 +2,7 @@
 import avatar { Avatar }
 import icons { Icon }
 import router
+import widgets/dialog
 import widgets/toasts
 import ../../src/account
 import ./sign_in { SignInAgain }
@@ -50,10 +51,14 @@ pub view Shell(children: view()) in Layout {
     </header>
     children()
   </div>
+  <dialog.ConfirmDialog/>
   <toasts.ToastList/>
 }
 
-// One column, for the screens that are mostly a form.
+// One column, for the candidate's and the referee's screens.
+pub view ReadingPage(children: view()) in Shell { <main class="flow reading">children()</main> }
+
+// A narrower one, for the screens that are mostly a form.
 pub view NarrowPage(children: view()) in Shell { <main class="flow narrow">children()</main> }
 
 // The same, for someone who isn't signed in.
@@ -62,3 +67,10 @@ pub view VisitorPage(children: view()) in Layout { <main class="flow narrow">chi
 // An input and its label. If what's typed is refused, Stet puts the reason after the label, inside
 // the div.
 pub view Field(label: Str, ...input) {<div><label>{label} <input .../></label></div>}
+
+pub view FormButtons(submit: Str, on.cancel) {
+  <footer>
+    <button type="button" on.click={on.cancel()}>"Cancel"</button>
+    <button class="primary">{submit}</button>
+  </footer>
+}

@@ -1,0 +1,100 @@
+// The candidate's screen, where they write their work history and send it.
+import calls
+import icons { Icon }
+import widgets/dialog
+import ../../share/months
+import ../../src/history { Entry, History }
+import ./layout { ReadingPage }
+import ./position_dialogs { AddPosition, EditPosition }
+
+view HistoryScreen(id: Text) at "/history/{id}" in ReadingPage {
+  live own = await Server.history.get(id)
+  var is_adding = false
+
+  <title>"Your work history"</title>
+  <hgroup>
+    <h1>"Your work history"</h1>
+    <p>"{@own.recruiter} is checking your references for {@own.vacancy}."</p>
+  </hgroup>
+  <Guidance own={@own}/>
+  <section>
+    <header>
+      <h2>"Positions"</h2>
+      if @own.may_edit {
+        <button class.primary={@own.entries.is_empty()} on.click={@is_adding = true}>
+          <Icon name={icons.plus}/>"Add a position"
+        </button>
+      }
+    </header>
+    if @own.entries.is_empty() { <p class="empty">"You haven't added any positions."</p> }
+    <ul class="list entries">
+      for entry in @own.entries { <EntryRow entry={entry} may_edit={@own.may_edit}/> }
+    </ul>
+  </section>
+  if @own.may_edit and not @own.entries.is_empty() { <SendButton check_id={id} own={@own}/> }
+  if @is_adding {
+    <AddPosition check_id={id} on.close={@is_adding = false}/>
+  }
+}
+
+view Guidance(own: History) {
+  match own.status {
+    :unsent => <p class="alert">
+      "List your positions with their first and last months, and send them when they're all here."
+    </p>
+    :sent => <p class="alert success">
+      "You've sent your history. There's nothing more for you to do."
+    </p>
+  }
+}
+
+view EntryRow(entry: Entry, may_edit: Bool) {
+  live decision = calls.deciding_on(entry)
+  live period = entry.job.dates.period()
+  live name = "{entry.job.title} at {entry.job.employer}"
+  var is_editing = false
+
+  <li>
+    <div>
+      <strong>{@name}</strong>
+      <small>"{@period.label()} · {months.length_label(@period.size())}"</small>
+    </div>
+    if may_edit {
+      <button class="ghost small" aria-label="Edit {@name}" on.click={@is_editing = true}>
+        "Edit"
+      </button>
+      <button
+        class="ghost small"
+        aria-label="Remove {@name}"
+        on.click={
+          if await dialog.confirm("Remove {@name}?", accept: "Remove it", is_destructive: true) {
+            await Server.history.remove(@decision.seen)
+          }
+        }
+      >
+        "Remove"
+      </button>
+    }
+    if @is_editing {
+      <EditPosition entry={entry} on.close={@is_editing = false}/>
+    }
+  </li>
+}
+
+view SendButton(check_id: Text, own: History) {
+  live decision = calls.deciding_on(own.entries)
+
+  <div class="row">
+    <button
+      class="primary end"
+      on.click={
+        detail = "You won't be able to change it unless {own.recruiter} sends it back."
+        if await dialog.confirm("Send your history?", detail: detail, accept: "Send it") {
+          await Server.history.send(check_id, @decision.seen)
+        }
+      }
+    >
+      <Icon name={icons.send}/>"Send to {own.recruiter}"
+    </button>
+  </div>
+}

@@ -1,0 +1,51 @@
+// The forms in which a candidate adds a position or corrects one.
+import editing { Draft }
+import widgets/dialog
+import ../../src/history { Entry }
+import ../../src/rows { Job }
+import ./dates_fields { DatesFields }
+import ./layout { Field, FormButtons }
+
+pub view AddPosition(check_id: Text, on.close) {
+  var draft = Draft<Job>.blank()
+
+  <dialog.Dialog aria-label="New position" on.close={on.close()}>
+    <form
+      edits={edit @draft}
+      key={check_id}
+      on.submit={
+        _ = await Server.history.add(check_id, form)
+        await on.close()
+      }
+    >
+      <h2>"New position"</h2>
+      <JobFields job={edit @draft}/>
+      <FormButtons submit="Save" on.cancel={on.close()}/>
+    </form>
+  </dialog.Dialog>
+}
+
+pub view EditPosition(entry: Entry, on.close) {
+  var draft = Draft.of(entry.job)
+
+  <dialog.Dialog aria-label="Edit position" on.close={on.close()}>
+    <form
+      edits={edit @draft}
+      key={entry.id}
+      on.submit={
+        await Server.history.update(entry.id, form)
+        await on.close()
+      }
+    >
+      <h2>"Edit position"</h2>
+      <JobFields job={edit @draft}/>
+      <FormButtons submit="Save" on.cancel={on.close()}/>
+    </form>
+  </dialog.Dialog>
+}
+
+view JobFields(edit job: Draft<Job>) {
+  <Field label="Employer" value={edit @job.employer} required autofocus/>
+  <Field label="Job title" value={edit @job.title} required/>
+  <DatesFields dates={edit @job.dates} ongoing="I still work there"/>
+}
