@@ -4,6 +4,7 @@ import email { Email }
 pub type Name = Text where is_one_line(it), "Enter a name of up to 100 characters."
 pub type Employer = Text where is_one_line(it), "Enter an employer of up to 100 characters."
 pub type JobTitle = Text where is_one_line(it), "Enter a job title of up to 100 characters."
+pub type Comment = Text where it.char_count() <= 4_000, "Keep it to 4,000 characters."
 
 // Someone who may not have an account yet.
 pub data Contact { name: Name, email: Email }

@@ -15,3 +15,4 @@ main.reading { max-width: 48rem }
 fieldset[name=code] { display: contents }
 .me { display: flex; align-items: center; gap: .5rem; color: inherit; text-decoration: none }
 main > .alert { max-width: none }
+blockquote { white-space: pre-line; overflow-wrap: anywhere }

@@ -3,12 +3,13 @@
 import calls
 import server/backend { User }
 import ./roles { Role }
-import ./rows { Account, Check, Position }
+import ./rows { Account, Check, Position, Request }
 import ./state { State }
 
 // A stranger gets the same answer whether or not a row exists.
 const no_check = "That check has been deleted, or is for another account."
 const no_position = "That position is no longer in the history."
+const no_request = "That request has been withdrawn, or is for another account."
 
 pub fn is_admin(user: User) -> Bool { user.role >= Role.admin.rank() }
 
@@ -30,9 +31,35 @@ pub fn checks_of_recruiter(db: State, user: User) -> List<(Text, Check)> {
   db.checks.all_with_key(it => it.recruiter, user.id).to_list()
 }
 
+// A check that the user runs. Only this module can make one, so a query can't skip the test.
+pub check AsRecruiter { pub readonly id: Text, pub readonly check: Check }
+
+pub fn as_recruiter(db: State, user: User, id: Str, refusal: Str = no_check) -> AsRecruiter {
+  require_recruiter(user)
+  saved = db.checks.get(id) else fail calls.not_found(refusal)
+  if saved.recruiter_id != user.id { fail calls.not_found(refusal) }
+  AsRecruiter { id, check: saved }
+}
+
+pub fn AsRecruiter.requests_about(self, db: State, position_id: Str) -> List<(Text, Request)> {
+  requests_in(db, @id, position_id)
+}
+
+pub fn position_of_recruiter(db: State, user: User, id: Str) -> (AsRecruiter, Position) {
+  require_recruiter(user)
+  position = db.positions.get(id) else fail calls.not_found(no_position)
+  (as_recruiter(db, user, position.check_id, refusal: no_position), position)
+}
+
+pub fn request_of_recruiter(db: State, user: User, id: Str) -> (AsRecruiter, Request) {
+  require_recruiter(user)
+  request = db.requests.get(id) else fail calls.not_found(no_request)
+  (as_recruiter(db, user, request.check_id, refusal: no_request), request)
+}
+
 // ## Candidates
 
-// A check that's about the user. Only this module can make one, so a query can't skip the test.
+// A check that's about the user.
 pub check AsCandidate { pub readonly id: Text, pub readonly check: Check }
 
 pub fn as_candidate(db: State, user: User, id: Str) -> AsCandidate {
@@ -52,10 +79,18 @@ pub fn position_of_candidate(db: State, user: User, id: Str) -> Position {
   position
 }
 
+// ## A check's rows
+
 // Latest first, as on a résumé.
 fn positions_in(db: State, check_id: Str) -> List<(Text, Position)> {
   db.positions.all_with_key(it => it.check, check_id).to_list().sorted_by(((_, position)) => {
     period = position.job.dates.period()
     (-period.last, -period.first)
   })
+}
+
+// In the order that they were made.
+fn requests_in(db: State, check_id: Str, position_id: Str) -> List<(Text, Request)> {
+  found = db.requests.all_with_key(it => it.position, position_id).to_list()
+  found.filter(((_, request)) => request.check_id == check_id)
 }

@@ -1,7 +1,7 @@
 // A recruiter opens checks and lists them.
 import calls
 import server/backend { Tx, User }
-import ../share/words { Contact, JobTitle }
+import ../share/words { Comment, Contact, JobTitle }
 import ./access
 import ./rows { Check }
 import ./state { State }
@@ -30,4 +30,14 @@ export mutation open(
   id = tx.new_id()
   db.checks.insert(id, Check { recruiter_id: user.id, candidate, vacancy, opened_at: tx.now })
   id
+}
+
+// Lets the candidate correct their history. They're shown the note.
+export mutation send_back(user: User, edit db: State, id: Text, note: Comment) {
+  saved = access.as_recruiter(db, user, id).check
+  if saved.history is not :sent {
+    fail calls.invalid("{saved.candidate.name} can already change their history.")
+  }
+
+  db.checks.put(id, Check { ..saved, history: :sent_back(note) })
 }

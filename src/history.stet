@@ -7,6 +7,7 @@ import ./rows { HistoryStatus, Job, Position }
 import ./state { State }
 
 const max_positions = 30
+const only_dates = "A referee has been asked about this position, so only its dates can change."
 
 pub data Entry { key id: Text, job: Job }
 
@@ -57,6 +58,10 @@ export mutation update(
   _ = to_edit(db, user, position.check_id)
   job = change.over(position.job)
   refuse_future(job, tx.now)
+  if db.is_asked_about(id) and job != (Job { ..position.job, dates: job.dates }) {
+    fail calls.invalid(only_dates)
+  }
+
   position.job = job
   db.positions.put(id, position)
   job
@@ -67,6 +72,7 @@ export mutation remove(user: User, edit db: State, seen: Seen<Entry>) {
   position = access.position_of_candidate(db, user, id)
   _ = to_edit(db, user, position.check_id)
   seen.check_unchanged(Entry { id, job: position.job })
+  if db.is_asked_about(id) { fail calls.invalid(only_dates) }
   db.positions.remove(id)
 }
 

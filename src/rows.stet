@@ -2,14 +2,14 @@
 import email { Email }
 import server/store
 import ../share/months { Dates }
-import ../share/words { Contact, Employer, JobTitle, Name }
+import ../share/words { Comment, Contact, Employer, JobTitle, Name }
 
 // Candidates and referees are matched to checks by `email`, which they've shown is theirs.
 pub data Account { name: Name, email: Email }
 
 // ## Checks
 
-pub type HistoryStatus = unsent | sent
+pub type HistoryStatus = unsent | sent | sent_back(note: Comment)
 
 // One recruiter's look at one candidate, who has applied for `vacancy`.
 pub data Check {
@@ -37,4 +37,22 @@ pub data PositionIndexes { check: store.Index<Text> }
 
 pub PositionIndexes is store.Indexes<Text, Position> {
   fn add_keys(edit self, _id: Text, position: Position) { @check.add(position.check_id) }
+}
+
+// ## Referees
+
+// A recruiter has asked one referee about one position. The candidate is shown these, so what the
+// referee says is kept in other tables.
+pub data Request { check_id: Text, position_id: Text, referee: Contact, asked_at: Moment }
+
+pub data RequestIndexes {
+  position: store.Index<Text>,
+  position_and_referee: store.Index<(Text, Text)>,
+}
+
+pub RequestIndexes is store.Indexes<Text, Request> {
+  fn add_keys(edit self, _id: Text, request: Request) {
+    @position.add(request.position_id)
+    @position_and_referee.add_unique((request.position_id, "{request.referee.email}"))
+  }
 }

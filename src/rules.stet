@@ -2,7 +2,7 @@
 // one after it, and looks only at the rows that differ.
 import server/saved_state { Tx }
 import ./roles { Role }
-import ./rows { Check }
+import ./rows { Check, Job, Position }
 import ./state { State }
 
 // ## People
@@ -81,4 +81,46 @@ pub fn positions_are_past(before: State, after: State, tx: Tx) -> Bool {
     position => position.job.dates,
     dates => not dates.reach_future(tx.now),
   )
+}
+
+pub fn asked_positions_stay(before: State, after: State) -> Bool {
+  after.positions.all_changes(before.positions, (id, old_position, new_position) => {
+    was = old_position else return true
+    if not before.is_asked_about(id) { return true }
+    now = new_position else return false
+    now == Position { ..was, job: Job { ..was.job, dates: now.job.dates } }
+  })
+}
+
+// ## Referees
+
+pub fn asked_by_recruiter(before: State, after: State, tx: Tx) -> Bool {
+  after.requests.all_old_rows(before.requests, was => is_running_check(before, tx, was.check_id))
+    and after.requests.all_new_values(
+      before.requests,
+      request => request.check_id,
+      id => is_running_check(before, tx, id),
+    )
+}
+
+fn is_running_check(db: State, tx: Tx, check_id: Str) -> Bool {
+  db.checks.get(check_id) is some(check) and is_its_recruiter(check, tx)
+}
+
+pub fn referees_are_outsiders(before: State, after: State) -> Bool {
+  after.requests.all_changes(before.requests, (_, old_request, new_request) => {
+    (none, some(added)) = (old_request, new_request) else return true
+    check = after.checks.get(added.check_id) else return false
+    email = added.referee.email
+    email != check.candidate.email and not after.has_email(check.recruiter_id, email)
+  })
+}
+
+pub fn requests_are_fixed(before: State, after: State) -> Bool {
+  after.requests.all_changes(before.requests, (_, old_request, new_request) => {
+    (some(was), some(now)) = (old_request, new_request) else return true
+    was.check_id == now.check_id
+      and was.position_id == now.position_id
+      and was.referee == now.referee
+  })
 }

@@ -5,13 +5,14 @@ import server/members
 import server/saved_state
 import server/store
 import ./roles { Role }
-import ./rows { Account, Check, CheckIndexes, Position, PositionIndexes }
+import ./rows { Account, Check, CheckIndexes, Position, PositionIndexes, Request, RequestIndexes }
 import ./rules
 
 pub type State {
   pub accounts: store.Table<Text, Account> = store.Table(),
   pub checks: store.Table<Text, Check, store.InMemory, CheckIndexes> = store.Table(),
   pub positions: store.Table<Text, Position, store.InMemory, PositionIndexes> = store.Table(),
+  pub requests: store.Table<Text, Request, store.InMemory, RequestIndexes> = store.Table(),
 }
 
 pub State is store.Tables
@@ -21,6 +22,10 @@ pub fn State.has_email(self, account_id: Str, email: Email) -> Bool {
   claim result == (@accounts.row(account_id) is some(account) and account.email == email)
 
   @accounts.get(account_id)?.email == email
+}
+
+pub fn State.is_asked_about(self, position_id: Str) -> Bool {
+  @requests.count_by(it => it.position, position_id) > 0
 }
 
 pub const database = saved_state.Database<State>.new()
@@ -45,7 +50,7 @@ pub State is saved_state.Stored {
   // proved for all of them, including any that's added later.
   fn rules(before: State, after: State, edit tx: saved_state.Tx) {
     // A new table won't compile until it's listed here.
-    State { accounts: _, checks: _, positions: _ } = after
+    State { accounts: _, checks: _, positions: _, requests: _ } = after
 
     kept_details = tx.keeps_rule(
       "only an admin can set someone else's details",
@@ -88,5 +93,27 @@ pub State is saved_state.Stored {
       rules.positions_are_past(before, after, tx),
     )
     proved require kept_past
+
+    kept_positions = tx.keeps_rule(
+      "a position that a referee was asked about stays",
+      rules.asked_positions_stay(before, after),
+    )
+    proved require kept_positions
+
+    kept_asking =
+      tx.keeps_rule("only the recruiter asks referees", rules.asked_by_recruiter(before, after, tx))
+    proved require kept_asking
+
+    kept_outsiders = tx.keeps_rule(
+      "neither the candidate nor the recruiter is a referee",
+      rules.referees_are_outsiders(before, after),
+    )
+    proved require kept_outsiders
+
+    kept_requests = tx.keeps_rule(
+      "a request is never moved to another referee or position",
+      rules.requests_are_fixed(before, after),
+    )
+    proved require kept_requests
   }
 }

@@ -30,6 +30,22 @@ fn sent_state() -> State {
   sample
 }
 
+// The same, once Rita has asked Bo about Acme.
+fn asked_state() -> State {
+  var sample = sent_state()
+  sample.requests.insert("request", request_to("Bo"))
+  sample
+}
+
+fn request_to(name: Str) -> Request {
+  Request {
+    check_id: "check",
+    position_id: "acme",
+    referee: contact(name),
+    asked_at: Moment.epoch(),
+  }
+}
+
 // These tests take place in January 1970.
 fn position_at(employer: Str, end: Str = "1969-12") -> Position {
   Position { check_id: "check", job: job(employer, "1965-01", end) }
@@ -119,4 +135,33 @@ test "no position reaches into the future" {
     sample_state(),
     db => db.positions.put("acme", position_at("Acme", end: "1970-02")),
   ) == "no position reaches into the future"
+}
+
+test "a position that a referee was asked about stays" {
+  rule = "a position that a referee was asked about stays"
+  var sent_back = asked_state()
+  sent_back.checks.put("check", Check { ..sample_check(), history: :sent_back("") })
+  shorter = position_at("Acme", end: "1966-01")
+  expect broken_by("ann", sent_back, db => db.positions.put("acme", shorter)) == ""
+  expect broken_by("ann", sent_back, db => db.positions.put("acme", position_at("Birch"))) == rule
+  expect broken_by("ann", sent_back, db => db.positions.remove("acme")) == rule
+}
+
+test "only the recruiter asks referees" {
+  (rule, other) = ("only the recruiter asks referees", each("ann", "bo", "rob"))
+  expect broken_by("rita", asked_state(), db => db.requests.put("new", request_to("Cy"))) == ""
+  expect broken_by(other, asked_state(), db => db.requests.put("new", request_to("Cy"))) == rule
+  expect broken_by(other, asked_state(), db => db.requests.remove("request")) == rule
+}
+
+test "neither the candidate nor the recruiter is a referee" {
+  request = request_to(each("Ann", "Rita"))
+  expect broken_by("rita", sent_state(), db => db.requests.put("new", request))
+    == "neither the candidate nor the recruiter is a referee"
+}
+
+test "a request is never moved to another referee or position" {
+  moved = each(request_to("Cy"), Request { ..request_to("Bo"), position_id: "birch" })
+  expect broken_by("rita", asked_state(), db => db.requests.put("request", moved))
+    == "a request is never moved to another referee or position"
 }

@@ -42,6 +42,10 @@ view Guidance(own: History) {
     :unsent => <p class="alert">
       "List your positions with their first and last months, and send them when they're all here."
     </p>
+    :sent_back(note) => <div class="alert warning stack">
+      <p>"{own.recruiter} has sent your history back. Correct it, and send it again."</p>
+      if not note.is_blank() { <blockquote>{note}</blockquote> }
+    </div>
     :sent => <p class="alert success">
       "You've sent your history. There's nothing more for you to do."
     </p>

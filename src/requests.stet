@@ -1,0 +1,54 @@
+// A recruiter asks referees about a candidate's positions.
+import calls { Seen }
+import server/backend { Tx, User }
+import ../share/words { Contact }
+import ./access
+import ./history { Entry }
+import ./rows { Request }
+import ./state { State }
+
+const max_referees = 10
+
+// Returns the new request's id.
+export mutation ask(
+  user: User,
+  edit db: State,
+  edit tx: Tx,
+  about: Seen<Entry>,
+  referee: Contact,
+) -> Text {
+  position_id = about.value.id
+  (own, position) = access.position_of_recruiter(db, user, position_id)
+  if own.check.history is not :sent {
+    fail calls.invalid("Wait for {own.check.candidate.name} to send their history.")
+  }
+
+  about.check_unchanged(Entry { id: position_id, job: position.job })
+  if objection_to(db, own, position_id, referee) is some(reason) {
+    fail calls.invalid(reason, field: "referee.email")
+  }
+
+  id = tx.new_id()
+  db.requests.insert(id, Request { check_id: own.id, position_id, referee, asked_at: tx.now })
+  id
+}
+
+fn objection_to(db: State, own: access.AsRecruiter, position_id: Str, referee: Contact) -> Text? {
+  if referee.email == own.check.candidate.email { return "A candidate can't be their own referee." }
+  if db.has_email(own.check.recruiter_id, referee.email) {
+    return "You can't be a referee in your own check."
+  }
+
+  asked = own.requests_about(db, position_id)
+  if asked.any(((_, request)) => request.referee.email == referee.email) {
+    return "You've already asked them about this position."
+  }
+
+  if asked.size >= max_referees { return "A position can have up to {max_referees} referees." }
+  none
+}
+
+export mutation withdraw(user: User, edit db: State, id: Text) {
+  _ = access.request_of_recruiter(db, user, id)
+  db.requests.remove(id)
+}
