@@ -1,4 +1,9 @@
-// How a referee rates the candidate's work.
+// How a referee knew the candidate, and how they rate their work.
+
+pub table Relationship | label: Str {
+  boss                 | "Boss"
+  colleague            | "Colleague"
+}
 
 pub type Rating = Int where 1 <= it <= 5, "Choose a rating from 1 to 5."
 

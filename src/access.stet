@@ -2,8 +2,9 @@
 // test the user themselves.
 import calls
 import server/backend { User }
+import server/private_rows
 import ./roles { Role }
-import ./rows { Account, Check, Position, Request }
+import ./rows { Account, Check, Position, Reference, Request }
 import ./state { State }
 
 // A stranger gets the same answer whether or not a row exists.
@@ -77,6 +78,72 @@ pub fn position_of_candidate(db: State, user: User, id: Str) -> Position {
   position = db.positions.get(id) else fail calls.not_found(no_position)
   if find_as_candidate(db, user, position.check_id) is none { fail calls.not_found(no_position) }
   position
+}
+
+// ## Referees
+
+// All that a referee may know about a request that was made to them. It leaves out the position's
+// dates, so that the ones they state are from their own memory.
+pub check AsReferee {
+  pub readonly recruiter_id: Text,
+  pub readonly candidate: Text,
+  pub readonly employer: Text,
+  pub readonly title: Text,
+  pub readonly reply: Reply,
+}
+
+pub fn as_referee(db: State, user: User, id: Str) -> AsReferee {
+  request = db.requests.get(id) else fail calls.not_found(no_request)
+  if not db.has_email(user.id, request.referee.email) { fail calls.not_found(no_request) }
+
+  saved = db.checks.get(request.check_id) else panic("a request's check exists")
+  position = db.positions.get(request.position_id) else panic("a request's position exists")
+  AsReferee {
+    recruiter_id: saved.recruiter_id,
+    candidate: saved.candidate.name,
+    employer: position.job.employer,
+    title: position.job.title,
+    reply: reply_to(db, user, id),
+  }
+}
+
+// ## Replies
+
+pub type Reply = waiting | given(reference: Reference, at: Moment) | declined(reason: Text)
+
+pub fn Reply.reference(self) -> Reference? {
+  if self is :given(reference, _) { reference } else { none }
+}
+
+// This is the only function that can look inside a reply, as main.stet claims.
+pub fn reply_to(db: State, user: User, request_id: Str) -> Reply {
+  // A reply is read only by its referee and by the check's recruiter, and never by the candidate.
+  claim if succeeds {
+    db.requests.row(request_id) is some(asked)
+      and db.checks.row(asked.check_id) is some(about)
+      and not db.has_email(user.id, about.candidate.email)
+      and (db.has_email(user.id, asked.referee.email)
+        or (about.recruiter_id == user.id and user.role >= Role.recruiter.rank()))
+  }
+
+  request = db.requests.get(request_id) else fail calls.not_found(no_request)
+  if not may_read_reply(db, user, request) { fail calls.not_found(no_request) }
+
+  if db.references.get(request_id) is some(stored) {
+    given = stored.read(private_rows.read_as(stored.owner)) else never
+    return :given(given.reference, given.given_at)
+  }
+
+  stored = db.declines.get(request_id) else return :waiting
+  declined = stored.read(private_rows.read_as(stored.owner)) else never
+  :declined(declined.reason)
+}
+
+fn may_read_reply(db: State, user: User, request: Request) -> Bool {
+  saved = db.checks.get(request.check_id) else return false
+  if db.has_email(user.id, saved.candidate.email) { return false }
+  db.has_email(user.id, request.referee.email)
+    or (saved.recruiter_id == user.id and is_recruiter(user))
 }
 
 // ## A check's rows

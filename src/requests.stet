@@ -49,6 +49,10 @@ fn objection_to(db: State, own: access.AsRecruiter, position_id: Str, referee: C
 }
 
 export mutation withdraw(user: User, edit db: State, id: Text) {
-  _ = access.request_of_recruiter(db, user, id)
+  (_, request) = access.request_of_recruiter(db, user, id)
+  if db.has_reply(id) {
+    fail calls.invalid("{request.referee.name} has already replied.")
+  }
+
   db.requests.remove(id)
 }

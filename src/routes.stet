@@ -6,6 +6,7 @@ import ./account_mail
 import ./checks
 import ./history
 import ./people
+import ./references
 import ./requests
 import ./reset
 import ./state { database }
@@ -23,6 +24,7 @@ pub fn add(edit router: backend.Router) {
   checks.add_routes(edit router)
   history.add_routes(edit router)
   people.add_routes(edit router)
+  references.add_routes(edit router)
   requests.add_routes(edit router)
   reset.add_routes(edit router)
   backend.add_sign_out(edit router, database)

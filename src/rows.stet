@@ -2,6 +2,7 @@
 import email { Email }
 import server/store
 import ../share/months { Dates }
+import ../share/ratings { Rating, Relationship }
 import ../share/words { Comment, Contact, Employer, JobTitle, Name }
 
 // Candidates and referees are matched to checks by `email`, which they've shown is theirs.
@@ -56,3 +57,10 @@ pub RequestIndexes is store.Indexes<Text, Request> {
     @position_and_referee.add_unique((request.position_id, "{request.referee.email}"))
   }
 }
+
+pub data Reference { dates: Dates, relationship: Relationship, rating: Rating, comment: Comment }
+
+pub data GivenReference { reference: Reference, given_at: Moment }
+  where not reference.dates.reach_future(given_at)
+
+pub data Decline { reason: Comment }

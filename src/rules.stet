@@ -124,3 +124,31 @@ pub fn requests_are_fixed(before: State, after: State) -> Bool {
       and was.referee == now.referee
   })
 }
+
+// ## Replies
+
+pub fn written_by_referee(before: State, after: State, tx: Tx) -> Bool {
+  after.references.all_changes(
+    before.references,
+    (id, _, saved) => saved is none or is_replying(before, tx, id),
+  )
+    and after.declines.all_changes(
+      before.declines,
+      (id, _, saved) => saved is none or is_replying(before, tx, id),
+    )
+}
+
+fn is_replying(db: State, tx: Tx, request_id: Str) -> Bool {
+  request = db.requests.get(request_id) else return false
+  db.has_email(tx.user_id, request.referee.email)
+}
+
+// A reply could be lost by removing it, or by removing its request. A reference replaces a decline.
+pub fn replies_stay(before: State, after: State) -> Bool {
+  after.references.all_changes(before.references, (_, _, saved) => saved is not none)
+    and after.declines.all_changes(before.declines, (id, _, _) => after.has_reply(id))
+    and after.requests.all_changes(
+      before.requests,
+      (id, _, saved) => saved is not none or not before.has_reply(id),
+    )
+}

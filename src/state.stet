@@ -2,10 +2,14 @@
 // synced to a log on disk before the reply is sent.
 import email { Email }
 import server/members
+import server/private_rows { Private }
 import server/saved_state
 import server/store
 import ./roles { Role }
-import ./rows { Account, Check, CheckIndexes, Position, PositionIndexes, Request, RequestIndexes }
+import ./rows {
+  Account, Check, CheckIndexes, Decline, GivenReference, Position, PositionIndexes, Request,
+  RequestIndexes,
+}
 import ./rules
 
 pub type State {
@@ -13,6 +17,10 @@ pub type State {
   pub checks: store.Table<Text, Check, store.InMemory, CheckIndexes> = store.Table(),
   pub positions: store.Table<Text, Position, store.InMemory, PositionIndexes> = store.Table(),
   pub requests: store.Table<Text, Request, store.InMemory, RequestIndexes> = store.Table(),
+
+  // These are kept under their request's id, and their owner is the referee's account.
+  pub references: store.Table<Text, Private<GivenReference>> = store.Table(),
+  pub declines: store.Table<Text, Private<Decline>> = store.Table(),
 }
 
 pub State is store.Tables
@@ -26,6 +34,10 @@ pub fn State.has_email(self, account_id: Str, email: Email) -> Bool {
 
 pub fn State.is_asked_about(self, position_id: Str) -> Bool {
   @requests.count_by(it => it.position, position_id) > 0
+}
+
+pub fn State.has_reply(self, request_id: Str) -> Bool {
+  @references.has(request_id) or @declines.has(request_id)
 }
 
 pub const database = saved_state.Database<State>.new()
@@ -50,7 +62,7 @@ pub State is saved_state.Stored {
   // proved for all of them, including any that's added later.
   fn rules(before: State, after: State, edit tx: saved_state.Tx) {
     // A new table won't compile until it's listed here.
-    State { accounts: _, checks: _, positions: _, requests: _ } = after
+    State { accounts: _, checks: _, positions: _, requests: _, references: _, declines: _ } = after
 
     kept_details = tx.keeps_rule(
       "only an admin can set someone else's details",
@@ -115,5 +127,14 @@ pub State is saved_state.Stored {
       rules.requests_are_fixed(before, after),
     )
     proved require kept_requests
+
+    kept_authors = tx.keeps_rule(
+      "only the referee writes their reply",
+      rules.written_by_referee(before, after, tx),
+    )
+    proved require kept_authors
+
+    kept_replies = tx.keeps_rule("nobody can drop a reply", rules.replies_stay(before, after))
+    proved require kept_replies
   }
 }

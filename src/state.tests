@@ -2,6 +2,7 @@
 // would notice if a rule were weakened or removed.
 import ../share/words { contact }
 import ./history { job }
+import ./references { reference }
 
 // Rita's check on Ann.
 fn sample_check() -> Check {
@@ -35,6 +36,20 @@ fn asked_state() -> State {
   var sample = sent_state()
   sample.requests.insert("request", request_to("Bo"))
   sample
+}
+
+// The same, once Bo has given a reference.
+fn answered_state() -> State {
+  var sample = asked_state()
+  sample.references.insert("request", rated_by("bo", 2))
+  sample
+}
+
+fn rated_by(user_id: Str, rating: Int) -> Private<GivenReference> {
+  Private(user_id, GivenReference {
+    reference: reference("1965-01", "1966-01", rating),
+    given_at: Moment.epoch(),
+  })
 }
 
 fn request_to(name: Str) -> Request {
@@ -164,4 +179,20 @@ test "a request is never moved to another referee or position" {
   moved = each(request_to("Cy"), Request { ..request_to("Bo"), position_id: "birch" })
   expect broken_by("rita", asked_state(), db => db.requests.put("request", moved))
     == "a request is never moved to another referee or position"
+}
+
+test "only the referee writes their reply" {
+  (rule, other) = ("only the referee writes their reply", each("ann", "rita", "cy"))
+  before = each(asked_state(), answered_state())
+  declined = Private("bo", Decline { reason: "" })
+  expect broken_by("bo", before, db => db.references.put("request", rated_by("bo", 5))) == ""
+  expect broken_by(other, before, db => db.references.put("request", rated_by(other, 5))) == rule
+  expect broken_by(other, before, db => db.declines.put("request", declined)) == rule
+}
+
+test "nobody can drop a reply" {
+  rule = "nobody can drop a reply"
+  expect broken_by(each("rita", "bo"), answered_state(), db => db.references.remove("request"))
+    == rule
+  expect broken_by("rita", answered_state(), db => db.requests.remove("request")) == rule
 }

@@ -1,0 +1,55 @@
+// The referee's side of a check: they give a reference, or decline to.
+import calls { Edit }
+import server/backend { Tx, User }
+import server/private_rows { Private }
+import ../share/words { Comment }
+import ./access { Reply }
+import ./account
+import ./rows { Decline, GivenReference, Reference }
+import ./state { State }
+
+// What a referee is asked, and their own reply.
+pub data Question { recruiter: Text, candidate: Text, employer: Text, title: Text, reply: Reply }
+
+export query get(user: User, db: State, id: Text) -> Question {
+  own = access.as_referee(db, user, id)
+  Question {
+    recruiter: account.name_of(db, own.recruiter_id),
+    candidate: own.candidate,
+    employer: own.employer,
+    title: own.title,
+    reply: own.reply,
+  }
+}
+
+// Gives a reference, or revises it. The form begins from none until one has been given.
+export mutation give(
+  user: User,
+  edit db: State,
+  edit tx: Tx,
+  id: Text,
+  change: Edit<Reference?>,
+) -> Reference? {
+  own = access.as_referee(db, user, id)
+  reference = change.over(own.reply.reference()) else fail calls.invalid("Fill in the form first.")
+  if reference.dates.reach_future(tx.now) {
+    fail calls.invalid(
+      "That's in the future. If you still work together, give this month as the last."
+    )
+  }
+
+  db.references.put(id, Private(user.id, GivenReference { reference, given_at: tx.now }))
+  db.declines.remove(id)
+  reference
+}
+
+export mutation decline(user: User, edit db: State, id: Text, reason: Comment) {
+  own = access.as_referee(db, user, id)
+
+  // The candidate would see "Answered" go away, and could guess why.
+  if own.reply.reference() is not none {
+    fail calls.invalid("You've already given a reference. You can revise it instead.")
+  }
+
+  db.declines.put(id, Private(user.id, Decline { reason }))
+}

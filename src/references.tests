@@ -1,0 +1,89 @@
+import server/scenarios { TestClient }
+import ../share/months { dates }
+import ../share/ratings { Rating, Relationship }
+import ./account { joined }
+import ./main { play }
+import ./requests { ready_for_referees }
+
+with scenarios
+
+pub fn reference(
+  start: Str,
+  end: Str,
+  rating: Rating,
+  relationship: Relationship = :colleague,
+  comment: Comment = "",
+) -> Reference {
+  Reference { dates: dates(start, end), relationship, rating, comment }
+}
+
+// The call that gives a first reference.
+pub fn giving(request_id: Str, given: Reference) -> calls.ExportCall<Reference?> {
+  Server.references.give(request_id, Edit<Reference?>.of(none, given))
+}
+
+fn reply_of(referee: TestClient, request_id: Str) -> Reply {
+  referee.send(Server.references.get(request_id)).reply
+}
+
+test "a referee revises their reference, but not from a screen that's behind" {
+  play(() => {
+    (id, bo) = (ready_for_referees().ask("Bo"), joined("Bo"))
+    (first, second) = (reference("2020-01", "2020-06", 3), reference("2020-01", "2020-09", 4))
+    expect reply_of(bo, id) is :waiting
+    _ = bo.send(giving(id, first))
+    expect bo.send(giving(id, second)) fails e and e.code == "changed_elsewhere"
+    _ = bo.send(Server.references.give(id, Edit<Reference?>.of(first, second)))
+    expect reply_of(bo, id).reference() == second
+  })
+}
+
+test "a referee's dates may be outside the position, but not in the future" {
+  play(() => {
+    (id, bo) = (ready_for_referees().ask("Bo"), joined("Bo"))
+    expect bo.send(giving(id, reference("2020-01", "2027-04", 3))) fails e
+      and e.message.contains("in the future")
+    _ = bo.send(giving(id, reference("2025-01", "2027-03", 3)))
+  })
+}
+
+test "someone who declined can still give a reference, but can't take one back" {
+  play(() => {
+    (id, bo, given) =
+      (ready_for_referees().ask("Bo"), joined("Bo"), reference("2020-01", "2020-06", 3))
+    bo.send(Server.references.decline(id, "Company policy"))
+    expect reply_of(bo, id) == :declined("Company policy")
+    _ = bo.send(giving(id, given))
+    expect bo.send(Server.references.decline(id, "")) fails e
+      and e.message.contains("already given")
+    expect bo.send(Server.references.give(id, Edit<Reference?>.of(given, none))) fails e
+      and e.message == "Fill in the form first."
+    expect reply_of(bo, id).reference() == given
+  })
+}
+
+test "a recruiter can't withdraw a request that has had a reply" {
+  play(() => {
+    scene = ready_for_referees()
+    (answered, declined) = (scene.ask("Bo"), scene.ask("Cy"))
+    _ = joined("Bo").send(giving(answered, reference("2020-01", "2020-06", 1)))
+    joined("Cy").send(Server.references.decline(declined, ""))
+    for id in [answered, declined] {
+      expect scene.rita.send(Server.requests.withdraw(id)) fails e
+        and e.message.contains("has already replied")
+    }
+  })
+}
+
+test "nobody else can read or write a referee's reply as if it were theirs" {
+  play(() => {
+    scene = ready_for_referees()
+    (id, _) = (scene.ask("Bo"), scene.ask("Cy"))
+    for other in [scene.ann, scene.rita, joined("Cy")] {
+      expect reply_of(other, id) fails e and e.kind is :not_found
+      expect other.send(giving(id, reference("2020-01", "2020-06", 5))) fails e
+        and e.kind is :not_found
+      expect other.send(Server.references.decline(id, "")) fails e and e.kind is :not_found
+    }
+  })
+}
