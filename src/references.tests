@@ -1,7 +1,9 @@
+import test_tabs { css, open_tab }
 import server/scenarios { TestClient }
 import ../share/months { dates }
 import ../share/ratings { Rating, Relationship }
-import ./account { joined }
+import ./account { join_by_form, joined }
+import ./history { type_dates }
 import ./main { play }
 import ./requests { ready_for_referees }
 
@@ -85,5 +87,45 @@ test "nobody else can read or write a referee's reply as if it were theirs" {
         and e.kind is :not_found
       expect other.send(Server.references.decline(id, "")) fails e and e.kind is :not_found
     }
+  })
+}
+
+// ## Through the page
+
+test "a referee with no account follows their link, joins, and gives a reference" with test_tabs {
+  play(() => {
+    tab = open_tab("/references/{ready_for_referees().ask("Bo")}")
+    join_by_form(tab, "Bo")
+    expect tab.is_visible("Rita is asking about their time as Designer at Acme.")
+    expect not tab.screen().contains("2020")
+
+    type_dates(tab, "March 2020", "April 2021")
+    tab.click("Boss")
+    tab.click("Send reference")
+    expect tab.count(css(".field-error")) == 1
+    tab.click("4 Strong")
+    tab.type("Comments (optional)", "Calm under pressure.")
+    tab.click("Send reference")
+    expect tab.texts(css("dd")) == ["Mar 2020 – Apr 2021 · 1 year 2 months", "Boss", "Strong"]
+    expect tab.count(css(".dots .filled")) == 4
+
+    tab.click("Revise it")
+    tab.click("2 Weak")
+    tab.click("Send reference")
+    expect tab.texts(css("dd")) == ["Mar 2020 – Apr 2021 · 1 year 2 months", "Boss", "Weak"]
+    expect tab.is_visible("Calm under pressure.")
+  })
+}
+
+test "a referee declines on the page, and is offered the form again" with test_tabs {
+  play(() => {
+    id = ready_for_referees().ask("Bo")
+    tab = joined("Bo").open_tab("/references/{id}")
+    tab.click("I'd rather not")
+    tab.type("Reason (optional)", "Company policy")
+    tab.click("Decline")
+    expect tab.is_visible("You declined to give a reference.") and tab.is_visible("Company policy")
+    tab.click("Give one after all")
+    expect tab.is_visible("Send reference")
   })
 }

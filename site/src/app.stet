@@ -7,6 +7,7 @@ import ./account_screen
 import ./checks_screen
 import ./history_screen
 import ./people_screen
+import ./reference_screen
 import ./reset_screens
 import ./sign_in { SignInForm }
 

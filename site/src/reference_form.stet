@@ -1,0 +1,83 @@
+// The forms in which a referee gives a reference or declines to.
+import editing { Draft }
+import widgets/dialog
+import ../../share/ratings { Relationship, rating_label }
+import ../../src/references
+import ../../src/rows { Reference }
+import ./dates_fields { DatesFields }
+import ./layout { FormButtons }
+
+// `saved` is none until a reference has been given. `children` go beside the button that sends it.
+pub view ReferenceForm(id: Text, candidate: Str, saved: Reference?, on.saved, children: view()) {
+  var draft = Draft.of(saved)
+
+  <form
+    class="card"
+    edits={edit @draft}
+    key={id}
+    on.submit={
+      await Server.references.give(id, form)
+      await on.saved()
+    }
+  >
+    <fieldset>
+      <legend>"When did you work with {candidate}?"</legend>
+      <small class="muted">"Give only the months that you can speak for firsthand."</small>
+      <DatesFields dates={edit @draft.dates} ongoing="We still work together"/>
+    </fieldset>
+    <fieldset>
+      <legend>"Were you their boss or a colleague?"</legend>
+      <div class="choices">
+        for relationship in Relationship.all {
+          <label>
+            <input type="radio" value={relationship.name} checked={edit @draft.relationship}/>
+            {relationship.label}
+          </label>
+        }
+      </div>
+    </fieldset>
+    <fieldset>
+      <legend>"How do you rate their work?"</legend>
+      <div class="choices">
+        for rating in 1..=5 {
+          <label>
+            <input type="radio" value="{rating}" checked={edit @draft.rating}/>
+            "{rating} {rating_label(rating)}"
+          </label>
+        }
+      </div>
+    </fieldset>
+    <div>
+      <label>
+        "Comments (optional)"
+        <textarea
+          rows="4"
+          value={edit @draft.comment}
+          placeholder="What did you see them do well, or less well?"
+        ></textarea>
+      </label>
+    </div>
+    <footer>
+      children()
+      <button class="primary">"Send reference"</button>
+    </footer>
+  </form>
+}
+
+pub view DeclineDialog(id: Text, recruiter: Str, on.close) {
+  <dialog.Dialog aria-label="Decline to give a reference" on.close={on.close()}>
+    <form
+      on.submit={
+        await Server.references.decline(id, form)
+        await on.close()
+      }
+    >
+      <h2>"Decline to give a reference"</h2>
+      <p>"Only {recruiter} is told. To the candidate, you just haven't answered."</p>
+      <div>
+        <label>"Reason (optional)" <textarea name="reason" rows="3" autofocus></textarea></label>
+      </div>
+      <FormButtons submit="Decline" on.cancel={on.close()}/>
+    </form>
+  </dialog.Dialog>
+}

@@ -1,0 +1,80 @@
+// The referee's screen, which has one request and their own reply to it.
+import ../../share/months
+import ../../src/references { Question }
+import ../../src/rows { Reference }
+import ./layout { ReadingPage }
+import ./rating { RatingDots }
+import ./reference_form { DeclineDialog, ReferenceForm }
+
+view ReferenceScreen(id: Text) at "/references/{id}" in ReadingPage {
+  live question = await Server.references.get(id)
+  live saved: Reference? = if @question.reply is :given(reference, _) { reference } else { none }
+  var is_revising = false
+  var is_declining = false
+
+  <title>"A reference for {@question.candidate}"</title>
+  <hgroup>
+    <h1>"A reference for {@question.candidate}"</h1>
+    <p>
+      "{@question.recruiter} is asking about their time as {@question.title} at {@question.employer}."
+    </p>
+  </hgroup>
+  <p class="alert">
+    "Only {@question.recruiter} can read what you say. {@question.candidate} sees whether you've answered, and nothing more."
+  </p>
+  if @question.reply is :waiting or @is_revising {
+    <ReferenceForm
+      id={id}
+      candidate={@question.candidate}
+      saved={@saved}
+      on.saved={@is_revising = false}
+    >
+      if @is_revising {
+        <button type="button" on.click={@is_revising = false}>"Cancel"</button>
+      } else {
+        <button type="button" class="ghost" on.click={@is_declining = true}>
+          "I'd rather not"
+        </button>
+      }
+    </ReferenceForm>
+  } else {
+    <OwnReply question={@question} on.revise={@is_revising = true}/>
+  }
+  if @is_declining {
+    <DeclineDialog id={id} recruiter={@question.recruiter} on.close={@is_declining = false}/>
+  }
+}
+
+view OwnReply(question: Question, on.revise) {
+  match question.reply {
+    :waiting => {}
+    :given(reference, _) => <section>
+      <header>
+        <h2>"Thank you. Your reference has been sent."</h2>
+        <button on.click={on.revise()}>"Revise it"</button>
+      </header>
+      <OwnReference reference={reference}/>
+    </section>
+    :declined(reason) => <section>
+      <header>
+        <h2>"You declined to give a reference."</h2>
+        <button on.click={on.revise()}>"Give one after all"</button>
+      </header>
+      if not reason.is_blank() { <blockquote>{reason}</blockquote> }
+    </section>
+  }
+}
+
+view OwnReference(reference: Reference) {
+  live period = reference.dates.period()
+
+  <dl class="facts">
+    <dt>"You worked together"</dt>
+    <dd>"{@period.label()} · {months.length_label(@period.size())}"</dd>
+    <dt>"You were their"</dt>
+    <dd>{reference.relationship.label}</dd>
+    <dt>"Your rating"</dt>
+    <dd><RatingDots rating={reference.rating}/></dd>
+  </dl>
+  if not reference.comment.is_blank() { <blockquote>{reference.comment}</blockquote> }
+}
