@@ -74,6 +74,12 @@ fn find_as_candidate(db: State, user: User, id: Str) -> AsCandidate? {
 
 pub fn AsCandidate.positions(self, db: State) -> List<(Text, Position)> { positions_in(db, @id) }
 
+// The name of each referee of a position, and whether they've given a reference.
+pub fn AsCandidate.referees_of(self, db: State, position_id: Str) -> List<(Text, Bool)> {
+  requests_in(db, @id, position_id)
+    .map(((id, request)) => (Text(request.referee.name), db.references.has(id)))
+}
+
 pub fn position_of_candidate(db: State, user: User, id: Str) -> Position {
   position = db.positions.get(id) else fail calls.not_found(no_position)
   if find_as_candidate(db, user, position.check_id) is none { fail calls.not_found(no_position) }

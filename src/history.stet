@@ -11,12 +11,16 @@ const only_dates = "A referee has been asked about this position, so only its da
 
 pub data Entry { key id: Text, job: Job }
 
+// All that a candidate learns of a referee. One who has declined hasn't answered.
+pub data Referee { name: Text, position_id: Text, employer: Text, has_answered: Bool }
+
 pub data History {
   vacancy: Text,
   recruiter: Text,
   status: HistoryStatus,
   may_edit: Bool,
   entries: List<Entry>,
+  referees: List<Referee>,
 }
 
 export query get(user: User, db: State, check_id: Text) -> History {
@@ -27,11 +31,23 @@ export query get(user: User, db: State, check_id: Text) -> History {
     status: own.check.history,
     may_edit: own.check.awaits_history(),
     entries: entries_of(db, own),
+    referees: referees_of(db, own),
   }
 }
 
 fn entries_of(db: State, own: access.AsCandidate) -> List<Entry> {
   own.positions(db).map(((id, position)) => Entry { id, job: position.job })
+}
+
+fn referees_of(db: State, own: access.AsCandidate) -> List<Referee> {
+  var referees = List<Referee>()
+  for (position_id, position) in own.positions(db) {
+    for (name, has_answered) in own.referees_of(db, position_id) {
+      referees.push(Referee { name, position_id, employer: position.job.employer, has_answered })
+    }
+  }
+
+  referees
 }
 
 // Returns the new position's id.

@@ -1,10 +1,12 @@
 import test_tabs { BrowserTab, css }
-import server/scenarios { TestClient }
+import server/scenarios { TestClient, becomes_true }
 import ../share/months { dates }
 import ../share/words { Employer }
 import ./account { joined }
 import ./checks { opened }
 import ./main { play }
+import ./references { giving, reference }
+import ./requests { ready_for_referees }
 
 with scenarios
 
@@ -157,5 +159,37 @@ test "dates that can't be right are explained, and what was typed stays" with te
     type_dates(tab, "June 2019", "May 2091")
     tab.click("Save")
     expect tab.has_text(css("dialog"), "That's in the future.") and tab.value("Employer") == "Acme"
+  })
+}
+
+test "a candidate sees who has answered, and a decline looks like silence" with test_tabs {
+  play(() => {
+    scene = ready_for_referees()
+    tab = scene.ann.open_tab("/history/{scene.id}")
+    expect tab.is_visible("No referees have been asked.")
+
+    (declined, answered, _) = (scene.ask("Bo"), scene.ask("Cy"), scene.ask("Di"))
+    joined("Bo").send(Server.references.decline(declined, "Never again"))
+    _ = joined("Cy")
+      .send(giving(answered, reference("2020-01", "2020-06", 1, comment: "Always late")))
+    expect becomes_true(5s, () => tab.is_visible("1 of 3 answered"))
+    expect tab.texts(css(".referees strong")) == ["Bo", "Cy", "Di"]
+    expect tab.texts(css(".referees .status")) == ["Not answered", "Answered", "Not answered"]
+    for secret in ["Never again", "Always late"] { expect not tab.received_text().contains(secret) }
+  })
+}
+
+test "a candidate reads why their history came back, and can change only its dates" with test_tabs {
+  play(() => {
+    scene = ready_for_referees()
+    _ = scene.ask("Bo")
+    scene.rita.send(Server.checks.send_back(scene.id, "Wasn't it 2019?"))
+    tab = scene.ann.open_tab("/history/{scene.id}")
+    expect tab.is_visible("Wasn't it 2019?") and not tab.is_visible("Remove Designer at Acme")
+    tab.click("Edit Designer at Acme")
+    expect not tab.is_visible("Employer")
+    tab.type("First year", "2019")
+    tab.click("Save")
+    expect tab.texts(css(".entries small")) == ["Jan 2019 – Dec 2020 · 2 years"]
   })
 }

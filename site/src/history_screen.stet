@@ -1,9 +1,10 @@
 // The candidate's screen, where they write their work history and send it.
+import avatar { Avatar }
 import calls
 import icons { Icon }
 import widgets/dialog
 import ../../share/months
-import ../../src/history { Entry, History }
+import ../../src/history { Entry, History, Referee }
 import ./layout { ReadingPage }
 import ./position_dialogs { AddPosition, EditPosition }
 
@@ -28,10 +29,14 @@ view HistoryScreen(id: Text) at "/history/{id}" in ReadingPage {
     </header>
     if @own.entries.is_empty() { <p class="empty">"You haven't added any positions."</p> }
     <ul class="list entries">
-      for entry in @own.entries { <EntryRow entry={entry} may_edit={@own.may_edit}/> }
+      for entry in @own.entries {
+        is_asked_about = @own.referees.any(referee => referee.position_id == entry.id)
+        <EntryRow entry={entry} may_edit={@own.may_edit} is_asked_about={is_asked_about}/>
+      }
     </ul>
   </section>
   if @own.may_edit and not @own.entries.is_empty() { <SendButton check_id={id} own={@own}/> }
+  if not @own.may_edit or not @own.referees.is_empty() { <Referees referees={@own.referees}/> }
   if @is_adding {
     <AddPosition check_id={id} on.close={@is_adding = false}/>
   }
@@ -52,7 +57,7 @@ view Guidance(own: History) {
   }
 }
 
-view EntryRow(entry: Entry, may_edit: Bool) {
+view EntryRow(entry: Entry, may_edit: Bool, is_asked_about: Bool) {
   live decision = calls.deciding_on(entry)
   live period = entry.job.dates.period()
   live name = "{entry.job.title} at {entry.job.employer}"
@@ -67,6 +72,8 @@ view EntryRow(entry: Entry, may_edit: Bool) {
       <button class="ghost small" aria-label="Edit {@name}" on.click={@is_editing = true}>
         "Edit"
       </button>
+    }
+    if may_edit and not is_asked_about {
       <button
         class="ghost small"
         aria-label="Remove {@name}"
@@ -80,7 +87,7 @@ view EntryRow(entry: Entry, may_edit: Bool) {
       </button>
     }
     if @is_editing {
-      <EditPosition entry={entry} on.close={@is_editing = false}/>
+      <EditPosition entry={entry} is_asked_about={is_asked_about} on.close={@is_editing = false}/>
     }
   </li>
 }
@@ -101,4 +108,29 @@ view SendButton(check_id: Text, own: History) {
       <Icon name={icons.send}/>"Send to {own.recruiter}"
     </button>
   </div>
+}
+
+view Referees(referees: List<Referee>) {
+  <section class="referees">
+    <header>
+      <h2>"Referees"</h2>
+      if not referees.is_empty() {
+        <p class="muted">
+          "{referees.count(referee => referee.has_answered)} of {referees.size} answered"
+        </p>
+      }
+    </header>
+    if referees.is_empty() { <p class="empty">"No referees have been asked."</p> }
+    <ul class="list">
+      for i, referee in referees key i {
+        <li>
+          <Avatar name={referee.name}/>
+          <div><strong>{referee.name}</strong><small>{referee.employer}</small></div>
+          <span class="status" class.success={referee.has_answered}>
+            if referee.has_answered { "Answered" } else { "Not answered" }
+          </span>
+        </li>
+      }
+    </ul>
+  </section>
 }

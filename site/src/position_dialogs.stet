@@ -25,7 +25,7 @@ pub view AddPosition(check_id: Text, on.close) {
   </dialog.Dialog>
 }
 
-pub view EditPosition(entry: Entry, on.close) {
+pub view EditPosition(entry: Entry, is_asked_about: Bool, on.close) {
   var draft = Draft.of(entry.job)
 
   <dialog.Dialog aria-label="Edit position" on.close={on.close()}>
@@ -38,7 +38,12 @@ pub view EditPosition(entry: Entry, on.close) {
       }
     >
       <h2>"Edit position"</h2>
-      <JobFields job={edit @draft}/>
+      if is_asked_about {
+        <p>"A referee has been asked about {entry.job.employer}, so only the dates can change."</p>
+        <DatesFields dates={edit @draft.dates} ongoing="I still work there"/>
+      } else {
+        <JobFields job={edit @draft}/>
+      }
       <FormButtons submit="Save" on.cancel={on.close()}/>
     </form>
   </dialog.Dialog>
