@@ -95,6 +95,7 @@ pub check AsReferee {
   pub readonly candidate: Text,
   pub readonly employer: Text,
   pub readonly title: Text,
+  pub readonly is_closed: Bool,
   pub readonly reply: Reply,
 }
 
@@ -109,6 +110,7 @@ pub fn as_referee(db: State, user: User, id: Str) -> AsReferee {
     candidate: saved.candidate.name,
     employer: position.job.employer,
     title: position.job.title,
+    is_closed: saved.is_closed,
     reply: reply_to(db, user, id),
   }
 }

@@ -1,6 +1,7 @@
-// A recruiter opens checks and lists them.
+// A recruiter opens, lists, closes and deletes checks.
 import calls
 import server/backend { Tx, User }
+import server/store
 import ../share/words { Comment, Contact, JobTitle }
 import ./access
 import ./rows { Check }
@@ -35,9 +36,40 @@ export mutation open(
 // Lets the candidate correct their history. They're shown the note.
 export mutation send_back(user: User, edit db: State, id: Text, note: Comment) {
   saved = access.as_recruiter(db, user, id).check
+  rows.refuse_if_closed(saved.is_closed)
   if saved.history is not :sent {
     fail calls.invalid("{saved.candidate.name} can already change their history.")
   }
 
   db.checks.put(id, Check { ..saved, history: :sent_back(note) })
+}
+
+export mutation set_closed(user: User, edit db: State, id: Text, is_closed: Bool) {
+  saved = access.as_recruiter(db, user, id).check
+  db.checks.put(id, Check { ..saved, is_closed })
+}
+
+export mutation delete(user: User, edit db: State, id: Text) {
+  if not access.as_recruiter(db, user, id).check.is_closed {
+    fail calls.invalid("This check is open. Close it before you delete it.")
+  }
+
+  request_ids = db.requests.all_with_key(it => it.check, id).keys()
+  position_ids = db.positions.all_with_key(it => it.check, id).keys()
+  remove_all(edit db.references, request_ids)
+  remove_all(edit db.declines, request_ids)
+  remove_all(edit db.requests, request_ids)
+  remove_all(edit db.positions, position_ids)
+  db.checks.remove(id)
+}
+
+fn remove_all<V: Copy + Owned, By: store.Indexes<Text, V>>(
+  edit table: store.Table<Text, V, store.InMemory, By>,
+  ids: [Text],
+) {
+  claim every id: Text {
+    if ids.has(id) { table.row(id) is none } else { identical(table.row(id), (old table).row(id)) }
+  }
+
+  for id in ids { table.remove(id) }
 }

@@ -18,6 +18,7 @@ pub data History {
   vacancy: Text,
   recruiter: Text,
   status: HistoryStatus,
+  is_closed: Bool,
   may_edit: Bool,
   entries: List<Entry>,
   referees: List<Referee>,
@@ -29,6 +30,7 @@ export query get(user: User, db: State, check_id: Text) -> History {
     vacancy: own.check.vacancy,
     recruiter: account.name_of(db, own.check.recruiter_id),
     status: own.check.history,
+    is_closed: own.check.is_closed,
     may_edit: own.check.awaits_history(),
     entries: entries_of(db, own),
     referees: referees_of(db, own),
@@ -103,6 +105,7 @@ export mutation send(user: User, edit db: State, check_id: Text, seen: Seen<List
 
 fn to_edit(db: State, user: User, check_id: Str) -> access.AsCandidate {
   own = access.as_candidate(db, user, check_id)
+  rows.refuse_if_closed(own.check.is_closed)
   if own.check.history is :sent {
     fail calls.invalid("You've sent your history. To change it, ask the recruiter to send it back.")
   }

@@ -9,7 +9,14 @@ import ./rows { Decline, GivenReference, Reference }
 import ./state { State }
 
 // What a referee is asked, and their own reply.
-pub data Question { recruiter: Text, candidate: Text, employer: Text, title: Text, reply: Reply }
+pub data Question {
+  recruiter: Text,
+  candidate: Text,
+  employer: Text,
+  title: Text,
+  is_closed: Bool,
+  reply: Reply,
+}
 
 export query get(user: User, db: State, id: Text) -> Question {
   own = access.as_referee(db, user, id)
@@ -18,6 +25,7 @@ export query get(user: User, db: State, id: Text) -> Question {
     candidate: own.candidate,
     employer: own.employer,
     title: own.title,
+    is_closed: own.is_closed,
     reply: own.reply,
   }
 }
@@ -31,6 +39,7 @@ export mutation give(
   change: Edit<Reference?>,
 ) -> Reference? {
   own = access.as_referee(db, user, id)
+  rows.refuse_if_closed(own.is_closed)
   reference = change.over(own.reply.reference()) else fail calls.invalid("Fill in the form first.")
   if reference.dates.reach_future(tx.now) {
     fail calls.invalid(
@@ -45,6 +54,7 @@ export mutation give(
 
 export mutation decline(user: User, edit db: State, id: Text, reason: Comment) {
   own = access.as_referee(db, user, id)
+  rows.refuse_if_closed(own.is_closed)
 
   // The candidate would see "Answered" go away, and could guess why.
   if own.reply.reference() is not none {

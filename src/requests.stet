@@ -19,6 +19,7 @@ export mutation ask(
 ) -> Text {
   position_id = about.value.id
   (own, position) = access.position_of_recruiter(db, user, position_id)
+  rows.refuse_if_closed(own.check.is_closed)
   if own.check.history is not :sent {
     fail calls.invalid("Wait for {own.check.candidate.name} to send their history.")
   }
@@ -49,7 +50,8 @@ fn objection_to(db: State, own: access.AsRecruiter, position_id: Str, referee: C
 }
 
 export mutation withdraw(user: User, edit db: State, id: Text) {
-  (_, request) = access.request_of_recruiter(db, user, id)
+  (own, request) = access.request_of_recruiter(db, user, id)
+  rows.refuse_if_closed(own.check.is_closed)
   if db.has_reply(id) {
     fail calls.invalid("{request.referee.name} has already replied.")
   }

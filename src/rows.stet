@@ -1,4 +1,5 @@
 // The rows that the server saves, and the indexes that find them.
+import calls
 import email { Email }
 import server/store
 import ../share/months { Dates }
@@ -19,9 +20,16 @@ pub data Check {
   vacancy: JobTitle,
   opened_at: Moment,
   history: HistoryStatus = :unsent,
+  is_closed: Bool = false,
 }
 
-pub fn Check.awaits_history(self) -> Bool { @history is not :sent }
+pub fn Check.awaits_history(self) -> Bool { @history is not :sent and not @is_closed }
+
+pub fn refuse_if_closed(is_closed: Bool) {
+  if is_closed {
+    fail calls.invalid("This check has been closed, so nothing in it can change.")
+  }
+}
 
 pub data CheckIndexes { recruiter: store.Index<Text> }
 
@@ -47,12 +55,14 @@ pub PositionIndexes is store.Indexes<Text, Position> {
 pub data Request { check_id: Text, position_id: Text, referee: Contact, asked_at: Moment }
 
 pub data RequestIndexes {
+  check: store.Index<Text>,
   position: store.Index<Text>,
   position_and_referee: store.Index<(Text, Text)>,
 }
 
 pub RequestIndexes is store.Indexes<Text, Request> {
   fn add_keys(edit self, _id: Text, request: Request) {
+    @check.add(request.check_id)
     @position.add(request.position_id)
     @position_and_referee.add_unique((request.position_id, "{request.referee.email}"))
   }

@@ -56,12 +56,21 @@ fn is_its_recruiter(check: Check, tx: Tx) -> Bool {
   check.recruiter_id == tx.user_id and tx.role >= Role.recruiter.rank()
 }
 
+// A closed check can only be reopened or deleted. The rules for its other rows ask if it's open.
+pub fn closed_checks_are_fixed(before: State, after: State) -> Bool {
+  after.checks.all_changes(before.checks, (_, old_check, new_check) => {
+    was = old_check else return true
+    now = new_check else return was.is_closed
+    not was.is_closed or now == Check { ..was, is_closed: now.is_closed }
+  })
+}
+
 // ## Positions
 
 pub fn written_by_candidate(before: State, after: State, tx: Tx) -> Bool {
   after.positions.all_old_rows(
     before.positions,
-    was => is_writing_history(before, tx, was.check_id),
+    was => is_writing_history(before, tx, was.check_id) or not after.checks.has(was.check_id),
   )
     and after.positions.all_new_values(
       before.positions,
@@ -72,7 +81,9 @@ pub fn written_by_candidate(before: State, after: State, tx: Tx) -> Bool {
 
 fn is_writing_history(db: State, tx: Tx, check_id: Str) -> Bool {
   check = db.checks.get(check_id) else return false
-  db.has_email(tx.user_id, check.candidate.email) and check.history is not :sent
+  db.has_email(tx.user_id, check.candidate.email)
+    and check.history is not :sent
+    and not check.is_closed
 }
 
 pub fn positions_are_past(before: State, after: State, tx: Tx) -> Bool {
@@ -87,7 +98,7 @@ pub fn asked_positions_stay(before: State, after: State) -> Bool {
   after.positions.all_changes(before.positions, (id, old_position, new_position) => {
     was = old_position else return true
     if not before.is_asked_about(id) { return true }
-    now = new_position else return false
+    now = new_position else return not after.checks.has(was.check_id)
     now == Position { ..was, job: Job { ..was.job, dates: now.job.dates } }
   })
 }
@@ -95,7 +106,10 @@ pub fn asked_positions_stay(before: State, after: State) -> Bool {
 // ## Referees
 
 pub fn asked_by_recruiter(before: State, after: State, tx: Tx) -> Bool {
-  after.requests.all_old_rows(before.requests, was => is_running_check(before, tx, was.check_id))
+  after.requests.all_old_rows(
+    before.requests,
+    was => is_running_check(before, tx, was.check_id) or not after.checks.has(was.check_id),
+  )
     and after.requests.all_new_values(
       before.requests,
       request => request.check_id,
@@ -104,7 +118,7 @@ pub fn asked_by_recruiter(before: State, after: State, tx: Tx) -> Bool {
 }
 
 fn is_running_check(db: State, tx: Tx, check_id: Str) -> Bool {
-  db.checks.get(check_id) is some(check) and is_its_recruiter(check, tx)
+  db.checks.get(check_id) is some(check) and is_its_recruiter(check, tx) and not check.is_closed
 }
 
 pub fn referees_are_outsiders(before: State, after: State) -> Bool {
@@ -141,14 +155,61 @@ pub fn written_by_referee(before: State, after: State, tx: Tx) -> Bool {
 fn is_replying(db: State, tx: Tx, request_id: Str) -> Bool {
   request = db.requests.get(request_id) else return false
   db.has_email(tx.user_id, request.referee.email)
+    and db.checks.get(request.check_id)?.is_closed == false
 }
 
 // A reply could be lost by removing it, or by removing its request. A reference replaces a decline.
 pub fn replies_stay(before: State, after: State) -> Bool {
-  after.references.all_changes(before.references, (_, _, saved) => saved is not none)
-    and after.declines.all_changes(before.declines, (id, _, _) => after.has_reply(id))
+  after.references.all_changes(
+    before.references,
+    (id, _, saved) => saved is not none or is_check_deleted(before, after, id),
+  )
+    and after.declines.all_changes(
+      before.declines,
+      (id, _, _) => after.has_reply(id) or is_check_deleted(before, after, id),
+    )
     and after.requests.all_changes(
       before.requests,
-      (id, _, saved) => saved is not none or not before.has_reply(id),
+      (id, _, saved) => saved is not none
+        or not before.has_reply(id)
+        or is_check_deleted(before, after, id),
+    )
+}
+
+fn is_check_deleted(before: State, after: State, request_id: Str) -> Bool {
+  before.requests.get(request_id) is some(request) and not after.checks.has(request.check_id)
+}
+
+// ## Invariants
+
+pub fn new_rows_have_parents(before: State, after: State) -> Bool {
+  after.positions.all_new_values(before.positions, row => row.check_id, id => after.checks.has(id))
+    and after.requests.all_new_values(
+      before.requests,
+      row => (row.position_id, row.check_id),
+      ids => after.positions.get(ids.0)?.check_id == ids.1,
+    )
+    and after.references.all_changes(
+      before.references,
+      (id, _, saved) => saved is none or after.requests.has(id),
+    )
+    and after.declines.all_changes(
+      before.declines,
+      (id, _, saved) => saved is none or after.requests.has(id),
+    )
+}
+
+pub fn nothing_is_left_behind(before: State, after: State) -> Bool {
+  after.checks.all_changes(
+    before.checks,
+    (id, _, saved) => saved is not none or after.positions.count_by(it => it.check, id) == 0,
+  )
+    and after.positions.all_changes(
+      before.positions,
+      (id, _, saved) => saved is not none or not after.is_asked_about(id),
+    )
+    and after.requests.all_changes(
+      before.requests,
+      (id, _, saved) => saved is not none or not after.has_reply(id),
     )
 }

@@ -47,8 +47,7 @@ pub const store_options: saved_state.Options = saved_state.Options {
   members: members.Options {
     token_transport: :cookie,
     names: :confirmed_emails,
-    // So that an admin who leaves can be removed by another. Any admin can then demote or disable
-    // the rest, so say that in your README.
+    // So that an admin who leaves can be removed by another.
     top_role: Role.admin.rank(),
   },
 }
@@ -94,6 +93,12 @@ pub State is saved_state.Stored {
       tx.keeps_rule("only its recruiter runs a check", rules.run_by_recruiter(before, after, tx))
     proved require kept_control
 
+    kept_closed = tx.keeps_rule(
+      "a closed check is fixed, and only a closed one is deleted",
+      rules.closed_checks_are_fixed(before, after),
+    )
+    proved require kept_closed
+
     kept_history = tx.keeps_rule(
       "only the candidate writes their history, until they send it",
       rules.written_by_candidate(before, after, tx),
@@ -136,5 +141,18 @@ pub State is saved_state.Stored {
 
     kept_replies = tx.keeps_rule("nobody can drop a reply", rules.replies_stay(before, after))
     proved require kept_replies
+  }
+
+  // A release also tests these on the rows that it starts with.
+  fn invariants(before: State, after: State, edit checks: saved_state.Checks) {
+    kept_parents =
+      checks.keeps_rule("every row belongs to a check", rules.new_rows_have_parents(before, after))
+    proved require kept_parents
+
+    // This one isn't proved, since a proof can't assume that the stored rows agree with each other.
+    checks.guard_rule(
+      "nothing is left of what's deleted",
+      rules.nothing_is_left_behind(before, after),
+    )
   }
 }

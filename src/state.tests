@@ -196,3 +196,43 @@ test "nobody can drop a reply" {
     == rule
   expect broken_by("rita", answered_state(), db => db.requests.remove("request")) == rule
 }
+
+fn closed_state() -> State {
+  var sample = answered_state()
+  sample.checks.put("check", Check { ..sample_check(), is_closed: true })
+  sample
+}
+
+test "nothing in a closed check changes" {
+  sent = Check { ..sample_check(), is_closed: true, history: :sent }
+  expect broken_by("rita", closed_state(), db => db.checks.put("check", sent))
+    == "a closed check is fixed, and only a closed one is deleted"
+  expect broken_by("ann", closed_state(), db => db.positions.put("new", position_at("Birch")))
+    == "only the candidate writes their history, until they send it"
+  expect broken_by("rita", closed_state(), db => db.requests.put("new", request_to("Cy")))
+    == "only the recruiter asks referees"
+  expect broken_by("bo", closed_state(), db => db.references.put("request", rated_by("bo", 5)))
+    == "only the referee writes their reply"
+}
+
+fn remove_rows(edit db: State, except: Str = "") {
+  db.checks.remove("check")
+  if except != "position" { db.positions.remove("acme") }
+  if except != "request" { db.requests.remove("request") }
+  if except != "reference" { db.references.remove("request") }
+}
+
+test "only a closed check is deleted, and with all of its rows" {
+  expect broken_by("rita", closed_state(), db => remove_rows(edit db)) == ""
+  expect broken_by("rita", answered_state(), db => remove_rows(edit db))
+    == "a closed check is fixed, and only a closed one is deleted"
+  left = each("position", "request", "reference")
+  expect broken_by("rita", closed_state(), db => remove_rows(edit db, except: left))
+    == "nothing is left of what's deleted"
+}
+
+test "every row belongs to a check" {
+  stray = Request { ..request_to("Cy"), position_id: "elsewhere" }
+  expect broken_by("rita", sent_state(), db => db.requests.put("new", stray))
+    == "every row belongs to a check"
+}

@@ -44,6 +44,7 @@ view HistoryScreen(id: Text) at "/history/{id}" in ReadingPage {
 
 view Guidance(own: History) {
   match own.status {
+    _ if own.is_closed => <p class="alert">"{own.recruiter} has closed this check."</p>
     :unsent => <p class="alert">
       "List your positions with their first and last months, and send them when they're all here."
     </p>

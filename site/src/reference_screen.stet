@@ -22,7 +22,12 @@ view ReferenceScreen(id: Text) at "/references/{id}" in ReadingPage {
   <p class="alert">
     "Only {@question.recruiter} can read what you say. {@question.candidate} sees whether you've answered, and nothing more."
   </p>
-  if @question.reply is :waiting or @is_revising {
+  if @question.is_closed {
+    <p class="alert warning">
+      "{@question.recruiter} has closed this check, and needs nothing more."
+    </p>
+    <OwnReply question={@question}/>
+  } else if @question.reply is :waiting or @is_revising {
     <ReferenceForm
       id={id}
       candidate={@question.candidate}
@@ -51,14 +56,16 @@ view OwnReply(question: Question, on.revise) {
     :given(reference, _) => <section>
       <header>
         <h2>"Thank you. Your reference has been sent."</h2>
-        <button on.click={on.revise()}>"Revise it"</button>
+        if not question.is_closed { <button on.click={on.revise()}>"Revise it"</button> }
       </header>
       <OwnReference reference={reference}/>
     </section>
     :declined(reason) => <section>
       <header>
         <h2>"You declined to give a reference."</h2>
-        <button on.click={on.revise()}>"Give one after all"</button>
+        if not question.is_closed {
+          <button on.click={on.revise()}>"Give one after all"</button>
+        }
       </header>
       if not reason.is_blank() { <blockquote>{reason}</blockquote> }
     </section>
