@@ -42,6 +42,8 @@ pub fn as_recruiter(db: State, user: User, id: Str, refusal: Str = no_check) -> 
   AsRecruiter { id, check: saved }
 }
 
+pub fn AsRecruiter.positions(self, db: State) -> List<(Text, Position)> { positions_in(db, @id) }
+
 pub fn AsRecruiter.requests_about(self, db: State, position_id: Str) -> List<(Text, Request)> {
   requests_in(db, @id, position_id)
 }

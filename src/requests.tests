@@ -8,20 +8,21 @@ import ./people { invited }
 
 with scenarios
 
-// Rita's check on Ann, who has sent a history of one position: Acme, for all of 2020.
-pub data Scene { rita: TestClient, ann: TestClient, id: Text, acme: Entry }
+// Rita's check on Ann, and one of her positions.
+pub data Scene { rita: TestClient, ann: TestClient, id: Text, entry: Entry }
 
+// Ann has sent a history of one position: Acme, for all of 2020.
 pub fn ready_for_referees() -> Scene {
   (rita, ann, id) = opened()
   acme = job("Acme", "2020-01", "2020-12")
   entry = Entry { id: ann.send(Server.history.add(id, acme)), job: acme }
   send_history(ann, id)
-  Scene { rita, ann, id, acme: entry }
+  Scene { rita, ann, id, entry }
 }
 
 // Returns the request's id.
 pub fn Scene.ask(self, name: Str) -> Text {
-  @rita.send(Server.requests.ask(Seen.of(@acme), contact(name)))
+  @rita.send(Server.requests.ask(Seen.of(@entry), contact(name)))
 }
 
 test "a referee can't be the candidate, the recruiter or someone who was already asked" {
@@ -53,7 +54,7 @@ test "only a check's own recruiter asks, withdraws or sends the history back" {
       (scene.ann, calls.CallErrorKind.forbidden),
       (invited("Rob", :admin).0, calls.CallErrorKind.not_found),
     ] {
-      expect other.send(Server.requests.ask(Seen.of(scene.acme), contact("Cy"))) fails e
+      expect other.send(Server.requests.ask(Seen.of(scene.entry), contact("Cy"))) fails e
         and e.kind == kind
       expect other.send(Server.requests.withdraw(request_id)) fails e and e.kind == kind
       expect other.send(Server.checks.send_back(scene.id, "")) fails e and e.kind == kind
@@ -64,7 +65,7 @@ test "only a check's own recruiter asks, withdraws or sends the history back" {
 test "a history that's sent back can be corrected, but keeps what referees were asked about" {
   play(() => {
     scene = ready_for_referees()
-    Scene { rita, ann, id, acme } = scene
+    Scene { rita, ann, id, entry: acme } = scene
     _ = scene.ask("Bo")
     rita.send(Server.checks.send_back(id, "Wasn't it 2019?"))
     expect ann.send(Server.history.get(id)).status == :sent_back("Wasn't it 2019?")

@@ -7,6 +7,7 @@ import ./checks
 import ./history
 import ./people
 import ./references
+import ./report
 import ./requests
 import ./reset
 import ./state { database }
@@ -25,6 +26,7 @@ pub fn add(edit router: backend.Router) {
   history.add_routes(edit router)
   people.add_routes(edit router)
   references.add_routes(edit router)
+  report.add_routes(edit router)
   requests.add_routes(edit router)
   reset.add_routes(edit router)
   backend.add_sign_out(edit router, database)

@@ -1,0 +1,95 @@
+// All that a recruiter sees of one check.
+import server/backend { User }
+import ../share/coverage { Coverage, Opinion, Tenure }
+import ../share/ratings { Relationship }
+import ../share/words { Contact }
+import ./access { AsRecruiter, Reply }
+import ./findings { Dispute, Mismatch, Statement }
+import ./history { Entry }
+import ./rows { HistoryStatus }
+import ./state { State }
+
+// `id` is the request's.
+pub data RefereeReport { key id: Text, contact: Contact, asked_at: Moment, reply: Reply }
+
+pub data PositionReport {
+  entry: Entry,
+  referees: List<RefereeReport>,
+  coverage: Coverage,
+  disputes: List<Dispute>,
+  mismatches: List<Mismatch>,
+}
+
+pub data Report {
+  candidate: Contact,
+  vacancy: Text,
+  history: HistoryStatus,
+  is_closed: Bool,
+  positions: List<PositionReport>,
+  coverage: Coverage,
+  covered_by_boss: Int,
+  asked: Int,
+  answered: Int,
+}
+
+export query get(user: User, db: State, id: Text) -> Report {
+  of_check(db, user, access.as_recruiter(db, user, id))
+}
+
+pub fn of_check(db: State, user: User, own: AsRecruiter) -> Report {
+  positions = own.positions(db).map(((id, position)) => {
+    of_position(Entry { id, job: position.job }, referees_of(db, user, own, id))
+  })
+
+  referees = positions.flat_map(position => position.referees)
+  Report {
+    candidate: own.check.candidate,
+    vacancy: own.check.vacancy,
+    history: own.check.history,
+    is_closed: own.check.is_closed,
+    coverage: coverage_by(positions, Relationship.all),
+    covered_by_boss: coverage_by(positions, [:boss]).covered,
+    asked: referees.size,
+    answered: referees.count(referee => referee.reply.reference() is not none),
+    positions,
+  }
+}
+
+fn referees_of(db: State, user: User, own: AsRecruiter, position_id: Str) -> List<RefereeReport> {
+  own.requests_about(db, position_id).map(((id, request)) => RefereeReport {
+    id,
+    contact: request.referee,
+    asked_at: request.asked_at,
+    reply: access.reply_to(db, user, id),
+  })
+}
+
+fn of_position(entry: Entry, referees: [RefereeReport]) -> PositionReport {
+  period = entry.job.dates.period()
+  statements = statements_by(referees, Relationship.all)
+  PositionReport {
+    entry,
+    referees,
+    coverage: coverage.of_history([tenure(entry, statements)]),
+    disputes: findings.disputes(period, statements),
+    mismatches: findings.mismatches(period, statements),
+  }
+}
+
+fn coverage_by(positions: [PositionReport], relationships: [Relationship]) -> Coverage {
+  tenures = positions.map(it => tenure(it.entry, statements_by(it.referees, relationships)))
+  coverage.of_history(tenures)
+}
+
+fn tenure(entry: Entry, statements: [Statement]) -> Tenure {
+  Tenure { period: entry.job.dates.period(), opinions: statements.map(it => it.opinion) }
+}
+
+fn statements_by(referees: [RefereeReport], relationships: [Relationship]) -> List<Statement> {
+  referees.filter_map(referee => {
+    reference = try referee.reply.reference()
+    if not relationships.has(reference.relationship) { return none }
+    opinion = Opinion { period: reference.dates.period(), rating: reference.rating }
+    some(Statement { name: referee.contact.name, opinion })
+  })
+}
