@@ -134,7 +134,7 @@ pub fn disputed_months(position: Period, one: Opinion, other: Opinion) -> Period
 }
 
 // Returns the period from the first month worked to the last.
-pub fn span(history: [Tenure]) -> Period? {
+fn span(history: [Tenure]) -> Period? {
   claim every month: Int {
     if is_worked(history, month) { result is some(whole) and whole.has(month) }
   }
@@ -199,4 +199,9 @@ pub fn Coverage.percent(self) -> Int {
 
 pub fn Coverage.gaps(self) -> List<Period> {
   @stretches.filter(stretch => stretch.standing is :gap).map(stretch => stretch.period)
+}
+
+// From the first month worked to the last, or none for an empty history.
+pub fn Coverage.period(self) -> Period? {
+  Period { first: (try @stretches.first()).period.first, last: (try @stretches.last()).period.last }
 }

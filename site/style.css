@@ -2,7 +2,12 @@
 
 @palette { color: #27478c; gray: warm }
 
-:root { --font-heading: "Iowan Old Style", "Palatino Linotype", Palatino, Charter, Georgia, serif }
+:root {
+  --font-heading: "Iowan Old Style", "Palatino Linotype", Palatino, Charter, Georgia, serif;
+  --covered: light-dark(#2c8567, #43b08b);
+  --uncovered: light-dark(#c07f0a, #e0a63a);
+  --disputed: light-dark(#c22f4a, #e8647b);
+}
 
 main.reading { max-width: 48rem }
 

@@ -1,4 +1,5 @@
 import calls { Seen }
+import test_tabs { BrowserTab, css }
 import server/scenarios
 import ../share/months { dates }
 import ../share/words { contact }
@@ -69,5 +70,67 @@ test "only its recruiter gets a report, and only while they're a recruiter" {
     expect rita.send(reading).candidate.name == "Ann"
     admin.send(Server.people.set_role(rita_id, :member))
     expect rita.send(reading) fails e and e.message == "Only a recruiter can do that."
+  })
+}
+
+// ## Through the page
+
+// Whether a lane of the timeline has this bar, `start` months along and `size` months long.
+fn has_bar(tab: BrowserTab, lane: Str, kind: Str, label: Str, start: Int, size: Int) -> Bool {
+  style = tab.attribute(css("{lane} .bar.{kind}[aria-label*='{label}']"), "style") else ""
+  style.contains("--start: {start};") and style.contains("--size: {size};")
+}
+
+test "the totals and the timeline match what was worked out by hand" with test_tabs {
+  play(() => {
+    scene = under_way()
+    tab = scene.rita.open_tab("/checks/{scene.id}")
+    expect tab.texts(css(".stats dd")) == [
+      "67%", "88 of 130 months, 82 by a boss", "42 months", "Longest: Sep 2015 – Aug 2017", "1",
+      "Ratings two or more points apart", "4", "of 6 asked for",
+    ]
+    expect tab.texts(css(".share"))
+      == ["88 of 130 months", "48 of 57 months", "40 of 52 months", "0 of 24 months"]
+    expect tab.texts(css(".lane.referee small")) == [
+      "Boss, rates 4", "Colleague, rates 5", "Boss, rates 5", "Colleague, rates 2", "Declined",
+      "No reply yet",
+    ]
+
+    // The axis has the 156 months from January 2015 to December 2027.
+    years = tab.texts(css(".years span"))
+    expect (years.size, years[0], years[12]) == (13, "2015", "2027")
+    expect tab.attribute(css(".whole .track"), "style") == "--months: 156;"
+    expect tab.count(css(".whole .bar")) == 7
+    expect has_bar(tab, ".whole", "gap", "Sep 2015 – Aug 2017", 8, 24)
+    expect has_bar(tab, ".whole", "between_positions", "Sep 2017 – Feb 2018", 32, 6)
+    expect has_bar(tab, ".whole", "covered", "Mar 2018 – Dec 2019", 38, 22)
+    expect has_bar(tab, ".whole", "disputed", "Jan 2020 – Dec 2020", 60, 12)
+    expect has_bar(tab, ".whole", "covered", "Jan 2021 – Jun 2021", 72, 6)
+    expect has_bar(tab, ".whole", "gap", "Jul 2021 – Dec 2022", 78, 18)
+    expect has_bar(tab, ".whole", "covered", "Jan 2023 – Dec 2026", 96, 48)
+
+    lumen = "[aria-label='Design Lead at Lumen Health']"
+    expect has_bar(tab, lumen, "gap", "Apr 2022 – Dec 2022", 87, 9)
+    expect has_bar(tab, lumen, "boss", "Di speaks for Jan 2023 – Dec 2026", 96, 48)
+    expect has_bar(tab, lumen, "stated", "Di says Jan 2023 – Mar 2027", 96, 51)
+  })
+}
+
+test "a referee who is out by decades covers nothing, and doesn't stretch the timeline"
+    with test_tabs {
+  play(() => {
+    scene = requests.ready_for_referees()
+    _ = joined("Bo").send(giving(scene.ask("Bo"), reference("1990-01", "1990-12", 5)))
+    tab = scene.rita.open_tab("/checks/{scene.id}")
+    expect tab.texts(css(".years span")) == ["2019", "2020"]
+    expect tab.is_visible("0%") and tab.is_visible("Off the chart: Jan 1990 – Dec 1990")
+  })
+}
+
+test "a check with no positions says why it has no timeline" with test_tabs {
+  play(() => {
+    (rita, _, id) = opened()
+    tab = rita.open_tab("/checks/{id}")
+    expect tab.is_visible("There's no timeline, since Ann hasn't added any positions.")
   })
 }

@@ -8,6 +8,7 @@ import ./checks_screen
 import ./history_screen
 import ./people_screen
 import ./reference_screen
+import ./report_screen
 import ./reset_screens
 import ./sign_in { SignInForm }
 

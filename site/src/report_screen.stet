@@ -1,0 +1,59 @@
+// The recruiter's screen for one check.
+import ../../src/report { Report }
+import ./layout { Shell }
+import ./timeline { Timeline }
+
+view ReportScreen(id: Text) at "/checks/{id}" in Shell {
+  live found = await Server.report.get(id)
+  live candidate = @found.candidate
+
+  <title>{@candidate.name}</title>
+  <main class="flow">
+    <header>
+      <hgroup>
+        <h1>{@candidate.name}</h1>
+        <p>"Applying for {@found.vacancy} · {@candidate.email}"</p>
+      </hgroup>
+    </header>
+    if @found.positions.is_empty() {
+      <p class="empty">
+        "There's no timeline, since {@candidate.name} hasn't added any positions."
+      </p>
+    } else {
+      <Totals found={@found}/>
+      <Timeline report={@found}/>
+    }
+  </main>
+}
+
+view Totals(found: Report) {
+  whole = found.coverage
+  disputes = found.positions.sum(position => position.disputes.size)
+
+  <dl class="stats">
+    <div>
+      <dt>"Covered"</dt>
+      <dd>"{whole.percent()}%"</dd>
+      <dd>
+        "{whole.covered} of {whole.worked.with_noun("month", "months")}, {found.covered_by_boss} by a boss"
+      </dd>
+    </div>
+    <div>
+      <dt>"Nobody can speak for"</dt>
+      <dd>{(whole.worked - whole.covered).with_noun("month", "months")}</dd>
+      if whole.gaps().max_by(gap => gap.size()) is some(longest) {
+        <dd>"Longest: {longest.label()}"</dd>
+      }
+    </div>
+    <div>
+      <dt>"Sharp disagreements"</dt>
+      <dd>"{disputes}"</dd>
+      <dd>"Ratings two or more points apart"</dd>
+    </div>
+    <div>
+      <dt>"References"</dt>
+      <dd>"{found.answered}"</dd>
+      <dd>"of {found.asked} asked for"</dd>
+    </div>
+  </dl>
+}

@@ -1,0 +1,56 @@
+// The parts that draw months along an axis.
+import ../../share/coverage { Coverage, Standing }
+import ../../share/months { Period, length_label }
+
+table standing_label(standing: Standing) -> Str {
+  :covered           => "Covered"
+  :disputed          => "Covered, but referees disagree"
+  :gap               => "Nobody can speak for it"
+  :between_positions => "Between positions"
+}
+
+// One line of a timeline, which is as long as `axis`.
+pub view Track(axis: Period, children: view()) {
+  <div class="track" style.--months={axis.size()}>children()</div>
+}
+
+// Goes in a Track, over the months of `period` that are on its axis.
+pub view Bar(axis: Period, period: Period, label: Str, children: view(), ...div) {
+  shown = period.overlap(axis) else return
+
+  <div
+    class="bar"
+    role="img"
+    aria-label={label}
+    data-tip={label}
+    style.--start={shown.first - axis.first}
+    style.--size={shown.size()}
+    ...
+  >
+    children()
+  </div>
+}
+
+// Shows which months are covered, which are gaps and which are disputed.
+pub view CoverageTrack(axis: Period, coverage: Coverage) {
+  <Track axis={axis}>
+    for stretch in coverage.stretches key stretch.period.first {
+      period = stretch.period
+      <Bar
+        axis={axis}
+        period={period}
+        label="{standing_label(stretch.standing)}: {period.label()} ({length_label(period.size())})"
+        class="stretch {stretch.standing.name}"
+      />
+    }
+  </Track>
+}
+
+pub view Legend() {
+  <ul class="legend">
+    for standing in [Standing.covered, :disputed, :gap, :between_positions] {
+      <li><i class="stretch {standing.name}"></i>{standing_label(standing)}</li>
+    }
+    <li><i class="stated"></i>"A referee's months outside the position"</li>
+  </ul>
+}
