@@ -53,6 +53,8 @@ pub fn Period.label(self) -> Text {
   if @first == @last { month_label(@first) } else { "{month_label(@first)} – {month_label(@last)}" }
 }
 
+pub fn Period.label_with_length(self) -> Text { "{@label()} · {length_label(@size())}" }
+
 // A period as people enter it.
 pub data Dates {
   start_month: MonthOfYear,

@@ -134,3 +134,52 @@ test "a check with no positions says why it has no timeline" with test_tabs {
     expect tab.is_visible("There's no timeline, since Ann hasn't added any positions.")
   })
 }
+
+test "each position lists what to follow up, and what its referees said" with test_tabs {
+  play(() => {
+    scene = under_way()
+    tab = scene.rita.open_tab("/checks/{scene.id}")
+    expect tab.texts(css(".findings li > *")) == [
+      "Nobody can speak for 9 months",
+      "Apr 2022 – Dec 2022",
+      "Di's dates don't fit",
+      "3 of their months are outside this position, and don't count.",
+      "Bo and Cy sharply disagree",
+      "They rate the work 5 and 2, and share Jan 2020 – Dec 2020.",
+      "Nobody can speak for 1 year",
+      "Jul 2021 – Jun 2022",
+      "Nobody can speak for 2 years",
+      "Sep 2015 – Aug 2017",
+    ]
+    expect tab.texts(css(".replies strong")) == ["Di", "Gus", "Bo", "Cy", "Eli", "Flo"]
+    expect tab.texts(css(".replies .rating")) == ["Strong", "Outstanding", "Outstanding", "Weak"]
+    expect tab.texts(css(".replies .badge")) == ["Declined", "No reply yet"]
+    expect tab.texts(css(".replies p"))[3] == "Colleague, Jan 2020 – Jun 2021 · 1 year 6 months"
+    expect tab.texts(css(".replies blockquote")).map(it => Text(it.first_bytes(8)))
+      == ["She rebu", "Talented", "The bank"]
+  })
+}
+
+test "a recruiter asks and withdraws on the page, and sees an answer arrive" with test_tabs {
+  play(() => {
+    scene = requests.ready_for_referees()
+    tab = scene.rita.open_tab("/checks/{scene.id}")
+    for name in ["Bo", "Cy", "Ann"] {
+      tab.click("Ask a referee about Acme")
+      tab.type("Referee's name", name)
+      tab.type("Referee's email", "{name}@example.com")
+      tab.click("Ask")
+    }
+
+    expect tab.texts(css(".field-error")) == ["A candidate can't be their own referee."]
+    tab.click("Cancel")
+    tab.click("Withdraw the request to Cy")
+    tab.click("Withdraw it")
+    expect tab.texts(css(".replies strong")) == ["Bo"]
+
+    request_id = scene.rita.send(Server.report.get(scene.id)).positions[0].referees[0].id
+    _ = joined("Bo").send(giving(request_id, reference("2020-01", "2020-12", 4)))
+    expect scenarios.becomes_true(5s, () => tab.is_visible("100%"))
+    expect tab.texts(css(".findings li")) == ["Every month is covered"]
+  })
+}

@@ -3,7 +3,6 @@ import avatar { Avatar }
 import calls
 import icons { Icon }
 import widgets/dialog
-import ../../share/months
 import ../../src/history { Entry, History, Referee }
 import ./layout { ReadingPage }
 import ./position_dialogs { AddPosition, EditPosition }
@@ -60,14 +59,13 @@ view Guidance(own: History) {
 
 view EntryRow(entry: Entry, may_edit: Bool, is_asked_about: Bool) {
   live decision = calls.deciding_on(entry)
-  live period = entry.job.dates.period()
   live name = "{entry.job.title} at {entry.job.employer}"
   var is_editing = false
 
   <li>
     <div>
       <strong>{@name}</strong>
-      <small>"{@period.label()} · {months.length_label(@period.size())}"</small>
+      <small>{entry.job.dates.period().label_with_length()}</small>
     </div>
     if may_edit {
       <button class="ghost small" aria-label="Edit {@name}" on.click={@is_editing = true}>

@@ -1,5 +1,4 @@
 // The referee's screen, which has one request and their own reply to it.
-import ../../share/months
 import ../../src/references { Question }
 import ../../src/rows { Reference }
 import ./layout { ReadingPage }
@@ -73,11 +72,9 @@ view OwnReply(question: Question, on.revise) {
 }
 
 view OwnReference(reference: Reference) {
-  live period = reference.dates.period()
-
   <dl class="facts">
     <dt>"You worked together"</dt>
-    <dd>"{@period.label()} · {months.length_label(@period.size())}"</dd>
+    <dd>{reference.dates.period().label_with_length()}</dd>
     <dt>"You were their"</dt>
     <dd>{reference.relationship.label}</dd>
     <dt>"Your rating"</dt>

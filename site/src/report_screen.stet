@@ -1,6 +1,7 @@
 // The recruiter's screen for one check.
 import ../../src/report { Report }
 import ./layout { Shell }
+import ./position_report { PositionSection }
 import ./timeline { Timeline }
 
 view ReportScreen(id: Text) at "/checks/{id}" in Shell {
@@ -22,6 +23,14 @@ view ReportScreen(id: Text) at "/checks/{id}" in Shell {
     } else {
       <Totals found={@found}/>
       <Timeline report={@found}/>
+    }
+    for position in @found.positions key position.entry.id {
+      is_open = not @found.is_closed
+      <PositionSection
+        position={position}
+        is_open={is_open}
+        may_ask={is_open and @found.history is :sent}
+      />
     }
   </main>
 }

@@ -1,6 +1,6 @@
 // The parts that draw months along an axis.
 import ../../share/coverage { Coverage, Standing }
-import ../../share/months { Period, length_label }
+import ../../share/months { Period }
 
 table standing_label(standing: Standing) -> Str {
   :covered           => "Covered"
@@ -35,11 +35,10 @@ pub view Bar(axis: Period, period: Period, label: Str, children: view(), ...div)
 pub view CoverageTrack(axis: Period, coverage: Coverage) {
   <Track axis={axis}>
     for stretch in coverage.stretches key stretch.period.first {
-      period = stretch.period
       <Bar
         axis={axis}
-        period={period}
-        label="{standing_label(stretch.standing)}: {period.label()} ({length_label(period.size())})"
+        period={stretch.period}
+        label="{standing_label(stretch.standing)}: {stretch.period.label_with_length()}"
         class="stretch {stretch.standing.name}"
       />
     }

@@ -1,0 +1,113 @@
+// One position on the recruiter's screen: what to follow up, and what each referee said.
+import avatar { Avatar }
+import widgets/dialog
+import widgets/relative_time { RelativeTime }
+import ../../share/months { length_label }
+import ../../src/report { PositionReport, RefereeReport }
+import ../../src/requests
+import ./ask_dialog { AskButton }
+import ./rating { RatingDots }
+
+pub view PositionSection(position: PositionReport, is_open: Bool, may_ask: Bool) {
+  job = position.entry.job
+
+  <section aria-label="{job.title} at {job.employer}">
+    <header>
+      <hgroup>
+        <h2>"{job.title} at {job.employer}"</h2>
+        <p>{job.dates.period().label_with_length()}</p>
+      </hgroup>
+      if may_ask {
+        <AskButton entry={position.entry} gaps={position.coverage.gaps()}/>
+      }
+    </header>
+    <div class="details">
+      <Findings position={position}/>
+      if position.referees.is_empty() {
+        <p class="empty">"Nobody has been asked about this position."</p>
+      } else {
+        <ul class="replies">
+          for referee in position.referees { <RefereeCard referee={referee} is_open={is_open}/> }
+        </ul>
+      }
+    </div>
+  </section>
+}
+
+view Findings(position: PositionReport) {
+  <ul class="findings">
+    for i, dispute in position.disputes key i {
+      (higher, lower) = (dispute.higher, dispute.lower)
+      <li class="dispute">
+        <strong>"{higher.name} and {lower.name} sharply disagree"</strong>
+        <span>
+          "They rate the work {higher.opinion.rating} and {lower.opinion.rating}, and share {dispute.period.label()}."
+        </span>
+      </li>
+    }
+    for gap in position.coverage.gaps() key gap.first {
+      <li class="uncovered">
+        <strong>"Nobody can speak for {length_label(gap.size())}"</strong>
+        <span>{gap.label()}</span>
+      </li>
+    }
+    for i, mismatch in position.mismatches key i {
+      <li>
+        <strong>"{mismatch.name}'s dates don't fit"</strong>
+        <span>
+          "{mismatch.months_outside} of their months are outside this position, and don't count."
+        </span>
+      </li>
+    }
+    if position.coverage.gaps().is_empty() {
+      <li class="complete"><strong>"Every month is covered"</strong></li>
+    }
+  </ul>
+}
+
+view RefereeCard(referee: RefereeReport, is_open: Bool) {
+  <li class="card">
+    <div class="who">
+      <Avatar name={referee.contact.name}/>
+      <div><strong>{referee.contact.name}</strong><small>"{referee.contact.email}"</small></div>
+      match referee.reply {
+        :waiting => <span class="badge">"No reply yet"</span>
+        :declined(_) => <span class="badge warning">"Declined"</span>
+        :given(reference, _) => <RatingDots rating={reference.rating}/>
+      }
+    </div>
+    match referee.reply {
+      :waiting => <Unanswered referee={referee} is_open={is_open}/>
+      :declined(reason) => if not reason.is_blank() { <blockquote>{reason}</blockquote> }
+      :given(reference, at) => {
+        <div class="row">
+          <p>"{reference.relationship.label}, {reference.dates.period().label_with_length()}"</p>
+          <small class="end">"Answered " <RelativeTime at={at} is_past={true}/></small>
+        </div>
+        if not reference.comment.is_blank() { <blockquote>{reference.comment}</blockquote> }
+      }
+    }
+  </li>
+}
+
+view Unanswered(referee: RefereeReport, is_open: Bool) {
+  live name = referee.contact.name
+
+  <div class="row">
+    <small>"Asked " <RelativeTime at={referee.asked_at} is_past={true}/></small>
+    if is_open {
+      <button
+        class="ghost small end"
+        aria-label="Withdraw the request to {@name}"
+        on.click={
+          question = "Withdraw the request to {@name}?"
+          if await dialog.confirm(question, accept: "Withdraw it", is_destructive: true) {
+            await Server.requests.withdraw(referee.id)
+          }
+        }
+      >
+        "Withdraw"
+      </button>
+    }
+  </div>
+}
