@@ -21,3 +21,5 @@ fieldset[name=code] { display: contents }
 .me { display: flex; align-items: center; gap: .5rem; color: inherit; text-decoration: none }
 main > .alert { max-width: none }
 blockquote { white-space: pre-line; overflow-wrap: anywhere }
+
+@media print { .screen-only { display: none } }

@@ -183,3 +183,26 @@ test "a recruiter asks and withdraws on the page, and sees an answer arrive" wit
     expect tab.texts(css(".findings li")) == ["Every month is covered"]
   })
 }
+
+test "a recruiter sends a history back, closes the check and deletes it" with test_tabs {
+  play(() => {
+    scene = requests.ready_for_referees()
+    _ = scene.ask("Bo")
+    tab = scene.rita.open_tab("/checks/{scene.id}")
+    tab.click("More")
+    expect not tab.is_visible("Delete check")
+    tab.click("Send history back")
+    tab.type("What should they correct?", "Add your first job.")
+    tab.click("Send back")
+    expect scene.ann.send(Server.history.get(scene.id)).status == :sent_back("Add your first job.")
+    expect not tab.is_visible("Ask a referee about Acme")
+
+    tab.click("Close check")
+    expect tab.is_visible("Reopen check") and not tab.is_visible("Withdraw the request to Bo")
+    tab.click("More")
+    tab.click("Delete check")
+    tab.click("Delete it")
+    expect tab.is_visible("The check on Ann has been deleted.")
+      and tab.texts(css("h1")) == ["Checks"]
+  })
+}

@@ -1,5 +1,6 @@
 // The recruiter's screen for one check.
 import ../../src/report { Report }
+import ./check_actions { CheckActions }
 import ./layout { Shell }
 import ./position_report { PositionSection }
 import ./timeline { Timeline }
@@ -15,7 +16,9 @@ view ReportScreen(id: Text) at "/checks/{id}" in Shell {
         <h1>{@candidate.name}</h1>
         <p>"Applying for {@found.vacancy} · {@candidate.email}"</p>
       </hgroup>
+      <CheckActions id={id} found={@found}/>
     </header>
+    <Status found={@found}/>
     if @found.positions.is_empty() {
       <p class="empty">
         "There's no timeline, since {@candidate.name} hasn't added any positions."
@@ -33,6 +36,18 @@ view ReportScreen(id: Text) at "/checks/{id}" in Shell {
       />
     }
   </main>
+}
+
+view Status(found: Report) {
+  if found.is_closed {
+    <p class="alert">"This check is closed, so nobody can change anything in it."</p>
+  } else if found.history is not :sent {
+    <div class="alert warning row">
+      <p>
+        "{found.candidate.name} is working on their history. You can ask referees once they've sent it."
+      </p>
+    </div>
+  }
 }
 
 view Totals(found: Report) {
