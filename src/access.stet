@@ -62,6 +62,10 @@ pub fn request_of_recruiter(db: State, user: User, id: Str) -> (AsRecruiter, Req
 
 // ## Candidates
 
+pub fn checks_of_candidate(db: State, user: User) -> List<(Text, Check)> {
+  db.checks.all_with_key(it => it.candidate, "{own_account(db, user).email}").to_list()
+}
+
 // A check that's about the user.
 pub check AsCandidate { pub readonly id: Text, pub readonly check: Check }
 
@@ -89,6 +93,10 @@ pub fn position_of_candidate(db: State, user: User, id: Str) -> Position {
 }
 
 // ## Referees
+
+pub fn request_ids_of_referee(db: State, user: User) -> List<Text> {
+  db.requests.all_with_key(it => it.referee, "{own_account(db, user).email}").keys()
+}
 
 // All that a referee may know about a request that was made to them. It leaves out the position's
 // dates, so that the ones they state are from their own memory.

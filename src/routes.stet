@@ -5,6 +5,7 @@ import ./account
 import ./account_mail
 import ./checks
 import ./history
+import ./inbox
 import ./people
 import ./references
 import ./report
@@ -24,6 +25,7 @@ pub fn add(edit router: backend.Router) {
   account.add_routes(edit router)
   checks.add_routes(edit router)
   history.add_routes(edit router)
+  inbox.add_routes(edit router)
   people.add_routes(edit router)
   references.add_routes(edit router)
   report.add_routes(edit router)

@@ -31,10 +31,13 @@ pub fn refuse_if_closed(is_closed: Bool) {
   }
 }
 
-pub data CheckIndexes { recruiter: store.Index<Text> }
+pub data CheckIndexes { recruiter: store.Index<Text>, candidate: store.Index<Text> }
 
 pub CheckIndexes is store.Indexes<Text, Check> {
-  fn add_keys(edit self, _id: Text, check: Check) { @recruiter.add(check.recruiter_id) }
+  fn add_keys(edit self, _id: Text, check: Check) {
+    @recruiter.add(check.recruiter_id)
+    @candidate.add("{check.candidate.email}")
+  }
 }
 
 // ## Positions
@@ -57,6 +60,7 @@ pub data Request { check_id: Text, position_id: Text, referee: Contact, asked_at
 pub data RequestIndexes {
   check: store.Index<Text>,
   position: store.Index<Text>,
+  referee: store.Index<Text>,
   position_and_referee: store.Index<(Text, Text)>,
 }
 
@@ -64,6 +68,7 @@ pub RequestIndexes is store.Indexes<Text, Request> {
   fn add_keys(edit self, _id: Text, request: Request) {
     @check.add(request.check_id)
     @position.add(request.position_id)
+    @referee.add("{request.referee.email}")
     @position_and_referee.add_unique((request.position_id, "{request.referee.email}"))
   }
 }

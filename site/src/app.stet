@@ -1,11 +1,14 @@
 // The page. Each screen is a view with an address. To add one, write it in a file of its own and
 // import that file here.
 import calls { CallError }
+import router
 import site
-import ./layout { Layout }
+import ../../src/account
+import ./layout { Layout, Shell }
 import ./account_screen
 import ./checks_screen
 import ./history_screen
+import ./inbox_screen
 import ./people_screen
 import ./reference_screen
 import ./report_screen
@@ -14,6 +17,17 @@ import ./sign_in { SignInForm }
 
 // The page's settings, which an ordinary app leaves as they are.
 const config = site.Config {}
+
+// Sends each person to the screen that they have most use for.
+view Start() at "/" in Shell {
+  live me = await Server.account.me()
+
+  task move_on {
+    if @me.is_recruiter { router.replace("/checks") } else { router.replace("/inbox") }
+  }
+
+  <main></main>
+}
 
 // This takes a screen's place if there's no such address, or if a query that the screen awaits is
 // refused.

@@ -40,7 +40,7 @@ action delete_check(id: Text, candidate: Text) {
   detail = "Their history and every reference go with it. This can't be undone."
   if await dialog.confirm(question, detail: detail, accept: "Delete it", is_destructive: true) {
     await Server.checks.delete(id)
-    router.replace("/")
+    router.replace("/checks")
     toasts.show("The check on {candidate} has been deleted.")
   }
 }

@@ -2,7 +2,7 @@
 import ../../src/checks
 import ./layout { Field, NarrowPage }
 
-view ChecksScreen() at "/" in NarrowPage {
+view ChecksScreen() at "/checks" in NarrowPage {
   live listed = await Server.checks.list()
 
   <h1>"Checks"</h1>

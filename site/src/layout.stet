@@ -5,7 +5,8 @@ import router
 import widgets/dialog
 import widgets/toasts
 import widgets/tooltips
-import ../../src/account
+import ../../src/account { Me }
+import ../../src/inbox
 import ./sign_in { SignInAgain }
 
 // Goes around every screen.
@@ -23,25 +24,13 @@ pub view Layout(children: view()) {
 // Goes around the screens that need an account.
 pub view Shell(children: view()) in Layout {
   live me = await Server.account.me()
-  live section = router.segments().first() else ""
 
   task live { await Server.follow_changes() }
 
   <div class="shell">
     <header>
       <a class="brand" href="/"><Icon name={icons.chart_no_axes_gantt}/>"References With Dates"</a>
-      <nav>
-        if @me.is_recruiter {
-          <a href="/" aria-current={if @section == "" { "page" }}>
-            <Icon name={icons.clipboard_check}/>"Checks"
-          </a>
-        }
-        if @me.is_admin {
-          <a href="/people" aria-current={if @section == "people" { "page" }}>
-            <Icon name={icons.users}/>"People"
-          </a>
-        }
-      </nav>
+      <Navigation me={@me}/>
       <div class="row">
         <a class="me" href="/account" aria-label="Your account">
           <Avatar name={@me.name}/>
@@ -55,6 +44,29 @@ pub view Shell(children: view()) in Layout {
   <dialog.ConfirmDialog/>
   <toasts.ToastList/>
   <tooltips.Tooltips/>
+}
+
+view Navigation(me: Me) {
+  live asked = Server.inbox.list()
+  live to_do = @asked?.count(row => row.progress is :to_do) else 0
+  live section = router.segments().first() else ""
+
+  <nav>
+    if me.is_recruiter {
+      <a href="/checks" aria-current={if @section == "checks" { "page" }}>
+        <Icon name={icons.clipboard_check}/>"Checks"
+      </a>
+    }
+    <a href="/inbox" aria-current={if @section == "inbox" { "page" }}>
+      <Icon name={icons.inbox}/>"Asked of you"
+      if @to_do > 0 { <span class="badge primary">"{@to_do}"</span> }
+    </a>
+    if me.is_admin {
+      <a href="/people" aria-current={if @section == "people" { "page" }}>
+        <Icon name={icons.users}/>"People"
+      </a>
+    }
+  </nav>
 }
 
 // One column, for the candidate's and the referee's screens.
