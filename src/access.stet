@@ -26,12 +26,6 @@ pub fn require_recruiter(user: User) {
   if not is_recruiter(user) { fail calls.forbidden("Only a recruiter can do that.") }
 }
 
-// The checks that the user has opened, with their ids, oldest first.
-pub fn checks_of_recruiter(db: State, user: User) -> List<(Text, Check)> {
-  require_recruiter(user)
-  db.checks.all_with_key(it => it.recruiter, user.id).to_list()
-}
-
 // A check that the user runs. Only this module can make one, so a query can't skip the test.
 pub check AsRecruiter { pub readonly id: Text, pub readonly check: Check }
 
@@ -40,6 +34,18 @@ pub fn as_recruiter(db: State, user: User, id: Str, refusal: Str = no_check) -> 
   saved = db.checks.get(id) else fail calls.not_found(refusal)
   if saved.recruiter_id != user.id { fail calls.not_found(refusal) }
   AsRecruiter { id, check: saved }
+}
+
+// Oldest first.
+pub fn checks_of_recruiter(db: State, user: User, is_closed: Bool) -> List<AsRecruiter> {
+  require_recruiter(user)
+  found = if is_closed {
+    db.checks.all_with_key(it => it.closed_by_recruiter, user.id).to_list()
+  } else {
+    db.checks.all_with_key(it => it.open_by_recruiter, user.id).to_list()
+  }
+
+  found.map(((id, saved)) => AsRecruiter { id, check: saved })
 }
 
 pub fn AsRecruiter.positions(self, db: State) -> List<(Text, Position)> { positions_in(db, @id) }

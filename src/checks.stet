@@ -1,4 +1,4 @@
-// A recruiter opens, lists, closes and deletes checks.
+// A recruiter opens, closes and deletes checks.
 import calls
 import server/backend { Tx, User }
 import server/store
@@ -6,14 +6,6 @@ import ../share/words { Comment, Contact, JobTitle }
 import ./access
 import ./rows { Check }
 import ./state { State }
-
-pub data ListedCheck { key id: Text, candidate: Text, vacancy: Text }
-
-export query list(user: User, db: State) -> List<ListedCheck> {
-  access.checks_of_recruiter(db, user).map(((id, saved)) => {
-    ListedCheck { id, candidate: saved.candidate.name, vacancy: saved.vacancy }
-  })
-}
 
 // Returns the new check's id.
 export mutation open(

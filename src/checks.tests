@@ -18,19 +18,6 @@ pub fn opened() -> (TestClient, TestClient, Text) {
   (rita, joined("Ann"), id)
 }
 
-test "a recruiter opens a check, which no other recruiter is shown" with test_tabs {
-  play(() => {
-    ((rita, _), (rob, _)) = (invited("rita", :recruiter), invited("rob", :recruiter))
-    tab = rita.open_tab("/")
-    tab.type("Candidate's name", "Ann")
-    tab.type("Candidate's email", "ann@example.com")
-    tab.type("Applying for", "Head of Design")
-    tab.click("Open the check")
-    expect tab.texts(css("li")) == ["Ann, for Head of Design"]
-    expect rob.send(Server.checks.list()).is_empty()
-  })
-}
-
 test "only a recruiter can open a check" {
   play(() => {
     opening = Server.checks.open(contact("Ann"), "Cook")

@@ -6,7 +6,7 @@ import ./main { play }
 import ./people
 import ./reset
 import ./roles { Role }
-import ./checks
+import ./overview
 
 // Returns someone whom the admin has invited, and their account's id.
 pub fn invited(name: Str, role: Role = :member) -> (TestClient, Text) {
@@ -33,11 +33,11 @@ test "an admin invites someone as a recruiter, demotes them, and disables them"
     anonymous().send(Server.reset.set_password(mailed_code("ann", since), "a-password"))
 
     ann = signed_in("ann")
-    expect ann.send(Server.checks.list()).is_empty()
+    expect ann.send(Server.overview.get(false)).summaries.is_empty()
     office.click("Make ann@example.com member")
-    expect ann.send(Server.checks.list()) fails e and e.kind is :forbidden
+    expect ann.send(Server.overview.get(false)) fails e and e.kind is :forbidden
     office.click("Disable ann@example.com")
-    expect ann.send(Server.checks.list()) fails e and e.kind is :signed_out
+    expect ann.send(Server.overview.get(false)) fails e and e.kind is :signed_out
   })
 }
 

@@ -6,6 +6,7 @@ import ./account_mail
 import ./checks
 import ./history
 import ./inbox
+import ./overview
 import ./people
 import ./references
 import ./report
@@ -26,6 +27,7 @@ pub fn add(edit router: backend.Router) {
   checks.add_routes(edit router)
   history.add_routes(edit router)
   inbox.add_routes(edit router)
+  overview.add_routes(edit router)
   people.add_routes(edit router)
   references.add_routes(edit router)
   report.add_routes(edit router)

@@ -31,11 +31,16 @@ pub fn refuse_if_closed(is_closed: Bool) {
   }
 }
 
-pub data CheckIndexes { recruiter: store.Index<Text>, candidate: store.Index<Text> }
+pub data CheckIndexes {
+  open_by_recruiter: store.Index<Text>,
+  closed_by_recruiter: store.Index<Text>,
+  candidate: store.Index<Text>,
+}
 
 pub CheckIndexes is store.Indexes<Text, Check> {
   fn add_keys(edit self, _id: Text, check: Check) {
-    @recruiter.add(check.recruiter_id)
+    edit by_recruiter = if check.is_closed { @closed_by_recruiter } else { @open_by_recruiter }
+    by_recruiter.add(check.recruiter_id)
     @candidate.add("{check.candidate.email}")
   }
 }

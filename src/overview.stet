@@ -1,0 +1,64 @@
+// A recruiter's checks at a glance.
+import fields
+import server/backend { User }
+import ../share/coverage { Coverage }
+import ./access
+import ./report { Report }
+import ./state { State }
+
+pub type Stage = awaiting_history | needs_referees | awaiting_replies | all_replied | closed
+
+pub Stage is fields.Fields
+
+// The figures that the list can be sorted by.
+pub data Summary {
+  key id: Text,
+  candidate: Text,
+  vacancy: Text,
+  opened_at: Moment,
+  stage: Stage,
+  asked: Int,
+  answered: Int,
+  percent_covered: Int,
+  disputes: Int,
+}
+
+pub Summary is fields.Fields
+
+// `timelines` is by check id.
+pub data Overview { summaries: List<Summary> = [], timelines: Map<Text, Coverage> = Map() }
+
+// Gives either the open checks or the closed ones, newest first.
+export query get(user: User, db: State, is_closed: Bool) -> Overview {
+  var overview = Overview {}
+  for own in reverse access.checks_of_recruiter(db, user, is_closed) {
+    found = report.of_check(db, user, own)
+    overview.summaries.push(summary_of(own, found))
+    overview.timelines[own.id] = found.coverage
+  }
+
+  overview
+}
+
+fn summary_of(own: access.AsRecruiter, found: Report) -> Summary {
+  Summary {
+    id: own.id,
+    candidate: found.candidate.name,
+    vacancy: found.vacancy,
+    opened_at: own.check.opened_at,
+    stage: stage_of(found),
+    asked: found.asked,
+    answered: found.answered,
+    percent_covered: found.coverage.percent(),
+    disputes: found.positions.sum(position => position.disputes.size),
+  }
+}
+
+fn stage_of(found: Report) -> Stage {
+  if found.is_closed { return :closed }
+  if found.history is not :sent { return :awaiting_history }
+  if found.asked == 0 { return :needs_referees }
+
+  is_waiting = found.positions.any(it => it.referees.any(referee => referee.reply is :waiting))
+  if is_waiting { :awaiting_replies } else { :all_replied }
+}

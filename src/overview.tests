@@ -1,0 +1,62 @@
+import test_tabs { BrowserTab, css }
+import server/scenarios
+import ../share/words { contact }
+import ./account { joined }
+import ./checks
+import ./main { play }
+import ./people { invited }
+import ./references
+import ./report { under_way }
+import ./requests { ready_for_referees }
+
+with scenarios, test_tabs
+
+fn stages(tab: BrowserTab) -> List<Text> {
+  tab.reload()
+  tab.texts(css("tbody .status"))
+}
+
+test "a recruiter opens a check, which no other recruiter is shown" {
+  play(() => {
+    ((rita, _), (rob, _)) = (invited("rita", :recruiter), invited("rob", :recruiter))
+    tab = rita.open_tab("/")
+    expect tab.is_visible("No open checks")
+    tab.click("New check")
+    tab.type("Candidate's name", "Ann")
+    tab.type("Candidate's email", "ann@example.com")
+    tab.type("Applying for", "Head of Design")
+    tab.click("Open the check")
+    expect tab.is_visible("Applying for Head of Design · ann@example.com")
+    tab.click("Checks")
+    expect tab.texts(css("tbody a")) == ["Ann"]
+    expect rob.open_tab("/").is_visible("No open checks")
+  })
+}
+
+test "the list has each check's figures, newest first" {
+  play(() => {
+    scene = under_way()
+    _ = scene.rita.send(Server.checks.open(contact("Zed"), "Cook"))
+    tab = scene.rita.open_tab("/checks")
+    expect tab.texts(css("tbody a")) == ["Zed", "Ann"]
+    expect stages(tab) == ["Awaiting history", "Awaiting replies"]
+    expect tab.texts(css("tbody .number")) == ["67%"] and tab.count(css("tbody .bar")) == 7
+    expect tab.is_visible("4 of 6") and tab.texts(css("tbody .badge")) == ["1"]
+  })
+}
+
+test "a check goes from stage to stage, and then to the closed list" {
+  play(() => {
+    scene = ready_for_referees()
+    tab = scene.rita.open_tab("/checks")
+    expect stages(tab) == ["Needs referees"]
+    request_id = scene.ask("Bo")
+    expect stages(tab) == ["Awaiting replies"]
+    joined("Bo").send(Server.references.decline(request_id, ""))
+    expect stages(tab) == ["All have replied"]
+    scene.rita.send(Server.checks.set_closed(scene.id, true))
+    expect stages(tab).is_empty()
+    tab.click("Closed")
+    expect stages(tab) == ["Closed"]
+  })
+}
