@@ -50,4 +50,5 @@ A *check* is one recruiter's look at one candidate. The same person may be the r
 - People are matched to checks by their confirmed email address, ignoring case, so they can be asked before they have an account.
 - A history has up to 30 positions, and a position up to 10 referees.
 - Someone can be reminded once in 24 hours.
+- The recruiter is emailed when a history or a reply arrives, but not when a reply is revised.
 - No email has a rating, a comment or anyone's dates.

@@ -20,12 +20,19 @@ fn post_join(name: Str, code: Text?) -> Reply {
   anonymous().post_call(Server.account.join(name, contact(name).email, "a-password", code))
 }
 
-// Returns the code in the newest mail to them, which starts with that or with a link that ends in
-// it.
+pub fn mail_to(name: Str, since: Checkpoint) -> List<Text> {
+  sent = since.outgoing_calls("MAIL {contact(name).email}")
+  sent.map(call => last_as_reply([call]).body)
+}
+
+pub fn is_about_account(mail: Str) -> Bool { mail.contains("If you didn't expect this email") }
+
+// Returns the code in the newest mail about their account, which starts with that or with a link
+// that ends in it.
 pub fn mailed_code(name: Str, since: Checkpoint) -> Text {
-  to_them: Text = "MAIL {name.lower_ascii()}@example.com"
-  expect becomes_true(20s, () => not since.outgoing_calls(to_them).is_empty())
-  line = copy last_as_reply(since.outgoing_calls(to_them)).body.lines()[0]
+  expect becomes_true(20s, () => mail_to(name, since).any(is_about_account))
+  newest = mail_to(name, since).last_where(is_about_account) else never
+  line = copy newest.lines()[0]
   Text(line.cut('#').1 else line)
 }
 

@@ -4,6 +4,7 @@ import server/backend { Tx, User }
 import server/store
 import ../share/words { Comment, Contact, JobTitle }
 import ./access
+import ./notices
 import ./rows { Check }
 import ./state { State }
 
@@ -22,11 +23,12 @@ export mutation open(
 
   id = tx.new_id()
   db.checks.insert(id, Check { recruiter_id: user.id, candidate, vacancy, opened_at: tx.now })
+  notices.queue(edit tx, :history_wanted(id))
   id
 }
 
 // Lets the candidate correct their history. They're shown the note.
-export mutation send_back(user: User, edit db: State, id: Text, note: Comment) {
+export mutation send_back(user: User, edit db: State, edit tx: Tx, id: Text, note: Comment) {
   saved = access.as_recruiter(db, user, id).check
   rows.refuse_if_closed(saved.is_closed)
   if saved.history is not :sent {
@@ -34,6 +36,7 @@ export mutation send_back(user: User, edit db: State, id: Text, note: Comment) {
   }
 
   db.checks.put(id, Check { ..saved, history: :sent_back(note) })
+  notices.queue(edit tx, :history_wanted(id))
 }
 
 export mutation set_closed(user: User, edit db: State, id: Text, is_closed: Bool) {

@@ -3,6 +3,7 @@ import calls { Edit, Seen }
 import server/backend { Tx, User }
 import ./access
 import ./account
+import ./notices
 import ./rows { HistoryStatus, Job, Position }
 import ./state { State }
 
@@ -95,12 +96,19 @@ export mutation remove(user: User, edit db: State, seen: Seen<Entry>) {
 }
 
 // This fixes the history, so it's refused if that isn't the one that the candidate was looking at.
-export mutation send(user: User, edit db: State, check_id: Text, seen: Seen<List<Entry>>) {
+export mutation send(
+  user: User,
+  edit db: State,
+  edit tx: Tx,
+  check_id: Text,
+  seen: Seen<List<Entry>>,
+) {
   own = to_edit(db, user, check_id)
   entries = entries_of(db, own)
   seen.check_unchanged(entries)
   if entries.is_empty() { fail calls.invalid("Add at least one position first.") }
   db.checks.put(check_id, rows.Check { ..own.check, history: :sent })
+  notices.queue(edit tx, :history_sent(check_id))
 }
 
 fn to_edit(db: State, user: User, check_id: Str) -> access.AsCandidate {

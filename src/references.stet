@@ -5,6 +5,7 @@ import server/private_rows { Private }
 import ../share/words { Comment }
 import ./access { Reply }
 import ./account
+import ./notices
 import ./rows { Decline, GivenReference, Reference }
 import ./state { State }
 
@@ -49,10 +50,11 @@ export mutation give(
 
   db.references.put(id, Private(user.id, GivenReference { reference, given_at: tx.now }))
   db.declines.remove(id)
+  if own.reply.reference() is none { notices.queue(edit tx, :reply_arrived(id)) }
   reference
 }
 
-export mutation decline(user: User, edit db: State, id: Text, reason: Comment) {
+export mutation decline(user: User, edit db: State, edit tx: Tx, id: Text, reason: Comment) {
   own = access.as_referee(db, user, id)
   rows.refuse_if_closed(own.is_closed)
 
@@ -62,4 +64,5 @@ export mutation decline(user: User, edit db: State, id: Text, reason: Comment) {
   }
 
   db.declines.put(id, Private(user.id, Decline { reason }))
+  if own.reply is :waiting { notices.queue(edit tx, :reply_arrived(id)) }
 }

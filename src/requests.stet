@@ -4,6 +4,7 @@ import server/backend { Tx, User }
 import ../share/words { Contact }
 import ./access
 import ./history { Entry }
+import ./notices
 import ./rows { Request }
 import ./state { State }
 
@@ -31,6 +32,7 @@ export mutation ask(
 
   id = tx.new_id()
   db.requests.insert(id, Request { check_id: own.id, position_id, referee, asked_at: tx.now })
+  notices.queue(edit tx, :reference_wanted(id))
   id
 }
 

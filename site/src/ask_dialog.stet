@@ -35,6 +35,9 @@ pub view AskButton(entry: Entry, gaps: List<Period>) {
           required
           autocomplete="off"
         />
+        <small class="muted">
+          "We'll email them a link. They won't be shown the candidate's dates."
+        </small>
         <FormButtons submit="Ask" on.cancel={@is_asking = false}/>
       </form>
     </dialog.Dialog>

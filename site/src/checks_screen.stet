@@ -67,6 +67,9 @@ view NewCheckDialog(on.close) {
         autocomplete="off"
       />
       <Field label="Applying for" name="vacancy" required placeholder="A job title"/>
+      <small class="muted">
+        "We'll email them a link, where they can enter their work history."
+      </small>
       <FormButtons submit="Open the check" on.cancel={on.close()}/>
     </form>
   </dialog.Dialog>
