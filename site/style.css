@@ -22,4 +22,4 @@ fieldset[name=code] { display: contents }
 main > .alert { max-width: none }
 blockquote { white-space: pre-line; overflow-wrap: anywhere }
 
-@media print { .screen-only { display: none } }
+@media print { main button { display: none } }

@@ -9,7 +9,7 @@ import ./requests { ready_for_referees }
 with scenarios
 
 // The text of each notice that they've been sent, leaving out the mail about their account.
-fn notices_to(name: Str, since: Checkpoint) -> List<Text> {
+pub fn notices_to(name: Str, since: Checkpoint) -> List<Text> {
   wait(20s)
   account.mail_to(name, since).filter(text => not account.is_about_account(text))
 }

@@ -10,7 +10,13 @@ import ./rows { HistoryStatus }
 import ./state { State }
 
 // `id` is the request's.
-pub data RefereeReport { key id: Text, contact: Contact, asked_at: Moment, reply: Reply }
+pub data RefereeReport {
+  key id: Text,
+  contact: Contact,
+  asked_at: Moment,
+  reminded_at: Moment?,
+  reply: Reply,
+}
 
 pub data PositionReport {
   entry: Entry,
@@ -60,6 +66,7 @@ fn referees_of(db: State, user: User, own: AsRecruiter, position_id: Str) -> Lis
     id,
     contact: request.referee,
     asked_at: request.asked_at,
+    reminded_at: request.reminded_at,
     reply: access.reply_to(db, user, id),
   })
 }

@@ -10,6 +10,7 @@ import ./notices
 import ./overview
 import ./people
 import ./references
+import ./reminders
 import ./report
 import ./requests
 import ./reset
@@ -31,6 +32,7 @@ pub fn add(edit router: backend.Router) {
   overview.add_routes(edit router)
   people.add_routes(edit router)
   references.add_routes(edit router)
+  reminders.add_routes(edit router)
   report.add_routes(edit router)
   requests.add_routes(edit router)
   reset.add_routes(edit router)

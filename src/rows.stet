@@ -20,6 +20,7 @@ pub data Check {
   vacancy: JobTitle,
   opened_at: Moment,
   history: HistoryStatus = :unsent,
+  reminded_at: Moment? = none,
   is_closed: Bool = false,
 }
 
@@ -60,7 +61,13 @@ pub PositionIndexes is store.Indexes<Text, Position> {
 
 // A recruiter has asked one referee about one position. The candidate is shown these, so what the
 // referee says is kept in other tables.
-pub data Request { check_id: Text, position_id: Text, referee: Contact, asked_at: Moment }
+pub data Request {
+  check_id: Text,
+  position_id: Text,
+  referee: Contact,
+  asked_at: Moment,
+  reminded_at: Moment? = none,
+}
 
 pub data RequestIndexes {
   check: store.Index<Text>,

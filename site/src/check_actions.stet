@@ -11,7 +11,7 @@ import ./layout { FormButtons }
 pub view CheckActions(id: Text, found: Report) {
   var is_sending_back = false
 
-  <div class="row screen-only">
+  <div class="row">
     <button on.click={await Server.checks.set_closed(id, not found.is_closed)}>
       if found.is_closed { "Reopen check" } else { "Close check" }
     </button>

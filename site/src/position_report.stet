@@ -2,7 +2,9 @@
 import avatar { Avatar }
 import widgets/dialog
 import widgets/relative_time { RelativeTime }
+import widgets/toasts
 import ../../share/months { length_label }
+import ../../src/reminders
 import ../../src/report { PositionReport, RefereeReport }
 import ../../src/requests
 import ./ask_dialog { AskButton }
@@ -94,10 +96,25 @@ view Unanswered(referee: RefereeReport, is_open: Bool) {
   live name = referee.contact.name
 
   <div class="row">
-    <small>"Asked " <RelativeTime at={referee.asked_at} is_past={true}/></small>
+    <small>
+      "Asked " <RelativeTime at={referee.asked_at} is_past={true}/>
+      if referee.reminded_at is some(at) {
+        ", and reminded " <RelativeTime at={at} is_past={true}/>
+      }
+    </small>
     if is_open {
       <button
         class="ghost small end"
+        aria-label="Remind {@name}"
+        on.click={
+          await Server.reminders.to_referee(referee.id)
+          toasts.show("We're emailing {@name} a reminder.", kind: :success)
+        }
+      >
+        "Remind"
+      </button>
+      <button
+        class="ghost small"
         aria-label="Withdraw the request to {@name}"
         on.click={
           question = "Withdraw the request to {@name}?"

@@ -1,4 +1,6 @@
 // The recruiter's screen for one check.
+import widgets/toasts
+import ../../src/reminders
 import ../../src/report { Report }
 import ./check_actions { CheckActions }
 import ./layout { Shell }
@@ -18,7 +20,7 @@ view ReportScreen(id: Text) at "/checks/{id}" in Shell {
       </hgroup>
       <CheckActions id={id} found={@found}/>
     </header>
-    <Status found={@found}/>
+    <Status id={id} found={@found}/>
     if @found.positions.is_empty() {
       <p class="empty">
         "There's no timeline, since {@candidate.name} hasn't added any positions."
@@ -38,14 +40,23 @@ view ReportScreen(id: Text) at "/checks/{id}" in Shell {
   </main>
 }
 
-view Status(found: Report) {
+view Status(id: Text, found: Report) {
+  live name = found.candidate.name
+
   if found.is_closed {
     <p class="alert">"This check is closed, so nobody can change anything in it."</p>
   } else if found.history is not :sent {
     <div class="alert warning row">
-      <p>
-        "{found.candidate.name} is working on their history. You can ask referees once they've sent it."
-      </p>
+      <p>"You can ask referees once {@name} sends their history."</p>
+      <button
+        class="small end"
+        on.click={
+          await Server.reminders.to_candidate(id)
+          toasts.show("We're emailing {@name} a reminder.", kind: :success)
+        }
+      >
+        "Remind {@name}"
+      </button>
     </div>
   }
 }

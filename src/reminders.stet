@@ -1,0 +1,39 @@
+// A recruiter sends someone their link again.
+import calls
+import server/backend { Tx, User }
+import ./access
+import ./notices
+import ./rows { Check, Request }
+import ./state { State }
+
+export mutation to_candidate(user: User, edit db: State, edit tx: Tx, id: Text) {
+  saved = access.as_recruiter(db, user, id).check
+  rows.refuse_if_closed(saved.is_closed)
+  if saved.history is :sent {
+    fail calls.invalid("{saved.candidate.name} has already sent their history.")
+  }
+
+  refuse_nagging(saved.candidate.name, saved.reminded_at, tx.now)
+
+  db.checks.put(id, Check { ..saved, reminded_at: tx.now })
+  notices.queue(edit tx, :history_wanted(id))
+}
+
+export mutation to_referee(user: User, edit db: State, edit tx: Tx, id: Text) {
+  (own, request) = access.request_of_recruiter(db, user, id)
+  rows.refuse_if_closed(own.check.is_closed)
+  if db.has_reply(id) {
+    fail calls.invalid("{request.referee.name} has already replied.")
+  }
+
+  refuse_nagging(request.referee.name, request.reminded_at, tx.now)
+
+  db.requests.put(id, Request { ..request, reminded_at: tx.now })
+  notices.queue(edit tx, :reference_wanted(id))
+}
+
+fn refuse_nagging(name: Str, reminded_at: Moment?, now: Moment) {
+  if reminded_at is some(last) and now - last < 24h {
+    fail calls.invalid("{name} has been reminded in the last 24 hours. Give them a little longer.")
+  }
+}
