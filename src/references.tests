@@ -129,3 +129,14 @@ test "a referee declines on the page, and is offered the form again" with test_t
     expect tab.is_visible("Send reference")
   })
 }
+
+test "someone who opens a link in the wrong account is told so, and can switch" with test_tabs {
+  play(() => {
+    id = ready_for_referees().ask("Bo")
+    tab = joined("Cy").open_tab("/references/{id}")
+    expect tab.is_visible("That request has been withdrawn, or is for another account.")
+    tab.click("Use another account")
+    join_by_form(tab, "Bo")
+    expect tab.is_visible("A reference for Ann, Designer at Acme")
+  })
+}

@@ -13,7 +13,7 @@ import ./people_screen
 import ./reference_screen
 import ./report_screen
 import ./reset_screens
-import ./sign_in { SignInForm }
+import ./welcome { Welcome }
 
 // The page's settings, which an ordinary app leaves as they are.
 const config = site.Config {}
@@ -34,11 +34,14 @@ view Start() at "/" in Shell {
 view ErrorPage(error: CallError) at else in Layout {
   // If a session has just ended, the layout is already offering a sign-in.
   if error.kind is :signed_out and not Server.session_ended {
-    <SignInForm/>
+    <Welcome/>
   } else {
     <main class="flow narrow">
       <h1>{error.message}</h1>
-      <a href="/">"Back to the start"</a>
+      <div class="row">
+        <a class="button primary" href="/">"Back to the start"</a>
+        <button on.click={Server.sign_out("/")}>"Use another account"</button>
+      </div>
     </main>
   }
 }

@@ -39,17 +39,20 @@ pub view CoverageTrack(axis: Period, coverage: Coverage) {
         axis={axis}
         period={stretch.period}
         label="{standing_label(stretch.standing)}: {stretch.period.label_with_length()}"
-        class="stretch {stretch.standing.name}"
+        class={stretch.standing.name}
       />
     }
   </Track>
 }
 
-pub view Legend() {
+pub view Legend(is_brief: Bool = false) {
   <ul class="legend">
-    for standing in [Standing.covered, :disputed, :gap, :between_positions] {
-      <li><i class="stretch {standing.name}"></i>{standing_label(standing)}</li>
+    for standing in [Standing.covered, :disputed, :gap] {
+      <li><i class={standing.name}></i>{standing_label(standing)}</li>
     }
-    <li><i class="stated"></i>"A referee's months outside the position"</li>
+    if not is_brief {
+      <li><i class="between_positions"></i>{standing_label(:between_positions)}</li>
+      <li><i class="stated"></i>"A referee's months outside the position"</li>
+    }
   </ul>
 }
