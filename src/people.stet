@@ -5,6 +5,7 @@
 // read what's private to them. People choose their own passwords, by a link that's mailed to them.
 import email { Email }
 import error
+import fields
 import server/backend { After, Staff, Tx }
 import server/members
 import server/password_reset
@@ -40,6 +41,8 @@ pub data Person {
   is_disabled: Bool,
   may_change: Bool,
 }
+
+pub Person is fields.Fields
 
 export query list(staff: Staff) -> List<Person> {
   database.members().list().items.map(member => Person {

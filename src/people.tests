@@ -26,6 +26,7 @@ test "an admin invites someone as a recruiter, demotes them, and disables them"
   play(() => {
     (office, since) = (signed_in("admin").open_tab("/account"), checkpoint())
     office.click("People")
+    office.click("Invite someone")
     office.type("Their name", "ann")
     office.type("Their email", "ann@example.com")
     office.type("Their role", "recruiter")
@@ -34,9 +35,11 @@ test "an admin invites someone as a recruiter, demotes them, and disables them"
 
     ann = signed_in("ann")
     expect ann.send(Server.overview.get(false)).summaries.is_empty()
-    office.click("Make ann@example.com member")
+    office.click("Change ann@example.com")
+    office.click("Make member")
     expect ann.send(Server.overview.get(false)) fails e and e.kind is :forbidden
-    office.click("Disable ann@example.com")
+    office.click("Change ann@example.com")
+    office.click("Disable")
     expect ann.send(Server.overview.get(false)) fails e and e.kind is :signed_out
   })
 }
