@@ -21,6 +21,14 @@ main.reading { max-width: 48rem }
 fieldset[name=code] { display: contents }
 .me { display: flex; align-items: center; gap: .5rem; color: inherit; text-decoration: none }
 main > .alert { max-width: none }
-blockquote { white-space: pre-line; overflow-wrap: anywhere }
+
+/* What people wrote, in their own words. */
+blockquote {
+  padding: 0;
+  color: inherit;
+  font: italic 1.05rem / 1.5 var(--font-heading);
+  white-space: pre-line;
+  overflow-wrap: anywhere;
+}
 
 @media print { main button { display: none } }

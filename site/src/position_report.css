@@ -1,4 +1,4 @@
-.details { display: grid; grid-template-columns: 18rem minmax(0, 1fr); align-items: start; gap: 1.25rem }
+.details { display: grid; grid-template-columns: 18rem minmax(0, 1fr); align-items: start; gap: 1.25rem; padding-top: .5rem }
 .findings, .replies { display: grid; gap: .75rem; max-width: none; margin: 0; padding: 0; list-style: none }
 li { margin: 0; min-width: 0; overflow-wrap: anywhere; break-inside: avoid }
 small, .findings span { color: var(--muted-foreground) }
@@ -10,7 +10,7 @@ small, .findings span { color: var(--muted-foreground) }
 
 .replies .card { display: grid; gap: .6rem; padding: 1rem }
 .who { display: flex; flex-wrap: wrap; align-items: center; gap: .5rem .75rem }
-.who > div { display: grid; flex: 1 1 9rem }
+.who > div { display: grid; flex: 1 1 auto }
 
 @media (width < 46rem) {
   .details { grid-template-columns: minmax(0, 1fr) }

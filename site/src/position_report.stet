@@ -83,7 +83,9 @@ view RefereeCard(referee: RefereeReport, is_open: Bool) {
       :declined(reason) => if not reason.is_blank() { <blockquote>{reason}</blockquote> }
       :given(reference, at) => {
         <div class="row">
-          <p>"{reference.relationship.label}, {reference.dates.period().label_with_length()}"</p>
+          <p class="muted">
+            "{reference.relationship.label}, {reference.dates.period().label_with_length()}"
+          </p>
           <small class="end">"Answered " <RelativeTime at={at} is_past={true}/></small>
         </div>
         if not reference.comment.is_blank() { <blockquote>{reference.comment}</blockquote> }
