@@ -1,49 +1,156 @@
+import calls { Edit, Seen }
 import server/access_test { Customer }
-import server/scenarios { anonymous }
+import server/scenarios { TestClient, anonymous }
 import server/two_worlds
 import ../share/words { contact }
 import ./account { joined, signed_in }
+import ./checks
+import ./history { Entry, job, send_history }
 import ./main { play }
-import ./people { invited }
+import ./people { id_of, invited }
+import ./references { giving, reference }
+import ./reminders
+import ./report
+import ./requests { Scene, ready_for_referees }
 
-// This fails if a user can see or change what's another's, or use what's only for staff. It finds
-// each export by itself, so keep it when you replace the example. If the app is meant to share
-// something, list that here.
-test "each route keeps users apart" with scenarios {
-  set_time_limit(5m)
-  access_test.run(play, set_up_users, [
-    :shared("/_calls/account/join"),
-    :shared("/_calls/reset/*"),
-  ])
+with scenarios
+
+// ## One check against another
+
+// This fails if anyone in one check can see or change anything in another, or use what's only for
+// a higher role. It finds each export by itself.
+test "each route keeps checks apart" {
+  set_time_limit(10m)
+  access_test.run(play, set_up_check, [:shared("/_calls/account/join"), :shared("/_calls/reset/*")])
 }
 
-// The test above lets a `:shared` route send anything. This one plays a scene twice, changing only
-// a secret, and fails if any route then sends an outsider something different. Copy it for each
-// thing that your app hides, such as a private title or a bid.
-test "only an admin can tell what a member's email address is" with scenarios {
-  set_time_limit(5m)
+// What a member may use follows `except`, so that a route that's added later is refused too.
+const only_for_recruiters = """
+  /_calls/* except /_calls/account/* /_calls/history/* /_calls/inbox/* /_calls/references/*
+  /_calls/reset/* /_calls/session /_calls/sign_out
+  """
+
+// This is called twice on one server.
+fn set_up_check(name: Str) -> Customer {
+  ((recruiter, _), admin) = (invited(name, :recruiter), signed_in("admin"))
+  (colleague, _) = invited("colleague-{name}", :recruiter)
+  (candidate, referee) = (joined("candidate-{name}"), joined("referee-{name}"))
+  (signed_out, (leaver, leaver_id)) = (joined("old-{name}"), invited("left-{name}", :recruiter))
+  expect signed_out.post("/_calls/sign_out", "").status() == 204
+
+  // The test reads as the first of `people`, so the recruiter takes the other two parts as well.
+  use_each_route(name, recruiter: colleague, candidate: recruiter, referee: referee)
+  use_each_route(name, recruiter: colleague, candidate: candidate, referee: recruiter)
+  use_each_route(name, recruiter: recruiter, candidate: leaver, referee: referee)
+
+  Customer {
+    people: [recruiter, colleague, copy candidate, copy referee],
+    staff: [copy admin],
+    staff_only: ["/_calls/people/*"],
+    refused: [
+      (signed_out, "/_calls/account/me"),
+      (candidate, only_for_recruiters),
+      (referee, only_for_recruiters),
+    ],
+    leavers: [(leaver, admin.new_call(Server.people.set_disabled(leaver_id, true)))],
+  }
+}
+
+fn name_of(client: TestClient) -> Text { client.send(Server.account.me()).name }
+
+// Opens a check, to which the candidate adds a position.
+fn begin_check(name: Str, recruiter: TestClient, candidate: TestClient) -> Scene {
+  id = recruiter.send(Server.checks.open(contact(name_of(candidate)), "{name} vacancy"))
+  held = job("{name} employer", "2020-01", "2020-12")
+  entry = Entry { id: candidate.send(Server.history.add(id, held)), job: held }
+  Scene { rita: recruiter, ann: candidate, id, entry }
+}
+
+// The test copies these calls. It's left a check at each stage to try them on.
+fn use_each_route(name: Str, recruiter: TestClient, candidate: TestClient, referee: TestClient) {
+  sent = begin_check(name, recruiter, candidate)
+  send_history(candidate, sent.id)
+  request_id = sent.ask(name_of(referee))
+  referee.send(Server.references.decline(request_id, "{name} reason"))
+  _ = referee.send(giving(request_id, reference("2020-01", "2020-06", 2, comment: "{name} said")))
+  _ = referee.send(Server.references.get(request_id))
+  _ = sent.ask("silent-{name}")
+
+  Scene { id, entry, .. } = begin_check(name, recruiter, candidate)
+  _ = candidate.send(Server.history.add(id, entry.job))
+  _ = candidate.send(Server.history.get(id))
+  _ = candidate.send(Server.history.update(entry.id, Edit.of(entry.job, entry.job)))
+  candidate.send(Server.history.remove(Seen.of(entry)))
+
+  recruiter.send(Server.checks.set_closed(begin_check(name, recruiter, candidate).id, true))
+}
+
+// ## Secrets within a check
+// Each of these plays a scene twice, changing only a secret, and fails if any route then sends an
+// outsider something different.
+
+test "nobody else can tell what a referee said, not even a candidate who is an admin" {
+  set_time_limit(10m)
   two_worlds.run(play, worlds => {
-    (admin, (bo, _)) = (signed_in("admin"), invited("bo"))
+    (scene, admin, bo, cy) = (ready_for_referees(), signed_in("admin"), joined("Bo"), joined("Cy"))
+    admin.send(Server.people.set_role(id_of(admin, "Ann"), :admin))
+    (ann, to_bo, to_cy) = (signed_in("Ann"), scene.ask("Bo"), scene.ask("Cy"))
     _ = worlds.secretly_either(
-      owner: admin,
-      outsiders: [bo, anonymous()],
-      () => admin.post_call(Server.people.invite("Ann", contact("ann").email, :member)),
-      () => admin.post_call(Server.people.invite("Ann", contact("amy").email, :member)),
+      owner: scene.rita,
+      outsiders: [copy ann, copy cy, anonymous()],
+      () => bo.post_call(
+        giving(to_bo, reference("2020-01", "2020-12", 5, relationship: :boss, comment: "Superb"))
+      ),
+      () => bo.post_call(giving(to_bo, reference("2019-01", "2020-02", 1, comment: "Always late"))),
     )
+
+    try_writes(scene, [ann, cy], [to_bo, to_cy])
   })
 }
 
-// This is called for each of two recruiters, on one server.
-fn set_up_users(name: Str) -> Customer {
-  ((recruiter, _), signed_out, admin) =
-    (invited(name, :recruiter), joined("old-{name}"), signed_in("admin"))
-  expect signed_out.post("/_calls/sign_out", "").status() == 204
-  (member, (leaver, leaver_id)) = (joined("member-{name}"), invited("left-{name}", :admin))
-  Customer {
-    people: [recruiter, copy member],
-    staff: [copy admin],
-    staff_only: ["/_calls/people/*"],
-    refused: [(signed_out, "/_calls/account/me"), (member, "/_calls/checks/*")],
-    leavers: [(leaver, admin.new_call(Server.people.set_disabled(leaver_id, true)))],
+test "nobody else can tell that a referee has declined" {
+  set_time_limit(10m)
+  two_worlds.run(play, worlds => {
+    (scene, bo, cy) = (ready_for_referees(), joined("Bo"), joined("Cy"))
+    (to_bo, to_cy) = (scene.ask("Bo"), scene.ask("Cy"))
+    _ = worlds.secretly(
+      owner: scene.rita,
+      outsiders: [scene.ann, copy cy],
+      () => bo.post_call(Server.references.decline(to_bo, "Never again")),
+    )
+
+    try_writes(scene, [scene.ann, cy], [to_bo, to_cy])
+  })
+}
+
+test "only an admin can tell what a member's email address is" {
+  set_time_limit(10m)
+  two_worlds.run(play, worlds => {
+    (admin, (bo, _), scene) = (signed_in("admin"), invited("bo"), ready_for_referees())
+    _ = worlds.secretly_either(
+      owner: admin,
+      outsiders: [copy bo, anonymous()],
+      () => admin.post_call(Server.people.invite("Di", contact("di").email, :member)),
+      () => admin.post_call(Server.people.invite("Di", contact("dee").email, :member)),
+    )
+
+    try_writes(scene, [bo], [scene.ask("Bo")])
+  })
+}
+
+// Has each outsider send the writes whose arguments two_worlds can't make up.
+fn try_writes(scene: Scene, outsiders: [TestClient], request_ids: [Text]) {
+  Scene { rita, id, entry, .. } = scene
+  rita.send(Server.checks.send_back(id, ""))
+  for outsider in outsiders {
+    _ = outsider.post_call(Server.requests.ask(Seen.of(entry), contact("Bo")))
+    _ = outsider.post_call(Server.history.remove(Seen.of(entry)))
+    _ = outsider.post_call(Server.history.update(entry.id, Edit.of(entry.job, entry.job)))
+    _ = outsider.post_call(Server.history.send(id, Seen.of([entry])))
+    _ = outsider.post_call(Server.history.add(id, entry.job))
+    for request_id in request_ids {
+      _ = outsider.post_call(Server.people.withdraw(request_id))
+      _ = outsider.post_call(giving(request_id, reference("2020-01", "2020-12", 5)))
+    }
   }
 }
