@@ -110,7 +110,7 @@ pub fn type_dates(tab: BrowserTab, start: Str, end: Str) {
   }
 }
 
-fn begin_position(tab: BrowserTab, employer: Str, start: Str, end: Str) {
+pub fn begin_position(tab: BrowserTab, employer: Str, start: Str, end: Str) {
   tab.click("Add a position")
   tab.type("Employer", employer)
   tab.type("Job title", "Designer")

@@ -1,0 +1,141 @@
+// What happens between people, and when the network or the server fails them.
+import calls { Seen }
+import tasks
+import test_tabs { css }
+import server/scenarios { becomes_true, checkpoint, kill, start, wait }
+import ../share/words { contact }
+import ./account { joined }
+import ./history { type_dates }
+import ./main { play }
+import ./notices { notices_to }
+import ./references { giving, reference }
+import ./report { Report }
+import ./requests { Scene, ready_for_referees }
+
+with scenarios
+
+fn report_on(scene: Scene) -> Report { scene.rita.send(Server.report.get(scene.id)) }
+
+test "referees who answer at the same moment are all heard, and their months count once" {
+  play(() => {
+    scene = ready_for_referees()
+    referees = ["Bo", "Cy", "Di"].map(name => (joined(name), scene.ask(name)))
+    given = [
+      reference("2019-01", "2020-04", 4), reference("2020-03", "2020-07", 4),
+      reference("2020-03", "2020-07", 4),
+    ]
+    _ = simulate(only: [], () => {
+      tasks.map_index(3, i => referees[i].0.post_call(giving(referees[i].1, given[i])))
+    })
+
+    expect (report_on(scene).answered, report_on(scene).coverage.covered) == (3, 7)
+  })
+}
+
+test "if a referee answers as the recruiter withdraws or closes, they're told the truth" {
+  is_closing = each(false, true)
+  play(() => {
+    scene = ready_for_referees()
+    (bo, id) = (joined("Bo"), scene.ask("Bo"))
+    stopping = if is_closing {
+      Server.checks.set_closed(scene.id, true)
+    } else {
+      Server.requests.withdraw(id)
+    }
+
+    statuses = simulate(only: [], () => tasks.map_index(2, i => {
+      if i == 0 {
+        return bo.post_call(giving(id, reference("2020-01", "2020-06", 1))).status()
+      }
+
+      scene.rita.post_call(stopping).status()
+    }))
+
+    expect (statuses[0] == 200) == (report_on(scene).answered == 1)
+    expect (statuses[1] == 200) == (is_closing or statuses[0] != 200)
+  })
+}
+
+test "a referee who is asked from two tabs at once is asked once" {
+  play(() => {
+    scene = ready_for_referees()
+    asking = Server.requests.ask(Seen.of(scene.entry), contact("Bo"))
+    statuses =
+      simulate(only: [], () => tasks.map_index(2, _ => scene.rita.post_call(asking).status()))
+    expect statuses.sorted() == [200, 400] and report_on(scene).asked == 1
+  })
+}
+
+test "a reference is saved and the recruiter told, even if the server crashes or its disk fails" {
+  set_time_limit(5m)
+  play(() => {
+    scene = ready_for_referees()
+    answering = giving(scene.ask("Bo"), reference("2020-01", "2020-06", 4))
+    same_call = joined("Bo").with_header("idempotency-key", "bo-answers")
+    wait(20s)
+    since = checkpoint()
+    _ = simulate(() => same_call.post_call(answering))
+    _ = same_call.send(answering)
+    expect report_on(scene).coverage.covered == 6
+    expect notices_to("Rita", since).any(text => text.starts_with("Bo has replied about Ann."))
+  })
+}
+
+test "a report is the same after a restart" {
+  play(() => {
+    scene = report.under_way()
+    before = report_on(scene)
+    kill()
+    start([])
+    expect report_on(scene) == before
+  })
+}
+
+test "a position is added once, whatever the network does" with test_tabs {
+  play(() => {
+    (_, ann, id) = checks.opened()
+    tab = ann.open_tab("/history/{id}")
+    history.begin_position(tab, "Acme", "January 2020", "June 2020")
+    tab.set_network(each(:lost_request(1), :lost_reply(1), :repeat(5s)))
+    tab.click("Save")
+    wait(45s)
+    expect ann.send(Server.history.get(id)).entries.size == 1 and not tab.is_visible("Save")
+  })
+}
+
+test "a referee whose answer is overtaken by the check's closing is told that it wasn't saved"
+    with test_tabs {
+  play(() => {
+    scene = ready_for_referees()
+    tab = joined("Bo").open_tab("/references/{scene.ask("Bo")}")
+    type_dates(tab, "January 2020", "June 2020")
+    tab.click("Colleague")
+    tab.click("3 Adequate")
+    tab.set_network(:late_request(2s))
+    tab.click("Send reference")
+    scene.rita.send(Server.checks.set_closed(scene.id, true))
+    expect becomes_true(10s, () => tab.has_text(css("body"), "so nothing in it can change"))
+    expect report_on(scene).answered == 0
+  })
+}
+
+const raw_reference = `{"id":"ID","change":{"was":null,"now":{"relationship":"boss","comment":"",`
+  + `"rating":RATING,"dates":{"start_month":6,"start_year":2020,"end_month":MONTH,"end_year":2020}}}}`
+
+test "the server refuses dates and ratings that the page wouldn't send" {
+  play(() => {
+    (id, bo) = (ready_for_referees().ask("Bo"), joined("Bo"))
+    for (end_month, rating, answer) in [
+      (5, 3, "The last month can't be before the first."),
+      (13, 3, "Choose a month."),
+      (6, 6, "Choose a rating from 1 to 5."),
+      (6, 5, `"rating":5`),
+    ] {
+      body = raw_reference
+        .replace("ID", id)
+        .replace("MONTH", "{end_month}")
+        .replace("RATING", "{rating}")
+      expect bo.post("/_calls/references/give", body).contains(answer)
+    }
+  })
+}
