@@ -2,6 +2,8 @@
 import ./months { Month, Period }
 import ./ratings { Rating, sharp_difference }
 
+must only panic explicitly
+
 // The dates that one referee stated, which may reach outside the position, and their rating.
 pub data Opinion { period: Period, rating: Rating }
 
@@ -14,8 +16,13 @@ pub type Standing = between_positions | gap | covered | disputed
 // A run of months that all have the same standing.
 pub data Stretch { period: Period, standing: Standing }
 
-// `worked` and `covered` count calendar months.
-pub data Coverage { stretches: List<Stretch> = [], worked: Size = 0, covered: Size = 0 }
+// `period` runs from the first month worked to the last. The two counts are of calendar months.
+pub data Coverage {
+  period: Period? = none,
+  stretches: List<Stretch> = [],
+  worked: Size = 0,
+  covered: Size = 0,
+}
 
 // ## The rules
 // These only serve the claims below.
@@ -102,7 +109,7 @@ pub fn of_history(history: [Tenure]) -> Coverage {
     if standing is :covered | :disputed { covered += 1 }
   }
 
-  Coverage { stretches: stretches_of(history, whole), worked, covered }
+  Coverage { period: whole, stretches: stretches_of(history, whole), worked, covered }
 }
 
 fn standing_of(history: [Tenure], month: Int) -> Standing {
@@ -199,9 +206,4 @@ pub fn Coverage.percent(self) -> Int {
 
 pub fn Coverage.gaps(self) -> List<Period> {
   @stretches.filter(stretch => stretch.standing is :gap).map(stretch => stretch.period)
-}
-
-// From the first month worked to the last, or none for an empty history.
-pub fn Coverage.period(self) -> Period? {
-  Period { first: (try @stretches.first()).period.first, last: (try @stretches.last()).period.last }
 }

@@ -150,6 +150,12 @@ pub fn reply_to(db: State, user: User, request_id: Str) -> Reply {
         or (about.recruiter_id == user.id and user.role >= Role.recruiter.rank()))
   }
 
+  // A reference that it returns is the one for that request.
+  claim if succeeds and result is :given(returned, _) {
+    db.references.row(request_id) is some(row)
+      and row.read(private_rows.read_as(row.owner))?.reference == returned
+  }
+
   request = db.requests.get(request_id) else fail calls.not_found(no_request)
   if not may_read_reply(db, user, request) { fail calls.not_found(no_request) }
 

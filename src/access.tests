@@ -9,8 +9,6 @@ import ./history { Entry, job, send_history }
 import ./main { play }
 import ./people { id_of, invited }
 import ./references { giving, reference }
-import ./reminders
-import ./report
 import ./requests { Scene, ready_for_referees }
 
 with scenarios

@@ -25,18 +25,23 @@ pub type State {
 
 pub State is store.Tables
 
+// The rules and the code that they check both call these three functions, so only their own claims
+// would notice a mistake in them.
 pub fn State.has_email(self, account_id: Str, email: Email) -> Bool {
-  // The rules and access.stet both call this, so only this claim would notice a mistake in it.
   claim result == (@accounts.row(account_id) is some(account) and account.email == email)
 
   @accounts.get(account_id)?.email == email
 }
 
 pub fn State.is_asked_about(self, position_id: Str) -> Bool {
+  claim result == (any id: Text { @requests.row(id)?.position_id == position_id })
+
   @requests.count_by(it => it.position, position_id) > 0
 }
 
 pub fn State.has_reply(self, request_id: Str) -> Bool {
+  claim result == (@references.row(request_id) is not none or @declines.row(request_id) is not none)
+
   @references.has(request_id) or @declines.has(request_id)
 }
 

@@ -29,7 +29,7 @@ view Cell(found: Overview, row: Summary, field: Str) {
     "stage" => <StageStatus stage={row.stage}/>
     "percent_covered" => {
       coverage = found.timelines.get(row.id) else return
-      axis = coverage.period() else return
+      axis = coverage.period else return
       <div class="thumbnail">
         <CoverageTrack axis={axis} coverage={coverage}/>
         <span class="number">"{row.percent_covered}%"</span>

@@ -27,7 +27,7 @@ pub view Timeline(report: Report) {
 // Whole years, around the history and up to a year more of the referees' dates. A referee who is
 // out by decades would otherwise squeeze everything else into a corner.
 fn axis_for(report: Report) -> Period? {
-  worked = try report.coverage.period()
+  worked = try report.coverage.period
   var first: Int = worked.first, last: Int = worked.last
   for referee in report.positions.flat_map(position => position.referees) {
     :given(reference, _) = referee.reply else continue
