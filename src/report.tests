@@ -95,6 +95,7 @@ test "the totals and the timeline match what was worked out by hand" with test_t
       "Boss, rates 4", "Colleague, rates 5", "Boss, rates 5", "Colleague, rates 2", "Declined",
       "No reply yet",
     ]
+    expect tab.texts(css(".score")) == ["4", "5", "5", "2"]
 
     // The axis has the 156 months from January 2015 to December 2027.
     years = tab.texts(css(".years span"))
@@ -124,6 +125,15 @@ test "a referee who is out by decades covers nothing, and doesn't stretch the ti
     tab = scene.rita.open_tab("/checks/{scene.id}")
     expect tab.texts(css(".years span")) == ["2019", "2020"]
     expect tab.is_visible("0%") and tab.is_visible("Off the chart: Jan 1990 – Dec 1990")
+  })
+}
+
+test "a career of 37 years has a label on every third" with test_tabs {
+  play(() => {
+    (rita, ann, id) = opened()
+    _ = ann.send(Server.history.add(id, history.job("Acme", "1990-06", "2026-02")))
+    years = rita.open_tab("/checks/{id}").texts(css(".years span"))
+    expect (years.size, years[0], years[1], years[12]) == (13, "1990", "1993", "2026")
   })
 }
 
@@ -157,6 +167,9 @@ test "each position lists what to follow up, and what its referees said" with te
     expect tab.texts(css(".replies p"))[3] == "Colleague, Jan 2020 – Jun 2021 · 1 year 6 months"
     expect tab.texts(css(".replies blockquote")).map(it => Text(it.first_bytes(8)))
       == ["She rebu", "Talented", "The bank"]
+
+    tab.click("Ask a referee about Northwind")
+    expect tab.is_visible("Still to cover: Jul 2021 – Jun 2022")
   })
 }
 
