@@ -1,7 +1,7 @@
 .timeline { display: block; margin: 1.5rem 0 0; break-inside: avoid }
 figcaption { margin: 0; padding-top: 1rem; border-top: 1px solid var(--border) }
 
-.lane { display: grid; grid-template-columns: 17rem minmax(0, 1fr); column-gap: 1rem }
+.lane { display: grid; grid-template-columns: clamp(16rem, 30%, 21rem) minmax(0, 1fr); column-gap: 1rem }
 .name { display: flex; align-items: baseline; align-self: center; justify-content: space-between; gap: .75rem }
 .name > :first-child { min-width: 0; overflow-wrap: anywhere }
 small { color: var(--muted-foreground); font-variant-numeric: tabular-nums; white-space: nowrap }
@@ -31,13 +31,20 @@ small { color: var(--muted-foreground); font-variant-numeric: tabular-nums; whit
 .referee .plot { padding-block: 0 .4rem }
 
 .stated { border: 1px dashed var(--primary-text) }
-.counted { container-type: inline-size; display: flex; align-items: center; justify-content: center; gap: .3rem; font-size: .75rem }
+.counted {
+  container-type: inline-size;
+  display: flex;
+  align-items: center;
+  justify-content: center;
+  gap: .3rem;
+  overflow: hidden;
+  font-size: .75rem;
+}
 .boss { background: var(--primary); color: var(--primary-foreground) }
 .colleague { background: color-mix(in srgb, var(--primary-text) 28%, var(--card)) }
 .score { font-weight: 700 }
 
 @container (width < 6rem) { .word { display: none } }
-@container (width < .75rem) { .score { display: none } }
 
 @media (width < 46rem) {
   .lane { grid-template-columns: minmax(0, 1fr) }
