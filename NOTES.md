@@ -17,7 +17,7 @@ A *check* is one recruiter's look at one candidate. The same person may be the r
 - The candidate sees their own work history, who was asked about it, and which of them have answered.
 - The candidate never sees a rating, a comment or a referee's dates, even if they're a recruiter or an admin.
 - A referee sees who is asking, about whom and which position, and their own reference. They see no other reference.
-- Nobody else sees anything of a check, or can tell that it exists. That includes admins.
+- Nobody else sees anything of a check, or can tell that it exists. That includes admins, though they do see who has an account.
 
 ### Who does what
 - Only an admin sees the list of accounts, gives roles and disables people.
@@ -46,9 +46,10 @@ A *check* is one recruiter's look at one candidate. The same person may be the r
 - A month in which referees disagree is still covered.
 - Percentages are rounded down, so 100% means every month.
 - A referee's dates are accepted even if they're outside the position. The recruiter is alerted if three or more months are.
+- Referees can be asked only while the history is sent, though those already asked can reply while it's sent back. A request can be withdrawn until it has a reply.
 - A referee can revise their reference until the check is closed, and can give one after declining. They can't decline after giving one.
 - People are matched to checks by their confirmed email address, ignoring case, so they can be asked before they have an account.
 - A history has up to 30 positions, and a position up to 10 referees.
-- Someone can be reminded once in 24 hours.
+- Someone can be reminded of a history or a reference once in 24 hours.
 - The recruiter is emailed when a history or a reply arrives, but not when a reply is revised.
 - No email has a rating, a comment or anyone's dates.
