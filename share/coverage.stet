@@ -54,6 +54,18 @@ spec fn is_disputed(history: [Tenure], month: Int) -> Bool {
   }
 }
 
+// Whether it's the first month worked, the last, or any month between them.
+spec fn is_in_career(history: [Tenure], month: Int) -> Bool {
+  (any tenure in history { tenure.period.first <= month })
+    and (any tenure in history { month <= tenure.period.last })
+}
+
+spec fn is_marked(stretches: [Stretch], month: Int, standing: Standing) -> Bool {
+  any stretch in stretches {
+    stretch.standing == standing and stretch.period.first <= month <= stretch.period.last
+  }
+}
+
 spec fn is_true_to(stretch: Stretch, history: [Tenure]) -> Bool {
   every month: Int {
     if stretch.period.has(month) { standing_of(history, month) == stretch.standing }
@@ -73,7 +85,7 @@ spec fn are_consecutive(stretches: [Stretch]) -> Bool {
 // For a single position, pass a history of one.
 pub fn of_history(history: [Tenure]) -> Coverage {
   // A month counts once, however many referees or positions share it.
-  claim if span(history) is some(all) {
+  claim if result.period is some(all) {
     result.worked == range_list(all.first, all.last + 1).count(month => is_worked(history, month))
       and result.covered
         == range_list(all.first, all.last + 1).count(month => is_covered(history, month))
@@ -85,17 +97,31 @@ pub fn of_history(history: [Tenure]) -> Coverage {
   claim result.covered <= result.worked
   claim every month: Int {
     (is_worked(history, month) and not is_covered(history, month))
-      == (any stretch in result.stretches {
-        stretch.standing == :gap and stretch.period.has(month)
-      })
+      == is_marked(result.stretches, month, :gap)
   }
 
   // The timeline marks just the months that referees sharply disagree about.
   claim every month: Int {
-    is_disputed(history, month) == (any stretch in result.stretches {
-      stretch.standing == :disputed and stretch.period.has(month)
-    })
+    is_disputed(history, month) == is_marked(result.stretches, month, :disputed)
   }
+
+  // Its other months are covered without dispute, or lie between two positions.
+  claim every month: Int {
+    (is_covered(history, month) and not is_disputed(history, month))
+      == is_marked(result.stretches, month, :covered)
+  }
+
+  claim every month: Int {
+    (is_in_career(history, month) and not is_worked(history, month))
+      == is_marked(result.stretches, month, :between_positions)
+  }
+
+  // It runs from the first month worked to the last, and no stretch is drawn over another.
+  claim every month: Int {
+    is_in_career(history, month) == (result.period is some(all) and all.first <= month <= all.last)
+  }
+
+  claim are_consecutive(result.stretches)
 
   whole = span(history) else return Coverage {}
   var worked = 0, covered = 0
@@ -143,7 +169,7 @@ pub fn disputed_months(position: Period, one: Opinion, other: Opinion) -> Period
 // Returns the period from the first month worked to the last.
 fn span(history: [Tenure]) -> Period? {
   claim every month: Int {
-    if is_worked(history, month) { result is some(whole) and whole.has(month) }
+    is_in_career(history, month) == (result is some(whole) and whole.has(month))
   }
 
   var whole = (try history.first()).period
@@ -158,11 +184,9 @@ fn span(history: [Tenure]) -> Period? {
 }
 
 fn stretches_of(history: [Tenure], whole: Period) -> List<Stretch> {
-  // Each month is in a stretch that has its standing.
+  // Each month of `whole`, and no other, is in a stretch that has its standing.
   claim every month: Int {
-    if whole.has(month) {
-      any stretch in result { stretch.period.has(month) }
-    }
+    whole.has(month) == (any stretch in result { stretch.period.has(month) })
   }
 
   claim every stretch in result { is_true_to(stretch, history) }
@@ -199,11 +223,24 @@ fn stretches_of(history: [Tenure], whole: Period) -> List<Stretch> {
 
 // This rounds down, so that 100% always means every month.
 pub fn Coverage.percent(self) -> Int {
+  claim if @worked == 0 {
+    result == 0
+  } else {
+    result * @worked <= @covered * 100 < (result + 1) * @worked
+  }
+
   claim if @covered < @worked { result < 100 }
+  claim if @covered == @worked and @worked > 0 { result == 100 }
 
   if @worked == 0 { 0 } else { @covered * 100 / @worked }
 }
 
 pub fn Coverage.gaps(self) -> List<Period> {
+  claim every month: Int {
+    (any gap in result { gap.first <= month <= gap.last }) == is_marked(@stretches, month, :gap)
+  }
+
+  claim result.size == @stretches.count(stretch => stretch.standing is :gap)
+
   @stretches.filter(stretch => stretch.standing is :gap).map(stretch => stretch.period)
 }

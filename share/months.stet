@@ -66,6 +66,10 @@ pub data Dates {
     "The last month can't be before the first."
 
 pub fn Dates.period(self) -> Period {
+  // The claims about a report call this too, so they wouldn't notice a mistake in it.
+  claim result.first == @start_year * 12 + @start_month - 1
+  claim result.last == @end_year * 12 + @end_month - 1
+
   Period { first: month_of(@start_year, @start_month), last: month_of(@end_year, @end_month) }
 }
 
