@@ -14,10 +14,69 @@ pub data Dispute { period: Period, higher: Statement, lower: Statement }
 // A referee whose dates don't fit the candidate's.
 pub data Mismatch { name: Text, stated: Period, months_outside: Int }
 
+// ## The rules
+// These only serve the claims below, which have their own numbers so that they check the constants.
+
+spec fn is_shared(position: Period, one: Statement, other: Statement, month: Int) -> Bool {
+  position.first <= month <= position.last
+    and one.opinion.period.first <= month <= one.opinion.period.last
+    and other.opinion.period.first <= month <= other.opinion.period.last
+}
+
+// They share a month if none of the three periods begins after another has ended.
+spec fn disagree(position: Period, higher: Statement, lower: Statement) -> Bool {
+  (high, low) = (higher.opinion, lower.opinion)
+  high.rating >= low.rating + 2
+    and max(position.first, max(high.period.first, low.period.first))
+      <= min(position.last, min(high.period.last, low.period.last))
+}
+
+// It's between two of these referees who disagree, over just the months that they share.
+spec fn is_founded(dispute: Dispute, position: Period, statements: [Statement]) -> Bool {
+  statements.has(dispute.higher)
+    and statements.has(dispute.lower)
+    and disagree(position, dispute.higher, dispute.lower)
+    and every month: Int {
+      dispute.period.has(month) == is_shared(position, dispute.higher, dispute.lower, month)
+    }
+}
+
+spec fn is_listed(found: [Dispute], higher: Statement, lower: Statement) -> Bool {
+  any dispute in found { dispute.higher == higher and dispute.lower == lower }
+}
+
+spec fn months_outside(position: Period, stated: Period) -> Int {
+  range_list(stated.first, stated.last + 1)
+    .count(month => month < position.first or month > position.last)
+}
+
+// ## Working it out
+
 pub fn disputes(position: Period, statements: [Statement]) -> List<Dispute> {
+  claim every dispute in result { is_founded(dispute, position, statements) }
+
+  // Every pair who disagree are listed, and only once.
+  claim every higher in statements {
+    every lower in statements {
+      if disagree(position, higher, lower) { is_listed(result, higher, lower) }
+    }
+  }
+
+  claim result.size
+    == statements.sum(higher => statements.count(lower => disagree(position, higher, lower)))
+
   var found = List<Dispute>()
-  for higher in statements {
-    for lower in statements {
+  for i, higher in statements {
+    invariant every dispute in found { is_founded(dispute, position, statements) }
+    invariant found.size
+      == statements[..i].sum(high => statements.count(low => disagree(position, high, low)))
+
+    spec earlier = found.size
+    for j, lower in statements {
+      invariant every dispute in found { is_founded(dispute, position, statements) }
+      invariant found.size
+        == earlier + statements[..j].count(low => disagree(position, higher, low))
+
       if higher.opinion.rating <= lower.opinion.rating { continue }
       period = coverage.disputed_months(position, higher.opinion, lower.opinion) else continue
       found.push(Dispute { period, higher, lower })
@@ -28,11 +87,32 @@ pub fn disputes(position: Period, statements: [Statement]) -> List<Dispute> {
 }
 
 pub fn mismatches(position: Period, statements: [Statement]) -> List<Mismatch> {
-  statements
-    .map(statement => {
-      stated = statement.opinion.period
-      inside = stated.overlap(position)?.size() else 0
-      Mismatch { name: statement.name, stated, months_outside: stated.size() - inside }
-    })
-    .filter(mismatch => mismatch.months_outside > months_of_leeway)
+  // It lists just the referees who have three or more months outside the position, in order.
+  spec misfits = statements.filter(it => months_outside(position, it.opinion.period) >= 3)
+  claim result.map(it => (it.name, it.stated)) == misfits.map(it => (it.name, it.opinion.period))
+  claim every it in result { it.months_outside == months_outside(position, it.stated) }
+
+  var found = List<Mismatch>()
+  for statement in statements {
+    stated = statement.opinion.period
+    outside = count_outside(position, stated)
+    if outside > months_of_leeway {
+      found.push(Mismatch { name: statement.name, stated, months_outside: outside })
+    }
+  }
+
+  found
+}
+
+fn count_outside(position: Period, stated: Period) -> Int {
+  claim result == months_outside(position, stated)
+
+  prove every end in stated.first..=stated.last + 1 {
+    range_list(stated.first, end).count(month => month < position.first or month > position.last)
+      == end
+        - stated.first
+        - max(0, min(end, position.last + 1) - max(stated.first, position.first))
+  }
+
+  stated.size() - (stated.overlap(position)?.size() else 0)
 }

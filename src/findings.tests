@@ -17,6 +17,13 @@ test "a dispute takes two points' difference, over shared months of the position
     == ["Cy, Bo: Jan 2020 – Mar 2020"]
 }
 
+test "two referees who share a name and say the same thing each have their own findings" {
+  (year, twin) = (period("2020-01", "2020-12"), says("Bo", "2020-12", "2021-03", 5))
+  statements = [copy twin, says("Cy", "2020-01", "2020-12", 1), twin]
+  expect disputes(year, statements).map(it => it.period.label()) == ["Dec 2020", "Dec 2020"]
+  expect mismatches(year, statements).map(it => it.months_outside) == [3, 3]
+}
+
 test "dates are a mismatch once three of their months are outside the position" {
   found = mismatches(period("2020-01", "2020-12"), [
     says("Bo", "2019-12", "2021-01", 3),
