@@ -12,6 +12,40 @@ const no_check = "That check has been deleted, or is for another account."
 const no_position = "That position is no longer in the history."
 const no_request = "That request has been withdrawn, or is for another account."
 
+// ## The rules
+// These only serve claims, and say from the saved rows alone what part a user has in a check.
+
+pub spec fn runs_check(db: State, user: User, check_id: Str) -> Bool {
+  db.checks.row(check_id)?.recruiter_id == user.id and user.role >= Role.recruiter.rank()
+}
+
+pub spec fn is_candidate(db: State, user: User, check_id: Str) -> Bool {
+  db.checks.row(check_id) is some(check) and db.accounts.row(user.id)?.email == check.candidate.email
+}
+
+pub spec fn is_referee(db: State, user: User, request_id: Str) -> Bool {
+  db.requests.row(request_id) is some(request)
+    and db.accounts.row(user.id)?.email == request.referee.email
+    and db.checks.row(request.check_id) is not none
+    and not is_candidate(db, user, request.check_id)
+}
+
+pub spec fn saved_reply(db: State, request_id: Str) -> Reply {
+  if db.references.row(request_id) is some(row)
+      and row.read(private_rows.read_as(row.owner)) is some(given) {
+    return :given(given.reference, given.given_at)
+  }
+
+  if db.declines.row(request_id) is some(row)
+      and row.read(private_rows.read_as(row.owner)) is some(declined) {
+    return :declined(declined.reason)
+  }
+
+  :waiting
+}
+
+// ## Accounts
+
 pub fn is_admin(user: User) -> Bool { user.role >= Role.admin.rank() }
 
 pub fn own_account(db: State, user: User) -> Account {
@@ -30,6 +64,10 @@ pub fn require_recruiter(user: User) {
 pub check AsRecruiter { pub readonly id: Text, pub readonly check: Check }
 
 pub fn as_recruiter(db: State, user: User, id: Str, refusal: Str = no_check) -> AsRecruiter {
+  claim succeeds == runs_check(db, user, id)
+  claim if fails e and is_recruiter(user) { e == calls.not_found(refusal) }
+  claim if succeeds { result.id == id and db.checks.row(id) == result.check }
+
   require_recruiter(user)
   saved = db.checks.get(id) else fail calls.not_found(refusal)
   if saved.recruiter_id != user.id { fail calls.not_found(refusal) }
@@ -38,6 +76,15 @@ pub fn as_recruiter(db: State, user: User, id: Str, refusal: Str = no_check) -> 
 
 // Oldest first.
 pub fn checks_of_recruiter(db: State, user: User, is_closed: Bool) -> List<AsRecruiter> {
+  claim succeeds == (user.role >= Role.recruiter.rank())
+  claim if succeeds { every own in result { db.checks.row(own.id) == own.check } }
+  claim if succeeds {
+    every id: Text {
+      (any own in result { own.id == id })
+        == (runs_check(db, user, id) and db.checks.row(id)?.is_closed == is_closed)
+    }
+  }
+
   require_recruiter(user)
   found = if is_closed {
     db.checks.all_with_key(it => it.closed_by_recruiter, user.id).to_list()
@@ -55,12 +102,18 @@ pub fn AsRecruiter.requests_about(self, db: State, position_id: Str) -> List<(Te
 }
 
 pub fn position_of_recruiter(db: State, user: User, id: Str) -> (AsRecruiter, Position) {
+  claim succeeds == (db.positions.row(id) is some(row) and runs_check(db, user, row.check_id))
+  claim if succeeds { db.positions.row(id) == result.1 and result.0.id == result.1.check_id }
+
   require_recruiter(user)
   position = db.positions.get(id) else fail calls.not_found(no_position)
   (as_recruiter(db, user, position.check_id, refusal: no_position), position)
 }
 
 pub fn request_of_recruiter(db: State, user: User, id: Str) -> (AsRecruiter, Request) {
+  claim succeeds == (db.requests.row(id) is some(row) and runs_check(db, user, row.check_id))
+  claim if succeeds { db.requests.row(id) == result.1 and result.0.id == result.1.check_id }
+
   require_recruiter(user)
   request = db.requests.get(id) else fail calls.not_found(no_request)
   (as_recruiter(db, user, request.check_id, refusal: no_request), request)
@@ -69,6 +122,9 @@ pub fn request_of_recruiter(db: State, user: User, id: Str) -> (AsRecruiter, Req
 // ## Candidates
 
 pub fn checks_of_candidate(db: State, user: User) -> List<(Text, Check)> {
+  claim every found in result { db.checks.row(found.0) == found.1 }
+  claim every id: Text { (any found in result { found.0 == id }) == is_candidate(db, user, id) }
+
   db.checks.all_with_key(it => it.candidate, "{own_account(db, user).email}").to_list()
 }
 
@@ -76,6 +132,10 @@ pub fn checks_of_candidate(db: State, user: User) -> List<(Text, Check)> {
 pub check AsCandidate { pub readonly id: Text, pub readonly check: Check }
 
 pub fn as_candidate(db: State, user: User, id: Str) -> AsCandidate {
+  claim succeeds == is_candidate(db, user, id)
+  claim if fails e { e == calls.not_found(no_check) }
+  claim if succeeds { result.id == id and db.checks.row(id) == result.check }
+
   find_as_candidate(db, user, id) else fail calls.not_found(no_check)
 }
 
@@ -93,6 +153,9 @@ pub fn AsCandidate.referees_of(self, db: State, position_id: Str) -> List<(Text,
 }
 
 pub fn position_of_candidate(db: State, user: User, id: Str) -> Position {
+  claim succeeds == (db.positions.row(id) is some(row) and is_candidate(db, user, row.check_id))
+  claim if succeeds { db.positions.row(id) == result }
+
   position = db.positions.get(id) else fail calls.not_found(no_position)
   if find_as_candidate(db, user, position.check_id) is none { fail calls.not_found(no_position) }
   position
@@ -101,6 +164,10 @@ pub fn position_of_candidate(db: State, user: User, id: Str) -> Position {
 // ## Referees
 
 pub fn request_ids_of_referee(db: State, user: User) -> List<Text> {
+  claim every id: Text {
+    result.has(id) == (db.requests.row(id) is some(row) and db.accounts.row(user.id)?.email == row.referee.email)
+  }
+
   db.requests.all_with_key(it => it.referee, "{own_account(db, user).email}").keys()
 }
 
@@ -116,6 +183,22 @@ pub check AsReferee {
 }
 
 pub fn as_referee(db: State, user: User, id: Str) -> AsReferee {
+  claim succeeds == is_referee(db, user, id)
+  claim if fails e { e == calls.not_found(no_request) }
+
+  // All that they're told is about this request, and the reply is their own.
+  claim if succeeds {
+    db.requests.row(id) is some(asked)
+      and db.checks.row(asked.check_id) is some(about)
+      and db.positions.row(asked.position_id) is some(held)
+      and result.recruiter_id == about.recruiter_id
+      and result.candidate == about.candidate.name
+      and result.is_closed == about.is_closed
+      and result.employer == held.job.employer
+      and result.title == held.job.title
+      and result.reply == saved_reply(db, id)
+  }
+
   request = db.requests.get(id) else fail calls.not_found(no_request)
   if not db.has_email(user.id, request.referee.email) { fail calls.not_found(no_request) }
 
@@ -141,20 +224,14 @@ pub fn Reply.reference(self) -> Reference? {
 
 // This is the only function that can look inside a reply, as main.stet claims.
 pub fn reply_to(db: State, user: User, request_id: Str) -> Reply {
-  // A reply is read only by its referee and by the check's recruiter, and never by the candidate.
-  claim if succeeds {
-    db.requests.row(request_id) is some(asked)
-      and db.checks.row(asked.check_id) is some(about)
-      and not db.has_email(user.id, about.candidate.email)
-      and (db.has_email(user.id, asked.referee.email)
-        or (about.recruiter_id == user.id and user.role >= Role.recruiter.rank()))
-  }
+  // A reply is read by its referee and by the check's recruiter, and never by the candidate.
+  claim succeeds == (db.requests.row(request_id) is some(asked)
+    and not is_candidate(db, user, asked.check_id)
+    and (is_referee(db, user, request_id) or runs_check(db, user, asked.check_id)))
 
-  // A reference that it returns is the one for that request.
-  claim if succeeds and result is :given(returned, _) {
-    db.references.row(request_id) is some(row)
-      and row.read(private_rows.read_as(row.owner))?.reference == returned
-  }
+  // It's the reply to that request, and is only `:waiting` if there's none.
+  claim if succeeds { result == saved_reply(db, request_id) }
+  claim if succeeds { (result is :waiting) == not db.has_reply(request_id) }
 
   request = db.requests.get(request_id) else fail calls.not_found(no_request)
   if not may_read_reply(db, user, request) { fail calls.not_found(no_request) }

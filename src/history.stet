@@ -26,6 +26,8 @@ pub data History {
 }
 
 export query get(user: User, db: State, check_id: Text) -> History {
+  claim succeeds == access.is_candidate(db, user, check_id)
+
   own = access.as_candidate(db, user, check_id)
   History {
     vacancy: own.check.vacancy,

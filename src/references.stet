@@ -20,6 +20,9 @@ pub data Question {
 }
 
 export query get(user: User, db: State, id: Text) -> Question {
+  claim succeeds == access.is_referee(db, user, id)
+  claim if succeeds { result.reply == access.saved_reply(db, id) }
+
   own = access.as_referee(db, user, id)
   Question {
     recruiter: account.name_of(db, own.recruiter_id),

@@ -39,6 +39,8 @@ pub data Report {
 }
 
 export query get(user: User, db: State, id: Text) -> Report {
+  claim if succeeds { access.runs_check(db, user, id) }
+
   of_check(db, user, access.as_recruiter(db, user, id))
 }
 
