@@ -13,7 +13,7 @@ const no_position = "That position is no longer in the history."
 const no_request = "That request has been withdrawn, or is for another account."
 
 // ## The rules
-// These only serve claims, and say from the saved rows alone what part a user has in a check.
+// These only serve claims, and go by the saved rows alone.
 
 pub spec fn runs_check(db: State, user: User, check_id: Str) -> Bool {
   db.checks.row(check_id)?.recruiter_id == user.id and user.role >= Role.recruiter.rank()
@@ -28,6 +28,12 @@ pub spec fn is_referee(db: State, user: User, request_id: Str) -> Bool {
     and db.accounts.row(user.id)?.email == request.referee.email
     and db.checks.row(request.check_id) is not none
     and not is_candidate(db, user, request.check_id)
+}
+
+pub spec fn is_about(db: State, request_id: Str, check_id: Str, position_id: Str) -> Bool {
+  db.requests.row(request_id) is some(request)
+    and request.check_id == check_id
+    and request.position_id == position_id
 }
 
 pub spec fn saved_reply(db: State, request_id: Str) -> Reply {
@@ -257,6 +263,13 @@ fn may_read_reply(db: State, user: User, request: Request) -> Bool {
 
 // Latest first, as on a résumé.
 fn positions_in(db: State, check_id: Str) -> List<(Text, Position)> {
+  claim every it in result { db.positions.row(it.0) == it.1 and it.1.check_id == check_id }
+  claim every id: Text {
+    if db.positions.row(id)?.check_id == check_id { any it in result { it.0 == id } }
+  }
+
+  claim every i, one in result { every j, other in result { i == j or one.0 != other.0 } }
+
   db.positions.all_with_key(it => it.check, check_id).to_list().sorted_by(((_, position)) => {
     period = position.job.dates.period()
     (-period.last, -period.first)
@@ -265,6 +278,13 @@ fn positions_in(db: State, check_id: Str) -> List<(Text, Position)> {
 
 // In the order that they were made.
 fn requests_in(db: State, check_id: Str, position_id: Str) -> List<(Text, Request)> {
+  claim every it in result { db.requests.row(it.0) == it.1 and is_about(db, it.0, check_id, position_id) }
+  claim every id: Text {
+    if is_about(db, id, check_id, position_id) { any it in result { it.0 == id } }
+  }
+
+  claim every i, one in result { every j, other in result { i == j or one.0 != other.0 } }
+
   found = db.requests.all_with_key(it => it.position, position_id).to_list()
   found.filter(((_, request)) => request.check_id == check_id)
 }

@@ -6,6 +6,7 @@ import ../share/words { Contact }
 import ./access { AsRecruiter, Reply }
 import ./findings { Dispute, Mismatch, Statement }
 import ./history { Entry }
+import ./report_spec
 import ./rows { HistoryStatus }
 import ./state { State }
 
@@ -40,15 +41,17 @@ pub data Report {
 
 export query get(user: User, db: State, id: Text) -> Report {
   claim if succeeds { access.runs_check(db, user, id) }
+  claim if succeeds { report_spec.are_saved_positions(result.positions, db, id) }
 
   of_check(db, user, access.as_recruiter(db, user, id))
 }
 
 pub fn of_check(db: State, user: User, own: AsRecruiter) -> Report {
-  positions = own.positions(db).map(((id, position)) => {
-    of_position(Entry { id, job: position.job }, referees_of(db, user, own, id))
-  })
+  claim if succeeds {
+    report_spec.are_saved_positions(result.positions, db, own.id)
+  }
 
+  positions = positions_of(db, user, own)
   referees = positions.flat_map(position => position.referees)
   Report {
     candidate: own.check.candidate,
@@ -63,7 +66,31 @@ pub fn of_check(db: State, user: User, own: AsRecruiter) -> Report {
   }
 }
 
+fn positions_of(db: State, user: User, own: AsRecruiter) -> List<PositionReport> {
+  claim if succeeds { report_spec.are_saved_positions(result, db, own.id) }
+
+  saved = own.positions(db)
+  positions = saved.map(((id, position)) => {
+    of_position(Entry { id, job: position.job }, referees_of(db, user, own, id))
+  })
+
+  prove positions.size == saved.size
+  prove every i, row in saved {
+    positions[i].entry.id == row.0 and positions[i].entry.job == row.1.job
+  }
+
+  prove every i, row in saved {
+    report_spec.are_saved_referees(positions[i].referees, db, own.id, row.0)
+  }
+
+  positions
+}
+
 fn referees_of(db: State, user: User, own: AsRecruiter, position_id: Str) -> List<RefereeReport> {
+  claim if succeeds {
+    report_spec.are_saved_referees(result, db, own.id, position_id)
+  }
+
   own.requests_about(db, position_id).map(((id, request)) => RefereeReport {
     id,
     contact: request.referee,
@@ -74,6 +101,8 @@ fn referees_of(db: State, user: User, own: AsRecruiter, position_id: Str) -> Lis
 }
 
 fn of_position(entry: Entry, referees: [RefereeReport]) -> PositionReport {
+  claim identical(result.entry, entry) and identical(result.referees[..], referees)
+
   period = entry.job.dates.period()
   statements = statements_by(referees, Relationship.all)
   PositionReport {
