@@ -25,9 +25,9 @@ pub data Coverage {
 }
 
 // ## The rules
-// These only serve the claims below.
+// These only serve claims.
 
-spec fn is_worked(history: [Tenure], month: Int) -> Bool {
+pub spec fn is_worked(history: [Tenure], month: Int) -> Bool {
   any tenure in history { tenure.period.first <= month <= tenure.period.last }
 }
 
@@ -36,13 +36,13 @@ spec fn speaks_for(opinion: Opinion, tenure: Tenure, month: Int) -> Bool {
     and opinion.period.first <= month <= opinion.period.last
 }
 
-spec fn is_covered(history: [Tenure], month: Int) -> Bool {
+pub spec fn is_covered(history: [Tenure], month: Int) -> Bool {
   any tenure in history {
     any opinion in tenure.opinions { speaks_for(opinion, tenure, month) }
   }
 }
 
-spec fn is_disputed(history: [Tenure], month: Int) -> Bool {
+pub spec fn is_disputed(history: [Tenure], month: Int) -> Bool {
   any tenure in history {
     any high in tenure.opinions {
       any low in tenure.opinions {
@@ -55,12 +55,12 @@ spec fn is_disputed(history: [Tenure], month: Int) -> Bool {
 }
 
 // Whether it's the first month worked, the last, or any month between them.
-spec fn is_in_career(history: [Tenure], month: Int) -> Bool {
+pub spec fn is_in_career(history: [Tenure], month: Int) -> Bool {
   (any tenure in history { tenure.period.first <= month })
     and (any tenure in history { month <= tenure.period.last })
 }
 
-spec fn is_marked(stretches: [Stretch], month: Int, standing: Standing) -> Bool {
+pub spec fn is_marked(stretches: [Stretch], month: Int, standing: Standing) -> Bool {
   any stretch in stretches {
     stretch.standing == standing and stretch.period.first <= month <= stretch.period.last
   }
@@ -73,7 +73,7 @@ spec fn is_true_to(stretch: Stretch, history: [Tenure]) -> Bool {
 }
 
 // Each begins where the last one ended, and none is split in two.
-spec fn are_consecutive(stretches: [Stretch]) -> Bool {
+pub spec fn are_consecutive(stretches: [Stretch]) -> Bool {
   every i in 1..stretches.size {
     stretches[i].period.first == stretches[i - 1].period.last + 1
       and stretches[i].standing != stretches[i - 1].standing

@@ -1,4 +1,6 @@
 // All that a recruiter sees of one check.
+part proofs/report
+
 import server/backend { User }
 import ../share/coverage { Coverage, Opinion, Tenure }
 import ../share/ratings { Relationship }
@@ -41,25 +43,35 @@ pub data Report {
 
 export query get(user: User, db: State, id: Text) -> Report {
   claim if succeeds { access.runs_check(db, user, id) }
-  claim if succeeds { report_spec.are_saved_positions(result.positions, db, id) }
+  claim if succeeds { report_spec.is_report_on(result, db, id) }
 
   of_check(db, user, access.as_recruiter(db, user, id))
 }
 
 pub fn of_check(db: State, user: User, own: AsRecruiter) -> Report {
+  claim if succeeds { report_spec.is_report_on(result, db, own.id) }
+
+  // No figure makes a candidate look better vouched for than they could be.
   claim if succeeds {
-    report_spec.are_saved_positions(result.positions, db, own.id)
+    result.covered_by_boss <= result.coverage.covered <= result.coverage.worked
   }
+
+  claim if succeeds { result.answered <= result.asked }
 
   positions = positions_of(db, user, own)
   referees = positions.flat_map(position => position.referees)
+  (whole, by_boss) = (coverage_by(positions, Relationship.all), coverage_by(positions, [:boss]))
+  proof bosses_cover_a_part(whole, by_boss, positions)
+  prove referees.size == positions.sum(it => it.referees.size)
+  prove referees.count(referee => referee.reply.reference() is not none)
+    == positions.sum(it => it.referees.count(one => one.reply is :given(_, _)))
   Report {
     candidate: own.check.candidate,
     vacancy: own.check.vacancy,
     history: own.check.history,
     is_closed: own.check.is_closed,
-    coverage: coverage_by(positions, Relationship.all),
-    covered_by_boss: coverage_by(positions, [:boss]).covered,
+    coverage: whole,
+    covered_by_boss: by_boss.covered,
     asked: referees.size,
     answered: referees.count(referee => referee.reply.reference() is not none),
     positions,
@@ -68,6 +80,11 @@ pub fn of_check(db: State, user: User, own: AsRecruiter) -> Report {
 
 fn positions_of(db: State, user: User, own: AsRecruiter) -> List<PositionReport> {
   claim if succeeds { report_spec.are_saved_positions(result, db, own.id) }
+  claim if succeeds {
+    every it in result {
+      report_spec.is_coverage_of(it.coverage, [it], Relationship.all)
+    }
+  }
 
   saved = own.positions(db)
   positions = saved.map(((id, position)) => {
@@ -102,24 +119,35 @@ fn referees_of(db: State, user: User, own: AsRecruiter, position_id: Str) -> Lis
 
 fn of_position(entry: Entry, referees: [RefereeReport]) -> PositionReport {
   claim identical(result.entry, entry) and identical(result.referees[..], referees)
+  claim report_spec.is_coverage_of(result.coverage, [result], Relationship.all)
 
   period = entry.job.dates.period()
   statements = statements_by(referees, Relationship.all)
-  PositionReport {
+  tenures = [tenure(entry, referees, Relationship.all)]
+  found = PositionReport {
     entry,
     referees,
-    coverage: coverage.of_history([tenure(entry, statements)]),
+    coverage: coverage.of_history(tenures),
     disputes: findings.disputes(period, statements),
     mismatches: findings.mismatches(period, statements),
   }
+
+  proof same_months(tenures, [found], Relationship.all)
+  found
 }
 
 fn coverage_by(positions: [PositionReport], relationships: [Relationship]) -> Coverage {
-  tenures = positions.map(it => tenure(it.entry, statements_by(it.referees, relationships)))
+  claim report_spec.is_coverage_of(result, positions, relationships)
+
+  tenures = positions.map(it => tenure(it.entry, it.referees, relationships))
+  proof same_months(tenures, positions, relationships)
   coverage.of_history(tenures)
 }
 
-fn tenure(entry: Entry, statements: [Statement]) -> Tenure {
+fn tenure(entry: Entry, referees: [RefereeReport], relationships: [Relationship]) -> Tenure {
+  claim stands_for(result, entry, referees, relationships)
+
+  statements = statements_by(referees, relationships)
   Tenure { period: entry.job.dates.period(), opinions: statements.map(it => it.opinion) }
 }
 

@@ -1,7 +1,19 @@
 // What it means for a report to be right. These only serve the claims in report.stet.
+import ../share/coverage { Coverage, is_marked }
+import ../share/ratings { Relationship }
 import ./access
-import ./report { PositionReport, RefereeReport }
+import ./report { PositionReport, RefereeReport, Report }
 import ./state { State }
+
+pub spec fn is_report_on(found: Report, db: State, check_id: Str) -> Bool {
+  positions = found.positions
+  are_saved_positions(positions, db, check_id)
+    and is_coverage_of(found.coverage, positions, Relationship.all)
+    and (every it in positions { is_coverage_of(it.coverage, [it], Relationship.all) })
+    and found.covered_by_boss == months_of(found.coverage).count(month => is_covered(positions, [:boss], month))
+    and found.asked == positions.sum(it => it.referees.size)
+    and found.answered == positions.sum(it => it.referees.count(one => one.reply is :given(_, _)))
+}
 
 // ## It has what's saved
 
@@ -32,4 +44,68 @@ pub spec fn are_saved_referees(referees: [RefereeReport], db: State, check_id: S
       if access.is_about(db, id, check_id, position_id) { any it in referees { it.id == id } }
     })
     and (every i, one in referees { every j, other in referees { i == j or one.id != other.id } })
+}
+
+// ## Its months are right
+// `counted` says whose word counts: that of bosses, of colleagues or of both.
+
+spec fn was_held(position: PositionReport, month: Int) -> Bool {
+  held = position.entry.job.dates.period()
+  held.first <= month <= held.last
+}
+
+// The rating that a referee gives a month, if it's inside the dates that they stated.
+pub spec fn rating_of(referee: RefereeReport, counted: [Relationship], month: Int) -> Int? {
+  :given(reference, _) = referee.reply else return none
+  stated = reference.dates.period()
+  if counted.has(reference.relationship) and stated.first <= month <= stated.last { some(reference.rating) } else { none }
+}
+
+pub spec fn is_in_career(positions: [PositionReport], month: Int) -> Bool {
+  (any it in positions { it.entry.job.dates.period().first <= month })
+    and (any it in positions { month <= it.entry.job.dates.period().last })
+}
+
+pub spec fn is_worked(positions: [PositionReport], month: Int) -> Bool {
+  any position in positions { was_held(position, month) }
+}
+
+pub spec fn is_covered(positions: [PositionReport], counted: [Relationship], month: Int) -> Bool {
+  any position in positions {
+    was_held(position, month)
+      and any referee in position.referees { rating_of(referee, counted, month) is not none }
+  }
+}
+
+pub spec fn is_disputed(positions: [PositionReport], counted: [Relationship], month: Int) -> Bool {
+  any position in positions {
+    was_held(position, month) and any one in position.referees {
+      any other in position.referees {
+        rating_of(one, counted, month) is some(high) and rating_of(other, counted, month) is some(low) and high >= low + 2
+      }
+    }
+  }
+}
+
+// The months on a timeline, each of them once.
+pub spec fn months_of(shown: Coverage) -> [Int] {
+  if shown.period is some(all) { range_list(all.first, all.last + 1) } else { [] }
+}
+
+// Whether these are the timeline and the totals of those positions.
+pub spec fn is_coverage_of(shown: Coverage, positions: [PositionReport], counted: [Relationship]) -> Bool {
+  shown.worked == months_of(shown).count(month => is_worked(positions, month))
+    and shown.covered == months_of(shown).count(month => is_covered(positions, counted, month))
+    and coverage.are_consecutive(shown.stretches)
+    and every month: Int { shows_month(shown, positions, counted, month) }
+}
+
+pub spec fn shows_month(shown: Coverage, positions: [PositionReport], counted: [Relationship], month: Int) -> Bool {
+  (in_career, worked) = (is_in_career(positions, month), is_worked(positions, month))
+  (covered, disputed) = (is_covered(positions, counted, month), is_disputed(positions, counted, month))
+  (shown.period is some(all) and all.first <= month <= all.last) == in_career
+    and is_marked(shown.stretches, month, :between_positions) == (in_career and not worked)
+    and is_marked(shown.stretches, month, :gap) == (worked and not covered)
+    and is_marked(shown.stretches, month, :covered) == (covered and not disputed)
+    and is_marked(shown.stretches, month, :disputed) == disputed
 }

@@ -1,0 +1,55 @@
+// Carries what's proved about a list of tenures over to a report's positions.
+part of report
+
+spec fn is_opinion_of(opinion: Opinion, referee: RefereeReport, counted: [Relationship]) -> Bool {
+  referee.reply is :given(reference, _)
+    and counted.has(reference.relationship)
+    and opinion.period == reference.dates.period()
+    and opinion.rating == reference.rating
+}
+
+spec fn stands_for(
+  held: Tenure,
+  entry: Entry,
+  referees: [RefereeReport],
+  counted: [Relationship],
+) -> Bool {
+  held.period == entry.job.dates.period()
+    and (every opinion in held.opinions {
+      any referee in referees { is_opinion_of(opinion, referee, counted) }
+    })
+    and (every referee in referees {
+      if referee.reply is :given(reference, _) and counted.has(reference.relationship) {
+        any opinion in held.opinions { is_opinion_of(opinion, referee, counted) }
+      }
+    })
+}
+
+proof fn same_months(tenures: [Tenure], positions: [PositionReport], counted: [Relationship]) {
+  require tenures.size == positions.size
+  require every i, it in positions { stands_for(tenures[i], it.entry, it.referees, counted) }
+
+  claim every month: Int {
+    coverage.is_in_career(tenures, month) == report_spec.is_in_career(positions, month)
+  }
+
+  claim every month: Int {
+    coverage.is_worked(tenures, month) == report_spec.is_worked(positions, month)
+  }
+
+  claim every month: Int {
+    coverage.is_covered(tenures, month) == report_spec.is_covered(positions, counted, month)
+  }
+
+  claim every month: Int {
+    coverage.is_disputed(tenures, month) == report_spec.is_disputed(positions, counted, month)
+  }
+}
+
+proof fn bosses_cover_a_part(whole: Coverage, by_boss: Coverage, positions: [PositionReport]) {
+  require report_spec.is_coverage_of(whole, positions, Relationship.all)
+  require report_spec.is_coverage_of(by_boss, positions, [:boss])
+
+  claim by_boss.period == whole.period
+  claim by_boss.covered <= whole.covered <= whole.worked
+}
