@@ -1,5 +1,5 @@
 // What a recruiter should follow up in the references for one position.
-import ../share/coverage { Opinion }
+import ../share/coverage { Opinion, Tenure }
 import ../share/months { Period }
 
 // People are often a month or two out when they recall a date.
@@ -15,7 +15,26 @@ pub data Dispute { period: Period, higher: Statement, lower: Statement }
 pub data Mismatch { name: Text, stated: Period, months_outside: Int }
 
 // ## The rules
-// These only serve the claims below, which have their own numbers so that they check the constants.
+// These only serve claims. They have their own numbers, so that they check the code's constants.
+
+// Every pair who disagree are listed once, and nobody else is.
+pub spec fn are_disputes(found: [Dispute], position: Period, statements: [Statement]) -> Bool {
+  (every dispute in found { is_founded(dispute, position, statements) })
+    and (every higher in statements {
+      every lower in statements {
+        if disagree(position, higher, lower) { is_listed(found, higher, lower) }
+      }
+    })
+    and found.size
+      == statements.sum(higher => statements.count(lower => disagree(position, higher, lower)))
+}
+
+// Just the referees who have three or more months outside the position are listed, in order.
+pub spec fn are_mismatches(found: [Mismatch], position: Period, statements: [Statement]) -> Bool {
+  misfits = statements.filter(it => months_outside(position, it.opinion.period) >= 3)
+  found.map(it => (it.name, it.stated)) == misfits.map(it => (it.name, it.opinion.period))
+    and every it in found { it.months_outside == months_outside(position, it.stated) }
+}
 
 spec fn is_shared(position: Period, one: Statement, other: Statement, month: Int) -> Bool {
   position.first <= month <= position.last
@@ -50,20 +69,21 @@ spec fn months_outside(position: Period, stated: Period) -> Int {
     .count(month => month < position.first or month > position.last)
 }
 
+// The list is about the same months that the timeline counts as disputed.
+pub proof fn disputes_match_timeline(found: [Dispute], held: Tenure, statements: [Statement]) {
+  require are_disputes(found, held.period, statements)
+  require held.opinions == statements.map(it => it.opinion)
+
+  claim every month: Int {
+    (any dispute in found { dispute.period.first <= month <= dispute.period.last })
+      == coverage.is_disputed([held], month)
+  }
+}
+
 // ## Working it out
 
 pub fn disputes(position: Period, statements: [Statement]) -> List<Dispute> {
-  claim every dispute in result { is_founded(dispute, position, statements) }
-
-  // Every pair who disagree are listed, and only once.
-  claim every higher in statements {
-    every lower in statements {
-      if disagree(position, higher, lower) { is_listed(result, higher, lower) }
-    }
-  }
-
-  claim result.size
-    == statements.sum(higher => statements.count(lower => disagree(position, higher, lower)))
+  claim are_disputes(result, position, statements)
 
   var found = List<Dispute>()
   for i, higher in statements {
@@ -87,10 +107,7 @@ pub fn disputes(position: Period, statements: [Statement]) -> List<Dispute> {
 }
 
 pub fn mismatches(position: Period, statements: [Statement]) -> List<Mismatch> {
-  // It lists just the referees who have three or more months outside the position, in order.
-  spec misfits = statements.filter(it => months_outside(position, it.opinion.period) >= 3)
-  claim result.map(it => (it.name, it.stated)) == misfits.map(it => (it.name, it.opinion.period))
-  claim every it in result { it.months_outside == months_outside(position, it.stated) }
+  claim are_mismatches(result, position, statements)
 
   var found = List<Mismatch>()
   for statement in statements {

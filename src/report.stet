@@ -51,6 +51,14 @@ export query get(user: User, db: State, id: Text) -> Report {
 pub fn of_check(db: State, user: User, own: AsRecruiter) -> Report {
   claim if succeeds { report_spec.is_report_on(result, db, own.id) }
 
+  // The whole timeline marks a month as disputed just when a listed disagreement is about it.
+  claim if succeeds {
+    every month: Int {
+      coverage.is_marked(result.coverage.stretches, month, :disputed)
+        == (any position in result.positions { report_spec.lists_dispute(position, month) })
+    }
+  }
+
   // No figure makes a candidate look better vouched for than they could be.
   claim if succeeds {
     result.covered_by_boss <= result.coverage.covered <= result.coverage.worked
@@ -61,6 +69,7 @@ pub fn of_check(db: State, user: User, own: AsRecruiter) -> Report {
   positions = positions_of(db, user, own)
   referees = positions.flat_map(position => position.referees)
   (whole, by_boss) = (coverage_by(positions, Relationship.all), coverage_by(positions, [:boss]))
+  proof disputes_add_up(whole, positions)
   proof bosses_cover_a_part(whole, by_boss, positions)
   prove referees.size == positions.sum(it => it.referees.size)
   prove referees.count(referee => referee.reply.reference() is not none)
@@ -81,9 +90,7 @@ pub fn of_check(db: State, user: User, own: AsRecruiter) -> Report {
 fn positions_of(db: State, user: User, own: AsRecruiter) -> List<PositionReport> {
   claim if succeeds { report_spec.are_saved_positions(result, db, own.id) }
   claim if succeeds {
-    every it in result {
-      report_spec.is_coverage_of(it.coverage, [it], Relationship.all)
-    }
+    every it in result { report_spec.is_worked_out(it) }
   }
 
   saved = own.positions(db)
@@ -119,7 +126,7 @@ fn referees_of(db: State, user: User, own: AsRecruiter, position_id: Str) -> Lis
 
 fn of_position(entry: Entry, referees: [RefereeReport]) -> PositionReport {
   claim identical(result.entry, entry) and identical(result.referees[..], referees)
-  claim report_spec.is_coverage_of(result.coverage, [result], Relationship.all)
+  claim report_spec.is_worked_out(result)
 
   period = entry.job.dates.period()
   statements = statements_by(referees, Relationship.all)
@@ -133,6 +140,7 @@ fn of_position(entry: Entry, referees: [RefereeReport]) -> PositionReport {
   }
 
   proof same_months(tenures, [found], Relationship.all)
+  proof findings.disputes_match_timeline(found.disputes, tenures[0], statements)
   found
 }
 
@@ -152,6 +160,8 @@ fn tenure(entry: Entry, referees: [RefereeReport], relationships: [Relationship]
 }
 
 fn statements_by(referees: [RefereeReport], relationships: [Relationship]) -> List<Statement> {
+  claim result == report_spec.statements_of(referees, relationships)
+
   referees.filter_map(referee => {
     reference = try referee.reply.reference()
     if not relationships.has(reference.relationship) { return none }

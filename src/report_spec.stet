@@ -1,7 +1,8 @@
 // What it means for a report to be right. These only serve the claims in report.stet.
-import ../share/coverage { Coverage, is_marked }
+import ../share/coverage { Coverage, Opinion, is_marked }
 import ../share/ratings { Relationship }
 import ./access
+import ./findings { Statement }
 import ./report { PositionReport, RefereeReport, Report }
 import ./state { State }
 
@@ -9,7 +10,7 @@ pub spec fn is_report_on(found: Report, db: State, check_id: Str) -> Bool {
   positions = found.positions
   are_saved_positions(positions, db, check_id)
     and is_coverage_of(found.coverage, positions, Relationship.all)
-    and (every it in positions { is_coverage_of(it.coverage, [it], Relationship.all) })
+    and (every it in positions { is_worked_out(it) })
     and found.covered_by_boss == months_of(found.coverage).count(month => is_covered(positions, [:boss], month))
     and found.asked == positions.sum(it => it.referees.size)
     and found.answered == positions.sum(it => it.referees.count(one => one.reply is :given(_, _)))
@@ -108,4 +109,31 @@ pub spec fn shows_month(shown: Coverage, positions: [PositionReport], counted: [
     and is_marked(shown.stretches, month, :gap) == (worked and not covered)
     and is_marked(shown.stretches, month, :covered) == (covered and not disputed)
     and is_marked(shown.stretches, month, :disputed) == disputed
+}
+
+// ## Each position's findings are right
+
+pub spec fn is_worked_out(position: PositionReport) -> Bool {
+  (held, statements) = (position.entry.job.dates.period(), statements_of(position.referees, Relationship.all))
+  is_coverage_of(position.coverage, [position], Relationship.all)
+    and findings.are_disputes(position.disputes, held, statements)
+    and findings.are_mismatches(position.mismatches, held, statements)
+    and every month: Int {
+      lists_dispute(position, month) == is_marked(position.coverage.stretches, month, :disputed)
+    }
+}
+
+pub spec fn lists_dispute(position: PositionReport, month: Int) -> Bool {
+  any dispute in position.disputes { dispute.period.first <= month <= dispute.period.last }
+}
+
+// One for each reference, under its own referee's name.
+pub spec fn statements_of(referees: [RefereeReport], counted: [Relationship]) -> [Statement] {
+  referees.filter_map(referee => match referee.reply {
+    :given(reference, _) if counted.has(reference.relationship) => some(Statement {
+      name: referee.contact.name,
+      opinion: Opinion { period: reference.dates.period(), rating: reference.rating },
+    })
+    else => none
+  })
 }

@@ -53,3 +53,24 @@ proof fn bosses_cover_a_part(whole: Coverage, by_boss: Coverage, positions: [Pos
   claim by_boss.period == whole.period
   claim by_boss.covered <= whole.covered <= whole.worked
 }
+
+proof fn disputes_add_up(whole: Coverage, positions: [PositionReport]) {
+  require report_spec.is_coverage_of(whole, positions, Relationship.all)
+  require every it in positions { report_spec.is_worked_out(it) }
+
+  claim every month: Int {
+    coverage.is_marked(whole.stretches, month, :disputed)
+      == (any it in positions { report_spec.lists_dispute(it, month) })
+  }
+
+  prove every month: Int {
+    every it in positions {
+      report_spec.lists_dispute(it, month) == report_spec.is_disputed([it], Relationship.all, month)
+    }
+  }
+
+  prove every month: Int {
+    report_spec.is_disputed(positions, Relationship.all, month)
+      == (any it in positions { report_spec.is_disputed([it], Relationship.all, month) })
+  }
+}
