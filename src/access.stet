@@ -20,7 +20,8 @@ pub spec fn runs_check(db: State, user: User, check_id: Str) -> Bool {
 }
 
 pub spec fn is_candidate(db: State, user: User, check_id: Str) -> Bool {
-  db.checks.row(check_id) is some(check) and db.accounts.row(user.id)?.email == check.candidate.email
+  db.checks.row(check_id) is some(check)
+    and db.accounts.row(user.id)?.email == check.candidate.email
 }
 
 pub spec fn is_referee(db: State, user: User, request_id: Str) -> Bool {
@@ -83,7 +84,10 @@ pub fn as_recruiter(db: State, user: User, id: Str, refusal: Str = no_check) -> 
 // Oldest first.
 pub fn checks_of_recruiter(db: State, user: User, is_closed: Bool) -> List<AsRecruiter> {
   claim succeeds == (user.role >= Role.recruiter.rank())
-  claim if succeeds { every own in result { db.checks.row(own.id) == own.check } }
+  claim if succeeds {
+    every own in result { db.checks.row(own.id) == own.check }
+  }
+
   claim if succeeds {
     every id: Text {
       (any own in result { own.id == id })
@@ -109,7 +113,9 @@ pub fn AsRecruiter.requests_about(self, db: State, position_id: Str) -> List<(Te
 
 pub fn position_of_recruiter(db: State, user: User, id: Str) -> (AsRecruiter, Position) {
   claim succeeds == (db.positions.row(id) is some(row) and runs_check(db, user, row.check_id))
-  claim if succeeds { db.positions.row(id) == result.1 and result.0.id == result.1.check_id }
+  claim if succeeds {
+    db.positions.row(id) == result.1 and result.0.id == result.1.check_id
+  }
 
   require_recruiter(user)
   position = db.positions.get(id) else fail calls.not_found(no_position)
@@ -118,7 +124,9 @@ pub fn position_of_recruiter(db: State, user: User, id: Str) -> (AsRecruiter, Po
 
 pub fn request_of_recruiter(db: State, user: User, id: Str) -> (AsRecruiter, Request) {
   claim succeeds == (db.requests.row(id) is some(row) and runs_check(db, user, row.check_id))
-  claim if succeeds { db.requests.row(id) == result.1 and result.0.id == result.1.check_id }
+  claim if succeeds {
+    db.requests.row(id) == result.1 and result.0.id == result.1.check_id
+  }
 
   require_recruiter(user)
   request = db.requests.get(id) else fail calls.not_found(no_request)
@@ -129,7 +137,9 @@ pub fn request_of_recruiter(db: State, user: User, id: Str) -> (AsRecruiter, Req
 
 pub fn checks_of_candidate(db: State, user: User) -> List<(Text, Check)> {
   claim every found in result { db.checks.row(found.0) == found.1 }
-  claim every id: Text { (any found in result { found.0 == id }) == is_candidate(db, user, id) }
+  claim every id: Text {
+    (any found in result { found.0 == id }) == is_candidate(db, user, id)
+  }
 
   db.checks.all_with_key(it => it.candidate, "{own_account(db, user).email}").to_list()
 }
@@ -171,7 +181,8 @@ pub fn position_of_candidate(db: State, user: User, id: Str) -> Position {
 
 pub fn request_ids_of_referee(db: State, user: User) -> List<Text> {
   claim every id: Text {
-    result.has(id) == (db.requests.row(id) is some(row) and db.accounts.row(user.id)?.email == row.referee.email)
+    result.has(id)
+      == (db.requests.row(id) is some(row) and db.accounts.row(user.id)?.email == row.referee.email)
   }
 
   db.requests.all_with_key(it => it.referee, "{own_account(db, user).email}").keys()
@@ -231,9 +242,10 @@ pub fn Reply.reference(self) -> Reference? {
 // This is the only function that can look inside a reply, as main.stet claims.
 pub fn reply_to(db: State, user: User, request_id: Str) -> Reply {
   // A reply is read by its referee and by the check's recruiter, and never by the candidate.
-  claim succeeds == (db.requests.row(request_id) is some(asked)
-    and not is_candidate(db, user, asked.check_id)
-    and (is_referee(db, user, request_id) or runs_check(db, user, asked.check_id)))
+  claim succeeds
+    == (db.requests.row(request_id) is some(asked)
+      and not is_candidate(db, user, asked.check_id)
+      and (is_referee(db, user, request_id) or runs_check(db, user, asked.check_id)))
 
   // It's the reply to that request, and is only `:waiting` if there's none.
   claim if succeeds { result == saved_reply(db, request_id) }
@@ -265,10 +277,14 @@ fn may_read_reply(db: State, user: User, request: Request) -> Bool {
 fn positions_in(db: State, check_id: Str) -> List<(Text, Position)> {
   claim every it in result { db.positions.row(it.0) == it.1 and it.1.check_id == check_id }
   claim every id: Text {
-    if db.positions.row(id)?.check_id == check_id { any it in result { it.0 == id } }
+    if db.positions.row(id)?.check_id == check_id {
+      any it in result { it.0 == id }
+    }
   }
 
-  claim every i, one in result { every j, other in result { i == j or one.0 != other.0 } }
+  claim every i, one in result {
+    every j, other in result { i == j or one.0 != other.0 }
+  }
 
   db.positions.all_with_key(it => it.check, check_id).to_list().sorted_by(((_, position)) => {
     period = position.job.dates.period()
@@ -278,12 +294,19 @@ fn positions_in(db: State, check_id: Str) -> List<(Text, Position)> {
 
 // In the order that they were made.
 fn requests_in(db: State, check_id: Str, position_id: Str) -> List<(Text, Request)> {
-  claim every it in result { db.requests.row(it.0) == it.1 and is_about(db, it.0, check_id, position_id) }
-  claim every id: Text {
-    if is_about(db, id, check_id, position_id) { any it in result { it.0 == id } }
+  claim every it in result {
+    db.requests.row(it.0) == it.1 and is_about(db, it.0, check_id, position_id)
   }
 
-  claim every i, one in result { every j, other in result { i == j or one.0 != other.0 } }
+  claim every id: Text {
+    if is_about(db, id, check_id, position_id) {
+      any it in result { it.0 == id }
+    }
+  }
+
+  claim every i, one in result {
+    every j, other in result { i == j or one.0 != other.0 }
+  }
 
   found = db.requests.all_with_key(it => it.position, position_id).to_list()
   found.filter(((_, request)) => request.check_id == check_id)

@@ -11,7 +11,8 @@ pub spec fn is_report_on(found: Report, db: State, check_id: Str) -> Bool {
   are_saved_positions(positions, db, check_id)
     and is_coverage_of(found.coverage, positions, Relationship.all)
     and (every it in positions { is_worked_out(it) })
-    and found.covered_by_boss == months_of(found.coverage).count(month => is_covered(positions, [:boss], month))
+    and found.covered_by_boss
+      == months_of(found.coverage).count(month => is_covered(positions, [:boss], month))
     and found.asked == positions.sum(it => it.referees.size)
     and found.answered == positions.sum(it => it.referees.count(one => one.reply is :given(_, _)))
 }
@@ -27,7 +28,9 @@ pub spec fn are_saved_positions(positions: [PositionReport], db: State, check_id
       and are_saved_referees(it.referees, db, check_id, it.entry.id)
   })
     and (every id: Text {
-      if db.positions.row(id)?.check_id == check_id { any it in positions { it.entry.id == id } }
+      if db.positions.row(id)?.check_id == check_id {
+        any it in positions { it.entry.id == id }
+      }
     })
     and (every i, one in positions {
       every j, other in positions { i == j or one.entry.id != other.entry.id }
@@ -35,16 +38,25 @@ pub spec fn are_saved_positions(positions: [PositionReport], db: State, check_id
 }
 
 // Everyone who was asked about the position is there once, with their own reply.
-pub spec fn are_saved_referees(referees: [RefereeReport], db: State, check_id: Str, position_id: Str) -> Bool {
+pub spec fn are_saved_referees(
+  referees: [RefereeReport],
+  db: State,
+  check_id: Str,
+  position_id: Str,
+) -> Bool {
   (every it in referees {
     access.is_about(db, it.id, check_id, position_id)
       and db.requests.row(it.id)?.referee == it.contact
       and access.saved_reply(db, it.id) == it.reply
   })
     and (every id: Text {
-      if access.is_about(db, id, check_id, position_id) { any it in referees { it.id == id } }
+      if access.is_about(db, id, check_id, position_id) {
+        any it in referees { it.id == id }
+      }
     })
-    and (every i, one in referees { every j, other in referees { i == j or one.id != other.id } })
+    and (every i, one in referees {
+      every j, other in referees { i == j or one.id != other.id }
+    })
 }
 
 // ## Its months are right
@@ -59,7 +71,11 @@ spec fn was_held(position: PositionReport, month: Int) -> Bool {
 pub spec fn rating_of(referee: RefereeReport, counted: [Relationship], month: Int) -> Int? {
   :given(reference, _) = referee.reply else return none
   stated = reference.dates.period()
-  if counted.has(reference.relationship) and stated.first <= month <= stated.last { some(reference.rating) } else { none }
+  if counted.has(reference.relationship) and stated.first <= month <= stated.last {
+    some(reference.rating)
+  } else {
+    none
+  }
 }
 
 pub spec fn is_in_career(positions: [PositionReport], month: Int) -> Bool {
@@ -82,7 +98,9 @@ pub spec fn is_disputed(positions: [PositionReport], counted: [Relationship], mo
   any position in positions {
     was_held(position, month) and any one in position.referees {
       any other in position.referees {
-        rating_of(one, counted, month) is some(high) and rating_of(other, counted, month) is some(low) and high >= low + 2
+        rating_of(one, counted, month) is some(high)
+          and rating_of(other, counted, month) is some(low)
+          and high >= low + 2
       }
     }
   }
@@ -94,16 +112,26 @@ pub spec fn months_of(shown: Coverage) -> [Int] {
 }
 
 // Whether these are the timeline and the totals of those positions.
-pub spec fn is_coverage_of(shown: Coverage, positions: [PositionReport], counted: [Relationship]) -> Bool {
+pub spec fn is_coverage_of(
+  shown: Coverage,
+  positions: [PositionReport],
+  counted: [Relationship],
+) -> Bool {
   shown.worked == months_of(shown).count(month => is_worked(positions, month))
     and shown.covered == months_of(shown).count(month => is_covered(positions, counted, month))
     and coverage.are_consecutive(shown.stretches)
     and every month: Int { shows_month(shown, positions, counted, month) }
 }
 
-pub spec fn shows_month(shown: Coverage, positions: [PositionReport], counted: [Relationship], month: Int) -> Bool {
+pub spec fn shows_month(
+  shown: Coverage,
+  positions: [PositionReport],
+  counted: [Relationship],
+  month: Int,
+) -> Bool {
   (in_career, worked) = (is_in_career(positions, month), is_worked(positions, month))
-  (covered, disputed) = (is_covered(positions, counted, month), is_disputed(positions, counted, month))
+  (covered, disputed) =
+    (is_covered(positions, counted, month), is_disputed(positions, counted, month))
   (shown.period is some(all) and all.first <= month <= all.last) == in_career
     and is_marked(shown.stretches, month, :between_positions) == (in_career and not worked)
     and is_marked(shown.stretches, month, :gap) == (worked and not covered)
@@ -114,7 +142,8 @@ pub spec fn shows_month(shown: Coverage, positions: [PositionReport], counted: [
 // ## Each position's findings are right
 
 pub spec fn is_worked_out(position: PositionReport) -> Bool {
-  (held, statements) = (position.entry.job.dates.period(), statements_of(position.referees, Relationship.all))
+  (held, statements) =
+    (position.entry.job.dates.period(), statements_of(position.referees, Relationship.all))
   is_coverage_of(position.coverage, [position], Relationship.all)
     and findings.are_disputes(position.disputes, held, statements)
     and findings.are_mismatches(position.mismatches, held, statements)
