@@ -1,6 +1,6 @@
 import calls { Edit, Seen }
 import server/access_test { Customer }
-import server/scenarios { TestClient, anonymous }
+import server/scenarios { Reply, TestClient, anonymous }
 import server/two_worlds
 import ../share/words { contact }
 import ./account { joined, signed_in }
@@ -10,6 +10,7 @@ import ./main { play }
 import ./people { id_of, invited }
 import ./references { giving, reference }
 import ./requests { Scene, ready_for_referees }
+import ./rows { Reference }
 
 with scenarios
 
@@ -121,6 +122,52 @@ test "nobody else can tell that a referee has declined" {
   })
 }
 
+test "no referee can tell what dates the candidate gave, not even one who is an admin" {
+  set_time_limit(10m)
+  two_worlds.run(play, worlds => {
+    (scene, bo, (cy, _)) = (ready_for_referees(), joined("Bo"), invited("Cy", :admin))
+    (to_bo, to_cy) = (scene.ask("Bo"), scene.ask("Cy"))
+    scene.rita.send(Server.checks.send_back(scene.id, ""))
+
+    // The first world keeps the dates that `try_writes` sends, so there its guesses are right.
+    _ = worlds.secretly_either(
+      owner: scene.rita,
+      outsiders: [copy bo, copy cy],
+      () => correct_dates(scene, "2020-01", "2020-12"),
+      () => correct_dates(scene, "2011-04", "2015-09"),
+    )
+
+    send_history(scene.ann, scene.id)
+    guess_dates(bo, to_bo)
+    _ = cy.post_call(Server.references.get(to_cy))
+    _ = cy.post_call(Server.references.decline(to_cy, ""))
+    _ = cy.post_call(Server.references.get(to_cy))
+    try_writes(scene, [bo, cy], [to_bo, to_cy])
+  })
+}
+
+fn correct_dates(scene: Scene, start: Str, end: Str) -> Reply {
+  change = Edit.of(scene.entry.job, job("Acme", start, end))
+  scene.ann.post_call(Server.history.update(scene.entry.id, change))
+}
+
+// A referee tries dates that fit one world, the other, both and neither, and draws each refusal.
+fn guess_dates(referee: TestClient, request_id: Str) {
+  var saved: Reference? = none
+  for (start, end) in [
+    ("2020-01", "2020-12"), ("2011-04", "2015-09"), ("2005-01", "2026-01"), ("2017-01", "2017-06"),
+    ("1990-01", "1990-12"), ("2020-01", "2090-01"),
+  ] {
+    guess = reference(start, end, 3)
+    revising = Server.references.give(request_id, Edit<Reference?>.of(saved, guess))
+    if referee.post_call(revising).status() == 200 { saved = guess }
+    _ = referee.post_call(Server.references.get(request_id))
+  }
+
+  _ = referee.post_call(Server.references.give(request_id, Edit<Reference?>.of(saved, none)))
+  _ = referee.post_call(Server.references.decline(request_id, ""))
+}
+
 test "only an admin can tell what a member's email address is" {
   set_time_limit(10m)
   two_worlds.run(play, worlds => {
@@ -148,6 +195,7 @@ fn try_writes(scene: Scene, outsiders: [TestClient], request_ids: [Text]) {
     _ = outsider.post_call(Server.history.add(id, entry.job))
     for request_id in request_ids {
       _ = outsider.post_call(Server.people.withdraw(request_id))
+      _ = outsider.post_call(Server.requests.withdraw(request_id))
       _ = outsider.post_call(giving(request_id, reference("2020-01", "2020-12", 5)))
     }
   }

@@ -45,14 +45,13 @@ fn entries_of(db: State, own: access.AsCandidate) -> List<Entry> {
 }
 
 fn referees_of(db: State, own: access.AsCandidate) -> List<Referee> {
-  var referees = List<Referee>()
-  for (position_id, position) in own.positions(db) {
-    for (name, has_answered) in own.referees_of(db, position_id) {
-      referees.push(Referee { name, position_id, employer: position.job.employer, has_answered })
-    }
-  }
+  by_position = own.positions(db).map(((position_id, position)) => {
+    own.referees_of(db, position_id).map(((name, has_answered)) => {
+      Referee { name, position_id, employer: position.job.employer, has_answered }
+    })
+  })
 
-  referees
+  by_position.flat_map(referees => copy referees)
 }
 
 // Returns the new position's id.

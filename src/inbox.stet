@@ -35,7 +35,7 @@ fn histories(db: State, user: User) -> List<Task> {
 
 fn references(db: State, user: User) -> List<Task> {
   access.request_ids_of_referee(db, user).map(id => {
-    own = access.as_referee(db, user, id)
+    own = access.as_referee(db, user, id) catch _ { panic("these requests are the user's own") }
     Task {
       id,
       kind: :reference,
