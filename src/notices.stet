@@ -9,7 +9,7 @@ import server/mail
 import ./letters { Letter }
 import ./mail_settings { Mailer }
 import ./roles { Role }
-import ./state { database }
+import ./state { database, State }
 
 // A notice has only an id, so that nothing is sent about a row that has since been deleted.
 pub type Notice =
@@ -41,13 +41,18 @@ pub fn send_queued() {
   })
 }
 
-fn letter_for(notice: Notice) -> Letter? {
-  letter = try match notice {
-    :history_wanted(id) => letters.history_wanted(database.state(), id)
-    :history_sent(id) => letters.history_sent(database.state(), id)
-    :reference_wanted(id) => letters.reference_wanted(database.state(), id)
-    :reply_arrived(id) => letters.reply_arrived(database.state(), id)
+// privacy.stet proves what this leaves out, so put all of an email's words in its Letter.
+pub fn Notice.letter(self, db: State) -> Letter? {
+  match self {
+    :history_wanted(id) => letters.history_wanted(db, id)
+    :history_sent(id) => letters.history_sent(db, id)
+    :reference_wanted(id) => letters.reference_wanted(db, id)
+    :reply_arrived(id) => letters.reply_arrived(db, id)
   }
+}
+
+fn letter_for(notice: Notice) -> Letter? {
+  letter = try notice.letter(database.state())
 
   // Nothing goes to a recruiter who has left, or in their name.
   recruiter = try database.members().get(letter.recruiter_id)

@@ -1,10 +1,16 @@
+import calls { Edit }
 import server/scenarios { Checkpoint, checkpoint, wait }
+import ../share/words { contact }
 import ./account { joined, signed_in }
 import ./checks
+import ./history { send_history }
 import ./main { play }
 import ./people { id_of }
 import ./references { giving, reference }
-import ./requests { ready_for_referees }
+import ./reminders
+import ./report { under_way }
+import ./requests { Scene, ready_for_referees }
+import ./rows { Reference }
 
 with scenarios
 
@@ -36,7 +42,91 @@ test "each person is emailed a link when it's their turn, and no email has a com
   })
 }
 
+// Every notice that a step causes, whoever it's to, with its address, its subject and all its text.
+fn mailed_by(step: fn()) -> Text {
+  wait(20s)
+  since = checkpoint()
+  step()
+  wait(20s)
+  sent = since.outgoing_calls("MAIL").filter(it => not account.is_about_account(it.body))
+  sent
+    .map(it => "{it.header("to")}: {it.header("subject")}\n{it.body.lines().join("\n")}")
+    .join("\n")
+}
+
+fn to_candidate(verb: Str, check_id: Str) -> Text {
+  """
+    ann@example.com: Please {verb} your work history
+    Rita is checking your references for Head of Design.
+    Please {verb} your work history.
+
+    Open this link, and sign in or create an account with this email address:
+
+    https://app.example/history/{check_id}
+    """
+}
+
+fn to_recruiter(news: Str, check_id: Str) -> Text {
+  "rita@example.com: {news}\n{news}.\n\nhttps://app.example/checks/{check_id}"
+}
+
+// These three begin from a check that has dates, ratings, comments and a decline to give away.
+test "a candidate's emails say this and no more" {
+  play(() => {
+    Scene { rita, id, .. } = under_way()
+    sending_back = Server.checks.send_back(id, "Bo says that you left in 2020.")
+    expect mailed_by(() => rita.send(sending_back)) == to_candidate("correct", id)
+    expect mailed_by(() => rita.send(Server.reminders.to_candidate(id)))
+      == to_candidate("correct", id)
+
+    var next_id = ""
+    opening = mailed_by(() => {
+      next_id = rita.send(Server.checks.open(contact("Ann"), "Head of Design"))
+    })
+
+    expect opening == to_candidate("enter", next_id)
+    expect mailed_by(() => rita.send(Server.reminders.to_candidate(next_id))) == opening
+  })
+}
+
+test "a referee's emails say this and no more" {
+  play(() => {
+    scene = under_way()
+    var id = ""
+    asking = mailed_by(() => { id = scene.ask("Hal") })
+    expect asking == """
+      hal@example.com: Would you give a reference for Ann?
+      Rita would like a reference for Ann's time at Harbor Bank.
+      Ann will see whether you've answered, but never what you said.
+
+      Open this link, and sign in or create an account with this email address:
+
+      https://app.example/references/{id}
+      """
+    expect mailed_by(() => scene.rita.send(Server.reminders.to_referee(id))) == asking
+  })
+}
+
+test "a recruiter's emails say this and no more, and nobody else hears of a reply" {
+  play(() => {
+    scene = under_way()
+    (id, hal) = (scene.ask("Hal"), joined("Hal"))
+    replied = to_recruiter("Hal has replied about Ann", scene.id)
+    (first, second) =
+      (reference("2016-01", "2016-06", 1, comment: "Late"), reference("2016-01", "2016-09", 2))
+    expect mailed_by(() => hal.send(Server.references.decline(id, "Never again"))) == replied
+    expect mailed_by(() => { _ = hal.send(giving(id, first)) }) == replied
+    revising = Server.references.give(id, Edit<Reference?>.of(first, second))
+    expect mailed_by(() => { _ = hal.send(revising) }) == ""
+
+    scene.rita.send(Server.checks.send_back(scene.id, ""))
+    expect mailed_by(() => send_history(scene.ann, scene.id))
+      == to_recruiter("Ann has sent their work history", scene.id)
+  })
+}
+
 test "a referee can't fill the recruiter's mailbox, and one who has left hears nothing" {
+  is_demoted = each(false, true)
   play(() => {
     (request_id, bo, admin) = (ready_for_referees().ask("Bo"), joined("Bo"), signed_in("admin"))
     wait(20s)
@@ -44,7 +134,13 @@ test "a referee can't fill the recruiter's mailbox, and one who has left hears n
     for reason in ["a", "b", "c"] { bo.send(Server.references.decline(request_id, reason)) }
     expect notices_to("Rita", since).size == 1
 
-    admin.send(Server.people.set_disabled(id_of(admin, "Rita"), true))
+    rita_id = id_of(admin, "Rita")
+    if is_demoted {
+      admin.send(Server.people.set_role(rita_id, :member))
+    } else {
+      admin.send(Server.people.set_disabled(rita_id, true))
+    }
+
     _ = bo.send(giving(request_id, reference("2020-01", "2020-06", 1)))
     expect notices_to("Rita", since).size == 1
   })

@@ -3,9 +3,11 @@
 import server/backend { User }
 import server/private_rows { Private }
 import ../share/months { Dates }
+import ../share/words { Comment }
 import ./access
 import ./history
 import ./inbox
+import ./notices { Notice }
 import ./references
 import ./rows { Decline, GivenReference }
 import ./state { State }
@@ -121,4 +123,39 @@ pub fn history_hides_replies(
 
   after = outcome(() => history.get(user, db, id))
   proof_only(identical(before, after))
+}
+
+// ## Emails
+
+pub fn letters_hide_dates(edit db: State, notice: Notice, other: OtherDates) -> Bool fails nothing {
+  claim result
+
+  before = notice.letter(db)
+  other.save(edit db)
+  before == notice.letter(db)
+}
+
+// Whether there's a reply may matter, since nobody is asked for one that they've given.
+pub fn letters_hide_replies(edit db: State, notice: Notice, other: OtherReply) -> Bool
+    fails nothing {
+  claim result
+
+  is_reply = other.reference is not none or other.decline is not none
+  if db.has_reply(other.request_id) != is_reply { return true }
+  before = notice.letter(db)
+  other.save(edit db)
+  before == notice.letter(db)
+}
+
+// The note that a history is sent back with may well mention dates.
+pub fn letters_hide_notes(edit db: State, notice: Notice, check_id: Str, other: Comment) -> Bool
+    fails nothing {
+  claim result
+
+  var saved = db.checks.get(check_id) else return true
+  if saved.history is not :sent_back(_) { return true }
+  before = notice.letter(db)
+  saved.history = :sent_back(other)
+  db.checks.put(check_id, saved)
+  before == notice.letter(db)
 }
