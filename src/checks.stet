@@ -45,6 +45,15 @@ export mutation set_closed(user: User, edit db: State, id: Text, is_closed: Bool
 }
 
 export mutation delete(user: User, edit db: State, id: Text) {
+  // Its positions, its requests and their replies all go with it.
+  claim if succeeds {
+    db.checks.row(id) is none and every key: Text {
+      db.positions.row(key)?.check_id != id
+        and db.requests.row(key)?.check_id != id
+        and ((old db).requests.row(key)?.check_id != id or not db.has_reply(key))
+    }
+  }
+
   if not access.as_recruiter(db, user, id).check.is_closed {
     fail calls.invalid("This check is open. Close it before you delete it.")
   }

@@ -28,6 +28,17 @@ pub data History {
 export query get(user: User, db: State, check_id: Text) -> History {
   claim succeeds == access.is_candidate(db, user, check_id)
 
+  // They're shown their own positions, and all of them.
+  claim if succeeds {
+    every it in result.entries { db.positions.row(it.id)?.job == it.job }
+  }
+
+  claim if succeeds {
+    every id: Text {
+      (any it in result.entries { it.id == id }) == (db.positions.row(id)?.check_id == check_id)
+    }
+  }
+
   own = access.as_candidate(db, user, check_id)
   History {
     vacancy: own.check.vacancy,

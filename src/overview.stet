@@ -30,6 +30,14 @@ pub data Overview { summaries: List<Summary> = [], timelines: Map<Text, Coverage
 
 // Gives either the open checks or the closed ones, newest first.
 export query get(user: User, db: State, is_closed: Bool) -> Overview {
+  claim if succeeds {
+    every it in result.summaries { access.runs_check(db, user, it.id) }
+  }
+
+  claim if succeeds {
+    every id, _ in result.timelines { access.runs_check(db, user, id) }
+  }
+
   var overview = Overview {}
   for own in reverse access.checks_of_recruiter(db, user, is_closed) {
     found = report.of_check(db, user, own)

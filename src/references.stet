@@ -42,6 +42,13 @@ export mutation give(
   id: Text,
   change: Edit<Reference?>,
 ) -> Reference? {
+  // What's saved is what the referee is told was saved, and none of it is in the future.
+  claim if succeeds {
+    access.saved_reply(db, id) is :given(saved, _)
+      and result == saved
+      and not saved.dates.reach_future(old tx.now)
+  }
+
   own = access.as_referee(db, user, id)
   rows.refuse_if_closed(own.is_closed)
   reference = change.over(own.reply.reference()) else fail calls.invalid("Fill in the form first.")
@@ -58,6 +65,8 @@ export mutation give(
 }
 
 export mutation decline(user: User, edit db: State, edit tx: Tx, id: Text, reason: Comment) {
+  claim if succeeds { access.saved_reply(db, id) == :declined(reason) }
+
   own = access.as_referee(db, user, id)
   rows.refuse_if_closed(own.is_closed)
 
