@@ -75,9 +75,9 @@ fn role_of(user_id: Str) -> Role {
 }
 
 // Returns the name of the rule that `user_id` would break by making this edit, or "" if none.
-fn broken_by(user_id: Str, before: State, make_edit: fn(edit State)) -> Text {
+fn broken_by(user_id: Str, before: State, make_edit: fn(edit State), role: Role? = none) -> Text {
   var after = copy before
-  var tx = saved_state.fake_tx(user_id, Moment.epoch(), role_of(user_id).rank())
+  var tx = saved_state.fake_tx(user_id, Moment.epoch(), (role else role_of(user_id)).rank())
   make_edit(edit after)
   saved_state.run_rules(before, after, edit tx)
   if tx.broken_rule is some(rule) { "{rule.text()}" } else { "" }
@@ -133,6 +133,25 @@ test "only its recruiter runs a check" {
   for other in ["ann", "rob", "admin"] {
     expect broken_by(other, sent_state(), db => db.checks.put("check", sample_check())) == rule
   }
+}
+
+test "a recruiter who is demoted loses their say" {
+  closed = Check { ..sample_check(), is_closed: true }
+  expect broken_by("rita", sample_state(), db => db.checks.put("check", closed), role: :member)
+    == "only its recruiter runs a check"
+  expect broken_by(
+    "rita",
+    sent_state(),
+    db => db.requests.put("new", request_to("Cy")),
+    role: :member,
+  ) == "only the recruiter asks referees"
+}
+
+test "a candidate changes nothing else as they send their history" {
+  sent = Check { ..sample_check(), history: :sent }
+  changed = each(Check { ..sent, is_closed: true }, Check { ..sent, vacancy: "Chef" })
+  expect broken_by("ann", sample_state(), db => db.checks.put("check", changed))
+    == "only its recruiter runs a check"
 }
 
 test "only the candidate writes their history, until they send it" {
@@ -197,6 +216,25 @@ test "nobody can drop a reply" {
   expect broken_by("rita", answered_state(), db => db.requests.remove("request")) == rule
 }
 
+fn declined_state() -> State {
+  var sample = asked_state()
+  sample.declines.insert("request", Private("bo", Decline { reason: "" }))
+  sample
+}
+
+test "a decline stays too, unless a reference replaces it" {
+  rule = "nobody can drop a reply"
+  expect broken_by(each("rita", "bo"), declined_state(), db => db.declines.remove("request"))
+    == rule
+  expect broken_by("rita", declined_state(), db => db.requests.remove("request")) == rule
+  replacing = broken_by("bo", declined_state(), db => {
+    db.declines.remove("request")
+    db.references.put("request", rated_by("bo", 4))
+  })
+
+  expect replacing == ""
+}
+
 fn closed_state() -> State {
   var sample = answered_state()
   sample.checks.put("check", Check { ..sample_check(), is_closed: true })
@@ -229,6 +267,21 @@ test "only a closed check is deleted, and with all of its rows" {
   left = each("position", "request", "reference")
   expect broken_by("rita", closed_state(), db => remove_rows(edit db, except: left))
     == "nothing is left of what's deleted"
+}
+
+test "a deleted check leaves no decline behind" {
+  var before = declined_state()
+  before.checks.put("check", Check { ..sample_check(), is_closed: true })
+  expect broken_by("rita", before, db => remove_rows(edit db))
+    == "nothing is left of what's deleted"
+}
+
+test "a request is about a position in its own check" {
+  var before = sent_state()
+  before.checks.insert("other", sample_check())
+  crossed = Request { ..request_to("Cy"), check_id: "other" }
+  expect broken_by("rita", before, db => db.requests.put("new", crossed))
+    == "every row belongs to a check"
 }
 
 test "every row belongs to a check" {
