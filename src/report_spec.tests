@@ -1,0 +1,224 @@
+// Runs generated steps on the real server and on a plain model, and compares what the recruiter,
+// the candidate and the referees are then sent. The model uses none of the server's counting.
+import calls { Edit, Seen }
+import server/scenarios { TestClient }
+import ../share/months { Dates }
+import ../share/ratings { Rating }
+import ../share/words { contact }
+import ./account { joined }
+import ./checks { opened }
+import ./history { Entry, send_history }
+import ./main { play }
+import ./overview
+import ./references
+import ./requests
+import ./rows { Job, Reference }
+
+// Ann has two checks. The first has Acme and Birch, and the second has Cedar.
+table Place | check: Int {
+  acme      | 0
+  birch     | 0
+  cedar     | 1
+}
+
+type Person = bo | cy | di
+
+// Months count from January 2020. A span's two ends may come in either order.
+type Offset = Int where 0 <= it < 16
+data Span { one: Offset, other: Offset }
+
+fn Span.has(self, month: Int) -> Bool { min(@one, @other) <= month <= max(@one, @other) }
+
+fn Span.dates(self) -> Dates {
+  (first, last) = (min(@one, @other), max(@one, @other))
+  Dates {
+    start_month: first % 12 + 1,
+    start_year: 2020 + first / 12,
+    end_month: last % 12 + 1,
+    end_year: 2020 + last / 12,
+  }
+}
+
+data Said { span: Span, relationship: Relationship, rating: Rating }
+
+fn Said.reference(self) -> Reference {
+  Reference { dates: @span.dates(), relationship: @relationship, rating: @rating, comment: "" }
+}
+
+// A referee is asked first, if they haven't been.
+type Move = give(Said) | decline | withdraw | correct_dates(Span)
+data Step { place: Place, person: Person, move: Move }
+type Steps = List<Step> where it.size <= 10
+
+data Asked {
+  id: Text,
+  place: Place,
+  person: Person,
+  said: Said? = none,
+  has_declined: Bool = false,
+}
+
+data Held { id: Text, span: Span }
+
+data World {
+  rita: TestClient,
+  ann: TestClient,
+  referees: List<TestClient>,
+  check_ids: List<Text>,
+  held: List<Held> = [],
+  asked: List<Asked> = [],
+}
+
+fn job_at(place: Place, span: Span) -> Job {
+  Job { employer: place.name, title: "Designer", dates: span.dates() }
+}
+
+fn World.new(spans: [Span]) -> World {
+  (rita, ann, id) = opened()
+  check_ids: List<Text> = [id, rita.send(Server.checks.open(contact("Ann"), "Cook"))]
+  held = Place.all.map(place => {
+    span = spans[Int(place)]
+    Held { id: ann.send(Server.history.add(check_ids[place.check], job_at(place, span))), span }
+  })
+
+  for check_id in check_ids { send_history(ann, check_id) }
+  World { rita, ann, referees: Person.all.map(it => joined(it.name)), check_ids, held }
+}
+
+// Returns where the request is in `asked`.
+fn World.ask_once(edit self, place: Place, person: Person) -> Int {
+  if @asked.find_where(it => it.place == place and it.person == person) is some(at) { return at }
+  entry = Entry { id: @held[Int(place)].id, job: job_at(place, @held[Int(place)].span) }
+  id = @rita.send(Server.requests.ask(Seen.of(entry), contact(person.name)))
+  @asked.push(Asked { id, place, person })
+  @asked.size - 1
+}
+
+fn World.apply(edit self, step: Step) {
+  at = @ask_once(step.place, step.person)
+  was = copy @asked[at]
+  referee = copy @referees[Int(step.person)]
+  match step.move {
+    :give(said) => {
+      change = Edit<Reference?>.of(was.said?.reference(), said.reference())
+      _ = referee.send(Server.references.give(was.id, change))
+      @asked[at] = Asked { ..was, said, has_declined: false }
+    }
+    :decline => {
+      status = referee.post_call(Server.references.decline(was.id, "Not {was.id}")).status()
+      expect status == if was.said is none { 200 } else { 400 }
+      @asked[at].has_declined = was.said is none
+    }
+    :withdraw => {
+      is_waiting = was.said is none and not was.has_declined
+      status = @rita.post_call(Server.requests.withdraw(was.id)).status()
+      expect status == if is_waiting { 200 } else { 400 }
+      if is_waiting { _ = @asked.remove(at) }
+    }
+    :correct_dates(span) => @correct_dates(step.place, span)
+  }
+}
+
+fn World.correct_dates(edit self, place: Place, span: Span) {
+  @rita.send(Server.checks.send_back(@check_ids[place.check], ""))
+  change = Edit.of(job_at(place, @held[Int(place)].span), job_at(place, span))
+  _ = @ann.send(Server.history.update(@held[Int(place)].id, change))
+  send_history(@ann, @check_ids[place.check])
+  @held[Int(place)].span = span
+}
+
+// What's been said about one month of one position.
+fn World.said_about(self, place: Place, month: Int) -> List<Said> {
+  if not @held[Int(place)].span.has(month) { return [] }
+  @asked.filter(it => it.place == place).filter_map(it => it.said).filter(it => it.span.has(month))
+}
+
+// A letter for each month: disputed, covered, gap, or a dot if it wasn't worked.
+fn World.timeline(self, places: [Place]) -> List<Text> {
+  List.filled_by(16, month => {
+    ratings = places.map(place => @said_about(place, month).map(it => it.rating))
+    Text(
+      if ratings.any(given => (given.max() else 0) - (given.min() else 0) >= 2) {
+        "d"
+      } else if ratings.any(given => not given.is_empty()) {
+        "c"
+      } else if places.any(place => @held[Int(place)].span.has(month)) {
+        "g"
+      } else {
+        "."
+      }
+    )
+  })
+}
+
+fn expect_timeline(shown: Coverage, expected: [Text]) {
+  var letters = List.filled(16, Text("."))
+  for stretch in shown.stretches.filter(it => it.standing is not :between_positions) {
+    for month in stretch.period.first..=stretch.period.last {
+      letters[month - 2020 * 12] = stretch.standing.name.first_bytes(1)
+    }
+  }
+
+  expect letters.join("") == expected.join("")
+  expect shown.worked == expected.count(it => it != ".")
+  expect shown.covered == expected.count(it => it == "c" or it == "d")
+}
+
+fn World.compare_check(self, number: Int) {
+  (id, places) = (@check_ids[number], Place.all.filter(it => it.check == number))
+  asked = @asked.filter(it => it.place.check == number)
+  found = @rita.send(Server.report.get(id))
+  expect_timeline(found.coverage, @timeline(places))
+  expect found.positions.size == places.size
+  for place in places {
+    position = found.positions.first_where(it => it.entry.job.employer == place.name)
+      else panic("not listed")
+    expect_timeline(position.coverage, @timeline([place]))
+  }
+
+  by_boss = List.filled_by(
+    16,
+    month => places.any(place => @said_about(place, month).any(it => it.relationship is :boss)),
+  )
+  expect found.covered_by_boss == by_boss.count(it => it)
+
+  listed = @rita.send(Server.overview.get(false))
+  summary = listed.summaries.first_where(it => it.id == id) else panic("not listed")
+  expect (summary.asked, summary.answered) == (asked.size, asked.count(it => it.said is not none))
+  expect summary.percent_covered == found.coverage.covered * 100 / found.coverage.worked
+  expect summary.disputes == found.positions.sum(it => it.disputes.size)
+  expect listed.timelines.get(id) == found.coverage
+
+  told = @ann.send(Server.history.get(id)).referees
+  expect told.map(it => "{it.employer} {it.name} {it.has_answered}").sorted()
+    == asked.map(it => "{it.place.name} {it.person.name} {it.said is not none}").sorted()
+}
+
+fn World.compare(self) {
+  for number in 0..2 { @compare_check(number) }
+  for asked in @asked {
+    reply = @referees[Int(asked.person)].send(Server.references.get(asked.id)).reply
+    expect reply.reference() == asked.said?.reference()
+    expect (reply == :declined("Not {asked.id}")) == asked.has_declined
+  }
+}
+
+// It begins with two references for one position, so that even a short run has them overlap.
+test "everyone is sent what a plain model says" (
+  spans: [Span; 3],
+  by_bo: Said,
+  by_cy: Said,
+  steps: Steps,
+) with scenarios {
+  set_time_limit(5m)
+  play(() => {
+    var world = World(spans)
+    world.apply(Step { place: :acme, person: :bo, move: :give(by_bo) })
+    world.apply(Step { place: :acme, person: :cy, move: :give(by_cy) })
+    world.compare()
+    for step in steps {
+      world.apply(step)
+      world.compare()
+    }
+  })
+}
