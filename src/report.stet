@@ -130,7 +130,7 @@ fn of_position(entry: Entry, referees: [RefereeReport]) -> PositionReport {
 
   period = entry.job.dates.period()
   statements = statements_by(referees, Relationship.all)
-  tenures = [tenure(entry, referees, Relationship.all)]
+  tenures = [tenure(entry, statements)]
   found = PositionReport {
     entry,
     referees,
@@ -147,15 +147,12 @@ fn of_position(entry: Entry, referees: [RefereeReport]) -> PositionReport {
 fn coverage_by(positions: [PositionReport], relationships: [Relationship]) -> Coverage {
   claim report_spec.is_coverage_of(result, positions, relationships)
 
-  tenures = positions.map(it => tenure(it.entry, it.referees, relationships))
+  tenures = positions.map(it => tenure(it.entry, statements_by(it.referees, relationships)))
   proof same_months(tenures, positions, relationships)
   coverage.of_history(tenures)
 }
 
-fn tenure(entry: Entry, referees: [RefereeReport], relationships: [Relationship]) -> Tenure {
-  claim stands_for(result, entry, referees, relationships)
-
-  statements = statements_by(referees, relationships)
+fn tenure(entry: Entry, statements: [Statement]) -> Tenure {
   Tenure { period: entry.job.dates.period(), opinions: statements.map(it => it.opinion) }
 }
 
