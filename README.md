@@ -18,13 +18,31 @@ It's written in Stet. Its tests and `stet run --watch` need Node 22.15 or later.
 Sign in as that admin, who is also a recruiter, and invite other recruiters under People. Candidates and referees create their own accounts, with a code that's mailed to them. Without mail settings, `stet run` prints each email. The server also starts with no settings at all, but then has no recruiter. Any admin can demote or disable another.
 
 ## What's proved
-**Counting months** (share/coverage.stet), for any positions and referees' dates:
-- A month is covered exactly when it's inside both a position and the dates of one of that position's referees. It counts once, however many referees or positions share it.
-- The gaps are exactly the months worked that aren't covered. The disputed months are exactly those that two of a position's referees cover with ratings two or more apart.
+The proofs are about calls that return, so they say nothing of a panic or of timing. They take Stet's store and sign-in on trust.
 
-Gathering a check's rows for that count, and drawing the result, are only tested.
+**The report** (src/report_spec.stet, src/findings.stet, share/coverage.stet). Whatever is saved, in the report that a recruiter is sent:
+- Each of the check's positions is there once. So is each referee who was asked about it, with their own reply.
+- A month is covered exactly when it's inside both a position and the dates of one of that position's referees. It counts once, however many referees or positions share it. The months "by a boss" are counted the same way, from bosses alone.
+- The whole timeline, and each position's, runs from the first month worked to the last. Each month on it is rightly marked as covered, disputed, a gap or between positions.
+- Each pair of a position's referees who share one of its months, with ratings two or more apart, is listed once with the months that they share. No other pair is, and those are just the months that the timelines mark as disputed.
+- The mismatched dates are just those with three or more months outside the position, and each has the right count.
+- The numbers asked and answered are right, and a percentage is the true one, rounded down.
 
-**Reading a reply** (src/access.stet, src/main.stet). Only one function can look inside a saved reference or decline. It does so only for that referee or the check's recruiter, and never for the candidate. That they do get to read it, and that no response or email gives it away by other means, is only tested.
+That a recruiter does get their report is only tested. So are its heading, the order of its positions and referees, the figures that the list of checks takes from it, and how it's drawn.
+
+**Who gets what** (src/access.stet, src/main.stet):
+- A report goes only to the check's recruiter, while they're a recruiter, and their list has only their own checks.
+- The history screen's data goes to the candidate and nobody else, with just that check's positions. The reference screen's goes to that referee and nobody else, with their own reply.
+- Only one function can look inside a saved reference or decline. It does so exactly for that referee and the check's recruiter, and never for the candidate. It returns what's saved for that request, and says "waiting" only if nothing is.
+
+Candidates and referees are matched by their account's address. That an account has shown the address to be its own is only tested.
+
+**Secrets** (src/privacy.stet). Refusals are compared too.
+- The candidate's dates make no difference to what the reference screen or the inbox is sent, and nor does anyone else's reply.
+- What a reference says, and whether a referee has declined, make no difference to what the history screen is sent.
+- No notice's subject, text or recipient depends on the candidate's dates, on what a reply says, on whether it's a decline, or on the note that a history was sent back with.
+
+That covers three queries and the wording of notices. That no other route gives these away, such as the one that saves a reference, is only tested. So is turning a notice into an email.
 
 **Changing data** (src/state.stet, src/rules.stet), for every mutation:
 - Only a recruiter opens a check, never on themselves, and its recruiter and candidate never change. Only its recruiter closes, reopens or deletes it, or sends its history back.
@@ -34,12 +52,17 @@ Gathering a check's rows for that count, and drawing the result, are only tested
 - Nothing in a closed check changes, and only a closed one is deleted.
 - No position's dates are past the current month. Working out which month that is is only tested.
 
-Two more rules aren't proved, but are checked on every change: nobody is asked twice about a position, and a deleted check leaves no rows behind. That a reference's dates aren't in the future is checked as each is saved.
+These cover changes, and not rows that another release saved. Three mutations have proofs of their own. Giving a reference saves what the referee is told was saved, with no dates in the future. Declining saves the reason that was given. Deleting a check removes its positions, its requests and their replies.
+
+## What's checked as it runs
+Two rules aren't proved for every mutation, but are checked on every change: nobody is asked twice about a position, and nothing that's deleted leaves rows behind. Dates that end before they start, and ratings outside 1 to 5, are refused as a request is read.
 
 ## What's only tested
-Everything else, including who may see a history or the rest of a check, the lists of disagreements and mismatched dates, email, reminders and the page.
+Everything else, including the candidate's list of who has answered, that a stranger can't tell whether a check exists, accounts and roles, when email is sent, reminders and the page.
 
-- src/access.tests tries every route across two checks. It also plays a check twice, with different references or with and without a decline, and compares all that the candidate and another referee are sent.
+- src/access.tests tries every route across two checks, though requests/ask only in part. It also plays a check twice, changing one secret, and compares all that outsiders are sent. The secrets are what a referee said, whether they declined, and the candidate's dates.
+- src/report_spec.tests runs generated replies and corrections on the server and on a plain model, and compares what the recruiter, the candidate and the referees are sent.
+- src/notices.tests compares the recipient, the subject and the whole text of every kind of notice.
 - src/report.tests reads the totals, the timeline's bars and the findings off the page, and compares them with answers that were worked out by hand.
 - src/routes.tests has people acting at once, lost replies, crashes and restarts.
 
