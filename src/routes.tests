@@ -1,9 +1,9 @@
 // What happens between people, and when the network or the server fails them.
-import calls { Seen }
+import calls { Edit, Seen }
 import tasks
 import test_tabs { css }
 import server/scenarios { becomes_true, checkpoint, kill, start, wait }
-import ../share/words { contact }
+import ../share/words { Name, contact }
 import ./account { joined }
 import ./history { type_dates }
 import ./main { play }
@@ -137,5 +137,22 @@ test "the server refuses dates and ratings that the page wouldn't send" {
         .replace("RATING", "{rating}")
       expect bo.post("/_calls/references/give", body).contains(answer)
     }
+  })
+}
+
+// ## What one caller can cost
+// The server holds its answer to each change for a day, even if no row is any different.
+
+test "a stranger who keeps saving their name is stopped for a day, and nobody else is" {
+  set_time_limit(5m)
+  play(() => {
+    (id, mal) = (ready_for_referees().ask("Bo"), joined("Mal"))
+    renaming = Server.account.rename(Edit<Name>.of("Mal", "Mal"))
+    for _ in 0..2_000 { _ = mal.send(renaming) }
+    expect mal.post_call(renaming).status() == 429
+    _ = joined("Bo").send(giving(id, reference("2020-01", "2020-06", 4)))
+
+    wait(25h)
+    _ = mal.send(renaming)
   })
 }
