@@ -11,9 +11,13 @@ import ./people { invited }
 // the result, or fails as it would on the page. `post_call` returns the whole reply.
 pub fn joined(name: Str) -> TestClient {
   if not anyone_may_join { return invited(name).0 }
+  as_user(name).with_login(try_joining(name))
+}
+
+pub fn try_joining(name: Str) -> Reply {
   since = checkpoint()
   _ = post_join(name, none)
-  as_user(name).with_login(post_join(name, mailed_code(name, since)))
+  post_join(name, mailed_code(name, since))
 }
 
 fn post_join(name: Str, code: Text?) -> Reply {

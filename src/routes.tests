@@ -11,6 +11,7 @@ import ./notices { notices_to }
 import ./references { giving, reference }
 import ./report { Report }
 import ./requests { Scene, ready_for_referees }
+import ./rows { Reference }
 
 with scenarios
 
@@ -143,16 +144,56 @@ test "the server refuses dates and ratings that the page wouldn't send" {
 // ## What one caller can cost
 // The server holds its answer to each change for a day, even if no row is any different.
 
+fn renaming(name: Name) -> calls.ExportCall<Name> { Server.account.rename(Edit.of(name, name)) }
+
 test "a stranger who keeps saving their name is stopped for a day, and nobody else is" {
   set_time_limit(5m)
   play(() => {
     (id, mal) = (ready_for_referees().ask("Bo"), joined("Mal"))
-    renaming = Server.account.rename(Edit<Name>.of("Mal", "Mal"))
-    for _ in 0..2_000 { _ = mal.send(renaming) }
-    expect mal.post_call(renaming).status() == 429
+    for _ in 0..2_000 { _ = mal.send(renaming("Mal")) }
+    expect mal.post_call(renaming("Mal")).status() == 429
     _ = joined("Bo").send(giving(id, reference("2020-01", "2020-06", 4)))
 
     wait(25h)
-    _ = mal.send(renaming)
+    _ = mal.send(renaming("Mal"))
+  })
+}
+
+type Part = candidate | referee | recruiter
+
+test "whatever someone's part, all of their changes come to 2,000 a day" {
+  set_time_limit(5m)
+  part = each(Part.candidate, :referee, :recruiter)
+  play(() => {
+    scene = ready_for_referees()
+    Scene { rita, ann, id, entry } = scene
+    (request_id, bo, given) = (scene.ask("Bo"), joined("Bo"), reference("2020-01", "2020-06", 4))
+    _ = bo.send(giving(request_id, given))
+    rita.send(Server.checks.send_back(id, ""))
+    wait(25h)
+
+    correcting = Server.history.update(entry.id, Edit.of(entry.job, entry.job))
+    revising = Server.references.give(request_id, Edit<Reference?>.of(given, given))
+    for number in 1..=2_001 {
+      reply = match (part, number % 2 == 0) {
+        (:candidate, true) => ann.post_call(renaming("Ann"))
+        (:candidate, false) => ann.post_call(correcting)
+        (:referee, true) => bo.post_call(renaming("Bo"))
+        (:referee, false) => bo.post_call(revising)
+        (:recruiter, is_closed) => rita.post_call(Server.checks.set_closed(id, is_closed))
+      }
+
+      expect reply.status() == if number <= 2_000 { 200 } else { 429 }
+    }
+  })
+}
+
+test "one address can't get around that by making accounts" {
+  set_time_limit(5m)
+  play(() => {
+    for number in 0..60 { _ = joined("mal{number}") }
+    expect account.try_joining("mal60").contains("There have been too many attempts.")
+    wait(1h)
+    expect account.try_joining("mal61").status() == 200
   })
 }
