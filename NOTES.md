@@ -50,6 +50,7 @@ A *check* is one recruiter's look at one candidate. The same person may be the r
 - A referee can revise their reference until the check is closed, and can give one after declining. They can't decline after giving one.
 - People are matched to checks by their confirmed email address, ignoring case, so they can be asked before they have an account.
 - A history has up to 30 positions, and a position up to 10 referees.
+- An account can save 2,000 changes from the page in 24 hours, and one network address can create 60 accounts an hour.
 - Someone can be reminded of a history or a reference once in 24 hours.
 - The recruiter is emailed when a history or a reply arrives, but not when a reply is revised.
 - No email has a rating, a comment or anyone's dates.

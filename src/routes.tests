@@ -197,3 +197,44 @@ test "one address can't get around that by making accounts" {
     expect account.try_joining("mal61").status() == 200
   })
 }
+
+test "in a day, a recruiter can ask and remind every referee of three of the largest checks" {
+  set_time_limit(5m)
+  play(() => {
+    (rita, ann, _) = checks.opened()
+    for _ in 0..3 {
+      id = rita.send(Server.checks.open(contact("Ann"), "Cook"))
+      adding = Server.history.add(id, history.job("Acme", "1950-01", "2027-03"))
+      for _ in 0..30 { _ = ann.send(adding) }
+      history.send_history(ann, id)
+      for entry in ann.send(Server.history.get(id)).entries {
+        for number in 0..10 {
+          request_id = rita.send(Server.requests.ask(Seen.of(entry), contact("Referee{number}")))
+          rita.send(Server.reminders.to_referee(request_id))
+        }
+      }
+
+      expect rita.send(Server.report.get(id)).asked == 300
+    }
+  })
+}
+
+test "someone who has run out of changes is told so, and can still secure their account"
+    with test_tabs {
+  set_time_limit(5m)
+  play(() => {
+    bo = joined("Bo")
+    for _ in 0..2_000 { _ = bo.send(renaming("Bo")) }
+    tab = bo.open_tab("/account")
+    tab.type("Your name", "Bo Lund")
+    tab.click("Change name")
+    wait(40s)
+    expect tab.is_visible("There have been too many tries. Please wait a while, and try again.")
+    tab.type("Current password", "a-password")
+    tab.type("New password", "another-password")
+    tab.click("Change password")
+    expect tab.is_visible("Your password has been changed.")
+    tab.click("Sign out")
+    expect tab.is_visible("Create an account")
+  })
+}

@@ -54,7 +54,12 @@ pub const store_options: saved_state.Options = saved_state.Options {
     names: :confirmed_emails,
     // So that an admin who leaves can be removed by another.
     top_role: Role.admin.rank(),
+    max_hourly_sign_ups_per_ip: 60,
   },
+
+  // The answer to each change is held for a day, and anyone can join. So this and the limit on
+  // sign-ups set how much memory one stranger can take.
+  max_idempotency_keys_per_caller: 2_000,
 }
 
 pub State is saved_state.Stored {
