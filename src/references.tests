@@ -140,3 +140,17 @@ test "someone who opens a link in the wrong account is told so, and can switch" 
     expect tab.is_visible("A reference for Ann, Designer at Acme")
   })
 }
+
+test "a click that misses the dialog doesn't lose a referee's reason" with test_tabs {
+  play(() => {
+    id = ready_for_referees().ask("Bo")
+    tab = joined("Bo").open_tab("/references/{id}")
+    tab.click("I'd rather not")
+    tab.type("Reason (optional)", "Company policy")
+    tab.point_at(css("dialog"), -20.0, -20.0)
+    tab.pointer_down()
+    tab.pointer_up()
+    expect tab.is_visible("Reason (optional)")
+      and tab.value("Reason (optional)") == "Company policy"
+  })
+}
