@@ -54,3 +54,4 @@ A *check* is one recruiter's look at one candidate. The same person may be the r
 - Someone can be reminded of a history or a reference once in 24 hours.
 - The recruiter is emailed when a history or a reply arrives, but not when a reply is revised.
 - No email has a rating, a comment or anyone's dates.
+- Escape or Cancel closes a dialog and discards what was typed in it. A click outside a form's dialog does nothing.

@@ -152,5 +152,9 @@ test "a click that misses the dialog doesn't lose a referee's reason" with test_
     tab.pointer_up()
     expect tab.is_visible("Reason (optional)")
       and tab.value("Reason (optional)") == "Company policy"
+    expect tab.count(test_tabs.role(:dialog, "Decline to give a reference")) == 1
+
+    tab.press("escape")
+    expect not tab.is_visible("Reason (optional)") and tab.is_focused("I'd rather not")
   })
 }

@@ -1,11 +1,10 @@
 // The form in which a recruiter asks a referee about a position.
 import calls
 import icons { Icon }
-import widgets/dialog
 import ../../share/months { Period }
 import ../../src/history { Entry }
 import ../../src/requests
-import ./layout { Field, FormButtons }
+import ./layout { Field, FormButtons, FormDialog }
 
 pub view AskButton(entry: Entry, gaps: List<Period>) {
   live decision = calls.deciding_on(entry)
@@ -16,7 +15,7 @@ pub view AskButton(entry: Entry, gaps: List<Period>) {
     <Icon name={icons.user_plus}/>"Ask a referee"
   </button>
   if @is_asking {
-    <dialog.Dialog aria-label="New referee" on.close={@is_asking = false}>
+    <FormDialog label="New referee" on.close={@is_asking = false}>
       <form
         on.submit={
           _ = await Server.requests.ask(@decision.seen, form)
@@ -40,6 +39,6 @@ pub view AskButton(entry: Entry, gaps: List<Period>) {
         </small>
         <FormButtons submit="Ask" on.cancel={@is_asking = false}/>
       </form>
-    </dialog.Dialog>
+    </FormDialog>
   }
 }

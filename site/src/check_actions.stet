@@ -6,7 +6,7 @@ import widgets/menus
 import widgets/toasts
 import ../../src/checks
 import ../../src/report { Report }
-import ./layout { FormButtons }
+import ./layout { FormButtons, FormDialog }
 
 pub view CheckActions(id: Text, found: Report) {
   var is_sending_back = false
@@ -46,7 +46,7 @@ action delete_check(id: Text, candidate: Text) {
 }
 
 view SendBackDialog(id: Text, candidate: Str, on.close) {
-  <dialog.Dialog aria-label="Send the history back" on.close={on.close()}>
+  <FormDialog label="Send the history back" on.close={on.close()}>
     <form
       on.submit={
         await Server.checks.send_back(id, form)
@@ -62,5 +62,5 @@ view SendBackDialog(id: Text, candidate: Str, on.close) {
       </div>
       <FormButtons submit="Send back" on.cancel={on.close()}/>
     </form>
-  </dialog.Dialog>
+  </FormDialog>
 }

@@ -1,12 +1,11 @@
 // A recruiter's list of checks, and the form that opens one.
 import icons { Icon }
 import router
-import widgets/dialog
 import widgets/tabs
 import ../../src/checks
 import ../../src/overview
 import ./checks_table { ChecksTable }
-import ./layout { Field, FormButtons, Shell }
+import ./layout { Field, FormButtons, FormDialog, Shell }
 
 view ChecksScreen(closed: Bool = false) at "/checks" in Shell {
   live found = await Server.overview.get(closed)
@@ -50,7 +49,7 @@ view ChecksScreen(closed: Bool = false) at "/checks" in Shell {
 }
 
 view NewCheckDialog(on.close) {
-  <dialog.Dialog aria-label="Open a check" on.close={on.close()}>
+  <FormDialog label="Open a check" on.close={on.close()}>
     <form
       on.submit={
         id = await Server.checks.open(form)
@@ -72,5 +71,5 @@ view NewCheckDialog(on.close) {
       </small>
       <FormButtons submit="Open the check" on.cancel={on.close()}/>
     </form>
-  </dialog.Dialog>
+  </FormDialog>
 }

@@ -82,6 +82,13 @@ pub view VisitorPage(children: view()) in Layout { <main class="flow narrow">chi
 // the div.
 pub view Field(label: Str, ...input) {<div><label>{label} <input .../></label></div>}
 
+// Escape closes it, but a click outside doesn't, since that's too easy a way to lose what's typed.
+pub view FormDialog(label: Str, on.close, children: view()) {
+  <dialog.AlertDialog role="dialog" aria-label={label} on.close={on.close()}>
+    children()
+  </dialog.AlertDialog>
+}
+
 pub view FormButtons(submit: Str, on.cancel) {
   <footer>
     <button type="button" on.click={on.cancel()}>"Cancel"</button>

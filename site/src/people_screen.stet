@@ -1,11 +1,10 @@
 // The admins' list of accounts. For anyone else the query is refused, and they get the error page.
 import icons { Icon }
 import extra/data_table { DataTable }
-import widgets/dialog
 import widgets/menus
 import ../../src/people { Person }
 import ../../src/roles { Role }
-import ./layout { Field, FormButtons, Shell }
+import ./layout { Field, FormButtons, FormDialog, Shell }
 
 view PeopleScreen() at "/people" in Shell {
   live everyone = await Server.people.list()
@@ -68,7 +67,7 @@ view PersonMenu(person: Person) {
 }
 
 view InviteDialog(on.close) {
-  <dialog.Dialog aria-label="New invitation" on.close={on.close()}>
+  <FormDialog label="New invitation" on.close={on.close()}>
     <form
       on.submit={
         await Server.people.invite(form)
@@ -87,5 +86,5 @@ view InviteDialog(on.close) {
       <small class="muted">"An admin can demote or disable any other admin, including you."</small>
       <FormButtons submit="Invite" on.cancel={on.close()}/>
     </form>
-  </dialog.Dialog>
+  </FormDialog>
 }

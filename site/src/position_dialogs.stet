@@ -1,15 +1,14 @@
 // The forms in which a candidate adds a position or corrects one.
 import editing { Draft }
-import widgets/dialog
 import ../../src/history { Entry }
 import ../../src/rows { Job }
 import ./dates_fields { DatesFields }
-import ./layout { Field, FormButtons }
+import ./layout { Field, FormButtons, FormDialog }
 
 pub view AddPosition(check_id: Text, on.close) {
   var draft = Draft<Job>.blank()
 
-  <dialog.Dialog aria-label="New position" on.close={on.close()}>
+  <FormDialog label="New position" on.close={on.close()}>
     <form
       edits={edit @draft}
       key={check_id}
@@ -22,13 +21,13 @@ pub view AddPosition(check_id: Text, on.close) {
       <JobFields job={edit @draft}/>
       <FormButtons submit="Save" on.cancel={on.close()}/>
     </form>
-  </dialog.Dialog>
+  </FormDialog>
 }
 
 pub view EditPosition(entry: Entry, is_asked_about: Bool, on.close) {
   var draft = Draft.of(entry.job)
 
-  <dialog.Dialog aria-label="Edit position" on.close={on.close()}>
+  <FormDialog label="Edit position" on.close={on.close()}>
     <form
       edits={edit @draft}
       key={entry.id}
@@ -46,7 +45,7 @@ pub view EditPosition(entry: Entry, is_asked_about: Bool, on.close) {
       }
       <FormButtons submit="Save" on.cancel={on.close()}/>
     </form>
-  </dialog.Dialog>
+  </FormDialog>
 }
 
 view JobFields(edit job: Draft<Job>) {

@@ -1,11 +1,10 @@
 // The forms in which a referee gives a reference or declines to.
 import editing { Draft }
-import widgets/dialog
 import ../../share/ratings { Relationship, rating_label }
 import ../../src/references
 import ../../src/rows { Reference }
 import ./dates_fields { DatesFields }
-import ./layout { FormButtons }
+import ./layout { FormButtons, FormDialog }
 
 // `saved` is none until a reference has been given. `children` go beside the button that sends it.
 pub view ReferenceForm(id: Text, candidate: Str, saved: Reference?, on.saved, children: view()) {
@@ -65,7 +64,7 @@ pub view ReferenceForm(id: Text, candidate: Str, saved: Reference?, on.saved, ch
 }
 
 pub view DeclineDialog(id: Text, recruiter: Str, on.close) {
-  <dialog.Dialog aria-label="Decline to give a reference" on.close={on.close()}>
+  <FormDialog label="Decline to give a reference" on.close={on.close()}>
     <form
       on.submit={
         await Server.references.decline(id, form)
@@ -79,5 +78,5 @@ pub view DeclineDialog(id: Text, recruiter: Str, on.close) {
       </div>
       <FormButtons submit="Decline" on.cancel={on.close()}/>
     </form>
-  </dialog.Dialog>
+  </FormDialog>
 }
