@@ -219,3 +219,31 @@ test "a recruiter sends a history back, closes the check and deletes it" with te
       and tab.texts(css("h1")) == ["Checks"]
   })
 }
+
+// Presses Tab until the focus gets to the first position, and returns the tooltips on the way.
+fn tips_by_keyboard(tab: BrowserTab) -> List<Text> {
+  var tips = List<Text>()
+  tab.focus("More")
+  for _ in 0..50 {
+    tab.press("tab")
+    if tab.is_focused("Ask a referee about Lumen Health") { break }
+    tips += tab.texts(test_tabs.role(:tooltip))
+  }
+
+  tips
+}
+
+test "someone with no mouse can find out how long the candidate was between positions"
+    with test_tabs {
+  play(() => {
+    scene = under_way()
+    tab = scene.rita.open_tab("/checks/{scene.id}")
+    tip = "Between positions: Sep 2017 – Feb 2018 · 6 months"
+    tab.hover(css(".whole .between_positions"))
+    scenarios.wait(1s)
+    expect tab.texts(test_tabs.role(:tooltip)) == [tip]
+    tab.hover(css("h1"))
+    scenarios.wait(1s)
+    expect tips_by_keyboard(tab).has(tip)
+  })
+}
