@@ -11,6 +11,7 @@ import ./people { invited }
 import ./references { giving, reference }
 import ./requests { Scene }
 import ./rows { Job }
+import ./inbox
 
 with scenarios
 
@@ -245,5 +246,25 @@ test "someone with no mouse can find out how long the candidate was between posi
     tab.hover(css("h1"))
     scenarios.wait(1s)
     expect tips_by_keyboard(tab).has(tip)
+  })
+}
+
+test "on every screen, whatever has a tooltip can take the focus" with test_tabs {
+  play(() => {
+    Scene { rita, ann, id, .. } = under_way()
+    bo = account.signed_in("Bo")
+    for (person, path) in [
+      (rita, "/checks"),
+      (rita, "/checks/{id}"),
+      (rita, "/account"),
+      (ann, "/history/{id}"),
+      (bo, "/inbox"),
+      (bo, "/references/{bo.send(Server.inbox.list())[0].id}"),
+      (account.signed_in("admin"), "/people"),
+    ] {
+      // A thumbnail is left out, since its row links to the same timeline at its full size.
+      mouse_only = ":is([data-tip], [title]):not(a[href], button, [tabindex='0'], .thumbnail *)"
+      expect (path, person.open_tab(path).count(css(mouse_only))) == (path, 0)
+    }
   })
 }
