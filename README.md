@@ -69,7 +69,7 @@ Everything else, including the candidate's list of who has answered, that a stra
 ## Reading the code
 Start with src/rows.stet and src/state.stet for the data, and src/access.stet for who may see it. In src/, history.stet is the candidate's side, references.stet is the referee's, and checks, requests, reminders, report and overview.stet are the recruiter's. The page starts in site/src/app.stet, and both sides use share/.
 
-The page uses Stet's look, data tables, dialogs, menus, tabs, toasts, tooltips and icons. The timeline is drawn by hand, since there's no part for charts. It leaves out extra/zoomable, since the timeline always fits its width, and widgets/range_slider, since a slider's ends would hint at the candidate's dates.
+The page uses Stet's look, data tables, dialogs, menus, tabs, toasts, tooltips and icons. The timeline is drawn by hand, since there's no part for charts. It leaves out extra/zoomable, since the timeline always fits its width; widgets/range_slider, since a slider's ends would hint at the candidate's dates; and widgets/relative_time, since only a mouse can get its date.
 
 ## Putting it online
 Stet's pages are experimental, and `stet doc KNOWN.pages` lists their known bugs.

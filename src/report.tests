@@ -164,6 +164,9 @@ test "each position lists what to follow up, and what its referees said" with te
     ]
     expect tab.texts(css(".replies strong")) == ["Di", "Gus", "Bo", "Cy", "Eli", "Flo"]
     expect tab.texts(css(".replies .rating")) == ["Strong", "Outstanding", "Outstanding", "Weak"]
+    times = tab.texts(css(".replies .row small"))
+    expect times[0].starts_with("Answered Mar 1, 2027")
+      and times[4].starts_with("Asked Mar 1, 2027")
     expect tab.texts(css(".replies .badge")) == ["Declined", "No reply yet"]
     expect tab.texts(css(".replies p"))[3] == "Colleague, Jan 2020 – Jun 2021 · 1 year 6 months"
     expect tab.texts(css(".replies blockquote")).map(it => Text(it.first_bytes(8)))

@@ -31,7 +31,7 @@ view Cell(found: Overview, row: Summary, field: Str) {
       coverage = found.timelines.get(row.id) else return
       axis = coverage.period else return
       <div class="thumbnail">
-        <CoverageTrack axis={axis} coverage={coverage}/>
+        <CoverageTrack axis={axis} coverage={coverage} is_preview={true}/>
         <span class="number">"{row.percent_covered}%"</span>
       </div>
     }

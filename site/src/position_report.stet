@@ -1,7 +1,7 @@
 // One position on the recruiter's screen: what to follow up, and what each referee said.
 import avatar { Avatar }
+import locale
 import widgets/dialog
-import widgets/relative_time { RelativeTime }
 import widgets/toasts
 import ../../share/months { length_label }
 import ../../src/reminders
@@ -86,7 +86,7 @@ view RefereeCard(referee: RefereeReport, is_open: Bool) {
           <p class="muted">
             "{reference.relationship.label}, {reference.dates.period().label_with_length()}"
           </p>
-          <small class="end">"Answered " <RelativeTime at={at} is_past={true}/></small>
+          <small class="end">"Answered {locale.date_time(at)}"</small>
         </div>
         if not reference.comment.is_blank() { <blockquote>{reference.comment}</blockquote> }
       }
@@ -99,10 +99,8 @@ view Unanswered(referee: RefereeReport, is_open: Bool) {
 
   <div class="row">
     <small>
-      "Asked " <RelativeTime at={referee.asked_at} is_past={true}/>
-      if referee.reminded_at is some(at) {
-        ", and reminded " <RelativeTime at={at} is_past={true}/>
-      }
+      "Asked {locale.date_time(referee.asked_at)}"
+      if referee.reminded_at is some(at) { ", and reminded {locale.date_time(at)}" }
     </small>
     if is_open {
       <button

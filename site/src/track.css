@@ -8,6 +8,7 @@
   min-width: 2px;
 }
 
+.bar:focus-visible { z-index: 1 }
 .bar, .legend i { border-radius: 3px; print-color-adjust: exact }
 
 /* Each standing has its own pattern as well as its own color, for those who can't tell colors apart. */

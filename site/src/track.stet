@@ -14,8 +14,16 @@ pub view Track(axis: Period, children: view()) {
   <div class="track" style.--months={axis.size()}>children()</div>
 }
 
-// Goes in a Track, over the months of `period` that are on its axis.
-pub view Bar(axis: Period, period: Period, label: Str, children: view(), ...div) {
+// Goes in a Track, over the months of `period` that are on its axis. Its label is a tooltip, which
+// Tab has to reach unless the same is said elsewhere.
+pub view Bar(
+  axis: Period,
+  period: Period,
+  label: Str,
+  is_tab_stop: Bool = true,
+  children: view(),
+  ...div,
+) {
   shown = period.overlap(axis) else return
 
   <div
@@ -23,6 +31,7 @@ pub view Bar(axis: Period, period: Period, label: Str, children: view(), ...div)
     role="img"
     aria-label={label}
     data-tip={label}
+    tabindex={if is_tab_stop { 0 }}
     style.--start={shown.first - axis.first}
     style.--size={shown.size()}
     ...
@@ -32,13 +41,14 @@ pub view Bar(axis: Period, period: Period, label: Str, children: view(), ...div)
 }
 
 // Shows which months are covered, which are gaps and which are disputed.
-pub view CoverageTrack(axis: Period, coverage: Coverage) {
+pub view CoverageTrack(axis: Period, coverage: Coverage, is_preview: Bool = false) {
   <Track axis={axis}>
     for stretch in coverage.stretches key stretch.period.first {
       <Bar
         axis={axis}
         period={stretch.period}
         label="{standing_label(stretch.standing)}: {stretch.period.label_with_length()}"
+        is_tab_stop={not is_preview}
         class={stretch.standing.name}
       />
     }

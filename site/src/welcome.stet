@@ -25,7 +25,11 @@ pub view Welcome() {
         "See who can speak for each month of a career, and which stretches nobody can."
       </p>
       <figure aria-label="An example of a timeline">
-        <CoverageTrack axis={example.period} coverage={coverage.of_history([example])}/>
+        <CoverageTrack
+          axis={example.period}
+          coverage={coverage.of_history([example])}
+          is_preview={true}
+        />
         <Legend is_brief={true}/>
       </figure>
       <p class="muted">
