@@ -6,6 +6,7 @@ import ./account { join_by_form, joined }
 import ./history { type_dates }
 import ./main { play }
 import ./requests { ready_for_referees }
+import ./people
 
 with scenarios
 
@@ -87,6 +88,17 @@ test "nobody else can read or write a referee's reply as if it were theirs" {
         and e.kind is :not_found
       expect other.send(Server.references.decline(id, "")) fails e and e.kind is :not_found
     }
+  })
+}
+
+test "a request is for its own address in any case, and for no address that's only like it" {
+  play(() => {
+    id = ready_for_referees().ask("bolund")
+    for other in [joined("bo.lund"), joined("bolund+x"), people.invited("b.olund").0] {
+      expect reply_of(other, id) fails e and e.kind is :not_found
+    }
+
+    expect reply_of(joined("BoLund"), id) is :waiting
   })
 }
 

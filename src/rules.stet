@@ -1,5 +1,6 @@
 // What each of the rules in `State.rules` tests. A rule compares the State before a change with the
 // one after it, and looks only at the rows that differ.
+import email { Email }
 import server/saved_state { Tx }
 import ./roles { Role }
 import ./rows { Check, Job, Position }
@@ -16,6 +17,14 @@ pub fn emails_are_fixed(before: State, after: State) -> Bool {
   after.accounts.all_changes(before.accounts, (_, old_account, new_account) => {
     (some(was), some(now)) = (old_account, new_account) else return true
     was.email == now.email
+  })
+}
+
+// A member's name is the address that they sign in with, once they've shown that it's theirs.
+pub fn emails_are_sign_in_names(before: State, after: State, tx: Tx) -> Bool {
+  after.accounts.all_changes(before.accounts, (id, old_account, new_account) => {
+    (none, some(added)) = (old_account, new_account) else return true
+    tx.members.get(id) is some(member) and Email.read(member.name) == added.email
   })
 }
 

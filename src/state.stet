@@ -67,8 +67,8 @@ pub State is saved_state.Stored {
   keeps_jobs = true
   staff_role = Role.admin.rank()  // The lowest rank for an export that takes `Staff`.
 
-  // This runs after every change, whichever mutation, job or sign-up made it. Each rule is also
-  // proved for all of them, including any that's added later.
+  // This runs after every change, whichever mutation, job or sign-up made it. Each `keeps_rule` is
+  // also proved for all of them, including any that's added later.
   fn rules(before: State, after: State, edit tx: saved_state.Tx) {
     // A new table won't compile until it's listed here.
     State { accounts: _, checks: _, positions: _, requests: _, references: _, declines: _ } = after
@@ -82,6 +82,12 @@ pub State is saved_state.Stored {
     kept_emails =
       tx.keeps_rule("nobody takes over another address", rules.emails_are_fixed(before, after))
     proved require kept_emails
+
+    // This one isn't proved, since it rests on how the library names a new member.
+    tx.guard_rule(
+      "an account has the address that it signs in with",
+      rules.emails_are_sign_in_names(before, after, tx),
+    )
 
     kept_opener = tx.keeps_rule(
       "only a recruiter opens a check, and in their own name",

@@ -99,6 +99,11 @@ test "nobody takes over another address" {
   ) == "nobody takes over another address"
 }
 
+test "an account has the address that it signs in with" {
+  expect broken_by("mal", sample_state(), db => db.accounts.put("mal", account_of("bo")))
+    == "an account has the address that it signs in with"
+}
+
 test "only a recruiter opens a check, and in their own name" {
   expect broken_by("rita", sample_state(), db => db.checks.put("new", sample_check())) == ""
   for user_id in ["rob", "bo"] {
