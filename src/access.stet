@@ -11,6 +11,7 @@ import ./state { State }
 const no_check = "That check has been deleted, or is for another account."
 const no_position = "That position is no longer in the history."
 const no_request = "That request has been withdrawn, or is for another account."
+const only_recruiters = "Only a recruiter can do that."
 
 // ## The rules
 // These only serve claims, and go by the saved rows alone.
@@ -35,6 +36,11 @@ pub spec fn is_about(db: State, request_id: Str, check_id: Str, position_id: Str
   db.requests.row(request_id) is some(request)
     and request.check_id == check_id
     and request.position_id == position_id
+}
+
+// How someone is turned away from a recruiter's rows. It can't depend on what's saved.
+pub spec fn refusal_for(user: User, message: Str) -> calls.CallError {
+  if is_recruiter(user) { calls.not_found(message) } else { calls.forbidden(only_recruiters) }
 }
 
 pub spec fn saved_reply(db: State, request_id: Str) -> Reply {
@@ -64,7 +70,7 @@ pub fn own_account(db: State, user: User) -> Account {
 pub fn is_recruiter(user: User) -> Bool { user.role >= Role.recruiter.rank() }
 
 pub fn require_recruiter(user: User) {
-  if not is_recruiter(user) { fail calls.forbidden("Only a recruiter can do that.") }
+  if not is_recruiter(user) { fail calls.forbidden(only_recruiters) }
 }
 
 // A check that the user runs. Only this module can make one, so a query can't skip the test.
@@ -72,7 +78,7 @@ pub check AsRecruiter { pub readonly id: Text, pub readonly check: Check }
 
 pub fn as_recruiter(db: State, user: User, id: Str, refusal: Str = no_check) -> AsRecruiter {
   claim succeeds == runs_check(db, user, id)
-  claim if fails e and is_recruiter(user) { e == calls.not_found(refusal) }
+  claim if fails e { e == refusal_for(user, refusal) }
   claim if succeeds { result.id == id and db.checks.row(id) == result.check }
 
   require_recruiter(user)
@@ -113,6 +119,7 @@ pub fn AsRecruiter.requests_about(self, db: State, position_id: Str) -> List<(Te
 
 pub fn position_of_recruiter(db: State, user: User, id: Str) -> (AsRecruiter, Position) {
   claim succeeds == (db.positions.row(id) is some(row) and runs_check(db, user, row.check_id))
+  claim if fails e { e == refusal_for(user, no_position) }
   claim if succeeds {
     db.positions.row(id) == result.1 and result.0.id == result.1.check_id
   }
@@ -124,6 +131,7 @@ pub fn position_of_recruiter(db: State, user: User, id: Str) -> (AsRecruiter, Po
 
 pub fn request_of_recruiter(db: State, user: User, id: Str) -> (AsRecruiter, Request) {
   claim succeeds == (db.requests.row(id) is some(row) and runs_check(db, user, row.check_id))
+  claim if fails e { e == refusal_for(user, no_request) }
   claim if succeeds {
     db.requests.row(id) == result.1 and result.0.id == result.1.check_id
   }
@@ -170,6 +178,7 @@ pub fn AsCandidate.referees_of(self, db: State, position_id: Str) -> List<(Text,
 
 pub fn position_of_candidate(db: State, user: User, id: Str) -> Position {
   claim succeeds == (db.positions.row(id) is some(row) and is_candidate(db, user, row.check_id))
+  claim if fails e { e == calls.not_found(no_position) }
   claim if succeeds { db.positions.row(id) == result }
 
   position = db.positions.get(id) else fail calls.not_found(no_position)

@@ -11,6 +11,7 @@ import ./people { id_of, invited }
 import ./references { giving, reference }
 import ./requests { Scene, ready_for_referees }
 import ./rows { Reference }
+import ./reminders
 
 with scenarios
 
@@ -168,6 +169,22 @@ fn guess_dates(referee: TestClient, request_id: Str) {
   _ = referee.post_call(Server.references.decline(request_id, ""))
 }
 
+test "a stranger can't tell whether a check exists, not even an admin who has its ids" {
+  set_time_limit(10m)
+  two_worlds.run(play, worlds => {
+    (scene, mal, admin) = (ready_for_referees(), joined("Mal"), signed_in("admin"))
+    request_id = scene.ask("Bo")
+    scene.rita.send(Server.checks.set_closed(scene.id, true))
+    _ = worlds.secretly(
+      owner: scene.rita,
+      outsiders: [copy mal, copy admin],
+      () => scene.rita.post_call(Server.checks.delete(scene.id)),
+    )
+
+    send_writes(scene, [mal, admin], [request_id])
+  })
+}
+
 test "only an admin can tell what a member's email address is" {
   set_time_limit(10m)
   two_worlds.run(play, worlds => {
@@ -183,11 +200,17 @@ test "only an admin can tell what a member's email address is" {
   })
 }
 
-// Has each outsider send the writes whose arguments two_worlds can't make up.
+// The history is sent back first, so that the candidate's writes can get through.
 fn try_writes(scene: Scene, outsiders: [TestClient], request_ids: [Text]) {
-  Scene { rita, id, entry, .. } = scene
-  rita.send(Server.checks.send_back(id, ""))
+  scene.rita.send(Server.checks.send_back(scene.id, ""))
+  send_writes(scene, outsiders, request_ids)
+}
+
+// Has each outsider send the writes whose arguments two_worlds can't make up.
+fn send_writes(scene: Scene, outsiders: [TestClient], request_ids: [Text]) {
+  Scene { id, entry, .. } = scene
   for outsider in outsiders {
+    _ = outsider.post_call(Server.checks.send_back(id, ""))
     _ = outsider.post_call(Server.requests.ask(Seen.of(entry), contact("Bo")))
     _ = outsider.post_call(Server.history.remove(Seen.of(entry)))
     _ = outsider.post_call(Server.history.update(entry.id, Edit.of(entry.job, entry.job)))
@@ -195,6 +218,7 @@ fn try_writes(scene: Scene, outsiders: [TestClient], request_ids: [Text]) {
     _ = outsider.post_call(Server.history.add(id, entry.job))
     for request_id in request_ids {
       _ = outsider.post_call(Server.people.withdraw(request_id))
+      _ = outsider.post_call(Server.reminders.to_referee(request_id))
       _ = outsider.post_call(Server.requests.withdraw(request_id))
       _ = outsider.post_call(giving(request_id, reference("2020-01", "2020-12", 5)))
     }
