@@ -74,6 +74,13 @@ pub fn closed_checks_are_fixed(before: State, after: State) -> Bool {
   })
 }
 
+// Sending fixes a history, and tells the recruiter that the candidate stands by it.
+pub fn sent_by_candidate(before: State, after: State, tx: Tx) -> Bool {
+  after.checks.all_changes(before.checks, (id, old_check, new_check) => {
+    new_check?.history != :sent or old_check?.history == :sent or is_writing_history(before, tx, id)
+  })
+}
+
 // ## Positions
 
 pub fn written_by_candidate(before: State, after: State, tx: Tx) -> Bool {

@@ -115,6 +115,12 @@ pub State is saved_state.Stored {
     )
     proved require kept_closed
 
+    kept_sender = tx.keeps_rule(
+      "only the candidate sends their history",
+      rules.sent_by_candidate(before, after, tx),
+    )
+    proved require kept_sender
+
     kept_history = tx.keeps_rule(
       "only the candidate writes their history, until they send it",
       rules.written_by_candidate(before, after, tx),

@@ -159,6 +159,13 @@ test "a candidate changes nothing else as they send their history" {
     == "only its recruiter runs a check"
 }
 
+test "only the candidate sends their history" {
+  sent = Check { ..sample_check(), history: :sent }
+  id = each("check", "new")
+  expect broken_by("rita", sample_state(), db => db.checks.put(id, sent))
+    == "only the candidate sends their history"
+}
+
 test "only the candidate writes their history, until they send it" {
   rule = "only the candidate writes their history, until they send it"
   (id, birch) = (each("acme", "new"), position_at("Birch"))
