@@ -4,10 +4,17 @@
 The brief leaves these open. Each says what the app does today.
 
 - **How far apart is "sharply"?** Two or more points on a scale of five, between referees who share a month of the same position.
-- **Does a referee speak for one position, or for whatever the candidate did in those months?** For one, so that a boss at a day job doesn't cover freelance work on the side. The same person can be asked about several.
+- **Does a referee speak for one position, or for whatever the candidate did in those months?** For one, so that a boss at a day job doesn't cover freelance work on the side. The same person can be asked about several. Until they are, a boss who saw the candidate through a promotion covers only one of the two positions, and their dates "don't fit".
 - **Is the candidate told that a referee declined?** No. That's an opinion too, so they see "Not answered".
 - **May a referee see the dates that the candidate gave?** No, or they'd copy them.
 - **Do recruiters share checks?** No, and a check can't be handed over, even if its recruiter leaves. Whoever could reassign checks could read their own references.
+- **Should a recruiter's checks close when they leave?** They stay open. Referees are still shown "To do", and write references that nobody can read or delete unless that recruiter is restored.
+- **Should the recruiter see what a correction changed?** They see only the new dates. So a candidate whose history is sent back can shorten a position until its gaps and disagreements are gone. The references stay, and are flagged if three or more of their months are now outside it. The app could keep the earlier dates and show them.
+- **May an admin disable the people in a check on themselves?** Yes, so a candidate who is an admin can shut out a referee or the recruiter, though they can't read a reference. The app could leave that to another admin.
+- **Is ann+ref@example.com someone other than ann@example.com?** Yes, so a candidate can be their own referee if the recruiter doesn't notice. Refusing a +tag would stop only the careless.
+- **May the recruiter see a history before it's sent?** Yes, as each position is saved, and the candidate isn't told so. The app could hide it until then, or tell them.
+- **Should someone who hasn't been asked for anything be able to join?** They can. So a stranger who makes accounts and saves all that they may can take about 90 MB of memory an hour from one network address, each for a day, and a full server refuses references. Letting only those who've been asked join would stop that.
+- **Should the recruiter hear of an email that couldn't be sent?** They don't. It's given up if the relay refuses it, or after three days of trying, and the report just says "No reply yet".
 
 ## Rules that always hold
 A *check* is one recruiter's look at one candidate. The same person may be the recruiter of one check, the candidate of another and a referee in a third.
@@ -20,14 +27,15 @@ A *check* is one recruiter's look at one candidate. The same person may be the r
 - Nobody else sees anything of a check, or can tell that it exists. That includes admins, though they do see who has an account.
 
 ### Who does what
+- An account has the address that it signs in with, which never changes.
 - Only an admin sees the list of accounts, gives roles and disables people.
 - Only a recruiter opens a check, and never on themselves. Admins are recruiters too.
 - A check's recruiter and its candidate never change.
 - Only its recruiter closes, reopens or deletes a check, or sends a history back for corrections.
-- Only the candidate writes their work history. Once they've sent it, it's fixed unless it's sent back.
-- A position that a referee was asked about stays, with its employer and its title.
+- Only the candidate writes and sends their work history. Once they've sent it, it's fixed unless it's sent back.
+- A position that a referee was asked about stays, with its employer and its title, unless its requests are all withdrawn.
 - Only the recruiter asks referees. Neither the candidate nor the recruiter can be one.
-- Nobody is asked twice about the same position.
+- Nobody has two requests about the same position.
 - Only the referee writes their reference, or declines to.
 - Nobody can drop a reference that they don't like. It goes only when its whole check is deleted.
 - Nothing in a closed check changes. Only a closed check can be deleted, and none of its rows are left.
@@ -46,12 +54,13 @@ A *check* is one recruiter's look at one candidate. The same person may be the r
 - A month in which referees disagree is still covered.
 - Percentages are rounded down, so 100% means every month.
 - A referee's dates are accepted even if they're outside the position. The recruiter is alerted if three or more months are.
-- Referees can be asked only while the history is sent, though those already asked can reply while it's sent back. A request can be withdrawn until it has a reply.
+- Referees can be asked only while the history is sent, though those already asked can reply while it's sent back. A request can be withdrawn until it has a reply. It can then be made again, which sends a new link.
 - A referee can revise their reference until the check is closed, and can give one after declining. They can't decline after giving one.
 - People are matched to checks by their confirmed email address, ignoring case, so they can be asked before they have an account.
 - A history has up to 30 positions, and a position up to 10 referees.
 - An account can save 2,000 changes from the page in 24 hours, and one network address can create 60 accounts an hour.
 - Someone can be reminded of a history or a reference once in 24 hours.
 - The recruiter is emailed when a history or a reply arrives, but not when a reply is revised.
+- No email goes to a recruiter who has been disabled or demoted, or in their name.
 - No email has a rating, a comment or anyone's dates.
 - Escape or Cancel closes a dialog and discards what was typed in it. A click outside a form's dialog does nothing.

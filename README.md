@@ -10,7 +10,7 @@ A reference checker that lays each referee's firsthand knowledge along a candida
 NOTES.md has the rules, and what was decided where the brief is silent.
 
 ## Running it
-It's written in Stet. Its tests and `stet run --watch` need Node 22.15 or later.
+It's written in Stet. Its tests and `stet run --watch` need Node 22.15 or later, and one test needs Chromium.
 
     ADMIN_EMAIL=you@example.com ADMIN_PASSWORD=… stet run --watch    # serves it at http://127.0.0.1:8081
     stet prove --thorough && stet test --thorough --scripts          # checks everything
@@ -34,8 +34,9 @@ That a recruiter does get their report is only tested. So are its heading, the o
 - A report goes only to the check's recruiter, while they're a recruiter, and their list has only their own checks.
 - The history screen's data goes to the candidate and nobody else, with just that check's positions. The reference screen's goes to that referee and nobody else, with their own reply.
 - Only one function can look inside a saved reference or decline. It does so exactly for that referee and the check's recruiter, and never for the candidate. It returns what's saved for that request, and says "waiting" only if nothing is.
+- The functions that find a check, a position or a request for someone refuse a stranger in the same words, whether or not it exists. That each route asks them before it says anything else is only tested.
 
-Candidates and referees are matched by their account's address. That an account has shown the address to be its own is only tested.
+Candidates and referees are matched by their account's address. That it's the one that they sign in with is checked as each account is made. That they've shown it to be theirs is only tested.
 
 **Secrets** (src/privacy.stet). Refusals are compared too.
 - The candidate's dates make no difference to what the reference screen or the inbox is sent, and nor does anyone else's reply.
@@ -46,25 +47,25 @@ That covers three queries and the wording of notices. That no other route gives 
 
 **Changing data** (src/state.stet, src/rules.stet), for every mutation:
 - Only a recruiter opens a check, never on themselves, and its recruiter and candidate never change. Only its recruiter closes, reopens or deletes it, or sends its history back.
-- Only the candidate writes their history, and not once it's sent. A position that a referee was asked about keeps all but its dates.
+- Only the candidate writes or sends their history, and they can't write it while it's sent. A position that has a request to a referee keeps all but its dates.
 - Only the recruiter asks referees, who are never the candidate or the recruiter, going by their addresses.
 - Only the referee writes their reply. A reference goes only with its whole check.
 - Nothing in a closed check changes, and only a closed one is deleted.
 - No position's dates are past the current month. Working out which month that is is only tested.
 
-These cover changes, and not rows that another release saved. Three mutations have proofs of their own. Giving a reference saves what the referee is told was saved, with no dates in the future. Declining saves the reason that was given. Deleting a check removes its positions, its requests and their replies.
+These cover changes, and not rows that another release saved. Three mutations have proofs of their own. Giving a reference saves what the referee is told was saved, with no dates in the future. That it's what they typed is only tested. Declining saves the reason that was given. Deleting a check removes its positions, its requests and their replies.
 
 ## What's checked as it runs
-Two rules aren't proved for every mutation, but are checked on every change: nobody is asked twice about a position, and nothing that's deleted leaves rows behind. Dates that end before they start, and ratings outside 1 to 5, are refused as a request is read.
+Three rules aren't proved for every mutation, but are checked on every change: a new account has the address that it signs in with, nobody has two requests about a position, and nothing that's deleted leaves rows behind. Dates that end before they start, and ratings outside 1 to 5, are refused as a request is read.
 
 ## What's only tested
-Everything else, including the candidate's list of who has answered, that a stranger can't tell whether a check exists, accounts and roles, when email is sent, reminders and the page.
+Everything else, including the candidate's list of who has answered, accounts and roles, the limits on changes and sign-ups, when email is sent, reminders and the page.
 
-- src/access.tests tries every route across two checks, though requests/ask only in part. It also plays a check twice, changing one secret, and compares all that outsiders are sent. The secrets are what a referee said, whether they declined, and the candidate's dates.
+- src/access.tests tries every route across two checks, though requests/ask only in part. It also plays a check twice, changing one secret, and compares all that outsiders are sent. The secrets are what a referee said, whether they declined, the candidate's dates, and whether the check exists.
 - src/report_spec.tests runs generated replies and corrections on the server and on a plain model, and compares what the recruiter, the candidate and the referees are sent.
 - src/notices.tests compares the recipient, the subject and the whole text of every kind of notice.
 - src/report.tests reads the totals, the timeline's bars and the findings off the page, and compares them with answers that were worked out by hand.
-- src/routes.tests has people acting at once, lost replies, crashes and restarts.
+- src/routes.tests has people acting at once, lost replies, crashes and restarts, and takes each limit on a caller to its edge.
 
 ## Reading the code
 Start with src/rows.stet and src/state.stet for the data, and src/access.stet for who may see it. In src/, history.stet is the candidate's side, references.stet is the referee's, and checks, requests, reminders, report and overview.stet are the recruiter's. The page starts in site/src/app.stet, and both sides use share/.
@@ -78,6 +79,6 @@ For a hosting service, run `stet release --verify --target x86_64-linux-gnu` and
 - HOST=0.0.0.0 serves other machines, and PORT is 8080 by default. HOSTS lists the names that people call it by, separated by commas, such as notes.example.com or a router's nas.lan or nas.fritz.box. The server refuses any other, apart from an address or a local name such as localhost.
 - STET_BEHIND_PROXY=https says that a proxy in front of it handles TLS. With no proxy, as on a local network, set it to `none`. Passwords and cookies then travel unencrypted.
 - DATA is the folder that it saves in, which has to be on a disk that lasts. After the first start, set DATA_THERE=1, so that it won't start empty if that disk is missing. Back it up with `out/backup --from FOLDER --to NEW_FOLDER`, and never with cp.
-- DATA and its backups hold references unencrypted, and may still hold a deleted check's.
+- DATA and its backups hold references unencrypted, and may still hold a deleted check's. The log has no ratings or comments, but does say which account gave or declined each reference.
 - ADMIN_EMAIL and ADMIN_PASSWORD add an admin. Use an address that's yours, since its mail can reset the password. If no admin can sign in, a new address adds another.
 - SMTP is the mail relay's HOST:PORT, and SMTP_LOGIN is user:password@HOST if it needs a login. MAIL_FROM is the sender's address, and SITE_URL is where a mail's links lead.
