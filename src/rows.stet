@@ -57,6 +57,9 @@ pub PositionIndexes is store.Indexes<Text, Position> {
   fn add_keys(edit self, _id: Text, position: Position) { @check.add(position.check_id) }
 }
 
+// A history as the candidate once sent it. `jobs` is by position id.
+pub data Sending { jobs: Map<Text, Job> }
+
 // ## Referees
 
 // A recruiter has asked one referee about one position. The candidate is shown these, so what the

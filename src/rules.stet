@@ -119,6 +119,29 @@ pub fn asked_positions_stay(before: State, after: State) -> Bool {
   })
 }
 
+// ## Sendings
+
+pub fn sent_histories_are_kept(before: State, after: State) -> Bool {
+  after.checks.all_changes(before.checks, (id, _, _) => {
+    not is_sent_back(before, after, id)
+      or after.sendings.get((id, before.sendings.count_under(id)))?.jobs == before.jobs_in(id)
+  })
+}
+
+// The only one that can be added is the one that `sent_histories_are_kept` asks for.
+pub fn sendings_are_fixed(before: State, after: State) -> Bool {
+  after.sendings.all_changes(before.sendings, ((id, number), old_sending, new_sending) => {
+    if old_sending is not none { return new_sending is none and not after.checks.has(id) }
+    is_sent_back(before, after, id) and number == before.sendings.count_under(id)
+  })
+}
+
+fn is_sent_back(before: State, after: State, check_id: Str) -> Bool {
+  before.checks.get(check_id)?.history == :sent
+    and after.checks.get(check_id) is some(now)
+    and now.history is not :sent
+}
+
 // ## Referees
 
 pub fn asked_by_recruiter(before: State, after: State, tx: Tx) -> Bool {
@@ -205,6 +228,10 @@ pub fn new_rows_have_parents(before: State, after: State) -> Bool {
       row => (row.position_id, row.check_id),
       ids => after.positions.get(ids.0)?.check_id == ids.1,
     )
+    and after.sendings.all_changes(
+      before.sendings,
+      ((id, _), _, saved) => saved is none or after.checks.has(id),
+    )
     and after.references.all_changes(
       before.references,
       (id, _, saved) => saved is none or after.requests.has(id),
@@ -218,7 +245,7 @@ pub fn new_rows_have_parents(before: State, after: State) -> Bool {
 pub fn nothing_is_left_behind(before: State, after: State) -> Bool {
   after.checks.all_changes(
     before.checks,
-    (id, _, saved) => saved is not none or after.positions.count_by(it => it.check, id) == 0,
+    (id, _, saved) => saved is not none or (after.positions.count_by(it => it.check, id) == 0 and after.sendings.count_under(id) == 0),
   )
     and after.positions.all_changes(
       before.positions,

@@ -7,8 +7,8 @@ import server/saved_state
 import server/store
 import ./roles { Role }
 import ./rows {
-  Account, Check, CheckIndexes, Decline, GivenReference, Position, PositionIndexes, Request,
-  RequestIndexes,
+  Account, Check, CheckIndexes, Decline, GivenReference, Job, Position, PositionIndexes, Request,
+  RequestIndexes, Sending,
 }
 import ./rules
 
@@ -18,6 +18,10 @@ pub type State {
   pub positions: store.Table<Text, Position, store.InMemory, PositionIndexes> = store.Table(),
   pub requests: store.Table<Text, Request, store.InMemory, RequestIndexes> = store.Table(),
 
+  // A sent history is fixed until it's sent back, so that's when it's copied here. The key is its
+  // check's id and a number, which counts from 0.
+  pub sendings: store.Table<(Text, Int), Sending> = store.Table(),
+
   // These are kept under their request's id, and their owner is the referee's account.
   pub references: store.Table<Text, Private<GivenReference>> = store.Table(),
   pub declines: store.Table<Text, Private<Decline>> = store.Table(),
@@ -25,7 +29,7 @@ pub type State {
 
 pub State is store.Tables
 
-// The rules and the code that they check both call these three functions, so only their own claims
+// The rules and the code that they check both call these functions, so only their own claims
 // would notice a mistake in them.
 pub fn State.has_email(self, account_id: Str, email: Email) -> Bool {
   claim result == (@accounts.row(account_id) is some(account) and account.email == email)
@@ -43,6 +47,20 @@ pub fn State.has_reply(self, request_id: Str) -> Bool {
   claim result == (@references.row(request_id) is not none or @declines.row(request_id) is not none)
 
   @references.has(request_id) or @declines.has(request_id)
+}
+
+// A check's history as it stands, by position id.
+pub fn State.jobs_in(self, check_id: Str) -> Map<Text, Job> {
+  claim every id: Text {
+    if @positions.row(id) is some(position) and position.check_id == check_id {
+      result.get(id) == position.job
+    } else {
+      not result.has(id)
+    }
+  }
+
+  saved = @positions.all_with_key(it => it.check, check_id).to_list()
+  Map.of(saved, ((id, position)) => (id, position.job))
 }
 
 pub const database = saved_state.Database<State>.new()
@@ -71,7 +89,15 @@ pub State is saved_state.Stored {
   // also proved for all of them, including any that's added later.
   fn rules(before: State, after: State, edit tx: saved_state.Tx) {
     // A new table won't compile until it's listed here.
-    State { accounts: _, checks: _, positions: _, requests: _, references: _, declines: _ } = after
+    State {
+      accounts: _,
+      checks: _,
+      positions: _,
+      requests: _,
+      sendings: _,
+      references: _,
+      declines: _,
+    } = after
 
     kept_details = tx.keeps_rule(
       "only an admin can set someone else's details",
@@ -138,6 +164,18 @@ pub State is saved_state.Stored {
       rules.asked_positions_stay(before, after),
     )
     proved require kept_positions
+
+    kept_sent = tx.keeps_rule(
+      "a sent history is kept before it can change",
+      rules.sent_histories_are_kept(before, after),
+    )
+    proved require kept_sent
+
+    kept_sendings = tx.keeps_rule(
+      "nobody makes up, edits or drops a sending",
+      rules.sendings_are_fixed(before, after),
+    )
+    proved require kept_sendings
 
     kept_asking =
       tx.keeps_rule("only the recruiter asks referees", rules.asked_by_recruiter(before, after, tx))

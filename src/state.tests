@@ -134,7 +134,8 @@ test "only its recruiter runs a check" {
   sent = Check { ..sample_check(), history: :sent }
   expect broken_by("ann", sample_state(), db => db.checks.put("check", sent)) == ""
   expect broken_by("bo", sample_state(), db => db.checks.put("check", sent)) == rule
-  expect broken_by("rita", sent_state(), db => db.checks.put("check", sample_check())) == ""
+  kept = sending_of(position_at("Acme"))
+  expect broken_by("rita", sent_state(), db => send_back(edit db, kept, status: :unsent)) == ""
   for other in ["ann", "rob", "admin"] {
     expect broken_by(other, sent_state(), db => db.checks.put("check", sample_check())) == rule
   }
@@ -191,6 +192,44 @@ test "a position that a referee was asked about stays" {
   expect broken_by("ann", sent_back, db => db.positions.put("acme", shorter)) == ""
   expect broken_by("ann", sent_back, db => db.positions.put("acme", position_at("Birch"))) == rule
   expect broken_by("ann", sent_back, db => db.positions.remove("acme")) == rule
+}
+
+fn sending_of(position: Position) -> Sending {
+  Sending { jobs: Map.of_pairs([("acme", position.job)]) }
+}
+
+fn send_back(edit db: State, kept: Sending?, status: rows.HistoryStatus = :sent_back("")) {
+  db.checks.put("check", Check { ..sample_check(), history: status })
+  if kept is some(sending) { db.sendings.put(("check", 0), sending) }
+}
+
+test "a sent history is kept before it can change" {
+  (sent, shorter) =
+    (sending_of(position_at("Acme")), sending_of(position_at("Acme", end: "1966-01")))
+  status = each(rows.HistoryStatus.unsent, :sent_back(""))
+  expect broken_by("rita", sent_state(), db => send_back(edit db, sent, status: status)) == ""
+  for kept in [none, some(shorter), some(Sending { jobs: Map() })] {
+    expect broken_by("rita", sent_state(), db => send_back(edit db, kept, status: status))
+      == "a sent history is kept before it can change"
+  }
+}
+
+test "nobody makes up, edits or drops a sending" {
+  (rule, who) = ("nobody makes up, edits or drops a sending", each("ann", "rita", "admin"))
+  var before = sent_state()
+  before.sendings.insert(("check", 0), sending_of(position_at("Birch")))
+  acme = sending_of(position_at("Acme"))
+  for number in [0, 1] {
+    expect broken_by(who, before, db => db.sendings.put(("check", number), acme)) == rule
+  }
+
+  expect broken_by(who, before, db => db.sendings.remove(("check", 0))) == rule
+  keeping_two = broken_by("rita", sent_state(), db => {
+    send_back(edit db, acme)
+    db.sendings.put(("check", 1), acme)
+  })
+
+  expect keeping_two == rule
 }
 
 test "only the recruiter asks referees" {
@@ -284,6 +323,13 @@ test "only a closed check is deleted, and with all of its rows" {
 test "a deleted check leaves no decline behind" {
   var before = declined_state()
   before.checks.put("check", Check { ..sample_check(), is_closed: true })
+  expect broken_by("rita", before, db => remove_rows(edit db))
+    == "nothing is left of what's deleted"
+}
+
+test "a deleted check leaves no sending behind" {
+  var before = closed_state()
+  before.sendings.insert(("check", 0), sending_of(position_at("Acme")))
   expect broken_by("rita", before, db => remove_rows(edit db))
     == "nothing is left of what's deleted"
 }
