@@ -5,7 +5,7 @@ import server/store
 import ../share/words { Comment, Contact, JobTitle }
 import ./access
 import ./notices
-import ./rows { Check }
+import ./rows { Check, Sending }
 import ./state { State }
 
 // Returns the new check's id.
@@ -35,6 +35,7 @@ export mutation send_back(user: User, edit db: State, edit tx: Tx, id: Text, not
     fail calls.invalid("{saved.candidate.name} can already change their history.")
   }
 
+  db.sendings.insert((id, db.sendings.count_under(id)), Sending { jobs: db.jobs_in(id) })
   db.checks.put(id, Check { ..saved, history: :sent_back(note) })
   notices.queue(edit tx, :history_wanted(id))
 }
@@ -54,6 +55,11 @@ export mutation delete(user: User, edit db: State, id: Text) {
     }
   }
 
+  // So does all that was ever sent.
+  claim if succeeds {
+    every number: Int { db.sendings.row((id, number)) is none }
+  }
+
   if not access.as_recruiter(db, user, id).check.is_closed {
     fail calls.invalid("This check is open. Close it before you delete it.")
   }
@@ -64,6 +70,7 @@ export mutation delete(user: User, edit db: State, id: Text) {
   remove_all(edit db.declines, request_ids)
   remove_all(edit db.requests, request_ids)
   remove_all(edit db.positions, position_ids)
+  _ = db.sendings.remove_range(:under(id))
   db.checks.remove(id)
 }
 

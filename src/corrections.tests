@@ -2,6 +2,7 @@ import calls { Edit, Seen }
 import test_tabs { css }
 import server/scenarios
 import ../share/months { dates }
+import ../share/words { contact }
 import ./account { joined }
 import ./checks { opened }
 import ./history { Entry, send_history }
@@ -40,6 +41,19 @@ fn remove(scene: Scene, job: Job) {
 fn send(scene: Scene) { send_history(scene.ann, scene.id) }
 fn send_back(scene: Scene) { scene.rita.send(Server.checks.send_back(scene.id, "")) }
 
+fn close_and_delete(scene: Scene) {
+  scene.rita.send(Server.checks.set_closed(scene.id, true))
+  scene.rita.send(Server.checks.delete(scene.id))
+}
+
+// The table of each row that names the check. This waits out the day for which the server holds
+// its answers, since the answer to opening a check is its id.
+fn rows_of(scene: Scene) -> List<Text> {
+  scenarios.wait(25h)
+  found = scenarios.stored_rows().filter(row => "{row.key} {row.value}".contains(scene.id))
+  found.map(row => row.table).sorted()
+}
+
 // Ann has entered Acme and Birch, and hasn't sent them.
 fn drafted() -> Scene {
   (rita, ann, id) = opened()
@@ -64,6 +78,23 @@ fn cut_out_bad_months(scene: Scene) {
   change(scene, acme(), acme_until("2020-10"))
   remove(scene, birch())
   send(scene)
+}
+
+test "a deleted check leaves no row behind, and takes none of another's" {
+  play(() => {
+    scene = disputed()
+    cut_out_bad_months(scene)
+    send_back(scene)
+    other = Scene { ..scene, id: scene.rita.send(Server.checks.open(contact("Ann"), "Cook")) }
+    add(other, birch())
+    send(other)
+    send_back(other)
+    expect rows_of(scene).count(table => table == "sendings") == 2
+
+    close_and_delete(scene)
+    expect rows_of(scene).is_empty()
+    expect rows_of(other) == ["checks", "positions", "sendings"]
+  })
 }
 
 // ## Through the page

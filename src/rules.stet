@@ -245,7 +245,9 @@ pub fn new_rows_have_parents(before: State, after: State) -> Bool {
 pub fn nothing_is_left_behind(before: State, after: State) -> Bool {
   after.checks.all_changes(
     before.checks,
-    (id, _, saved) => saved is not none or (after.positions.count_by(it => it.check, id) == 0 and after.sendings.count_under(id) == 0),
+    (id, _, saved) => saved is not none
+      or (after.positions.count_by(it => it.check, id) == 0
+        and after.sendings.count_under(id) == 0),
   )
     and after.positions.all_changes(
       before.positions,
