@@ -4,7 +4,7 @@ import calls
 import server/backend { User }
 import server/private_rows
 import ./roles { Role }
-import ./rows { Account, Check, Position, Reference, Request }
+import ./rows { Account, Check, Position, Reference, Request, Sending }
 import ./state { State }
 
 // A stranger gets the same answer whether or not a row exists.
@@ -112,6 +112,11 @@ pub fn checks_of_recruiter(db: State, user: User, is_closed: Bool) -> List<AsRec
 }
 
 pub fn AsRecruiter.positions(self, db: State) -> List<(Text, Position)> { positions_in(db, @id) }
+
+// The histories that were sent back, oldest first.
+pub fn AsRecruiter.sendings(self, db: State) -> List<Sending> {
+  db.sendings.all().under(@id).values()
+}
 
 pub fn AsRecruiter.requests_about(self, db: State, position_id: Str) -> List<(Text, Request)> {
   requests_in(db, @id, position_id)

@@ -6,8 +6,10 @@ import ../share/words { contact }
 import ./account { joined }
 import ./checks { opened }
 import ./history { Entry, send_history }
+import ./inbox
 import ./main { play }
 import ./references { giving, reference }
+import ./report
 import ./requests { Scene }
 import ./rows { Job }
 
@@ -21,6 +23,10 @@ fn acme() -> Job { acme_until("2021-12") }
 
 fn birch() -> Job {
   Job { employer: "Birch", title: "Clerk", dates: dates("2022-01", "2022-06") }
+}
+
+fn cedar() -> Job {
+  Job { employer: "Cedar", title: "Cook", dates: dates("2023-01", "2023-12") }
 }
 
 fn add(scene: Scene, job: Job) { _ = scene.ann.send(Server.history.add(scene.id, job)) }
@@ -78,6 +84,118 @@ fn cut_out_bad_months(scene: Scene) {
   change(scene, acme(), acme_until("2020-10"))
   remove(scene, birch())
   send(scene)
+}
+
+fn corrections_in(scene: Scene) -> List<Correction> {
+  scene.rita.send(Server.report.get(scene.id)).corrections
+}
+
+// The months covered and worked, the disagreements, and the referees whose dates don't fit.
+fn figures_in(scene: Scene) -> (Int, Int, Int, Int) {
+  found = scene.rita.send(Server.report.get(scene.id))
+  (
+    found.coverage.covered,
+    found.coverage.worked,
+    found.positions.sum(it => it.disputes.size),
+    found.positions.sum(it => it.mismatches.size),
+  )
+}
+
+fn correction(
+  changed: [(Job, Job)] = [],
+  removed: [Job] = [],
+  added: [Job] = [],
+  is_sent: Bool = true,
+) -> Correction {
+  Correction {
+    changed: changed.map(((before, after)) => Changed { before, after }),
+    removed,
+    added,
+    is_sent,
+  }
+}
+
+test "corrections are listed oldest first, and the figures go by the present history" {
+  play(() => {
+    scene = disputed()
+    to_referees = shown_to_referees()
+    expect figures_in(scene) == (36, 54, 1, 0) and corrections_in(scene).is_empty()
+
+    cut_out_bad_months(scene)
+    first = correction(changed: [(acme(), acme_until("2020-10"))], removed: [birch()])
+    expect figures_in(scene) == (34, 34, 0, 0) and corrections_in(scene) == [first]
+    expect shown_to_referees() == to_referees
+
+    send_back(scene)
+    expect corrections_in(scene) == [first]
+    change(scene, acme_until("2020-10"), acme())
+    add(scene, cedar())
+    second = correction(changed: [(acme_until("2020-10"), acme())], added: [cedar()])
+    expect figures_in(scene) == (36, 60, 1, 0)
+    expect corrections_in(scene) == [first, Correction { ..second, is_sent: false }]
+
+    send(scene)
+    expect corrections_in(scene) == [first, second]
+    expect shown_to_referees() == to_referees
+
+    scenarios.kill()
+    scenarios.start([])
+    expect corrections_in(scene) == [first, second]
+  })
+}
+
+fn shown_to_referees() -> List<Text> {
+  ["Bo", "Cy"].map(name => {
+    referee = account.signed_in(name)
+    [asked] = referee.send(Server.inbox.list()) else panic("expected one")
+    referee.post_call(Server.inbox.list()).body
+      + referee.post_call(Server.references.get(asked.id)).body
+  })
+}
+
+test "an edit isn't a correction if it's before the first sending, or is undone before the next"
+    with test_tabs {
+  play(() => {
+    scene = drafted()
+    remove(scene, birch())
+    expect corrections_in(scene).is_empty()
+    send(scene)
+    send_back(scene)
+    retitled = Job { ..acme(), title: "Director" }
+    change(scene, acme(), retitled)
+    expect corrections_in(scene) == [correction(changed: [(acme(), retitled)], is_sent: false)]
+    change(scene, retitled, acme())
+    add(scene, cedar())
+    remove(scene, cedar())
+    send(scene)
+    expect corrections_in(scene).is_empty()
+    expect not scene.rita.open_tab("/checks/{scene.id}").screen().contains("was changed")
+  })
+}
+
+test "entering a position again undoes its removal, but only once" {
+  play(() => {
+    scene = disputed()
+    send_back(scene)
+    remove(scene, birch())
+    add(scene, birch())
+    expect corrections_in(scene).is_empty()
+    add(scene, birch())
+    send(scene)
+    expect corrections_in(scene) == [correction(added: [birch()])]
+  })
+}
+
+test "a copy of a position doesn't hide a change to the one that has the references" {
+  play(() => {
+    scene = disputed()
+    send_back(scene)
+    change(scene, acme(), acme_until("2020-10"))
+    add(scene, acme())
+    send(scene)
+    expect corrections_in(scene)
+      == [correction(changed: [(acme(), acme_until("2020-10"))], added: [acme()])]
+  })
 }
 
 test "a deleted check leaves no row behind, and takes none of another's" {

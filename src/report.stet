@@ -6,6 +6,7 @@ import ../share/coverage { Coverage, Opinion, Tenure }
 import ../share/ratings { Relationship }
 import ../share/words { Contact }
 import ./access { AsRecruiter, Reply }
+import ./corrections { Correction }
 import ./findings { Dispute, Mismatch, Statement }
 import ./history { Entry }
 import ./report_spec
@@ -39,15 +40,23 @@ pub data Report {
   covered_by_boss: Int,
   asked: Int,
   answered: Int,
+  corrections: List<Correction> = [],
 }
 
 export query get(user: User, db: State, id: Text) -> Report {
   claim if succeeds { access.runs_check(db, user, id) }
   claim if succeeds { report_spec.is_report_on(result, db, id) }
+  claim if succeeds { report_spec.has_all_that_was_sent(result, db, id) }
 
-  of_check(db, user, access.as_recruiter(db, user, id))
+  own = access.as_recruiter(db, user, id)
+  Report {
+    ..of_check(db, user, own),
+    corrections: corrections.list(own.sendings(db), db.jobs_in(id), own.check.history is :sent),
+  }
 }
 
+// This goes by the present history alone. It leaves out the corrections, which the list of checks
+// has no use for.
 pub fn of_check(db: State, user: User, own: AsRecruiter) -> Report {
   claim if succeeds { report_spec.is_report_on(result, db, own.id) }
 

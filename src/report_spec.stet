@@ -59,6 +59,19 @@ pub spec fn are_saved_referees(
     })
 }
 
+// Each position of each history that was sent back is still there just as it was sent, either in
+// the present history or in a correction.
+pub spec fn has_all_that_was_sent(found: Report, db: State, check_id: Str) -> Bool {
+  every number: Int {
+    if db.sendings.row((check_id, number)) is some(sending) {
+      every _, job in sending.jobs {
+        (any it in found.positions { it.entry.job == job })
+          or any it in found.corrections { it.recalls(job) }
+      }
+    }
+  }
+}
+
 // ## Its months are right
 // `counted` says whose word counts: that of bosses, of colleagues or of both.
 
