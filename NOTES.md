@@ -9,7 +9,6 @@ The brief leaves these open. Each says what the app does today.
 - **May a referee see the dates that the candidate gave?** No, or they'd copy them.
 - **Do recruiters share checks?** No, and a check can't be handed over, even if its recruiter leaves. Whoever could reassign checks could read their own references.
 - **Should a recruiter's checks close when they leave?** They stay open. Referees are still shown "To do", and write references that nobody can read or delete unless that recruiter is restored.
-- **Should the recruiter see what a correction changed?** They see only the new dates. So a candidate whose history is sent back can shorten a position until its gaps and disagreements are gone. The references stay, and are flagged if three or more of their months are now outside it. The app could keep the earlier dates and show them.
 - **May an admin disable the people in a check on themselves?** Yes, so a candidate who is an admin can shut out a referee or the recruiter, though they can't read a reference. The app could leave that to another admin.
 - **Is ann+ref@example.com someone other than ann@example.com?** Yes, so a candidate can be their own referee if the recruiter doesn't notice. Refusing a +tag would stop only the careless.
 - **May the recruiter see a history before it's sent?** Yes, as each position is saved, and the candidate isn't told so. The app could hide it until then, or tell them.
@@ -40,6 +39,12 @@ A *check* is one recruiter's look at one candidate. The same person may be the r
 - Nobody can drop a reference that they don't like. It goes only when its whole check is deleted.
 - Nothing in a closed check changes. Only a closed check can be deleted, and none of its rows are left.
 
+### Corrections
+A *correction* is all that differs between one sending of a history and the next.
+- Nothing that a candidate has sent can disappear from their recruiter's report, until the check is deleted.
+- Only the check's recruiter sees corrections. Nobody can edit or remove one, and they're deleted with their check.
+- No referee, and no email, is given the candidate's dates, old or new.
+
 ### Months
 - No dates end before they start, or lie in the future.
 - A month is covered only if it's inside both the position and the dates that one of its referees stated.
@@ -54,6 +59,12 @@ A *check* is one recruiter's look at one candidate. The same person may be the r
 - A month in which referees disagree is still covered.
 - Percentages are rounded down, so 100% means every month.
 - A referee's dates are accepted even if they're outside the position. The recruiter is alerted if three or more months are.
+- The report lists every correction, oldest first. Each gives the employer, title and dates of the positions that were added, removed or changed, both before and after for a change.
+- While a history is sent back, the report also lists how it differs from the last one sent, as "Not yet sent". That stays if the check is closed.
+- Whenever anything is listed, the top of the report says that the history was changed. Covered months, gaps, disagreements, dates that don't fit and the list of checks go by the present history alone.
+- Edits before the first sending aren't listed, nor is one that's undone before sending, nor a history that's sent again unchanged.
+- Removing a position is undone by entering the same details again. Otherwise a position is followed through its edits, as its references are, so two that swap their dates have both changed.
+- In a check from before corrections were kept, a history that was sent then is its first sending. If it wasn't, or had been sent back, the next sending is its first.
 - Referees can be asked only while the history is sent, though those already asked can reply while it's sent back. A request can be withdrawn until it has a reply. It can then be made again, which sends a new link.
 - A referee can revise their reference until the check is closed, and can give one after declining. They can't decline after giving one.
 - People are matched to checks by their confirmed email address, ignoring case, so they can be asked before they have an account.

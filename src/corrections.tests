@@ -1,5 +1,5 @@
 import calls { Edit, Seen }
-import test_tabs { css }
+import test_tabs { BrowserTab, css }
 import server/scenarios
 import ../share/months { dates }
 import ../share/words { contact }
@@ -230,5 +230,53 @@ test "a correction that wipes out a gap and a disagreement is in the report" wit
     expect tab.screen().contains("The history was changed")
     expect tab.screen().contains("Analyst at Acme, Jan 2018 – Dec 2021")
     expect tab.screen().contains("Clerk at Birch, Jan 2022 – Jun 2022")
+  })
+}
+
+fn corrections_on(tab: BrowserTab) -> Text {
+  tab.texts(css("#corrections :is(h3, dt, dd)")).join(" ")
+}
+
+test "the page lists each correction, and follows the changes that aren't sent yet" with test_tabs {
+  play(() => {
+    scene = disputed()
+    cut_out_bad_months(scene)
+    tab = scene.rita.open_tab("/checks/{scene.id}")
+    first = "Correction 1 Changed from Analyst at Acme, Jan 2018 – Dec 2021"
+      + " into Analyst at Acme, Jan 2018 – Oct 2020 Removed Clerk at Birch, Jan 2022 – Jun 2022"
+    expect corrections_on(tab) == first and tab.is_visible("Every month is covered")
+    expect tab.texts(css("main > header + .changed"))
+      == ["The history was changed after it was sent. See 1 correction"]
+
+    send_back(scene)
+    change(scene, acme_until("2020-10"), acme())
+    add(scene, cedar())
+    second = "Changed from Analyst at Acme, Jan 2018 – Oct 2020"
+      + " into Analyst at Acme, Jan 2018 – Dec 2021 Added Cook at Cedar, Jan 2023 – Dec 2023"
+    expect scenarios.becomes_true(5s, () => tab.is_visible("36 of 60 months, 0 by a boss"))
+    expect corrections_on(tab) == "{first} Not yet sent {second}"
+    expect tab.is_visible("See 1 correction, and changes not yet sent")
+
+    send(scene)
+    expect scenarios.becomes_true(5s, () => tab.is_visible("See 2 corrections"))
+    expect corrections_on(tab) == "{first} Correction 2 {second}"
+  })
+}
+
+test "what was sent stays on the page, even if it's all removed and the check is closed"
+    with test_tabs {
+  play(() => {
+    scene = drafted()
+    send(scene)
+    send_back(scene)
+    for job in [acme(), birch()] { remove(scene, job) }
+    scene.rita.send(Server.checks.set_closed(scene.id, each(false, true)))
+    tab = scene.rita.open_tab("/checks/{scene.id}")
+    expect tab.texts(css(".changed"))
+      == ["The history was changed after it was sent. See the changes not yet sent"]
+    expect tab.is_visible("There's no timeline, since Ann has removed every position.")
+    expect corrections_on(tab)
+      == "Not yet sent Removed Analyst at Acme, Jan 2018 – Dec 2021"
+        + " Removed Clerk at Birch, Jan 2022 – Jun 2022"
   })
 }

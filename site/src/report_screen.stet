@@ -3,6 +3,7 @@ import widgets/toasts
 import ../../src/reminders
 import ../../src/report { Report }
 import ./check_actions { CheckActions }
+import ./corrections_report { ChangedFinding, CorrectionsSection }
 import ./layout { Shell }
 import ./position_report { PositionSection }
 import ./timeline { Timeline }
@@ -10,6 +11,7 @@ import ./timeline { Timeline }
 view ReportScreen(id: Text) at "/checks/{id}" in Shell {
   live found = await Server.report.get(id)
   live candidate = @found.candidate
+  live is_changed = not @found.corrections.is_empty()
 
   <title>{@candidate.name}</title>
   <main class="flow">
@@ -21,14 +23,15 @@ view ReportScreen(id: Text) at "/checks/{id}" in Shell {
       <CheckActions id={id} found={@found}/>
     </header>
     <Status id={id} found={@found}/>
+    if @is_changed { <ChangedFinding corrections={@found.corrections}/> }
     if @found.positions.is_empty() {
-      <p class="empty">
-        "There's no timeline, since {@candidate.name} hasn't added any positions."
-      </p>
+      reason = if @is_changed { "has removed every position" } else { "hasn't added any positions" }
+      <p class="empty">"There's no timeline, since {@candidate.name} {reason}."</p>
     } else {
       <Totals found={@found}/>
       <Timeline report={@found}/>
     }
+    if @is_changed { <CorrectionsSection corrections={@found.corrections}/> }
     for position in @found.positions key position.entry.id {
       is_open = not @found.is_closed
       <PositionSection
