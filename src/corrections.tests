@@ -215,6 +215,77 @@ test "a deleted check leaves no row behind, and takes none of another's" {
   })
 }
 
+// ## Against a plain model
+// The model works out a correction as each history is sent, which the server doesn't.
+
+// With so few jobs, edits are often undone, and a history often has the same job twice.
+type Pick = Int where 0 <= it < 3
+type Move = add(job: Pick) | change(position: Pick, job: Pick) | remove(position: Pick)
+type Round = List<Move> where it.size <= 5
+type Rounds = List<Round> where it.size <= 5
+
+fn job_of(pick: Pick) -> Job { copy [acme(), acme_until("2020-10"), birch()][pick] }
+
+fn make_move(scene: Scene, edit held: List<Entry>, move: Move) {
+  match move {
+    :add(pick) => {
+      job = job_of(pick)
+      held.push(Entry { id: scene.ann.send(Server.history.add(scene.id, job)), job })
+    }
+    _ if held.is_empty() => {}
+    :change(position, pick) => {
+      edit entry = held[position % held.size]
+      _ = scene.ann.send(Server.history.update(entry.id, Edit.of(entry.job, job_of(pick))))
+      entry.job = job_of(pick)
+    }
+    :remove(position) =>
+      scene.ann.send(Server.history.remove(Seen.of(held.remove(position % held.size))))
+  }
+}
+
+// Returns one correction, or none if the two are the same.
+fn plain_difference(was: [Entry], now: [Entry], is_sent: Bool) -> List<Correction> {
+  var found = correction(is_sent: is_sent)
+  found.removed = was.filter(entry => now.all(it => it.id != entry.id)).map(it => it.job)
+  for entry in now {
+    if was.first_where(it => it.id == entry.id) is some(earlier) {
+      if earlier != entry {
+        found.changed.push(Changed { before: earlier.job, after: entry.job })
+      }
+    } else if found.removed.find(entry.job) is some(at) {
+      _ = found.removed.remove(at)
+    } else {
+      found.added.push(entry.job)
+    }
+  }
+
+  if found == correction(is_sent: is_sent) { [] } else { [found] }
+}
+
+test "a report lists the corrections that a plain model does" (rounds: Rounds) {
+  set_time_limit(5m)
+  play(() => {
+    scene = drafted()
+    var held: List<Entry> = [scene.entry, entry_of(scene, birch())]
+    var last_sent = List<Entry>(), listed = List<Correction>()
+    for number, moves in rounds {
+      for move in moves {
+        make_move(scene, edit held, move)
+        unsent = if number > 0 { plain_difference(last_sent, held, false) } else { [] }
+        expect corrections_in(scene) == listed + unsent
+      }
+
+      if held.is_empty() { make_move(scene, edit held, :add(0)) }
+      send(scene)
+      if number > 0 { listed += plain_difference(last_sent, held, true) }
+      last_sent = copy held
+      expect corrections_in(scene) == listed
+      send_back(scene)
+      expect corrections_in(scene) == listed
+    }
+  })
+}
+
 // ## Through the page
 
 test "a correction that wipes out a gap and a disagreement is in the report" with test_tabs {

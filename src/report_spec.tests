@@ -7,6 +7,7 @@ import ../share/ratings { Rating }
 import ../share/words { contact }
 import ./account { joined }
 import ./checks { opened }
+import ./corrections { Changed, Correction }
 import ./history { Entry, send_history }
 import ./main { play }
 import ./overview
@@ -67,6 +68,7 @@ data World {
   check_ids: List<Text>,
   held: List<Held> = [],
   asked: List<Asked> = [],
+  corrected: List<(Place, Changed)> = [],
 }
 
 fn job_at(place: Place, span: Span) -> Job {
@@ -121,10 +123,11 @@ fn World.apply(edit self, step: Step) {
 
 fn World.correct_dates(edit self, place: Place, span: Span) {
   @rita.send(Server.checks.send_back(@check_ids[place.check], ""))
-  change = Edit.of(job_at(place, @held[Int(place)].span), job_at(place, span))
-  _ = @ann.send(Server.history.update(@held[Int(place)].id, change))
+  (before, after) = (job_at(place, @held[Int(place)].span), job_at(place, span))
+  _ = @ann.send(Server.history.update(@held[Int(place)].id, Edit.of(before, after)))
   send_history(@ann, @check_ids[place.check])
   @held[Int(place)].span = span
+  if before != after { @corrected.push((place, Changed { before, after })) }
 }
 
 // What's been said about one month of one position.
@@ -181,6 +184,10 @@ fn World.compare_check(self, number: Int) {
     month => places.any(place => @said_about(place, month).any(it => it.relationship is :boss)),
   )
   expect found.covered_by_boss == by_boss.count(it => it)
+
+  changes = @corrected.filter(it => it.0.check == number).map(it => it.1)
+  expect found.corrections
+    == changes.map(it => Correction { changed: [it], removed: [], added: [], is_sent: true })
 
   listed = @rita.send(Server.overview.get(false))
   summary = listed.summaries.first_where(it => it.id == id) else panic("not listed")

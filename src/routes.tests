@@ -5,6 +5,7 @@ import test_tabs { css }
 import server/scenarios { becomes_true, checkpoint, kill, start, wait }
 import ../share/words { Name, contact }
 import ./account { joined }
+import ./corrections { Changed }
 import ./history { type_dates }
 import ./main { play }
 import ./notices { notices_to }
@@ -64,6 +65,25 @@ test "a referee who is asked from two tabs at once is asked once" {
     statuses =
       simulate(only: [], () => tasks.map_index(2, _ => scene.rita.post_call(asking).status()))
     expect statuses.sorted() == [200, 400] and report_on(scene).asked == 1
+  })
+}
+
+test "a history that's sent back twice at once, as it's being edited, is kept once and as it was sent" {
+  play(() => {
+    scene = ready_for_referees()
+    (before, after) = (scene.entry.job, history.job("Acme", "2020-01", "2020-03"))
+    statuses = simulate(only: [], () => tasks.map_index(3, i => {
+      if i < 2 {
+        return scene.rita.post_call(Server.checks.send_back(scene.id, "")).status()
+      }
+
+      scene.ann.post_call(Server.history.update(scene.entry.id, Edit.of(before, after))).status()
+    }))
+
+    expect statuses[..2].sorted() == [200, 400] and scenarios.stored_rows("sendings").size == 1
+    listed = report_on(scene).corrections.flat_map(it => it.changed)
+    expected: List<Changed> = if statuses[2] == 200 { [Changed { before, after }] } else { [] }
+    expect listed == expected
   })
 }
 
