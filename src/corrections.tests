@@ -8,6 +8,7 @@ import ./checks { opened }
 import ./history { Entry, send_history }
 import ./inbox
 import ./main { play }
+import ./overview
 import ./references { giving, reference }
 import ./report
 import ./requests { Scene }
@@ -212,6 +213,44 @@ test "a deleted check leaves no row behind, and takes none of another's" {
     close_and_delete(scene)
     expect rows_of(scene).is_empty()
     expect rows_of(other) == ["checks", "positions", "sendings"]
+  })
+}
+
+// The DATA folder of a scene that ran on the last build that kept no sendings. Rita has two checks
+// on Ann, each with Acme for all of 2020. The one for Head of Design is sent and has Bo's
+// reference, and the one for Cook is sent back. Eve has joined, though nobody asked her.
+const old_data = embed "before_corrections/"
+
+test "in older data, a sent history is a first sending, and one that's sent back has had none" {
+  play(() => {
+    scenarios.kill()
+    for (name, contents) in old_data { scenarios.write_file("old/{name}", contents) }
+    scenarios.start(["DATA=old"])
+    scenarios.wait(25h)  // Every scene uses the same idempotency keys, so let that one's expire.
+    (rita, ann) = (account.signed_in("Rita"), account.signed_in("Ann"))
+    [was_sent_back, was_sent] = rita.send(Server.overview.get(false)).summaries.map(it => {
+      Scene { rita, ann, id: it.id, entry: ann.send(Server.history.get(it.id)).entries[0] }
+    }) else panic("expected two")
+
+    expect corrections_in(was_sent).is_empty() and corrections_in(was_sent_back).is_empty()
+    expect figures_in(was_sent) == (6, 12, 0, 0)
+
+    send_back(was_sent)
+    (before, after) = (was_sent.entry.job, history.job("Acme", "2020-01", "2020-06"))
+    for scene in [was_sent, was_sent_back] { change(scene, before, after) }
+    expect corrections_in(was_sent_back).is_empty()
+    for scene in [was_sent, was_sent_back] { send(scene) }
+    expect corrections_in(was_sent) == [correction(changed: [(before, after)])]
+    expect corrections_in(was_sent_back).is_empty()
+
+    send_back(was_sent_back)
+    change(was_sent_back, after, before)
+    send(was_sent_back)
+    expect corrections_in(was_sent_back) == [correction(changed: [(after, before)])]
+
+    close_and_delete(was_sent)
+    expect rows_of(was_sent).is_empty() and scenarios.stored_rows("references").is_empty()
+    expect account.signed_in("Eve").send(Server.inbox.list()).is_empty()
   })
 }
 
