@@ -147,6 +147,34 @@ test "no referee can tell what dates the candidate gave, not even one who is an 
   })
 }
 
+test "only the recruiter can tell what dates were sent before the present ones" {
+  set_time_limit(10m)
+  two_worlds.run(play, worlds => {
+    scene = ready_for_referees()
+    (to_bo, (bo, _)) = (scene.ask("Bo"), invited("Bo", :admin))
+    _ = worlds.secretly_either(
+      owner: scene.rita,
+      outsiders: [scene.ann, copy bo],
+      () => send_and_take_back(scene, "2019-02", "2021-11"),
+      () => send_and_take_back(scene, "2011-04", "2015-09"),
+    )
+
+    guess_dates(bo, to_bo)
+    try_writes(scene, [scene.ann, bo], [to_bo])
+  })
+}
+
+// Ann sends these dates, and then sends her first ones again.
+fn send_and_take_back(scene: Scene, start: Str, end: Str) -> Reply {
+  Scene { rita, ann, id, entry } = scene
+  rita.send(Server.checks.send_back(id, ""))
+  _ = correct_dates(scene, start, end)
+  send_history(ann, id)
+  rita.send(Server.checks.send_back(id, ""))
+  _ = ann.send(Server.history.update(entry.id, Edit.of(job("Acme", start, end), entry.job)))
+  ann.post_call(Server.history.send(id, Seen.of([entry])))
+}
+
 fn correct_dates(scene: Scene, start: Str, end: Str) -> Reply {
   change = Edit.of(scene.entry.job, job("Acme", start, end))
   scene.ann.post_call(Server.history.update(scene.entry.id, change))

@@ -120,6 +120,11 @@ test "a recruiter's emails say this and no more, and nobody else hears of a repl
     expect mailed_by(() => { _ = hal.send(revising) }) == ""
 
     scene.rita.send(Server.checks.send_back(scene.id, ""))
+    shorter = Edit.of(scene.entry.job, rows.Job { ..scene.entry.job, dates: first.dates })
+    expect mailed_by(() => {
+      _ = scene.ann.send(Server.history.update(scene.entry.id, shorter))
+    }) == ""
+
     expect mailed_by(() => send_history(scene.ann, scene.id))
       == to_recruiter("Ann has sent their work history", scene.id)
   })

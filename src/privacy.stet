@@ -2,6 +2,7 @@
 // here asks for something, changes a secret and asks again. Only `stet prove` uses them.
 import server/backend { User }
 import server/private_rows { Private }
+import server/store
 import ../share/months { Dates }
 import ../share/words { Comment }
 import ./access
@@ -9,7 +10,7 @@ import ./history
 import ./inbox
 import ./notices { Notice }
 import ./references
-import ./rows { Decline, GivenReference }
+import ./rows { Decline, GivenReference, Sending }
 import ./state { State }
 
 // A refusal could give a secret away too, so it's compared as well.
@@ -21,9 +22,13 @@ fn outcome<T, E>(ask: fn() -> T fails E) -> Outcome<T, E> {
 
 // ## The candidate's dates
 
-pub data OtherDates { position_id: Text, dates: Dates }
+pub type Sendings = store.Table<(Text, Int), Sending>
+
+// Other dates for one position, and anything at all in place of the histories that were sent.
+pub data OtherDates { position_id: Text, dates: Dates, sendings: Sendings }
 
 fn OtherDates.save(self, edit db: State) {
+  db.sendings = copy @sendings
   var position = db.positions.get(@position_id) else return
   position.job.dates = @dates
   db.positions.put(@position_id, position)
@@ -50,6 +55,16 @@ pub fn inbox_hides_dates(edit db: State, user: User, other: OtherDates) -> Proof
   before = outcome(() => inbox.list(user, db))
   other.save(edit db)
   after = outcome(() => inbox.list(user, db))
+  proof_only(identical(before, after))
+}
+
+// Corrections are for the recruiter alone.
+pub fn history_hides_sendings(edit db: State, user: User, id: Text, other: Sendings) -> ProofOnly<Bool> fails nothing {
+  claim result
+
+  before = outcome(() => history.get(user, db, id))
+  db.sendings = copy other
+  after = outcome(() => history.get(user, db, id))
   proof_only(identical(before, after))
 }
 
