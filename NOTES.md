@@ -11,7 +11,6 @@ The brief leaves these open. Each says what the app does today.
 - **Should a recruiter's checks close when they leave?** They stay open. Referees are still shown "To do", and write references that nobody can read or delete unless that recruiter is restored.
 - **May an admin disable the people in a check on themselves?** Yes, so a candidate who is an admin can shut out a referee or the recruiter, though they can't read a reference. The app could leave that to another admin.
 - **Is ann+ref@example.com someone other than ann@example.com?** Yes, so a candidate can be their own referee if the recruiter doesn't notice. Refusing a +tag would stop only the careless.
-- **May the recruiter see a history before it's sent?** Yes, as each position is saved, and the candidate isn't told so. The app could hide it until then, or tell them.
 - **Should someone who hasn't been asked for anything be able to join?** They can. So a stranger who makes accounts and saves all that they may can take about 90 MB of memory an hour from one network address, each for a day, and a full server refuses references. Letting only those who've been asked join would stop that.
 - **Should the recruiter hear of an email that couldn't be sent?** They don't. It's given up if the relay refuses it, or after three days of trying, and the report just says "No reply yet".
 
@@ -59,6 +58,7 @@ A *correction* is all that differs between one sending of a history and the next
 - A month in which referees disagree is still covered.
 - Percentages are rounded down, so 100% means every month.
 - A referee's dates are accepted even if they're outside the position. The recruiter is alerted if three or more months are.
+- The recruiter sees each position as soon as it's saved. While a history can be edited, the candidate's screen says so, and while it's sent back, that they'll also see what was changed.
 - The report lists every correction, oldest first. Each gives the employer, title and dates of the positions that were added, removed or changed, both before and after for a change.
 - While a history is sent back, the report also lists how it differs from the last one sent, as "Not yet sent". That stays if the check is closed.
 - Whenever anything is listed, the top of the report says that the history was changed. Covered months, gaps, disagreements, dates that don't fit and the list of checks go by the present history alone.

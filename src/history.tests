@@ -194,3 +194,27 @@ test "a candidate reads why their history came back, and can change only its dat
     expect tab.texts(css(".entries small")) == ["Jan 2019 – Dec 2020 · 2 years"]
   })
 }
+
+test "while a candidate can edit, they're told what the recruiter sees" with test_tabs {
+  play(() => {
+    (rita, ann, id) = opened()
+    as_saved = "The recruiter can see each position as soon as you save it."
+    tab = ann.open_tab("/history/{id}")
+    expect tab.texts(css(".who-sees")) == [as_saved]
+
+    _ = ann.send(Server.history.add(id, job("Acme", "2020-01", "2020-12")))
+    for _ in 0..2 {
+      send_history(ann, id)
+      tab.reload()
+      expect tab.count(css(".who-sees")) == 0
+
+      rita.send(Server.checks.send_back(id, ""))
+      tab.reload()
+      expect tab.texts(css(".who-sees")) == ["{as_saved} They will also see what you changed."]
+    }
+
+    rita.send(Server.checks.set_closed(id, true))
+    tab.reload()
+    expect tab.count(css(".who-sees")) == 0
+  })
+}

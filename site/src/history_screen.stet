@@ -26,6 +26,12 @@ view HistoryScreen(id: Text) at "/history/{id}" in ReadingPage {
         </button>
       }
     </header>
+    if @own.may_edit {
+      <p class="muted who-sees">
+        "The recruiter can see each position as soon as you save it."
+        if @own.status is :sent_back(_) { " They will also see what you changed." }
+      </p>
+    }
     if @own.entries.is_empty() { <p class="empty">"You haven't added any positions."</p> }
     <ul class="list entries">
       for entry in @own.entries {
