@@ -34,6 +34,10 @@ const only_for_recruiters = """
 fn set_up_check(name: Str) -> Customer {
   ((recruiter, _), admin) = (invited(name, :recruiter), signed_in("admin"))
   (colleague, _) = invited("colleague-{name}", :recruiter)
+  for part in ["candidate", "referee", "old"] {
+    _ = colleague.send(Server.checks.open(contact("{part}-{name}"), "{name} vacancy"))
+  }
+
   (candidate, referee) = (joined("candidate-{name}"), joined("referee-{name}"))
   (signed_out, (leaver, leaver_id)) = (joined("old-{name}"), invited("left-{name}", :recruiter))
   expect signed_out.post("/_calls/sign_out", "").status() == 204
@@ -92,9 +96,10 @@ fn use_each_route(name: Str, recruiter: TestClient, candidate: TestClient, refer
 test "nobody else can tell what a referee said, not even a candidate who is an admin" {
   set_time_limit(10m)
   two_worlds.run(play, worlds => {
-    (scene, admin, bo, cy) = (ready_for_referees(), signed_in("admin"), joined("Bo"), joined("Cy"))
+    (scene, admin) = (ready_for_referees(), signed_in("admin"))
     admin.send(Server.people.set_role(id_of(admin, "Ann"), :admin))
     (ann, to_bo, to_cy) = (signed_in("Ann"), scene.ask("Bo"), scene.ask("Cy"))
+    (bo, cy) = (joined("Bo"), joined("Cy"))
     _ = worlds.secretly_either(
       owner: scene.rita,
       outsiders: [copy ann, copy cy, anonymous()],
@@ -111,8 +116,8 @@ test "nobody else can tell what a referee said, not even a candidate who is an a
 test "nobody else can tell that a referee has declined" {
   set_time_limit(10m)
   two_worlds.run(play, worlds => {
-    (scene, bo, cy) = (ready_for_referees(), joined("Bo"), joined("Cy"))
-    (to_bo, to_cy) = (scene.ask("Bo"), scene.ask("Cy"))
+    scene = ready_for_referees()
+    (to_bo, to_cy, bo, cy) = (scene.ask("Bo"), scene.ask("Cy"), joined("Bo"), joined("Cy"))
     _ = worlds.secretly(
       owner: scene.rita,
       outsiders: [scene.ann, copy cy],
@@ -126,8 +131,8 @@ test "nobody else can tell that a referee has declined" {
 test "no referee can tell what dates the candidate gave, not even one who is an admin" {
   set_time_limit(10m)
   two_worlds.run(play, worlds => {
-    (scene, bo, (cy, _)) = (ready_for_referees(), joined("Bo"), invited("Cy", :admin))
-    (to_bo, to_cy) = (scene.ask("Bo"), scene.ask("Cy"))
+    (scene, (cy, _)) = (ready_for_referees(), invited("Cy", :admin))
+    (to_bo, to_cy, bo) = (scene.ask("Bo"), scene.ask("Cy"), joined("Bo"))
     scene.rita.send(Server.checks.send_back(scene.id, ""))
 
     // The first world keeps the dates that `try_writes` sends, so there its guesses are right.
@@ -200,7 +205,7 @@ fn guess_dates(referee: TestClient, request_id: Str) {
 test "a stranger can't tell whether a check exists, not even an admin who has its ids" {
   set_time_limit(10m)
   two_worlds.run(play, worlds => {
-    (scene, mal, admin) = (ready_for_referees(), joined("Mal"), signed_in("admin"))
+    (scene, mal, admin) = (ready_for_referees(), invited("Mal").0, signed_in("admin"))
     request_id = scene.ask("Bo")
     scene.rita.send(Server.checks.set_closed(scene.id, true))
     _ = worlds.secretly(

@@ -4,6 +4,7 @@ import server/scenarios {
   Checkpoint, Reply, TestClient, anonymous, as_user, becomes_true, checkpoint, last_as_reply,
 }
 import ../share/words { contact }
+import ./checks { opened }
 import ./main { play }
 import ./people { invited }
 
@@ -70,7 +71,7 @@ pub fn sign_in_by_form(tab: BrowserTab, name: Str, password: Str) {
 
 test "signing in takes the right password, which its owner can change" with scenarios, test_tabs {
   play(() => {
-    (_, tab) = (joined("ann"), open_tab("/"))
+    (_, tab) = (opened(), open_tab("/"))
     sign_in_by_form(tab, "ann", "a-wrong-one")
     expect tab.is_visible("Those details don't match an account.")
     sign_in_by_form(tab, "ann", "a-password")

@@ -21,7 +21,7 @@ pub fn opened() -> (TestClient, TestClient, Text) {
 test "only a recruiter can open a check" {
   play(() => {
     opening = Server.checks.open(contact("Ann"), "Cook")
-    expect joined("bo").send(opening) fails e and e.message == "Only a recruiter can do that."
+    expect invited("bo").0.send(opening) fails e and e.message == "Only a recruiter can do that."
     expect anonymous().send(opening) fails e and e.kind is :signed_out
   })
 }
@@ -69,7 +69,8 @@ test "only its recruiter deletes a check, once it's closed, and it's then gone f
     scene = ready_for_referees()
     (id, bo) = (scene.ask("Bo"), joined("Bo"))
     _ = bo.send(giving(id, reference("2020-01", "2020-06", 3)))
-    joined("Cy").send(Server.references.decline(scene.ask("Cy"), ""))
+    to_cy = scene.ask("Cy")
+    joined("Cy").send(Server.references.decline(to_cy, ""))
     deleting = Server.checks.delete(scene.id)
     expect scene.rita.send(deleting) fails e and e.message.contains("Close it before")
 

@@ -5,6 +5,7 @@ import ../share/words { Employer }
 import ./account { joined }
 import ./checks { opened }
 import ./main { play }
+import ./people { invited }
 import ./references { giving, reference }
 import ./requests { ready_for_referees }
 
@@ -88,7 +89,7 @@ test "nobody but the candidate writes their history, not even the recruiter" {
     (rita, ann, id) = opened()
     acme = job("Acme", "2018-01", "2019-06")
     entry = Entry { id: ann.send(Server.history.add(id, acme)), job: acme }
-    for other in [rita, joined("mal")] {
+    for other in [rita, invited("mal").0] {
       expect other.send(Server.history.get(id)) fails e and e.kind is :not_found
       expect other.send(Server.history.add(id, acme)) fails e and e.kind is :not_found
       expect other.send(Server.history.update(entry.id, Edit.of(acme, acme))) fails e

@@ -3,6 +3,7 @@ import server/scenarios
 import ../share/words { contact }
 import ./account { joined }
 import ./main { play }
+import ./people { invited }
 import ./references { giving, reference }
 import ./requests { ready_for_referees }
 import ./checks
@@ -12,7 +13,7 @@ with scenarios
 test "someone who hasn't been asked for anything is told so" with test_tabs {
   play(() => {
     _ = ready_for_referees().ask("Bo")
-    tab = joined("Mal").open_tab("/")
+    tab = invited("Mal").0.open_tab("/")
     expect tab.has_text(css(".empty"), "Nobody has asked mal@example.com for anything.")
     expect tab.texts(css("nav a")) == ["Asked of you"]
   })

@@ -59,7 +59,12 @@ pub fn inbox_hides_dates(edit db: State, user: User, other: OtherDates) -> Proof
 }
 
 // Corrections are for the recruiter alone.
-pub fn history_hides_sendings(edit db: State, user: User, id: Text, other: Sendings) -> ProofOnly<Bool> fails nothing {
+pub fn history_hides_sendings(
+  edit db: State,
+  user: User,
+  id: Text,
+  other: Sendings,
+) -> ProofOnly<Bool> fails nothing {
   claim result
 
   before = outcome(() => history.get(user, db, id))

@@ -93,7 +93,8 @@ test "nobody else can read or write a referee's reply as if it were theirs" {
 
 test "a request is for its own address in any case, and for no address that's only like it" {
   play(() => {
-    id = ready_for_referees().ask("bolund")
+    scene = ready_for_referees()
+    (id, _, _) = (scene.ask("bolund"), scene.ask("bo.lund"), scene.ask("bolund+x"))
     for other in [joined("bo.lund"), joined("bolund+x"), people.invited("b.olund").0] {
       expect reply_of(other, id) fails e and e.kind is :not_found
     }
@@ -145,7 +146,7 @@ test "a referee declines on the page, and is offered the form again" with test_t
 test "someone who opens a link in the wrong account is told so, and can switch" with test_tabs {
   play(() => {
     id = ready_for_referees().ask("Bo")
-    tab = joined("Cy").open_tab("/references/{id}")
+    tab = people.invited("Cy").0.open_tab("/references/{id}")
     expect tab.is_visible("That request has been withdrawn, or is for another account.")
     tab.click("Use another account")
     join_by_form(tab, "Bo")

@@ -44,7 +44,8 @@ pub fn under_way() -> Scene {
   }
 
   scene = Scene { rita, ann, id, entry: harbor }
-  joined("Eli").send(Server.references.decline(scene.ask("Eli"), "The bank doesn't allow it."))
+  to_eli = scene.ask("Eli")
+  joined("Eli").send(Server.references.decline(to_eli, "The bank doesn't allow it."))
   _ = scene.ask("Flo")
   scene
 }
@@ -122,7 +123,8 @@ test "a referee who is out by decades covers nothing, and doesn't stretch the ti
     with test_tabs {
   play(() => {
     scene = requests.ready_for_referees()
-    _ = joined("Bo").send(giving(scene.ask("Bo"), reference("1990-01", "1990-12", 5)))
+    to_bo = scene.ask("Bo")
+    _ = joined("Bo").send(giving(to_bo, reference("1990-01", "1990-12", 5)))
     tab = scene.rita.open_tab("/checks/{scene.id}")
     expect tab.texts(css(".years span")) == ["2019", "2020"]
     expect tab.is_visible("0%") and tab.is_visible("Off the chart: Jan 1990 – Dec 1990")

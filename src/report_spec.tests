@@ -5,12 +5,12 @@ import server/scenarios { TestClient }
 import ../share/months { Dates }
 import ../share/ratings { Rating }
 import ../share/words { contact }
-import ./account { joined }
 import ./checks { opened }
 import ./corrections { Changed, Correction }
 import ./history { Entry, send_history }
 import ./main { play }
 import ./overview
+import ./people { invited }
 import ./references
 import ./requests
 import ./rows { Job, Reference }
@@ -84,7 +84,7 @@ fn World.new(spans: [Span]) -> World {
   })
 
   for check_id in check_ids { send_history(ann, check_id) }
-  World { rita, ann, referees: Person.all.map(it => joined(it.name)), check_ids, held }
+  World { rita, ann, referees: Person.all.map(it => invited(it.name).0), check_ids, held }
 }
 
 // Returns where the request is in `asked`.

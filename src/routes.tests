@@ -9,6 +9,7 @@ import ./corrections { Changed }
 import ./history { type_dates }
 import ./main { play }
 import ./notices { notices_to }
+import ./people { invited }
 import ./references { giving, reference }
 import ./report { Report }
 import ./requests { Scene, ready_for_referees }
@@ -21,13 +22,13 @@ fn report_on(scene: Scene) -> Report { scene.rita.send(Server.report.get(scene.i
 test "referees who answer at the same moment are all heard, and their months count once" {
   play(() => {
     scene = ready_for_referees()
-    referees = ["Bo", "Cy", "Di"].map(name => (joined(name), scene.ask(name)))
+    referees = ["Bo", "Cy", "Di"].map(name => (scene.ask(name), joined(name)))
     given = [
       reference("2019-01", "2020-04", 4), reference("2020-03", "2020-07", 4),
       reference("2020-03", "2020-07", 4),
     ]
     _ = simulate(only: [], () => {
-      tasks.map_index(3, i => referees[i].0.post_call(giving(referees[i].1, given[i])))
+      tasks.map_index(3, i => referees[i].1.post_call(giving(referees[i].0, given[i])))
     })
 
     expect (report_on(scene).answered, report_on(scene).coverage.covered) == (3, 7)
@@ -38,7 +39,7 @@ test "if a referee answers as the recruiter withdraws or closes, they're told th
   is_closing = each(false, true)
   play(() => {
     scene = ready_for_referees()
-    (bo, id) = (joined("Bo"), scene.ask("Bo"))
+    (id, bo) = (scene.ask("Bo"), joined("Bo"))
     stopping = if is_closing {
       Server.checks.set_closed(scene.id, true)
     } else {
@@ -128,7 +129,8 @@ test "a referee whose answer is overtaken by the check's closing is told that it
     with test_tabs {
   play(() => {
     scene = ready_for_referees()
-    tab = joined("Bo").open_tab("/references/{scene.ask("Bo")}")
+    to_bo = scene.ask("Bo")
+    tab = joined("Bo").open_tab("/references/{to_bo}")
     type_dates(tab, "January 2020", "June 2020")
     tab.click("Colleague")
     tab.click("3 Adequate")
@@ -166,10 +168,10 @@ test "the server refuses dates and ratings that the page wouldn't send" {
 
 fn renaming(name: Name) -> calls.ExportCall<Name> { Server.account.rename(Edit.of(name, name)) }
 
-test "a stranger who keeps saving their name is stopped for a day, and nobody else is" {
+test "someone who keeps saving their name is stopped for a day, and nobody else is" {
   set_time_limit(5m)
   play(() => {
-    (id, mal) = (ready_for_referees().ask("Bo"), joined("Mal"))
+    (id, mal) = (ready_for_referees().ask("Bo"), invited("Mal").0)
     for _ in 0..2_000 { _ = mal.send(renaming("Mal")) }
     expect mal.post_call(renaming("Mal")).status() == 429
     _ = joined("Bo").send(giving(id, reference("2020-01", "2020-06", 4)))
@@ -211,6 +213,11 @@ test "whatever someone's part, all of their changes come to 2,000 a day" {
 test "one address can't get around that by making accounts" {
   set_time_limit(5m)
   play(() => {
+    admin = account.signed_in("admin")
+    for number in 0..62 {
+      _ = admin.send(Server.checks.open(contact("mal{number}"), "Cook"))
+    }
+
     for number in 0..60 { _ = joined("mal{number}") }
     expect account.try_joining("mal60").contains("There have been too many attempts.")
     wait(1h)
@@ -243,7 +250,7 @@ test "someone who has run out of changes is told so, and can still secure their 
     with test_tabs {
   set_time_limit(5m)
   play(() => {
-    bo = joined("Bo")
+    (bo, _) = invited("Bo")
     for _ in 0..2_000 { _ = bo.send(renaming("Bo")) }
     tab = bo.open_tab("/account")
     tab.type("Your name", "Bo Lund")
