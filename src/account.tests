@@ -5,8 +5,10 @@ import server/scenarios {
 }
 import ../share/words { contact }
 import ./checks { opened }
+import ./inbox
 import ./main { play }
 import ./people { invited }
+import ./requests { ready_for_referees }
 
 // `Server.FILE.NAME(…)` makes the call that the page would. A client's `send` sends it and returns
 // the result, or fails as it would on the page. `post_call` returns the whole reply.
@@ -101,5 +103,38 @@ test "the first admin can change their name" with scenarios, test_tabs {
     tab.type("Your name", "Ada Lund")
     tab.click("Change name")
     expect admin.send(Server.account.me()).name == "Ada Lund"
+  })
+}
+
+// ## Who may join
+
+fn is_turned_away(name: Str) -> Bool {
+  reply = try_joining(name)
+  reply.status() == 403
+    and reply.contains(
+      "Nobody has asked this address for a work history or a reference. Use the address that the request was sent to."
+    )
+}
+
+fn everyone() -> List<Text> {
+  signed_in("admin").send(Server.people.list()).map(it => Text(it.email.cut('@').0)).sorted()
+}
+
+test "a stranger can't join until they're asked for something" with scenarios {
+  play(() => {
+    scene = ready_for_referees()
+    asking = scene.rita.new_call(Server.requests.ask(calls.Seen.of(scene.entry), contact("Di")))
+    as_typed = asking.body.replace("di@example.com", "Di@Example.com")
+    expect as_typed != asking.body
+      and scene.rita.post("/_calls/requests/ask", as_typed).status() == 200
+    expect joined("di").send(Server.inbox.list()).map(it => it.title)
+      == ["A reference for Ann, Designer at Acme"]
+
+    expect is_turned_away("eve")
+    expect everyone() == ["admin", "ann", "di", "rita"]
+    expect anonymous().send(Server.account.sign_in("eve@example.com", "a-password")) fails _
+
+    _ = scene.rita.send(Server.checks.open(contact("Eve"), "Cook"))
+    expect joined("eve").send(Server.inbox.list()).size == 1
   })
 }
