@@ -26,6 +26,8 @@ pub fn add_first_admin() {
     database,
     Role.admin.rank(),
     (draft, admin) => {
+      // A proof doesn't know this, and the rule about who gets an account needs it.
+      if draft.tx.role < Role.admin.rank() { panic("this change is the admin's own") }
       email = Email.read(admin.name) else fail error.bad_request("ADMIN_EMAIL isn't an address")
       draft.state.accounts.insert(admin.id, Account { name: "Admin", email })
     },

@@ -20,6 +20,16 @@ pub fn emails_are_fixed(before: State, after: State) -> Bool {
   })
 }
 
+// An invitation is an admin's change, and the one that adds the first admin is that admin's own.
+pub fn joined_when_asked(before: State, after: State, tx: Tx) -> Bool {
+  tx.role >= Role.admin.rank()
+    or after.accounts.all_new_values(
+      before.accounts,
+      account => account.email,
+      email => before.has_asked(email),
+    )
+}
+
 // A member's name is the address that they sign in with, once they've shown that it's theirs.
 pub fn emails_are_sign_in_names(before: State, after: State, tx: Tx) -> Bool {
   after.accounts.all_changes(before.accounts, (id, old_account, new_account) => {

@@ -49,6 +49,21 @@ pub fn State.has_reply(self, request_id: Str) -> Bool {
   @references.has(request_id) or @declines.has(request_id)
 }
 
+// Whether an open check asks this address for a history or a reference.
+pub fn State.has_asked(self, email: Email) -> Bool {
+  claim result == (any id: Text {
+    (@checks.row(id) is some(about) and about.candidate.email == email and not about.is_closed)
+      or (@requests.row(id) is some(request)
+        and request.referee.email == email
+        and @checks.row(request.check_id)?.is_closed == false)
+  })
+
+  about_them = @checks.all_with_key(it => it.candidate, "{email}").values()
+  to_them = @requests.all_with_key(it => it.referee, "{email}").values()
+  about_them.any(it => not it.is_closed)
+    or to_them.any(it => @checks.get(it.check_id)?.is_closed == false)
+}
+
 // A check's history as it stands, by position id.
 pub fn State.jobs_in(self, check_id: Str) -> Map<Text, Job> {
   claim every id: Text {
@@ -108,6 +123,12 @@ pub State is saved_state.Stored {
     kept_emails =
       tx.keeps_rule("nobody takes over another address", rules.emails_are_fixed(before, after))
     proved require kept_emails
+
+    kept_strangers_out = tx.keeps_rule(
+      "nobody gets an account without being asked or invited",
+      rules.joined_when_asked(before, after, tx),
+    )
+    proved require kept_strangers_out
 
     // This one isn't proved, since it rests on how the library names a new member.
     tx.guard_rule(

@@ -99,8 +99,20 @@ test "nobody takes over another address" {
   ) == "nobody takes over another address"
 }
 
+test "nobody gets an account without being asked or invited" {
+  rule = "nobody gets an account without being asked or invited"
+  expect broken_by("new", asked_state(), db => db.accounts.put("new", account_of("eve"))) == rule
+  asked = account_of(each("ann", "bo"))
+  expect broken_by(
+    "new",
+    closed_state(),
+    db => db.accounts.put("new", asked),
+    role: each(Role.member, :recruiter),
+  ) == rule
+}
+
 test "an account has the address that it signs in with" {
-  expect broken_by("mal", sample_state(), db => db.accounts.put("mal", account_of("bo")))
+  expect broken_by("mal", asked_state(), db => db.accounts.put("mal", account_of("bo")))
     == "an account has the address that it signs in with"
 }
 
