@@ -11,7 +11,6 @@ The brief leaves these open. Each says what the app does today.
 - **Should a recruiter's checks close when they leave?** They stay open. Referees are still shown "To do", and write references that nobody can read or delete unless that recruiter is restored.
 - **May an admin disable the people in a check on themselves?** Yes, so a candidate who is an admin can shut out a referee or the recruiter, though they can't read a reference. The app could leave that to another admin.
 - **Is ann+ref@example.com someone other than ann@example.com?** Yes, so a candidate can be their own referee if the recruiter doesn't notice. Refusing a +tag would stop only the careless.
-- **Should someone who hasn't been asked for anything be able to join?** They can. So a stranger who makes accounts and saves all that they may can take about 90 MB of memory an hour from one network address, each for a day, and a full server refuses references. Letting only those who've been asked join would stop that.
 - **Should the recruiter hear of an email that couldn't be sent?** They don't. It's given up if the relay refuses it, or after three days of trying, and the report just says "No reply yet".
 
 ## Rules that always hold
@@ -23,8 +22,10 @@ A *check* is one recruiter's look at one candidate. The same person may be the r
 - The candidate never sees a rating, a comment or a referee's dates, even if they're a recruiter or an admin.
 - A referee sees who is asking, about whom and which position, and their own reference. They see no other reference.
 - Nobody else sees anything of a check, or can tell that it exists. That includes admins, though they do see who has an account.
+- Trying to join tells a stranger nothing about who was asked. Without the right code, the answers are the same either way.
 
 ### Who does what
+- Apart from an admin who is added by the server's settings, nobody gets an account without being asked or invited.
 - An account has the address that it signs in with, which never changes.
 - Only an admin sees the list of accounts, gives roles and disables people.
 - Only a recruiter opens a check, and never on themselves. Admins are recruiters too.
@@ -68,6 +69,8 @@ A *correction* is all that differs between one sending of a history and the next
 - Referees can be asked only while the history is sent, though those already asked can reply while it's sent back. A request can be withdrawn until it has a reply. It can then be made again, which sends a new link.
 - A referee can revise their reference until the check is closed, and can give one after declining. They can't decline after giving one.
 - People are matched to checks by their confirmed email address, ignoring case, so they can be asked before they have an account.
+- An address can create an account only while it's the candidate of an open check, or has a request in one. That's judged when it brings the right code. Any other is then told that nobody has asked it, and the form lets them try another address.
+- An existing account can sign in and reset its password, even with nothing asked of it.
 - A history has up to 30 positions, and a position up to 10 referees.
 - An account can save 2,000 changes from the page in 24 hours, and one network address can create 60 accounts an hour.
 - Someone can be reminded of a history or a reference once in 24 hours.

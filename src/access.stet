@@ -1,8 +1,11 @@
 // Who may see and do what. Queries and mutations get their rows from these functions, and don't
 // test the user themselves.
 import calls
+import email { Email }
+import error
 import server/backend { User }
 import server/private_rows
+import ../share/joining
 import ./roles { Role }
 import ./rows { Account, Check, Position, Reference, Request, Sending }
 import ./state { State }
@@ -63,6 +66,17 @@ pub fn is_admin(user: User) -> Bool { user.role >= Role.admin.rank() }
 
 pub fn own_account(db: State, user: User) -> Account {
   db.accounts.get(user.id) else panic("joining saves an account")
+}
+
+// Only call this once someone has shown that the address is theirs, or an employer could find out
+// who is looking for a job.
+pub fn require_asked(db: State, email: Email) {
+  if not db.has_asked(email) {
+    fail error.forbidden(
+      "Nobody has asked this address for a work history or a reference. Use the address that the request was sent to.",
+      code: "{joining.not_asked}",
+    )
+  }
 }
 
 // ## Recruiters

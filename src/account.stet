@@ -2,7 +2,7 @@
 import calls { Edit }
 import email { Email }
 import server/backend { Password, Session, User }
-import ../share/joining { anyone_may_join }
+import ../share/joining { may_join_when_asked }
 import ../share/words { Name }
 import ./access
 import ./account_mail
@@ -31,9 +31,10 @@ export mutation join(
 ) by anyone {
   safe to repeat
 
-  if not anyone_may_join { fail calls.forbidden("You need an invitation to join.") }
+  if not may_join_when_asked { fail calls.forbidden("You need an invitation to join.") }
   account_mail.check_can_send()
   backend.sign_up_with_code(edit session, "{email}", password, code, database, (draft, user) => {
+    access.require_asked(draft.state, email)
     draft.state.accounts.insert(user.id, Account { name, email })
   })
 }

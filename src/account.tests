@@ -3,17 +3,20 @@ import test_tabs { BrowserTab, open_tab }
 import server/scenarios {
   Checkpoint, Reply, TestClient, anonymous, as_user, becomes_true, checkpoint, last_as_reply,
 }
+import server/two_worlds
 import ../share/words { contact }
 import ./checks { opened }
+import ./history { Entry }
 import ./inbox
 import ./main { play }
 import ./people { invited }
-import ./requests { ready_for_referees }
+import ./requests { Scene, ready_for_referees }
+import ./reset
 
 // `Server.FILE.NAME(…)` makes the call that the page would. A client's `send` sends it and returns
 // the result, or fails as it would on the page. `post_call` returns the whole reply.
 pub fn joined(name: Str) -> TestClient {
-  if not anyone_may_join { return invited(name).0 }
+  if not may_join_when_asked { return invited(name).0 }
   as_user(name).with_login(try_joining(name))
 }
 
@@ -50,7 +53,7 @@ pub fn signed_in(name: Str) -> TestClient {
 }
 
 pub fn join_by_form(tab: BrowserTab, name: Str) {
-  if not anyone_may_join {
+  if not may_join_when_asked {
     _ = invited(name)
     return sign_in_by_form(tab, name, "a-password")
   }
@@ -89,8 +92,8 @@ test "nobody joins without the code that was mailed to their address" with scena
   play(() => {
     since = checkpoint()
     _ = post_join("ann", none)
-    code = if anyone_may_join { mailed_code("ann", since) } else { "" }
-    refusal = if anyone_may_join { "That code is wrong" } else { "You need an invitation" }
+    code = if may_join_when_asked { mailed_code("ann", since) } else { "" }
+    refusal = if may_join_when_asked { "That code is wrong" } else { "You need an invitation" }
     expect post_join("bo", code).contains(refusal)
     expect anonymous().send(Server.account.sign_in("bo@example.com", "a-password")) fails _
   })
@@ -108,13 +111,10 @@ test "the first admin can change their name" with scenarios, test_tabs {
 
 // ## Who may join
 
-fn is_turned_away(name: Str) -> Bool {
-  reply = try_joining(name)
-  reply.status() == 403
-    and reply.contains(
-      "Nobody has asked this address for a work history or a reference. Use the address that the request was sent to."
-    )
-}
+const nobody_asked = "Nobody has asked this address for a work history or a reference."
+  + " Use the address that the request was sent to."
+
+fn is_turned_away(reply: Reply) -> Bool { reply.status() == 403 and reply.contains(nobody_asked) }
 
 fn everyone() -> List<Text> {
   signed_in("admin").send(Server.people.list()).map(it => Text(it.email.cut('@').0)).sorted()
@@ -127,14 +127,112 @@ test "a stranger can't join until they're asked for something" with scenarios {
     as_typed = asking.body.replace("di@example.com", "Di@Example.com")
     expect as_typed != asking.body
       and scene.rita.post("/_calls/requests/ask", as_typed).status() == 200
+    for code in [none, some(Text("k7qm-2x9d-ht4b"))] {
+      (to_di, to_eve) = (post_join("di", code), post_join("eve", code))
+      expect (to_di.status(), to_di.body) == (to_eve.status(), to_eve.body)
+      expect if code is none {
+        to_eve.status() == 200
+      } else {
+        to_eve.contains("That code is wrong")
+      }
+    }
+
     expect joined("di").send(Server.inbox.list()).map(it => it.title)
       == ["A reference for Ann, Designer at Acme"]
 
-    expect is_turned_away("eve")
+    expect is_turned_away(try_joining("eve"))
     expect everyone() == ["admin", "ann", "di", "rita"]
     expect anonymous().send(Server.account.sign_in("eve@example.com", "a-password")) fails _
 
     _ = scene.rita.send(Server.checks.open(contact("Eve"), "Cook"))
     expect joined("eve").send(Server.inbox.list()).size == 1
+  })
+}
+
+test "a request lets someone join only while it stands in an open check" with scenarios {
+  play(() => {
+    first = ready_for_referees()
+    Scene { rita, ann, entry, .. } = first
+    id = rita.send(Server.checks.open(contact("Ann"), "Cook"))
+    position_id = ann.send(Server.history.add(id, entry.job))
+    history.send_history(ann, id)
+    second = Scene { ..first, id, entry: Entry { ..entry, id: position_id } }
+    (to_fay, _, since) = (first.ask("Fay"), second.ask("Gus"), checkpoint())
+
+    _ = post_join("Fay", none)
+    code = mailed_code("Fay", since)
+    rita.send(Server.requests.withdraw(to_fay))
+    rita.send(Server.checks.set_closed(id, true))
+    expect is_turned_away(post_join("Fay", code)) and is_turned_away(try_joining("Gus"))
+
+    rita.send(Server.checks.set_closed(id, false))
+    expect joined("Gus").send(Server.inbox.list()).size == 1
+    rita.send(Server.checks.set_closed(id, true))
+    rita.send(Server.checks.delete(id))
+    expect signed_in("Gus").send(Server.inbox.list()).is_empty()
+
+    before_reset = checkpoint()
+    anonymous().send(Server.reset.send_link("gus@example.com"))
+    anonymous()
+      .send(Server.reset.set_password(mailed_code("Gus", before_reset), "another-password"))
+    anonymous().send(Server.account.sign_in("gus@example.com", "another-password"))
+  })
+}
+
+test "a candidate can join only while one of their checks is open, and not with a +tag"
+    with scenarios {
+  play(() => {
+    (admin, opening) = (signed_in("admin"), Server.checks.open(contact("Ann"), "Cook"))
+    ids = [admin.send(opening), admin.send(opening), admin.send(opening)]
+    for id in ids { admin.send(Server.checks.set_closed(id, true)) }
+    expect is_turned_away(try_joining("Ann"))
+    admin.send(Server.checks.set_closed(ids[1], false))
+    expect is_turned_away(try_joining("Ann+ref")) and try_joining("Ann").status() == 200
+  })
+}
+
+test "without the right code, nobody can tell whether an address was asked" with scenarios {
+  set_time_limit(10m)
+  is_candidate = each(false, true)
+  two_worlds.run(play, worlds => {
+    scene = ready_for_referees()
+    asking = if is_candidate {
+      Server.checks.open(contact("Di"), "Cook")
+    } else {
+      Server.requests.ask(calls.Seen.of(scene.entry), contact("Di"))
+    }
+
+    _ = worlds.secretly(
+      owner: scene.rita,
+      outsiders: [anonymous()],
+      () => scene.rita.post_call(asking),
+    )
+    since = checkpoint()
+    expect post_join("Eve", none).status() == 200
+    codes: List<Text?> = [none, some(""), some("k7qm-2x9d-ht4b"), some(mailed_code("Eve", since))]
+
+    // This goes on past the limits on codes and on sign-ups.
+    for _ in 0..25 {
+      for code in codes { _ = post_join("Di", code) }
+    }
+
+    _ = anonymous().post_call(Server.account.sign_in("di@example.com", "a-password"))
+    _ = anonymous().post_call(Server.reset.send_link("di@example.com"))
+  })
+}
+
+test "someone who tries the wrong address is told so, and can go on with the right one"
+    with scenarios, test_tabs {
+  play(() => {
+    tab = open_tab("/references/{ready_for_referees().ask("Bo")}")
+    join_by_form(tab, "Bo.Home")
+    expect tab.is_visible(nobody_asked)
+
+    since = checkpoint()
+    tab.type("Email", "BO@Example.com")
+    tab.click("Join")
+    tab.type("Code", mailed_code("Bo", since))
+    tab.click("Join")
+    expect tab.is_visible("Rita is asking about their time as Designer at Acme.")
   })
 }

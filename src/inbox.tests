@@ -40,9 +40,9 @@ test "one person can be both a candidate and a referee, and sees what's left to 
 test "a closed check leaves nobody anything to do" with test_tabs {
   play(() => {
     scene = ready_for_referees()
-    _ = scene.ask("Bo")
+    (_, bo) = (scene.ask("Bo"), joined("Bo"))
     scene.rita.send(Server.checks.set_closed(scene.id, true))
-    for person in [scene.ann, joined("Bo")] {
+    for person in [scene.ann, bo] {
       tab = person.open_tab("/")
       expect tab.texts(css("main .status")) == ["Closed"] and tab.count(css("nav .badge")) == 0
     }

@@ -2,7 +2,7 @@
 import calls { Edit, Seen }
 import tasks
 import test_tabs { css }
-import server/scenarios { becomes_true, checkpoint, kill, start, wait }
+import server/scenarios { anonymous, becomes_true, checkpoint, kill, start, wait }
 import ../share/words { Name, contact }
 import ./account { joined }
 import ./corrections { Changed }
@@ -56,6 +56,23 @@ test "if a referee answers as the recruiter withdraws or closes, they're told th
 
     expect (statuses[0] == 200) == (report_on(scene).answered == 1)
     expect (statuses[1] == 200) == (is_closing or statuses[0] != 200)
+  })
+}
+
+test "someone who joins as their request is withdrawn has an account just if they're told so" {
+  play(() => {
+    scene = ready_for_referees()
+    (id, since, email) = (scene.ask("Bo"), checkpoint(), contact("Bo").email)
+    anonymous().send(Server.account.join("Bo", email, "a-password", none))
+    joining = Server.account.join("Bo", email, "a-password", account.mailed_code("Bo", since))
+    statuses = simulate(only: [], () => tasks.map_index(2, i => {
+      if i == 0 { return anonymous().post_call(joining).status() }
+      scene.rita.post_call(Server.requests.withdraw(id)).status()
+    }))
+
+    has_account =
+      anonymous().post_call(Server.account.sign_in("{email}", "a-password")).status() == 200
+    expect statuses == [if has_account { 200 } else { 403 }, 200]
   })
 }
 

@@ -90,8 +90,8 @@ pub const store_options: saved_state.Options = saved_state.Options {
     max_hourly_sign_ups_per_ip: 60,
   },
 
-  // The answer to each change is held for a day, and anyone can join. So this and the limit on
-  // sign-ups set how much memory one stranger can take.
+  // The answer to each change is held for a day, so this sets how much memory one account can
+  // take.
   max_idempotency_keys_per_caller: 2_000,
 }
 

@@ -1,7 +1,7 @@
 // Signing in and joining. Either one loads the page afresh, at the same address.
 import calls
 import email { Email }
-import ../../share/joining { anyone_may_join }
+import ../../share/joining { may_join_when_asked, not_asked }
 import ../../share/words { Name }
 import ../../src/account
 import ./layout { Field }
@@ -28,7 +28,7 @@ pub view SignInForm() {
         <a href="/forgot-password" rel="external">"Forgot your password?"</a>
       </form>
     }
-    if anyone_may_join {
+    if may_join_when_asked {
       <button on.click={@is_joining = not @is_joining}>
         if @is_joining { "Back" } else { "Create an account" }
       </button>
@@ -48,6 +48,8 @@ view JoinForm() {
         fail calls.invalid("Your account may have been created. If you can't sign in, try again.")
       }
 
+      // They're told to use another address, which will need a code of its own.
+      if error.code == not_asked { @needs_code = false }
       fail error
     }
 
