@@ -1,17 +1,7 @@
 # Notes
 
 ## Open questions
-The brief leaves these open. Each says what the app does today.
-
-- **How far apart is "sharply"?** Two or more points on a scale of five, between referees who share a month of the same position.
-- **Does a referee speak for one position, or for whatever the candidate did in those months?** For one, so that a boss at a day job doesn't cover freelance work on the side. The same person can be asked about several. Until they are, a boss who saw the candidate through a promotion covers only one of the two positions, and their dates "don't fit".
-- **Is the candidate told that a referee declined?** No. That's an opinion too, so they see "Not answered".
-- **May a referee see the dates that the candidate gave?** No, or they'd copy them.
-- **Do recruiters share checks?** No, and a check can't be handed over, even if its recruiter leaves. Whoever could reassign checks could read their own references.
-- **Should a recruiter's checks close when they leave?** They stay open. Referees are still shown "To do", and write references that nobody can read or delete unless that recruiter is restored.
-- **May an admin disable the people in a check on themselves?** Yes, so a candidate who is an admin can shut out a referee or the recruiter, though they can't read a reference. The app could leave that to another admin.
-- **Is ann+ref@example.com someone other than ann@example.com?** Yes, so a candidate can be their own referee if the recruiter doesn't notice. Refusing a +tag would stop only the careless.
-- **Should the recruiter hear of an email that couldn't be sent?** They don't. It's given up if the relay refuses it, or after three days of trying, and the report just says "No reply yet".
+There are none.
 
 ## Rules that always hold
 A *check* is one recruiter's look at one candidate. The same person may be the recruiter of one check, the candidate of another and a referee in a third.
@@ -19,6 +9,7 @@ A *check* is one recruiter's look at one candidate. The same person may be the r
 ### Who sees what
 - The recruiter sees all of their own checks, for as long as they're a recruiter.
 - The candidate sees their own work history, who was asked about it, and which of them have answered.
+- The candidate isn't told that a referee declined. That's an opinion too, so they see "Not answered".
 - The candidate never sees a rating, a comment or a referee's dates, even if they're a recruiter or an admin.
 - A referee sees who is asking, about whom and which position, and their own reference. They see no other reference.
 - Nobody else sees anything of a check, or can tell that it exists. That includes admins, though they do see who has an account.
@@ -29,7 +20,7 @@ A *check* is one recruiter's look at one candidate. The same person may be the r
 - An account has the address that it signs in with, which never changes.
 - Only an admin sees the list of accounts, gives roles and disables people.
 - Only a recruiter opens a check, and never on themselves. Admins are recruiters too.
-- A check's recruiter and its candidate never change.
+- A check's recruiter and its candidate never change. Recruiters don't share checks or hand them over, since whoever could reassign one could read their own references.
 - Only its recruiter closes, reopens or deletes a check, or sends a history back for corrections.
 - Only the candidate writes and sends their work history. Once they've sent it, it's fixed unless it's sent back.
 - A position that a referee was asked about stays, with its employer and its title, unless its requests are all withdrawn.
@@ -56,6 +47,8 @@ A *correction* is all that differs between one sending of a history and the next
 - Dates begin in 1950 or later. A month can be given as soon as it has begun anywhere on Earth.
 - Positions may overlap. In the totals, a month is covered if it's covered in any of them, and each position still shows its own gaps.
 - Months between positions are shown, but aren't counted as worked or as gaps.
+- A referee speaks for one position, and the same person can be asked about several. Until they are, a boss who saw the candidate through a promotion covers only one of the two, and their dates "don't fit".
+- Referees disagree sharply if they share a month of the same position, and their ratings are two or more points apart on the scale of five.
 - A month in which referees disagree is still covered.
 - Percentages are rounded down, so 100% means every month.
 - A referee's dates are accepted even if they're outside the position. The recruiter is alerted if three or more months are.

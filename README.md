@@ -6,16 +6,23 @@ A reference checker that lays each referee's firsthand knowledge along a candida
 2. The **candidate** enters their positions and sends them. From then on they see only which referees have answered.
 3. The recruiter asks **referees** about each position. They say when they worked with the candidate, whether as boss or colleague, and how they rate the work. They aren't shown the candidate's dates.
 4. The recruiter gets a timeline of covered months, gaps and sharp disagreements, which follows the replies as they arrive.
+5. The recruiter can send a history back to be corrected. The report then says if it was changed, and lists each correction.
 
 NOTES.md has the rules, and what was decided where the brief is silent.
 
+## Limits
+- **Admins are trusted with other people's accounts.** A candidate who is an admin can disable their own referees or recruiter, though they can't read a reference.
+- **A +tag makes a different person.** ann+ref@example.com can be a referee for ann@example.com, if the recruiter doesn't notice.
+- **A departed recruiter's checks stay open.** Their referees can still join, are shown "To do", and write references that nobody else can read or delete unless that recruiter is restored.
+- **Nobody is told of mail that couldn't be sent.** It's given up if the relay refuses it, or after three days of trying, and the report just says "No reply yet".
+
 ## Running it
-It's written in Stet. Its tests and `stet run --watch` need Node 22.15 or later, and one test needs Chromium.
+It's written in Stet. Its tests and `stet run --watch` need Node 22.15 or later. A few tests need Chromium, and one needs Python 3.9 or later.
 
     ADMIN_EMAIL=you@example.com ADMIN_PASSWORD=… stet run --watch    # serves it at http://127.0.0.1:8081
     stet prove --thorough && stet test --thorough --scripts          # checks everything
 
-Sign in as that admin, who is also a recruiter, and invite other recruiters under People. Candidates and referees create their own accounts, with a code that's mailed to them. Without mail settings, `stet run` prints each email. The server also starts with no settings at all, but then has no recruiter. Any admin can demote or disable another.
+Sign in as that admin, who is also a recruiter, and invite other recruiters under People. Candidates and referees create their own accounts once they've been asked, with a code that's mailed to them. Anyone else needs an invitation. Without mail settings, `stet run` prints each email. The server also starts with no settings at all, but then has no recruiter. Any admin can demote or disable another.
 
 ## What's proved
 The proofs are about calls that return, so they say nothing of a panic or of timing. They take Stet's store and sign-in on trust.
@@ -30,6 +37,13 @@ The proofs are about calls that return, so they say nothing of a panic or of tim
 
 That a recruiter does get their report is only tested. So are its heading, the order of its positions and referees, the figures that the list of checks takes from it, and how it's drawn.
 
+**Corrections** (src/corrections.stet, src/report_spec.stet, src/rules.stet):
+- Before a sent history can change, an exact copy of it is saved. No mutation makes up or edits a copy, or drops one without its check.
+- Each position in each of those copies is in the report, with the employer, title and dates that were sent. It's in the present history, or in a correction as removed or as it was before a change.
+- When two histories are compared, the changed positions are exactly those in both that differ. Only one that has gone is listed as removed, and only a new one as added. No employer, title and dates come or go unlisted.
+
+That the corrections are those between one sending and the next, in order and rightly marked as sent or not, is only tested. So is leaving out an empty one, or a position that was removed and entered again. A history that was sent back before the app kept copies has none.
+
 **Who gets what** (src/access.stet, src/main.stet):
 - A report goes only to the check's recruiter, while they're a recruiter, and their list has only their own checks.
 - The history screen's data goes to the candidate and nobody else, with just that check's positions. The reference screen's goes to that referee and nobody else, with their own reply.
@@ -39,13 +53,14 @@ That a recruiter does get their report is only tested. So are its heading, the o
 Candidates and referees are matched by their account's address. That it's the one that they sign in with is checked as each account is made. That they've shown it to be theirs is only tested.
 
 **Secrets** (src/privacy.stet). Refusals are compared too.
-- The candidate's dates make no difference to what the reference screen or the inbox is sent, and nor does anyone else's reply.
-- What a reference says, and whether a referee has declined, make no difference to what the history screen is sent.
-- No notice's subject, text or recipient depends on the candidate's dates, on what a reply says, on whether it's a decline, or on the note that a history was sent back with.
+- The candidate's dates, old or new, make no difference to what the reference screen or the inbox is sent, and nor does anyone else's reply.
+- What a reference says, whether a referee has declined, and the histories that were sent earlier make no difference to what the history screen is sent.
+- No notice's subject, text or recipient depends on the candidate's dates, old or new, on what a reply says, on whether it's a decline, or on the note that a history was sent back with.
 
 That covers three queries and the wording of notices. That no other route gives these away, such as the one that saves a reference, is only tested. So is turning a notice into an email.
 
 **Changing data** (src/state.stet, src/rules.stet), for every mutation:
+- An account is added only by an admin, which includes the first admin's own, or for an address that's the candidate of an open check or has a request in one. That those who were asked can join, and that someone who is refused can't then sign in, are only tested.
 - Only a recruiter opens a check, never on themselves, and its recruiter and candidate never change. Only its recruiter closes, reopens or deletes it, or sends its history back.
 - Only the candidate writes or sends their history, and they can't write it while it's sent. A position that has a request to a referee keeps all but its dates.
 - Only the recruiter asks referees, who are never the candidate or the recruiter, going by their addresses.
@@ -53,7 +68,7 @@ That covers three queries and the wording of notices. That no other route gives 
 - Nothing in a closed check changes, and only a closed one is deleted.
 - No position's dates are past the current month. Working out which month that is is only tested.
 
-These cover changes, and not rows that another release saved. Three mutations have proofs of their own. Giving a reference saves what the referee is told was saved, with no dates in the future. That it's what they typed is only tested. Declining saves the reason that was given. Deleting a check removes its positions, its requests and their replies.
+These cover changes, and not rows that another release saved. Three mutations have proofs of their own. Giving a reference saves what the referee is told was saved, with no dates in the future. That it's what they typed is only tested. Declining saves the reason that was given. Deleting a check removes its positions, the copies of its history, its requests and their replies.
 
 ## What's checked as it runs
 Three rules aren't proved for every mutation, but are checked on every change: a new account has the address that it signs in with, nobody has two requests about a position, and nothing that's deleted leaves rows behind. Dates that end before they start, and ratings outside 1 to 5, are refused as a request is read.
@@ -61,16 +76,18 @@ Three rules aren't proved for every mutation, but are checked on every change: a
 ## What's only tested
 Everything else, including the candidate's list of who has answered, accounts and roles, the limits on changes and sign-ups, when email is sent, reminders and the page.
 
-- src/access.tests tries every route across two checks, though requests/ask only in part. It also plays a check twice, changing one secret, and compares all that outsiders are sent. The secrets are what a referee said, whether they declined, the candidate's dates, and whether the check exists.
+- src/access.tests tries every route across two checks. It also plays a check twice, changing one secret, and compares all that outsiders are sent. The secrets are what a referee said, whether they declined, the candidate's dates, the ones that they sent earlier, and whether the check exists.
+- src/account.tests does the same for someone who tries to join without the right code, where the secret is whether the address was asked.
+- src/corrections.tests compares generated edits with a plain model, reads the corrections off the page, and opens data that was saved before they were kept. test/largest.py runs 64 corrections of 30 positions through the built server.
 - src/report_spec.tests runs generated replies and corrections on the server and on a plain model, and compares what the recruiter, the candidate and the referees are sent.
 - src/notices.tests compares the recipient, the subject and the whole text of every kind of notice.
 - src/report.tests reads the totals, the timeline's bars and the findings off the page, and compares them with answers that were worked out by hand.
 - src/routes.tests has people acting at once, lost replies, crashes and restarts, and takes each limit on a caller to its edge.
 
 ## Reading the code
-Start with src/rows.stet and src/state.stet for the data, and src/access.stet for who may see it. In src/, history.stet is the candidate's side, references.stet is the referee's, and checks, requests, reminders, report and overview.stet are the recruiter's. The page starts in site/src/app.stet, and both sides use share/.
+Start with src/rows.stet and src/state.stet for the data, and src/access.stet for who may see it. In src/, history.stet is the candidate's side, references.stet is the referee's, and checks, requests, reminders, report, corrections and overview.stet are the recruiter's. The page starts in site/src/app.stet, and both sides use share/.
 
-The page uses Stet's look, data tables, dialogs, menus, tabs, toasts, tooltips and icons. The timeline is drawn by hand, since there's no part for charts. It leaves out extra/zoomable, since the timeline always fits its width; widgets/range_slider, since a slider's ends would hint at the candidate's dates; and widgets/relative_time, since only a mouse can get its date.
+The page uses Stet's look, data tables, dialogs, menus, tabs, toasts, tooltips and icons. The timeline is drawn by hand, since there's no part for charts. It leaves out extra/zoomable, since the timeline always fits its width; extra/diff_view, which compares documents and files, since a correction pairs positions by their ids; widgets/range_slider, since a slider's ends would hint at the candidate's dates; and widgets/relative_time, since only a mouse can get its date.
 
 ## Putting it online
 Stet's pages are experimental, and `stet doc KNOWN.pages` lists their known bugs.
