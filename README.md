@@ -40,7 +40,7 @@ That a recruiter does get their report is only tested. So are its heading, the o
 **Corrections** (src/corrections.stet, src/report_spec.stet, src/rules.stet):
 - Before a sent history can change, an exact copy of it is saved. No mutation makes up or edits a copy, or drops one without its check.
 - Each position in each of those copies is in the report, with the employer, title and dates that were sent. It's in the present history, or in a correction as removed or as it was before a change.
-- When two histories are compared, the changed positions are exactly those in both that differ. Only one that has gone is listed as removed, and only a new one as added. No employer, title and dates come or go unlisted.
+- When two histories are compared, the changed positions are exactly those in both that differ. Only one that has gone is listed as removed, and only a new one as added. A position whose details are in just one of the two is always listed.
 
 That the corrections are those between one sending and the next, in order and rightly marked as sent or not, is only tested. So is leaving out an empty one, or a position that was removed and entered again. A history that was sent back before the app kept copies has none.
 
