@@ -1,7 +1,7 @@
 # Notes
 
 ## Open questions
-There are none.
+- **Should a hold also cover someone whom the recruiter typed in?** If Gus was asked about Cedar but never suggested, he can still be asked and reminded about Acme while Cedar is on hold. The ticket names only those who were suggested, so that's what the app does.
 
 ## Rules that always hold
 A *check* is one recruiter's look at one candidate. The same person may be the recruiter of one check, the candidate of another and a referee in a third.
@@ -11,6 +11,7 @@ A *check* is one recruiter's look at one candidate. The same person may be the r
 - The candidate sees their own work history, who was asked about it, and which of them have answered.
 - The candidate isn't told that a referee declined. That's an opinion too, so they see "Not answered".
 - The candidate never sees a rating, a comment or a referee's dates, even if they're a recruiter or an admin.
+- Only the candidate and their recruiter see suggestions, holds and asking for names.
 - A referee sees who is asking, about whom and which position, and their own reference. They see no other reference.
 - Nobody else sees anything of a check, or can tell that it exists. That includes admins, though they do see who has an account.
 - Trying to join tells a stranger nothing about who was asked. Without the right code, the answers are the same either way.
@@ -36,6 +37,17 @@ A *correction* is all that differs between one sending of a history and the next
 - Only the check's recruiter sees corrections. Nobody can edit or remove one, and they're deleted with their check.
 - No referee, and no email, is given the candidate's dates, old or new.
 
+### Suggestions, names and holds
+A position is *on hold* while the candidate has ticked it, or another in the check with the same employer's name.
+- Only the candidate suggests people, removes a suggestion, ticks, unticks or answers "I have nobody else". Only the recruiter asks for names.
+- None of that is part of the history, or a correction. It stays when its position is edited, and goes with its position or its check.
+- Being suggested gives a person nothing: no email, no account and no sight of the check.
+- Neither the candidate nor the recruiter can be suggested, and nobody twice for a position. A suggestion stays while its address has a request about its position.
+- A request is marked as suggested if its address was suggested anywhere in the check when it was made, and otherwise as independent. The mark never changes, and a request from before there were marks has none.
+- Nobody is asked or reminded about a position on hold, and nobody suggested for one is asked or reminded about any position in the check.
+- Only the candidate can lift a hold, and a hold changes no figure.
+- Asking for names gives the candidate no reason, and no months.
+
 ### Months
 - No dates end before they start, or lie in the future.
 - A month is covered only if it's inside both the position and the dates that one of its referees stated.
@@ -55,16 +67,26 @@ A *correction* is all that differs between one sending of a history and the next
 - The recruiter sees each position as soon as it's saved. While a history can be edited, the candidate's screen says so, and while it's sent back, that they'll also see what was changed.
 - The report lists every correction, oldest first. Each gives the employer, title and dates of the positions that were added, removed or changed, both before and after for a change.
 - While a history is sent back, the report also lists how it differs from the last one sent, as "Not yet sent". That stays if the check is closed.
-- Whenever anything is listed, the top of the report says that the history was changed. Covered months, gaps, disagreements, dates that don't fit and the list of checks go by the present history alone.
+- Whenever anything is listed, the top of the report and the list of checks say that the history was changed. Covered months, gaps, disagreements and dates that don't fit go by the present history alone.
 - Edits before the first sending aren't listed, nor is one that's undone before sending, nor a history that's sent again unchanged.
 - Removing a position is undone by entering the same details again. Otherwise a position is followed through its edits, as its references are, so two that swap their dates have both changed.
 - In a check from before corrections were kept, a history that was sent then is its first sending. If it wasn't, or had been sent back, the next sending is its first.
 - Referees can be asked only while the history is sent, though those already asked can reply while it's sent back. A request can be withdrawn until it has a reply. It can then be made again, which sends a new link.
 - A referee can revise their reference until the check is closed, and can give one after declining. They can't decline after giving one.
+- The candidate can suggest, remove, tick, untick and answer whenever the check is open. They can't suggest an address that has a request about that position.
+- Asking a suggested person follows all the rules for asking, and is refused if the suggestion has since been removed. A request that's withdrawn and made again is marked afresh.
+- The months covered "independently" count only the references whose requests are marked independent. "By a boss" goes by what the referee says, and not by the suggestion.
+- While the history is sent, the recruiter can ask for names once in 24 hours for each position, even one that's on hold or has 10 suggestions. An answer doesn't shorten the wait.
+- A position waits for names, and its check is "To do", until the candidate adds a suggestion or answers "I have nobody else". Removing that suggestion doesn't make it wait again.
+- "I have nobody else" can only be said of a position that's waiting. Both screens show it until the position gets another suggestion, or names are asked for again.
+- Employers' names are compared ignoring case, spaces at either end, and how an accent was typed. A hold follows the present names, so renaming a position can start or end one.
+- The refusal for a hold spells the employer as the position on hold does. The report has no buttons for asking or reminding about such a position.
+- Requests made before a hold can be answered or withdrawn. If the email of a request or a reminder is still waiting to go, a hold drops it, and the recruiter can remind once that's lifted.
+- While the history is sent, a new suggestion, "I have nobody else" or an unticking emails the recruiter, unless that check caused such an email in the last ten minutes. A skipped one isn't sent later, and doesn't restart the ten minutes.
 - People are matched to checks by their confirmed email address, ignoring case, so they can be asked before they have an account.
 - An address can create an account only while it's the candidate of an open check, or has a request in one. That's judged when it brings the right code. Any other is then told that nobody has asked it, and the form lets them try another address.
 - An existing account can sign in and reset its password, even with nothing asked of it.
-- A history has up to 30 positions, and a position up to 10 referees.
+- A history has up to 30 positions, and a position up to 10 referees and 10 suggestions.
 - An account can save 2,000 changes from the page in 24 hours, and one network address can create 60 accounts an hour.
 - Someone can be reminded of a history or a reference once in 24 hours.
 - The recruiter is emailed when a history or a reply arrives, but not when a reply is revised.
