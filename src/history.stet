@@ -13,7 +13,7 @@ const only_dates = "A referee has been asked about this position, so only its da
 pub data Entry { key id: Text, job: Job }
 
 // All that a candidate learns of a referee. One who has declined hasn't answered.
-pub data Referee { name: Text, position_id: Text, employer: Text, has_answered: Bool }
+pub data Referee { name: Text, position_id: Text, employer: Text, title: Text, has_answered: Bool }
 
 pub data History {
   vacancy: Text,
@@ -57,8 +57,9 @@ fn entries_of(db: State, own: access.AsCandidate) -> List<Entry> {
 
 fn referees_of(db: State, own: access.AsCandidate) -> List<Referee> {
   by_position = own.positions(db).map(((position_id, position)) => {
+    Job { employer, title, .. } = position.job
     own.referees_of(db, position_id).map(((name, has_answered)) => {
-      Referee { name, position_id, employer: position.job.employer, has_answered }
+      Referee { name, position_id, employer, title, has_answered }
     })
   })
 

@@ -175,7 +175,7 @@ test "a candidate sees who has answered, and a decline looks like silence" with 
       .send(giving(answered, reference("2020-01", "2020-06", 1, comment: "Always late")))
     expect becomes_true(5s, () => tab.is_visible("1 of 3 answered"))
     expect tab.texts(css(".referees strong")) == ["Bo", "Cy", "Di"]
-    expect tab.texts(css(".referees small")) == ["Acme", "Acme", "Acme"]
+    expect tab.texts(css(".referees small")) == List.filled(3, Text("Designer at Acme"))
     expect tab.texts(css(".referees .status")) == ["Not answered", "Answered", "Not answered"]
     for secret in ["Never again", "Always late"] { expect not tab.received_text().contains(secret) }
   })
