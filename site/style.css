@@ -7,6 +7,8 @@
   --covered: light-dark(#2c8567, #43b08b);
   --uncovered: light-dark(#c07f0a, #e0a63a);
   --disputed: light-dark(#c22f4a, #e8647b);
+  --boss: var(--primary);
+  --colleague: color-mix(in srgb, var(--primary-text) 28%, var(--card));
 }
 
 main.reading { max-width: 48rem }

@@ -119,6 +119,23 @@ test "the totals and the timeline match what was worked out by hand" with test_t
   })
 }
 
+test "the timeline's key explains each kind of bar" with test_tabs {
+  play(() => {
+    scene = requests.ready_for_referees()
+    tab = scene.rita.open_tab("/checks/{scene.id}")
+    expect tab.texts(css(".legend li")) == [
+      "Covered",
+      "Covered, but referees disagree",
+      "Nobody can speak for it",
+      "Between positions",
+      "A boss's months",
+      "A colleague's months",
+      "A referee's months outside the position",
+    ]
+    expect tab.count(css(".legend li:nth-child(5) .boss, .legend li:nth-child(6) .colleague")) == 2
+  })
+}
+
 test "a referee who is out by decades covers nothing, and doesn't stretch the timeline"
     with test_tabs {
   play(() => {

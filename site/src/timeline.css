@@ -40,8 +40,8 @@ small { color: var(--muted-foreground); font-variant-numeric: tabular-nums; whit
   overflow: hidden;
   font-size: .75rem;
 }
-.boss { background: var(--primary); color: var(--primary-foreground) }
-.colleague { background: color-mix(in srgb, var(--primary-text) 28%, var(--card)) }
+.boss { background: var(--boss); color: var(--primary-foreground) }
+.colleague { background: var(--colleague) }
 .score { font-weight: 700 }
 
 @container (width < 6rem) { .word { display: none } }

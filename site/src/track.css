@@ -25,4 +25,6 @@
 .legend { display: flex; flex-wrap: wrap; gap: .4rem 1.25rem; margin: 0; padding: 0; max-width: none; font-size: .8rem; color: var(--muted-foreground) }
 .legend li { display: flex; align-items: center; gap: .4rem; margin: 0 }
 .legend i { width: 1.5rem; height: .8rem }
+.legend .boss { background: var(--boss) }
+.legend .colleague { background: var(--colleague) }
 .legend .stated { border: 1px dashed var(--primary-text) }

@@ -1,6 +1,7 @@
 // The parts that draw months along an axis.
 import ../../share/coverage { Coverage, Standing }
 import ../../share/months { Period }
+import ../../share/ratings { Relationship }
 
 table standing_label(standing: Standing) -> Str {
   :covered           => "Covered"
@@ -62,6 +63,9 @@ pub view Legend(is_brief: Bool = false) {
     }
     if not is_brief {
       <li><i class="between_positions"></i>{standing_label(:between_positions)}</li>
+      for relationship in Relationship.all {
+        <li><i class={relationship.name}></i>"A {relationship.name}'s months"</li>
+      }
       <li><i class="stated"></i>"A referee's months outside the position"</li>
     }
   </ul>
