@@ -46,6 +46,18 @@ pub fn list(earlier: [Sending], present: Map<Text, Job>, is_sent: Bool) -> List<
   found
 }
 
+// Whether `list` would find anything. This stops at the first correction, since the list of checks
+// asks it of every check.
+pub fn are_any(earlier: [Sending], present: Map<Text, Job>) -> Bool {
+  for at, sending in earlier {
+    if not between(sending.jobs, earlier.get(at + 1)?.jobs else present, true).is_empty() {
+      return true
+    }
+  }
+
+  false
+}
+
 // A position is followed by its id, since its references are.
 fn between(before: Map<Text, Job>, after: Map<Text, Job>, is_sent: Bool) -> Correction {
   claim every it: Changed {

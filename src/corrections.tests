@@ -87,8 +87,13 @@ fn cut_out_bad_months(scene: Scene) {
   send(scene)
 }
 
+// The list of checks has to agree with the report each time.
 fn corrections_in(scene: Scene) -> List<Correction> {
-  scene.rita.send(Server.report.get(scene.id)).corrections
+  found = scene.rita.send(Server.report.get(scene.id))
+  listed = scene.rita.send(Server.overview.get(found.is_closed)).summaries
+  expect listed.first_where(it => it.id == scene.id)?.is_history_changed
+    == not found.corrections.is_empty()
+  found.corrections
 }
 
 // The months covered and worked, the disagreements, and the referees whose dates don't fit.

@@ -3,6 +3,7 @@ import fields
 import server/backend { User }
 import ../share/coverage { Coverage }
 import ./access
+import ./corrections
 import ./report { Report }
 import ./state { State }
 
@@ -21,6 +22,7 @@ pub data Summary {
   answered: Int,
   percent_covered: Int,
   disputes: Int,
+  is_history_changed: Bool,
 }
 
 pub Summary is fields.Fields
@@ -41,14 +43,14 @@ export query get(user: User, db: State, is_closed: Bool) -> Overview {
   var overview = Overview {}
   for own in reverse access.checks_of_recruiter(db, user, is_closed) {
     found = report.of_check(db, user, own)
-    overview.summaries.push(summary_of(own, found))
+    overview.summaries.push(summary_of(db, own, found))
     overview.timelines[own.id] = found.coverage
   }
 
   overview
 }
 
-fn summary_of(own: access.AsRecruiter, found: Report) -> Summary {
+fn summary_of(db: State, own: access.AsRecruiter, found: Report) -> Summary {
   Summary {
     id: own.id,
     candidate: found.candidate.name,
@@ -59,6 +61,7 @@ fn summary_of(own: access.AsRecruiter, found: Report) -> Summary {
     answered: found.answered,
     percent_covered: found.coverage.percent(),
     disputes: found.positions.sum(position => position.disputes.size),
+    is_history_changed: corrections.are_any(own.sendings(db), db.jobs_in(own.id)),
   }
 }
 

@@ -3,6 +3,7 @@ import server/scenarios
 import ../share/words { contact }
 import ./account { joined }
 import ./checks
+import ./history { job }
 import ./main { play }
 import ./people { invited }
 import ./references
@@ -58,5 +59,22 @@ test "a check goes from stage to stage, and then to the closed list" {
     expect stages(tab).is_empty()
     tab.click("Closed")
     expect stages(tab) == ["Closed"]
+  })
+}
+
+test "the list says whose history was changed, even if that isn't sent and the check is closed" {
+  play(() => {
+    scene = ready_for_referees()
+    _ = scene.rita.send(Server.checks.open(contact("Zed"), "Cook"))
+    scene.rita.send(Server.checks.send_back(scene.id, ""))
+    tab = scene.rita.open_tab("/checks")
+    expect not tab.is_visible("History changed")
+
+    _ = scene.ann.send(Server.history.add(scene.id, job("Birch", "2021-01", "2021-12")))
+    tab.reload()
+    expect tab.texts(css("tbody :is(a, .badge)")) == ["Zed", "Ann", "History changed"]
+    scene.rita.send(Server.checks.set_closed(scene.id, true))
+    tab.click("Closed")
+    expect tab.texts(css("tbody :is(a, .badge)")) == ["Ann", "History changed"]
   })
 }

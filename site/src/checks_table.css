@@ -1,6 +1,7 @@
 .candidate { display: grid }
 .candidate a { font-weight: 600 }
 .candidate small { font-weight: 400 }
+.candidate .badge { justify-self: start; margin-top: .25rem }
 
 .thumbnail {
   --track-height: .8rem;

@@ -25,6 +25,7 @@ view Cell(found: Overview, row: Summary, field: Str) {
     "candidate" => <div class="candidate">
       <a class="row-link" href="/checks/{row.id}">{row.candidate}</a>
       <small class="muted">{row.vacancy}</small>
+      if row.is_history_changed { <span class="badge warning">"History changed"</span> }
     </div>
     "stage" => <StageStatus stage={row.stage}/>
     "percent_covered" => {
