@@ -7,13 +7,14 @@ import server/backend { User }
 import server/private_rows
 import ../share/joining
 import ./roles { Role }
-import ./rows { Account, Check, Position, Reference, Request, Sending }
+import ./rows { Account, Check, Position, Reference, Request, Sending, Suggestion }
 import ./state { State }
 
 // A stranger gets the same answer whether or not a row exists.
 const no_check = "That check has been deleted, or is for another account."
 const no_position = "That position is no longer in the history."
 const no_request = "That request has been withdrawn, or is for another account."
+const no_suggestion = "That suggestion has been removed."
 const only_recruiters = "Only a recruiter can do that."
 
 // ## The rules
@@ -195,14 +196,28 @@ pub fn AsCandidate.referees_of(self, db: State, position_id: Str) -> List<(Text,
     .map(((id, request)) => (Text(request.referee.name), db.references.has(id)))
 }
 
-pub fn position_of_candidate(db: State, user: User, id: Str) -> Position {
+pub fn position_of_candidate(db: State, user: User, id: Str) -> (AsCandidate, Position) {
   claim succeeds == (db.positions.row(id) is some(row) and is_candidate(db, user, row.check_id))
   claim if fails e { e == calls.not_found(no_position) }
-  claim if succeeds { db.positions.row(id) == result }
+  claim if succeeds {
+    db.positions.row(id) == result.1 and result.0.id == result.1.check_id
+  }
 
   position = db.positions.get(id) else fail calls.not_found(no_position)
-  if find_as_candidate(db, user, position.check_id) is none { fail calls.not_found(no_position) }
-  position
+  own = find_as_candidate(db, user, position.check_id) else fail calls.not_found(no_position)
+  (own, position)
+}
+
+pub fn suggestion_of_candidate(db: State, user: User, id: Str) -> (AsCandidate, Suggestion) {
+  claim succeeds == (db.suggestions.row(id) is some(row) and is_candidate(db, user, row.check_id))
+  claim if fails e { e == calls.not_found(no_suggestion) }
+  claim if succeeds {
+    db.suggestions.row(id) == result.1 and result.0.id == result.1.check_id
+  }
+
+  suggestion = db.suggestions.get(id) else fail calls.not_found(no_suggestion)
+  own = find_as_candidate(db, user, suggestion.check_id) else fail calls.not_found(no_suggestion)
+  (own, suggestion)
 }
 
 // ## Referees

@@ -12,6 +12,7 @@ import ./references { giving, reference }
 import ./requests { Scene, ready_for_referees }
 import ./rows { Reference }
 import ./reminders
+import ./suggestions
 
 with scenarios
 
@@ -27,7 +28,7 @@ test "each route keeps checks apart" {
 // What a member may use follows `except`, so that a route that's added later is refused too.
 const only_for_recruiters = """
   /_calls/* except /_calls/account/* /_calls/history/* /_calls/inbox/* /_calls/references/*
-  /_calls/reset/* /_calls/session /_calls/sign_out
+  /_calls/reset/* /_calls/session /_calls/sign_out /_calls/suggestions/*
   """
 
 // This is called twice on one server.
@@ -79,6 +80,11 @@ fn use_each_route(name: Str, recruiter: TestClient, candidate: TestClient, refer
   _ = referee.send(giving(request_id, reference("2020-01", "2020-06", 2, comment: "{name} said")))
   _ = referee.send(Server.references.get(request_id))
   _ = sent.ask("silent-{name}")
+  suggested = ["removed", "kept"].map(it => {
+    candidate.send(Server.suggestions.add(sent.entry.id, contact("{it}-{name}"), :boss))
+  })
+
+  candidate.send(Server.suggestions.remove(suggested[0]))
 
   Scene { id, entry, .. } = begin_check(name, recruiter, candidate)
   _ = candidate.send(Server.history.add(id, entry.job))
@@ -245,6 +251,10 @@ fn send_writes(scene: Scene, outsiders: [TestClient], request_ids: [Text]) {
   for outsider in outsiders {
     _ = outsider.post_call(Server.checks.send_back(id, ""))
     _ = outsider.post_call(Server.requests.ask(Seen.of(entry), contact("Bo")))
+    for name in ["Bo", "Zed"] {
+      _ = outsider.post_call(Server.suggestions.add(entry.id, contact(name), :boss))
+    }
+
     _ = outsider.post_call(Server.history.remove(Seen.of(entry)))
     _ = outsider.post_call(Server.history.update(entry.id, Edit.of(entry.job, entry.job)))
     _ = outsider.post_call(Server.history.send(id, Seen.of([entry])))

@@ -1,12 +1,11 @@
 // A recruiter opens, closes and deletes checks.
 import calls
 import server/backend { Tx, User }
-import server/store
 import ../share/words { Comment, Contact, JobTitle }
 import ./access
 import ./notices
 import ./rows { Check, Sending }
-import ./state { State }
+import ./state { State, remove_all }
 
 // Returns the new check's id.
 export mutation open(
@@ -46,10 +45,11 @@ export mutation set_closed(user: User, edit db: State, id: Text, is_closed: Bool
 }
 
 export mutation delete(user: User, edit db: State, id: Text) {
-  // Its positions, its requests and their replies all go with it.
+  // Its positions, its suggestions, its requests and their replies all go with it.
   claim if succeeds {
     db.checks.row(id) is none and every key: Text {
       db.positions.row(key)?.check_id != id
+        and db.suggestions.row(key)?.check_id != id
         and db.requests.row(key)?.check_id != id
         and ((old db).requests.row(key)?.check_id != id or not db.has_reply(key))
     }
@@ -65,22 +65,13 @@ export mutation delete(user: User, edit db: State, id: Text) {
   }
 
   request_ids = db.requests.all_with_key(it => it.check, id).keys()
+  suggestion_ids = db.suggestions.all_with_key(it => it.check, id).keys()
   position_ids = db.positions.all_with_key(it => it.check, id).keys()
   remove_all(edit db.references, request_ids)
   remove_all(edit db.declines, request_ids)
   remove_all(edit db.requests, request_ids)
+  remove_all(edit db.suggestions, suggestion_ids)
   remove_all(edit db.positions, position_ids)
   _ = db.sendings.remove_range(:under(id))
   db.checks.remove(id)
-}
-
-fn remove_all<V: Copy + Owned, By: store.Indexes<Text, V>>(
-  edit table: store.Table<Text, V, store.InMemory, By>,
-  ids: [Text],
-) {
-  claim every id: Text {
-    if ids.has(id) { table.row(id) is none } else { identical(table.row(id), (old table).row(id)) }
-  }
-
-  for id in ids { table.remove(id) }
 }

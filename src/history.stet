@@ -3,6 +3,7 @@ import calls { Edit, Seen }
 import server/backend { Tx, User }
 import ./access
 import ./account
+import ./leads { Leads }
 import ./notices
 import ./rows { HistoryStatus, Job, Position }
 import ./state { State }
@@ -23,6 +24,7 @@ pub data History {
   may_edit: Bool,
   entries: List<Entry>,
   referees: List<Referee>,
+  leads: Map<Text, Leads>,  // by position id
 }
 
 export query get(user: User, db: State, check_id: Text) -> History {
@@ -48,6 +50,7 @@ export query get(user: User, db: State, check_id: Text) -> History {
     may_edit: own.check.awaits_history(),
     entries: entries_of(db, own),
     referees: referees_of(db, own),
+    leads: leads.in_check(db, own.id),
   }
 }
 
@@ -86,7 +89,7 @@ export mutation update(
   id: Text,
   change: Edit<Job>,
 ) -> Job {
-  var position = access.position_of_candidate(db, user, id)
+  var position = access.position_of_candidate(db, user, id).1
   _ = to_edit(db, user, position.check_id)
   job = change.over(position.job)
   refuse_future(job, tx.now)
@@ -101,10 +104,12 @@ export mutation update(
 
 export mutation remove(user: User, edit db: State, seen: Seen<Entry>) {
   id = seen.value.id
-  position = access.position_of_candidate(db, user, id)
+  (_, position) = access.position_of_candidate(db, user, id)
   _ = to_edit(db, user, position.check_id)
   seen.check_unchanged(Entry { id, job: position.job })
   if db.is_asked_about(id) { fail calls.invalid(only_dates) }
+  suggestion_ids = db.suggestions.all_with_key(it => it.position, id).keys()
+  state.remove_all(edit db.suggestions, suggestion_ids)
   db.positions.remove(id)
 }
 

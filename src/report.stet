@@ -9,6 +9,7 @@ import ./access { AsRecruiter, Reply }
 import ./corrections { Correction }
 import ./findings { Dispute, Mismatch, Statement }
 import ./history { Entry }
+import ./leads { Leads }
 import ./report_spec
 import ./rows { HistoryStatus }
 import ./state { State }
@@ -41,6 +42,7 @@ pub data Report {
   asked: Int,
   answered: Int,
   corrections: List<Correction> = [],
+  leads: Map<Text, Leads> = Map(),  // by position id
 }
 
 export query get(user: User, db: State, id: Text) -> Report {
@@ -52,10 +54,11 @@ export query get(user: User, db: State, id: Text) -> Report {
   Report {
     ..of_check(db, user, own),
     corrections: corrections.list(own.sendings(db), db.jobs_in(id), own.check.history is :sent),
+    leads: leads.in_check(db, id),
   }
 }
 
-// This goes by the present history alone. It leaves out the corrections, which the list of checks
+// This goes by the present history alone. It leaves out what `get` adds, which the list of checks
 // has no use for.
 pub fn of_check(db: State, user: User, own: AsRecruiter) -> Report {
   claim if succeeds { report_spec.is_report_on(result, db, own.id) }

@@ -60,6 +60,30 @@ pub PositionIndexes is store.Indexes<Text, Position> {
 // A history as the candidate once sent it. `jobs` is by position id.
 pub data Sending { jobs: Map<Text, Job> }
 
+// ## Finding referees
+
+// Someone who the candidate says could speak for a position. Only a request gives them a part.
+pub data Suggestion {
+  check_id: Text,
+  position_id: Text,
+  person: Contact,
+  relationship: Relationship,
+}
+
+pub data SuggestionIndexes {
+  check: store.Index<Text>,
+  position: store.Index<Text>,
+  position_and_person: store.Index<(Text, Text)>,
+}
+
+pub SuggestionIndexes is store.Indexes<Text, Suggestion> {
+  fn add_keys(edit self, _id: Text, suggestion: Suggestion) {
+    @check.add(suggestion.check_id)
+    @position.add(suggestion.position_id)
+    @position_and_person.add_unique((suggestion.position_id, "{suggestion.person.email}"))
+  }
+}
+
 // ## Referees
 
 // A recruiter has asked one referee about one position. The candidate is shown these, so what the

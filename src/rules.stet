@@ -152,6 +152,41 @@ fn is_sent_back(before: State, after: State, check_id: Str) -> Bool {
     and now.history is not :sent
 }
 
+// ## Suggestions
+
+pub fn suggested_by_candidate(before: State, after: State, tx: Tx) -> Bool {
+  after.suggestions.all_old_rows(
+    before.suggestions,
+    was => is_open_to_candidate(before, tx, was.check_id) or not after.checks.has(was.check_id),
+  )
+    and after.suggestions.all_new_values(
+      before.suggestions,
+      suggestion => suggestion.check_id,
+      id => is_open_to_candidate(before, tx, id),
+    )
+}
+
+fn is_open_to_candidate(db: State, tx: Tx, check_id: Str) -> Bool {
+  check = db.checks.get(check_id) else return false
+  db.has_email(tx.user_id, check.candidate.email) and not check.is_closed
+}
+
+pub fn suggestions_are_outsiders(before: State, after: State) -> Bool {
+  after.suggestions.all_changes(before.suggestions, (_, old_suggestion, new_suggestion) => {
+    (none, some(added)) = (old_suggestion, new_suggestion) else return true
+    is_outsider(after, added.check_id, added.person.email)
+  })
+}
+
+pub fn asked_suggestions_stay(before: State, after: State) -> Bool {
+  after.suggestions.all_changes(before.suggestions, (_, old_suggestion, new_suggestion) => {
+    was = old_suggestion else return true
+    new_suggestion is none
+      and (not before.has_request(was.position_id, was.person.email)
+        or not after.checks.has(was.check_id))
+  })
+}
+
 // ## Referees
 
 pub fn asked_by_recruiter(before: State, after: State, tx: Tx) -> Bool {
@@ -173,10 +208,13 @@ fn is_running_check(db: State, tx: Tx, check_id: Str) -> Bool {
 pub fn referees_are_outsiders(before: State, after: State) -> Bool {
   after.requests.all_changes(before.requests, (_, old_request, new_request) => {
     (none, some(added)) = (old_request, new_request) else return true
-    check = after.checks.get(added.check_id) else return false
-    email = added.referee.email
-    email != check.candidate.email and not after.has_email(check.recruiter_id, email)
+    is_outsider(after, added.check_id, added.referee.email)
   })
+}
+
+fn is_outsider(db: State, check_id: Str, email: Email) -> Bool {
+  check = db.checks.get(check_id) else return false
+  email != check.candidate.email and not db.has_email(check.recruiter_id, email)
 }
 
 pub fn requests_are_fixed(before: State, after: State) -> Bool {
@@ -238,6 +276,11 @@ pub fn new_rows_have_parents(before: State, after: State) -> Bool {
       row => (row.position_id, row.check_id),
       ids => after.positions.get(ids.0)?.check_id == ids.1,
     )
+    and after.suggestions.all_new_values(
+      before.suggestions,
+      row => (row.position_id, row.check_id),
+      ids => after.positions.get(ids.0)?.check_id == ids.1,
+    )
     and after.sendings.all_changes(
       before.sendings,
       ((id, _), _, saved) => saved is none or after.checks.has(id),
@@ -261,7 +304,9 @@ pub fn nothing_is_left_behind(before: State, after: State) -> Bool {
   )
     and after.positions.all_changes(
       before.positions,
-      (id, _, saved) => saved is not none or not after.is_asked_about(id),
+      (id, _, saved) => saved is not none
+        or (not after.is_asked_about(id)
+          and after.suggestions.count_by(it => it.position, id) == 0),
     )
     and after.requests.all_changes(
       before.requests,

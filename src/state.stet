@@ -8,7 +8,7 @@ import server/store
 import ./roles { Role }
 import ./rows {
   Account, Check, CheckIndexes, Decline, GivenReference, Job, Position, PositionIndexes, Request,
-  RequestIndexes, Sending,
+  RequestIndexes, Sending, Suggestion, SuggestionIndexes,
 }
 import ./rules
 
@@ -17,6 +17,7 @@ pub type State {
   pub checks: store.Table<Text, Check, store.InMemory, CheckIndexes> = store.Table(),
   pub positions: store.Table<Text, Position, store.InMemory, PositionIndexes> = store.Table(),
   pub requests: store.Table<Text, Request, store.InMemory, RequestIndexes> = store.Table(),
+  pub suggestions: store.Table<Text, Suggestion, store.InMemory, SuggestionIndexes> = store.Table(),
 
   // A sent history is fixed until it's sent back, so that's when it's copied here. The key is its
   // check's id and a number, which counts from 0.
@@ -41,6 +42,17 @@ pub fn State.is_asked_about(self, position_id: Str) -> Bool {
   claim result == (any id: Text { @requests.row(id)?.position_id == position_id })
 
   @requests.count_by(it => it.position, position_id) > 0
+}
+
+pub fn State.has_request(self, position_id: Str, email: Email) -> Bool {
+  claim result == (any id: Text {
+    @requests.row(id) is some(request)
+      and request.position_id == position_id
+      and request.referee.email == email
+  })
+
+  about_it = @requests.all_with_key(it => it.position, position_id).values()
+  about_it.any(it => it.referee.email == email)
 }
 
 pub fn State.has_reply(self, request_id: Str) -> Bool {
@@ -78,6 +90,17 @@ pub fn State.jobs_in(self, check_id: Str) -> Map<Text, Job> {
   Map.of(saved, ((id, position)) => (id, position.job))
 }
 
+pub fn remove_all<V: Copy + Owned, By: store.Indexes<Text, V>>(
+  edit table: store.Table<Text, V, store.InMemory, By>,
+  ids: [Text],
+) {
+  claim every id: Text {
+    if ids.has(id) { table.row(id) is none } else { identical(table.row(id), (old table).row(id)) }
+  }
+
+  for id in ids { table.remove(id) }
+}
+
 pub const database = saved_state.Database<State>.new()
 
 // Users sign in with an email address that they've shown is theirs. Their session is in a cookie.
@@ -109,6 +132,7 @@ pub State is saved_state.Stored {
       checks: _,
       positions: _,
       requests: _,
+      suggestions: _,
       sendings: _,
       references: _,
       declines: _,
@@ -197,6 +221,24 @@ pub State is saved_state.Stored {
       rules.sendings_are_fixed(before, after),
     )
     proved require kept_sendings
+
+    kept_suggesting = tx.keeps_rule(
+      "only the candidate suggests people",
+      rules.suggested_by_candidate(before, after, tx),
+    )
+    proved require kept_suggesting
+
+    kept_others = tx.keeps_rule(
+      "neither the candidate nor the recruiter is suggested",
+      rules.suggestions_are_outsiders(before, after),
+    )
+    proved require kept_others
+
+    kept_suggestions = tx.keeps_rule(
+      "a suggestion is never edited, and stays while it has a request",
+      rules.asked_suggestions_stay(before, after),
+    )
+    proved require kept_suggestions
 
     kept_asking =
       tx.keeps_rule("only the recruiter asks referees", rules.asked_by_recruiter(before, after, tx))

@@ -244,6 +244,56 @@ test "nobody makes up, edits or drops a sending" {
   expect keeping_two == rule
 }
 
+fn suggestion_of(name: Str) -> Suggestion {
+  Suggestion { check_id: "check", position_id: "acme", person: contact(name), relationship: :boss }
+}
+
+// Ann has also suggested Bo for Acme.
+fn with_suggestion(take sample: State) -> State {
+  sample.suggestions.insert("suggestion", suggestion_of("Bo"))
+  sample
+}
+
+test "only the candidate suggests people" {
+  rule = "only the candidate suggests people"
+  for (who, before, broken) in [
+    ("ann", sample_state(), ""),
+    ("ann", sent_state(), ""),
+    ("ann", closed_state(), rule),
+    ("rita", sent_state(), rule),
+    ("admin", sent_state(), rule),
+    ("bo", sent_state(), rule),
+  ] {
+    expect broken_by(who, before, db => db.suggestions.put("new", suggestion_of("Cy"))) == broken
+    expect broken_by(who, with_suggestion(copy before), db => db.suggestions.remove("suggestion"))
+      == broken
+  }
+}
+
+test "neither the candidate nor the recruiter is suggested" {
+  suggestion = suggestion_of(each("Ann", "Rita"))
+  expect broken_by("ann", sent_state(), db => db.suggestions.put("new", suggestion))
+    == "neither the candidate nor the recruiter is suggested"
+}
+
+test "a suggestion is never edited, and stays while it has a request" {
+  rule = "a suggestion is never edited, and stays while it has a request"
+  (unasked, asked) = (with_suggestion(sent_state()), with_suggestion(asked_state()))
+  expect broken_by("ann", unasked, db => db.suggestions.put("suggestion", suggestion_of("Cy")))
+    == rule
+  expect broken_by("ann", asked, db => db.suggestions.remove("suggestion")) == rule
+}
+
+test "a suggestion has a position, and goes with it" {
+  stray = Suggestion { ..suggestion_of("Bo"), position_id: "elsewhere" }
+  expect broken_by("ann", sent_state(), db => db.suggestions.put("new", stray))
+    == "every row belongs to a check"
+  rule = "nothing is left of what's deleted"
+  expect broken_by("ann", with_suggestion(sample_state()), db => db.positions.remove("acme"))
+    == rule
+  expect broken_by("rita", with_suggestion(closed_state()), db => remove_rows(edit db)) == rule
+}
+
 test "only the recruiter asks referees" {
   (rule, other) = ("only the recruiter asks referees", each("ann", "bo", "rob"))
   expect broken_by("rita", asked_state(), db => db.requests.put("new", request_to("Cy"))) == ""

@@ -130,7 +130,9 @@ view Referees(referees: List<Referee>) {
       for i, referee in referees key i {
         <li>
           <Avatar name={referee.name}/>
-          <div><strong>{referee.name}</strong><small>"{referee.title} at {referee.employer}"</small></div>
+          <div>
+            <strong>{referee.name}</strong><small>"{referee.title} at {referee.employer}"</small>
+          </div>
           <span class="status" class.success={referee.has_answered}>
             if referee.has_answered { "Answered" } else { "Not answered" }
           </span>

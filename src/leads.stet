@@ -1,0 +1,27 @@
+// How the search for each position's referees stands. The candidate and their recruiter are sent
+// the same, so nothing here may depend on a reply.
+import ../share/ratings { Relationship }
+import ../share/words { Contact }
+import ./state { State }
+
+// `id` is the suggestion's, and `is_asked` says that they have a request about its position.
+pub data Suggested { key id: Text, person: Contact, relationship: Relationship, is_asked: Bool }
+
+// The suggestions are oldest first.
+pub data Leads { suggestions: List<Suggested> }
+
+// By position id.
+pub fn in_check(db: State, check_id: Str) -> Map<Text, Leads> {
+  position_ids = db.positions.all_with_key(it => it.check, check_id).keys()
+  Map.of(position_ids, id => (id, Leads { suggestions: suggested_for(db, id) }))
+}
+
+fn suggested_for(db: State, position_id: Str) -> List<Suggested> {
+  saved = db.suggestions.all_with_key(it => it.position, position_id).to_list()
+  saved.map(((id, suggestion)) => Suggested {
+    id,
+    person: suggestion.person,
+    relationship: suggestion.relationship,
+    is_asked: db.has_request(position_id, suggestion.person.email),
+  })
+}

@@ -1,0 +1,70 @@
+// The scene that the tests of suggestions, holds and asking for names begin from.
+import calls { Seen }
+import server/scenarios { TestClient }
+import ../share/months { dates }
+import ../share/words { contact }
+import ./checks { opened }
+import ./history { Entry, History, send_history }
+import ./report { Report }
+import ./requests
+import ./rows { Job }
+import ./suggestions
+
+// Rita's check on Ann, and her three positions, two of which have the same employer.
+pub data Career {
+  rita: TestClient,
+  ann: TestClient,
+  id: Text,
+  acme: Entry,
+  cook: Entry,
+  chef: Entry,
+}
+
+// Ann hasn't sent them yet.
+pub fn drafted_career() -> Career {
+  (rita, ann, id) = opened()
+  [acme, cook, chef] = [
+    Job { employer: "Acme", title: "Analyst", dates: dates("2018-01", "2020-12") },
+    Job { employer: "Cedar", title: "Cook", dates: dates("2021-01", "2022-12") },
+    Job { employer: "CEDAR", title: "Chef", dates: dates("2023-01", "2023-12") },
+  ].map(job => Entry { id: ann.send(Server.history.add(id, job)), job }) else never
+  Career { rita, ann, id, acme, cook, chef }
+}
+
+pub fn sent_career() -> Career {
+  career = drafted_career()
+  career.send()
+  career
+}
+
+pub fn Career.send(self) { send_history(@ann, @id) }
+pub fn Career.send_back(self) { @rita.send(Server.checks.send_back(@id, "")) }
+pub fn Career.close(self) { @rita.send(Server.checks.set_closed(@id, true)) }
+pub fn Career.report(self) -> Report { @rita.send(Server.report.get(@id)) }
+pub fn Career.history(self) -> History { @ann.send(Server.history.get(@id)) }
+
+// Returns the suggestion's id.
+pub fn Career.suggest(
+  self,
+  entry: Entry,
+  name: Str,
+  relationship: Relationship = :colleague,
+) -> Text {
+  @ann.send(Server.suggestions.add(entry.id, contact(name), relationship))
+}
+
+// Rita types them in. Returns the request's id.
+pub fn Career.ask(self, entry: Entry, name: Str) -> Text {
+  @rita.send(Server.requests.ask(Seen.of(entry), contact(name)))
+}
+
+// Ann and Rita have to be sent the same each time.
+pub fn Career.leads(self, entry: Entry) -> Leads {
+  found = @report().leads
+  expect found == @history().leads
+  copy found[entry.id]
+}
+
+pub fn Career.suggested(self, entry: Entry) -> List<Text> {
+  @leads(entry).suggestions.map(it => Text(it.person.name))
+}

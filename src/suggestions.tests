@@ -1,0 +1,120 @@
+import calls { Edit, Seen }
+import server/scenarios { checkpoint }
+import ../share/words { contact }
+import ./account { joined, signed_in }
+import ./history { Entry, job }
+import ./inbox
+import ./leads { Career, Suggested, drafted_career, sent_career }
+import ./main { play }
+import ./notices { notices_to }
+import ./people { invited }
+import ./checks
+import ./references
+import ./requests
+
+with scenarios
+
+test "a candidate suggests someone, but not themselves, the recruiter or the same person twice" {
+  play(() => {
+    career = drafted_career()
+    id = career.suggest(career.acme, "Bo", relationship: :boss)
+    for (name, refusal) in [
+      ("ANN", "You can't be your own referee."),
+      ("RITA", "Your recruiter can't be your referee."),
+      ("BO", "You've already suggested them for this position."),
+    ] {
+      expect career.suggest(career.acme, name) fails e and e.message == refusal
+    }
+
+    _ = career.suggest(career.cook, "Bo")
+    expect career.leads(career.acme).suggestions
+      == [Suggested { id, person: contact("Bo"), relationship: :boss, is_asked: false }]
+    expect career.suggested(career.cook) == ["Bo"] and career.suggested(career.chef).is_empty()
+  })
+}
+
+test "being suggested gives a person no email, no account and no sight of the check" {
+  is_sent = each(false, true)
+  play(() => {
+    career = if is_sent { sent_career() } else { drafted_career() }
+    ((cy, _), since) = (invited("Cy"), checkpoint())
+    (_, id) = (career.suggest(career.acme, "Bo"), career.suggest(career.acme, "Cy"))
+    expect notices_to("Bo", since).is_empty() and notices_to("Cy", since).is_empty()
+    expect account.try_joining("Bo").contains("Nobody has asked this address")
+    expect cy.send(Server.inbox.list()).is_empty()
+    expect cy.send(Server.history.get(career.id)) fails e and e.kind is :not_found
+    expect cy.send(Server.references.get(id)) fails e and e.kind is :not_found
+  })
+}
+
+test "a position has up to ten suggestions, and removing one makes room" {
+  play(() => {
+    career = sent_career()
+    first = career.suggest(career.chef, "Bo")
+    for number in 2..=10 { _ = career.suggest(career.chef, "Person{number}") }
+    expect career.suggest(career.chef, "Cy") fails e
+      and e.message == "You can suggest up to 10 people for a position."
+    _ = career.suggest(career.cook, "Cy")
+    career.ann.send(Server.suggestions.remove(first))
+    _ = career.suggest(career.chef, "Cy")
+    names = career.suggested(career.chef)
+    expect (names.size, names[0], names[9]) == (10, "Person2", "Cy")
+  })
+}
+
+test "someone with a request about a position can't be suggested for it, or removed from it" {
+  play(() => {
+    career = sent_career()
+    (for_acme, for_cook) = (career.suggest(career.acme, "Bo"), career.suggest(career.cook, "Bo"))
+    (to_bo, _) = (career.ask(career.acme, "BO"), career.ask(career.acme, "Cy"))
+    expect career.suggest(career.acme, "CY") fails e
+      and e.message == "They've already been asked about this position."
+    expect career.ann.send(Server.suggestions.remove(for_acme)) fails e
+      and e.message == "Bo has been asked, so the suggestion stays."
+    expect [career.acme, career.cook].map(it => career.leads(it).suggestions[0].is_asked)
+      == [true, false]
+
+    career.ann.send(Server.suggestions.remove(for_cook))
+    _ = career.suggest(career.cook, "Cy")
+    career.rita.send(Server.requests.withdraw(to_bo))
+    career.ann.send(Server.suggestions.remove(for_acme))
+    expect career.suggested(career.acme).is_empty() and career.suggested(career.cook) == ["Cy"]
+  })
+}
+
+test "only the candidate suggests or removes anyone, and only while the check is open" {
+  play(() => {
+    career = sent_career()
+    adding = Server.suggestions.add(career.acme.id, contact("Di"), :boss)
+    removing = Server.suggestions.remove(career.suggest(career.acme, "Bo"))
+    _ = career.ask(career.cook, "Bo")
+    for other in [career.rita, signed_in("admin"), joined("Bo")] {
+      expect other.send(adding) fails e and e.kind is :not_found
+      expect other.send(removing) fails e and e.kind is :not_found
+    }
+
+    career.close()
+    expect career.ann.send(adding) fails e and e.message.contains("has been closed")
+    expect career.ann.send(removing) fails e and e.message.contains("has been closed")
+  })
+}
+
+test "suggestions are no correction, stay through an edit, and go with their position or check" {
+  play(() => {
+    career = sent_career()
+    Career { rita, ann, id, acme, cook, .. } = career
+    _ = career.suggest(acme, "Bo")
+    career.send_back()
+    _ = career.suggest(cook, "Cy")
+    expect career.report().corrections.is_empty()
+
+    _ = ann.send(
+      Server.history.update(acme.id, Edit.of(acme.job, job("Birch", "2010-01", "2010-12")))
+    )
+    ann.send(Server.history.remove(Seen.of(cook)))
+    expect career.suggested(acme) == ["Bo"] and scenarios.stored_rows("suggestions").size == 1
+    career.close()
+    rita.send(Server.checks.delete(id))
+    expect scenarios.stored_rows("suggestions").is_empty()
+  })
+}
