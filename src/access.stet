@@ -161,6 +161,17 @@ pub fn request_of_recruiter(db: State, user: User, id: Str) -> (AsRecruiter, Req
   (as_recruiter(db, user, request.check_id, refusal: no_request), request)
 }
 
+pub fn suggestion_of_recruiter(db: State, user: User, id: Str) -> Suggestion {
+  claim succeeds == (db.suggestions.row(id) is some(row) and runs_check(db, user, row.check_id))
+  claim if fails e { e == refusal_for(user, no_suggestion) }
+  claim if succeeds { db.suggestions.row(id) == result }
+
+  require_recruiter(user)
+  suggestion = db.suggestions.get(id) else fail calls.not_found(no_suggestion)
+  _ = as_recruiter(db, user, suggestion.check_id, refusal: no_suggestion)
+  suggestion
+}
+
 // ## Candidates
 
 pub fn checks_of_candidate(db: State, user: User) -> List<(Text, Check)> {

@@ -80,11 +80,12 @@ fn use_each_route(name: Str, recruiter: TestClient, candidate: TestClient, refer
   _ = referee.send(giving(request_id, reference("2020-01", "2020-06", 2, comment: "{name} said")))
   _ = referee.send(Server.references.get(request_id))
   _ = sent.ask("silent-{name}")
-  suggested = ["removed", "kept"].map(it => {
+  suggested = ["removed", "asked", "kept"].map(it => {
     candidate.send(Server.suggestions.add(sent.entry.id, contact("{it}-{name}"), :boss))
   })
 
   candidate.send(Server.suggestions.remove(suggested[0]))
+  _ = recruiter.send(Server.requests.ask_suggested(Seen.of(sent.entry), suggested[1]))
 
   Scene { id, entry, .. } = begin_check(name, recruiter, candidate)
   _ = candidate.send(Server.history.add(id, entry.job))

@@ -143,7 +143,7 @@ test "a candidate writes their history on the page, and sends it" with test_tabs
     tab.click("Send to Rita")
     tab.click("Send it")
     expect tab.is_visible("You've sent your history. There's nothing more for you to do.")
-    expect tab.count(css("main button")) == 0
+    expect tab.texts(css("main button")) == ["Suggest someone", "Suggest someone"]
   })
 }
 

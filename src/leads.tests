@@ -58,6 +58,10 @@ pub fn Career.ask(self, entry: Entry, name: Str) -> Text {
   @rita.send(Server.requests.ask(Seen.of(entry), contact(name)))
 }
 
+pub fn Career.ask_suggested(self, entry: Entry, suggestion_id: Str) -> Text {
+  @rita.send(Server.requests.ask_suggested(Seen.of(entry), suggestion_id))
+}
+
 // Ann and Rita have to be sent the same each time.
 pub fn Career.leads(self, entry: Entry) -> Leads {
   found = @report().leads

@@ -18,6 +18,28 @@ export mutation ask(
   about: Seen<Entry>,
   referee: Contact,
 ) -> Text {
+  make_request(user, edit db, edit tx, about, referee)
+}
+
+// The same, for the person in a suggestion. It's refused if the candidate has since removed that.
+export mutation ask_suggested(
+  user: User,
+  edit db: State,
+  edit tx: Tx,
+  about: Seen<Entry>,
+  suggestion_id: Text,
+) -> Text {
+  suggestion = access.suggestion_of_recruiter(db, user, suggestion_id)
+  make_request(user, edit db, edit tx, about, suggestion.person)
+}
+
+fn make_request(
+  user: User,
+  edit db: State,
+  edit tx: Tx,
+  about: Seen<Entry>,
+  referee: Contact,
+) -> Text {
   position_id = about.value.id
   (own, position) = access.position_of_recruiter(db, user, position_id)
   rows.refuse_if_closed(own.check.is_closed)

@@ -1,5 +1,6 @@
 import calls { Edit, Seen }
-import server/scenarios { checkpoint }
+import test_tabs { css }
+import server/scenarios { becomes_true, checkpoint }
 import ../share/words { contact }
 import ./account { joined, signed_in }
 import ./history { Entry, job }
@@ -116,5 +117,80 @@ test "suggestions are no correction, stay through an edit, and go with their pos
     career.close()
     rita.send(Server.checks.delete(id))
     expect scenarios.stored_rows("suggestions").is_empty()
+  })
+}
+
+test "asking someone without typing follows all the rules for asking" {
+  play(() => {
+    (career, since) = (drafted_career(), checkpoint())
+    acme = career.acme
+    [bo, cy, di] = ["Bo", "Cy", "Di"].map(name => career.suggest(acme, name)) else never
+    expect career.ask_suggested(acme, bo) fails e
+      and e.message == "Wait for Ann to send their history."
+    career.send()
+    for other in [career.ann, signed_in("admin")] {
+      expect other.send(Server.requests.ask_suggested(Seen.of(acme), bo)) fails e
+        and e.kind is :forbidden | :not_found
+    }
+
+    expect career.ask_suggested(Entry { ..acme, job: career.cook.job }, bo) fails e
+      and e.code == "changed_elsewhere"
+    to_bo = career.ask_suggested(acme, bo)
+    expect notices_to("Bo", since).size == 1
+    expect career.ask_suggested(acme, bo) fails e
+      and e.message == "You've already asked them about this position."
+    career.rita.send(Server.requests.withdraw(to_bo))
+    _ = career.ask_suggested(acme, bo)
+
+    career.ann.send(Server.suggestions.remove(cy))
+    expect career.ask_suggested(acme, cy) fails e
+      and e.message == "That suggestion has been removed."
+    for number in 2..=10 { _ = career.ask(acme, "Referee{number}") }
+    expect career.ask_suggested(acme, di) fails e
+      and e.message == "A position can have up to 10 referees."
+    career.close()
+    expect career.ask_suggested(acme, di) fails e and e.message.contains("has been closed")
+  })
+}
+
+// ## Through the page
+
+test "a candidate suggests people on the page, and the recruiter asks one with a click"
+    with test_tabs {
+  play(() => {
+    career = sent_career()
+    hers = career.ann.open_tab("/history/{career.id}")
+    expect hers.count(css(".leads p", text: "You haven't suggested anyone.")) == 3
+    for (name, relationship) in [
+      ("Bo", "Boss"), ("Cy", "Colleague"), ("Di", "Boss"), ("Rita", "Boss"),
+    ] {
+      hers.click("Suggest someone for Analyst at Acme")
+      hers.type("Their name", name)
+      hers.type("Their email", "{name}@example.com")
+      hers.click(relationship)
+      hers.click("Suggest")
+    }
+
+    expect hers.texts(css(".field-error")) == ["Your recruiter can't be your referee."]
+    hers.click("Cancel")
+    hers.click("Remove Di from Analyst at Acme")
+    listed: List<Text> = ["Bo", "Boss · bo@example.com", "Cy", "Colleague · cy@example.com"]
+    under_acme = "[aria-label$='Analyst at Acme'] .suggestion"
+    expect hers.texts(css("{under_acme} :is(strong, small)")) == listed
+
+    report = career.rita.open_tab("/checks/{career.id}")
+    expect report.texts(css("{under_acme} :is(strong, small)")) == listed
+    expect report.count(css(".suggestion")) == 2
+    report.click("Ask Bo about Analyst at Acme")
+    expect report.texts(css(".replies strong")) == ["Bo"]
+    actions = css(".suggestion > :last-child")
+    expect report.texts(actions) == ["Asked", "Ask"]
+    expect becomes_true(5s, () => hers.texts(actions) == ["Asked", "Remove"])
+
+    career.close()
+    for tab in [hers, report] {
+      expect becomes_true(5s, () => tab.count(css(".leads button")) == 0)
+      expect tab.count(css(".suggestion")) == 2
+    }
   })
 }

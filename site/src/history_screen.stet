@@ -5,6 +5,7 @@ import icons { Icon }
 import widgets/dialog
 import ../../src/history { Entry, History, Referee }
 import ./layout { ReadingPage }
+import ./own_leads { OwnLeads }
 import ./position_dialogs { AddPosition, EditPosition }
 
 view HistoryScreen(id: Text) at "/history/{id}" in ReadingPage {
@@ -41,6 +42,7 @@ view HistoryScreen(id: Text) at "/history/{id}" in ReadingPage {
     </ul>
   </section>
   if @own.may_edit and not @own.entries.is_empty() { <SendButton check_id={id} own={@own}/> }
+  if not @own.entries.is_empty() { <OwnLeads own={@own}/> }
   if not @own.may_edit or not @own.referees.is_empty() { <Referees referees={@own.referees}/> }
   if @is_adding {
     <AddPosition check_id={id} on.close={@is_adding = false}/>

@@ -4,13 +4,21 @@ import locale
 import widgets/dialog
 import widgets/toasts
 import ../../share/months { length_label }
+import ../../src/leads { Leads }
 import ../../src/reminders
 import ../../src/report { PositionReport, RefereeReport }
 import ../../src/requests
 import ./ask_dialog { AskButton }
+import ./leads_report { Suggestions }
 import ./rating { RatingDots }
 
-pub view PositionSection(position: PositionReport, is_open: Bool, may_ask: Bool) {
+pub view PositionSection(
+  candidate: Str,
+  position: PositionReport,
+  found: Leads,
+  is_open: Bool,
+  may_ask: Bool,
+) {
   job = position.entry.job
 
   <section aria-label="{job.title} at {job.employer}">
@@ -25,13 +33,16 @@ pub view PositionSection(position: PositionReport, is_open: Bool, may_ask: Bool)
     </header>
     <div class="details">
       <Findings position={position}/>
-      if position.referees.is_empty() {
-        <p class="empty">"Nobody has been asked about this position."</p>
-      } else {
-        <ul class="replies">
-          for referee in position.referees { <RefereeCard referee={referee} is_open={is_open}/> }
-        </ul>
-      }
+      <div class="stack">
+        if position.referees.is_empty() {
+          <p class="empty">"Nobody has been asked about this position."</p>
+        } else {
+          <ul class="replies">
+            for referee in position.referees { <RefereeCard referee={referee} is_open={is_open}/> }
+          </ul>
+        }
+        <Suggestions candidate={candidate} entry={position.entry} found={found} may_ask={may_ask}/>
+      </div>
     </div>
   </section>
 }
