@@ -336,12 +336,14 @@ test "a correction that wipes out a gap and a disagreement is in the report" wit
   play(() => {
     scene = disputed()
     tab = scene.rita.open_tab("/checks/{scene.id}")
-    expect tab.is_visible("36 of 54 months, 0 by a boss") and tab.count(css(".dispute")) == 1
+    expect tab.is_visible("36 of 54 months, 0 by a boss, 36 independently")
+      and tab.count(css(".dispute")) == 1
     expect not tab.screen().contains("The history was changed")
 
     cut_out_bad_months(scene)
     tab.reload()
-    expect tab.is_visible("34 of 34 months, 0 by a boss") and tab.count(css(".dispute")) == 0
+    expect tab.is_visible("34 of 34 months, 0 by a boss, 34 independently")
+      and tab.count(css(".dispute")) == 0
     expect tab.screen().contains("The history was changed")
     expect tab.screen().contains("Analyst at Acme, Jan 2018 – Dec 2021")
     expect tab.screen().contains("Clerk at Birch, Jan 2022 – Jun 2022")
@@ -368,7 +370,10 @@ test "the page lists each correction, and follows the changes that aren't sent y
     add(scene, cedar())
     second = "Changed from Analyst at Acme, Jan 2018 – Oct 2020"
       + " into Analyst at Acme, Jan 2018 – Dec 2021 Added Cook at Cedar, Jan 2023 – Dec 2023"
-    expect scenarios.becomes_true(5s, () => tab.is_visible("36 of 60 months, 0 by a boss"))
+    expect scenarios.becomes_true(
+      5s,
+      () => tab.is_visible("36 of 60 months, 0 by a boss, 36 independently"),
+    )
     expect corrections_on(tab) == "{first} Not yet sent {second}"
     expect tab.is_visible("See 1 correction, and changes not yet sent")
 

@@ -3,8 +3,10 @@ import calls { Seen }
 import server/scenarios { TestClient }
 import ../share/months { dates }
 import ../share/words { contact }
+import ./account { joined }
 import ./checks { opened }
 import ./history { Entry, History, send_history }
+import ./references { giving, reference }
 import ./report { Report }
 import ./requests
 import ./rows { Job }
@@ -34,6 +36,18 @@ pub fn drafted_career() -> Career {
 pub fn sent_career() -> Career {
   career = drafted_career()
   career.send()
+  career
+}
+
+// Acme has two references. Bo, whom Ann suggested, covers 24 months as a boss. Cy, whom she didn't,
+// covers 12 as a colleague, and they share 6.
+pub fn referenced_career() -> Career {
+  career = drafted_career()
+  bo = career.suggest(career.acme, "Bo", relationship: :boss)
+  career.send()
+  (to_bo, to_cy) = (career.ask_suggested(career.acme, bo), career.ask(career.acme, "Cy"))
+  _ = joined("Bo").send(giving(to_bo, reference("2018-01", "2019-12", 5, relationship: :boss)))
+  _ = joined("Cy").send(giving(to_cy, reference("2019-07", "2020-06", 4)))
   career
 }
 
@@ -71,4 +85,9 @@ pub fn Career.leads(self, entry: Entry) -> Leads {
 
 pub fn Career.suggested(self, entry: Entry) -> List<Text> {
   @leads(entry).suggestions.map(it => Text(it.person.name))
+}
+
+// The months covered, worked, covered by a boss and covered independently.
+pub fn figures(found: Report) -> (Int, Int, Int, Int) {
+  (found.coverage.covered, found.coverage.worked, found.covered_by_boss, found.covered_independently)
 }

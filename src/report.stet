@@ -3,7 +3,6 @@ part proofs/report
 
 import server/backend { User }
 import ../share/coverage { Coverage, Opinion, Tenure }
-import ../share/ratings { Relationship }
 import ../share/words { Contact }
 import ./access { AsRecruiter, Reply }
 import ./corrections { Correction }
@@ -11,7 +10,7 @@ import ./findings { Dispute, Mismatch, Statement }
 import ./history { Entry }
 import ./leads { Leads }
 import ./report_spec
-import ./rows { HistoryStatus }
+import ./rows { HistoryStatus, Origin }
 import ./state { State }
 
 // `id` is the request's.
@@ -20,6 +19,7 @@ pub data RefereeReport {
   contact: Contact,
   asked_at: Moment,
   reminded_at: Moment?,
+  origin: Origin?,
   reply: Reply,
 }
 
@@ -41,18 +41,31 @@ pub data Report {
   covered_by_boss: Int,
   asked: Int,
   answered: Int,
+  covered_independently: Int = 0,
   corrections: List<Correction> = [],
   leads: Map<Text, Leads> = Map(),  // by position id
 }
+
+// Whose word counts toward a figure.
+pub type Counted = everyone | bosses | independents
 
 export query get(user: User, db: State, id: Text) -> Report {
   claim if succeeds { access.runs_check(db, user, id) }
   claim if succeeds { report_spec.is_report_on(result, db, id) }
   claim if succeeds { report_spec.has_all_that_was_sent(result, db, id) }
+  claim if succeeds {
+    result.covered_independently == report_spec.covered_by(result, :independents)
+  }
+
+  claim if succeeds { result.covered_independently <= result.coverage.covered }
 
   own = access.as_recruiter(db, user, id)
+  found = of_check(db, user, own)
+  independently = coverage_by(found.positions, :independents)
+  proof some_cover_a_part(found.coverage, independently, found.positions, :independents)
   Report {
-    ..of_check(db, user, own),
+    ..found,
+    covered_independently: independently.covered,
     corrections: corrections.list(own.sendings(db), db.jobs_in(id), own.check.history is :sent),
     leads: leads.in_check(db, id),
   }
@@ -80,9 +93,9 @@ pub fn of_check(db: State, user: User, own: AsRecruiter) -> Report {
 
   positions = positions_of(db, user, own)
   referees = positions.flat_map(position => position.referees)
-  (whole, by_boss) = (coverage_by(positions, Relationship.all), coverage_by(positions, [:boss]))
+  (whole, by_boss) = (coverage_by(positions, :everyone), coverage_by(positions, :bosses))
   proof disputes_add_up(whole, positions)
-  proof bosses_cover_a_part(whole, by_boss, positions)
+  proof some_cover_a_part(whole, by_boss, positions, :bosses)
   prove referees.size == positions.sum(it => it.referees.size)
   prove referees.count(referee => referee.reply.reference() is not none)
     == positions.sum(it => it.referees.count(one => one.reply is :given(_, _)))
@@ -132,6 +145,7 @@ fn referees_of(db: State, user: User, own: AsRecruiter, position_id: Str) -> Lis
     contact: request.referee,
     asked_at: request.asked_at,
     reminded_at: request.reminded_at,
+    origin: request.origin,
     reply: access.reply_to(db, user, id),
   })
 }
@@ -141,7 +155,7 @@ fn of_position(entry: Entry, referees: [RefereeReport]) -> PositionReport {
   claim report_spec.is_worked_out(result)
 
   period = entry.job.dates.period()
-  statements = statements_by(referees, Relationship.all)
+  statements = statements_by(referees, :everyone)
   tenures = [tenure(entry, statements)]
   found = PositionReport {
     entry,
@@ -151,16 +165,16 @@ fn of_position(entry: Entry, referees: [RefereeReport]) -> PositionReport {
     mismatches: findings.mismatches(period, statements),
   }
 
-  proof same_months(tenures, [found], Relationship.all)
+  proof same_months(tenures, [found], :everyone)
   proof findings.disputes_match_timeline(found.disputes, tenures[0], statements)
   found
 }
 
-fn coverage_by(positions: [PositionReport], relationships: [Relationship]) -> Coverage {
-  claim report_spec.is_coverage_of(result, positions, relationships)
+fn coverage_by(positions: [PositionReport], counted: Counted) -> Coverage {
+  claim report_spec.is_coverage_of(result, positions, counted)
 
-  tenures = positions.map(it => tenure(it.entry, statements_by(it.referees, relationships)))
-  proof same_months(tenures, positions, relationships)
+  tenures = positions.map(it => tenure(it.entry, statements_by(it.referees, counted)))
+  proof same_months(tenures, positions, counted)
   coverage.of_history(tenures)
 }
 
@@ -168,12 +182,13 @@ fn tenure(entry: Entry, statements: [Statement]) -> Tenure {
   Tenure { period: entry.job.dates.period(), opinions: statements.map(it => it.opinion) }
 }
 
-fn statements_by(referees: [RefereeReport], relationships: [Relationship]) -> List<Statement> {
-  claim result == report_spec.statements_of(referees, relationships)
+fn statements_by(referees: [RefereeReport], counted: Counted) -> List<Statement> {
+  claim result == report_spec.statements_of(referees, counted)
 
   referees.filter_map(referee => {
     reference = try referee.reply.reference()
-    if not relationships.has(reference.relationship) { return none }
+    if counted is :bosses and reference.relationship is not :boss { return none }
+    if counted is :independents and referee.origin != :independent { return none }
     opinion = Opinion { period: reference.dates.period(), rating: reference.rating }
     some(Statement { name: referee.contact.name, opinion })
   })

@@ -88,8 +88,14 @@ test "the totals and the timeline match what was worked out by hand" with test_t
     scene = under_way()
     tab = scene.rita.open_tab("/checks/{scene.id}")
     expect tab.texts(css(".stats dd")) == [
-      "67%", "88 of 130 months, 82 by a boss", "42 months", "Longest: Sep 2015 – Aug 2017", "1",
-      "Ratings two or more points apart", "4", "of 6 asked for",
+      "67%",
+      "88 of 130 months, 82 by a boss, 88 independently",
+      "42 months",
+      "Longest: Sep 2015 – Aug 2017",
+      "1",
+      "Ratings two or more points apart",
+      "4",
+      "of 6 asked for",
     ]
     expect tab.texts(css(".share"))
       == ["88 of 130 months", "48 of 57 months", "40 of 52 months", "0 of 24 months"]

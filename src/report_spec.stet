@@ -1,18 +1,16 @@
 // What it means for a report to be right. These only serve the claims in report.stet.
 import ../share/coverage { Coverage, Opinion, is_marked }
-import ../share/ratings { Relationship }
 import ./access
 import ./findings { Statement }
-import ./report { PositionReport, RefereeReport, Report }
+import ./report { Counted, PositionReport, RefereeReport, Report }
 import ./state { State }
 
 pub spec fn is_report_on(found: Report, db: State, check_id: Str) -> Bool {
   positions = found.positions
   are_saved_positions(positions, db, check_id)
-    and is_coverage_of(found.coverage, positions, Relationship.all)
+    and is_coverage_of(found.coverage, positions, :everyone)
     and (every it in positions { is_worked_out(it) })
-    and found.covered_by_boss
-      == months_of(found.coverage).count(month => is_covered(positions, [:boss], month))
+    and found.covered_by_boss == covered_by(found, :bosses)
     and found.asked == positions.sum(it => it.referees.size)
     and found.answered == positions.sum(it => it.referees.count(one => one.reply is :given(_, _)))
 }
@@ -47,6 +45,7 @@ pub spec fn are_saved_referees(
   (every it in referees {
     access.is_about(db, it.id, check_id, position_id)
       and db.requests.row(it.id)?.referee == it.contact
+      and db.requests.row(it.id)?.origin == it.origin
       and access.saved_reply(db, it.id) == it.reply
   })
     and (every id: Text {
@@ -73,7 +72,14 @@ pub spec fn has_all_that_was_sent(found: Report, db: State, check_id: Str) -> Bo
 }
 
 // ## Its months are right
-// `counted` says whose word counts: that of bosses, of colleagues or of both.
+
+pub spec fn is_counted(referee: RefereeReport, counted: Counted) -> Bool {
+  match counted {
+    :everyone => true
+    :bosses => referee.reply is :given(reference, _) and reference.relationship == :boss
+    :independents => referee.origin == :independent
+  }
+}
 
 spec fn was_held(position: PositionReport, month: Int) -> Bool {
   held = position.entry.job.dates.period()
@@ -81,10 +87,10 @@ spec fn was_held(position: PositionReport, month: Int) -> Bool {
 }
 
 // The rating that a referee gives a month, if it's inside the dates that they stated.
-pub spec fn rating_of(referee: RefereeReport, counted: [Relationship], month: Int) -> Int? {
+pub spec fn rating_of(referee: RefereeReport, counted: Counted, month: Int) -> Int? {
   :given(reference, _) = referee.reply else return none
   stated = reference.dates.period()
-  if counted.has(reference.relationship) and stated.first <= month <= stated.last {
+  if is_counted(referee, counted) and stated.first <= month <= stated.last {
     some(reference.rating)
   } else {
     none
@@ -100,14 +106,14 @@ pub spec fn is_worked(positions: [PositionReport], month: Int) -> Bool {
   any position in positions { was_held(position, month) }
 }
 
-pub spec fn is_covered(positions: [PositionReport], counted: [Relationship], month: Int) -> Bool {
+pub spec fn is_covered(positions: [PositionReport], counted: Counted, month: Int) -> Bool {
   any position in positions {
     was_held(position, month)
       and any referee in position.referees { rating_of(referee, counted, month) is not none }
   }
 }
 
-pub spec fn is_disputed(positions: [PositionReport], counted: [Relationship], month: Int) -> Bool {
+pub spec fn is_disputed(positions: [PositionReport], counted: Counted, month: Int) -> Bool {
   any position in positions {
     was_held(position, month) and any one in position.referees {
       any other in position.referees {
@@ -124,12 +130,12 @@ pub spec fn months_of(shown: Coverage) -> [Int] {
   if shown.period is some(all) { range_list(all.first, all.last + 1) } else { [] }
 }
 
+pub spec fn covered_by(found: Report, counted: Counted) -> Int {
+  months_of(found.coverage).count(month => is_covered(found.positions, counted, month))
+}
+
 // Whether these are the timeline and the totals of those positions.
-pub spec fn is_coverage_of(
-  shown: Coverage,
-  positions: [PositionReport],
-  counted: [Relationship],
-) -> Bool {
+pub spec fn is_coverage_of(shown: Coverage, positions: [PositionReport], counted: Counted) -> Bool {
   shown.worked == months_of(shown).count(month => is_worked(positions, month))
     and shown.covered == months_of(shown).count(month => is_covered(positions, counted, month))
     and coverage.are_consecutive(shown.stretches)
@@ -139,7 +145,7 @@ pub spec fn is_coverage_of(
 pub spec fn shows_month(
   shown: Coverage,
   positions: [PositionReport],
-  counted: [Relationship],
+  counted: Counted,
   month: Int,
 ) -> Bool {
   (in_career, worked) = (is_in_career(positions, month), is_worked(positions, month))
@@ -156,8 +162,8 @@ pub spec fn shows_month(
 
 pub spec fn is_worked_out(position: PositionReport) -> Bool {
   (held, statements) =
-    (position.entry.job.dates.period(), statements_of(position.referees, Relationship.all))
-  is_coverage_of(position.coverage, [position], Relationship.all)
+    (position.entry.job.dates.period(), statements_of(position.referees, :everyone))
+  is_coverage_of(position.coverage, [position], :everyone)
     and findings.are_disputes(position.disputes, held, statements)
     and findings.are_mismatches(position.mismatches, held, statements)
     and every month: Int {
@@ -170,9 +176,9 @@ pub spec fn lists_dispute(position: PositionReport, month: Int) -> Bool {
 }
 
 // One for each reference, under its own referee's name.
-pub spec fn statements_of(referees: [RefereeReport], counted: [Relationship]) -> [Statement] {
+pub spec fn statements_of(referees: [RefereeReport], counted: Counted) -> [Statement] {
   referees.filter_map(referee => match referee.reply {
-    :given(reference, _) if counted.has(reference.relationship) => some(Statement {
+    :given(reference, _) if is_counted(referee, counted) => some(Statement {
       name: referee.contact.name,
       opinion: Opinion { period: reference.dates.period(), rating: reference.rating },
     })

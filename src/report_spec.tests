@@ -3,7 +3,7 @@
 import calls { Edit, Seen }
 import server/scenarios { TestClient }
 import ../share/months { Dates }
-import ../share/ratings { Rating }
+import ../share/ratings { Rating, Relationship }
 import ../share/words { contact }
 import ./checks { opened }
 import ./corrections { Changed, Correction }

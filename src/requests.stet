@@ -5,7 +5,7 @@ import ../share/words { Contact }
 import ./access
 import ./history { Entry }
 import ./notices
-import ./rows { Request }
+import ./rows { Origin, Request }
 import ./state { State }
 
 const max_referees = 10
@@ -52,8 +52,10 @@ fn make_request(
     fail calls.invalid(reason, field: "referee.email")
   }
 
+  is_suggested = not db.where_suggested(own.id, referee.email).is_empty()
+  origin: Origin = if is_suggested { :suggested } else { :independent }
   id = tx.new_id()
-  db.requests.insert(id, Request { check_id: own.id, position_id, referee, asked_at: tx.now })
+  db.requests.insert(id, Request { check_id: own.id, position_id, referee, asked_at: tx.now, origin })
   notices.queue(edit tx, :reference_wanted(id))
   id
 }

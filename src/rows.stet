@@ -86,6 +86,9 @@ pub SuggestionIndexes is store.Indexes<Text, Suggestion> {
 
 // ## Referees
 
+// Whether an address was suggested anywhere in the check when it was asked.
+pub type Origin = suggested | independent
+
 // A recruiter has asked one referee about one position. The candidate is shown these, so what the
 // referee says is kept in other tables.
 pub data Request {
@@ -94,6 +97,7 @@ pub data Request {
   referee: Contact,
   asked_at: Moment,
   reminded_at: Moment? = none,
+  origin: Origin? = none,  // This is none in a request from before there were suggestions.
 }
 
 pub data RequestIndexes {

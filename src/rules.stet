@@ -226,6 +226,15 @@ pub fn requests_are_fixed(before: State, after: State) -> Bool {
   })
 }
 
+pub fn marks_are_true(before: State, after: State) -> Bool {
+  after.requests.all_changes(before.requests, (_, old_request, new_request) => {
+    now = new_request else return true
+    if old_request is some(was) { return now.origin == was.origin }
+    is_suggested = not before.where_suggested(now.check_id, now.referee.email).is_empty()
+    if is_suggested { now.origin == :suggested } else { now.origin == :independent }
+  })
+}
+
 // ## Replies
 
 pub fn written_by_referee(before: State, after: State, tx: Tx) -> Bool {

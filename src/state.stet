@@ -55,6 +55,21 @@ pub fn State.has_request(self, position_id: Str, email: Email) -> Bool {
   about_it.any(it => it.referee.email == email)
 }
 
+// The ids of the positions that an address is suggested for in a check.
+pub fn State.where_suggested(self, check_id: Str, email: Email) -> List<Text> {
+  claim every position_id: Text {
+    result.has(position_id) == (any id: Text {
+      @suggestions.row(id) is some(it)
+        and it.check_id == check_id
+        and it.position_id == position_id
+        and it.person.email == email
+    })
+  }
+
+  in_check = @suggestions.all_with_key(it => it.check, check_id).values()
+  in_check.filter(it => it.person.email == email).map(it => it.position_id)
+}
+
 pub fn State.has_reply(self, request_id: Str) -> Bool {
   claim result == (@references.row(request_id) is not none or @declines.row(request_id) is not none)
 
@@ -255,6 +270,12 @@ pub State is saved_state.Stored {
       rules.requests_are_fixed(before, after),
     )
     proved require kept_requests
+
+    kept_marks = tx.keeps_rule(
+      "a request is marked truly as it's made, and the mark never changes",
+      rules.marks_are_true(before, after),
+    )
+    proved require kept_marks
 
     kept_authors = tx.keeps_rule(
       "only the referee writes their reply",

@@ -58,6 +58,7 @@ fn request_to(name: Str) -> Request {
     position_id: "acme",
     referee: contact(name),
     asked_at: Moment.epoch(),
+    origin: :independent,
   }
 }
 
@@ -311,6 +312,20 @@ test "a request is never moved to another referee or position" {
   moved = each(request_to("Cy"), Request { ..request_to("Bo"), position_id: "birch" })
   expect broken_by("rita", asked_state(), db => db.requests.put("request", moved))
     == "a request is never moved to another referee or position"
+}
+
+test "a request is marked truly as it's made, and the mark never changes" {
+  rule = "a request is marked truly as it's made, and the mark never changes"
+  origin = each(some(rows.Origin.suggested), some(rows.Origin.independent), none)
+  for (before, right) in [
+    (sent_state(), rows.Origin.independent),
+    (with_suggestion(sent_state()), rows.Origin.suggested),
+    (with_suggestion(asked_state()), rows.Origin.independent),
+  ] {
+    marked = Request { ..request_to("Bo"), origin }
+    expect broken_by("rita", before, db => db.requests.put("request", marked))
+      == if origin == right { "" } else { rule }
+  }
 }
 
 test "only the referee writes their reply" {

@@ -5,12 +5,14 @@ import ../share/words { contact }
 import ./account { joined, signed_in }
 import ./history { Entry, job }
 import ./inbox
-import ./leads { Career, Suggested, drafted_career, sent_career }
+import ./leads { Career, Suggested, drafted_career, figures, referenced_career, sent_career }
 import ./main { play }
 import ./notices { notices_to }
 import ./people { invited }
 import ./checks
-import ./references
+import ./overview
+import ./references { giving, reference }
+import ./report { Report }
 import ./requests
 
 with scenarios
@@ -153,7 +155,75 @@ test "asking someone without typing follows all the rules for asking" {
   })
 }
 
+// ## Marks
+
+fn marks(found: Report) -> List<Text> {
+  referees = found.positions.flat_map(it => it.referees)
+  referees.map(it => "{it.contact.name} {it.origin?.name else "unmarked"}")
+}
+
+test "a request is marked by what was suggested anywhere in the check when it was made" {
+  play(() => {
+    career = referenced_career()
+    expect figures(career.report()) == (30, 72, 24, 12)
+    (cy, di) = (career.suggest(career.cook, "Cy"), career.suggest(career.cook, "Di"))
+    expect marks(career.report()) == ["Bo suggested", "Cy independent"]
+    expect career.report().corrections.is_empty()
+
+    to_di = career.ask(career.acme, "DI")
+    _ = joined("Di").send(giving(to_di, reference("2020-07", "2020-12", 4)))
+    expect figures(career.report()) == (36, 72, 24, 12)
+    career.ann.send(Server.suggestions.remove(di))
+    expect marks(career.report()) == ["Bo suggested", "Cy independent", "DI suggested"]
+    expect figures(career.report()) == (36, 72, 24, 12)
+
+    for _ in 0..2 {
+      to_cy = career.ask_suggested(career.cook, cy)
+      expect marks(career.report())[0] == "Cy suggested"
+      career.rita.send(Server.requests.withdraw(to_cy))
+    }
+
+    career.ann.send(Server.suggestions.remove(cy))
+    _ = career.ask(career.cook, "Cy")
+    expect marks(career.report())[0] == "Cy independent"
+  })
+}
+
+// The DATA folder of a scene that ran on the last build that had no suggestions. Ann has sent Acme,
+// from 2018 to 2020, and Bo has spoken for the first two years as her boss.
+const old_data = embed "before_suggestions/"
+
+test "in older data, a request has no mark, and covers nothing independently" with test_tabs {
+  play(() => {
+    scenarios.kill()
+    for (name, contents) in old_data { scenarios.write_file("old/{name}", contents) }
+    scenarios.start(["DATA=old"])
+    scenarios.wait(25h)  // Every scene uses the same idempotency keys, so let that one's expire.
+    (rita, ann) = (signed_in("Rita"), signed_in("Ann"))
+    id = copy rita.send(Server.overview.get(false)).summaries[0].id
+    found = rita.send(Server.report.get(id))
+    expect figures(found) == (24, 36, 24, 0) and marks(found) == ["Bo unmarked"]
+
+    acme = found.positions[0].entry
+    di = ann.send(Server.suggestions.add(acme.id, contact("Di"), :colleague))
+    _ = rita.send(Server.requests.ask_suggested(Seen.of(acme), di))
+    _ = rita.send(Server.requests.ask(Seen.of(acme), contact("Cy")))
+    expect rita.open_tab("/checks/{id}").texts(css(".replies :is(strong, .origin)"))
+      == ["Bo", "Di", "Suggested by Ann", "Cy", "Independent"]
+  })
+}
+
 // ## Through the page
+
+test "the report gives each mark, and the months that are covered independently" with test_tabs {
+  play(() => {
+    career = referenced_career()
+    tab = career.rita.open_tab("/checks/{career.id}")
+    expect tab.is_visible("30 of 72 months, 24 by a boss, 12 independently")
+    expect tab.texts(css(".replies :is(strong, .origin)"))
+      == ["Bo", "Suggested by Ann", "Cy", "Independent"]
+  })
+}
 
 test "a candidate suggests people on the page, and the recruiter asks one with a click"
     with test_tabs {

@@ -38,7 +38,7 @@ pub view PositionSection(
           <p class="empty">"Nobody has been asked about this position."</p>
         } else {
           <ul class="replies">
-            for referee in position.referees { <RefereeCard referee={referee} is_open={is_open}/> }
+            for referee in position.referees { <RefereeCard candidate={candidate} referee={referee} is_open={is_open}/> }
           </ul>
         }
         <Suggestions candidate={candidate} entry={position.entry} found={found} may_ask={may_ask}/>
@@ -78,11 +78,16 @@ view Findings(position: PositionReport) {
   </ul>
 }
 
-view RefereeCard(referee: RefereeReport, is_open: Bool) {
+view RefereeCard(candidate: Str, referee: RefereeReport, is_open: Bool) {
   <li class="card">
     <div class="who">
       <Avatar name={referee.contact.name}/>
       <div><strong>{referee.contact.name}</strong><small>"{referee.contact.email}"</small></div>
+      if referee.origin is some(origin) {
+        <small class="origin">
+          if origin is :suggested { "Suggested by {candidate}" } else { "Independent" }
+        </small>
+      }
       match referee.reply {
         :waiting => <span class="badge">"No reply yet"</span>
         :declined(_) => <span class="badge warning">"Declined"</span>

@@ -76,7 +76,7 @@ view Totals(found: Report) {
       <dt>"Covered"</dt>
       <dd>"{whole.percent()}%"</dd>
       <dd>
-        "{whole.covered} of {whole.worked.with_noun("month", "months")}, {found.covered_by_boss} by a boss"
+        "{whole.covered} of {whole.worked.with_noun("month", "months")}, {found.covered_by_boss} by a boss, {found.covered_independently} independently"
       </dd>
     </div>
     <div>
