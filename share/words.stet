@@ -9,6 +9,11 @@ pub type Comment = Text where it.char_count() <= 4_000, "Keep it to 4,000 charac
 // Someone who may not have an account yet.
 pub data Contact { name: Name, email: Email }
 
+// The report says this of a position on hold, and the server refuses with it.
+pub fn hold_message(candidate: Str, employer: Str) -> Text {
+  "{candidate} has asked you not to contact anyone at {employer} yet."
+}
+
 // Names and titles go in the subjects of emails, where a line break has no place.
 fn is_one_line(text: Str) -> Bool {
   not text.is_blank() and text.char_count() <= 100 and text.bytes.all(byte => byte >= ' ')

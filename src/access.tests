@@ -6,6 +6,7 @@ import ../share/words { contact }
 import ./account { joined, signed_in }
 import ./checks
 import ./history { Entry, job, send_history }
+import ./holds
 import ./main { play }
 import ./people { id_of, invited }
 import ./references { giving, reference }
@@ -28,7 +29,7 @@ test "each route keeps checks apart" {
 // What a member may use follows `except`, so that a route that's added later is refused too.
 const only_for_recruiters = """
   /_calls/* except /_calls/account/* /_calls/history/* /_calls/inbox/* /_calls/references/*
-  /_calls/reset/* /_calls/session /_calls/sign_out /_calls/suggestions/*
+  /_calls/reset/* /_calls/session /_calls/sign_out /_calls/suggestions/* /_calls/holds/*
   """
 
 // This is called twice on one server.
@@ -89,6 +90,7 @@ fn use_each_route(name: Str, recruiter: TestClient, candidate: TestClient, refer
 
   Scene { id, entry, .. } = begin_check(name, recruiter, candidate)
   _ = candidate.send(Server.history.add(id, entry.job))
+  candidate.send(Server.holds.set_ticked(entry.id, true))
   _ = candidate.send(Server.history.get(id))
   _ = candidate.send(Server.history.update(entry.id, Edit.of(entry.job, entry.job)))
   candidate.send(Server.history.remove(Seen.of(entry)))
@@ -254,6 +256,10 @@ fn send_writes(scene: Scene, outsiders: [TestClient], request_ids: [Text]) {
     _ = outsider.post_call(Server.requests.ask(Seen.of(entry), contact("Bo")))
     for name in ["Bo", "Zed"] {
       _ = outsider.post_call(Server.suggestions.add(entry.id, contact(name), :boss))
+    }
+
+    for is_ticked in [true, false] {
+      _ = outsider.post_call(Server.holds.set_ticked(entry.id, is_ticked))
     }
 
     _ = outsider.post_call(Server.history.remove(Seen.of(entry)))

@@ -45,11 +45,12 @@ export mutation set_closed(user: User, edit db: State, id: Text, is_closed: Bool
 }
 
 export mutation delete(user: User, edit db: State, id: Text) {
-  // Its positions, its suggestions, its requests and their replies all go with it.
+  // Its positions go with it, and so does all that's about them.
   claim if succeeds {
     db.checks.row(id) is none and every key: Text {
       db.positions.row(key)?.check_id != id
         and db.suggestions.row(key)?.check_id != id
+        and db.ticks.row((id, key)) is none
         and db.requests.row(key)?.check_id != id
         and ((old db).requests.row(key)?.check_id != id or not db.has_reply(key))
     }
@@ -72,6 +73,7 @@ export mutation delete(user: User, edit db: State, id: Text) {
   remove_all(edit db.requests, request_ids)
   remove_all(edit db.suggestions, suggestion_ids)
   remove_all(edit db.positions, position_ids)
+  _ = db.ticks.remove_range(:under(id))
   _ = db.sendings.remove_range(:under(id))
   db.checks.remove(id)
 }

@@ -8,12 +8,20 @@ import ./state { State }
 pub data Suggested { key id: Text, person: Contact, relationship: Relationship, is_asked: Bool }
 
 // The suggestions are oldest first.
-pub data Leads { suggestions: List<Suggested> }
+pub data Leads { suggestions: List<Suggested>, is_ticked: Bool, is_on_hold: Bool }
 
 // By position id.
 pub fn in_check(db: State, check_id: Str) -> Map<Text, Leads> {
   position_ids = db.positions.all_with_key(it => it.check, check_id).keys()
-  Map.of(position_ids, id => (id, Leads { suggestions: suggested_for(db, id) }))
+  Map.of(position_ids, id => (id, of_position(db, check_id, id)))
+}
+
+fn of_position(db: State, check_id: Str, id: Str) -> Leads {
+  Leads {
+    suggestions: suggested_for(db, id),
+    is_ticked: db.ticks.has((check_id, id)),
+    is_on_hold: db.is_on_hold(id),
+  }
 }
 
 fn suggested_for(db: State, position_id: Str) -> List<Suggested> {

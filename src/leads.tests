@@ -6,6 +6,7 @@ import ../share/words { contact }
 import ./account { joined }
 import ./checks { opened }
 import ./history { Entry, History, send_history }
+import ./holds
 import ./references { giving, reference }
 import ./report { Report }
 import ./requests
@@ -76,6 +77,9 @@ pub fn Career.ask_suggested(self, entry: Entry, suggestion_id: Str) -> Text {
   @rita.send(Server.requests.ask_suggested(Seen.of(entry), suggestion_id))
 }
 
+pub fn Career.tick(self, entry: Entry) { @ann.send(Server.holds.set_ticked(entry.id, true)) }
+pub fn Career.untick(self, entry: Entry) { @ann.send(Server.holds.set_ticked(entry.id, false)) }
+
 // Ann and Rita have to be sent the same each time.
 pub fn Career.leads(self, entry: Entry) -> Leads {
   found = @report().leads
@@ -89,5 +93,10 @@ pub fn Career.suggested(self, entry: Entry) -> List<Text> {
 
 // The months covered, worked, covered by a boss and covered independently.
 pub fn figures(found: Report) -> (Int, Int, Int, Int) {
-  (found.coverage.covered, found.coverage.worked, found.covered_by_boss, found.covered_independently)
+  (
+    found.coverage.covered,
+    found.coverage.worked,
+    found.covered_by_boss,
+    found.covered_independently,
+  )
 }

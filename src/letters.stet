@@ -35,6 +35,9 @@ pub fn reference_wanted(db: State, request_id: Str) -> Letter? {
   saved = try db.checks.get(request.check_id)
   if saved.is_closed or db.has_reply(request_id) { return none }
 
+  // An email can wait for days if the relay is down, and a hold may have begun meanwhile.
+  if db.hold_against(request) is not none { return none }
+
   (recruiter, candidate) = (account.name_of(db, saved.recruiter_id), saved.candidate.name)
   position = try db.positions.get(request.position_id)
   Letter {

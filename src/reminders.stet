@@ -2,6 +2,7 @@
 import calls
 import server/backend { Tx, User }
 import ./access
+import ./holds
 import ./notices
 import ./rows { Check, Request }
 import ./state { State }
@@ -26,6 +27,7 @@ export mutation to_referee(user: User, edit db: State, edit tx: Tx, id: Text) {
     fail calls.invalid("{request.referee.name} has already replied.")
   }
 
+  holds.refuse_if_held(db, own, request)
   refuse_nagging(request.referee.name, request.reminded_at, tx.now)
 
   db.requests.put(id, Request { ..request, reminded_at: tx.now })

@@ -4,6 +4,7 @@ import server/backend { Tx, User }
 import ../share/words { Contact }
 import ./access
 import ./history { Entry }
+import ./holds
 import ./notices
 import ./rows { Origin, Request }
 import ./state { State }
@@ -54,8 +55,11 @@ fn make_request(
 
   is_suggested = not db.where_suggested(own.id, referee.email).is_empty()
   origin: Origin = if is_suggested { :suggested } else { :independent }
+  request = Request { check_id: own.id, position_id, referee, asked_at: tx.now, origin }
+  holds.refuse_if_held(db, own, request)
+
   id = tx.new_id()
-  db.requests.insert(id, Request { check_id: own.id, position_id, referee, asked_at: tx.now, origin })
+  db.requests.insert(id, request)
   notices.queue(edit tx, :reference_wanted(id))
   id
 }

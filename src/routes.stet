@@ -5,6 +5,7 @@ import ./account
 import ./account_mail
 import ./checks
 import ./history
+import ./holds
 import ./inbox
 import ./notices
 import ./overview
@@ -29,6 +30,7 @@ pub fn add(edit router: backend.Router) {
   account.add_routes(edit router)
   checks.add_routes(edit router)
   history.add_routes(edit router)
+  holds.add_routes(edit router)
   inbox.add_routes(edit router)
   overview.add_routes(edit router)
   people.add_routes(edit router)

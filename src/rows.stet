@@ -84,6 +84,9 @@ pub SuggestionIndexes is store.Indexes<Text, Suggestion> {
   }
 }
 
+// The candidate has ticked "Don't contact yet" on a position.
+pub data Tick {}
+
 // ## Referees
 
 // Whether an address was suggested anywhere in the check when it was asked.

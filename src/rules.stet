@@ -187,6 +187,23 @@ pub fn asked_suggestions_stay(before: State, after: State) -> Bool {
   })
 }
 
+// ## Holds
+
+// The rest of what makes a hold, its positions and its suggestions, is the candidate's too.
+pub fn ticked_by_candidate(before: State, after: State, tx: Tx) -> Bool {
+  after.ticks.all_changes(before.ticks, ((check_id, _), _, saved) => {
+    is_open_to_candidate(before, tx, check_id) or (saved is none and not after.checks.has(check_id))
+  })
+}
+
+// A reminder is an edit to its request.
+pub fn holds_are_respected(before: State, after: State) -> Bool {
+  after.requests.all_changes(before.requests, (_, _, saved) => {
+    request = saved else return true
+    before.hold_against(request) is none
+  })
+}
+
 // ## Referees
 
 pub fn asked_by_recruiter(before: State, after: State, tx: Tx) -> Bool {
@@ -290,6 +307,10 @@ pub fn new_rows_have_parents(before: State, after: State) -> Bool {
       row => (row.position_id, row.check_id),
       ids => after.positions.get(ids.0)?.check_id == ids.1,
     )
+    and after.ticks.all_changes(
+      before.ticks,
+      ((check_id, id), _, saved) => saved is none or after.positions.get(id)?.check_id == check_id,
+    )
     and after.sendings.all_changes(
       before.sendings,
       ((id, _), _, saved) => saved is none or after.checks.has(id),
@@ -311,12 +332,12 @@ pub fn nothing_is_left_behind(before: State, after: State) -> Bool {
       or (after.positions.count_by(it => it.check, id) == 0
         and after.sendings.count_under(id) == 0),
   )
-    and after.positions.all_changes(
-      before.positions,
-      (id, _, saved) => saved is not none
-        or (not after.is_asked_about(id)
-          and after.suggestions.count_by(it => it.position, id) == 0),
-    )
+    and after.positions.all_changes(before.positions, (id, old_position, new_position) => {
+      (some(was), none) = (old_position, new_position) else return true
+      not after.is_asked_about(id)
+        and after.suggestions.count_by(it => it.position, id) == 0
+        and not after.ticks.has((was.check_id, id))
+    })
     and after.requests.all_changes(
       before.requests,
       (id, _, saved) => saved is not none or not after.has_reply(id),

@@ -1,6 +1,7 @@
 // What the server saves, and the rules that it follows. Rows are held in memory, and each change is
 // synced to a log on disk before the reply is sent.
 import email { Email }
+import unicode
 import server/members
 import server/private_rows { Private }
 import server/saved_state
@@ -8,7 +9,7 @@ import server/store
 import ./roles { Role }
 import ./rows {
   Account, Check, CheckIndexes, Decline, GivenReference, Job, Position, PositionIndexes, Request,
-  RequestIndexes, Sending, Suggestion, SuggestionIndexes,
+  RequestIndexes, Sending, Suggestion, SuggestionIndexes, Tick,
 }
 import ./rules
 
@@ -18,6 +19,9 @@ pub type State {
   pub positions: store.Table<Text, Position, store.InMemory, PositionIndexes> = store.Table(),
   pub requests: store.Table<Text, Request, store.InMemory, RequestIndexes> = store.Table(),
   pub suggestions: store.Table<Text, Suggestion, store.InMemory, SuggestionIndexes> = store.Table(),
+
+  // The key is a check's id and a position's.
+  pub ticks: store.Table<(Text, Text), Tick> = store.Table(),
 
   // A sent history is fixed until it's sent back, so that's when it's copied here. The key is its
   // check's id and a number, which counts from 0.
@@ -68,6 +72,38 @@ pub fn State.where_suggested(self, check_id: Str, email: Email) -> List<Text> {
 
   in_check = @suggestions.all_with_key(it => it.check, check_id).values()
   in_check.filter(it => it.person.email == email).map(it => it.position_id)
+}
+
+// A hold is worked out from the ticks each time, so that it follows every edit to the history.
+pub fn State.is_on_hold(self, position_id: Str) -> Bool {
+  claim result
+    == (@positions.row(position_id) is some(own) and any id: Text {
+      @ticks.row((own.check_id, id)) is not none
+        and @positions.row(id) is some(ticked)
+        and unicode.name_key(ticked.job.employer) == unicode.name_key(own.job.employer)
+    })
+
+  position = @positions.get(position_id) else return false
+  employer = unicode.name_key(position.job.employer)
+  @ticks.all().under(position.check_id).keys().any(((_, id)) => {
+    @positions.get(id) is some(ticked) and unicode.name_key(ticked.job.employer) == employer
+  })
+}
+
+// Returns the employer whose hold forbids this request, and any reminder of it.
+pub fn State.hold_against(self, request: Request) -> Text? {
+  claim (result is none)
+    == (not @is_on_hold(request.position_id) and every id: Text {
+      if @suggestions.row(id) is some(it)
+          and it.check_id == request.check_id
+          and it.person.email == request.referee.email {
+        not @is_on_hold(it.position_id)
+      }
+    })
+
+  position_ids = [request.position_id] + @where_suggested(request.check_id, request.referee.email)
+  held = try position_ids.first_where(id => @is_on_hold(id))
+  @positions.get(held)?.job.employer
 }
 
 pub fn State.has_reply(self, request_id: Str) -> Bool {
@@ -148,6 +184,7 @@ pub State is saved_state.Stored {
       positions: _,
       requests: _,
       suggestions: _,
+      ticks: _,
       sendings: _,
       references: _,
       declines: _,
@@ -254,6 +291,18 @@ pub State is saved_state.Stored {
       rules.asked_suggestions_stay(before, after),
     )
     proved require kept_suggestions
+
+    kept_ticks = tx.keeps_rule(
+      "only the candidate ticks or unticks a position",
+      rules.ticked_by_candidate(before, after, tx),
+    )
+    proved require kept_ticks
+
+    kept_holds = tx.keeps_rule(
+      "no request or reminder is made against a hold",
+      rules.holds_are_respected(before, after),
+    )
+    proved require kept_holds
 
     kept_asking =
       tx.keeps_rule("only the recruiter asks referees", rules.asked_by_recruiter(before, after, tx))

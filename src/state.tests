@@ -295,6 +295,55 @@ test "a suggestion has a position, and goes with it" {
   expect broken_by("rita", with_suggestion(closed_state()), db => remove_rows(edit db)) == rule
 }
 
+// Ann has also ticked Acme.
+fn with_tick(take sample: State) -> State {
+  sample.ticks.insert(("check", "acme"), Tick {})
+  sample
+}
+
+test "only the candidate ticks or unticks a position" {
+  rule = "only the candidate ticks or unticks a position"
+  for (who, before, broken) in [
+    ("ann", sent_state(), ""),
+    ("ann", closed_state(), rule),
+    ("rita", sent_state(), rule),
+    ("admin", sent_state(), rule),
+    ("bo", asked_state(), rule),
+  ] {
+    expect broken_by(who, before, db => db.ticks.put(("check", "acme"), Tick {})) == broken
+    expect broken_by(who, with_tick(copy before), db => db.ticks.remove(("check", "acme")))
+      == broken
+  }
+}
+
+test "no request or reminder is made against a hold" {
+  rule = "no request or reminder is made against a hold"
+  reminded = Request { ..request_to("Bo"), reminded_at: Moment.epoch() }
+  var before = each(sent_state(), asked_state())
+  expect broken_by("rita", with_tick(copy before), db => db.requests.put("request", reminded))
+    == rule
+
+  before.ticks.insert(("check", "other"), Tick {})
+  for (employer, broken) in [("ACME", rule), ("Birch", "")] {
+    before.positions.put("other", position_at(employer))
+    expect broken_by("rita", before, db => db.requests.put("request", reminded)) == broken
+  }
+
+  before.suggestions.insert("suggestion", Suggestion {
+    ..suggestion_of("Bo"),
+    position_id: "other",
+  })
+
+  expect broken_by("rita", before, db => db.requests.put("request", reminded)) == rule
+}
+
+test "a tick has a position, and goes with it" {
+  expect broken_by("ann", sent_state(), db => db.ticks.put(("check", "elsewhere"), Tick {}))
+    == "every row belongs to a check"
+  expect broken_by("ann", with_tick(sample_state()), db => db.positions.remove("acme"))
+    == "nothing is left of what's deleted"
+}
+
 test "only the recruiter asks referees" {
   (rule, other) = ("only the recruiter asks referees", each("ann", "bo", "rob"))
   expect broken_by("rita", asked_state(), db => db.requests.put("new", request_to("Cy"))) == ""

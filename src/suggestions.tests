@@ -205,6 +205,7 @@ test "in older data, a request has no mark, and covers nothing independently" wi
     expect figures(found) == (24, 36, 24, 0) and marks(found) == ["Bo unmarked"]
 
     acme = found.positions[0].entry
+    expect not found.leads[acme.id].is_on_hold
     di = ann.send(Server.suggestions.add(acme.id, contact("Di"), :colleague))
     _ = rita.send(Server.requests.ask_suggested(Seen.of(acme), di))
     _ = rita.send(Server.requests.ask(Seen.of(acme), contact("Cy")))

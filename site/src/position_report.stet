@@ -38,7 +38,9 @@ pub view PositionSection(
           <p class="empty">"Nobody has been asked about this position."</p>
         } else {
           <ul class="replies">
-            for referee in position.referees { <RefereeCard candidate={candidate} referee={referee} is_open={is_open}/> }
+            for referee in position.referees {
+              <RefereeCard candidate={candidate} referee={referee} is_open={is_open}/>
+            }
           </ul>
         }
         <Suggestions candidate={candidate} entry={position.entry} found={found} may_ask={may_ask}/>

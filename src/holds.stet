@@ -1,0 +1,20 @@
+// A candidate keeps the recruiter away from an employer, who may not know that they're leaving.
+import calls
+import server/backend { User }
+import ../share/words
+import ./access
+import ./rows { Request, Tick }
+import ./state { State }
+
+export mutation set_ticked(user: User, edit db: State, position_id: Text, is_ticked: Bool) {
+  (own, _) = access.position_of_candidate(db, user, position_id)
+  rows.refuse_if_closed(own.check.is_closed)
+  key = (own.id, position_id)
+  if is_ticked { db.ticks.put(key, Tick {}) } else { db.ticks.remove(key) }
+}
+
+pub fn refuse_if_held(db: State, own: access.AsRecruiter, request: Request) {
+  if db.hold_against(request) is some(employer) {
+    fail calls.invalid(words.hold_message(own.check.candidate.name, employer))
+  }
+}

@@ -1,0 +1,140 @@
+import calls { Edit, Seen }
+import server/scenarios { checkpoint, wait }
+import ../share/words { contact }
+import ./account { joined, signed_in }
+import ./checks
+import ./history { Entry, job }
+import ./inbox
+import ./leads { Career, figures, referenced_career, sent_career }
+import ./main { play }
+import ./notices { notices_to }
+import ./references { giving, reference }
+import ./reminders
+import ./report { Report }
+import ./requests
+
+with scenarios
+
+const not_cedar = "Ann has asked you not to contact anyone at Cedar yet."
+
+// The title of each position that's on hold, latest first.
+fn on_hold(career: Career) -> List<Text> {
+  career.history().entries.filter(it => career.leads(it).is_on_hold).map(it => Text(it.job.title))
+}
+
+test "a tick holds its employer's positions and those suggested for them, and changes no figure" {
+  play(() => {
+    (career, since) = (referenced_career(), checkpoint())
+    Career { acme, cook, chef, .. } = career
+    (eli, before) = (career.suggest(cook, "Eli"), career.report())
+    career.tick(chef)
+    expect on_hold(career) == ["Chef", "Cook"] and not career.leads(cook).is_ticked
+    expect figures(career.report()) == (30, 72, 24, 12)
+    expect before == Report { ..career.report(), leads: before.leads }
+
+    expect career.ask_suggested(cook, eli) fails e and e.message == not_cedar
+    expect career.ask(acme, "ELI") fails e and e.message == not_cedar
+    expect career.ask(chef, "Fay") fails e and e.message == not_cedar.replace("Cedar", "CEDAR")
+    expect notices_to("Eli", since).is_empty() and notices_to("Fay", since).is_empty()
+    _ = career.ask(acme, "Fay")
+
+    career.untick(chef)
+    _ = career.ask_suggested(cook, eli)
+    expect on_hold(career).is_empty() and notices_to("Eli", since).size == 1
+  })
+}
+
+test "an earlier request can be answered or withdrawn, but its referee can't be reminded" {
+  play(() => {
+    career = referenced_career()
+    Career { rita, acme, cook, .. } = career
+    (to_gus, to_eli, gus) = (career.ask(cook, "Gus"), career.ask(acme, "Eli"), joined("Gus"))
+    shown = (gus.send(Server.references.get(to_gus)), gus.send(Server.inbox.list()))
+    career.tick(cook)
+    _ = career.suggest(cook, "Eli")
+    for id in [to_gus, to_eli] {
+      expect rita.send(Server.reminders.to_referee(id)) fails e and e.message == not_cedar
+    }
+
+    expect (gus.send(Server.references.get(to_gus)), gus.send(Server.inbox.list())) == shown
+    _ = gus.send(giving(to_gus, reference("2021-01", "2021-12", 3)))
+    rita.send(Server.requests.withdraw(to_eli))
+    expect figures(career.report()) == (42, 72, 24, 24)
+  })
+}
+
+test "only the candidate lifts a hold, and nobody can tick or untick in a closed check" {
+  play(() => {
+    career = sent_career()
+    _ = career.ask(career.cook, "Gus")
+    career.tick(career.cook)
+    for other in [career.rita, signed_in("admin"), joined("Gus")] {
+      expect other.send(Server.holds.set_ticked(career.cook.id, false)) fails e
+        and e.kind is :not_found
+    }
+
+    career.send_back()
+    career.close()
+    expect career.tick(career.acme) fails e and e.message.contains("has been closed")
+    expect career.untick(career.cook) fails e and e.message.contains("has been closed")
+    career.rita.send(Server.checks.set_closed(career.id, false))
+    scenarios.kill()
+    scenarios.start([])
+    expect on_hold(career) == ["Chef", "Cook"]
+  })
+}
+
+test "a hold lasts while any of its positions is ticked, and follows the history's edits" {
+  play(() => {
+    career = sent_career()
+    Career { ann, id, cook, chef, .. } = career
+    for entry in [cook, chef] { career.tick(entry) }
+    career.untick(cook)
+    expect on_hold(career) == ["Chef", "Cook"]
+
+    career.send_back()
+    moved = Entry { ..chef, job: rows.Job { ..chef.job, employer: "Café Straße" } }
+    _ = ann.send(Server.history.update(chef.id, Edit.of(chef.job, moved.job)))
+    expect on_hold(career) == ["Chef"]
+    _ = ann.send(Server.history.add(id, job("CAFE\u{301} STRASSE ", "2024-01", "2024-12")))
+    expect on_hold(career) == ["Designer", "Chef"]
+    ann.send(Server.history.remove(Seen.of(moved)))
+    expect on_hold(career).is_empty()
+  })
+}
+
+test "a hold and a suggestion count only in their own check" {
+  play(() => {
+    career = sent_career()
+    _ = career.suggest(career.cook, "Eli")
+    career.tick(career.cook)
+    other = Career { ..career, id: career.rita.send(Server.checks.open(contact("Ann"), "Baker")) }
+    cook = Entry {
+      ..career.cook,
+      id: other.ann.send(Server.history.add(other.id, career.cook.job)),
+    }
+
+    other.send()
+    _ = other.ask(cook, "Eli")
+    expect other.report().positions[0].referees[0].origin == :independent
+  })
+}
+
+test "an email that's still waiting to go when a hold begins isn't sent" {
+  play(() => {
+    career = sent_career()
+    wait(20s)
+    scenarios.set_peer("smtp", :down)
+    (to_gus, _) = (career.ask(career.cook, "Gus"), career.ask(career.acme, "Fay"))
+    wait(1m)
+    career.tick(career.cook)
+    since = checkpoint()
+    scenarios.set_peer("smtp", :ok)
+    wait(1h)
+    expect notices_to("Gus", since).is_empty() and notices_to("Fay", since).size == 1
+
+    career.untick(career.cook)
+    career.rita.send(Server.reminders.to_referee(to_gus))
+    expect notices_to("Gus", since).size == 1
+  })
+}
