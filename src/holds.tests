@@ -1,5 +1,6 @@
 import calls { Edit, Seen }
-import server/scenarios { checkpoint, wait }
+import test_tabs { css }
+import server/scenarios { becomes_true, checkpoint, wait }
 import ../share/words { contact }
 import ./account { joined, signed_in }
 import ./checks
@@ -136,5 +137,40 @@ test "an email that's still waiting to go when a hold begins isn't sent" {
     career.untick(career.cook)
     career.rita.send(Server.reminders.to_referee(to_gus))
     expect notices_to("Gus", since).size == 1
+  })
+}
+
+test "a candidate ticks and unticks on the page, and both screens say what's on hold"
+    with test_tabs {
+  play(() => {
+    career = referenced_career()
+    _ = (career.suggest(career.cook, "Eli"), career.ask(career.cook, "Gus"))
+    hers = career.ann.open_tab("/history/{career.id}")
+    chef = css("[aria-label='Referees for Chef at CEDAR'] input")
+    hers.click(chef)
+    expect hers.texts(css(".leads :is(h3, .badge)"))
+      == ["Chef at CEDAR", "On hold", "Cook at Cedar", "On hold", "Analyst at Acme", "Asked"]
+    still = "Requests already made can still be answered or withdrawn."
+    expect hers.texts(css(".hold small")) == [
+      "This stops new requests and reminders about CEDAR. {still}",
+      "This is on hold, since you've ticked another position at Cedar. {still}",
+      "This stops new requests and reminders about Acme. {still}",
+    ]
+
+    theirs = career.rita.open_tab("/checks/{career.id}")
+    asking = css("button:is([aria-label^='Ask a referee'], [aria-label^='Ask Eli'])")
+    expect theirs.texts(css("[aria-label='Cook at Cedar'] .hold")) == ["On hold. {not_cedar}"]
+    expect theirs.count(css(".hold")) == 2 and theirs.count(asking) == 1
+    expect theirs.is_visible("42 months")
+    theirs.click("Remind Gus")
+    expect theirs.is_visible(not_cedar)
+
+    hers.reload()
+    expect hers.is_checked(chef)
+    hers.click(chef)
+    expect hers.texts(css(".leads .badge")) == ["Asked"]
+    expect becomes_true(5s, () => theirs.count(css(".hold")) == 0 and theirs.count(asking) == 4)
+    career.close()
+    expect becomes_true(5s, () => hers.is_disabled(chef))
   })
 }

@@ -17,7 +17,7 @@ pub view Suggestions(candidate: Str, entry: Entry, found: Leads, may_ask: Bool) 
       <ul class="list">
         for suggested in found.suggestions {
           <SuggestionRow suggested={suggested}>
-            if may_ask {
+            if may_ask and not found.is_on_hold {
               <button
                 class="small"
                 aria-label="Ask {suggested.person.name} about {@name}"

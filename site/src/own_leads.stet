@@ -2,6 +2,7 @@
 import icons { Icon }
 import ../../share/ratings { Relationship }
 import ../../src/history { Entry, History }
+import ../../src/holds
 import ../../src/leads { Leads }
 import ../../src/suggestions
 import ./layout { Field, FormButtons, FormDialog }
@@ -16,8 +17,7 @@ pub view OwnLeads(own: History) {
       </p>
     </hgroup>
     for entry in own.entries {
-      found = own.leads.get(entry.id) else continue
-      <PositionCard own={own} entry={entry} found={found}/>
+      <PositionCard own={own} entry={entry} found={own.leads[entry.id]}/>
     }
   </section>
 }
@@ -29,6 +29,7 @@ view PositionCard(own: History, entry: Entry, found: Leads) {
   <div class="card stack" role="group" aria-label="Referees for {@name}">
     <div class="row">
       <h3>{@name}</h3>
+      if found.is_on_hold { <span class="badge warning">"On hold"</span> }
       if not own.is_closed {
         <button
           class="small end"
@@ -58,9 +59,34 @@ view PositionCard(own: History, entry: Entry, found: Leads) {
         }
       </ul>
     }
+    <HoldTick own={own} entry={entry} found={found}/>
     if @is_suggesting {
       <SuggestDialog position_id={entry.id} position={@name} on.close={@is_suggesting = false}/>
     }
+  </div>
+}
+
+view HoldTick(own: History, entry: Entry, found: Leads) {
+  live is_ticked = Server.holds.set_ticked.pending_for(entry.id)?.is_ticked else found.is_ticked
+
+  <div class="hold">
+    <label>
+      <input
+        type="checkbox"
+        checked={@is_ticked}
+        disabled={own.is_closed}
+        on.change={Server.holds.set_ticked(entry.id, checked)}
+      />
+      "Don't contact yet"
+    </label>
+    <small class="muted">
+      if found.is_on_hold and not found.is_ticked {
+        "This is on hold, since you've ticked another position at {entry.job.employer}."
+      } else {
+        "This stops new requests and reminders about {entry.job.employer}."
+      }
+      " Requests already made can still be answered or withdrawn."
+    </small>
   </div>
 }
 

@@ -8,6 +8,7 @@ small, .findings span { color: var(--muted-foreground) }
 .uncovered { --tone: var(--uncovered) }
 .complete { --tone: var(--covered) }
 
+.hold { max-width: none }
 .empty { max-width: none; padding: 1.25rem; border: 1px dashed var(--border); border-radius: var(--radius) }
 .replies .card { display: grid; gap: .6rem; padding: 1rem }
 .who { display: flex; flex-wrap: wrap; align-items: center; gap: .5rem .75rem }

@@ -4,6 +4,7 @@ import locale
 import widgets/dialog
 import widgets/toasts
 import ../../share/months { length_label }
+import ../../share/words { hold_message }
 import ../../src/leads { Leads }
 import ../../src/reminders
 import ../../src/report { PositionReport, RefereeReport }
@@ -27,10 +28,15 @@ pub view PositionSection(
         <h2>"{job.title} at {job.employer}"</h2>
         <p>{job.dates.period().label_with_length()}</p>
       </hgroup>
-      if may_ask {
+      if may_ask and not found.is_on_hold {
         <AskButton entry={position.entry} gaps={position.coverage.gaps()}/>
       }
     </header>
+    if found.is_on_hold {
+      <p class="alert warning hold">
+        <strong>"On hold."</strong>" {hold_message(candidate, job.employer)}"
+      </p>
+    }
     <div class="details">
       <Findings position={position}/>
       <div class="stack">

@@ -33,12 +33,11 @@ view ReportScreen(id: Text) at "/checks/{id}" in Shell {
     }
     if @is_changed { <CorrectionsSection corrections={@found.corrections}/> }
     for position in @found.positions key position.entry.id {
-      leads = @found.leads.get(position.entry.id) else continue
       is_open = not @found.is_closed
       <PositionSection
         candidate={@candidate.name}
         position={position}
-        found={leads}
+        found={@found.leads[position.entry.id]}
         is_open={is_open}
         may_ask={is_open and @found.history is :sent}
       />
