@@ -8,6 +8,7 @@ import ./checks
 import ./history { Entry, job, send_history }
 import ./holds
 import ./main { play }
+import ./names
 import ./people { id_of, invited }
 import ./references { giving, reference }
 import ./requests { Scene, ready_for_referees }
@@ -30,6 +31,7 @@ test "each route keeps checks apart" {
 const only_for_recruiters = """
   /_calls/* except /_calls/account/* /_calls/history/* /_calls/inbox/* /_calls/references/*
   /_calls/reset/* /_calls/session /_calls/sign_out /_calls/suggestions/* /_calls/holds/*
+  /_calls/names/have_nobody_else
   """
 
 // This is called twice on one server.
@@ -87,6 +89,8 @@ fn use_each_route(name: Str, recruiter: TestClient, candidate: TestClient, refer
 
   candidate.send(Server.suggestions.remove(suggested[0]))
   _ = recruiter.send(Server.requests.ask_suggested(Seen.of(sent.entry), suggested[1]))
+  recruiter.send(Server.names.ask(sent.entry.id))
+  candidate.send(Server.names.have_nobody_else(sent.entry.id))
 
   Scene { id, entry, .. } = begin_check(name, recruiter, candidate)
   _ = candidate.send(Server.history.add(id, entry.job))
@@ -242,8 +246,10 @@ test "only an admin can tell what a member's email address is" {
   })
 }
 
-// The history is sent back first, so that the candidate's writes can get through.
+// The recruiter asks for names and sends the history back, so that the candidate's writes can get
+// through.
 fn try_writes(scene: Scene, outsiders: [TestClient], request_ids: [Text]) {
+  scene.rita.send(Server.names.ask(scene.entry.id))
   scene.rita.send(Server.checks.send_back(scene.id, ""))
   send_writes(scene, outsiders, request_ids)
 }
@@ -254,6 +260,8 @@ fn send_writes(scene: Scene, outsiders: [TestClient], request_ids: [Text]) {
   for outsider in outsiders {
     _ = outsider.post_call(Server.checks.send_back(id, ""))
     _ = outsider.post_call(Server.requests.ask(Seen.of(entry), contact("Bo")))
+    _ = outsider.post_call(Server.names.ask(entry.id))
+    _ = outsider.post_call(Server.names.have_nobody_else(entry.id))
     for name in ["Bo", "Zed"] {
       _ = outsider.post_call(Server.suggestions.add(entry.id, contact(name), :boss))
     }

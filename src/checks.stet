@@ -51,6 +51,7 @@ export mutation delete(user: User, edit db: State, id: Text) {
       db.positions.row(key)?.check_id != id
         and db.suggestions.row(key)?.check_id != id
         and db.ticks.row((id, key)) is none
+        and db.names_wanted.row((id, key)) is none
         and db.requests.row(key)?.check_id != id
         and ((old db).requests.row(key)?.check_id != id or not db.has_reply(key))
     }
@@ -74,6 +75,7 @@ export mutation delete(user: User, edit db: State, id: Text) {
   remove_all(edit db.suggestions, suggestion_ids)
   remove_all(edit db.positions, position_ids)
   _ = db.ticks.remove_range(:under(id))
+  _ = db.names_wanted.remove_range(:under(id))
   _ = db.sendings.remove_range(:under(id))
   db.checks.remove(id)
 }

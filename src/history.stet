@@ -111,6 +111,7 @@ export mutation remove(user: User, edit db: State, seen: Seen<Entry>) {
   suggestion_ids = db.suggestions.all_with_key(it => it.position, id).keys()
   state.remove_all(edit db.suggestions, suggestion_ids)
   db.ticks.remove((position.check_id, id))
+  db.names_wanted.remove((position.check_id, id))
   db.positions.remove(id)
 }
 

@@ -25,7 +25,7 @@ fn histories(db: State, user: User) -> List<Task> {
     recruiter: account.name_of(db, saved.recruiter_id),
     progress: if saved.is_closed {
       :closed
-    } else if saved.history is :sent {
+    } else if saved.history is :sent and not db.awaits_names(id) {
       :sent
     } else {
       :to_do

@@ -7,6 +7,7 @@ import ./account { joined }
 import ./checks { opened }
 import ./history { Entry, History, send_history }
 import ./holds
+import ./names
 import ./references { giving, reference }
 import ./report { Report }
 import ./requests
@@ -79,6 +80,12 @@ pub fn Career.ask_suggested(self, entry: Entry, suggestion_id: Str) -> Text {
 
 pub fn Career.tick(self, entry: Entry) { @ann.send(Server.holds.set_ticked(entry.id, true)) }
 pub fn Career.untick(self, entry: Entry) { @ann.send(Server.holds.set_ticked(entry.id, false)) }
+
+pub fn Career.ask_for_names(self, entry: Entry) { @rita.send(Server.names.ask(entry.id)) }
+
+pub fn Career.have_nobody_else(self, entry: Entry) {
+  @ann.send(Server.names.have_nobody_else(entry.id))
+}
 
 // Ann and Rita have to be sent the same each time.
 pub fn Career.leads(self, entry: Entry) -> Leads {

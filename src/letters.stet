@@ -1,7 +1,7 @@
 // What each notice says. A function here returns none if there's no longer anything to say.
 import email { Email }
 import ./account
-import ./rows { Check }
+import ./rows { Check, Position }
 import ./state { State }
 
 // A letter ends with a link to /screen/id.
@@ -22,6 +22,28 @@ pub fn history_wanted(db: State, check_id: Str) -> Letter? {
     text: """
       {recruiter} is checking your references for {saved.vacancy}.
       Please {verb} your work history.
+
+      {how_to_sign_in}
+      """,
+    screen: "history",
+    id: check_id,
+  }
+}
+
+pub fn names_wanted(db: State, position_id: Str) -> Letter? {
+  Position { check_id, job } = try db.positions.get(position_id)
+  saved = try db.checks.get(check_id)
+  wanted = try db.names_wanted.get((check_id, position_id))
+  if saved.is_closed or wanted.answer is not :waiting { return none }
+
+  recruiter = account.name_of(db, saved.recruiter_id)
+  Letter {
+    recruiter_id: saved.recruiter_id,
+    to: saved.candidate.email,
+    subject: "Please suggest referees for {job.title} at {job.employer}",
+    text: """
+      {recruiter} is checking your references for {saved.vacancy}.
+      Please suggest referees for your time as {job.title} at {job.employer}.
 
       {how_to_sign_in}
       """,

@@ -5,6 +5,7 @@ import ./account { joined, signed_in }
 import ./checks
 import ./history { send_history }
 import ./main { play }
+import ./names
 import ./people { id_of }
 import ./references { giving, reference }
 import ./reminders
@@ -70,7 +71,7 @@ fn to_recruiter(news: Str, check_id: Str) -> Text {
   "rita@example.com: {news}\n{news}.\n\nhttps://app.example/checks/{check_id}"
 }
 
-// These three begin from a check that has dates, ratings, comments and a decline to give away.
+// These four begin from a check that has dates, ratings, comments and a decline to give away.
 test "a candidate's emails say this and no more" {
   play(() => {
     Scene { rita, id, .. } = under_way()
@@ -86,6 +87,21 @@ test "a candidate's emails say this and no more" {
 
     expect opening == to_candidate("enter", next_id)
     expect mailed_by(() => rita.send(Server.reminders.to_candidate(next_id))) == opening
+  })
+}
+
+test "an email that asks for names gives no reason and no months" {
+  play(() => {
+    Scene { rita, id, entry, .. } = under_way()
+    expect mailed_by(() => rita.send(Server.names.ask(entry.id))) == """
+      ann@example.com: Please suggest referees for Junior Designer at Harbor Bank
+      Rita is checking your references for Head of Design.
+      Please suggest referees for your time as Junior Designer at Harbor Bank.
+
+      Open this link, and sign in or create an account with this email address:
+
+      https://app.example/history/{id}
+      """
   })
 }
 

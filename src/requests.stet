@@ -43,11 +43,7 @@ fn make_request(
 ) -> Text {
   position_id = about.value.id
   (own, position) = access.position_of_recruiter(db, user, position_id)
-  rows.refuse_if_closed(own.check.is_closed)
-  if own.check.history is not :sent {
-    fail calls.invalid("Wait for {own.check.candidate.name} to send their history.")
-  }
-
+  own.check.require_sent()
   about.check_unchanged(Entry { id: position_id, job: position.job })
   if objection_to(db, own, position_id, referee) is some(reason) {
     fail calls.invalid(reason, field: "referee.email")

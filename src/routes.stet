@@ -7,6 +7,7 @@ import ./checks
 import ./history
 import ./holds
 import ./inbox
+import ./names
 import ./notices
 import ./overview
 import ./people
@@ -32,6 +33,7 @@ pub fn add(edit router: backend.Router) {
   history.add_routes(edit router)
   holds.add_routes(edit router)
   inbox.add_routes(edit router)
+  names.add_routes(edit router)
   overview.add_routes(edit router)
   people.add_routes(edit router)
   references.add_routes(edit router)

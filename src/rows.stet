@@ -32,6 +32,14 @@ pub fn refuse_if_closed(is_closed: Bool) {
   }
 }
 
+// A recruiter asks for referees and names only while the check is open and its history is sent.
+pub fn Check.require_sent(self) {
+  refuse_if_closed(@is_closed)
+  if @history is not :sent {
+    fail calls.invalid("Wait for {@candidate.name} to send their history.")
+  }
+}
+
 pub data CheckIndexes {
   open_by_recruiter: store.Index<Text>,
   closed_by_recruiter: store.Index<Text>,
@@ -86,6 +94,11 @@ pub SuggestionIndexes is store.Indexes<Text, Suggestion> {
 
 // The candidate has ticked "Don't contact yet" on a position.
 pub data Tick {}
+
+pub type NamesAnswer = waiting | suggested | nobody_else
+
+// The last time that the recruiter asked the candidate for names for a position.
+pub data NamesWanted { asked_at: Moment, answer: NamesAnswer }
 
 // ## Referees
 

@@ -187,6 +187,20 @@ pub fn asked_suggestions_stay(before: State, after: State) -> Bool {
   })
 }
 
+pub fn names_are_asked_and_answered(before: State, after: State, tx: Tx) -> Bool {
+  after.names_wanted.all_changes(before.names_wanted, ((check_id, id), old_row, new_row) => {
+    now = new_row else return not after.positions.has(id) or not after.checks.has(check_id)
+    if now.answer is not :waiting {
+      return is_open_to_candidate(before, tx, check_id) and old_row?.asked_at == now.asked_at
+    }
+
+    is_running_check(before, tx, check_id)
+      and before.checks.get(check_id)?.history == :sent
+      and now.asked_at == tx.now
+      and not (old_row is some(was) and tx.now - was.asked_at < 24h)
+  })
+}
+
 // ## Holds
 
 // The rest of what makes a hold, its positions and its suggestions, is the candidate's too.
@@ -311,6 +325,10 @@ pub fn new_rows_have_parents(before: State, after: State) -> Bool {
       before.ticks,
       ((check_id, id), _, saved) => saved is none or after.positions.get(id)?.check_id == check_id,
     )
+    and after.names_wanted.all_changes(
+      before.names_wanted,
+      ((check_id, id), _, saved) => saved is none or after.positions.get(id)?.check_id == check_id,
+    )
     and after.sendings.all_changes(
       before.sendings,
       ((id, _), _, saved) => saved is none or after.checks.has(id),
@@ -337,6 +355,7 @@ pub fn nothing_is_left_behind(before: State, after: State) -> Bool {
       not after.is_asked_about(id)
         and after.suggestions.count_by(it => it.position, id) == 0
         and not after.ticks.has((was.check_id, id))
+        and not after.names_wanted.has((was.check_id, id))
     })
     and after.requests.all_changes(
       before.requests,

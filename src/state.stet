@@ -8,8 +8,8 @@ import server/saved_state
 import server/store
 import ./roles { Role }
 import ./rows {
-  Account, Check, CheckIndexes, Decline, GivenReference, Job, Position, PositionIndexes, Request,
-  RequestIndexes, Sending, Suggestion, SuggestionIndexes, Tick,
+  Account, Check, CheckIndexes, Decline, GivenReference, Job, NamesWanted, Position,
+  PositionIndexes, Request, RequestIndexes, Sending, Suggestion, SuggestionIndexes, Tick,
 }
 import ./rules
 
@@ -20,8 +20,9 @@ pub type State {
   pub requests: store.Table<Text, Request, store.InMemory, RequestIndexes> = store.Table(),
   pub suggestions: store.Table<Text, Suggestion, store.InMemory, SuggestionIndexes> = store.Table(),
 
-  // The key is a check's id and a position's.
+  // These two are kept under a check's id and a position's.
   pub ticks: store.Table<(Text, Text), Tick> = store.Table(),
+  pub names_wanted: store.Table<(Text, Text), NamesWanted> = store.Table(),
 
   // A sent history is fixed until it's sent back, so that's when it's copied here. The key is its
   // check's id and a number, which counts from 0.
@@ -72,6 +73,12 @@ pub fn State.where_suggested(self, check_id: Str, email: Email) -> List<Text> {
 
   in_check = @suggestions.all_with_key(it => it.check, check_id).values()
   in_check.filter(it => it.person.email == email).map(it => it.position_id)
+}
+
+pub fn State.awaits_names(self, check_id: Str) -> Bool {
+  claim result == (any id: Text { @names_wanted.row((check_id, id))?.answer == :waiting })
+
+  @names_wanted.all().under(check_id).values().any(it => it.answer is :waiting)
 }
 
 // A hold is worked out from the ticks each time, so that it follows every edit to the history.
@@ -185,6 +192,7 @@ pub State is saved_state.Stored {
       requests: _,
       suggestions: _,
       ticks: _,
+      names_wanted: _,
       sendings: _,
       references: _,
       declines: _,
@@ -291,6 +299,12 @@ pub State is saved_state.Stored {
       rules.asked_suggestions_stay(before, after),
     )
     proved require kept_suggestions
+
+    kept_names = tx.keeps_rule(
+      "only the recruiter asks for names, once in 24 hours, and only the candidate answers",
+      rules.names_are_asked_and_answered(before, after, tx),
+    )
+    proved require kept_names
 
     kept_ticks = tx.keeps_rule(
       "only the candidate ticks or unticks a position",

@@ -295,6 +295,43 @@ test "a suggestion has a position, and goes with it" {
   expect broken_by("rita", with_suggestion(closed_state()), db => remove_rows(edit db)) == rule
 }
 
+fn want_names(edit db: State, answer: rows.NamesAnswer, ago: Duration = 0s, id: Str = "acme") {
+  db.names_wanted.put(("check", id), NamesWanted { asked_at: Moment.epoch() - ago, answer })
+}
+
+// Rita has also asked for names for Acme.
+fn with_names_wanted(take sample: State, ago: Duration = 0s) -> State {
+  want_names(edit sample, :waiting, ago: ago)
+  sample
+}
+
+test "only the recruiter asks for names, once in 24 hours, and only the candidate answers" {
+  rule = "only the recruiter asks for names, once in 24 hours, and only the candidate answers"
+  for (who, before, broken) in [
+    ("rita", sent_state(), ""),
+    ("rita", with_names_wanted(sent_state(), ago: 24h), ""),
+    ("rita", with_names_wanted(sent_state(), ago: 23h), rule),
+    ("rita", sample_state(), rule),
+    ("rob", sent_state(), rule),
+    ("ann", sent_state(), rule),
+  ] {
+    expect broken_by(who, before, db => want_names(edit db, :waiting)) == broken
+  }
+
+  waiting = with_names_wanted(sent_state())
+  expect broken_by("ann", waiting, db => want_names(edit db, :nobody_else)) == ""
+  expect broken_by("rita", waiting, db => want_names(edit db, :nobody_else)) == rule
+  expect broken_by("ann", sent_state(), db => want_names(edit db, :nobody_else)) == rule
+  expect broken_by("rita", waiting, db => db.names_wanted.remove(("check", "acme"))) == rule
+}
+
+test "asking for names has a position, and goes with it" {
+  expect broken_by("rita", sent_state(), db => want_names(edit db, :waiting, id: "elsewhere"))
+    == "every row belongs to a check"
+  expect broken_by("ann", with_names_wanted(sample_state()), db => db.positions.remove("acme"))
+    == "nothing is left of what's deleted"
+}
+
 // Ann has also ticked Acme.
 fn with_tick(take sample: State) -> State {
   sample.ticks.insert(("check", "acme"), Tick {})

@@ -27,6 +27,7 @@ export mutation add(
 
   id = tx.new_id()
   db.suggestions.insert(id, Suggestion { check_id: own.id, position_id, person, relationship })
+  _ = db.names_wanted.update((own.id, position_id), wanted => { wanted.answer = :suggested })
   id
 }
 
