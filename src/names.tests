@@ -1,5 +1,6 @@
 import calls { Edit, Seen }
-import server/scenarios { checkpoint, wait }
+import test_tabs { css }
+import server/scenarios { becomes_true, checkpoint, wait }
 import ./account { signed_in }
 import ./checks
 import ./corrections { Correction }
@@ -109,5 +110,41 @@ test "a position takes its suggestions, tick and asking with it, and so does a c
     })
 
     expect left.is_empty()
+  })
+}
+
+test "a recruiter asks for names on the page, and both screens follow the answers" with test_tabs {
+  play(() => {
+    career = sent_career()
+    theirs = career.rita.open_tab("/checks/{career.id}")
+    for name in ["Analyst at Acme", "Cook at Cedar"] {
+      theirs.click("Ask for names for {name}")
+      expect theirs.texts(css("[aria-label='{name}'] .names")) == ["Waiting for names"]
+    }
+
+    hers = career.ann.open_tab("/inbox")
+    expect hers.texts(css("main .status")) == ["To do"]
+    hers.click("Your work history, for Head of Design")
+    expect hers.texts(css("main > .alert")) == [
+      "You've sent your history. Rita would like you to suggest referees for Cook at Cedar, Analyst at Acme.",
+    ]
+    asked = "Rita has asked you for names for this position."
+    expect hers.texts(css(".leads :is(h3, .names p)"))
+      == ["Chef at CEDAR", "Cook at Cedar", asked, "Analyst at Acme", asked]
+
+    _ = career.suggest(career.acme, "Di")
+    hers.click("I have nobody else for Cook at Cedar")
+    expect hers.texts(css(".names")) == ["You've told Rita that you have nobody else."]
+    expect hers.is_visible("You've sent your history. There's nothing more for you to do.")
+    expect hers.count(css("nav .badge")) == 0
+    theirs.reload()
+    expect theirs.count(css(".names")) == 1
+    expect theirs.texts(css("[aria-label='Cook at Cedar'] .names"))
+      == ["Ann answered “I have nobody else”."]
+
+    theirs.click("Ask for names for Chef at CEDAR")
+    career.close()
+    expect becomes_true(5s, () => hers.is_visible("Rita has closed this check."))
+    expect not hers.is_visible(asked) and hers.count(css("main button")) == 0
   })
 }

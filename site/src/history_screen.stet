@@ -50,6 +50,8 @@ view HistoryScreen(id: Text) at "/history/{id}" in ReadingPage {
 }
 
 view Guidance(own: History) {
+  wanting_names = own.entries.filter(entry => own.leads[entry.id].names == :waiting)
+
   match own.status {
     _ if own.is_closed => <p class="alert">"{own.recruiter} has closed this check."</p>
     :unsent => <p class="alert">
@@ -59,6 +61,12 @@ view Guidance(own: History) {
       <p>"{own.recruiter} has sent your history back. Correct it, and send it again."</p>
       if not note.is_blank() { <blockquote>{note}</blockquote> }
     </div>
+    :sent if not wanting_names.is_empty() => <p class="alert warning">
+      positions = wanting_names.map(it => "{it.job.title} at {it.job.employer}").join(", ")
+      "You've sent your history. {own.recruiter} would like you to "
+      <a href="#leads">"suggest referees"</a>
+      " for {positions}."
+    </p>
     :sent => <p class="alert success">
       "You've sent your history. There's nothing more for you to do."
     </p>

@@ -1,7 +1,9 @@
 // What the recruiter is shown of the candidate's help in finding one position's referees.
 import calls
+import widgets/toasts
 import ../../src/history { Entry }
 import ../../src/leads { Leads }
+import ../../src/names
 import ../../src/requests
 import ./suggestion_row { SuggestionRow }
 
@@ -10,7 +12,25 @@ pub view Suggestions(candidate: Str, entry: Entry, found: Leads, may_ask: Bool) 
   live name = "{entry.job.title} at {entry.job.employer}"
 
   <div class="leads stack">
-    <h3>"{candidate}'s suggestions"</h3>
+    <div class="row">
+      <h3>"{candidate}'s suggestions"</h3>
+      if found.names == :waiting { <span class="badge warning names">"Waiting for names"</span> }
+      if may_ask {
+        <button
+          class="small end"
+          aria-label="Ask for names for {@name}"
+          on.click={
+            await Server.names.ask(entry.id)
+            toasts.show("We're emailing {candidate} to ask for names.", kind: :success)
+          }
+        >
+          "Ask for names"
+        </button>
+      }
+    </div>
+    if found.names == :nobody_else {
+      <p class="names">"{candidate} answered “I have nobody else”."</p>
+    }
     if found.suggestions.is_empty() {
       <p class="muted">"{candidate} hasn't suggested anyone."</p>
     } else {

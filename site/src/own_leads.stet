@@ -4,12 +4,13 @@ import ../../share/ratings { Relationship }
 import ../../src/history { Entry, History }
 import ../../src/holds
 import ../../src/leads { Leads }
+import ../../src/names
 import ../../src/suggestions
 import ./layout { Field, FormButtons, FormDialog }
 import ./suggestion_row { SuggestionRow }
 
 pub view OwnLeads(own: History) {
-  <section class="leads stack">
+  <section id="leads" class="leads stack">
     <hgroup>
       <h2>"Who could speak for you"</h2>
       <p>
@@ -40,6 +41,20 @@ view PositionCard(own: History, entry: Entry, found: Leads) {
         </button>
       }
     </div>
+    if found.names == :waiting and not own.is_closed {
+      <div class="alert warning row names">
+        <p>"{own.recruiter} has asked you for names for this position."</p>
+        <button
+          class="small end"
+          aria-label="I have nobody else for {@name}"
+          on.click={await Server.names.have_nobody_else(entry.id)}
+        >
+          "I have nobody else"
+        </button>
+      </div>
+    } else if found.names == :nobody_else {
+      <p class="names">"You've told {own.recruiter} that you have nobody else."</p>
+    }
     if found.suggestions.is_empty() {
       <p class="muted">"You haven't suggested anyone."</p>
     } else {
