@@ -77,5 +77,6 @@ export mutation delete(user: User, edit db: State, id: Text) {
   _ = db.ticks.remove_range(:under(id))
   _ = db.names_wanted.remove_range(:under(id))
   _ = db.sendings.remove_range(:under(id))
+  db.last_news.remove(id)
   db.checks.remove(id)
 }

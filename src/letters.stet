@@ -82,6 +82,11 @@ pub fn history_sent(db: State, check_id: Str) -> Letter? {
   to_recruiter(db, check_id, saved, "{saved.candidate.name} has sent their work history")
 }
 
+pub fn referee_news(db: State, check_id: Str) -> Letter? {
+  saved = try db.checks.get(check_id)
+  to_recruiter(db, check_id, saved, "{saved.candidate.name} has news about referees")
+}
+
 pub fn reply_arrived(db: State, request_id: Str) -> Letter? {
   request = try db.requests.get(request_id)
   saved = try db.checks.get(request.check_id)

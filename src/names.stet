@@ -2,6 +2,7 @@
 import calls
 import server/backend { Tx, User }
 import ./access
+import ./news
 import ./notices
 import ./rows { NamesWanted }
 import ./state { State }
@@ -20,7 +21,7 @@ export mutation ask(user: User, edit db: State, edit tx: Tx, position_id: Text) 
 }
 
 // The other way to answer is to add a suggestion.
-export mutation have_nobody_else(user: User, edit db: State, position_id: Text) {
+export mutation have_nobody_else(user: User, edit db: State, edit tx: Tx, position_id: Text) {
   (own, _) = access.position_of_candidate(db, user, position_id)
   rows.refuse_if_closed(own.check.is_closed)
   key = (own.id, position_id)
@@ -29,4 +30,5 @@ export mutation have_nobody_else(user: User, edit db: State, position_id: Text) 
   }
 
   _ = db.names_wanted.update(key, wanted => { wanted.answer = :nobody_else })
+  news.announce(edit db, edit tx, own)
 }

@@ -16,6 +16,7 @@ pub type Notice =
   | history_wanted(check_id: Text)
   | history_sent(check_id: Text)
   | names_wanted(position_id: Text)
+  | referee_news(check_id: Text)
   | reference_wanted(request_id: Text)
   | reply_arrived(request_id: Text)
 
@@ -48,6 +49,7 @@ pub fn Notice.letter(self, db: State) -> Letter? {
     :history_wanted(id) => letters.history_wanted(db, id)
     :history_sent(id) => letters.history_sent(db, id)
     :names_wanted(id) => letters.names_wanted(db, id)
+    :referee_news(id) => letters.referee_news(db, id)
     :reference_wanted(id) => letters.reference_wanted(db, id)
     :reply_arrived(id) => letters.reply_arrived(db, id)
   }

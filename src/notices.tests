@@ -12,6 +12,7 @@ import ./reminders
 import ./report { under_way }
 import ./requests { Scene, ready_for_referees }
 import ./rows { Reference }
+import ./suggestions
 
 with scenarios
 
@@ -134,6 +135,10 @@ test "a recruiter's emails say this and no more, and nobody else hears of a repl
     expect mailed_by(() => { _ = hal.send(giving(id, first)) }) == replied
     revising = Server.references.give(id, Edit<Reference?>.of(first, second))
     expect mailed_by(() => { _ = hal.send(revising) }) == ""
+
+    suggesting = Server.suggestions.add(scene.entry.id, contact("Ivy"), :boss)
+    expect mailed_by(() => { _ = scene.ann.send(suggesting) })
+      == to_recruiter("Ann has news about referees", scene.id)
 
     scene.rita.send(Server.checks.send_back(scene.id, ""))
     shorter = Edit.of(scene.entry.job, rows.Job { ..scene.entry.job, dates: first.dates })

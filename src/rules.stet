@@ -201,6 +201,12 @@ pub fn names_are_asked_and_answered(before: State, after: State, tx: Tx) -> Bool
   })
 }
 
+pub fn news_is_from_candidate(before: State, after: State, tx: Tx) -> Bool {
+  after.last_news.all_changes(before.last_news, (id, _, saved) => {
+    if saved is none { not after.checks.has(id) } else { is_open_to_candidate(before, tx, id) }
+  })
+}
+
 // ## Holds
 
 // The rest of what makes a hold, its positions and its suggestions, is the candidate's too.
@@ -329,6 +335,10 @@ pub fn new_rows_have_parents(before: State, after: State) -> Bool {
       before.names_wanted,
       ((check_id, id), _, saved) => saved is none or after.positions.get(id)?.check_id == check_id,
     )
+    and after.last_news.all_changes(
+      before.last_news,
+      (id, _, saved) => saved is none or after.checks.has(id),
+    )
     and after.sendings.all_changes(
       before.sendings,
       ((id, _), _, saved) => saved is none or after.checks.has(id),
@@ -348,6 +358,7 @@ pub fn nothing_is_left_behind(before: State, after: State) -> Bool {
     before.checks,
     (id, _, saved) => saved is not none
       or (after.positions.count_by(it => it.check, id) == 0
+        and not after.last_news.has(id)
         and after.sendings.count_under(id) == 0),
   )
     and after.positions.all_changes(before.positions, (id, old_position, new_position) => {

@@ -24,6 +24,9 @@ pub type State {
   pub ticks: store.Table<(Text, Text), Tick> = store.Table(),
   pub names_wanted: store.Table<(Text, Text), NamesWanted> = store.Table(),
 
+  // When each check last caused an email of news about referees.
+  pub last_news: store.Table<Text, Moment> = store.Table(),
+
   // A sent history is fixed until it's sent back, so that's when it's copied here. The key is its
   // check's id and a number, which counts from 0.
   pub sendings: store.Table<(Text, Int), Sending> = store.Table(),
@@ -193,6 +196,7 @@ pub State is saved_state.Stored {
       suggestions: _,
       ticks: _,
       names_wanted: _,
+      last_news: _,
       sendings: _,
       references: _,
       declines: _,
@@ -305,6 +309,10 @@ pub State is saved_state.Stored {
       rules.names_are_asked_and_answered(before, after, tx),
     )
     proved require kept_names
+
+    kept_news =
+      tx.keeps_rule("only the candidate has news", rules.news_is_from_candidate(before, after, tx))
+    proved require kept_news
 
     kept_ticks = tx.keeps_rule(
       "only the candidate ticks or unticks a position",

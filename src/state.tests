@@ -332,6 +332,19 @@ test "asking for names has a position, and goes with it" {
     == "nothing is left of what's deleted"
 }
 
+test "only the candidate has news, and its time goes with the check" {
+  (rule, now) = ("only the candidate has news", Moment.epoch())
+  expect broken_by("ann", sent_state(), db => db.last_news.put("check", now)) == ""
+  expect broken_by("rita", sent_state(), db => db.last_news.put("check", now)) == rule
+  expect broken_by("ann", closed_state(), db => db.last_news.put("check", now)) == rule
+
+  var before = closed_state()
+  before.last_news.insert("check", now)
+  expect broken_by("ann", before, db => db.last_news.remove("check")) == rule
+  expect broken_by("rita", before, db => remove_rows(edit db))
+    == "nothing is left of what's deleted"
+}
+
 // Ann has also ticked Acme.
 fn with_tick(take sample: State) -> State {
   sample.ticks.insert(("check", "acme"), Tick {})

@@ -5,6 +5,7 @@ import server/backend { Tx, User }
 import ../share/ratings { Relationship }
 import ../share/words { Contact }
 import ./access { AsCandidate }
+import ./news
 import ./rows { Suggestion }
 import ./state { State }
 
@@ -28,6 +29,7 @@ export mutation add(
   id = tx.new_id()
   db.suggestions.insert(id, Suggestion { check_id: own.id, position_id, person, relationship })
   _ = db.names_wanted.update((own.id, position_id), wanted => { wanted.answer = :suggested })
+  news.announce(edit db, edit tx, own)
   id
 }
 
