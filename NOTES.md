@@ -80,7 +80,7 @@ A position is *on hold* while the candidate has ticked it, or another in the che
 - A position waits for names, and its check is "To do", until the candidate adds a suggestion or answers "I have nobody else". Removing that suggestion doesn't make it wait again.
 - "I have nobody else" can only be said of a position that's waiting. Both screens show it until the position gets another suggestion, or names are asked for again.
 - Employers' names are compared ignoring case, spaces at either end, and how an accent was typed. A hold follows the present names, so renaming a position can start or end one.
-- The refusal for a hold spells the employer as the position on hold does. The report has no buttons for asking or reminding about such a position.
+- The refusal for a hold spells the employer as the position on hold does. The report has no buttons for asking referees about such a position.
 - Requests made before a hold can be answered or withdrawn. If the email of a request or a reminder is still waiting to go, a hold drops it, and the recruiter can remind once that's lifted.
 - While the history is sent, a new suggestion, "I have nobody else" or an unticking emails the recruiter, unless that check caused such an email in the last ten minutes. A skipped one isn't sent later, and doesn't restart the ten minutes.
 - People are matched to checks by their confirmed email address, ignoring case, so they can be asked before they have an account.

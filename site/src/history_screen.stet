@@ -61,12 +61,14 @@ view Guidance(own: History) {
       <p>"{own.recruiter} has sent your history back. Correct it, and send it again."</p>
       if not note.is_blank() { <blockquote>{note}</blockquote> }
     </div>
-    :sent if not wanting_names.is_empty() => <p class="alert warning">
+    :sent if not wanting_names.is_empty() => <div class="alert warning">
       positions = wanting_names.map(it => "{it.job.title} at {it.job.employer}").join(", ")
-      "You've sent your history. {own.recruiter} would like you to "
-      <a href="#leads">"suggest referees"</a>
-      " for {positions}."
-    </p>
+      <p>
+        "You've sent your history. {own.recruiter} would like you to "
+        <a href="#leads">"suggest referees"</a>
+        " for {positions}."
+      </p>
+    </div>
     :sent => <p class="alert success">
       "You've sent your history. There's nothing more for you to do."
     </p>
@@ -93,7 +95,8 @@ view EntryRow(entry: Entry, may_edit: Bool, is_asked_about: Bool) {
         class="ghost small"
         aria-label="Remove {@name}"
         on.click={
-          if await dialog.confirm("Remove {@name}?", accept: "Remove it", is_destructive: true) {
+          (question, detail) = ("Remove {@name}?", "Any suggestions and tick go with it.")
+          if await dialog.confirm(question, detail: detail, accept: "Remove it", is_destructive: true) {
             await Server.history.remove(@decision.seen)
           }
         }

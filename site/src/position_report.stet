@@ -34,7 +34,7 @@ pub view PositionSection(
     </header>
     if found.is_on_hold {
       <p class="alert warning hold">
-        <strong>"On hold."</strong>" {hold_message(candidate, job.employer)}"
+        <span><strong>"On hold."</strong>" {hold_message(candidate, job.employer)}"</span>
       </p>
     }
     <div class="details">

@@ -75,7 +75,8 @@ view Totals(found: Report) {
       <dt>"Covered"</dt>
       <dd>"{whole.percent()}%"</dd>
       <dd>
-        "{whole.covered} of {whole.worked.with_noun("month", "months")}, {found.covered_by_boss} by a boss, {found.covered_independently} independently"
+        "{whole.covered} of {whole.worked.with_noun("month", "months")}, {found.covered_by_boss} by a boss, "
+        <span class="unbroken">"{found.covered_independently} independently"</span>
       </dd>
     </div>
     <div>
