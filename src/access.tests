@@ -51,6 +51,14 @@ fn set_up_check(name: Str) -> Customer {
   use_each_route(name, recruiter: colleague, candidate: candidate, referee: recruiter)
   use_each_route(name, recruiter: recruiter, candidate: leaver, referee: referee)
 
+  // Asking for names works once a day, so the test can only try it on others if it's sent last.
+  for (asker, asked) in [(copy recruiter, copy candidate), (copy colleague, copy recruiter)] {
+    Scene { id, entry, .. } = begin_check(name, asker, asked)
+    send_history(asked, id)
+    asker.send(Server.names.ask(entry.id))
+    asked.send(Server.names.have_nobody_else(entry.id))
+  }
+
   Customer {
     people: [recruiter, colleague, copy candidate, copy referee],
     staff: [copy admin],
@@ -89,8 +97,6 @@ fn use_each_route(name: Str, recruiter: TestClient, candidate: TestClient, refer
 
   candidate.send(Server.suggestions.remove(suggested[0]))
   _ = recruiter.send(Server.requests.ask_suggested(Seen.of(sent.entry), suggested[1]))
-  recruiter.send(Server.names.ask(sent.entry.id))
-  candidate.send(Server.names.have_nobody_else(sent.entry.id))
 
   Scene { id, entry, .. } = begin_check(name, recruiter, candidate)
   _ = candidate.send(Server.history.add(id, entry.job))
@@ -215,11 +221,27 @@ fn guess_dates(referee: TestClient, request_id: Str) {
   _ = referee.post_call(Server.references.decline(request_id, ""))
 }
 
+test "nobody else can tell that there's a suggestion, a hold or asking for names" {
+  set_time_limit(10m)
+  two_worlds.run(play, worlds => {
+    (scene, (cy, _)) = (ready_for_referees(), invited("Cy", :admin))
+    (to_bo, bo, position_id) = (scene.ask("Bo"), joined("Bo"), scene.entry.id)
+    suggestion_id = suggest(scene, "Di")
+    _ = worlds.secretly(owner: scene.rita, outsiders: [copy bo, copy cy], () => {
+      _ = suggest(scene, "Cy")
+      scene.rita.send(Server.names.ask(position_id))
+      scene.ann.post_call(Server.holds.set_ticked(position_id, true))
+    })
+
+    send_writes(scene, [bo, cy], [to_bo], suggestion_id)
+  })
+}
+
 test "a stranger can't tell whether a check exists, not even an admin who has its ids" {
   set_time_limit(10m)
   two_worlds.run(play, worlds => {
     (scene, mal, admin) = (ready_for_referees(), invited("Mal").0, signed_in("admin"))
-    request_id = scene.ask("Bo")
+    (request_id, suggestion_id) = (scene.ask("Bo"), suggest(scene, "Cy"))
     scene.rita.send(Server.checks.set_closed(scene.id, true))
     _ = worlds.secretly(
       owner: scene.rita,
@@ -227,7 +249,7 @@ test "a stranger can't tell whether a check exists, not even an admin who has it
       () => scene.rita.post_call(Server.checks.delete(scene.id)),
     )
 
-    send_writes(scene, [mal, admin], [request_id])
+    send_writes(scene, [mal, admin], [request_id], suggestion_id)
   })
 }
 
@@ -246,20 +268,27 @@ test "only an admin can tell what a member's email address is" {
   })
 }
 
+fn suggest(scene: Scene, name: Str) -> Text {
+  scene.ann.send(Server.suggestions.add(scene.entry.id, contact(name), :boss))
+}
+
 // The recruiter asks for names and sends the history back, so that the candidate's writes can get
 // through.
 fn try_writes(scene: Scene, outsiders: [TestClient], request_ids: [Text]) {
+  suggestion_id = suggest(scene, "Yan")
   scene.rita.send(Server.names.ask(scene.entry.id))
   scene.rita.send(Server.checks.send_back(scene.id, ""))
-  send_writes(scene, outsiders, request_ids)
+  send_writes(scene, outsiders, request_ids, suggestion_id)
 }
 
 // Has each outsider send the writes whose arguments two_worlds can't make up.
-fn send_writes(scene: Scene, outsiders: [TestClient], request_ids: [Text]) {
+fn send_writes(scene: Scene, outsiders: [TestClient], request_ids: [Text], suggestion_id: Str) {
   Scene { id, entry, .. } = scene
   for outsider in outsiders {
     _ = outsider.post_call(Server.checks.send_back(id, ""))
     _ = outsider.post_call(Server.requests.ask(Seen.of(entry), contact("Bo")))
+    _ = outsider.post_call(Server.requests.ask_suggested(Seen.of(entry), suggestion_id))
+    _ = outsider.post_call(Server.suggestions.remove(suggestion_id))
     _ = outsider.post_call(Server.names.ask(entry.id))
     _ = outsider.post_call(Server.names.have_nobody_else(entry.id))
     for name in ["Bo", "Zed"] {

@@ -1,7 +1,7 @@
 import calls { Edit, Seen }
 import test_tabs { css }
 import server/scenarios { becomes_true, checkpoint, wait }
-import ./account { signed_in }
+import ./account { joined, signed_in }
 import ./checks
 import ./corrections { Correction }
 import ./history { job }
@@ -10,6 +10,8 @@ import ./leads { Career, drafted_career, referenced_career, sent_career }
 import ./main { play }
 import ./notices { notices_to }
 import ./overview
+import ./references { reference }
+import ./rows { Reference }
 import ./suggestions
 
 with scenarios
@@ -110,6 +112,44 @@ test "a position takes its suggestions, tick and asking with it, and so does a c
     })
 
     expect left.is_empty()
+  })
+}
+
+fn screens_of(career: Career) -> List<Text> {
+  [career.ann.open_tab("/inbox").screen(), career.ann.open_tab("/history/{career.id}").screen()]
+}
+
+test "at no stage can the candidate tell that Cy gave other dates, or that Gus declined"
+    with test_tabs {
+  secret_stage = each(0..3)
+  play(() => {
+    (career, since) = (referenced_career(), checkpoint())
+    (to_gus, gus, cy) = (career.ask(career.cook, "Gus"), joined("Gus"), signed_in("Cy"))
+    for stage in 0..3 {
+      if stage == 1 {
+        for entry in [career.acme, career.cook] { career.ask_for_names(entry) }
+      } else if stage == 2 {
+        _ = career.suggest(career.acme, "Di")
+        career.have_nobody_else(career.cook)
+      }
+
+      if stage != secret_stage { continue }
+      before = screens_of(career)
+      (was, now) = (reference("2019-07", "2020-06", 4), reference("2018-01", "2020-12", 1))
+      _ = cy.send(
+        Server.references.give(cy.send(Server.inbox.list())[0].id, Edit<Reference?>.of(was, now))
+      )
+      gus.send(Server.references.decline(to_gus, "Never again"))
+      expect screens_of(career) == before
+    }
+
+    expect notices_to("Ann", since).map(text => text.lines().join("|")).sorted()
+      == ["Analyst at Acme", "Cook at Cedar"].map(position => {
+        "Rita is checking your references for Head of Design.|"
+          + "Please suggest referees for your time as {position}.||"
+          + "Open this link, and sign in or create an account with this email address:||"
+          + "https://app.example/history/{career.id}"
+      })
   })
 }
 
