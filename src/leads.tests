@@ -1,4 +1,5 @@
-// The scene that the tests of suggestions, holds and asking for names begin from.
+// The scene that the tests of suggestions, holds and asking for names begin from, and a plain
+// model of all three.
 import calls { Seen }
 import server/scenarios { TestClient }
 import ../share/months { dates }
@@ -7,8 +8,13 @@ import ./account { joined }
 import ./checks { opened }
 import ./history { Entry, History, send_history }
 import ./holds
+import ./inbox
+import ./main { play }
 import ./names
+import ./news { news_since }
+import ./notices { notices_to }
 import ./references { giving, reference }
+import ./reminders
 import ./report { Report }
 import ./requests
 import ./rows { Job }
@@ -106,4 +112,170 @@ pub fn figures(found: Report) -> (Int, Int, Int, Int) {
     found.covered_by_boss,
     found.covered_independently,
   )
+}
+
+// ## Against a plain model
+// The model is written from the ticket, and says of each step whether it's accepted.
+
+table Place | employer: Str {
+  acme      | "acme"
+  cook      | "cedar"
+  chef      | "cedar"
+}
+
+type Person = bo | cy
+
+type Move =
+  | suggest
+  | unsuggest
+  | tick
+  | untick
+  | ask
+  | remind
+  | withdraw
+  | want_names
+  | nobody_else
+  | send_or_send_back
+  | wait_a_little
+  | wait_a_day
+
+data Step { move: Move, place: Place, person: Person }
+
+data Model {
+  is_sent: Bool = true,
+  minutes: Int = 0,
+  suggestion_ids: Map<(Place, Person), Text> = Map(),
+  request_ids: Map<(Place, Person), Text> = Map(),
+  marks: Map<Text, rows.Origin> = Map(),
+  reminded_at: Map<Text, Int> = Map(),
+  ticked: List<Place> = [],
+  wanted_at: Map<Place, Int> = Map(),
+  answers: Map<Place, NamesAnswer> = Map(),
+  news_at: List<Int> = [],
+  mailed: List<Person> = [],
+}
+
+fn Career.entry(self, place: Place) -> Entry { copy [@acme, @cook, @chef][Int(place)] }
+
+fn Model.holds(self, place: Place) -> Bool { @ticked.any(it => it.employer == place.employer) }
+
+fn Model.has_passed(self, minutes: Int, since: Int?) -> Bool {
+  @minutes - (since else return true) >= minutes
+}
+
+fn Model.add_news(edit self) {
+  if @is_sent and @has_passed(10, @news_at.last()) { @news_at.push(@minutes) }
+}
+
+// A broken rule fails too, but as the server's own fault.
+fn is_refusal(error: calls.CallError) -> Bool { error.kind is :invalid | :not_found }
+
+fn Model.apply(edit self, career: Career, step: Step) {
+  (Career { rita, ann, .. }, Step { move, place, person }) = (career, step)
+  entry = career.entry(place)
+  pair = (place, person)
+  suggestion_id = copy (@suggestion_ids.get(pair) else "none")
+  request_id = copy (@request_ids.get(pair) else "none")
+  (is_suggested, is_asked) = (@suggestion_ids.has(pair), @request_ids.has(pair))
+  suggested_at = Place.all.filter(it => @suggestion_ids.has((it, person)))
+  is_held = @holds(place) or suggested_at.any(it => @holds(it))
+  match move {
+    :suggest if is_suggested or is_asked =>
+      expect career.suggest(entry, person.name) fails e and is_refusal(e)
+    :suggest => {
+      @suggestion_ids[pair] = career.suggest(entry, person.name)
+      if @answers.has(place) { @answers[place] = :suggested }
+      @add_news()
+    }
+    :unsuggest if is_asked or not is_suggested =>
+      expect ann.send(Server.suggestions.remove(suggestion_id)) fails e and is_refusal(e)
+    :unsuggest => {
+      ann.send(Server.suggestions.remove(suggestion_id))
+      _ = @suggestion_ids.swap_remove(pair)
+    }
+    :tick => {
+      career.tick(entry)
+      @ticked.push(place)
+    }
+    :untick => {
+      career.untick(entry)
+      if @ticked.has(place) { @add_news() }
+      @ticked.retain(it => it != place)
+    }
+    :ask if is_asked or is_held or not @is_sent =>
+      expect career.ask(entry, person.name) fails e and is_refusal(e)
+    :ask => {
+      id = career.ask(entry, person.name)
+      @request_ids[pair] = id
+      @marks[id] = if suggested_at.is_empty() { :independent } else { :suggested }
+      @mailed.push(person)
+    }
+    :remind if is_asked and not is_held and @has_passed(24 * 60, @reminded_at.get(request_id)) => {
+      rita.send(Server.reminders.to_referee(request_id))
+      @reminded_at[request_id] = @minutes
+      @mailed.push(person)
+    }
+    :remind => expect rita.send(Server.reminders.to_referee(request_id)) fails e and is_refusal(e)
+    :withdraw => if @request_ids.swap_remove(pair) is some(id) {
+      rita.send(Server.requests.withdraw(id))
+    }
+    :want_names if @is_sent and @has_passed(24 * 60, @wanted_at.get(place)) => {
+      career.ask_for_names(entry)
+      @wanted_at[place] = @minutes
+      @answers[place] = :waiting
+    }
+    :want_names => expect career.ask_for_names(entry) fails e and is_refusal(e)
+    :nobody_else if @answers.get(place) == :waiting => {
+      career.have_nobody_else(entry)
+      @answers[place] = :nobody_else
+      @add_news()
+    }
+    :nobody_else => expect career.have_nobody_else(entry) fails e and is_refusal(e)
+    :send_or_send_back => {
+      if @is_sent { career.send_back() } else { career.send() }
+      @is_sent = not @is_sent
+    }
+    :wait_a_little | :wait_a_day => {
+      minutes = if move is :wait_a_day { 24 * 60 } else { 6 }
+      scenarios.wait(1m * minutes)
+      @minutes += minutes
+    }
+  }
+}
+
+fn Model.compare(self, career: Career) {
+  found = career.report()
+  expect found.leads == career.history().leads and found.corrections.is_empty()
+  for place in Place.all {
+    shown = found.leads[career.entry(place).id]
+    expect (shown.is_ticked, shown.is_on_hold) == (@ticked.has(place), @holds(place))
+    expect shown.names == @answers.get(place)
+    people = Person.all.filter(it => @suggestion_ids.has((place, it)))
+    expect shown.suggestions.map(it => "{it.person.name} {it.is_asked}").sorted()
+      == people.map(it => "{it.name} {@request_ids.has((place, it))}")
+  }
+
+  expect found.asked == @request_ids.size
+  expect found.positions.flat_map(it => it.referees).all(it => it.origin == @marks[it.id])
+  expect (career.ann.send(Server.inbox.list())[0].progress is :to_do)
+    == (not @is_sent or @answers.values().has(:waiting))
+}
+
+test "suggestions, holds, names and their emails follow a plain model" (steps: [Step; 40])
+    with scenarios {
+  set_time_limit(5m)
+  play(() => {
+    (career, since) = (sent_career(), scenarios.checkpoint())
+    var model = Model {}
+    for step in steps {
+      model.apply(career, step)
+      scenarios.wait(2s)  // so that any email has gone
+      model.compare(career)
+    }
+
+    expect news_since(since) == model.news_at.size
+    for person in Person.all {
+      expect notices_to(person.name, since).size == model.mailed.count(it => it == person)
+    }
+  })
 }

@@ -14,6 +14,7 @@ import ./people { invited }
 import ./references
 import ./requests
 import ./rows { Job, Reference }
+import ./suggestions
 
 // Ann has two checks. The first has Acme and Birch, and the second has Cedar.
 table Place | check: Int {
@@ -46,15 +47,16 @@ fn Said.reference(self) -> Reference {
   Reference { dates: @span.dates(), relationship: @relationship, rating: @rating, comment: "" }
 }
 
-// A referee is asked first, if they haven't been.
+// A referee is asked first, if they haven't been. Just before that, Ann may suggest them.
 type Move = give(Said) | decline | withdraw | correct_dates(Span)
-data Step { place: Place, person: Person, move: Move }
+data Step { place: Place, person: Person, move: Move, suggests: Bool = false }
 type Steps = List<Step> where it.size <= 10
 
 data Asked {
   id: Text,
   place: Place,
   person: Person,
+  is_independent: Bool,
   said: Said? = none,
   has_declined: Bool = false,
 }
@@ -68,6 +70,7 @@ data World {
   check_ids: List<Text>,
   held: List<Held> = [],
   asked: List<Asked> = [],
+  suggested: List<(Place, Person)> = [],
   corrected: List<(Place, Changed)> = [],
 }
 
@@ -88,16 +91,22 @@ fn World.new(spans: [Span]) -> World {
 }
 
 // Returns where the request is in `asked`.
-fn World.ask_once(edit self, place: Place, person: Person) -> Int {
+fn World.ask_once(edit self, place: Place, person: Person, suggests: Bool) -> Int {
   if @asked.find_where(it => it.place == place and it.person == person) is some(at) { return at }
   entry = Entry { id: @held[Int(place)].id, job: job_at(place, @held[Int(place)].span) }
+  if suggests and not @suggested.has((place, person)) {
+    _ = @ann.send(Server.suggestions.add(entry.id, contact(person.name), :boss))
+    @suggested.push((place, person))
+  }
+
+  is_independent = not @suggested.any(it => it.0.check == place.check and it.1 == person)
   id = @rita.send(Server.requests.ask(Seen.of(entry), contact(person.name)))
-  @asked.push(Asked { id, place, person })
+  @asked.push(Asked { id, place, person, is_independent })
   @asked.size - 1
 }
 
 fn World.apply(edit self, step: Step) {
-  at = @ask_once(step.place, step.person)
+  at = @ask_once(step.place, step.person, step.suggests)
   was = copy @asked[at]
   referee = copy @referees[Int(step.person)]
   match step.move {
@@ -185,6 +194,12 @@ fn World.compare_check(self, number: Int) {
   )
   expect found.covered_by_boss == by_boss.count(it => it)
 
+  independently = List.filled_by(16, month => asked.any(it => {
+    it.is_independent and @held[Int(it.place)].span.has(month) and it.said?.span.has(month) == true
+  }))
+
+  expect found.covered_independently == independently.count(it => it)
+
   changes = @corrected.filter(it => it.0.check == number).map(it => it.1)
   expect found.corrections
     == changes.map(it => Correction { changed: [it], removed: [], added: [], is_sent: true })
@@ -194,6 +209,7 @@ fn World.compare_check(self, number: Int) {
   expect (summary.asked, summary.answered) == (asked.size, asked.count(it => it.said is not none))
   expect summary.percent_covered == found.coverage.covered * 100 / found.coverage.worked
   expect summary.disputes == found.positions.sum(it => it.disputes.size)
+  expect summary.is_history_changed == not changes.is_empty()
   expect listed.timelines.get(id) == found.coverage
 
   told = @ann.send(Server.history.get(id)).referees
@@ -220,7 +236,7 @@ test "everyone is sent what a plain model says" (
   set_time_limit(5m)
   play(() => {
     var world = World(spans)
-    world.apply(Step { place: :acme, person: :bo, move: :give(by_bo) })
+    world.apply(Step { place: :acme, person: :bo, move: :give(by_bo), suggests: true })
     world.apply(Step { place: :acme, person: :cy, move: :give(by_cy) })
     world.compare()
     for step in steps {

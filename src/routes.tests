@@ -7,6 +7,7 @@ import ../share/words { Name, contact }
 import ./account { joined }
 import ./corrections { Changed }
 import ./history { type_dates }
+import ./holds
 import ./main { play }
 import ./notices { notices_to }
 import ./people { invited }
@@ -14,6 +15,8 @@ import ./references { giving, reference }
 import ./report { Report }
 import ./requests { Scene, ready_for_referees }
 import ./rows { Reference }
+import ./suggestions
+import ./news
 
 with scenarios
 
@@ -83,6 +86,48 @@ test "a referee who is asked from two tabs at once is asked once" {
     statuses =
       simulate(only: [], () => tasks.map_index(2, _ => scene.rita.post_call(asking).status()))
     expect statuses.sorted() == [200, 400] and report_on(scene).asked == 1
+  })
+}
+
+test "if a suggestion is asked as it's removed or put on hold, both people are told the truth" {
+  is_ticking = each(false, true)
+  play(() => {
+    scene = ready_for_referees()
+    id = scene.ann.send(Server.suggestions.add(scene.entry.id, contact("Bo"), :boss))
+    stopping = if is_ticking {
+      Server.holds.set_ticked(scene.entry.id, true)
+    } else {
+      Server.suggestions.remove(id)
+    }
+
+    statuses = simulate(only: [], () => tasks.map_index(2, i => {
+      if i == 1 { return scene.ann.post_call(stopping).status() }
+      scene.rita.post_call(Server.requests.ask_suggested(Seen.of(scene.entry), id)).status()
+    }))
+
+    found = report_on(scene)
+    is_asked = found.asked == 1
+    expect (statuses[0], statuses[1]) == match (is_ticking, is_asked) {
+      (true, true) => (200, 200)
+      (true, false) => (400, 200)
+      (false, true) => (200, 400)
+      (false, false) => (404, 200)
+    }
+
+    expect found.leads[scene.entry.id].is_on_hold == is_ticking
+    expect found.leads[scene.entry.id].suggestions.is_empty() == not (is_ticking or is_asked)
+    expect found.positions[0].referees.all(it => it.origin == :suggested)
+  })
+}
+
+test "suggestions that are made at once have each person once, and cause one email" {
+  play(() => {
+    (scene, since) = (ready_for_referees(), checkpoint())
+    adding =
+      ["Bo", "BO", "Cy"].map(it => Server.suggestions.add(scene.entry.id, contact(it), :boss))
+    statuses =
+      simulate(only: [], () => tasks.map_index(3, i => scene.ann.post_call(adding[i]).status()))
+    expect statuses.sorted() == [200, 200, 400] and news.news_since(since) == 1
   })
 }
 

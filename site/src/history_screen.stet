@@ -96,7 +96,12 @@ view EntryRow(entry: Entry, may_edit: Bool, is_asked_about: Bool) {
         aria-label="Remove {@name}"
         on.click={
           (question, detail) = ("Remove {@name}?", "Any suggestions and tick go with it.")
-          if await dialog.confirm(question, detail: detail, accept: "Remove it", is_destructive: true) {
+          if await dialog.confirm(
+            question,
+            detail: detail,
+            accept: "Remove it",
+            is_destructive: true,
+          ) {
             await Server.history.remove(@decision.seen)
           }
         }
