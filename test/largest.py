@@ -1,5 +1,5 @@
 #!/usr/bin/env python3
-"""Runs a day's worth of the largest corrections through the built server, and prints the times."""
+"""Runs the largest corrections and the largest check through the built server, and prints the times."""
 import json, os, re, subprocess, time, urllib.error, urllib.request
 
 POSITIONS, ROUNDS, PASSWORD = 30, 64, "a-long-test-password"
@@ -40,14 +40,20 @@ def longest_job(year):
     return {"employer": "𝔸" * 100, "title": "𝔹" * 100, "dates": dates}
 
 
-def play():
-    rita, ann = client(), client()
-    eventually(lambda: rita("account/sign_in", email="rita@example.com", password=PASSWORD))
+def joined(contact):
+    def codes():
+        return re.findall(r"(\w{4}-\w{4}-\w{4})\b", open("server.log", errors="replace").read())
+
+    call, seen = client(), len(codes())
+    call("account/join", **contact, password=PASSWORD, code=None)
+    call("account/join", **contact, password=PASSWORD, code=eventually(lambda: codes()[seen]))
+    return call
+
+
+def play_corrections(rita):
     candidate = {"name": "Ann", "email": "ann@example.com"}
     check = rita("checks/open", candidate=candidate, vacancy="Cook")
-    ann("account/join", **candidate, password=PASSWORD, code=None)
-    code = eventually(lambda: re.findall(r"(\w{4}-\w{4}-\w{4})\b", open("server.log").read())[0])
-    timed(ann, "account/join", **candidate, password=PASSWORD, code=code)
+    ann = joined(candidate)
 
     def send():
         ann("history/send", check_id=check, seen=ann("history/get", check_id=check)["entries"])
@@ -66,9 +72,61 @@ def play():
     timed(rita, "checks/send_back", id=check, note="")
     report = timed(rita, "report/get", id=check)
     assert [correction["changed"] for correction in report["corrections"]] == expected
+    assert timed(rita, "overview/get", is_closed=False)["summaries"][0]["is_history_changed"]
+    rita("checks/set_closed", id=check, is_closed=True)
+    timed(rita, "checks/delete", id=check)
+
+
+def play_suggestions(rita):
+    """Every position has ten suggestions, ten references and a tick, and its own long employer."""
+    candidate = {"name": "Bea", "email": "bea@example.com"}
+    check = rita("checks/open", candidate=candidate, vacancy="Cook")
+    bea = joined(candidate)
+    for number in range(POSITIONS):
+        bea("history/add", check_id=check, job=longest_job(2020) | {"employer": "Ǻ" * 98 + str(number)})
+    entries = bea("history/get", check_id=check)["entries"]
+    bea("history/send", check_id=check, seen=entries)
+
+    def each(call, route, all_arguments):
+        *first, last = all_arguments
+        return [call(route, **arguments) for arguments in first] + [timed(call, route, **last)]
+
+    positions = [{"position_id": entry["id"]} for entry in entries]
+    people = [{"name": "ℂ" * 100, "email": f"person{number}@example.com"} for number in range(10)]
+    pairs = [(entry, person) for entry in entries for person in people]
+    each(rita, "names/ask", positions)
+    assert timed(bea, "inbox/list")[0]["progress"] == "to_do"
+    each(bea, "names/have_nobody_else", positions)
+    adding = [{"position_id": entry["id"], "person": person, "relationship": "boss"} for entry, person in pairs]
+    suggestions = each(bea, "suggestions/add", adding)
+    timed(bea, "suggestions/remove", id=suggestions.pop())
+    suggestions.append(bea("suggestions/add", **adding[-1]))
+    requests = each(rita, "requests/ask", [{"about": entry, "referee": people[0]} for entry in entries])
+    requests += each(rita, "requests/ask_suggested", [
+        {"about": entry, "suggestion_id": id}
+        for (entry, person), id in zip(pairs, suggestions) if person != people[0]])
+    each(rita, "reminders/to_referee", [{"id": id} for id in requests])
+
+    given = {"dates": longest_job(1959)["dates"], "relationship": "boss", "rating": 4, "comment": ""}
+    for referee in map(joined, people):
+        for task in referee("inbox/list"):
+            referee("references/give", id=task["id"], change={"was": None, "now": given})
+    each(bea, "holds/set_ticked", [position | {"is_ticked": True} for position in positions])
+
+    report = timed(rita, "report/get", id=check)
+    assert (report["answered"], report["covered_by_boss"], report["covered_independently"]) == (300, 120, 0)
+    assert [(len(it["suggestions"]), it["is_on_hold"]) for it in report["leads"].values()] == [(10, True)] * 30
+    assert timed(bea, "history/get", check_id=check)["leads"] == report["leads"]
     timed(rita, "overview/get", is_closed=False)
     rita("checks/set_closed", id=check, is_closed=True)
     timed(rita, "checks/delete", id=check)
+
+
+def play():
+    rita = client()
+    eventually(lambda: rita("account/sign_in", email="rita@example.com", password=PASSWORD))
+    play_corrections(rita)
+    play_suggestions(rita)
 
 
 settings = {"ADMIN_EMAIL": "rita@example.com", "ADMIN_PASSWORD": PASSWORD, "SMTP": "log", "DATA": "data"}
