@@ -18,9 +18,17 @@ pub spec fn has_job(history: Map<Text, Job>, job: Job) -> Bool {
   any id: Text { history.get(id) == job }
 }
 
+// Whether each of the first `count` sendings was followed by no correction.
+spec fn are_unchanged(earlier: [Sending], present: Map<Text, Job>, count: Int) -> Bool {
+  every at, sending in earlier {
+    at >= count or between(sending.jobs, earlier.get(at + 1)?.jobs else present, true).is_empty()
+  }
+}
+
 // Takes the histories that were sent back, oldest first, and the one that followed the last of
 // them. The result is oldest first too.
 pub fn list(earlier: [Sending], present: Map<Text, Job>, is_sent: Bool) -> List<Correction> {
+  claim result.is_empty() == are_unchanged(earlier, present, earlier.size)
   claim every sending in earlier {
     every _, job in sending.jobs {
       has_job(present, job) or any it in result { it.recalls(job) }
@@ -29,6 +37,7 @@ pub fn list(earlier: [Sending], present: Map<Text, Job>, is_sent: Bool) -> List<
 
   var found = List<Correction>()
   for at, sending in earlier {
+    invariant found.is_empty() == are_unchanged(earlier, present, at)
     invariant every done in earlier[..at] {
       every _, job in done.jobs {
         has_job(earlier.get(at)?.jobs else present, job) or any it in found { it.recalls(job) }
@@ -49,6 +58,8 @@ pub fn list(earlier: [Sending], present: Map<Text, Job>, is_sent: Bool) -> List<
 // Whether `list` would find anything. This stops at the first correction, since the list of checks
 // asks it of every check.
 pub fn are_any(earlier: [Sending], present: Map<Text, Job>) -> Bool {
+  claim result == not are_unchanged(earlier, present, earlier.size)
+
   for at, sending in earlier {
     if not between(sending.jobs, earlier.get(at + 1)?.jobs else present, true).is_empty() {
       return true

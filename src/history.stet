@@ -41,6 +41,8 @@ export query get(user: User, db: State, check_id: Text) -> History {
     }
   }
 
+  claim if succeeds { leads.are_saved(result.leads, db, check_id) }
+
   own = access.as_candidate(db, user, check_id)
   History {
     vacancy: own.check.vacancy,
@@ -108,7 +110,8 @@ export mutation remove(user: User, edit db: State, seen: Seen<Entry>) {
   _ = to_edit(db, user, position.check_id)
   seen.check_unchanged(Entry { id, job: position.job })
   if db.is_asked_about(id) { fail calls.invalid(only_dates) }
-  suggestion_ids = db.suggestions.all_with_key(it => it.position, id).keys()
+  in_check = db.suggestions.all_with_key(it => it.check, position.check_id).keys()
+  suggestion_ids = in_check.filter(it => db.suggestions.get(it)?.position_id == id)
   state.remove_all(edit db.suggestions, suggestion_ids)
   db.ticks.remove((position.check_id, id))
   db.names_wanted.remove((position.check_id, id))

@@ -16,13 +16,53 @@ pub data Leads {
   names: NamesAnswer?,
 }
 
+// Each of the check's positions has its own leads, and no other position has any.
+pub spec fn are_saved(shown: Map<Text, Leads>, db: State, check_id: Str) -> Bool {
+  every id: Text {
+    if db.positions.row(id)?.check_id == check_id {
+      shown.get(id) is some(own) and own.is_saved_for(db, check_id, id)
+    } else {
+      not shown.has(id)
+    }
+  }
+}
+
+spec fn Leads.is_saved_for(self, db: State, check_id: Str, position_id: Str) -> Bool {
+  @is_ticked == (db.ticks.row((check_id, position_id)) is not none)
+    and @is_on_hold == db.is_on_hold(position_id)
+    and @names == db.names_wanted.row((check_id, position_id))?.answer
+    and (every it in @suggestions {
+      db.suggestions.row(it.id) is some(saved)
+        and saved.position_id == position_id
+        and saved.person == it.person
+        and saved.relationship == it.relationship
+    })
+    and (every id: Text {
+      if db.suggestions.row(id)?.position_id == position_id {
+        any it in @suggestions { it.id == id }
+      }
+    })
+}
+
 // By position id.
 pub fn in_check(db: State, check_id: Str) -> Map<Text, Leads> {
+  claim are_saved(result, db, check_id)
+
   position_ids = db.positions.all_with_key(it => it.check, check_id).keys()
-  Map.of(position_ids, id => (id, of_position(db, check_id, id)))
+  var found = Map<Text, Leads>()
+  for at, id in position_ids {
+    invariant every key: Text { found.has(key) == position_ids[..at].has(key) }
+    invariant every key, own in found { own.is_saved_for(db, check_id, key) }
+
+    found[id] = of_position(db, check_id, id)
+  }
+
+  found
 }
 
 fn of_position(db: State, check_id: Str, id: Str) -> Leads {
+  claim result.is_saved_for(db, check_id, id)
+
   Leads {
     suggestions: suggested_for(db, id),
     is_ticked: db.ticks.has((check_id, id)),

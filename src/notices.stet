@@ -45,6 +45,18 @@ pub fn send_queued() {
 
 // privacy.stet proves what this leaves out, so put all of an email's words in its Letter.
 pub fn Notice.letter(self, db: State) -> Letter? {
+  // Nobody is written to for being suggested, and no referee against a hold.
+  claim if result is some(letter) {
+    if self is :reference_wanted(id) {
+      db.requests.row(id) is some(request)
+        and letter.to == request.referee.email
+        and db.hold_against(request) is none
+    } else {
+      db.checks.row(letter.id) is some(about)
+        and (letter.to == about.candidate.email or db.has_email(about.recruiter_id, letter.to))
+    }
+  }
+
   match self {
     :history_wanted(id) => letters.history_wanted(db, id)
     :history_sent(id) => letters.history_sent(db, id)

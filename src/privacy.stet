@@ -145,6 +145,36 @@ pub fn history_hides_replies(
   proof_only(identical(before, after))
 }
 
+// ## Suggestions, holds and asking for names
+
+// Replaces every check's suggestions and ticks with anything at all.
+fn take_leads_from(other: State, edit db: State) {
+  db.suggestions = copy other.suggestions
+  db.ticks = copy other.ticks
+}
+
+pub fn question_hides_leads(edit db: State, user: User, id: Text, other: State) -> ProofOnly<Bool>
+    fails nothing {
+  claim result
+
+  before = outcome(() => references.get(user, db, id))
+  take_leads_from(other, edit db)
+  db.names_wanted = copy other.names_wanted
+  after = outcome(() => references.get(user, db, id))
+  proof_only(identical(before, after))
+}
+
+// Asking for names is left out, since it gives the candidate something to do.
+pub fn inbox_hides_leads(edit db: State, user: User, other: State) -> ProofOnly<Bool>
+    fails nothing {
+  claim result
+
+  before = outcome(() => inbox.list(user, db))
+  take_leads_from(other, edit db)
+  after = outcome(() => inbox.list(user, db))
+  proof_only(identical(before, after))
+}
+
 // ## Emails
 
 pub fn letters_hide_dates(edit db: State, notice: Notice, other: OtherDates) -> Bool fails nothing {

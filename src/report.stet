@@ -53,6 +53,7 @@ export query get(user: User, db: State, id: Text) -> Report {
   claim if succeeds { access.runs_check(db, user, id) }
   claim if succeeds { report_spec.is_report_on(result, db, id) }
   claim if succeeds { report_spec.has_all_that_was_sent(result, db, id) }
+  claim if succeeds { leads.are_saved(result.leads, db, id) }
   claim if succeeds {
     result.covered_independently == report_spec.covered_by(result, :independents)
   }

@@ -81,7 +81,7 @@ pub fn State.where_suggested(self, check_id: Str, email: Email) -> List<Text> {
 pub fn State.awaits_names(self, check_id: Str) -> Bool {
   claim result == (any id: Text { @names_wanted.row((check_id, id))?.answer == :waiting })
 
-  @names_wanted.all().under(check_id).values().any(it => it.answer is :waiting)
+  @names_wanted.all().under(check_id).keys().any(key => @names_wanted.get(key)?.answer == :waiting)
 }
 
 // A hold is worked out from the ticks each time, so that it follows every edit to the history.
