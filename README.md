@@ -3,16 +3,17 @@
 A reference checker that lays each referee's firsthand knowledge along a candidate's work history, and shows the stretches nobody can speak for.
 
 1. A **recruiter** opens a check, and the candidate is emailed a link.
-2. The **candidate** enters their positions and sends them. From then on they see only which referees have answered.
-3. The recruiter asks **referees** about each position. They say when they worked with the candidate, whether as boss or colleague, and how they rate the work. They aren't shown the candidate's dates.
-4. The recruiter gets a timeline of covered months, gaps and sharp disagreements, which follows the replies as they arrive.
-5. The recruiter can send a history back to be corrected. The report then says if it was changed, and lists each correction.
+2. The **candidate** enters their positions and sends them. They can also suggest referees, and put an employer on hold. Of the references, they see only which referees have answered.
+3. The recruiter asks **referees** about each position, and can ask the candidate for more names. Referees say when they worked with the candidate, whether as boss or colleague, and how they rate the work. They aren't shown the candidate's dates.
+4. The recruiter gets a timeline of covered months, gaps and sharp disagreements, which follows the replies as they arrive. Each request is marked as suggested or independent.
+5. The recruiter can send a history back to be corrected. The report and the list of checks then say if it was changed, and the report lists each correction.
 
 NOTES.md has the rules, and what was decided where the brief is silent.
 
 ## Limits
 - **Admins are trusted with other people's accounts.** A candidate who is an admin can disable their own referees or recruiter, though they can't read a reference.
 - **A +tag makes a different person.** ann+ref@example.com can be a referee for ann@example.com, if the recruiter doesn't notice.
+- **Holds and marks go by names and addresses, within one check.** A hold on Cedar doesn't cover Cedar Ltd. Someone who is asked at another address than the suggested one is "Independent", and can be asked about a position that isn't on hold.
 - **A departed recruiter's checks stay open.** Their referees can still join, are shown "To do", and write references that nobody else can read or delete unless that recruiter is restored.
 - **Nobody is told of mail that couldn't be sent.** It's given up if the relay refuses it, or after three days of trying, and the report just says "No reply yet".
 
@@ -28,8 +29,8 @@ Sign in as that admin, who is also a recruiter, and invite other recruiters unde
 The proofs are about calls that return, so they say nothing of a panic or of timing. They take Stet's store and sign-in on trust.
 
 **The report** (src/report_spec.stet, src/findings.stet, share/coverage.stet). Whatever is saved, in the report that a recruiter is sent:
-- Each of the check's positions is there once. So is each referee who was asked about it, with their own reply.
-- A month is covered exactly when it's inside both a position and the dates of one of that position's referees. It counts once, however many referees or positions share it. The months "by a boss" are counted the same way, from bosses alone.
+- Each of the check's positions is there once. So is each referee who was asked about it, with their own reply and mark.
+- A month is covered exactly when it's inside both a position and the dates of one of that position's referees. It counts once, however many referees or positions share it. The months "by a boss" are counted the same way, from bosses alone, and those covered "independently" from requests that are marked independent. So a hold changes no figure.
 - The whole timeline, and each position's, runs from the first month worked to the last. Each month on it is rightly marked as covered, disputed, a gap or between positions.
 - Each pair of a position's referees who share one of its months, with ratings two or more apart, is listed once with the months that they share. No other pair is, and those are just the months that the timelines mark as disputed.
 - The mismatched dates are just those with three or more months outside the position, and each has the right count.
@@ -42,19 +43,32 @@ That a recruiter does get their report is only tested. So are its heading, the o
 - Each position in each of those copies is in the report, with the employer, title and dates that were sent. It's in the present history, or in a correction as removed or as it was before a change.
 - When two histories are compared, the changed positions are exactly those in both that differ. Only one that has gone is listed as removed, and only a new one as added. A position whose details are in just one of the two is always listed.
 
-That the corrections are those between one sending and the next, in order and rightly marked as sent or not, is only tested. So is leaving out an empty one, or a position that was removed and entered again. A history that was sent back before the app kept copies has none.
+That the list of checks says "History changed" just when the report does is only tested, though the two functions that they ask are proved to agree. That the corrections are those between one sending and the next, in order and rightly marked as sent or not, is only tested. So is leaving out an empty one, or a position that was removed and entered again. A history that was sent back before the app kept copies has none.
+
+**Suggestions, names and holds** (src/state.stet, src/rules.stet, src/leads.stet, src/notices.stet):
+- A position is on hold exactly when a position in its check with the same employer is ticked. Names are compared by Stet's `name_key`, and that this ignores case is only tested.
+- No mutation makes a request or records a reminder about a position on hold, or to an address that's suggested for one in that check. No email to a referee is put together against a hold either, though one that's already on its way to the relay can't be stopped.
+- Only the candidate, while the check is open, ticks, unticks, suggests or removes a suggestion. So nobody else can lift a hold, short of deleting the check.
+- Neither the candidate nor the recruiter is ever suggested. A suggestion is never edited, and stays while it has a request.
+- A new request is marked as suggested exactly when its address is suggested in that check, and otherwise as independent. No mutation changes a mark, or gives one to an older request.
+- Only the recruiter asks for names, while the history is sent, and at most once in 24 hours for a position. Only the candidate answers.
+- A notice is only ever to a check's candidate or recruiter, or to the referee of a request, so none goes to someone for being suggested.
+- The candidate and the recruiter are each sent every position's saved suggestions, its tick, whether it's on hold, and how asking for names stands.
+
+That what's allowed does go through is only tested. So are the limit of 10, refusing to suggest someone who was already asked, which employer a refusal names, which answer is saved, when a check is "To do", and the emails of news with their ten minutes.
 
 **Who gets what** (src/access.stet, src/main.stet):
 - A report goes only to the check's recruiter, while they're a recruiter, and their list has only their own checks.
 - The history screen's data goes to the candidate and nobody else, with just that check's positions. The reference screen's goes to that referee and nobody else, with their own reply.
 - Only one function can look inside a saved reference or decline. It does so exactly for that referee and the check's recruiter, and never for the candidate. It returns what's saved for that request, and says "waiting" only if nothing is.
-- The functions that find a check, a position or a request for someone refuse a stranger in the same words, whether or not it exists. That each route asks them before it says anything else is only tested.
+- The functions that find a check, a position, a suggestion or a request for someone refuse a stranger in the same words, whether or not it exists. That each route asks them before it says anything else is only tested.
 
 Candidates and referees are matched by their account's address. That it's the one that they sign in with is checked as each account is made. That they've shown it to be theirs is only tested.
 
 **Secrets** (src/privacy.stet). Refusals are compared too.
 - The candidate's dates, old or new, make no difference to what the reference screen or the inbox is sent, and nor does anyone else's reply.
 - What a reference says, whether a referee has declined, and the histories that were sent earlier make no difference to what the history screen is sent.
+- Suggestions and ticks make no difference to what the reference screen or the inbox is sent, and asking for names makes none to the reference screen.
 - No notice's subject, text or recipient depends on the candidate's dates, old or new, on what a reply says, on whether it's a decline, or on the note that a history was sent back with.
 
 That covers three queries and the wording of notices. That no other route gives these away, such as the one that saves a reference, is only tested. So is turning a notice into an email.
@@ -68,24 +82,25 @@ That covers three queries and the wording of notices. That no other route gives 
 - Nothing in a closed check changes, and only a closed one is deleted.
 - No position's dates are past the current month. Working out which month that is is only tested.
 
-These cover changes, and not rows that another release saved. Three mutations have proofs of their own. Giving a reference saves what the referee is told was saved, with no dates in the future. That it's what they typed is only tested. Declining saves the reason that was given. Deleting a check removes its positions, the copies of its history, its requests and their replies.
+These cover changes, and not rows that another release saved. Three mutations have proofs of their own. Giving a reference saves what the referee is told was saved, with no dates in the future. That it's what they typed is only tested. Declining saves the reason that was given. Deleting a check removes its positions, the copies of its history, its suggestions, ticks and asking for names, its requests and their replies.
 
 ## What's checked as it runs
-Three rules aren't proved for every mutation, but are checked on every change: a new account has the address that it signs in with, nobody has two requests about a position, and nothing that's deleted leaves rows behind. Dates that end before they start, and ratings outside 1 to 5, are refused as a request is read.
+Three rules aren't proved for every mutation, but are checked on every change: a new account has the address that it signs in with, nobody has two requests or two suggestions for a position, and nothing that's deleted leaves rows behind. Dates that end before they start, and ratings outside 1 to 5, are refused as a request is read.
 
 ## What's only tested
 Everything else, including the candidate's list of who has answered, accounts and roles, the limits on changes and sign-ups, when email is sent, reminders and the page.
 
-- src/access.tests tries every route across two checks. It also plays a check twice, changing one secret, and compares all that outsiders are sent. The secrets are what a referee said, whether they declined, the candidate's dates, the ones that they sent earlier, and whether the check exists.
+- src/access.tests tries every route across two checks. It also plays a check twice, changing one secret, and compares all that outsiders are sent. The secrets are what a referee said, whether they declined, the candidate's dates, the ones that they sent earlier, whether there's a suggestion, a hold or asking for names, and whether the check exists.
 - src/account.tests does the same for someone who tries to join without the right code, where the secret is whether the address was asked.
-- src/corrections.tests compares generated edits with a plain model, reads the corrections off the page, and opens data that was saved before they were kept. test/largest.py runs 64 corrections of 30 positions through the built server.
+- src/corrections.tests compares generated edits with a plain model, reads the corrections off the page, and opens data that was saved before they were kept. test/largest.py runs 64 corrections of 30 positions through the built server, and then a check with 300 suggestions, 300 references and 30 holds.
+- src/leads.tests compares generated suggestions, ticks, requests and waits with a plain model, including the emails that they cause. src/suggestions.tests opens data that was saved before there were marks.
 - src/report_spec.tests runs generated replies and corrections on the server and on a plain model, and compares what the recruiter, the candidate and the referees are sent.
 - src/notices.tests compares the recipient, the subject and the whole text of every kind of notice.
 - src/report.tests reads the totals, the timeline's bars and the findings off the page, and compares them with answers that were worked out by hand.
 - src/routes.tests has people acting at once, lost replies, crashes and restarts, and takes each limit on a caller to its edge.
 
 ## Reading the code
-Start with src/rows.stet and src/state.stet for the data, and src/access.stet for who may see it. In src/, history.stet is the candidate's side, references.stet is the referee's, and checks, requests, reminders, report, corrections and overview.stet are the recruiter's. The page starts in site/src/app.stet, and both sides use share/.
+Start with src/rows.stet and src/state.stet for the data, and src/access.stet for who may see it. In src/, history.stet is the candidate's side, references.stet is the referee's, and checks, requests, reminders, report, corrections and overview.stet are the recruiter's. The candidate and the recruiter find referees together in suggestions, names, holds and news.stet, and leads.stet is what they're both shown of that. The page starts in site/src/app.stet, and both sides use share/.
 
 The page uses Stet's look, data tables, dialogs, menus, tabs, toasts, tooltips and icons. The timeline is drawn by hand, since there's no part for charts. It leaves out extra/zoomable, since the timeline always fits its width; extra/diff_view, which compares documents and files, since a correction pairs positions by their ids; widgets/range_slider, since a slider's ends would hint at the candidate's dates; and widgets/relative_time, since only a mouse can get its date.
 
