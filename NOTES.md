@@ -1,7 +1,7 @@
 # Notes
 
 ## Open questions
-- **Should a hold also cover someone whom the recruiter typed in?** If Gus was asked about Cedar but never suggested, he can still be asked and reminded about Acme while Cedar is on hold. The ticket names only those who were suggested, so that's what the app does.
+- **Should a candidate be refused when they remind a referee who has declined?** The ticket refuses a reminder to anyone who "has already replied", as the recruiter is refused. For a decline, that refusal or a missing "Remind" would tell the candidate of it, which a rule below forbids. So the rule is kept: to the candidate, a referee who declined is just like one who is silent, with "Remind", "You reminded them" and the 72 hours. That referee isn't emailed.
 
 ## Rules that always hold
 A *check* is one recruiter's look at one candidate. The same person may be the recruiter of one check, the candidate of another and a referee in a third.
@@ -9,7 +9,7 @@ A *check* is one recruiter's look at one candidate. The same person may be the r
 ### Who sees what
 - The recruiter sees all of their own checks, for as long as they're a recruiter.
 - The candidate sees their own work history, who was asked about it, and which of them have answered.
-- The candidate isn't told that a referee declined. That's an opinion too, so they see "Not answered".
+- The candidate isn't told that a referee declined. That's an opinion too, so they see "Not answered", and reminding that referee seems to go just as it would for a silent one.
 - The candidate never sees a rating, a comment or a referee's dates, even if they're a recruiter or an admin.
 - Only the candidate and their recruiter see suggestions, holds and asking for names.
 - A referee sees who is asking, about whom and which position, and their own reference. They see no other reference.
@@ -27,6 +27,8 @@ A *check* is one recruiter's look at one candidate. The same person may be the r
 - A position that a referee was asked about stays, with its employer and its title, unless its requests are all withdrawn.
 - Only the recruiter asks referees. Neither the candidate nor the recruiter can be one.
 - Nobody has two requests about the same position.
+- Only a check's own candidate sends the candidate's reminder to a referee, never against a hold, and never twice in 72 hours for one request. It changes nothing else about the request.
+- Nobody who has given a reference or declined is emailed a reminder of it.
 - Only the referee writes their reference, or declines to.
 - Nobody can drop a reference that they don't like. It goes only when its whole check is deleted.
 - Nothing in a closed check changes. Only a closed check can be deleted, and none of its rows are left.
@@ -80,7 +82,8 @@ A position is *on hold* while the candidate has ticked it, or another in the che
 - A position waits for names, and its check is "To do", until the candidate adds a suggestion or answers "I have nobody else". Removing that suggestion doesn't make it wait again.
 - "I have nobody else" can only be said of a position that's waiting. Both screens show it until the position gets another suggestion, or names are asked for again.
 - Employers' names are compared ignoring case, spaces at either end, and how an accent was typed. A hold follows the present names, so renaming a position can start or end one.
-- The refusal for a hold spells the employer as the position on hold does. The report has no buttons for asking referees about such a position.
+- The refusal for a hold spells the employer as the position on hold does. The report has no buttons for asking referees about such a position. "Remind" stays on both screens, and gives the refusal.
+- Someone who was typed in for a position on hold, and isn't suggested for it, can still be asked and reminded about the other positions.
 - Requests made before a hold can be answered or withdrawn. If the email of a request or a reminder is still waiting to go, a hold drops it, and the recruiter can remind once that's lifted.
 - While the history is sent, a new suggestion, "I have nobody else" or an unticking emails the recruiter, unless that check caused such an email in the last ten minutes. A skipped one isn't sent later, and doesn't restart the ten minutes.
 - People are matched to checks by their confirmed email address, ignoring case, so they can be asked before they have an account.
@@ -88,7 +91,10 @@ A position is *on hold* while the candidate has ticked it, or another in the che
 - An existing account can sign in and reset its password, even with nothing asked of it.
 - A history has up to 30 positions, and a position up to 10 referees and 10 suggestions.
 - An account can save 2,000 changes from the page in 24 hours, and one network address can create 60 accounts an hour.
-- Someone can be reminded of a history or a reference once in 24 hours.
+- The recruiter can remind someone of a history or a reference once in 24 hours. The candidate's reminders are counted apart.
+- The candidate can remind a referee whenever the check is open, even while the history is sent back. The referee gets the same email as from the recruiter's reminder, and nobody else gets one. The candidate adds no words, and isn't shown the address.
+- The candidate's list gives the time of their latest reminder until that referee gives a reference, and the report until they give one or decline. Both keep it in a closed check. A request that's made again has none, and nor has one from before candidates could remind.
+- A candidate's reminder counts toward the 72 hours even if its email is dropped, as it is if a hold begins first or the recruiter has left. One that's refused doesn't count.
 - The recruiter is emailed when a history or a reply arrives, but not when a reply is revised.
 - No email goes to a recruiter who has been disabled or demoted, or in their name.
 - No email has a rating, a comment or anyone's dates.
