@@ -219,6 +219,18 @@ pub fn position_of_candidate(db: State, user: User, id: Str) -> (AsCandidate, Po
   (own, position)
 }
 
+pub fn request_of_candidate(db: State, user: User, id: Str) -> (AsCandidate, Request) {
+  claim succeeds == (db.requests.row(id) is some(row) and is_candidate(db, user, row.check_id))
+  claim if fails e { e == calls.not_found(no_request) }
+  claim if succeeds {
+    db.requests.row(id) == result.1 and result.0.id == result.1.check_id
+  }
+
+  request = db.requests.get(id) else fail calls.not_found(no_request)
+  own = find_as_candidate(db, user, request.check_id) else fail calls.not_found(no_request)
+  (own, request)
+}
+
 pub fn suggestion_of_candidate(db: State, user: User, id: Str) -> (AsCandidate, Suggestion) {
   claim succeeds == (db.suggestions.row(id) is some(row) and is_candidate(db, user, row.check_id))
   claim if fails e { e == calls.not_found(no_suggestion) }

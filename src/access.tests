@@ -31,7 +31,7 @@ test "each route keeps checks apart" {
 const only_for_recruiters = """
   /_calls/* except /_calls/account/* /_calls/history/* /_calls/inbox/* /_calls/references/*
   /_calls/reset/* /_calls/session /_calls/sign_out /_calls/suggestions/* /_calls/holds/*
-  /_calls/names/have_nobody_else
+  /_calls/names/have_nobody_else /_calls/reminders/from_candidate
   """
 
 // This is called twice on one server.
@@ -51,12 +51,14 @@ fn set_up_check(name: Str) -> Customer {
   use_each_route(name, recruiter: colleague, candidate: candidate, referee: recruiter)
   use_each_route(name, recruiter: recruiter, candidate: leaver, referee: referee)
 
-  // Asking for names works once a day, so the test can only try it on others if it's sent last.
+  // Asking for names and a candidate's reminder don't work twice running, so the test can only try
+  // them on others if they're sent last.
   for (asker, asked) in [(copy recruiter, copy candidate), (copy colleague, copy recruiter)] {
-    Scene { id, entry, .. } = begin_check(name, asker, asked)
-    send_history(asked, id)
-    asker.send(Server.names.ask(entry.id))
-    asked.send(Server.names.have_nobody_else(entry.id))
+    scene = begin_check(name, asker, asked)
+    send_history(asked, scene.id)
+    asker.send(Server.names.ask(scene.entry.id))
+    asked.send(Server.names.have_nobody_else(scene.entry.id))
+    asked.send(Server.reminders.from_candidate(scene.ask("silent-{name}")))
   }
 
   Customer {
@@ -306,6 +308,12 @@ fn send_writes(scene: Scene, outsiders: [TestClient], request_ids: [Text], sugge
     for request_id in request_ids {
       _ = outsider.post_call(Server.people.withdraw(request_id))
       _ = outsider.post_call(Server.reminders.to_referee(request_id))
+
+      // The second is too soon.
+      for _ in 0..2 {
+        _ = outsider.post_call(Server.reminders.from_candidate(request_id))
+      }
+
       _ = outsider.post_call(Server.requests.withdraw(request_id))
       _ = outsider.post_call(giving(request_id, reference("2020-01", "2020-12", 5)))
     }

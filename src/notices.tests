@@ -45,7 +45,7 @@ test "each person is emailed a link when it's their turn, and no email has a com
 }
 
 // Every notice that a step causes, whoever it's to, with its address, its subject and all its text.
-fn mailed_by(step: fn()) -> Text {
+pub fn mailed_by(step: fn()) -> Text {
   wait(20s)
   since = checkpoint()
   step()
@@ -121,6 +121,7 @@ test "a referee's emails say this and no more" {
       https://app.example/references/{id}
       """
     expect mailed_by(() => scene.rita.send(Server.reminders.to_referee(id))) == asking
+    expect mailed_by(() => scene.ann.send(Server.reminders.from_candidate(id))) == asking
   })
 }
 

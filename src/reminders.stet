@@ -1,4 +1,4 @@
-// A recruiter sends someone their link again.
+// A recruiter sends someone their link again, or a candidate sends a referee theirs.
 import calls
 import server/backend { Tx, User }
 import ./access
@@ -23,15 +23,34 @@ export mutation to_candidate(user: User, edit db: State, edit tx: Tx, id: Text) 
 export mutation to_referee(user: User, edit db: State, edit tx: Tx, id: Text) {
   (own, request) = access.request_of_recruiter(db, user, id)
   rows.refuse_if_closed(own.check.is_closed)
-  if db.has_reply(id) {
-    fail calls.invalid("{request.referee.name} has already replied.")
-  }
-
+  if db.has_reply(id) { fail already_replied(request) }
   holds.refuse_if_held(db, own, request)
   refuse_nagging(request.referee.name, request.reminded_at, tx.now)
 
   db.requests.put(id, Request { ..request, reminded_at: tx.now })
   notices.queue(edit tx, :reference_wanted(id))
+}
+
+// The candidate mustn't learn of a decline, so this goes just as it would for a silent referee.
+// `letters.reference_wanted` then drops the email.
+export mutation from_candidate(user: User, edit db: State, edit tx: Tx, id: Text) {
+  (own, request) = access.request_of_candidate(db, user, id)
+  rows.refuse_if_closed(own.check.is_closed)
+  if db.references.has(id) { fail already_replied(request) }
+  if db.hold_against(request) is some(employer) {
+    fail calls.invalid("You've put {employer} on hold.")
+  }
+
+  if request.candidate_reminded_at is some(last) and tx.now - last < 72h {
+    fail calls.invalid("You've reminded {request.referee.name} in the last three days.")
+  }
+
+  db.requests.put(id, Request { ..request, candidate_reminded_at: tx.now })
+  notices.queue(edit tx, :reference_wanted(id))
+}
+
+fn already_replied(request: Request) -> calls.CallError {
+  calls.invalid("{request.referee.name} has already replied.")
 }
 
 fn refuse_nagging(name: Str, reminded_at: Moment?, now: Moment) {

@@ -1,10 +1,15 @@
+import calls { Seen }
 import test_tabs { css }
 import server/scenarios { checkpoint, wait }
-import ./account { joined }
+import ../share/words { contact }
+import ./account { joined, signed_in }
 import ./checks { opened }
+import ./history
+import ./leads { Career, drafted_career }
 import ./main { play }
-import ./notices { notices_to }
-import ./references
+import ./notices { mailed_by, notices_to }
+import ./people { id_of }
+import ./references { giving, reference }
 import ./requests { ready_for_referees }
 
 with scenarios
@@ -51,5 +56,96 @@ test "nobody is reminded of a history that they've sent, or of a closed check" {
     for call in [to_ann, to_bo] {
       expect scene.rita.send(call) fails e and e.message.contains("has been closed")
     }
+  })
+}
+
+// ## By the candidate
+
+// Ann has sent Acme and Cook, and suggested Eli for Cook. Rita has asked Bo, Cy and Eli about Acme,
+// and Gus about Cook. Only Bo has replied.
+data Chase { career: Career, to_bo: Text, to_cy: Text, to_eli: Text, to_gus: Text }
+
+fn Chase.new() -> Chase {
+  career = drafted_career()
+  career.ann.send(Server.history.remove(Seen.of(career.chef)))
+  _ = career.suggest(career.cook, "Eli")
+  career.send()
+  [to_bo, to_cy, to_eli] = ["Bo", "Cy", "Eli"].map(it => career.ask(career.acme, it)) else never
+  to_gus = career.ask(career.cook, "Gus")
+  _ = joined("Bo").send(giving(to_bo, reference("2018-01", "2019-12", 5, relationship: :boss)))
+  Chase { career, to_bo, to_cy, to_eli, to_gus }
+}
+
+// Ann sends her reminder. Returns her refusal, or else the address of everyone who is emailed.
+fn Career.remind(self, request_id: Str) -> Text {
+  var refusal = ""
+  mail = mailed_by(() => {
+    @ann.send(Server.reminders.from_candidate(request_id)) catch e { refusal = copy e.message }
+  })
+
+  refusal + mail.lines().filter(it => it.contains("@")).map(it => it.cut(':').0).join(" ")
+}
+
+test "a candidate reminds each referee once in three days, but not one who has answered" {
+  play(() => {
+    Chase { career, to_bo, to_cy, to_gus, .. } = Chase()
+    expect career.remind(to_cy) == "cy@example.com"
+    expect career.remind(to_cy) == "You've reminded Cy in the last three days."
+    expect career.remind(to_gus) == "gus@example.com"
+    expect career.remind(to_bo) == "Bo has already replied."
+  })
+}
+
+test "reminding a referee who declined goes as for a silent one, but they aren't emailed" {
+  play(() => {
+    Chase { career, to_cy, to_gus, .. } = Chase()
+    joined("Cy").send(Server.references.decline(to_cy, "Never again"))
+    joined("Gus").send(Server.references.decline(to_gus, ""))
+    expect career.remind(to_cy) == ""
+    expect career.remind(to_cy) == "You've reminded Cy in the last three days."
+    career.tick(career.cook)
+    expect career.remind(to_gus) == "You've put Cedar on hold."
+  })
+}
+
+test "a hold stops a candidate's reminder wherever it stops the recruiter's" {
+  play(() => {
+    Chase { career, to_cy, to_eli, to_gus, .. } = Chase()
+    career.tick(career.cook)
+    for id in [to_gus, to_eli] { expect career.remind(id) == "You've put Cedar on hold." }
+    expect career.remind(to_cy) == "cy@example.com"
+    expect career.remind(career.ask(career.acme, "Gus")) == "gus@example.com"
+
+    career.untick(career.cook)
+    expect career.remind(to_eli) == "eli@example.com"
+    expect career.remind(to_gus) == "gus@example.com"
+  })
+}
+
+test "anyone else who sends a candidate's reminder is told that there's no such request" {
+  play(() => {
+    Chase { career, to_cy, .. } = Chase()
+    _ = career.rita.send(Server.checks.open(contact("Dan"), "Cook"))
+    others = [copy career.rita, signed_in("admin"), joined("Cy"), joined("Dan")]
+    mail = mailed_by(() => {
+      for other in others {
+        [real, made_up] = [copy to_cy, "none"].map(id => {
+          reply = other.post_call(Server.reminders.from_candidate(id))
+          (reply.status(), copy reply.body)
+        }) else never
+
+        expect real == made_up and real.0 == 404
+      }
+    })
+
+    expect mail == "" and career.remind(to_cy) == "cy@example.com"
+  })
+}
+
+test "a candidate's reminder isn't emailed in the name of a recruiter who has left" {
+  play(() => {
+    (Chase { career, to_cy, .. }, admin) = (Chase(), signed_in("admin"))
+    admin.send(Server.people.set_disabled(id_of(admin, "Rita"), true))
+    expect career.remind(to_cy) == ""
   })
 }

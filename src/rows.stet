@@ -112,8 +112,9 @@ pub data Request {
   position_id: Text,
   referee: Contact,
   asked_at: Moment,
-  reminded_at: Moment? = none,
+  reminded_at: Moment? = none,  // by the recruiter
   origin: Origin? = none,  // This is none in a request from before there were suggestions.
+  candidate_reminded_at: Moment? = none,
 }
 
 pub data RequestIndexes {

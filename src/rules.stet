@@ -3,7 +3,7 @@
 import email { Email }
 import server/saved_state { Tx }
 import ./roles { Role }
-import ./rows { Check, Job, Position }
+import ./rows { Check, Job, Position, Request }
 import ./state { State }
 
 // ## People
@@ -226,11 +226,15 @@ pub fn holds_are_respected(before: State, after: State) -> Bool {
 
 // ## Referees
 
+// All that anyone else can do to a request is record their reminder, as its candidate.
 pub fn asked_by_recruiter(before: State, after: State, tx: Tx) -> Bool {
-  after.requests.all_old_rows(
-    before.requests,
-    was => is_running_check(before, tx, was.check_id) or not after.checks.has(was.check_id),
-  )
+  after.requests.all_changes(before.requests, (_, old_request, new_request) => {
+    was = old_request else return true
+    is_running_check(before, tx, was.check_id)
+      or not after.checks.has(was.check_id)
+      or (is_open_to_candidate(before, tx, was.check_id)
+        and new_request == Request { ..was, candidate_reminded_at: tx.now })
+  })
     and after.requests.all_new_values(
       before.requests,
       request => request.check_id,
@@ -269,6 +273,18 @@ pub fn marks_are_true(before: State, after: State) -> Bool {
     if old_request is some(was) { return now.origin == was.origin }
     is_suggested = not before.where_suggested(now.check_id, now.referee.email).is_empty()
     if is_suggested { now.origin == :suggested } else { now.origin == :independent }
+  })
+}
+
+// Nobody can clear the time either, or put it back, to allow another reminder sooner.
+pub fn reminded_by_candidate(before: State, after: State, tx: Tx) -> Bool {
+  after.requests.all_changes(before.requests, (_, old_request, new_request) => {
+    now = new_request else return true
+    was = old_request else return now.candidate_reminded_at is none
+    if now.candidate_reminded_at == was.candidate_reminded_at { return true }
+    is_open_to_candidate(before, tx, was.check_id)
+      and now.candidate_reminded_at == tx.now
+      and not (was.candidate_reminded_at is some(last) and tx.now - last < 72h)
   })
 }
 

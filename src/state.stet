@@ -348,6 +348,12 @@ pub State is saved_state.Stored {
     )
     proved require kept_marks
 
+    kept_reminders = tx.keeps_rule(
+      "only the candidate sends their reminder, once in 72 hours",
+      rules.reminded_by_candidate(before, after, tx),
+    )
+    proved require kept_reminders
+
     kept_authors = tx.keeps_rule(
       "only the referee writes their reply",
       rules.written_by_referee(before, after, tx),

@@ -427,6 +427,55 @@ test "a request is marked truly as it's made, and the mark never changes" {
   }
 }
 
+fn remind_for_ann(edit db: State, ago: Duration = 0s) {
+  db.requests.put("request", Request {
+    ..request_to("Bo"),
+    candidate_reminded_at: Moment.epoch() - ago,
+  })
+}
+
+// Ann has also reminded Bo.
+fn with_reminder(take sample: State, ago: Duration) -> State {
+  remind_for_ann(edit sample, ago: ago)
+  sample
+}
+
+test "only the candidate sends their reminder, once in 72 hours" {
+  rule = "only the candidate sends their reminder, once in 72 hours"
+  for (who, before, broken) in [
+    ("ann", asked_state(), ""),
+    ("ann", with_reminder(asked_state(), 72h), ""),
+    ("ann", with_reminder(asked_state(), 72h - 1ms), rule),
+    ("ann", with_reminder(asked_state(), 0s - 100h), rule),
+    ("ann", with_tick(asked_state()), "no request or reminder is made against a hold"),
+    ("ann", closed_state(), "only the recruiter asks referees"),
+    ("rita", asked_state(), rule),
+    ("rita", sent_state(), rule),
+    ("admin", asked_state(), "only the recruiter asks referees"),
+    ("bo", asked_state(), "only the recruiter asks referees"),
+  ] {
+    expect broken_by(who, before, db => remind_for_ann(edit db)) == broken
+  }
+
+  reminded = with_reminder(asked_state(), 1h)
+  expect broken_by("rita", reminded, db => db.requests.put("request", request_to("Bo"))) == rule
+}
+
+test "a candidate changes nothing else as they remind a referee, and can't backdate it" {
+  now = Moment.epoch()
+  changed = each(
+    Request { ..request_to("Bo"), candidate_reminded_at: now, reminded_at: now },
+    Request { ..request_to("Cy"), candidate_reminded_at: now },
+    Request { ..request_to("Bo"), candidate_reminded_at: now - 72h },
+    request_to("Bo"),
+  )
+  expect broken_by(
+    "ann",
+    with_reminder(asked_state(), 100h),
+    db => db.requests.put("request", changed),
+  ) == "only the recruiter asks referees"
+}
+
 test "only the referee writes their reply" {
   (rule, other) = ("only the referee writes their reply", each("ann", "rita", "cy"))
   before = each(asked_state(), answered_state())
