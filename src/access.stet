@@ -201,10 +201,16 @@ fn find_as_candidate(db: State, user: User, id: Str) -> AsCandidate? {
 
 pub fn AsCandidate.positions(self, db: State) -> List<(Text, Position)> { positions_in(db, @id) }
 
-// The name of each referee of a position, and whether they've given a reference.
-pub fn AsCandidate.referees_of(self, db: State, position_id: Str) -> List<(Text, Bool)> {
-  requests_in(db, @id, position_id)
-    .map(((id, request)) => (Text(request.referee.name), db.references.has(id)))
+// What a candidate may know of a request. `reminded_at` is their own latest reminder.
+pub data Asked { id: Text, name: Text, has_answered: Bool, reminded_at: Moment? }
+
+pub fn AsCandidate.referees_of(self, db: State, position_id: Str) -> List<Asked> {
+  requests_in(db, @id, position_id).map(((id, request)) => Asked {
+    id,
+    name: request.referee.name,
+    has_answered: db.references.has(id),
+    reminded_at: request.candidate_reminded_at,
+  })
 }
 
 pub fn position_of_candidate(db: State, user: User, id: Str) -> (AsCandidate, Position) {

@@ -13,8 +13,17 @@ const only_dates = "A referee has been asked about this position, so only its da
 
 pub data Entry { key id: Text, job: Job }
 
-// All that a candidate learns of a referee. One who has declined hasn't answered.
-pub data Referee { name: Text, position_id: Text, employer: Text, title: Text, has_answered: Bool }
+// All that a candidate learns of a referee. One who has declined hasn't answered. `id` is the
+// request's, and `reminded_at` is the candidate's own latest reminder.
+pub data Referee {
+  key id: Text,
+  name: Text,
+  position_id: Text,
+  employer: Text,
+  title: Text,
+  has_answered: Bool,
+  reminded_at: Moment?,
+}
 
 pub data History {
   vacancy: Text,
@@ -63,8 +72,9 @@ fn entries_of(db: State, own: access.AsCandidate) -> List<Entry> {
 fn referees_of(db: State, own: access.AsCandidate) -> List<Referee> {
   by_position = own.positions(db).map(((position_id, position)) => {
     Job { employer, title, .. } = position.job
-    own.referees_of(db, position_id).map(((name, has_answered)) => {
-      Referee { name, position_id, employer, title, has_answered }
+    own.referees_of(db, position_id).map(asked => {
+      access.Asked { id, name, has_answered, reminded_at } = asked
+      Referee { id, name, position_id, employer, title, has_answered, reminded_at }
     })
   })
 

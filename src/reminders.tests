@@ -1,6 +1,7 @@
 import calls { Seen }
-import test_tabs { css }
-import server/scenarios { checkpoint, wait }
+import test_tabs { BrowserTab, css }
+import time
+import server/scenarios { becomes_true, checkpoint, wait }
 import ../share/words { contact }
 import ./account { joined, signed_in }
 import ./checks { opened }
@@ -147,5 +148,123 @@ test "a candidate's reminder isn't emailed in the name of a recruiter who has le
     (Chase { career, to_cy, .. }, admin) = (Chase(), signed_in("admin"))
     admin.send(Server.people.set_disabled(id_of(admin, "Rita"), true))
     expect career.remind(to_cy) == ""
+  })
+}
+
+// ## On the two screens
+
+// Ann's screen and Rita's.
+fn Career.open_tabs(self) -> (BrowserTab, BrowserTab) {
+  (@ann.open_tab("/history/{@id}"), @rita.open_tab("/checks/{@id}"))
+}
+
+// Each referee's name, followed by any note of Ann's reminder, and on her screen any button.
+fn listed(tab: BrowserTab) -> Text {
+  wait(5s)
+  tab.texts(css(".referees :is(strong, .reminded, button), .replies :is(strong, .reminded)"))
+    .join("|")
+}
+
+const remind_cy = "Remind Cy about Analyst at Acme"
+
+test "a candidate reminds a referee on the page, and both screens say so until he answers"
+    with test_tabs {
+  play(() => {
+    since = checkpoint()
+    Chase { career, to_cy, .. } = Chase()
+    (hers, theirs) = career.open_tabs()
+    expect listed(hers) == "Gus|Remind|Bo|Cy|Remind|Eli|Remind"
+
+    mail = mailed_by(() => hers.click(remind_cy))
+    expect mail.starts_with("cy@example.com: Would you give a reference for Ann?")
+    [first, second] = notices_to("Cy", since) else panic("expected two")
+    expect first == second and mail.lines().count(it => it.contains("@")) == 1
+    expect listed(hers)
+      == "Gus|Remind|Bo|Cy|You reminded them on Mar 1, 2027, 9:00 AM|Remind|Eli|Remind"
+    expect listed(theirs) == "Gus|Bo|Cy|Reminded by Ann on Mar 1, 2027, 9:00 AM|Eli"
+    expect theirs.has_text(css(".stats"), "24 of 60 months")
+    expect not hers.received_text().contains("cy@example.com")
+
+    cy = joined("Cy")
+    hers.set_network(:late_request(2s))
+    hers.click(remind_cy)
+    _ = cy.send(giving(to_cy, reference("2020-01", "2020-12", 4)))
+    expect becomes_true(10s, () => hers.is_visible("Cy has already replied."))
+    hers.set_network(:ok)
+    expect listed(hers) == "Gus|Remind|Bo|Cy|Eli|Remind" and listed(theirs) == "Gus|Bo|Cy|Eli"
+    expect theirs.has_text(css(".stats"), "36 of 60 months")
+  })
+}
+
+// Waits until a time on one of the first days of March 2027, which begins on a Monday.
+fn wait_until(day: Int, time_of_day: Str) {
+  wait(
+    (time.parse("2027-03-{day.zero_pad(2)}T{time_of_day}Z") else panic("not a time")) - Clock.now()
+  )
+}
+
+test "the candidate's three days and the recruiter's one are counted apart" with test_tabs {
+  play(() => {
+    Chase { career, to_cy, to_gus, .. } = Chase()
+    wait_until(8, "09:00:00")
+    expect career.remind(to_cy) == "cy@example.com"
+    wait_until(8, "09:05:00")
+    since = checkpoint()
+    for id in [to_cy, to_gus] { career.rita.send(Server.reminders.to_referee(id)) }
+    expect notices_to("Cy", since).size == 1
+    expect career.history().referees[2].reminded_at is some(at)
+      and "{at}".starts_with("2027-03-08T09:00")
+    wait_until(8, "09:06:00")
+    expect career.remind(to_gus) == "gus@example.com"
+
+    wait_until(11, "08:59:00")
+    expect career.remind(to_cy) == "You've reminded Cy in the last three days."
+    wait_until(11, "09:00:01")
+    expect career.remind(to_cy) == "cy@example.com"
+    (hers, theirs) = career.open_tabs()
+    times = ["Mar 8, 2027, 9:06 AM", "Mar 11, 2027, 9:00 AM"]
+    expect hers.texts(css(".reminded")) == times.map(it => "You reminded them on {it}")
+    expect theirs.texts(css(".reminded")) == times.map(it => "Reminded by Ann on {it}")
+  })
+}
+
+test "a decline takes the reminder off the report, and changes nothing in the candidate's list"
+    with test_tabs {
+  play(() => {
+    Chase { career, to_cy, .. } = Chase()
+    _ = career.remind(to_cy)
+    (hers, theirs) = career.open_tabs()
+    before = listed(hers)
+    joined("Cy").send(Server.references.decline(to_cy, ""))
+    expect listed(hers) == before and listed(theirs) == "Gus|Bo|Cy|Eli"
+  })
+}
+
+test "a request that's made again starts afresh, and reminding lasts until the check is closed"
+    with test_tabs {
+  play(() => {
+    Chase { career, to_cy, to_eli, to_gus, .. } = Chase()
+    (hers, theirs) = career.open_tabs()
+    _ = career.remind(to_cy)
+    career.rita.send(Server.requests.withdraw(to_cy))
+    again = career.ask(career.acme, "Cy")
+    expect listed(hers) == "Gus|Remind|Bo|Eli|Remind|Cy|Remind"
+    expect listed(theirs) == "Gus|Bo|Eli|Cy"
+    expect career.remind(again) == "cy@example.com"
+
+    career.send_back()
+    expect listed(hers).contains("Eli|Remind")
+    expect career.remind(to_eli) == "eli@example.com"
+    career.close()
+    expect listed(hers).starts_with("Gus|Bo|Eli|You reminded them")
+    expect hers.count(css(".referees button")) == 0
+    expect career.remind(to_gus) == "This check has been closed, so nothing in it can change."
+
+    for tab in [hers, theirs] { tab.close() }
+    career.rita.send(Server.checks.delete(career.id))
+    wait(25h)  // The answers to changes are held for a day.
+    ids = [career.id, to_cy, again, to_eli]
+    expect not scenarios.stored_rows()
+      .any(row => ids.any(id => "{row.key} {row.value}".contains(id)))
   })
 }

@@ -19,6 +19,7 @@ pub data RefereeReport {
   contact: Contact,
   asked_at: Moment,
   reminded_at: Moment?,
+  candidate_reminded_at: Moment?,
   origin: Origin?,
   reply: Reply,
 }
@@ -146,6 +147,7 @@ fn referees_of(db: State, user: User, own: AsRecruiter, position_id: Str) -> Lis
     contact: request.referee,
     asked_at: request.asked_at,
     reminded_at: request.reminded_at,
+    candidate_reminded_at: request.candidate_reminded_at,
     origin: request.origin,
     reply: access.reply_to(db, user, id),
   })

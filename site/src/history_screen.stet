@@ -2,8 +2,11 @@
 import avatar { Avatar }
 import calls
 import icons { Icon }
+import locale
 import widgets/dialog
+import widgets/toasts
 import ../../src/history { Entry, History, Referee }
+import ../../src/reminders
 import ./layout { ReadingPage }
 import ./own_leads { OwnLeads }
 import ./position_dialogs { AddPosition, EditPosition }
@@ -43,7 +46,9 @@ view HistoryScreen(id: Text) at "/history/{id}" in ReadingPage {
   </section>
   if @own.may_edit and not @own.entries.is_empty() { <SendButton check_id={id} own={@own}/> }
   if not @own.entries.is_empty() { <OwnLeads own={@own}/> }
-  if not @own.may_edit or not @own.referees.is_empty() { <Referees referees={@own.referees}/> }
+  if not @own.may_edit or not @own.referees.is_empty() {
+    <Referees referees={@own.referees} is_open={not @own.is_closed}/>
+  }
   if @is_adding {
     <AddPosition check_id={id} on.close={@is_adding = false}/>
   }
@@ -133,7 +138,7 @@ view SendButton(check_id: Text, own: History) {
   </div>
 }
 
-view Referees(referees: List<Referee>) {
+view Referees(referees: List<Referee>, is_open: Bool) {
   <section class="referees">
     <header>
       <h2>"Referees"</h2>
@@ -145,17 +150,40 @@ view Referees(referees: List<Referee>) {
     </header>
     if referees.is_empty() { <p class="empty">"No referees have been asked."</p> }
     <ul class="list">
-      for i, referee in referees key i {
-        <li>
-          <Avatar name={referee.name}/>
-          <div>
-            <strong>{referee.name}</strong><small>"{referee.title} at {referee.employer}"</small>
-          </div>
-          <span class="status" class.success={referee.has_answered}>
-            if referee.has_answered { "Answered" } else { "Not answered" }
-          </span>
-        </li>
+      for referee in referees {
+        <RefereeRow referee={referee} is_open={is_open}/>
       }
     </ul>
   </section>
+}
+
+view RefereeRow(referee: Referee, is_open: Bool) {
+  position = "{referee.title} at {referee.employer}"
+
+  <li class="referee">
+    <Avatar name={referee.name}/>
+    <div>
+      <strong>{referee.name}</strong>
+      <small>{position}</small>
+      if not referee.has_answered and referee.reminded_at is some(at) {
+        <small class="reminded">"You reminded them on {locale.date_time(at)}"</small>
+      }
+    </div>
+    if is_open and not referee.has_answered {
+      <button
+        class="ghost small"
+        aria-label="Remind {referee.name} about {position}"
+        on.click={
+          await Server.reminders.from_candidate(referee.id)
+          // This promises no email, since none goes to someone who has declined.
+          toasts.show("You've reminded {referee.name}.", kind: :success)
+        }
+      >
+        "Remind"
+      </button>
+    }
+    <span class="status" class.success={referee.has_answered}>
+      if referee.has_answered { "Answered" } else { "Not answered" }
+    </span>
+  </li>
 }

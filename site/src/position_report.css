@@ -13,6 +13,7 @@ small, .findings span { color: var(--muted-foreground) }
 .replies .card { display: grid; gap: .6rem; padding: 1rem }
 .who { display: flex; flex-wrap: wrap; align-items: center; gap: .5rem .75rem }
 .who > div { display: grid; flex: 1 1 auto }
+.times { display: grid }
 
 @media (width < 46rem) {
   .details { grid-template-columns: minmax(0, 1fr) }

@@ -103,7 +103,7 @@ view RefereeCard(candidate: Str, referee: RefereeReport, is_open: Bool) {
       }
     </div>
     match referee.reply {
-      :waiting => <Unanswered referee={referee} is_open={is_open}/>
+      :waiting => <Unanswered candidate={candidate} referee={referee} is_open={is_open}/>
       :declined(reason) => if not reason.is_blank() { <blockquote>{reason}</blockquote> }
       :given(reference, at) => {
         <div class="row">
@@ -118,14 +118,19 @@ view RefereeCard(candidate: Str, referee: RefereeReport, is_open: Bool) {
   </li>
 }
 
-view Unanswered(referee: RefereeReport, is_open: Bool) {
+view Unanswered(candidate: Str, referee: RefereeReport, is_open: Bool) {
   live name = referee.contact.name
 
   <div class="row">
-    <small>
-      "Asked {locale.date_time(referee.asked_at)}"
-      if referee.reminded_at is some(at) { ", and reminded {locale.date_time(at)}" }
-    </small>
+    <div class="times">
+      <small>
+        "Asked {locale.date_time(referee.asked_at)}"
+        if referee.reminded_at is some(at) { ", and reminded {locale.date_time(at)}" }
+      </small>
+      if referee.candidate_reminded_at is some(at) {
+        <small class="reminded">"Reminded by {candidate} on {locale.date_time(at)}"</small>
+      }
+    </div>
     if is_open {
       <button
         class="ghost small end"
