@@ -9,9 +9,11 @@ import ./history
 import ./leads { Career, drafted_career }
 import ./main { play }
 import ./notices { mailed_by, notices_to }
+import ./overview
 import ./people { id_of }
 import ./references { giving, reference }
 import ./requests { ready_for_referees }
+import ./report
 
 with scenarios
 
@@ -148,6 +150,30 @@ test "a candidate's reminder isn't emailed in the name of a recruiter who has le
     (Chase { career, to_cy, .. }, admin) = (Chase(), signed_in("admin"))
     admin.send(Server.people.set_disabled(id_of(admin, "Rita"), true))
     expect career.remind(to_cy) == ""
+  })
+}
+
+// The DATA folder of a `Chase` that ran on the last build in which only recruiters reminded. Rita
+// reminded Cy on March 2 at 11:00.
+const old_data = embed "before_reminders/"
+
+test "in older data, the recruiter's reminder is still hers, and the candidate has sent none" {
+  play(() => {
+    scenarios.kill()
+    wait_until(2, "12:00:00")
+    for (name, contents) in old_data { scenarios.write_file("old/{name}", contents) }
+    scenarios.start(["DATA=old"])
+    (rita, ann) = (signed_in("Rita"), signed_in("Ann"))
+    id = copy rita.send(Server.overview.get(false)).summaries[0].id
+    hers = ann.send(Server.history.get(id)).referees
+    theirs = rita.send(Server.report.get(id)).positions.flat_map(it => it.referees)
+    expect hers.map(it => it.reminded_at) == [none, none, none, none]
+    expect theirs.all(it => it.candidate_reminded_at is none)
+
+    [cy] = theirs.filter(it => it.reminded_at is not none) else panic("expected one")
+    expect mailed_by(() => ann.send(Server.reminders.from_candidate(cy.id))).starts_with("cy@")
+    expect rita.send(Server.reminders.to_referee(cy.id)) fails e
+      and e.message.starts_with("Cy has been reminded in the last 24 hours.")
   })
 }
 
