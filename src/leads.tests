@@ -132,6 +132,7 @@ type Move =
   | untick
   | ask
   | remind
+  | candidate_reminds
   | withdraw
   | want_names
   | nobody_else
@@ -148,6 +149,7 @@ data Model {
   request_ids: Map<(Place, Person), Text> = Map(),
   marks: Map<Text, rows.Origin> = Map(),
   reminded_at: Map<Text, Int> = Map(),
+  candidate_reminded_at: Map<Text, Int> = Map(),
   ticked: List<Place> = [],
   wanted_at: Map<Place, Int> = Map(),
   answers: Map<Place, NamesAnswer> = Map(),
@@ -216,6 +218,16 @@ fn Model.apply(edit self, career: Career, step: Step) {
       @mailed.push(person)
     }
     :remind => expect rita.send(Server.reminders.to_referee(request_id)) fails e and is_refusal(e)
+    :candidate_reminds => {
+      reminding = Server.reminders.from_candidate(request_id)
+      if is_asked and not is_held and @has_passed(72 * 60, @candidate_reminded_at.get(request_id)) {
+        ann.send(reminding)
+        @candidate_reminded_at[request_id] = @minutes
+        @mailed.push(person)
+      } else {
+        expect ann.send(reminding) fails e and is_refusal(e)
+      }
+    }
     :withdraw => if @request_ids.swap_remove(pair) is some(id) {
       rita.send(Server.requests.withdraw(id))
     }
@@ -257,6 +269,10 @@ fn Model.compare(self, career: Career) {
 
   expect found.asked == @request_ids.size
   expect found.positions.flat_map(it => it.referees).all(it => it.origin == @marks[it.id])
+  for referee in career.history().referees {
+    expect (referee.reminded_at is not none) == @candidate_reminded_at.has(referee.id)
+  }
+
   expect (career.ann.send(Server.inbox.list())[0].progress is :to_do)
     == (not @is_sent or @answers.values().has(:waiting))
 }

@@ -12,6 +12,7 @@ import ./main { play }
 import ./overview
 import ./people { invited }
 import ./references
+import ./reminders
 import ./requests
 import ./rows { Job, Reference }
 import ./suggestions
@@ -48,7 +49,7 @@ fn Said.reference(self) -> Reference {
 }
 
 // A referee is asked first, if they haven't been. Just before that, Ann may suggest them.
-type Move = give(Said) | decline | withdraw | correct_dates(Span)
+type Move = give(Said) | decline | withdraw | remind | correct_dates(Span)
 data Step { place: Place, person: Person, move: Move, suggests: Bool = false }
 type Steps = List<Step> where it.size <= 10
 
@@ -59,6 +60,7 @@ data Asked {
   is_independent: Bool,
   said: Said? = none,
   has_declined: Bool = false,
+  is_reminded: Bool = false,
 }
 
 data Held { id: Text, span: Span }
@@ -125,6 +127,12 @@ fn World.apply(edit self, step: Step) {
       status = @rita.post_call(Server.requests.withdraw(was.id)).status()
       expect status == if is_waiting { 200 } else { 400 }
       if is_waiting { _ = @asked.remove(at) }
+    }
+    :remind => {
+      is_allowed = was.said is none and not was.is_reminded
+      status = @ann.post_call(Server.reminders.from_candidate(was.id)).status()
+      expect status == if is_allowed { 200 } else { 400 }
+      if is_allowed { @asked[at].is_reminded = true }
     }
     :correct_dates(span) => @correct_dates(step.place, span)
   }
@@ -215,6 +223,12 @@ fn World.compare_check(self, number: Int) {
   told = @ann.send(Server.history.get(id)).referees
   expect told.map(it => "{it.employer} {it.name} {it.has_answered}").sorted()
     == asked.map(it => "{it.place.name} {it.person.name} {it.said is not none}").sorted()
+
+  reminded = asked.filter(it => it.is_reminded).map(it => it.id).sorted()
+  referees = found.positions.flat_map(it => it.referees)
+  expect told.filter(it => it.reminded_at is not none).map(it => it.id).sorted() == reminded
+  expect referees.filter(it => it.candidate_reminded_at is not none).map(it => it.id).sorted()
+    == reminded
 }
 
 fn World.compare(self) {

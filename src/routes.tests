@@ -12,6 +12,7 @@ import ./main { play }
 import ./notices { notices_to }
 import ./people { invited }
 import ./references { giving, reference }
+import ./reminders
 import ./report { Report }
 import ./requests { Scene, ready_for_referees }
 import ./rows { Reference }
@@ -128,6 +129,27 @@ test "suggestions that are made at once have each person once, and cause one ema
     statuses =
       simulate(only: [], () => tasks.map_index(3, i => scene.ann.post_call(adding[i]).status()))
     expect statuses.sorted() == [200, 200, 400] and news.news_since(since) == 1
+  })
+}
+
+test "a candidate who reminds from two tabs, just as the recruiter does, is heard once" {
+  play(() => {
+    scene = ready_for_referees()
+    id = scene.ask("Bo")
+    wait(20s)
+    since = checkpoint()
+    statuses = simulate(only: [], () => tasks.map_index(3, i => {
+      if i == 2 {
+        return scene.rita.post_call(Server.reminders.to_referee(id)).status()
+      }
+
+      scene.ann.post_call(Server.reminders.from_candidate(id)).status()
+    }))
+
+    expect statuses[..2].sorted() == [200, 400] and statuses[2] == 200
+    bo = copy report_on(scene).positions[0].referees[0]
+    expect bo.reminded_at is not none and bo.candidate_reminded_at is not none
+    expect notices_to("Bo", since).size == 2
   })
 }
 
