@@ -78,7 +78,7 @@ def play_corrections(rita):
 
 
 def play_suggestions(rita):
-    """Every position has ten suggestions, ten references and a tick, and its own long employer."""
+    """Every position has ten suggestions, reminders and references, a tick, and its own long employer."""
     candidate = {"name": "Bea", "email": "bea@example.com"}
     check = rita("checks/open", candidate=candidate, vacancy="Cook")
     bea = joined(candidate)
@@ -106,6 +106,9 @@ def play_suggestions(rita):
         {"about": entry, "suggestion_id": id}
         for (entry, person), id in zip(pairs, suggestions) if person != people[0]])
     each(rita, "reminders/to_referee", [{"id": id} for id in requests])
+    each(bea, "reminders/from_candidate", [{"id": id} for id in requests])
+    reminded = timed(bea, "history/get", check_id=check)["referees"]
+    assert sorted(it["id"] for it in reminded if it["reminded_at"]) == sorted(requests)
 
     given = {"dates": longest_job(1959)["dates"], "relationship": "boss", "rating": 4, "comment": ""}
     for referee in map(joined, people):
