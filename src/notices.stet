@@ -45,12 +45,13 @@ pub fn send_queued() {
 
 // privacy.stet proves what this leaves out, so put all of an email's words in its Letter.
 pub fn Notice.letter(self, db: State) -> Letter? {
-  // Nobody is written to for being suggested, and no referee against a hold.
+  // Nobody is written to for being suggested, and no referee against a hold or after replying.
   claim if result is some(letter) {
     if self is :reference_wanted(id) {
       db.requests.row(id) is some(request)
         and letter.to == request.referee.email
         and db.hold_against(request) is none
+        and not db.has_reply(id)
     } else {
       db.checks.row(letter.id) is some(about)
         and (letter.to == about.candidate.email or db.has_email(about.recruiter_id, letter.to))

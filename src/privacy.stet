@@ -1,6 +1,6 @@
 // Proves that what people are shown doesn't depend on what's kept from them. Each public function
 // here asks for something, changes a secret and asks again. Only `stet prove` uses them.
-import server/backend { User }
+import server/backend { Tx, User }
 import server/private_rows { Private }
 import server/store
 import ../share/months { Dates }
@@ -10,6 +10,7 @@ import ./history
 import ./inbox
 import ./notices { Notice }
 import ./references
+import ./reminders
 import ./rows { Decline, GivenReference, Sending }
 import ./state { State }
 
@@ -143,6 +144,29 @@ pub fn history_hides_replies(
 
   after = outcome(() => history.get(user, db, id))
   proof_only(identical(before, after))
+}
+
+// Nor can they tell by reminding that referee, from the answer or from what it saves.
+pub fn reminding_hides_replies(
+  edit db: State,
+  edit tx: Tx,
+  user: User,
+  id: Text,
+  other: OtherReply,
+) -> ProofOnly<Bool> fails nothing {
+  claim result
+
+  if db.references.has(other.request_id) != (other.reference is not none) {
+    return proof_only(true)
+  }
+
+  var other_db = copy db
+
+  // allow(lost-edit): the copy is only there to be compared.
+  other.save(edit other_db)
+  before = outcome(() => reminders.from_candidate(user, edit db, edit tx, id))
+  after = outcome(() => reminders.from_candidate(user, edit other_db, edit tx, id))
+  proof_only(identical(before, after) and identical(db.requests.get(id), other_db.requests.get(id)))
 }
 
 // ## Suggestions, holds and asking for names

@@ -34,6 +34,19 @@ export mutation to_referee(user: User, edit db: State, edit tx: Tx, id: Text) {
 // The candidate mustn't learn of a decline, so this goes just as it would for a silent referee.
 // `letters.reference_wanted` then drops the email.
 export mutation from_candidate(user: User, edit db: State, edit tx: Tx, id: Text) {
+  claim succeeds
+    == (old db.requests.row(id) is some(asked)
+      and access.is_candidate(old db, user, asked.check_id)
+      and old db.checks.row(asked.check_id)?.is_closed == false
+      and old db.references.row(id) is none
+      and (old db).hold_against(asked) is none
+      and not (asked.candidate_reminded_at is some(at) and old tx.now - at < 72h))
+
+  // Each reminder is recorded, and queues the referee's usual email and no other.
+  claim if succeeds { db.requests.row(id)?.candidate_reminded_at == old tx.now }
+  claim notices.queue.calls.size == if succeeds { 1 } else { 0 }
+  claim before notices.queue(_, notice) { notice == :reference_wanted(id) }
+
   (own, request) = access.request_of_candidate(db, user, id)
   rows.refuse_if_closed(own.check.is_closed)
   if db.references.has(id) { fail already_replied(request) }

@@ -46,6 +46,7 @@ pub spec fn are_saved_referees(
     access.is_about(db, it.id, check_id, position_id)
       and db.requests.row(it.id)?.referee == it.contact
       and db.requests.row(it.id)?.origin == it.origin
+      and db.requests.row(it.id)?.candidate_reminded_at == it.candidate_reminded_at
       and access.saved_reply(db, it.id) == it.reply
   })
     and (every id: Text {

@@ -113,7 +113,7 @@ pub data Request {
   referee: Contact,
   asked_at: Moment,
   reminded_at: Moment? = none,  // by the recruiter
-  origin: Origin? = none,  // This is none in a request from before there were suggestions.
+  origin: Origin? = none,       // This is none in a request from before there were suggestions.
   candidate_reminded_at: Moment? = none,
 }
 
