@@ -3,7 +3,7 @@
 A reference checker that lays each referee's firsthand knowledge along a candidate's work history, and shows the stretches nobody can speak for.
 
 1. A **recruiter** opens a check, and the candidate is emailed a link.
-2. The **candidate** enters their positions and sends them. They can also suggest referees, and put an employer on hold. Of the references, they see only which referees have answered.
+2. The **candidate** enters their positions and sends them. They can also suggest referees, and put an employer on hold. Of the references, they see only which referees have answered, and they can remind the others.
 3. The recruiter asks **referees** about each position, and can ask the candidate for more names. Referees say when they worked with the candidate, whether as boss or colleague, and how they rate the work. They aren't shown the candidate's dates.
 4. The recruiter gets a timeline of covered months, gaps and sharp disagreements, which follows the replies as they arrive. Each request is marked as suggested or independent.
 5. The recruiter can send a history back to be corrected. The report and the list of checks then say if it was changed, and the report lists each correction.
@@ -14,6 +14,8 @@ NOTES.md has the rules, and what was decided where the brief is silent.
 - **Admins are trusted with other people's accounts.** A candidate who is an admin can disable their own referees or recruiter, though they can't read a reference.
 - **A +tag makes a different person.** ann+ref@example.com can be a referee for ann@example.com, if the recruiter doesn't notice.
 - **Holds and marks go by names and addresses, within one check.** A hold on Cedar doesn't cover Cedar Ltd. Someone who is asked at another address than the suggested one is "Independent", and can be asked about a position that isn't on hold.
+- **A hold doesn't follow someone who was only typed in.** If they were asked about Cedar and never suggested for it, they've been asked already, so they can still be asked and reminded about Acme while Cedar is on hold.
+- **A candidate isn't told whether their reminder was emailed.** None goes to a referee who has declined, or in a departed recruiter's name, but the list says "You reminded them" all the same.
 - **A departed recruiter's checks stay open.** Their referees can still join, are shown "To do", and write references that nobody else can read or delete unless that recruiter is restored.
 - **Nobody is told of mail that couldn't be sent.** It's given up if the relay refuses it, or after three days of trying, and the report just says "No reply yet".
 
@@ -29,7 +31,7 @@ Sign in as that admin, who is also a recruiter, and invite other recruiters unde
 The proofs are about calls that return, so they say nothing of a panic or of timing. They take Stet's store and sign-in on trust.
 
 **The report** (src/report_spec.stet, src/findings.stet, share/coverage.stet). Whatever is saved, in the report that a recruiter is sent:
-- Each of the check's positions is there once. So is each referee who was asked about it, with their own reply and mark.
+- Each of the check's positions is there once. So is each referee who was asked about it, with their own reply and mark, and the time of the candidate's reminder.
 - A month is covered exactly when it's inside both a position and the dates of one of that position's referees. It counts once, however many referees or positions share it. The months "by a boss" are counted the same way, from bosses alone, and those covered "independently" from requests that are marked independent. So a hold changes no figure.
 - The whole timeline, and each position's, runs from the first month worked to the last. Each month on it is rightly marked as covered, disputed, a gap or between positions.
 - Each pair of a position's referees who share one of its months, with ratings two or more apart, is listed once with the months that they share. No other pair is, and those are just the months that the timelines mark as disputed.
@@ -57,6 +59,14 @@ That the list of checks says "History changed" just when the report does is only
 
 That what's allowed does go through is only tested. So are the limit of 10, refusing to suggest someone who was already asked, which employer a refusal names, which answer is saved, when a check is "To do", and the emails of news with their ten minutes.
 
+**A candidate's reminders** (src/reminders.stet, src/rules.stet, src/notices.stet):
+- One is accepted exactly when it's from the check's own candidate, the check is open, the referee has given no reference, no hold is against it, and the candidate hasn't sent one for that request in the last 72 hours.
+- One that's accepted saves its time and queues one notice, which is that referee's usual one. One that's refused queues nothing.
+- No mutation lets anyone else set that time, or clears it, or moves it on by less than 72 hours. A new request has none.
+- No email that asks for a reference is put together once that referee has given one or declined.
+
+The wording of the refusals is only tested. So are the time that the candidate's list is sent, when each screen shows its note, and that the email arrives.
+
 **Who gets what** (src/access.stet, src/main.stet):
 - A report goes only to the check's recruiter, while they're a recruiter, and their list has only their own checks.
 - The history screen's data goes to the candidate and nobody else, with just that check's positions. The reference screen's goes to that referee and nobody else, with their own reply.
@@ -68,16 +78,17 @@ Candidates and referees are matched by their account's address. That it's the on
 **Secrets** (src/privacy.stet). Refusals are compared too.
 - The candidate's dates, old or new, make no difference to what the reference screen or the inbox is sent, and nor does anyone else's reply.
 - What a reference says, whether a referee has declined, and the histories that were sent earlier make no difference to what the history screen is sent.
+- What a reference says, and whether a referee has declined, make no difference to the answer that a candidate gets to a reminder, or to the request that it saves.
 - Suggestions and ticks make no difference to what the reference screen or the inbox is sent, and asking for names makes none to the reference screen.
 - No notice's subject, text or recipient depends on the candidate's dates, old or new, on what a reply says, on whether it's a decline, or on the note that a history was sent back with.
 
-That covers three queries and the wording of notices. That no other route gives these away, such as the one that saves a reference, is only tested. So is turning a notice into an email.
+That covers three queries, the candidate's reminder and the wording of notices. That no other route gives these away, such as the one that saves a reference, is only tested. So is turning a notice into an email.
 
 **Changing data** (src/state.stet, src/rules.stet), for every mutation:
 - An account is added only by an admin, which includes the first admin's own, or for an address that's the candidate of an open check or has a request in one. That those who were asked can join, and that someone who is refused can't then sign in, are only tested.
 - Only a recruiter opens a check, never on themselves, and its recruiter and candidate never change. Only its recruiter closes, reopens or deletes it, or sends its history back.
 - Only the candidate writes or sends their history, and they can't write it while it's sent. A position that has a request to a referee keeps all but its dates.
-- Only the recruiter asks referees, who are never the candidate or the recruiter, going by their addresses.
+- Only the recruiter asks referees, who are never the candidate or the recruiter, going by their addresses. All that anyone else can change in a request is the time of the candidate's own reminder.
 - Only the referee writes their reply. A reference goes only with its whole check.
 - Nothing in a closed check changes, and only a closed one is deleted.
 - No position's dates are past the current month. Working out which month that is is only tested.
@@ -88,19 +99,19 @@ These cover changes, and not rows that another release saved. Three mutations ha
 Three rules aren't proved for every mutation, but are checked on every change: a new account has the address that it signs in with, nobody has two requests or two suggestions for a position, and nothing that's deleted leaves rows behind. Dates that end before they start, and ratings outside 1 to 5, are refused as a request is read.
 
 ## What's only tested
-Everything else, including the candidate's list of who has answered, accounts and roles, the limits on changes and sign-ups, when email is sent, reminders and the page.
+Everything else, including the candidate's list of who has answered, accounts and roles, the limits on changes and sign-ups, when email is sent, the 24 hours between a recruiter's reminders, and the page.
 
 - src/access.tests tries every route across two checks. It also plays a check twice, changing one secret, and compares all that outsiders are sent. The secrets are what a referee said, whether they declined, the candidate's dates, the ones that they sent earlier, whether there's a suggestion, a hold or asking for names, and whether the check exists.
 - src/account.tests does the same for someone who tries to join without the right code, where the secret is whether the address was asked.
-- src/corrections.tests compares generated edits with a plain model, reads the corrections off the page, and opens data that was saved before they were kept. test/largest.py runs 64 corrections of 30 positions through the built server, and then a check with 300 suggestions, 300 references and 30 holds.
-- src/leads.tests compares generated suggestions, ticks, requests and waits with a plain model, including the emails that they cause. src/suggestions.tests opens data that was saved before there were marks.
-- src/report_spec.tests runs generated replies and corrections on the server and on a plain model, and compares what the recruiter, the candidate and the referees are sent.
+- src/corrections.tests compares generated edits with a plain model, reads the corrections off the page, and opens data that was saved before they were kept. test/largest.py runs 64 corrections of 30 positions through the built server, and then a check with 300 suggestions, 600 reminders, 300 references and 30 holds.
+- src/leads.tests compares generated suggestions, ticks, requests, reminders and waits with a plain model, including the emails that they cause. src/suggestions.tests opens data that was saved before there were marks, and src/reminders.tests data from before candidates could remind.
+- src/report_spec.tests runs generated replies, reminders and corrections on the server and on a plain model, and compares what the recruiter, the candidate and the referees are sent.
 - src/notices.tests compares the recipient, the subject and the whole text of every kind of notice.
 - src/report.tests reads the totals, the timeline's bars and the findings off the page, and compares them with answers that were worked out by hand.
 - src/routes.tests has people acting at once, lost replies, crashes and restarts, and takes each limit on a caller to its edge.
 
 ## Reading the code
-Start with src/rows.stet and src/state.stet for the data, and src/access.stet for who may see it. In src/, history.stet is the candidate's side, references.stet is the referee's, and checks, requests, reminders, report, corrections and overview.stet are the recruiter's. The candidate and the recruiter find referees together in suggestions, names, holds and news.stet, and leads.stet is what they're both shown of that. The page starts in site/src/app.stet, and both sides use share/.
+Start with src/rows.stet and src/state.stet for the data, and src/access.stet for who may see it. In src/, history.stet is the candidate's side, references.stet is the referee's, and checks, requests, report, corrections and overview.stet are the recruiter's. reminders.stet has both the recruiter's reminders and the candidate's. The candidate and the recruiter find referees together in suggestions, names, holds and news.stet, and leads.stet is what they're both shown of that. The page starts in site/src/app.stet, and both sides use share/.
 
 The page uses Stet's look, data tables, dialogs, menus, tabs, toasts, tooltips and icons. The timeline is drawn by hand, since there's no part for charts. It leaves out extra/zoomable, since the timeline always fits its width; extra/diff_view, which compares documents and files, since a correction pairs positions by their ids; widgets/range_slider, since a slider's ends would hint at the candidate's dates; and widgets/relative_time, since only a mouse can get its date.
 
