@@ -4,7 +4,7 @@ import calls { Seen }
 import server/scenarios { TestClient }
 import ../share/months { dates }
 import ../share/words { contact }
-import ./account { joined }
+import ./account { joined, signed_in }
 import ./checks { opened }
 import ./history { Entry, History, send_history }
 import ./holds
@@ -277,14 +277,18 @@ fn Model.compare(self, career: Career) {
     == (not @is_sent or @answers.values().has(:waiting))
 }
 
-test "suggestions, holds, names and their emails follow a plain model" (steps: [Step; 40])
-    with scenarios {
-  set_time_limit(5m)
+fn compare_with_model(steps: [Step]) {
   play(() => {
-    (career, since) = (sent_career(), scenarios.checkpoint())
-    var model = Model {}
+    var career = sent_career(), model = Model {}
+    since = scenarios.checkpoint()
     for step in steps {
       model.apply(career, step)
+
+      // A session lasts for 30 days, and a run can be longer.
+      if step.move is :wait_a_day {
+        career = Career { ..career, rita: signed_in("Rita"), ann: signed_in("Ann") }
+      }
+
       scenarios.wait(2s)  // so that any email has gone
       model.compare(career)
     }
@@ -294,4 +298,17 @@ test "suggestions, holds, names and their emails follow a plain model" (steps: [
       expect notices_to(person.name, since).size == model.mailed.count(it => it == person)
     }
   })
+}
+
+test "suggestions, holds, names and their emails follow a plain model" (steps: [Step; 40])
+    with scenarios {
+  set_time_limit(5m)
+  compare_with_model(steps)
+}
+
+test "they follow it through a month of trying to remind each day" with scenarios {
+  set_time_limit(5m)
+  var moves: List<Move> = [:suggest, :ask]
+  for _ in 0..31 { moves.extend([Move.candidate_reminds, :remind, :wait_a_day]) }
+  compare_with_model(moves.map(move => Step { move, place: :acme, person: :bo }))
 }
