@@ -28,64 +28,67 @@ It's written in Stet. Its tests and `stet run --watch` need Node 22.15 or later.
 Sign in as that admin, who is also a recruiter, and invite other recruiters under People. Candidates and referees create their own accounts once they've been asked, with a code that's mailed to them. Anyone else needs an invitation. Without mail settings, `stet run` prints each email. The server also starts with no settings at all, but then has no recruiter. Any admin can demote or disable another.
 
 ## What's proved
-The proofs are about calls that return, so they say nothing of a panic or of timing. They take Stet's store and sign-in on trust.
+The proofs are about what the server saves and sends. Three gaps are shared by all of them:
+- How the page shows it is only tested.
+- That something allowed does go through is only tested, unless a rule says exactly when it's accepted.
+- They say nothing of a call that panics, or of how long one takes. They take Stet's store and sign-in on trust.
 
 **The report** (src/report_spec.stet, src/findings.stet, share/coverage.stet). Whatever is saved, in the report that a recruiter is sent:
-- Each of the check's positions is there once. So is each referee who was asked about it, with their own reply and mark, and the time of the candidate's reminder.
+- Each of the check's positions is there once. So is each referee who was asked about it, with their own reply, their mark as suggested or independent, and the time of the candidate's reminder.
 - A month is covered exactly when it's inside both a position and the dates of one of that position's referees. It counts once, however many referees or positions share it. The months "by a boss" are counted the same way, from bosses alone, and those covered "independently" from requests that are marked independent. So a hold changes no figure.
 - The whole timeline, and each position's, runs from the first month worked to the last. Each month on it is rightly marked as covered, disputed, a gap or between positions.
 - Each pair of a position's referees who share one of its months, with ratings two or more apart, is listed once with the months that they share. No other pair is, and those are just the months that the timelines mark as disputed.
-- The mismatched dates are just those with three or more months outside the position, and each has the right count.
+- A referee's dates "don't fit" exactly when three or more of their months are outside the position, and that count is right.
 - The numbers asked and answered are right, and a percentage is the true one, rounded down.
 
-That a recruiter does get their report is only tested. So are its heading, the order of its positions and referees, the figures that the list of checks takes from it, and how it's drawn.
+Only tested: the report's heading, the order of its positions and referees, and the figures that the list of checks takes from it.
 
 **Corrections** (src/corrections.stet, src/report_spec.stet, src/rules.stet):
-- Before a sent history can change, an exact copy of it is saved. No mutation makes up or edits a copy, or drops one without its check.
+- Before a sent history can change, an exact copy of it is saved. Nobody can make up or edit a copy, and it goes only with its check.
 - Each position in each of those copies is in the report, with the employer, title and dates that were sent. It's in the present history, or in a correction as removed or as it was before a change.
 - When two histories are compared, the changed positions are exactly those in both that differ. Only one that has gone is listed as removed, and only a new one as added. A position whose details are in just one of the two is always listed.
 
-That the list of checks says "History changed" just when the report does is only tested, though the two functions that they ask are proved to agree. That the corrections are those between one sending and the next, in order and rightly marked as sent or not, is only tested. So is leaving out an empty one, or a position that was removed and entered again. A history that was sent back before the app kept copies has none.
+Only tested: that each correction compares one sending with the next, in order, and is rightly marked as sent or not; that an empty one is left out, as is a position that was removed and entered again; and that the list of checks says "History changed" just when the report does. A history that was sent back before the app kept copies has no copy.
 
 **Suggestions, names and holds** (src/state.stet, src/rules.stet, src/leads.stet, src/notices.stet):
-- A position is on hold exactly when a position in its check with the same employer is ticked. Names are compared by Stet's `name_key`, and that this ignores case is only tested.
-- No mutation makes a request or records a reminder about a position on hold, or to an address that's suggested for one in that check. No email to a referee is put together against a hold either, though one that's already on its way to the relay can't be stopped.
+- A position is on hold exactly when the candidate has ticked it, or another in its check with the same employer. Which names count as the same is only tested, and REVIEWS.md has some that are missed.
+- Nobody is asked or reminded about a position on hold. Nor is an address that's suggested for one, about any position in that check. No email to a referee is written against a hold, though one that's already on its way can't be stopped.
 - Only the candidate, while the check is open, ticks, unticks, suggests or removes a suggestion. So nobody else can lift a hold, short of deleting the check.
-- Neither the candidate nor the recruiter is ever suggested. A suggestion is never edited, and stays while it has a request.
-- A new request is marked as suggested exactly when its address is suggested in that check, and otherwise as independent. No mutation changes a mark, or gives one to an older request.
+- Neither the candidate nor the recruiter is ever suggested. A suggestion is never edited, and stays while that person has a request about that position.
+- A request is marked as suggested exactly when its address is among that check's suggestions as it's made, and otherwise as independent. So someone whose suggestion was removed first is "Independent". A mark never changes, and an older request never gets one.
 - Only the recruiter asks for names, while the history is sent, and at most once in 24 hours for a position. Only the candidate answers.
-- A notice is only ever to a check's candidate or recruiter, or to the referee of a request, so none goes to someone for being suggested.
+- Nobody is emailed for being suggested. An email that asks for a reference goes to that request's referee, and any other about a check goes to a candidate or a recruiter. That it's the right candidate or recruiter is only tested.
 - The candidate and the recruiter are each sent every position's saved suggestions, its tick, whether it's on hold, and how asking for names stands.
 
-That what's allowed does go through is only tested. So are the limit of 10, refusing to suggest someone who was already asked, which employer a refusal names, which answer is saved, when a check is "To do", and the emails of news with their ten minutes.
+Only tested: the limit of 10, refusing to suggest someone who was already asked, which employer a refusal names, which answer is saved, when a check is "To do", and the emails of news with their ten minutes.
 
 **A candidate's reminders** (src/reminders.stet, src/rules.stet, src/notices.stet):
 - One is accepted exactly when it's from the check's own candidate, the check is open, the referee has given no reference, no hold is against it, and the candidate hasn't sent one for that request in the last 72 hours.
-- One that's accepted saves its time and queues one notice, which is that referee's usual one. One that's refused queues nothing.
-- No mutation lets anyone else set that time, or clears it, or moves it on by less than 72 hours. A new request has none.
-- No email that asks for a reference is put together once that referee has given one or declined.
+- One that's accepted saves its time and queues that referee's usual email, and no other. One that's refused queues nothing.
+- Nobody else can set that time, and nobody can clear it or move it on by less than 72 hours. A request that's withdrawn and made again starts afresh.
+- No email that asks for a reference is written once that referee has given one or declined.
 
-The wording of the refusals is only tested. So are the time that the candidate's list is sent, when each screen shows its note, and that the email arrives.
+Only tested: the wording of the refusals, the time that the candidate's list gives for a reminder, and that the email arrives.
 
 **Who gets what** (src/access.stet, src/main.stet):
 - A report goes only to the check's recruiter, while they're a recruiter, and their list has only their own checks.
 - The history screen's data goes to the candidate and nobody else, with just that check's positions. The reference screen's goes to that referee and nobody else, with their own reply.
-- Only one function can look inside a saved reference or decline. It does so exactly for that referee and the check's recruiter, and never for the candidate. It returns what's saved for that request, and says "waiting" only if nothing is.
-- The functions that find a check, a position, a suggestion or a request for someone refuse a stranger in the same words, whether or not it exists. That each route asks them before it says anything else is only tested.
+- A saved reference or decline can be read by its referee and by the check's recruiter, and never by the candidate or anyone else. They get what's saved for that request, and "No reply yet" only if nothing is.
+- Looking up a check, a position, a suggestion or a request refuses a stranger in the same words, whether or not it exists. That every call does this before it says anything else is only tested.
 
 Candidates and referees are matched by their account's address. That it's the one that they sign in with is checked as each account is made. That they've shown it to be theirs is only tested.
 
-**Secrets** (src/privacy.stet). Refusals are compared too.
+**Secrets** (src/privacy.stet). These hold for refusals too. The *inbox* is the screen "Asked of you".
 - The candidate's dates, old or new, make no difference to what the reference screen or the inbox is sent, and nor does anyone else's reply.
 - What a reference says, whether a referee has declined, and the histories that were sent earlier make no difference to what the history screen is sent.
 - What a reference says, and whether a referee has declined, make no difference to the answer that a candidate gets to a reminder, or to the request that it saves.
-- Suggestions and ticks make no difference to what the reference screen or the inbox is sent, and asking for names makes none to the reference screen.
-- No notice's subject, text or recipient depends on the candidate's dates, old or new, on what a reply says, on whether it's a decline, or on the note that a history was sent back with.
+- Suggestions and ticks make no difference to what the reference screen or the inbox is sent, and asking for names makes none to the reference screen. That a referee isn't shown their request's mark, as suggested or independent, isn't proved.
+- In an email about a check, neither the subject, the text nor the recipient depends on the candidate's dates, old or new, on what a reply says, on whether it's a decline, or on the note that a history was sent back with.
 
-That covers three queries, the candidate's reminder and the wording of notices. That no other route gives these away, such as the one that saves a reference, is only tested. So is turning a notice into an email.
+Only tested: that nothing else gives these away, such as the answer to saving a reference; that only the recruiter is emailed about a reply, so that the candidate can't work out a decline; and that an email is sent as it was written.
 
-**Changing data** (src/state.stet, src/rules.stet), for every mutation:
-- An account is added only by an admin, which includes the first admin's own, or for an address that's the candidate of an open check or has a request in one. That those who were asked can join, and that someone who is refused can't then sign in, are only tested.
+**Changing data** (src/state.stet, src/rules.stet), for every change that anyone can make:
+- An account is added only by an admin, which includes the first admin's own, or for an address that's the candidate of an open check or has a request in one. That someone who is refused can't then sign in is only tested.
 - Only a recruiter opens a check, never on themselves, and its recruiter and candidate never change. Only its recruiter closes, reopens or deletes it, or sends its history back.
 - Only the candidate writes or sends their history, and they can't write it while it's sent. A position that has a request to a referee keeps all but its dates.
 - Only the recruiter asks referees, who are never the candidate or the recruiter, going by their addresses. All that anyone else can change in a request is the time of the candidate's own reminder.
@@ -93,7 +96,10 @@ That covers three queries, the candidate's reminder and the wording of notices. 
 - Nothing in a closed check changes, and only a closed one is deleted.
 - No position's dates are past the current month. Working out which month that is is only tested.
 
-These cover changes, and not rows that another release saved. Three mutations have proofs of their own. Giving a reference saves what the referee is told was saved, with no dates in the future. That it's what they typed is only tested. Declining saves the reason that was given. Deleting a check removes its positions, the copies of its history, its suggestions, ticks and asking for names, its requests and their replies.
+Those rules say nothing of what another release saved. Three changes have proofs of their own:
+- Giving a reference saves what the referee is told was saved, with no dates in the future. That it's what they typed is only tested.
+- Declining saves the reason that was given.
+- Deleting a check removes its positions, the copies of its history, its suggestions, ticks and asking for names, its requests and their replies.
 
 ## What's checked as it runs
 Three rules aren't proved for every mutation, but are checked on every change: a new account has the address that it signs in with, nobody has two requests or two suggestions for a position, and nothing that's deleted leaves rows behind. Dates that end before they start, and ratings outside 1 to 5, are refused as a request is read.
