@@ -1,5 +1,37 @@
 # Reviews
 
+## 2027-01-08, at 6b7cebf
+This looked where the review below didn't. Three bugs were found, all in the page, and the last two are small. No wrong figure, panic or leak was found. The code hasn't changed since that review, so its bug is still open.
+
+### Bug 1: an arrow key in one of a referee's questions changes their answer to the other
+- **Input.** In Chromium, Bo fills in his reference by keyboard. He chooses "Colleague", tabs to the ratings, presses Right up to "5 Outstanding" and once more, and sends it. Another time, he revises a reference that gives 5, clicks "Colleague", and presses Down and Enter.
+- **Right answer.** The arrows stay within the question, as they do in the candidate's "Suggest someone" form. Moving among the ratings never changes "boss or colleague", nor the other way round.
+- **What it did.** The arrows run through all seven choices as one ring, and tick each one that they reach. The first reference was saved as "Boss, 5", and the report counted 24 months "by a boss". In the second, the 5 was saved as "1 Poor". The only sign is the moved tick and focus, and the recruiter isn't emailed about a revision.
+
+### Bug 2: a reference that's ready to send doesn't come back after a reload
+- **Input.** Bo enters Jan 2018 to Dec 2019, "Boss", 5 and a comment. Before sending, he reloads. Or he opens "Asked of you" and goes Back, or closes the tab and opens his link again.
+- **Right answer.** The form comes back whole, since nothing has changed (`stet doc WEB.typing`). After a reload it does, if he has chosen only a rating, or has answered neither question.
+- **What it did.** The two months and "Boss" come back, but the years, the rating and the comment are empty. A notice says "This page has changed", and quotes the years and the whole comment, but not the rating. After a closed tab, it also says "What you had typed here has been put back." If he dismisses the quote, the comment is gone.
+
+### Bug 3: a candidate can scramble the dates in their corrections
+- **Input.** Ann's employer is "Cedar" followed by U+202E, an invisible character that reverses text. She sends Jan 2012 to Dec 2016. It's sent back, and she changes 2012 to 2010.
+- **Right answer.** "Changed from Cook at Cedar, Jan 2012 – Dec 2016". NOTES.md says that a correction gives the dates before and after, and the old ones are shown nowhere else.
+- **What it did.** It draws "Cook at Cedar6102 ceD – 2102 naJ ,", and the new dates likewise. An ordinary Hebrew employer and title are drawn rightly.
+
+### For the owner to decide
+Each of these was seen, and the notes don't rule it out.
+1. **A referee can't tell two spells in the same job apart.** Ann was Cook at Cedar in 2015–16 and again in 2020–22, and Bo is asked about both. His two emails, tasks and forms have the same words. If he gives the right dates in the wrong order, the report has 0 of 60 months, and says twice that his "dates don't fit".
+2. **A decline keeps its place for good.** It can't be withdrawn, even if it says "I never worked with her". So ten declines leave a position that nobody else can be asked about, and its employer's name can't be corrected.
+3. **Closing a check drops the emails that are waiting, and reopening doesn't send them.** Rita asks Gus while the relay is down, closes the check, and reopens it after the relay is back. Gus isn't emailed until he's reminded, and the report just has him as yet to reply. NOTES.md gives this only for a hold.
+
+### What was tried
+It all ran on the built server with a local mail relay, and the page in Chromium.
+- **Accounts.** Odd addresses followed through to joining and signing in. Invitations that were repeated, disabled or sent to a member. Used and replaced reset links, other sessions after a new password, two admins demoting each other at once, and restarts with another ADMIN_EMAIL or SITE_URL.
+- **Sessions.** A recruiter who was demoted or disabled with a report open lost it within three seconds, and the candidate who then signed in on that tab saw none of it. A referee's typing outlasted an ended session, and a reference that was sent while the server was down was saved once it was back.
+- **The page.** Printing, dark mode, ten tabs, bad addresses, searching and sorting 130 checks, years in other digits, and five locales with their time zones. The timeline's bars matched its year labels at four widths. A report with 300 comments of 4,000 characters drew in 4 s, and followed a change in 0.4 s.
+- **Data.** Each of the store's files but its spare room was cut short, altered and removed, with DATA_THERE set. The server either had all 300 references or refused to start, as did a second server on the same folder. Killed while busy and with a hung relay, it kept all 303 checks that it had confirmed, and sent each one's email once.
+- **Not tried.** Backups, since `stet deploy docker` needs a tool that wasn't installed. `stet release` passed, but couldn't verify, for the same reason.
+
 ## 2027-01-08, at 34e2cb1
 One bug, which needs an unusual employer's name. No wrong figure, lost data, panic or leak was found.
 
