@@ -47,6 +47,14 @@ pub fn sent_career() -> Career {
   career
 }
 
+// She has sent only Acme and Cook, which make 60 months.
+pub fn short_career() -> Career {
+  career = drafted_career()
+  career.ann.send(Server.history.remove(Seen.of(career.chef)))
+  career.send()
+  career
+}
+
 // Acme has two references. Bo, whom Ann suggested, covers 24 months as a boss. Cy, whom she didn't,
 // covers 12 as a colleague, and they share 6.
 pub fn referenced_career() -> Career {

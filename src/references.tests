@@ -1,9 +1,10 @@
-import test_tabs { css, open_tab }
+import test_tabs { BrowserTab, css, open_tab }
 import server/scenarios { TestClient }
 import ../share/months { dates }
 import ../share/ratings { Rating, Relationship }
 import ./account { join_by_form, joined }
 import ./history { type_dates }
+import ./leads { Career, figures, short_career }
 import ./main { play }
 import ./requests { ready_for_referees }
 import ./people
@@ -169,5 +170,45 @@ test "a click that misses the dialog doesn't lose a referee's reason" with test_
 
     tab.press("escape")
     expect not tab.is_visible("Reason (optional)") and tab.is_focused("I'd rather not")
+  })
+}
+
+// ## The arrow keys
+
+// Bo has been asked about Acme, and has opened his link. What keys do and what's kept of typing are
+// up to the browser, so this measures the form, which moves the test to Chromium.
+fn form_in_chromium() -> (Career, BrowserTab) {
+  career = short_career()
+  id = career.ask(career.acme, "Bo")
+  tab = joined("Bo").open_tab("/references/{id}")
+  _ = tab.bounding_box(css("form"))
+  (career, tab)
+}
+
+// Bo's reply, as Rita is sent it.
+fn reported(career: Career) -> Reply {
+  copy career.report().positions.flat_map(it => it.referees)[0].reply
+}
+
+test "an arrow key stays within its question, in a first reference and in a revision"
+    with test_tabs {
+  play(() => {
+    (career, tab) = form_in_chromium()
+    type_dates(tab, "January 2018", "December 2019")
+    tab.click("Colleague")
+    tab.click("5 Outstanding")
+    tab.press("right")
+    expect tab.is_checked("Colleague")
+    tab.press("left")
+    tab.click("Send reference")
+    expect reported(career).reference() == reference("2018-01", "2019-12", 5)
+    expect figures(career.report()) == (24, 60, 0, 24)
+
+    tab.click("Revise it")
+    tab.click("Colleague")
+    tab.press("down")
+    tab.click("Send reference")
+    expect reported(career).reference() == reference("2018-01", "2019-12", 5, relationship: :boss)
+    expect figures(career.report()) == (24, 60, 24, 24)
   })
 }
