@@ -212,3 +212,40 @@ test "an arrow key stays within its question, in a first reference and in a revi
     expect figures(career.report()) == (24, 60, 24, 24)
   })
 }
+
+// Each question's choices, as they're labeled.
+const questions: List<List<Text>> = [
+  ["Boss", "Colleague"],
+  ["1 Poor", "2 Weak", "3 Adequate", "4 Strong", "5 Outstanding"],
+]
+
+test "any arrow on any choice moves that answer by one, and what's chosen is what's saved"
+    with test_tabs {
+  set_time_limit(5m)
+  play(() => {
+    (career, tab) = form_in_chromium()
+    type_dates(tab, "January 2018", "December 2019")
+    var chosen = [0, 2]
+    for question, choices in questions { tab.click(choices[chosen[question]]) }
+    for question, choices in questions {
+      for start, choice in choices {
+        for (key, step) in [("left", -1), ("up", -1), ("right", 1), ("down", 1)] {
+          tab.click(choice)
+          tab.press(key)
+          chosen[question] = (start + step).floor_mod(choices.size)
+          expect tab.texts(css("label:has(input:checked)"))
+            == [questions[0][chosen[0]], questions[1][chosen[1]]]
+
+          tab.click("Send reference")
+          expect reported(career).reference() == reference(
+            "2018-01",
+            "2019-12",
+            chosen[1] + 1,
+            relationship: Relationship.all[chosen[0]],
+          )
+          tab.click("Revise it")
+        }
+      }
+    }
+  })
+}
