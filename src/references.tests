@@ -2,7 +2,7 @@ import test_tabs { BrowserTab, css, open_tab }
 import server/scenarios { TestClient }
 import ../share/months { dates }
 import ../share/ratings { Rating, Relationship }
-import ./account { join_by_form, joined }
+import ./account { join_by_form, joined, sign_in_by_form }
 import ./history { type_dates }
 import ./leads { Career, figures, short_career }
 import ./main { play }
@@ -249,3 +249,84 @@ test "any arrow on any choice moves that answer by one, and what's chosen is wha
     }
   })
 }
+
+// ## An unsent reference
+
+fn fill_in(tab: BrowserTab) {
+  type_dates(tab, "January 2018", "December 2019")
+  tab.click("Boss")
+  tab.click("5 Outstanding")
+  tab.type("Comments (optional)", "Calm under pressure.")
+}
+
+fn form_of(tab: BrowserTab) -> List<Text> {
+  fields = ["First month", "First year", "Last month", "Last year", "Comments (optional)"]
+  fields.map(it => tab.value(it)) + tab.texts(css("label:has(input:checked)"))
+}
+
+type Leaving = reload | inbox_and_back | inbox_and_link | close_tab
+
+// Returns the tab that Bo is then in.
+fn leave_and_return(tab: BrowserTab, how: Leaving) -> BrowserTab {
+  link = tab.address()
+  match how {
+    :reload => tab.reload()
+    :inbox_and_back => {
+      tab.click(css("nav a[href='/inbox']"))
+      tab.back()
+    }
+    :inbox_and_link => {
+      tab.click(css("nav a[href='/inbox']"))
+      tab.click("A reference for Ann, Analyst at Acme")
+    }
+    :close_tab => {
+      tab.close()
+      return open_tab(link, browser: "Bo")
+    }
+  }
+
+  tab
+}
+
+test "an unsent reference comes back whole, and the recruiter has none of it until it's sent"
+    with test_tabs {
+  set_time_limit(5m)
+  how = each(Leaving.all)
+  play(() => {
+    (career, first) = form_in_chromium()
+    fill_in(first)
+    tab = leave_and_return(first, how)
+    expect form_of(tab)
+      == ["1", "2018", "12", "2019", "Calm under pressure.", "Boss", "5 Outstanding"]
+    expect not tab.screen().contains("This page has changed")
+    expect career.rita.open_tab("/checks/{career.id}").texts(css(".replies .badge"))
+      == ["No reply yet"]
+
+    tab.click("Send reference")
+    expect reported(career).reference()
+      == reference("2018-01", "2019-12", 5, relationship: :boss, comment: "Calm under pressure.")
+  })
+}
+
+test "someone who signs in after a referee has signed out finds none of their unsent reference"
+    with test_tabs {
+  play(() => {
+    (_, tab) = form_in_chromium()
+    link = tab.address()
+    fill_in(tab)
+    scenarios.wait(5s)
+    tab.click("Sign out")
+    sign_in_by_form(tab, "Ann", "a-password")
+    expect tab.is_visible("Your work history, for Head of Design") and not shows_typing(tab)
+    tab.visit(link)
+    expect tab.is_visible("Use another account") and not shows_typing(tab)
+
+    // It's gone from the device, and not just hidden from her.
+    tab.click("Use another account")
+    sign_in_by_form(tab, "Bo", "a-password")
+    tab.visit(link)
+    expect form_of(tab) == ["", "", "", "", ""] and not shows_typing(tab)
+  })
+}
+
+fn shows_typing(tab: BrowserTab) -> Bool { tab.screen().contains("Calm under pressure.") }
