@@ -30,6 +30,7 @@ A *check* is one recruiter's look at one candidate. The same person may be the r
 - Only a check's own candidate sends the candidate's reminder to a referee, never against a hold, and never twice in 72 hours for one request. It changes nothing else about the request.
 - Nobody who has given a reference or declined is emailed a reminder of it.
 - Only the referee writes their reference, or declines to.
+- A reference is saved with the answers that its referee chose, and answering one question never changes another.
 - Nobody can drop a reference that they don't like. It goes only when its whole check is deleted.
 - Nothing in a closed check changes. Only a closed check can be deleted, and none of its rows are left.
 

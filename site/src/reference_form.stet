@@ -29,7 +29,12 @@ pub view ReferenceForm(id: Text, candidate: Str, saved: Reference?, on.saved, ch
       <div class="choices">
         for relationship in Relationship.all {
           <label>
-            <input type="radio" value={relationship.name} checked={edit @draft.relationship}/>
+            <input
+              type="radio"
+              name="relationship"
+              value={relationship.name}
+              checked={edit @draft.relationship}
+            />
             {relationship.label}
           </label>
         }
@@ -40,7 +45,7 @@ pub view ReferenceForm(id: Text, candidate: Str, saved: Reference?, on.saved, ch
       <div class="choices">
         for rating in 1..=5 {
           <label>
-            <input type="radio" value="{rating}" checked={edit @draft.rating}/>
+            <input type="radio" name="rating" value="{rating}" checked={edit @draft.rating}/>
             "{rating} {rating_label(rating)}"
           </label>
         }
