@@ -330,3 +330,50 @@ test "someone who signs in after a referee has signed out finds none of their un
 }
 
 fn shows_typing(tab: BrowserTab) -> Bool { tab.screen().contains("Calm under pressure.") }
+
+// What Bo had replied before he began on the form.
+type Earlier = no_reply | given | declined
+
+// Bo has the form open.
+fn form_after(earlier: Earlier) -> (Career, BrowserTab) {
+  (career, tab) = form_in_chromium()
+  match earlier {
+    :no_reply => {}
+    :given => {
+      type_dates(tab, "March 2015", "April 2016")
+      for target in ["Colleague", "2 Weak", "Send reference", "Revise it"] { tab.click(target) }
+    }
+    :declined => for target in ["I'd rather not", "Decline", "Give one after all"] {
+      tab.click(target)
+    }
+  }
+
+  (career, tab)
+}
+
+test "a form comes back as it was left, however it was opened, filled in and left" with test_tabs {
+  set_time_limit(5m)
+  earlier = each(Earlier.all)
+  play(() => {
+    (career, first) = form_after(earlier)
+    var tab = first
+    before = reported(career)
+    for step in 0..4 {
+      match step {
+        0 => tab.click("4 Strong")
+        1 => fill_in(tab)
+        2 => tab.click("We still work together")
+        else => tab.type("First year", "201")
+      }
+
+      left = (form_of(tab), tab.texts(css("form footer button")))
+      for how in Leaving.all {
+        tab = leave_and_return(tab, how)
+        expect (form_of(tab), tab.texts(css("form footer button"))) == left
+        expect not tab.screen().contains("This page has changed")
+      }
+    }
+
+    expect reported(career) == before
+  })
+}
