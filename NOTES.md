@@ -76,6 +76,8 @@ A position is *on hold* while the candidate has ticked it, or another in the che
 - In a check from before corrections were kept, a history that was sent then is its first sending. If it wasn't, or had been sent back, the next sending is its first.
 - Referees can be asked only while the history is sent, though those already asked can reply while it's sent back. A request can be withdrawn until it has a reply. It can then be made again, which sends a new link.
 - A referee can revise their reference until the check is closed, and can give one after declining. They can't decline after giving one.
+- An unsent reference or revision is kept on the referee's device, and comes back whole when they next open that request. If the check has been closed or the request withdrawn, it's shown for them to copy.
+- It's erased when they send it, decline, press Cancel or Discard, or sign out. It also goes if someone else signs in there, and may once their session has expired.
 - The candidate can suggest, remove, tick, untick and answer whenever the check is open. They can't suggest an address that has a request about that position.
 - Asking a suggested person follows all the rules for asking, and is refused if the suggestion has since been removed. A request that's withdrawn and made again is marked afresh.
 - The months covered "independently" count only the references whose requests are marked independent. "By a boss" goes by what the referee says, and not by the suggestion.

@@ -2,7 +2,7 @@ import test_tabs { BrowserTab, css, open_tab }
 import server/scenarios { TestClient }
 import ../share/months { dates }
 import ../share/ratings { Rating, Relationship }
-import ./account { join_by_form, joined, sign_in_by_form }
+import ./account { join_by_form, joined, sign_in_by_form, signed_in }
 import ./history { type_dates }
 import ./leads { Career, figures, short_career }
 import ./main { play }
@@ -375,5 +375,58 @@ test "a form comes back as it was left, however it was opened, filled in and lef
     }
 
     expect reported(career) == before
+  })
+}
+
+test "what's been sent, canceled or declined doesn't come back" with test_tabs {
+  set_time_limit(5m)
+  (earlier, clicks): (Earlier, List<Text>) = each(
+    (Earlier.no_reply, ["Send reference"]),
+    (Earlier.no_reply, ["I'd rather not", "Decline"]),
+    (Earlier.given, ["Cancel"]),
+    (Earlier.declined, ["Cancel"]),
+  )
+  play(() => {
+    var tab = form_after(earlier).1
+    fill_in(tab)
+    tab.reload()
+    for target in clicks { tab.click(target) }
+    left = tab.screen()
+    expect shows_typing(tab) == (clicks == ["Send reference"])
+    for how in Leaving.all {
+      tab = leave_and_return(tab, how)
+      expect tab.screen() == left and tab.count(css("form")) == 0
+    }
+  })
+}
+
+test "an unsent reference can still be read if its check is closed or its request withdrawn"
+    with test_tabs {
+  is_withdrawn = each(false, true)
+  play(() => {
+    (career, tab) = form_in_chromium()
+    fill_in(tab)
+    if is_withdrawn {
+      career.rita.send(Server.requests.withdraw(career.history().referees[0].id))
+    } else {
+      career.close()
+    }
+
+    tab.reload()
+    expect tab.count(css("form")) == 0 and shows_typing(tab)
+    tab.click("Discard")
+    expect not shows_typing(tab)
+  })
+}
+
+test "an unsent reference doesn't replace one that was sent from another device" with test_tabs {
+  play(() => {
+    (career, tab) = form_in_chromium()
+    fill_in(tab)
+    sent = reference("2018-06", "2019-06", 2, comment: "On reflection, no.")
+    _ = signed_in("Bo").send(giving(career.history().referees[0].id, sent))
+    tab.reload()
+    tab.click("Send reference")
+    expect reported(career).reference() == sent
   })
 }

@@ -1,6 +1,7 @@
 // The page. Each screen is a view with an address. To add one, write it in a file of its own and
 // import that file here.
 import calls { CallError }
+import drafts
 import router
 import site
 import ../../src/account
@@ -15,8 +16,8 @@ import ./report_screen
 import ./reset_screens
 import ./welcome { Welcome }
 
-// The page's settings, which an ordinary app leaves as they are.
-const config = site.Config {}
+// An unsent reference mustn't wait on the device for whoever uses it next.
+const config = site.Config { erase_unsent_at_sign_out: true }
 
 // Sends each person to the screen that they have most use for.
 view Start() at "/" in Shell {
@@ -42,6 +43,7 @@ view ErrorPage(error: CallError) at else in Layout {
         <a class="button primary" href="/">"Back to the start"</a>
         <button on.click={Server.sign_out("/")}>"Use another account"</button>
       </div>
+      <drafts.UnsavedDrafts/>
     </main>
   }
 }

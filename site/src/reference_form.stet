@@ -1,10 +1,14 @@
 // The forms in which a referee gives a reference or declines to.
+import drafts
 import editing { Draft }
 import ../../share/ratings { Relationship, rating_label }
 import ../../src/references
 import ../../src/rows { Reference }
 import ./dates_fields { DatesFields }
 import ./layout { FormButtons, FormDialog }
+
+// What's been entered is kept on the device under this name, apart for each request's screen.
+pub const draft_name = "reference"
 
 // `saved` is none until a reference has been given. `children` go beside the button that sends it.
 pub view ReferenceForm(id: Text, candidate: Str, saved: Reference?, on.saved, children: view()) {
@@ -61,6 +65,7 @@ pub view ReferenceForm(id: Text, candidate: Str, saved: Reference?, on.saved, ch
         ></textarea>
       </label>
     </div>
+    <drafts.Autosave name={draft_name}/>
     <footer>
       children()
       <button class="primary">"Send reference"</button>
@@ -68,11 +73,12 @@ pub view ReferenceForm(id: Text, candidate: Str, saved: Reference?, on.saved, ch
   </form>
 }
 
-pub view DeclineDialog(id: Text, recruiter: Str, on.close) {
+pub view DeclineDialog(id: Text, recruiter: Str, on.declined, on.close) {
   <FormDialog label="Decline to give a reference" on.close={on.close()}>
     <form
       on.submit={
         await Server.references.decline(id, form)
+        await on.declined()
         await on.close()
       }
     >

@@ -1,15 +1,20 @@
 // The referee's screen, which has one request and their own reply to it.
+import drafts
 import ../../src/references { Question }
 import ../../src/rows { Reference }
 import ./layout { ReadingPage }
 import ./rating { RatingDots }
-import ./reference_form { DeclineDialog, ReferenceForm }
+import ./reference_form { DeclineDialog, ReferenceForm, draft_name }
 
 view ReferenceScreen(id: Text) at "/references/{id}" in ReadingPage {
   live question = await Server.references.get(id)
   live saved: Reference? = if @question.reply is :given(reference, _) { reference } else { none }
-  var is_revising = false
+  var is_revising = @question.reply is not :waiting and drafts.exists(draft_name)
   var is_declining = false
+
+  fn discard_draft() {
+    for draft in drafts.all.filter(it => it.path == "/references/{id}") { drafts.discard(draft) }
+  }
 
   <title>"A reference for {@question.candidate}"</title>
   <hgroup>
@@ -34,7 +39,15 @@ view ReferenceScreen(id: Text) at "/references/{id}" in ReadingPage {
       on.saved={@is_revising = false}
     >
       if @is_revising {
-        <button type="button" on.click={@is_revising = false}>"Cancel"</button>
+        <button
+          type="button"
+          on.click={
+            discard_draft()
+            @is_revising = false
+          }
+        >
+          "Cancel"
+        </button>
       } else {
         <button type="button" class="ghost" on.click={@is_declining = true}>
           "I'd rather not"
@@ -44,8 +57,14 @@ view ReferenceScreen(id: Text) at "/references/{id}" in ReadingPage {
   } else {
     <OwnReply question={@question} on.revise={@is_revising = true}/>
   }
+  <drafts.UnsavedDrafts/>
   if @is_declining {
-    <DeclineDialog id={id} recruiter={@question.recruiter} on.close={@is_declining = false}/>
+    <DeclineDialog
+      id={id}
+      recruiter={@question.recruiter}
+      on.declined={discard_draft()}
+      on.close={@is_declining = false}
+    />
   }
 }
 
