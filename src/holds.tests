@@ -1,14 +1,15 @@
 import calls { Edit, Seen }
 import test_tabs { css }
-import server/scenarios { becomes_true, checkpoint, wait }
+import server/scenarios { TestClient, becomes_true, checkpoint, wait }
 import ../share/words { contact }
 import ./account { joined, signed_in }
-import ./checks
-import ./history { Entry, job }
+import ./checks { opened }
+import ./history { Entry, job, send_history }
 import ./inbox
 import ./leads { Career, figures, referenced_career, sent_career }
 import ./main { play }
 import ./notices { notices_to }
+import ./overview
 import ./references { giving, reference }
 import ./reminders
 import ./report { Report }
@@ -172,5 +173,94 @@ test "a candidate ticks and unticks on the page, and both screens say what's on 
     expect becomes_true(5s, () => theirs.count(css(".hold")) == 0 and theirs.count(asking) == 4)
     career.close()
     expect becomes_true(5s, () => hers.is_disabled(chef))
+  })
+}
+
+// ## Spellings
+
+test "a hold covers another spelling of its employer, and no other employer" {
+  set_time_limit(5m)
+  play(() => {
+    (rita, ann, _) = opened()
+    for (one, other, is_same) in [
+      ("Yapı Kredi", "YAPI KREDİ", true),
+      ("İş Bankası", "iş bankası", true),
+      ("Straße AG", "STRASSE AG", true),
+      ("Cedar Ltd", "Cedar  Ltd", true),
+      ("Cedar Ltd", "Cedar\u{A0}Ltd", true),
+      ("McDonald's", "McDonald’s", true),
+      ("Cedar", "Ce\u{200B}dar", true),
+      ("Cedar", "Cedar\u{202E}", true),
+      ("Cedar", "Cedar Ltd", false),
+      ("Cedar Ltd", "CedarLtd", false),
+      ("Café", "Cafe", false),
+    ] {
+      for names in [[one, other], [other, one]] {
+        id = rita.send(Server.checks.open(contact("Ann"), "Cook"))
+        jobs = names.map(it => job(it, "2018-01", "2020-12"))
+        entries = jobs.map(it => Entry { id: ann.send(Server.history.add(id, it)), job: it })
+        send_history(ann, id)
+        ann.send(Server.holds.set_ticked(entries[0].id, true))
+        found = rita.send(Server.report.get(id)).leads
+        expect entries.map(it => found[it.id].is_on_hold) == [true, is_same]
+
+        (asking, since) = (Server.requests.ask(Seen.of(entries[1]), contact("Gus")), checkpoint())
+        if is_same {
+          expect rita.send(asking) fails e
+            and e.message.contains("not to contact anyone at")
+            and e.message.contains(names[1])
+        } else {
+          _ = rita.send(asking)
+        }
+
+        expect notices_to("Gus", since).size == if is_same { 0 } else { 1 }
+      }
+    }
+  })
+}
+
+// The DATA folder of a scene that ran on the last build whose holds ignored little but case. Rita
+// has two checks on Ann. In "Banker", Ann ticked Yapı Kredi, and Gus was then asked about YAPI
+// KREDİ. In "Chef", she corrected the first year of three positions from 2012 to 2010.
+const old_data = embed "before_spellings/"
+
+// Returns Rita, Ann and the id of the check for that vacancy.
+pub fn opened_in_old_data(vacancy: Str) -> (TestClient, TestClient, Text) {
+  scenarios.kill()
+  for (name, contents) in old_data { scenarios.write_file("old/{name}", contents) }
+  scenarios.start(["DATA=old"])
+  wait(25h)  // Every scene uses the same idempotency keys, so let that one's expire.
+  rita = signed_in("Rita")
+  found = rita.send(Server.overview.get(false)).summaries.first_where(it => it.vacancy == vacancy)
+  (rita, signed_in("Ann"), copy (found else panic("no such check")).id)
+}
+
+test "in older data, a tick holds the other spelling, whose referee can still answer" {
+  play(() => {
+    (rita, ann, id) = opened_in_old_data("Banker")
+    found = rita.send(Server.report.get(id))
+    expect found.positions.map(it => it.entry.job.employer) == ["YAPI KREDİ", "Yapı Kredi"]
+    expect found.leads.values().all(it => it.is_on_hold) and found.corrections.is_empty()
+
+    (to_gus, since) = (copy found.positions[0].referees[0].id, checkpoint())
+    expect rita.send(Server.reminders.to_referee(to_gus)) fails e
+      and e.message == not_cedar.replace("Cedar", "YAPI KREDİ")
+    expect ann.send(Server.reminders.from_candidate(to_gus)) fails e
+      and e.message == "You've put YAPI KREDİ on hold."
+    expect notices_to("Gus", since).is_empty()
+    _ = joined("Gus").send(giving(to_gus, reference("2021-01", "2022-12", 4)))
+    expect figures(rita.send(Server.report.get(id))) == (24, 60, 0, 24)
+  })
+}
+
+test "a respelling that keeps a hold is still a correction" {
+  play(() => {
+    career = sent_career()
+    career.tick(career.chef)
+    career.send_back()
+    respelled = rows.Job { ..career.cook.job, employer: "Ce\u{200B}dar" }
+    _ = career.ann.send(Server.history.update(career.cook.id, Edit.of(career.cook.job, respelled)))
+    expect career.report().corrections[0].changed[0].after == respelled
+    expect on_hold(career) == ["Chef", "Cook"]
   })
 }
