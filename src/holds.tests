@@ -264,3 +264,93 @@ test "a respelling that keeps a hold is still a correction" {
     expect on_hold(career) == ["Chef", "Cook"]
   })
 }
+
+// Each row is one letter, in the ways that it can be typed. No two rows are the same letter.
+const letters: List<List<Text>> = [
+  [" ", "   ", "\u{A0}", "\u{2003} ", "\u{202F}", "\u{3000}"],
+  ["i", "I", "ı", "İ", "I\u{307}", "i\u{307}"],
+  ["í", "Í", "i\u{301}", "ı\u{301}", "İ\u{301}"],
+  ["ị", "Ị", "ı\u{323}", "İ\u{323}", "I\u{323}\u{307}"],
+  ["z", "Z"],
+  ["ż", "Ż", "z\u{307}"],
+  ["e", "E"],
+  ["ệ", "Ệ", "ê\u{323}", "e\u{323}\u{302}", "E\u{302}\u{323}"],
+  ["ß", "ss", "SS", "ẞ"],
+  ["σ", "ς", "Σ"],
+  ["'", "’", "‘", "ʼ"],
+  ["\""],
+  ["-"],
+  ["2"],
+  ["²"],
+  ["ב"],
+]
+
+const invisibles: List<Text> = [
+  "", "\u{200B}", "\u{200D}", "\u{200F}", "\u{202E}", "\u{2066}", "\u{AD}", "\u{34F}", "\u{FEFF}",
+  "\u{FE0F}", "\u{E0041}", "\u{7F}", "\u{FFF9}",
+]
+
+type Letter = Int where 0 <= it < 16
+
+// How one letter is typed, and what's typed after each of its characters.
+data Typing { way: u8, invisible: u8 }
+
+fn typed_name(spelled: [Letter], typings: [Typing]) -> Text {
+  var name = ""
+  for at, letter in spelled {
+    (ways, typing) = (letters[letter], typings[at])
+    for char in ways[Int(typing.way) % ways.size].chars {
+      name.add("{char}{invisibles[Int(typing.invisible) % invisibles.size]}")
+    }
+  }
+
+  name
+}
+
+// The letters of each word.
+fn words_of(spelled: [Letter]) -> List<List<Letter>> {
+  var found: List<List<Letter>> = [[]]
+  for letter in spelled {
+    if letter == 0 { found.push([]) } else { found[found.size - 1].push(letter) }
+  }
+
+  found.filter(it => not it.is_empty())
+}
+
+// Whether a tick at one employer forbids a request about another.
+fn is_held_by(ticked: Str, other: Str) -> Bool {
+  var db = State {}
+  for (id, employer) in [("ticked", ticked), ("other", other)] {
+    db.positions.insert(id, rows.Position {
+      check_id: "check",
+      job: job(employer, "2020-01", "2020-12"),
+    })
+  }
+
+  db.ticks.put(("check", "ticked"), Tick {})
+  asked = Request {
+    check_id: "check",
+    position_id: "other",
+    referee: contact("Gus"),
+    asked_at: Moment.epoch(),
+  }
+
+  db.hold_against(asked) is not none
+}
+
+test "two names share a hold exactly when their words have the same letters, however typed" (
+  spelled: [Letter; 6],
+  typings: [[Typing; 9]; 2],
+) {
+  ticked: List<Letter> = [4] + spelled
+  var others: List<List<Letter>> = [ticked, [0] + ticked + [0]]
+  for at in 1..ticked.size {
+    others.push(ticked[..at] + ticked[at + 1..])
+    for letter in 0..letters.size { others.push(ticked[..at] + [letter] + ticked[at + 1..]) }
+  }
+
+  for other in others {
+    (one, two) = (typed_name(ticked, typings[0]), typed_name(other, typings[1]))
+    expect (one, two, is_held_by(one, two)) == (one, two, words_of(ticked) == words_of(other))
+  }
+}
