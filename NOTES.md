@@ -41,13 +41,14 @@ A *correction* is all that differs between one sending of a history and the next
 - No referee, and no email, is given the candidate's dates, old or new.
 
 ### Suggestions, names and holds
-A position is *on hold* while the candidate has ticked it, or another in the check with the same employer's name.
+A position is *on hold* while the candidate has ticked it, or another in the check with the same employer.
 - Only the candidate suggests people, removes a suggestion, ticks, unticks or answers "I have nobody else". Only the recruiter asks for names.
 - None of that is part of the history, or a correction. It stays when its position is edited, and goes with its position or its check.
 - Being suggested gives a person nothing: no email, no account and no sight of the check.
 - Neither the candidate nor the recruiter can be suggested, and nobody twice for a position. A suggestion stays while its address has a request about its position.
 - A request is marked as suggested if its address was suggested anywhere in the check when it was made, and otherwise as independent. The mark never changes, and a request from before there were marks has none.
 - Nobody is asked or reminded about a position on hold, and nobody suggested for one is asked or reminded about any position in the check.
+- That goes for every spelling that counts as the same employer, and for ticks that were saved earlier.
 - Only the candidate can lift a hold, and a hold changes no figure.
 - Asking for names gives the candidate no reason, and no months.
 
@@ -84,7 +85,8 @@ A position is *on hold* while the candidate has ticked it, or another in the che
 - While the history is sent, the recruiter can ask for names once in 24 hours for each position, even one that's on hold or has 10 suggestions. An answer doesn't shorten the wait.
 - A position waits for names, and its check is "To do", until the candidate adds a suggestion or answers "I have nobody else". Removing that suggestion doesn't make it wait again.
 - "I have nobody else" can only be said of a position that's waiting. Both screens show it until the position gets another suggestion, or names are asked for again.
-- Employers' names are compared ignoring case, spaces at either end, and how an accent was typed. A hold follows the present names, so renaming a position can start or end one.
+- For a hold, two names are the same employer if they differ only in case, with i, I, ı and İ as one letter; in how an accent was typed; in spaces at either end, or the kind or number between two words; in a straight or a curly apostrophe (' ’ ‘ ʼ); or in invisible characters.
+- Names keep their spelling, and a respelling is a correction. A hold follows the present names, so renaming a position can start or end one.
 - The refusal for a hold spells the employer as the position on hold does. The report has no buttons for asking referees about such a position. "Remind" stays on both screens, and gives the refusal.
 - Someone who was typed in for a position on hold, and isn't suggested for it, can still be asked and reminded about the other positions.
 - Requests made before a hold can be answered or withdrawn. If the email of a request or a reminder is still waiting to go, a hold drops it, and the recruiter can remind once that's lifted.

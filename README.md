@@ -13,7 +13,8 @@ NOTES.md has the rules, and what was decided where the brief is silent.
 ## Limits
 - **Admins are trusted with other people's accounts.** A candidate who is an admin can disable their own referees or recruiter, though they can't read a reference.
 - **A +tag makes a different person.** ann+ref@example.com can be a referee for ann@example.com, if the recruiter doesn't notice.
-- **Holds and marks go by names and addresses, within one check.** A hold on Cedar doesn't cover Cedar Ltd. Someone who is asked at another address than the suggested one is "Independent", and can be asked about a position that isn't on hold.
+- **A hold goes by the employer's name.** It overlooks case, how an accent was typed, spacing, the shape of an apostrophe and invisible characters. Any other difference makes another employer, so a hold on Cedar Ltd doesn't cover Cedar, CedarLtd or Cedar Ltd., nor one on Café cover Cafe.
+- **Holds and marks go by addresses, within one check.** Someone who is asked at another address than the suggested one is "Independent", and can be asked about a position that isn't on hold.
 - **A hold doesn't follow someone who was only typed in.** If they were asked about Cedar and never suggested for it, they've been asked already, so they can still be asked and reminded about Acme while Cedar is on hold.
 - **A candidate isn't told whether their reminder was emailed.** None goes to a referee who has declined, or in a departed recruiter's name, but the list says "You reminded them" all the same.
 - **A departed recruiter's checks stay open.** Their referees can still join, are shown "To do", and write references that nobody else can read or delete unless that recruiter is restored.
@@ -51,7 +52,7 @@ Only tested: the report's heading, the order of its positions and referees, and 
 Only tested: that each correction compares one sending with the next, in order, and is rightly marked as sent or not; that an empty one is left out, as is a position that was removed and entered again; and that the list of checks says "History changed" just when the report does. A history that was sent back before the app kept copies has no copy.
 
 **Suggestions, names and holds** (src/state.stet, src/rules.stet, src/leads.stet, src/notices.stet):
-- A position is on hold exactly when the candidate has ticked it, or another in its check with the same employer. Which names count as the same is only tested, and REVIEWS.md has some that are missed.
+- A position is on hold exactly when the candidate has ticked it, or another in its check with the same employer. Which names count as the same is only tested.
 - Nobody is asked or reminded about a position on hold. Nor is an address that's suggested for one, about any position in that check. No email to a referee is written against a hold, though one that's already on its way can't be stopped.
 - Only the candidate, while the check is open, ticks, unticks, suggests or removes a suggestion. So nobody else can lift a hold, short of deleting the check.
 - Neither the candidate nor the recruiter is ever suggested. A suggestion is never edited, and stays while that person has a request about that position.

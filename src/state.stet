@@ -1,11 +1,11 @@
 // What the server saves, and the rules that it follows. Rows are held in memory, and each change is
 // synced to a log on disk before the reply is sent.
 import email { Email }
-import unicode
 import server/members
 import server/private_rows { Private }
 import server/saved_state
 import server/store
+import ./employers
 import ./roles { Role }
 import ./rows {
   Account, Check, CheckIndexes, Decline, GivenReference, Job, NamesWanted, Position,
@@ -90,13 +90,13 @@ pub fn State.is_on_hold(self, position_id: Str) -> Bool {
     == (@positions.row(position_id) is some(own) and any id: Text {
       @ticks.row((own.check_id, id)) is not none
         and @positions.row(id) is some(ticked)
-        and unicode.name_key(ticked.job.employer) == unicode.name_key(own.job.employer)
+        and employers.key(ticked.job.employer) == employers.key(own.job.employer)
     })
 
   position = @positions.get(position_id) else return false
-  employer = unicode.name_key(position.job.employer)
+  employer = employers.key(position.job.employer)
   @ticks.all().under(position.check_id).keys().any(((_, id)) => {
-    @positions.get(id) is some(ticked) and unicode.name_key(ticked.job.employer) == employer
+    @positions.get(id) is some(ticked) and employers.key(ticked.job.employer) == employer
   })
 }
 
