@@ -5,13 +5,16 @@ import ../share/words { contact }
 import ./account { joined, signed_in }
 import ./history { Entry, job }
 import ./inbox
-import ./leads { Career, Suggested, drafted_career, figures, referenced_career, sent_career }
+import ./leads {
+  Career, Suggested, drafted_career, figures, referenced_career, sent_career, short_career,
+}
 import ./main { play }
 import ./notices { notices_to }
 import ./people { invited }
 import ./checks
 import ./overview
 import ./references { giving, reference }
+import ./reminders
 import ./report { Report }
 import ./requests
 
@@ -186,6 +189,56 @@ test "a request is marked by what was suggested anywhere in the check when it wa
     career.ann.send(Server.suggestions.remove(cy))
     _ = career.ask(career.cook, "Cy")
     expect marks(career.report())[0] == "Cy independent"
+  })
+}
+
+test "the candidate's pick stays marked as suggested once the suggestion is removed" {
+  play(() => {
+    career = short_career()
+    Career { rita, ann, acme, cook, .. } = career
+    eli = career.suggest(cook, "Eli")
+    about_acme = career.ask(acme, "Eli")
+    ann.send(Server.suggestions.remove(eli))
+    about_cook = career.ask(cook, "ELI")
+    _ = joined("Eli")
+      .send(giving(about_cook, reference("2021-01", "2022-12", 5, relationship: :boss)))
+    expect marks(career.report()) == ["ELI suggested", "Eli suggested"]
+    expect figures(career.report()) == (24, 60, 24, 0)
+
+    rita.send(Server.requests.withdraw(about_acme))
+    _ = career.ask(acme, "Eli")
+    expect marks(career.report()) == ["ELI suggested", "Eli suggested"]
+
+    other = Career { ..career, id: rita.send(Server.checks.open(contact("Ann"), "Baker")) }
+    again = Entry { ..cook, id: ann.send(Server.history.add(other.id, cook.job)) }
+    other.send()
+    _ = other.ask(again, "Eli")
+    expect marks(other.report()) == ["Eli independent"]
+  })
+}
+
+test "an earlier mark stays, and a suggestion that's removed before any request leaves no trace" {
+  play(() => {
+    career = short_career()
+    _ = career.ask(career.acme, "Cy")
+    _ = career.ask_suggested(career.cook, career.suggest(career.cook, "Cy"))
+    career.ann.send(Server.suggestions.remove(career.suggest(career.cook, "Di")))
+    _ = career.ask(career.cook, "Di")
+    expect marks(career.report()) == ["Cy suggested", "Di independent", "Cy independent"]
+  })
+}
+
+test "a hold goes by the present suggestions, and not by a mark" {
+  play(() => {
+    career = sent_career()
+    eli = career.suggest(career.cook, "Eli")
+    about_acme = career.ask(career.acme, "Eli")
+    career.ann.send(Server.suggestions.remove(eli))
+    career.tick(career.cook)
+    career.rita.send(Server.reminders.to_referee(about_acme))
+    career.rita.send(Server.requests.withdraw(about_acme))
+    _ = career.ask(career.acme, "Eli")
+    expect marks(career.report()) == ["Eli independent"]
   })
 }
 
