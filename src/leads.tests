@@ -216,8 +216,9 @@ fn Model.apply(edit self, career: Career, step: Step) {
       expect career.ask(entry, person.name) fails e and is_refusal(e)
     :ask => {
       id = career.ask(entry, person.name)
+      is_marked = @request_ids.any((key, other) => key.1 == person and @marks[other] == :suggested)
       @request_ids[pair] = id
-      @marks[id] = if suggested_at.is_empty() { :independent } else { :suggested }
+      @marks[id] = if suggested_at.is_empty() and not is_marked { :independent } else { :suggested }
       @mailed.push(person)
     }
     :remind if is_asked and not is_held and @has_passed(24 * 60, @reminded_at.get(request_id)) => {
@@ -319,4 +320,17 @@ test "they follow it through a month of trying to remind each day" with scenario
   var moves: List<Move> = [:suggest, :ask]
   for _ in 0..31 { moves.extend([Move.candidate_reminds, :remind, :wait_a_day]) }
   compare_with_model(moves.map(move => Step { move, place: :acme, person: :bo }))
+}
+
+// With one person and only these moves, a run often asks someone whose suggestion has gone.
+test "marks follow it as one person is suggested, removed, asked and withdrawn" (
+  steps: [(u8, Place); 30],
+) with scenarios {
+  set_time_limit(5m)
+  moves: List<Move> = [:suggest, :unsuggest, :ask, :withdraw]
+  compare_with_model(steps.map(((move, place)) => Step {
+    move: moves[Int(move) % moves.size],
+    place,
+    person: :bo,
+  }))
 }

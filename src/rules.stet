@@ -267,6 +267,16 @@ pub fn requests_are_fixed(before: State, after: State) -> Bool {
   })
 }
 
+// Whatever decides the marks, a report mustn't pass off the candidate's pick as independent.
+pub fn picks_are_not_independent(before: State, after: State) -> Bool {
+  after.requests.all_changes(before.requests, (_, old_request, new_request) => {
+    (none, some(added)) = (old_request, new_request) else return true
+    if added.origin != :independent { return true }
+    in_report = after.requests.all_with_key(it => it.check, added.check_id).values()
+    in_report.all(it => it.referee.email != added.referee.email or it.origin != :suggested)
+  })
+}
+
 pub fn marks_are_true(before: State, after: State) -> Bool {
   after.requests.all_changes(before.requests, (_, old_request, new_request) => {
     now = new_request else return true

@@ -342,6 +342,12 @@ pub State is saved_state.Stored {
     )
     proved require kept_requests
 
+    kept_picks = tx.keeps_rule(
+      "nobody is newly marked independent in a check that marks them as suggested",
+      rules.picks_are_not_independent(before, after),
+    )
+    proved require kept_picks
+
     kept_marks = tx.keeps_rule(
       "a request is marked truly as it's made, and the mark never changes",
       rules.marks_are_true(before, after),

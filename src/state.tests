@@ -427,6 +427,27 @@ test "a request is marked truly as it's made, and the mark never changes" {
   }
 }
 
+// Rita has asked Bo about Birch, with this mark. There's no suggestion of him.
+fn with_mark(origin: rows.Origin?) -> State {
+  var sample = sent_state()
+  sample.positions.insert("birch", position_at("Birch"))
+  sample.requests.insert("earlier", Request { ..request_to("Bo"), position_id: "birch", origin })
+  sample
+}
+
+test "nobody is newly marked independent in a check that marks them as suggested" {
+  rule = "nobody is newly marked independent in a check that marks them as suggested"
+  for (before, name, broken) in [
+    (with_mark(:suggested), "Bo", rule),
+    (with_mark(:suggested), "Cy", ""),
+    (with_mark(:independent), "Bo", ""),
+    (with_mark(none), "Bo", ""),
+  ] {
+    expect broken_by("rita", before, db => db.requests.insert("request", request_to(name)))
+      == broken
+  }
+}
+
 fn remind_for_ann(edit db: State, ago: Duration = 0s) {
   db.requests.put("request", Request {
     ..request_to("Bo"),
