@@ -46,7 +46,8 @@ A position is *on hold* while the candidate has ticked it, or another in the che
 - None of that is part of the history, or a correction. It stays when its position is edited, and goes with its position or its check.
 - Being suggested gives a person nothing: no email, no account and no sight of the check.
 - Neither the candidate nor the recruiter can be suggested, and nobody twice for a position. A suggestion stays while its address has a request about its position.
-- A request is marked as suggested if its address was suggested anywhere in the check when it was made, and otherwise as independent. The mark never changes, and a request from before there were marks has none.
+- A request is marked as suggested if, when it was made, its address was suggested anywhere in the check or had a request there that's marked so. Otherwise it's independent. The mark never changes, and a request from before there were marks has none.
+- Nobody is newly marked "Independent" while the same report marks them as suggested.
 - Nobody is asked or reminded about a position on hold, and nobody suggested for one is asked or reminded about any position in the check.
 - That goes for every spelling that counts as the same employer, and for ticks that were saved earlier.
 - Only the candidate can lift a hold, and a hold changes no figure.
@@ -88,7 +89,7 @@ A position is *on hold* while the candidate has ticked it, or another in the che
 - For a hold, two names are the same employer if they differ only in case, with i, I, ı and İ as one letter; in how an accent was typed; in spaces at either end, or the kind or number between two words; in a straight or a curly apostrophe (' ’ ‘ ʼ); or in invisible characters.
 - Names keep their spelling, and a respelling is a correction. A hold follows the present names, so renaming a position can start or end one.
 - The refusal for a hold spells the employer as the position on hold does. The report has no buttons for asking referees about such a position. "Remind" stays on both screens, and gives the refusal.
-- Someone who was typed in for a position on hold, and isn't suggested for it, can still be asked and reminded about the other positions.
+- Someone who was typed in for a position on hold, and isn't suggested for it now, can still be asked and reminded about the other positions, however their requests are marked.
 - Requests made before a hold can be answered or withdrawn. If the email of a request or a reminder is still waiting to go, a hold drops it, and the recruiter can remind once that's lifted.
 - While the history is sent, a new suggestion, "I have nobody else" or an unticking emails the recruiter, unless that check caused such an email in the last ten minutes. A skipped one isn't sent later, and doesn't restart the ten minutes.
 - People are matched to checks by their confirmed email address, ignoring case, so they can be asked before they have an account.

@@ -15,6 +15,7 @@ NOTES.md has the rules, and what was decided where the brief is silent.
 - **A +tag makes a different person.** ann+ref@example.com can be a referee for ann@example.com, if the recruiter doesn't notice.
 - **A hold goes by the employer's name.** It overlooks case, how an accent was typed, spacing, the shape of an apostrophe and invisible characters. Any other difference makes another employer, so a hold on Cedar Ltd doesn't cover Cedar, CedarLtd or Cedar Ltd., nor one on Café cover Cafe.
 - **Holds and marks go by addresses, within one check.** Someone who is asked at another address than the suggested one is "Independent", and can be asked about a position that isn't on hold.
+- **A removed suggestion is remembered only by its marks.** Someone with neither a suggestion nor a request that's marked as suggested left in the check is "Independent" when they're next asked. An earlier "Independent" stays if they're suggested later.
 - **A hold doesn't follow someone who was only typed in.** If they were asked about Cedar and never suggested for it, they've been asked already, so they can still be asked and reminded about Acme while Cedar is on hold.
 - **A candidate isn't told whether their reminder was emailed.** None goes to a referee who has declined, or in a departed recruiter's name, but the list says "You reminded them" all the same.
 - **A departed recruiter's checks stay open.** Their referees can still join, are shown "To do", and write references that nobody else can read or delete unless that recruiter is restored.
@@ -56,7 +57,7 @@ Only tested: that each correction compares one sending with the next, in order, 
 - Nobody is asked or reminded about a position on hold. Nor is an address that's suggested for one, about any position in that check. No email to a referee is written against a hold, though one that's already on its way can't be stopped.
 - Only the candidate, while the check is open, ticks, unticks, suggests or removes a suggestion. So nobody else can lift a hold, short of deleting the check.
 - Neither the candidate nor the recruiter is ever suggested. A suggestion is never edited, and stays while that person has a request about that position.
-- A request is marked as suggested exactly when its address is among that check's suggestions as it's made, and otherwise as independent. So someone whose suggestion was removed first is "Independent". A mark never changes, and an older request never gets one.
+- A request is marked as suggested exactly when, as it's made, its address is among that check's suggestions or has a request there that's marked so. Otherwise it's independent. So nobody is newly marked "Independent" in a check that marks them as suggested. A mark never changes, and an older request never gets one.
 - Only the recruiter asks for names, while the history is sent, and at most once in 24 hours for a position. Only the candidate answers.
 - Nobody is emailed for being suggested. An email that asks for a reference goes to that request's referee, and any other about a check goes to a candidate or a recruiter. That it's the right candidate or recruiter is only tested.
 - The candidate and the recruiter are each sent every position's saved suggestions, its tick, whether it's on hold, and how asking for names stands.

@@ -49,7 +49,9 @@ fn make_request(
     fail calls.invalid(reason, field: "referee.email")
   }
 
+  // The candidate can remove a suggestion, but not the mark that it left on another request.
   is_suggested = not db.where_suggested(own.id, referee.email).is_empty()
+    or db.is_marked_suggested(own.id, referee.email)
   origin: Origin = if is_suggested { :suggested } else { :independent }
   request = Request { check_id: own.id, position_id, referee, asked_at: tx.now, origin }
   holds.refuse_if_held(db, own, request)

@@ -102,7 +102,7 @@ pub data NamesWanted { asked_at: Moment, answer: NamesAnswer }
 
 // ## Referees
 
-// Whether an address was suggested anywhere in the check when it was asked.
+// Whether an address was suggested, or marked so, anywhere in the check when it was asked.
 pub type Origin = suggested | independent
 
 // A recruiter has asked one referee about one position. The candidate is shown these, so what the

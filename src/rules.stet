@@ -282,6 +282,7 @@ pub fn marks_are_true(before: State, after: State) -> Bool {
     now = new_request else return true
     if old_request is some(was) { return now.origin == was.origin }
     is_suggested = not before.where_suggested(now.check_id, now.referee.email).is_empty()
+      or before.is_marked_suggested(now.check_id, now.referee.email)
     if is_suggested { now.origin == :suggested } else { now.origin == :independent }
   })
 }

@@ -78,6 +78,19 @@ pub fn State.where_suggested(self, check_id: Str, email: Email) -> List<Text> {
   in_check.filter(it => it.person.email == email).map(it => it.position_id)
 }
 
+// Whether an address has a request in a check that's marked as suggested.
+pub fn State.is_marked_suggested(self, check_id: Str, email: Email) -> Bool {
+  claim result == (any id: Text {
+    @requests.row(id) is some(it)
+      and it.check_id == check_id
+      and it.referee.email == email
+      and it.origin == :suggested
+  })
+
+  in_check = @requests.all_with_key(it => it.check, check_id).values()
+  in_check.any(it => it.referee.email == email and it.origin == :suggested)
+}
+
 pub fn State.awaits_names(self, check_id: Str) -> Bool {
   claim result == (any id: Text { @names_wanted.row((check_id, id))?.answer == :waiting })
 

@@ -420,12 +420,27 @@ test "a request is marked truly as it's made, and the mark never changes" {
     (sent_state(), rows.Origin.independent),
     (with_suggestion(sent_state()), rows.Origin.suggested),
     (with_suggestion(asked_state()), rows.Origin.independent),
+    (with_mark(:independent), rows.Origin.independent),
+    (with_mark(none), rows.Origin.independent),
   ] {
     marked = Request { ..request_to("Bo"), origin }
     expect broken_by("rita", before, db => db.requests.put("request", marked))
       == if origin == right { "" } else { rule }
   }
+
+  unmarked: rows.Origin? = none
+  for (mark, broken) in [
+    (some(rows.Origin.suggested), ""),
+    (some(rows.Origin.independent), picks_rule),
+    (unmarked, rule),
+  ] {
+    marked = Request { ..request_to("Bo"), origin: mark }
+    expect broken_by("rita", with_mark(:suggested), db => db.requests.put("request", marked))
+      == broken
+  }
 }
+
+const picks_rule = "nobody is newly marked independent in a check that marks them as suggested"
 
 // Rita has asked Bo about Birch, with this mark. There's no suggestion of him.
 fn with_mark(origin: rows.Origin?) -> State {
@@ -436,9 +451,8 @@ fn with_mark(origin: rows.Origin?) -> State {
 }
 
 test "nobody is newly marked independent in a check that marks them as suggested" {
-  rule = "nobody is newly marked independent in a check that marks them as suggested"
   for (before, name, broken) in [
-    (with_mark(:suggested), "Bo", rule),
+    (with_mark(:suggested), "Bo", picks_rule),
     (with_mark(:suggested), "Cy", ""),
     (with_mark(:independent), "Bo", ""),
     (with_mark(none), "Bo", ""),
