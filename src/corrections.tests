@@ -6,6 +6,7 @@ import ../share/words { contact }
 import ./account { joined }
 import ./checks { opened }
 import ./history { Entry, send_history }
+import ./holds { opened_in_old_data }
 import ./inbox
 import ./main { play }
 import ./overview
@@ -398,5 +399,31 @@ test "what was sent stays on the page, even if it's all removed and the check is
     expect corrections_on(tab)
       == "Not yet sent Removed Analyst at Acme, Jan 2018 – Dec 2021"
         + " Removed Clerk at Birch, Jan 2022 – Jun 2022"
+  })
+}
+
+// How far from the left each line's dates are drawn.
+fn places_of_dates(tab: BrowserTab) -> List<F64> {
+  tab.bounding_boxes(css("#corrections dd span")).map(it => it.x.round())
+}
+
+test "in older data, U+202E in an employer or a title doesn't turn a correction's dates round"
+    with test_tabs {
+  play(() => {
+    (rita, ann, id) = opened_in_old_data("Chef")
+    tab = rita.open_tab("/checks/{id}")
+    expect tab.texts(css("#corrections dd span")).join(", ")
+      == List.filled(3, "Jan 2012 – Dec 2016, Jan 2010 – Dec 2016").join(", ")
+
+    // Dates that are turned round come before their comma, so they start further left than these.
+    was = Job { employer: "Cedar", title: "Cook", dates: dates("2012-01", "2016-12") }
+    plain_id = rita.send(Server.checks.open(contact("Ann"), "Baker"))
+    entry = Entry { id: ann.send(Server.history.add(plain_id, was)), job: was }
+    plain = Scene { rita, ann, id: plain_id, entry }
+    send(plain)
+    send_back(plain)
+    change(plain, was, Job { ..was, dates: dates("2010-01", "2016-12") })
+    places = places_of_dates(rita.open_tab("/checks/{plain_id}"))
+    expect places_of_dates(tab)[..4] == places + places
   })
 }
