@@ -1,0 +1,154 @@
+// Plays a whole check in which every name, employer and title could turn the text around it, and
+// reads each screen, dialog, refusal and email. A new place that shows one belongs here.
+import calls { Edit, Seen }
+import test_tabs { BrowserTab, css }
+import server/scenarios { checkpoint, wait }
+import ../share/months { dates }
+import ../share/words { Contact, contact, keeps_its_order }
+import ./account { is_about_account, joined, signed_in }
+import ./checks
+import ./history { Entry, send_history }
+import ./holds
+import ./main { play }
+import ./names
+import ./people { invited }
+import ./references { giving, reference }
+import ./reminders
+import ./requests
+import ./rows { Job }
+import ./suggestions
+
+with scenarios, test_tabs
+
+// This ends any isolate that it's in before it turns the text. Its avatar shows only the Ж.
+// share/words.tests draws other such names.
+const typed = "Жבع\u{2069}\u{202E}"
+
+fn check(text: Str) {
+  expect (text, text.contains("Ж"), keeps_its_order(text)) == (text, true, true)
+}
+
+fn read(tab: BrowserTab) {
+  wait(2s)
+  check("{tab.title()} {tab.texts(css("body"))[0]}")
+}
+
+fn labeled(start: Str) -> Text { css("button[aria-label^='{start}']") }
+
+// Reads the dialog that a button opens.
+fn read_dialog(tab: BrowserTab, button: Str) {
+  tab.click(button)
+  expect tab.count(css("dialog")) == 1
+  read(tab)
+  tab.press("escape")
+}
+
+// Reads the toast that a button brings.
+fn read_toast(tab: BrowserTab, button: Str, start: Str) {
+  tab.click(button)
+  expect tab.screen().contains(start)
+  read(tab)
+}
+
+fn read_refusal<T>(call: fn() -> T fails calls.CallError) {
+  _ = call() catch refusal { return check(refusal.message) }
+  panic("it was accepted")
+}
+
+fn read_afresh(tabs: [BrowserTab]) {
+  for tab in tabs {
+    tab.reload()
+    read(tab)
+  }
+}
+
+test "no name, employer or title turns the words around it, wherever it's shown" {
+  set_time_limit(5m)
+  play(() => {
+    [to_ann, to_bo, to_cy, to_di, to_eli] =
+      ["Ann", "Bo", "Cy", "Di", "Eli"].map(it => Contact { ..contact(it), name: typed }) else never
+    (rita, _) = invited("Rita", :recruiter)
+    _ = rita.send(Server.account.rename(Edit.of("Rita", typed)))
+    since = checkpoint()
+    id = rita.send(Server.checks.open(to_ann, typed))
+    ann = joined("Ann")
+    (report, own) = (rita.open_tab("/checks/{id}"), ann.open_tab("/history/{id}"))
+    read_afresh([report, own, ann.open_tab("/inbox"), signed_in("admin").open_tab("/people")])
+    read_toast(report, css(".alert button"), "We're emailing")
+    read_refusal(() => rita.send(Server.reminders.to_candidate(id)))
+    read_refusal(() => rita.send(Server.checks.send_back(id, "")))
+
+    // The history is written and sent.
+    job = Job { employer: typed, title: typed, dates: dates("2018-01", "2020-12") }
+    entry = Entry { id: ann.send(Server.history.add(id, job)), job }
+    read_refusal(() => rita.send(Server.names.ask(entry.id)))
+    own.reload()
+    for button in [labeled("Remove"), labeled("Suggest"), css(".row > .primary")] {
+      read_dialog(own, button)
+    }
+
+    send_history(ann, id)
+    read_refusal(() => rita.send(Server.reminders.to_candidate(id)))
+
+    // Referees are found.
+    report.reload()
+    read_dialog(report, labeled("Ask a referee"))
+    read_toast(report, labeled("Ask for names"), "We're emailing")
+    read_afresh([own])
+    ann.send(Server.names.have_nobody_else(entry.id))
+    read_afresh([report, own])
+    suggestion = ann.send(Server.suggestions.add(entry.id, to_di, :boss))
+    _ = ann.send(Server.suggestions.add(entry.id, to_eli, :boss))
+    [bo_id, cy_id, di_id] =
+      [to_bo, to_cy, to_di].map(it => rita.send(Server.requests.ask(Seen.of(entry), it))) else never
+    read_refusal(() => ann.send(Server.suggestions.remove(suggestion)))
+
+    // Two of them disagree, and Bo's dates don't fit. Di is reminded.
+    bo = joined("Bo")
+    form = bo.open_tab("/references/{bo_id}")
+    read_dialog(form, "I'd rather not")
+    _ = bo.send(giving(bo_id, reference("2017-01", "2019-12", 5)))
+    _ = joined("Cy").send(giving(cy_id, reference("2019-01", "2019-12", 2)))
+    read_afresh([report, own, form, bo.open_tab("/inbox")])
+    for bar in [".bar.stated", ".bar.counted[aria-label*='2018']"] {
+      check(report.attribute(css(bar), "data-tip") else "")
+    }
+
+    read_dialog(report, labeled("Withdraw"))
+    read_toast(report, labeled("Remind"), "We're emailing")
+    read_toast(own, labeled("Remind"), "You've reminded")
+    for request_id in [bo_id, di_id] {
+      read_refusal(() => rita.send(Server.reminders.to_referee(request_id)))
+      read_refusal(() => ann.send(Server.reminders.from_candidate(request_id)))
+    }
+
+    read_refusal(() => rita.send(Server.requests.withdraw(bo_id)))
+
+    // The history is corrected, and put on hold.
+    report.click("More")
+    read_dialog(report, "Send history back")
+    rita.send(Server.checks.send_back(id, ""))
+    own.reload()
+    read_dialog(own, labeled("Edit"))
+    _ = ann.send(Server.history.update(entry.id, Edit.of(job, Job {
+      ..job,
+      dates: dates("2018-02", "2020-12"),
+    })))
+
+    ann.send(Server.holds.set_ticked(ann.send(Server.history.add(id, job)), true))
+    read_refusal(() => rita.send(Server.reminders.to_referee(di_id)))
+    read_refusal(() => ann.send(Server.reminders.from_candidate(di_id)))
+    read_afresh([report, own, rita.open_tab("/checks")])
+    for mail in since.outgoing_calls("MAIL") {
+      if not is_about_account(mail.body) { check(mail.header("subject") + "\n" + mail.body) }
+    }
+
+    // The check ends.
+    rita.send(Server.checks.set_closed(id, true))
+    read_afresh([report, own, form])
+    report.click("More")
+    report.click("Delete check")
+    read(report)
+    read_toast(report, "Delete it", "The check on")
+  })
+}
