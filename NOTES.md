@@ -53,6 +53,9 @@ A position is *on hold* while the candidate has ticked it, or another in the che
 - Only the candidate can lift a hold, and a hold changes no figure.
 - Asking for names gives the candidate no reason, and no months.
 
+### Names as they're shown
+- Nothing typed in a name, an employer or a title reverses the words or dates around it, on a screen or in an email. A Hebrew or Arabic one reads from right to left.
+
 ### Months
 - No dates end before they start, or lie in the future.
 - A month is covered only if it's inside both the position and the dates that one of its referees stated.

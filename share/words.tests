@@ -1,3 +1,5 @@
+import unicode
+
 // "Ann" has the address ann@example.com, here and in every scene.
 pub fn contact(name: Name) -> Contact {
   Contact { name, email: Email.read("{name}@example.com") else panic("not an address") }
@@ -39,4 +41,23 @@ test "nothing that's typed reaches the words around it" (picks: [List<u8>; 2]) {
     picks.map(it => it.map(pick => "{pieces[Int(pick) % pieces.size]}").join("")) else never
   message = hold_message(candidate, employer)
   expect (message, keeps_its_order(message)) == (message, true)
+}
+
+test "a name is shown as it's spelled, and a Hebrew or Arabic one in its own direction" {
+  plain = each("Cedar", "McDonald’s", "YAPI KREDİ", "Ce\u{200B}dar", "Газпром", "任天堂")
+  expect isolated(plain) == plain
+  turned = each("בנק לאומי", "بنك مصر (2000)", "Cedar\u{202E}")
+  expect isolated(turned) == "\u{2068}{turned}\u{2069}"
+}
+
+// This tries the first and last character of each of their ranges.
+test "every right-to-left script is isolated" {
+  for script in [
+    "Hebrew", "Arabic", "Syriac", "Thaana", "Nko", "Samaritan", "Mandaic", "Adlam",
+    "Hanifi_Rohingya", "Yezidi",
+  ] {
+    for code in unicode.property_ranges(script) else panic("no such script") {
+      expect affects_direction(Char.of(code) else never)
+    }
+  }
 }

@@ -1,7 +1,7 @@
 // A recruiter opens, closes and deletes checks.
 import calls
 import server/backend { Tx, User }
-import ../share/words { Comment, Contact, JobTitle }
+import ../share/words { Comment, Contact, JobTitle, isolated }
 import ./access
 import ./notices
 import ./rows { Check, Sending }
@@ -31,7 +31,7 @@ export mutation send_back(user: User, edit db: State, edit tx: Tx, id: Text, not
   saved = access.as_recruiter(db, user, id).check
   rows.refuse_if_closed(saved.is_closed)
   if saved.history is not :sent {
-    fail calls.invalid("{saved.candidate.name} can already change their history.")
+    fail calls.invalid("{isolated(saved.candidate.name)} can already change their history.")
   }
 
   db.sendings.insert((id, db.sendings.count_under(id)), Sending { jobs: db.jobs_in(id) })

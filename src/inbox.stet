@@ -1,5 +1,6 @@
 // What a user has been asked for, as a candidate or as a referee.
 import server/backend { User }
+import ../share/words { isolated, position_label }
 import ./access
 import ./account
 import ./state { State }
@@ -21,7 +22,7 @@ fn histories(db: State, user: User) -> List<Task> {
   access.checks_of_candidate(db, user).map(((id, saved)) => Task {
     id,
     kind: :history,
-    title: "Your work history, for {saved.vacancy}",
+    title: "Your work history, for {isolated(saved.vacancy)}",
     recruiter: account.name_of(db, saved.recruiter_id),
     progress: if saved.is_closed {
       :closed
@@ -39,7 +40,7 @@ fn references(db: State, user: User) -> List<Task> {
     Task {
       id,
       kind: :reference,
-      title: "A reference for {own.candidate}, {own.title} at {own.employer}",
+      title: "A reference for {isolated(own.candidate)}, {position_label(own.title, own.employer)}",
       recruiter: account.name_of(db, own.recruiter_id),
       progress: match own.reply {
         _ if own.is_closed => :closed

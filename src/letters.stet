@@ -1,5 +1,6 @@
 // What each notice says. A function here returns none if there's no longer anything to say.
 import email { Email }
+import ../share/words { isolated, position_label }
 import ./account
 import ./rows { Check, Position }
 import ./state { State }
@@ -20,7 +21,7 @@ pub fn history_wanted(db: State, check_id: Str) -> Letter? {
     to: saved.candidate.email,
     subject: "Please {verb} your work history",
     text: """
-      {recruiter} is checking your references for {saved.vacancy}.
+      {isolated(recruiter)} is checking your references for {isolated(saved.vacancy)}.
       Please {verb} your work history.
 
       {how_to_sign_in}
@@ -40,10 +41,10 @@ pub fn names_wanted(db: State, position_id: Str) -> Letter? {
   Letter {
     recruiter_id: saved.recruiter_id,
     to: saved.candidate.email,
-    subject: "Please suggest referees for {job.title} at {job.employer}",
+    subject: "Please suggest referees for {position_label(job.title, job.employer)}",
     text: """
-      {recruiter} is checking your references for {saved.vacancy}.
-      Please suggest referees for your time as {job.title} at {job.employer}.
+      {isolated(recruiter)} is checking your references for {isolated(saved.vacancy)}.
+      Please suggest referees for your time as {position_label(job.title, job.employer)}.
 
       {how_to_sign_in}
       """,
@@ -65,10 +66,10 @@ pub fn reference_wanted(db: State, request_id: Str) -> Letter? {
   Letter {
     recruiter_id: saved.recruiter_id,
     to: request.referee.email,
-    subject: "Would you give a reference for {candidate}?",
+    subject: "Would you give a reference for {isolated(candidate)}?",
     text: """
-      {recruiter} would like a reference for {candidate}'s time at {position.job.employer}.
-      {candidate} will see whether you've answered, but never what you said.
+      {isolated(recruiter)} would like a reference for {isolated(candidate)}'s time at {isolated(position.job.employer)}.
+      {isolated(candidate)} will see whether you've answered, but never what you said.
 
       {how_to_sign_in}
       """,
@@ -79,18 +80,18 @@ pub fn reference_wanted(db: State, request_id: Str) -> Letter? {
 
 pub fn history_sent(db: State, check_id: Str) -> Letter? {
   saved = try db.checks.get(check_id)
-  to_recruiter(db, check_id, saved, "{saved.candidate.name} has sent their work history")
+  to_recruiter(db, check_id, saved, "{isolated(saved.candidate.name)} has sent their work history")
 }
 
 pub fn referee_news(db: State, check_id: Str) -> Letter? {
   saved = try db.checks.get(check_id)
-  to_recruiter(db, check_id, saved, "{saved.candidate.name} has news about referees")
+  to_recruiter(db, check_id, saved, "{isolated(saved.candidate.name)} has news about referees")
 }
 
 pub fn reply_arrived(db: State, request_id: Str) -> Letter? {
   request = try db.requests.get(request_id)
   saved = try db.checks.get(request.check_id)
-  news = "{request.referee.name} has replied about {saved.candidate.name}"
+  news = "{isolated(request.referee.name)} has replied about {isolated(saved.candidate.name)}"
   to_recruiter(db, request.check_id, saved, news)
 }
 

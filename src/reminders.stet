@@ -1,6 +1,7 @@
 // A recruiter sends someone their link again, or a candidate sends a referee theirs.
 import calls
 import server/backend { Tx, User }
+import ../share/words { isolated }
 import ./access
 import ./holds
 import ./notices
@@ -11,7 +12,7 @@ export mutation to_candidate(user: User, edit db: State, edit tx: Tx, id: Text) 
   saved = access.as_recruiter(db, user, id).check
   rows.refuse_if_closed(saved.is_closed)
   if saved.history is :sent {
-    fail calls.invalid("{saved.candidate.name} has already sent their history.")
+    fail calls.invalid("{isolated(saved.candidate.name)} has already sent their history.")
   }
 
   refuse_nagging(saved.candidate.name, saved.reminded_at, tx.now)
@@ -51,11 +52,11 @@ export mutation from_candidate(user: User, edit db: State, edit tx: Tx, id: Text
   rows.refuse_if_closed(own.check.is_closed)
   if db.references.has(id) { fail already_replied(request) }
   if db.hold_against(request) is some(employer) {
-    fail calls.invalid("You've put {employer} on hold.")
+    fail calls.invalid("You've put {isolated(employer)} on hold.")
   }
 
   if request.candidate_reminded_at is some(last) and tx.now - last < 72h {
-    fail calls.invalid("You've reminded {request.referee.name} in the last three days.")
+    fail calls.invalid("You've reminded {isolated(request.referee.name)} in the last three days.")
   }
 
   db.requests.put(id, Request { ..request, candidate_reminded_at: tx.now })
@@ -63,11 +64,13 @@ export mutation from_candidate(user: User, edit db: State, edit tx: Tx, id: Text
 }
 
 fn already_replied(request: Request) -> calls.CallError {
-  calls.invalid("{request.referee.name} has already replied.")
+  calls.invalid("{isolated(request.referee.name)} has already replied.")
 }
 
 fn refuse_nagging(name: Str, reminded_at: Moment?, now: Moment) {
   if reminded_at is some(last) and now - last < 24h {
-    fail calls.invalid("{name} has been reminded in the last 24 hours. Give them a little longer.")
+    fail calls.invalid(
+      "{isolated(name)} has been reminded in the last 24 hours. Give them a little longer."
+    )
   }
 }

@@ -1,7 +1,7 @@
 // A recruiter asks referees about a candidate's positions.
 import calls { Seen }
 import server/backend { Tx, User }
-import ../share/words { Contact }
+import ../share/words { Contact, isolated }
 import ./access
 import ./history { Entry }
 import ./holds
@@ -81,7 +81,7 @@ export mutation withdraw(user: User, edit db: State, id: Text) {
   (own, request) = access.request_of_recruiter(db, user, id)
   rows.refuse_if_closed(own.check.is_closed)
   if db.has_reply(id) {
-    fail calls.invalid("{request.referee.name} has already replied.")
+    fail calls.invalid("{isolated(request.referee.name)} has already replied.")
   }
 
   db.requests.remove(id)

@@ -4,7 +4,7 @@ import email { Email }
 import server/store
 import ../share/months { Dates }
 import ../share/ratings { Rating, Relationship }
-import ../share/words { Comment, Contact, Employer, JobTitle, Name }
+import ../share/words { Comment, Contact, Employer, JobTitle, Name, isolated }
 
 // Candidates and referees are matched to checks by `email`, which they've shown is theirs.
 pub data Account { name: Name, email: Email }
@@ -36,7 +36,7 @@ pub fn refuse_if_closed(is_closed: Bool) {
 pub fn Check.require_sent(self) {
   refuse_if_closed(@is_closed)
   if @history is not :sent {
-    fail calls.invalid("Wait for {@candidate.name} to send their history.")
+    fail calls.invalid("Wait for {isolated(@candidate.name)} to send their history.")
   }
 }
 

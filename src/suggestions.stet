@@ -3,7 +3,7 @@ import calls
 import email { Email }
 import server/backend { Tx, User }
 import ../share/ratings { Relationship }
-import ../share/words { Contact }
+import ../share/words { Contact, isolated }
 import ./access { AsCandidate }
 import ./news
 import ./rows { Suggestion }
@@ -54,7 +54,9 @@ export mutation remove(user: User, edit db: State, id: Text) {
   (own, suggestion) = access.suggestion_of_candidate(db, user, id)
   rows.refuse_if_closed(own.check.is_closed)
   if db.has_request(suggestion.position_id, suggestion.person.email) {
-    fail calls.invalid("{suggestion.person.name} has been asked, so the suggestion stays.")
+    fail calls.invalid(
+      "{isolated(suggestion.person.name)} has been asked, so the suggestion stays."
+    )
   }
 
   db.suggestions.remove(id)

@@ -2,13 +2,14 @@
 import calls
 import icons { Icon }
 import ../../share/months { Period }
+import ../../share/words { isolated }
 import ../../src/history { Entry }
 import ../../src/requests
 import ./layout { Field, FormButtons, FormDialog }
 
 pub view AskButton(entry: Entry, gaps: List<Period>) {
   live decision = calls.deciding_on(entry)
-  live title = "Ask a referee about {entry.job.employer}"
+  live title = "Ask a referee about {isolated(entry.job.employer)}"
   var is_asking = false
 
   <button aria-label={@title} on.click={@is_asking = true}>

@@ -4,6 +4,7 @@ import router
 import widgets/dialog
 import widgets/menus
 import widgets/toasts
+import ../../share/words { isolated }
 import ../../src/checks
 import ../../src/report { Report }
 import ./layout { FormButtons, FormDialog }
@@ -36,12 +37,12 @@ pub view CheckActions(id: Text, found: Report) {
 action delete_check(id: Text, candidate: Text) {
   skip if running
 
-  question = "Delete the check on {candidate}?"
+  question = "Delete the check on {isolated(candidate)}?"
   detail = "Their history and every reference go with it. This can't be undone."
   if await dialog.confirm(question, detail: detail, accept: "Delete it", is_destructive: true) {
     await Server.checks.delete(id)
     router.replace("/checks")
-    toasts.show("The check on {candidate} has been deleted.")
+    toasts.show("The check on {isolated(candidate)} has been deleted.")
   }
 }
 
@@ -54,7 +55,9 @@ view SendBackDialog(id: Text, candidate: Str, on.close) {
       }
     >
       <h2>"Send the history back"</h2>
-      <p>"{candidate} will be able to add positions and change dates. The references stay."</p>
+      <p>
+        "{isolated(candidate)} will be able to add positions and change dates. The references stay."
+      </p>
       <div>
         <label>
           "What should they correct?" <textarea name="note" rows="3" autofocus></textarea>

@@ -1,6 +1,7 @@
 // The table of checks, with a small timeline in each row.
 import locale
 import extra/data_table { DataTable }
+import ../../share/words { isolated }
 import ../../src/overview { Overview, Stage, Summary }
 import ./track { CoverageTrack }
 
@@ -23,8 +24,8 @@ pub view ChecksTable(found: Overview) {
 view Cell(found: Overview, row: Summary, field: Str) {
   match field {
     "candidate" => <div class="candidate">
-      <a class="row-link" href="/checks/{row.id}">{row.candidate}</a>
-      <small class="muted">{row.vacancy}</small>
+      <a class="row-link" href="/checks/{row.id}">{isolated(row.candidate)}</a>
+      <small class="muted">{isolated(row.vacancy)}</small>
       if row.is_history_changed { <span class="badge warning">"History changed"</span> }
     </div>
     "stage" => <StageStatus stage={row.stage}/>

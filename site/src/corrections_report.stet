@@ -1,4 +1,5 @@
 // What the recruiter is shown of the changes to a history since it was first sent.
+import ../../share/words { position_label }
 import ../../src/corrections { Correction }
 import ../../src/rows { Job }
 
@@ -47,5 +48,5 @@ pub view CorrectionsSection(corrections: List<Correction>) {
 
 view JobLine(label: Str, job: Job) {
   <dt>{label}</dt>
-  <dd>"{job.title} at {job.employer}, " <span>{job.dates.period().label()}</span></dd>
+  <dd>"{position_label(job.title, job.employer)}, " <span>{job.dates.period().label()}</span></dd>
 }

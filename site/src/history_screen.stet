@@ -5,6 +5,7 @@ import icons { Icon }
 import locale
 import widgets/dialog
 import widgets/toasts
+import ../../share/words { isolated, position_label }
 import ../../src/history { Entry, History, Referee }
 import ../../src/reminders
 import ./layout { ReadingPage }
@@ -18,7 +19,7 @@ view HistoryScreen(id: Text) at "/history/{id}" in ReadingPage {
   <title>"Your work history"</title>
   <hgroup>
     <h1>"Your work history"</h1>
-    <p>"{@own.recruiter} is checking your references for {@own.vacancy}."</p>
+    <p>"{isolated(@own.recruiter)} is checking your references for {isolated(@own.vacancy)}."</p>
   </hgroup>
   <Guidance own={@own}/>
   <section>
@@ -58,18 +59,18 @@ view Guidance(own: History) {
   wanting_names = own.entries.filter(entry => own.leads[entry.id].names == :waiting)
 
   match own.status {
-    _ if own.is_closed => <p class="alert">"{own.recruiter} has closed this check."</p>
+    _ if own.is_closed => <p class="alert">"{isolated(own.recruiter)} has closed this check."</p>
     :unsent => <p class="alert">
       "List your positions with their first and last months, and send them when they're all here."
     </p>
     :sent_back(note) => <div class="alert warning stack">
-      <p>"{own.recruiter} has sent your history back. Correct it, and send it again."</p>
+      <p>"{isolated(own.recruiter)} has sent your history back. Correct it, and send it again."</p>
       if not note.is_blank() { <blockquote>{note}</blockquote> }
     </div>
     :sent if not wanting_names.is_empty() => <div class="alert warning">
-      positions = wanting_names.map(it => "{it.job.title} at {it.job.employer}").join(", ")
+      positions = wanting_names.map(it => position_label(it.job.title, it.job.employer)).join(", ")
       <p>
-        "You've sent your history. {own.recruiter} would like you to "
+        "You've sent your history. {isolated(own.recruiter)} would like you to "
         <a href="#leads">"suggest referees"</a>
         " for {positions}."
       </p>
@@ -82,7 +83,7 @@ view Guidance(own: History) {
 
 view EntryRow(entry: Entry, may_edit: Bool, is_asked_about: Bool) {
   live decision = calls.deciding_on(entry)
-  live name = "{entry.job.title} at {entry.job.employer}"
+  live name = position_label(entry.job.title, entry.job.employer)
   var is_editing = false
 
   <li>
@@ -127,13 +128,13 @@ view SendButton(check_id: Text, own: History) {
     <button
       class="primary end"
       on.click={
-        detail = "You won't be able to change it unless {own.recruiter} sends it back."
+        detail = "You won't be able to change it unless {isolated(own.recruiter)} sends it back."
         if await dialog.confirm("Send your history?", detail: detail, accept: "Send it") {
           await Server.history.send(check_id, @decision.seen)
         }
       }
     >
-      <Icon name={icons.send}/>"Send to {own.recruiter}"
+      <Icon name={icons.send}/>"Send to {isolated(own.recruiter)}"
     </button>
   </div>
 }
@@ -158,12 +159,12 @@ view Referees(referees: List<Referee>, is_open: Bool) {
 }
 
 view RefereeRow(referee: Referee, is_open: Bool) {
-  position = "{referee.title} at {referee.employer}"
+  position = position_label(referee.title, referee.employer)
 
   <li class="referee">
     <Avatar name={referee.name}/>
     <div>
-      <strong>{referee.name}</strong>
+      <strong>{isolated(referee.name)}</strong>
       <small>{position}</small>
       if not referee.has_answered and referee.reminded_at is some(at) {
         <small class="reminded">"You reminded them on {locale.date_time(at)}"</small>
@@ -172,11 +173,11 @@ view RefereeRow(referee: Referee, is_open: Bool) {
     if is_open and not referee.has_answered {
       <button
         class="ghost small"
-        aria-label="Remind {referee.name} about {position}"
+        aria-label="Remind {isolated(referee.name)} about {position}"
         on.click={
           await Server.reminders.from_candidate(referee.id)
           // This promises no email, since none goes to someone who has declined.
-          toasts.show("You've reminded {referee.name}.", kind: :success)
+          toasts.show("You've reminded {isolated(referee.name)}.", kind: :success)
         }
       >
         "Remind"

@@ -1,5 +1,6 @@
 // The histories and references that the user has been asked for.
 import icons { Icon }
+import ../../share/words { isolated }
 import ../../src/account
 import ../../src/inbox { Task }
 import ./layout { ReadingPage }
@@ -31,7 +32,7 @@ view TaskRow(row: Task) {
         :history => <a href="/history/{row.id}">{row.title}</a>
         :reference => <a href="/references/{row.id}">{row.title}</a>
       }
-      <small>"Asked by {row.recruiter}"</small>
+      <small>"Asked by {isolated(row.recruiter)}"</small>
     </div>
     match row.progress {
       :to_do => <span class="status warning">"To do"</span>

@@ -1,6 +1,7 @@
 // What the recruiter is shown of the candidate's help in finding one position's referees.
 import calls
 import widgets/toasts
+import ../../share/words { isolated }
 import ../../src/history { Entry }
 import ../../src/leads { Leads }
 import ../../src/names
@@ -13,7 +14,7 @@ pub view Suggestions(candidate: Str, entry: Entry, found: Leads, may_ask: Bool) 
 
   <div class="leads stack">
     <div class="row">
-      <h3>"{candidate}'s suggestions"</h3>
+      <h3>"{isolated(candidate)}'s suggestions"</h3>
       if found.names == :waiting { <span class="badge warning names">"Waiting for names"</span> }
       if may_ask {
         <button
@@ -21,7 +22,7 @@ pub view Suggestions(candidate: Str, entry: Entry, found: Leads, may_ask: Bool) 
           aria-label="Ask for names for {@name}"
           on.click={
             await Server.names.ask(entry.id)
-            toasts.show("We're emailing {candidate} to ask for names.", kind: :success)
+            toasts.show("We're emailing {isolated(candidate)} to ask for names.", kind: :success)
           }
         >
           "Ask for names"
@@ -29,10 +30,10 @@ pub view Suggestions(candidate: Str, entry: Entry, found: Leads, may_ask: Bool) 
       }
     </div>
     if found.names == :nobody_else {
-      <p class="names">"{candidate} answered “I have nobody else”."</p>
+      <p class="names">"{isolated(candidate)} answered “I have nobody else”."</p>
     }
     if found.suggestions.is_empty() {
-      <p class="muted">"{candidate} hasn't suggested anyone."</p>
+      <p class="muted">"{isolated(candidate)} hasn't suggested anyone."</p>
     } else {
       <ul class="list">
         for suggested in found.suggestions {

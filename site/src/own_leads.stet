@@ -1,6 +1,7 @@
 // Where a candidate helps to find their referees. None of it is part of their history.
 import icons { Icon }
 import ../../share/ratings { Relationship }
+import ../../share/words { isolated, position_label }
 import ../../src/history { Entry, History }
 import ../../src/holds
 import ../../src/leads { Leads }
@@ -14,7 +15,7 @@ pub view OwnLeads(own: History) {
     <hgroup>
       <h2>"Who could speak for you"</h2>
       <p>
-        "Only you and {own.recruiter} see this. Nobody is contacted unless {own.recruiter} asks them."
+        "Only you and {isolated(own.recruiter)} see this. Nobody is contacted unless {isolated(own.recruiter)} asks them."
       </p>
     </hgroup>
     for entry in own.entries {
@@ -24,7 +25,7 @@ pub view OwnLeads(own: History) {
 }
 
 view PositionCard(own: History, entry: Entry, found: Leads) {
-  live name = "{entry.job.title} at {entry.job.employer}"
+  live name = position_label(entry.job.title, entry.job.employer)
   var is_suggesting = false
 
   <div class="card stack" role="group" aria-label="Referees for {@name}">
@@ -43,7 +44,7 @@ view PositionCard(own: History, entry: Entry, found: Leads) {
     </div>
     if found.names == :waiting and not own.is_closed {
       <div class="alert warning row names">
-        <p>"{own.recruiter} has asked you for names for this position."</p>
+        <p>"{isolated(own.recruiter)} has asked you for names for this position."</p>
         <button
           class="small end"
           aria-label="I have nobody else for {@name}"
@@ -53,7 +54,7 @@ view PositionCard(own: History, entry: Entry, found: Leads) {
         </button>
       </div>
     } else if found.names == :nobody_else {
-      <p class="names">"You've told {own.recruiter} that you have nobody else."</p>
+      <p class="names">"You've told {isolated(own.recruiter)} that you have nobody else."</p>
     }
     if found.suggestions.is_empty() {
       <p class="muted">"You haven't suggested anyone."</p>
@@ -96,9 +97,9 @@ view HoldTick(own: History, entry: Entry, found: Leads) {
     </label>
     <small class="muted">
       if found.is_on_hold and not found.is_ticked {
-        "This is on hold, since you've ticked another position at {entry.job.employer}."
+        "This is on hold, since you've ticked another position at {isolated(entry.job.employer)}."
       } else {
-        "This stops new requests and reminders about {entry.job.employer}."
+        "This stops new requests and reminders about {isolated(entry.job.employer)}."
       }
       " Requests already made can still be answered or withdrawn."
     </small>

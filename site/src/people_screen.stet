@@ -2,6 +2,7 @@
 import icons { Icon }
 import extra/data_table { DataTable }
 import widgets/menus
+import ../../share/words { isolated }
 import ../../src/people { Person }
 import ../../src/roles { Role }
 import ./layout { Field, FormButtons, FormDialog, Shell }
@@ -31,6 +32,7 @@ view PeopleScreen() at "/people" in Shell {
     <DataTable table={@table} label="Accounts">
       view cell(person, field) {
         match field {
+          "name" => "{isolated(person.name)}"
           "role" => <RoleCell person={person}/>
           "actions" => if person.may_change { <PersonMenu person={person}/> }
           else => "{@table.cell_text(person, field)}"

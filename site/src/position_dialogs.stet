@@ -1,5 +1,6 @@
 // The forms in which a candidate adds a position or corrects one.
 import editing { Draft }
+import ../../share/words { isolated }
 import ../../src/history { Entry }
 import ../../src/rows { Job }
 import ./dates_fields { DatesFields }
@@ -38,7 +39,9 @@ pub view EditPosition(entry: Entry, is_asked_about: Bool, on.close) {
     >
       <h2>"Edit position"</h2>
       if is_asked_about {
-        <p>"A referee has been asked about {entry.job.employer}, so only the dates can change."</p>
+        <p>
+          "A referee has been asked about {isolated(entry.job.employer)}, so only the dates can change."
+        </p>
         <DatesFields dates={edit @draft.dates} ongoing="I still work there"/>
       } else {
         <JobFields job={edit @draft}/>

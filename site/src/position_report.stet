@@ -4,7 +4,7 @@ import locale
 import widgets/dialog
 import widgets/toasts
 import ../../share/months { length_label }
-import ../../share/words { hold_message }
+import ../../share/words { hold_message, isolated, position_label }
 import ../../src/leads { Leads }
 import ../../src/reminders
 import ../../src/report { PositionReport, RefereeReport }
@@ -25,7 +25,7 @@ pub view PositionSection(
   <section aria-label="{job.title} at {job.employer}">
     <header>
       <hgroup>
-        <h2>"{job.title} at {job.employer}"</h2>
+        <h2>{position_label(job.title, job.employer)}</h2>
         <p>{job.dates.period().label_with_length()}</p>
       </hgroup>
       if may_ask and not found.is_on_hold {
@@ -60,7 +60,7 @@ view Findings(position: PositionReport) {
     for i, dispute in position.disputes key i {
       (higher, lower) = (dispute.higher, dispute.lower)
       <li class="dispute">
-        <strong>"{higher.name} and {lower.name} sharply disagree"</strong>
+        <strong>"{isolated(higher.name)} and {isolated(lower.name)} sharply disagree"</strong>
         <span>
           "They rate the work {higher.opinion.rating} and {lower.opinion.rating}, and share {dispute.period.label()}."
         </span>
@@ -74,7 +74,7 @@ view Findings(position: PositionReport) {
     }
     for i, mismatch in position.mismatches key i {
       <li>
-        <strong>"{mismatch.name}'s dates don't fit"</strong>
+        <strong>"{isolated(mismatch.name)}'s dates don't fit"</strong>
         <span>
           "{mismatch.months_outside} of their months are outside this position, and don't count."
         </span>
@@ -90,10 +90,12 @@ view RefereeCard(candidate: Str, referee: RefereeReport, is_open: Bool) {
   <li class="card">
     <div class="who">
       <Avatar name={referee.contact.name}/>
-      <div><strong>{referee.contact.name}</strong><small>"{referee.contact.email}"</small></div>
+      <div>
+        <strong>{isolated(referee.contact.name)}</strong><small>"{referee.contact.email}"</small>
+      </div>
       if referee.origin is some(origin) {
         <small class="origin">
-          if origin is :suggested { "Suggested by {candidate}" } else { "Independent" }
+          if origin is :suggested { "Suggested by {isolated(candidate)}" } else { "Independent" }
         </small>
       }
       match referee.reply {
@@ -119,7 +121,7 @@ view RefereeCard(candidate: Str, referee: RefereeReport, is_open: Bool) {
 }
 
 view Unanswered(candidate: Str, referee: RefereeReport, is_open: Bool) {
-  live name = referee.contact.name
+  live name = isolated(referee.contact.name)
 
   <div class="row">
     <div class="times">
@@ -128,7 +130,9 @@ view Unanswered(candidate: Str, referee: RefereeReport, is_open: Bool) {
         if referee.reminded_at is some(at) { ", and reminded {locale.date_time(at)}" }
       </small>
       if referee.candidate_reminded_at is some(at) {
-        <small class="reminded">"Reminded by {candidate} on {locale.date_time(at)}"</small>
+        <small class="reminded">
+          "Reminded by {isolated(candidate)} on {locale.date_time(at)}"
+        </small>
       }
     </div>
     if is_open {

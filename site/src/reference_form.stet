@@ -2,6 +2,7 @@
 import drafts
 import editing { Draft }
 import ../../share/ratings { Relationship, rating_label }
+import ../../share/words { isolated }
 import ../../src/references
 import ../../src/rows { Reference }
 import ./dates_fields { DatesFields }
@@ -24,7 +25,7 @@ pub view ReferenceForm(id: Text, candidate: Str, saved: Reference?, on.saved, ch
     }
   >
     <fieldset>
-      <legend>"When did you work with {candidate}?"</legend>
+      <legend>"When did you work with {isolated(candidate)}?"</legend>
       <small class="muted">"Give only the months that you can speak for firsthand."</small>
       <DatesFields dates={edit @draft.dates} ongoing="We still work together"/>
     </fieldset>
@@ -83,7 +84,7 @@ pub view DeclineDialog(id: Text, recruiter: Str, on.declined, on.close) {
       }
     >
       <h2>"Decline to give a reference"</h2>
-      <p>"Only {recruiter} is told. To the candidate, you just haven't answered."</p>
+      <p>"Only {isolated(recruiter)} is told. To the candidate, you just haven't answered."</p>
       <div>
         <label>"Reason (optional)" <textarea name="reason" rows="3" autofocus></textarea></label>
       </div>

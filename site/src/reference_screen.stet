@@ -1,5 +1,6 @@
 // The referee's screen, which has one request and their own reply to it.
 import drafts
+import ../../share/words { isolated, position_label }
 import ../../src/references { Question }
 import ../../src/rows { Reference }
 import ./layout { ReadingPage }
@@ -9,6 +10,8 @@ import ./reference_form { DeclineDialog, ReferenceForm, draft_name }
 view ReferenceScreen(id: Text) at "/references/{id}" in ReadingPage {
   live question = await Server.references.get(id)
   live saved: Reference? = if @question.reply is :given(reference, _) { reference } else { none }
+  live candidate = isolated(@question.candidate)
+  live recruiter = isolated(@question.recruiter)
   var is_revising = @question.reply is not :waiting and drafts.exists(draft_name)
   var is_declining = false
 
@@ -16,20 +19,18 @@ view ReferenceScreen(id: Text) at "/references/{id}" in ReadingPage {
     for draft in drafts.all.filter(it => it.path == "/references/{id}") { drafts.discard(draft) }
   }
 
-  <title>"A reference for {@question.candidate}"</title>
+  <title>"A reference for {@candidate}"</title>
   <hgroup>
-    <h1>"A reference for {@question.candidate}"</h1>
+    <h1>"A reference for {@candidate}"</h1>
     <p>
-      "{@question.recruiter} is asking about their time as {@question.title} at {@question.employer}."
+      "{@recruiter} is asking about their time as {position_label(@question.title, @question.employer)}."
     </p>
   </hgroup>
   <p class="alert">
-    "Only {@question.recruiter} can read what you say. {@question.candidate} sees whether you've answered, and nothing more."
+    "Only {@recruiter} can read what you say. {@candidate} sees whether you've answered, and nothing more."
   </p>
   if @question.is_closed {
-    <p class="alert warning">
-      "{@question.recruiter} has closed this check, and needs nothing more."
-    </p>
+    <p class="alert warning">"{@recruiter} has closed this check, and needs nothing more."</p>
     <OwnReply question={@question}/>
   } else if @question.reply is :waiting or @is_revising {
     <ReferenceForm

@@ -1,5 +1,6 @@
 // The recruiter's screen for one check.
 import widgets/toasts
+import ../../share/words { isolated }
 import ../../src/reminders
 import ../../src/report { Report }
 import ./check_actions { CheckActions }
@@ -13,12 +14,12 @@ view ReportScreen(id: Text) at "/checks/{id}" in Shell {
   live candidate = @found.candidate
   live is_changed = not @found.corrections.is_empty()
 
-  <title>{@candidate.name}</title>
+  <title>{isolated(@candidate.name)}</title>
   <main class="flow">
     <header>
       <hgroup>
-        <h1>{@candidate.name}</h1>
-        <p>"Applying for {@found.vacancy} · {@candidate.email}"</p>
+        <h1>{isolated(@candidate.name)}</h1>
+        <p>"Applying for {isolated(@found.vacancy)} · {@candidate.email}"</p>
       </hgroup>
       <CheckActions id={id} found={@found}/>
     </header>
@@ -26,7 +27,7 @@ view ReportScreen(id: Text) at "/checks/{id}" in Shell {
     if @is_changed { <ChangedFinding corrections={@found.corrections}/> }
     if @found.positions.is_empty() {
       reason = if @is_changed { "has removed every position" } else { "hasn't added any positions" }
-      <p class="empty">"There's no timeline, since {@candidate.name} {reason}."</p>
+      <p class="empty">"There's no timeline, since {isolated(@candidate.name)} {reason}."</p>
     } else {
       <Totals found={@found}/>
       <Timeline report={@found}/>
@@ -46,7 +47,7 @@ view ReportScreen(id: Text) at "/checks/{id}" in Shell {
 }
 
 view Status(id: Text, found: Report) {
-  live name = found.candidate.name
+  live name = isolated(found.candidate.name)
 
   if found.is_closed {
     <p class="alert">"This check is closed, so nobody can change anything in it."</p>

@@ -2,6 +2,7 @@
 import ../../share/coverage { Coverage }
 import ../../share/months { Period }
 import ../../share/ratings { rating_label }
+import ../../share/words { isolated }
 import ../../src/report { PositionReport, RefereeReport, Report }
 import ../../src/rows { Reference }
 import ./track { Bar, CoverageTrack, Legend, Track }
@@ -60,7 +61,10 @@ view PositionLanes(axis: Period, position: PositionReport) {
   <div class="position" role="group" aria-label="{job.title} at {job.employer}">
     <div class="lane">
       <div class="name">
-        <div><strong>{job.employer}</strong><small class="title">{job.title}</small></div>
+        <div>
+          <strong>{isolated(job.employer)}</strong>
+          <small class="title">{isolated(job.title)}</small>
+        </div>
         <Share coverage={position.coverage}/>
       </div>
       <div class="plot"><CoverageTrack axis={axis} coverage={position.coverage}/></div>
@@ -73,7 +77,7 @@ view PositionLanes(axis: Period, position: PositionReport) {
 
 // `held` is when the candidate held the position.
 view RefereeLane(axis: Period, held: Period, referee: RefereeReport) {
-  name = referee.contact.name
+  name = isolated(referee.contact.name)
 
   <div class="lane referee">
     <div class="name">
