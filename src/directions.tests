@@ -9,6 +9,7 @@ import ./account { is_about_account, joined, signed_in }
 import ./checks
 import ./history { Entry, send_history }
 import ./holds
+import ./leads
 import ./main { play }
 import ./names
 import ./people { invited }
@@ -150,5 +151,19 @@ test "no name, employer or title turns the words around it, wherever it's shown"
     report.click("Delete check")
     read(report)
     read_toast(report, "Delete it", "The check on")
+  })
+}
+
+// The sentence is Stet's, and site/catalogs/en.json puts the isolate in it.
+test "an employer that changed during an edit doesn't turn the message that quotes it" {
+  play(() => {
+    career = leads.drafted_career()
+    (tab, cook) = (career.ann.open_tab("/history/{career.id}"), career.cook)
+    tab.click("Edit Cook at Cedar")
+    tab.type("Employer", "Birch")
+    elsewhere = Job { ..cook.job, employer: "Ж\u{202E}" }
+    _ = career.ann.send(Server.history.update(cook.id, Edit.of(cook.job, elsewhere)))
+    tab.click("Save")
+    check(tab.texts(css(".field-error"))[0])
   })
 }
