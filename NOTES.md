@@ -1,7 +1,7 @@
 # Notes
 
 ## Open questions
-- **Should a candidate be refused when they remind a referee who has declined?** The ticket refuses a reminder to anyone who "has already replied", as the recruiter is refused. For a decline, that refusal or a missing "Remind" would tell the candidate of it, which a rule below forbids. So the rule is kept: to the candidate, a referee who declined is just like one who is silent, with "Remind", "You reminded them" and the 72 hours. That referee isn't emailed.
+None.
 
 ## Rules that always hold
 A *check* is one recruiter's look at one candidate. The same person may be the recruiter of one check, the candidate of another and a referee in a third.
@@ -9,7 +9,7 @@ A *check* is one recruiter's look at one candidate. The same person may be the r
 ### Who sees what
 - The recruiter sees all of their own checks, for as long as they're a recruiter.
 - The candidate sees their own work history, who was asked about it, and which of them have answered.
-- The candidate isn't told that a referee declined. That's an opinion too, so they see "Not answered", and reminding that referee seems to go just as it would for a silent one.
+- The candidate isn't told that a referee declined. That's an opinion too, so they see "Not answered", and reminding that referee seems to go just as it would for a silent one, but sends nothing.
 - The candidate never sees a rating, a comment or a referee's dates, even if they're a recruiter or an admin.
 - Only the candidate and their recruiter see suggestions, holds and asking for names.
 - A referee sees who is asking, about whom and which position, and their own reference. They see no other reference.
@@ -93,14 +93,14 @@ A position is *on hold* while the candidate has ticked it, or another in the che
 - Names keep their spelling, and a respelling is a correction. A hold follows the present names, so renaming a position can start or end one.
 - The refusal for a hold spells the employer as the position on hold does. The report has no buttons for asking referees about such a position. "Remind" stays on both screens, and gives the refusal.
 - Someone who was typed in for a position on hold, and isn't suggested for it now, can still be asked and reminded about the other positions, however their requests are marked.
-- Requests made before a hold can be answered or withdrawn. If the email of a request or a reminder is still waiting to go, a hold drops it, and the recruiter can remind once that's lifted.
+- Requests made before a hold can be answered or withdrawn. If the email of a request or a reminder is still waiting to go, a hold drops it, and so does closing the check. Lifting the hold or reopening doesn't send it.
 - While the history is sent, a new suggestion, "I have nobody else" or an unticking emails the recruiter, unless that check caused such an email in the last ten minutes. A skipped one isn't sent later, and doesn't restart the ten minutes.
 - People are matched to checks by their confirmed email address, ignoring case, so they can be asked before they have an account.
 - An address can create an account only while it's the candidate of an open check, or has a request in one. That's judged when it brings the right code. Any other is then told that nobody has asked it, and the form lets them try another address.
 - An existing account can sign in and reset its password, even with nothing asked of it.
 - A history has up to 30 positions, and a position up to 10 referees and 10 suggestions.
 - An account can save 2,000 changes from the page in 24 hours, and one network address can create 60 accounts an hour.
-- The recruiter can remind someone of a history or a reference once in 24 hours. The candidate's reminders are counted apart.
+- The recruiter can remind someone of a history or a reference once in 24 hours, and a reminder counts even if its email is dropped. The candidate's reminders are counted apart.
 - The candidate can remind a referee whenever the check is open, even while the history is sent back. The referee gets the same email as from the recruiter's reminder, and nobody else gets one. The candidate adds no words, and isn't shown the address.
 - The candidate's list gives the time of their latest reminder until that referee gives a reference, and the report until they give one or decline. Both keep it in a closed check. A request that's made again has none, and nor has one from before candidates could remind.
 - A candidate's reminder counts toward the 72 hours even if its email is dropped, as it is if a hold begins first or the recruiter has left. One that's refused doesn't count.

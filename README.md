@@ -18,6 +18,12 @@ NOTES.md has the rules, and what was decided where the brief is silent.
 - **A removed suggestion is remembered only by its marks.** Someone with neither a suggestion nor a request that's marked as suggested left in the check is "Independent" when they're next asked. An earlier "Independent" stays if they're suggested later.
 - **A hold doesn't follow someone who was only typed in.** If they were asked about Cedar and never suggested for it, they've been asked already, so they can still be asked and reminded about Acme while Cedar is on hold.
 - **A candidate isn't told whether their reminder was emailed.** None goes to a referee who has declined, or in a departed recruiter's name, but the list says "You reminded them" all the same.
+- **A candidate can test a guess at a referee's address.** Suggesting it for that referee's position is refused with "They've already been asked about this position."
+- **A referee can't tell two spells in the same job apart.** They aren't shown the candidate's dates, so both requests have the same words. The right dates in the wrong order cover nothing.
+- **A decline keeps its place for good.** It can't be withdrawn, so it uses one of the position's ten places, and the employer and the title can no longer be corrected.
+- **An invitation keeps someone from joining by themselves.** If an admin has invited an address that's then asked for something, they have to use the invitation, and only an admin can send another.
+- **A hold or closing a check drops the emails that are still waiting to go.** Lifting the hold or reopening doesn't send them, so the person has to be reminded. A reminder that was dropped still counts toward the recruiter's 24 hours, or the candidate's 72.
+- **An unsent reference is kept in that browser, unencrypted.** It stays until it's sent or erased, as by signing out, or until nobody has opened it for six months. The dialogs keep no draft, so after a reload their typing is only quoted.
 - **A departed recruiter's checks stay open.** Their referees can still join, are shown "To do", and write references that nobody else can read or delete unless that recruiter is restored.
 - **Nobody is told of mail that couldn't be sent.** It's given up if the relay refuses it, or after three days of trying, and the report just says "No reply yet".
 

@@ -1,4 +1,5 @@
 # Reviews
+The four bugs below have been fixed, as have items 1 and 2 of the review at 34e2cb1. The owner has left the other points as they are, and README.md gives them as limits.
 
 ## 2027-01-08, at 6b7cebf
 This looked where the review below didn't. Three bugs were found, all in the page, and the last two are small. No wrong figure, panic or leak was found. The code hasn't changed since that review, so its bug is still open.

@@ -141,6 +141,28 @@ test "an email that's still waiting to go when a hold begins isn't sent" {
   })
 }
 
+test "a recruiter's reminder that a hold drops still counts toward the 24 hours" {
+  play(() => {
+    career = sent_career()
+    reminding = Server.reminders.to_referee(career.ask(career.cook, "Gus"))
+    wait(20s)
+    scenarios.set_peer("smtp", :down)
+    career.rita.send(reminding)
+    wait(1m)
+    career.tick(career.cook)
+    since = checkpoint()
+    scenarios.set_peer("smtp", :ok)
+    wait(1h)
+    career.untick(career.cook)
+    expect career.rita.send(reminding) fails e and e.message.contains("in the last 24 hours")
+    expect notices_to("Gus", since).is_empty()
+
+    wait(23h)
+    career.rita.send(reminding)
+    expect notices_to("Gus", since).size == 1
+  })
+}
+
 test "a candidate ticks and unticks on the page, and both screens say what's on hold"
     with test_tabs {
   play(() => {
