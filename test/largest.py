@@ -125,11 +125,39 @@ def play_suggestions(rita):
     timed(rita, "checks/delete", id=check)
 
 
+def play_marks(rita):
+    """All 300 referees are typed in, and every employer is a long respelling of the same name."""
+    candidate = {"name": "Cat", "email": "cat@example.com"}
+    check = rita("checks/open", candidate=candidate, vacancy="Cook")
+    cat = joined(candidate)
+    for number in range(POSITIONS):
+        employer = "İ" * number + "ı" * (98 - number) + "\u202e’"
+        cat("history/add", check_id=check, job=longest_job(2020) | {"employer": employer})
+    first, *rest = entries = cat("history/get", check_id=check)["entries"]
+    cat("history/send", check_id=check, seen=entries)
+
+    people = [{"name": "ע" * 100, "email": f"typed{number}@example.com"} for number in range(10)]
+    pick = cat("suggestions/add", position_id=rest[0]["id"], person=people[0], relationship="boss")
+    rita("requests/ask", about=first, referee=people[0])
+    cat("suggestions/remove", id=pick)
+    _, *asking, last = [{"about": entry, "referee": person} for entry in entries for person in people]
+    for arguments in asking:
+        rita("requests/ask", **arguments)
+    timed(rita, "requests/ask", **last)
+    cat("holds/set_ticked", position_id=first["id"], is_ticked=True)
+
+    report = timed(rita, "report/get", id=check)
+    marks = [[it["origin"] for it in position["referees"]] for position in report["positions"]]
+    assert marks == [["suggested"] + ["independent"] * 9] * POSITIONS
+    assert all(it["is_on_hold"] for it in report["leads"].values())
+
+
 def play():
     rita = client()
     eventually(lambda: rita("account/sign_in", email="rita@example.com", password=PASSWORD))
     play_corrections(rita)
     play_suggestions(rita)
+    play_marks(rita)
 
 
 settings = {"ADMIN_EMAIL": "rita@example.com", "ADMIN_PASSWORD": PASSWORD, "SMTP": "log", "DATA": "data"}
