@@ -24,11 +24,12 @@ NOTES.md has the rules, and what was decided where the brief is silent.
 - **An invitation keeps someone from joining by themselves.** If an admin has invited an address that's then asked for something, they have to use the invitation, and only an admin can send another.
 - **A hold or closing a check drops the emails that are still waiting to go.** Lifting the hold or reopening doesn't send them, so the person has to be reminded. A reminder that was dropped still counts toward the recruiter's 24 hours, or the candidate's 72.
 - **An unsent reference is kept in that browser, unencrypted.** It stays until it's sent or erased, as by signing out, or until nobody has opened it for six months. The dialogs keep no draft, so after a reload their typing is only quoted.
+- **One message can still be reversed, for the person who typed the name.** If they change a name in two tabs at once, Stet's own message quotes it. site/catalogs/en.json guards that against U+202E, but not against a name that's made to end the guard first, as with U+2069.
 - **A departed recruiter's checks stay open.** Their referees can still join, are shown "To do", and write references that nobody else can read or delete unless that recruiter is restored.
 - **Nobody is told of mail that couldn't be sent.** It's given up if the relay refuses it, or after three days of trying, and the report just says "No reply yet".
 
 ## Running it
-It's written in Stet. Its tests and `stet run --watch` need Node 22.15 or later. A few tests need Chromium, and one needs Python 3.9 or later.
+It's written in Stet. Its tests and `stet run --watch` need Node 22.15 or later. Some tests need Chromium, and one needs Python 3.9 or later.
 
     ADMIN_EMAIL=you@example.com ADMIN_PASSWORD=… stet run --watch    # serves it at http://127.0.0.1:8081
     stet prove --thorough && stet test --thorough --scripts          # checks everything
@@ -117,17 +118,20 @@ Everything else, including the candidate's list of who has answered, accounts an
 
 - src/access.tests tries every route across two checks. It also plays a check twice, changing one secret, and compares all that outsiders are sent. The secrets are what a referee said, whether they declined, the candidate's dates, the ones that they sent earlier, whether there's a suggestion, a hold or asking for names, and whether the check exists.
 - src/account.tests does the same for someone who tries to join without the right code, where the secret is whether the address was asked.
-- src/corrections.tests compares generated edits with a plain model, reads the corrections off the page, and opens data that was saved before they were kept. test/largest.py runs 64 corrections of 30 positions through the built server, and then a check with 300 suggestions, 600 reminders, 300 references and 30 holds.
+- src/corrections.tests compares generated edits with a plain model, reads the corrections off the page, and opens data that was saved before they were kept. test/largest.py runs 64 corrections of 30 positions through the built server, then a check with 300 suggestions, 600 reminders, 300 references and 30 holds, and one with 300 referees who were typed in.
 - src/leads.tests compares generated suggestions, ticks, requests, reminders and waits with a plain model, including the emails that they cause. src/suggestions.tests opens data that was saved before there were marks, and src/reminders.tests data from before candidates could remind.
+- src/holds.tests draws pairs of employers' names in many spellings, checks which share a hold, and opens data from before those spellings counted.
+- src/references.tests presses every arrow key on every choice of a referee's form in Chromium, and leaves the form in four ways to see that it comes back whole.
+- src/directions.tests reads each screen, dialog, refusal and email of a check whose names could reverse the text around them, and share/words.tests draws such names. Both go by a plain model of how a line is ordered, and src/corrections.tests measures where Chromium draws a correction's dates.
 - src/report_spec.tests runs generated replies, reminders and corrections on the server and on a plain model, and compares what the recruiter, the candidate and the referees are sent.
 - src/notices.tests compares the recipient, the subject and the whole text of every kind of notice.
 - src/report.tests reads the totals, the timeline's bars and the findings off the page, and compares them with answers that were worked out by hand.
 - src/routes.tests has people acting at once, lost replies, crashes and restarts, and takes each limit on a caller to its edge.
 
 ## Reading the code
-Start with src/rows.stet and src/state.stet for the data, and src/access.stet for who may see it. In src/, history.stet is the candidate's side, references.stet is the referee's, and checks, requests, report, corrections and overview.stet are the recruiter's. reminders.stet has both the recruiter's reminders and the candidate's. The candidate and the recruiter find referees together in suggestions, names, holds and news.stet, and leads.stet is what they're both shown of that. The page starts in site/src/app.stet, and both sides use share/.
+Start with src/rows.stet and src/state.stet for the data, and src/access.stet for who may see it. In src/, history.stet is the candidate's side, references.stet is the referee's, and checks, requests, report, corrections and overview.stet are the recruiter's. reminders.stet has both the recruiter's reminders and the candidate's. The candidate and the recruiter find referees together in suggestions, names, holds and news.stet, and leads.stet is what they're both shown of that. employers.stet says which names a hold takes as the same. The page starts in site/src/app.stet, and both sides use share/.
 
-The page uses Stet's look, data tables, dialogs, menus, tabs, toasts, tooltips and icons. The timeline is drawn by hand, since there's no part for charts. It leaves out extra/zoomable, since the timeline always fits its width; extra/diff_view, which compares documents and files, since a correction pairs positions by their ids; widgets/range_slider, since a slider's ends would hint at the candidate's dates; and widgets/relative_time, since only a mouse can get its date.
+The page uses Stet's look, data tables, dialogs, drafts, menus, tabs, toasts, tooltips and icons. The timeline is drawn by hand, since there's no part for charts. It leaves out extra/zoomable, since the timeline always fits its width; extra/diff_view, which compares documents and files, since a correction pairs positions by their ids; widgets/range_slider, since a slider's ends would hint at the candidate's dates; and widgets/relative_time, since only a mouse can get its date.
 
 ## Putting it online
 Stet's pages are experimental, and `stet doc KNOWN.pages` lists their known bugs.
