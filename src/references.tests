@@ -430,3 +430,19 @@ test "an unsent reference doesn't replace one that was sent from another device"
     expect reported(career).reference() == sent
   })
 }
+
+test "each request keeps its own unsent reference" with test_tabs {
+  play(() => {
+    (career, tab) = form_in_chromium()
+    _ = career.ask(career.cook, "Bo")
+    fill_in(tab)
+    about_acme = form_of(tab)
+    tab.click(css("nav a[href='/inbox']"))
+    tab.click("A reference for Ann, Cook at Cedar")
+    expect form_of(tab) == ["", "", "", "", ""] and not shows_typing(tab)
+    for target in ["1 Poor", "I'd rather not", "Decline"] { tab.click(target) }
+    tab.click(css("nav a[href='/inbox']"))
+    tab.click("A reference for Ann, Analyst at Acme")
+    expect form_of(tab) == about_acme
+  })
+}
