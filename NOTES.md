@@ -54,7 +54,7 @@ A position is *on hold* while the candidate has ticked it, or another in the che
 - Asking for names gives the candidate no reason, and no months.
 
 ### Names as they're shown
-- Nothing typed in a name, an employer or a title reverses the words or dates around it, on a screen or in an email. A Hebrew or Arabic one reads from right to left.
+- Nothing typed in a name, an employer or a title reverses the words or dates around it, on a screen or in an email. A Hebrew or Arabic one reads from right to left. README.md's limits give the one message of Stet's that's only partly guarded.
 
 ### Months
 - No dates end before they start, or lie in the future.

@@ -13,7 +13,7 @@ NOTES.md has the rules, and what was decided where the brief is silent.
 ## Limits
 - **Admins are trusted with other people's accounts.** A candidate who is an admin can disable their own referees or recruiter, though they can't read a reference.
 - **A +tag makes a different person.** ann+ref@example.com can be a referee for ann@example.com, if the recruiter doesn't notice.
-- **A hold goes by the employer's name.** It overlooks case, how an accent was typed, spacing, the shape of an apostrophe and invisible characters. Any other difference makes another employer, so a hold on Cedar Ltd doesn't cover Cedar, CedarLtd or Cedar Ltd., nor one on Café cover Cafe.
+- **A hold goes by the employer's name.** It overlooks case, how an accent was typed, spacing, the shape of an apostrophe and invisible characters. Any other difference makes another employer, so a hold on "Cedar Ltd" misses "Cedar" and "CedarLtd", and one on "Café" misses "Cafe".
 - **Holds and marks go by addresses, within one check.** Someone who is asked at another address than the suggested one is "Independent", and can be asked about a position that isn't on hold.
 - **A removed suggestion is remembered only by its marks.** Someone with neither a suggestion nor a request that's marked as suggested left in the check is "Independent" when they're next asked. An earlier "Independent" stays if they're suggested later.
 - **A hold doesn't follow someone who was only typed in.** If they were asked about Cedar and never suggested for it, they've been asked already, so they can still be asked and reminded about Acme while Cedar is on hold.
