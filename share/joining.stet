@@ -1,6 +1,2 @@
-// Whether candidates and referees can create their own accounts. Without that, an admin would have
-// to invite each of them.
-pub const may_join_when_asked = true
-
-// The code of the refusal that anyone else gets.
+// The code of the refusal for an address that tries to join, though nobody has asked it for anything.
 pub const not_asked: Literal = "not_asked"

@@ -2,7 +2,6 @@
 import calls { Edit }
 import email { Email }
 import server/backend { Password, Session, User }
-import ../share/joining { may_join_when_asked }
 import ../share/words { Name }
 import ./access
 import ./account_mail
@@ -31,7 +30,6 @@ export mutation join(
 ) by anyone {
   safe to repeat
 
-  if not may_join_when_asked { fail calls.forbidden("You need an invitation to join.") }
   account_mail.check_can_send()
   backend.sign_up_with_code(edit session, "{email}", password, code, database, (draft, user) => {
     access.require_asked(draft.state, email)

@@ -9,16 +9,13 @@ import ./checks { opened }
 import ./history { Entry }
 import ./inbox
 import ./main { play }
-import ./people { invited }
+import ./people
 import ./requests { Scene, ready_for_referees }
 import ./reset
 
 // `Server.FILE.NAME(…)` makes the call that the page would. A client's `send` sends it and returns
 // the result, or fails as it would on the page. `post_call` returns the whole reply.
-pub fn joined(name: Str) -> TestClient {
-  if not may_join_when_asked { return invited(name).0 }
-  as_user(name).with_login(try_joining(name))
-}
+pub fn joined(name: Str) -> TestClient { as_user(name).with_login(try_joining(name)) }
 
 pub fn try_joining(name: Str) -> Reply {
   since = checkpoint()
@@ -53,11 +50,6 @@ pub fn signed_in(name: Str) -> TestClient {
 }
 
 pub fn join_by_form(tab: BrowserTab, name: Str) {
-  if not may_join_when_asked {
-    _ = invited(name)
-    return sign_in_by_form(tab, name, "a-password")
-  }
-
   tab.click("Create an account")
   tab.type("Email", "{name}@example.com")
   tab.type("Name", name)
@@ -92,9 +84,7 @@ test "nobody joins without the code that was mailed to their address" with scena
   play(() => {
     since = checkpoint()
     _ = post_join("ann", none)
-    code = if may_join_when_asked { mailed_code("ann", since) } else { "" }
-    refusal = if may_join_when_asked { "That code is wrong" } else { "You need an invitation" }
-    expect post_join("bo", code).contains(refusal)
+    expect post_join("bo", mailed_code("ann", since)).contains("That code is wrong")
     expect anonymous().send(Server.account.sign_in("bo@example.com", "a-password")) fails _
   })
 }

@@ -1,7 +1,7 @@
 // Signing in and joining. Either one loads the page afresh, at the same address.
 import calls
 import email { Email }
-import ../../share/joining { may_join_when_asked, not_asked }
+import ../../share/joining { not_asked }
 import ../../share/words { Name }
 import ../../src/account
 import ./layout { Field }
@@ -28,11 +28,9 @@ pub view SignInForm() {
         <a href="/forgot-password" rel="external">"Forgot your password?"</a>
       </form>
     }
-    if may_join_when_asked {
-      <button on.click={@is_joining = not @is_joining}>
-        if @is_joining { "Back" } else { "Create an account" }
-      </button>
-    }
+    <button on.click={@is_joining = not @is_joining}>
+      if @is_joining { "Back" } else { "Create an account" }
+    </button>
   </div>
 }
 
