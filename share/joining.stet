@@ -1,2 +1,2 @@
-// The code of the refusal for an address that tries to join, though nobody has asked it for anything.
+// The code of the refusal for someone who tries to join, though nobody has asked their address.
 pub const not_asked: Literal = "not_asked"

@@ -2,18 +2,19 @@ import calls { Edit, Seen }
 import server/access_test { Customer }
 import server/scenarios { Reply, TestClient, anonymous }
 import server/two_worlds
-import ../share/words { contact }
-import ./account { joined, signed_in }
+import ../test/helpers/samples { contact, giving, job, reference }
+import ../test/helpers/users { id_of, invited, joined, signed_in }
+import ./account
 import ./checks
-import ./history { Entry, job, send_history }
+import ./history { Entry, send_history }
 import ./holds
 import ./main { play }
 import ./names
-import ./people { id_of, invited }
-import ./references { giving, reference }
+import ./people
+import ./references
+import ./reminders
 import ./requests { Scene, ready_for_referees }
 import ./rows { Reference }
-import ./reminders
 import ./suggestions
 
 with scenarios

@@ -1,10 +1,10 @@
-// Scenes get their users from `joined`, `signed_in` and `join_by_form`, and from people.tests.
-import test_tabs { BrowserTab, open_tab }
-import server/scenarios {
-  Checkpoint, Reply, TestClient, anonymous, as_user, becomes_true, checkpoint, last_as_reply,
-}
+import test_tabs { open_tab }
+import server/scenarios { Reply, anonymous, checkpoint }
 import server/two_worlds
-import ../share/words { contact }
+import ../test/helpers/emails { mailed_code }
+import ../test/helpers/forms { join_by_form, sign_in_by_form }
+import ../test/helpers/samples { contact }
+import ../test/helpers/users { joined, post_join, signed_in, try_joining }
 import ./checks { opened }
 import ./history { Entry }
 import ./inbox
@@ -12,59 +12,6 @@ import ./main { play }
 import ./people
 import ./requests { Scene, ready_for_referees }
 import ./reset
-
-// `Server.FILE.NAME(…)` makes the call that the page would. A client's `send` sends it and returns
-// the result, or fails as it would on the page. `post_call` returns the whole reply.
-pub fn joined(name: Str) -> TestClient { as_user(name).with_login(try_joining(name)) }
-
-pub fn try_joining(name: Str) -> Reply {
-  since = checkpoint()
-  _ = post_join(name, none)
-  post_join(name, mailed_code(name, since))
-}
-
-fn post_join(name: Str, code: Text?) -> Reply {
-  anonymous().post_call(Server.account.join(name, contact(name).email, "a-password", code))
-}
-
-pub fn mail_to(name: Str, since: Checkpoint) -> List<Text> {
-  sent = since.outgoing_calls("MAIL {contact(name).email}")
-  sent.map(call => last_as_reply([call]).body)
-}
-
-pub fn is_about_account(mail: Str) -> Bool { mail.contains("If you didn't expect this email") }
-
-// Returns the code in the newest mail about their account, which starts with that or with a link
-// that ends in it.
-pub fn mailed_code(name: Str, since: Checkpoint) -> Text {
-  expect becomes_true(20s, () => mail_to(name, since).any(is_about_account))
-  newest = mail_to(name, since).last_where(is_about_account) else never
-  line = copy newest.lines()[0]
-  Text(line.cut('#').1 else line)
-}
-
-// The settings in `play` add an admin, who is `signed_in("admin")`.
-pub fn signed_in(name: Str) -> TestClient {
-  signing_in = Server.account.sign_in("{name}@example.com", "a-password")
-  as_user(name).with_login(anonymous().post_call(signing_in))
-}
-
-pub fn join_by_form(tab: BrowserTab, name: Str) {
-  tab.click("Create an account")
-  tab.type("Email", "{name}@example.com")
-  tab.type("Name", name)
-  tab.type("Password", "a-password")
-  since = checkpoint()
-  tab.click("Join")
-  tab.type("Code", mailed_code(name, since))
-  tab.click("Join")
-}
-
-pub fn sign_in_by_form(tab: BrowserTab, name: Str, password: Str) {
-  tab.type("Email", "{name}@example.com")
-  tab.type("Password", password)
-  tab.click("Sign in")
-}
 
 test "signing in takes the right password, which its owner can change" with scenarios, test_tabs {
   play(() => {

@@ -1,12 +1,10 @@
-import calls { Edit, Seen }
 import test_tabs { css }
 import server/scenarios { TestClient, anonymous }
-import ../share/words { contact }
-import ./account { joined }
-import ./history { job }
+import ../test/helpers/samples { contact, giving, job, reference }
+import ../test/helpers/users { invited, joined }
+import ./history
 import ./main { play }
-import ./people { invited }
-import ./references { giving, reference }
+import ./references
 import ./requests { ready_for_referees }
 
 with scenarios

@@ -2,15 +2,15 @@ import calls { Edit, Seen }
 import test_tabs { BrowserTab, css }
 import server/scenarios
 import ../share/months { dates }
-import ../share/words { contact }
-import ./account { joined }
+import ../test/helpers/samples { contact, giving, job, reference }
+import ../test/helpers/users { joined, signed_in }
 import ./checks { opened }
 import ./history { Entry, send_history }
 import ./holds { opened_in_old_data }
 import ./inbox
 import ./main { play }
 import ./overview
-import ./references { giving, reference }
+import ./references
 import ./report
 import ./requests { Scene }
 import ./rows { Job }
@@ -153,7 +153,7 @@ test "corrections are listed oldest first, and the figures go by the present his
 
 fn shown_to_referees() -> List<Text> {
   ["Bo", "Cy"].map(name => {
-    referee = account.signed_in(name)
+    referee = signed_in(name)
     [asked] = referee.send(Server.inbox.list()) else panic("expected one")
     referee.post_call(Server.inbox.list()).body
       + referee.post_call(Server.references.get(asked.id)).body
@@ -233,7 +233,7 @@ test "in older data, a sent history is a first sending, and one that's sent back
     for (name, contents) in old_data { scenarios.write_file("old/{name}", contents) }
     scenarios.start(["DATA=old"])
     scenarios.wait(25h)  // Every scene uses the same idempotency keys, so let that one's expire.
-    (rita, ann) = (account.signed_in("Rita"), account.signed_in("Ann"))
+    (rita, ann) = (signed_in("Rita"), signed_in("Ann"))
     [was_sent_back, was_sent] = rita.send(Server.overview.get(false)).summaries.map(it => {
       Scene { rita, ann, id: it.id, entry: ann.send(Server.history.get(it.id)).entries[0] }
     }) else panic("expected two")
@@ -242,7 +242,7 @@ test "in older data, a sent history is a first sending, and one that's sent back
     expect figures_in(was_sent) == (6, 12, 0, 0)
 
     send_back(was_sent)
-    (before, after) = (was_sent.entry.job, history.job("Acme", "2020-01", "2020-06"))
+    (before, after) = (was_sent.entry.job, job("Acme", "2020-01", "2020-06"))
     for scene in [was_sent, was_sent_back] { change(scene, before, after) }
     expect corrections_in(was_sent_back).is_empty()
     for scene in [was_sent, was_sent_back] { send(scene) }
@@ -256,7 +256,7 @@ test "in older data, a sent history is a first sending, and one that's sent back
 
     close_and_delete(was_sent)
     expect rows_of(was_sent).is_empty() and scenarios.stored_rows("references").is_empty()
-    expect account.signed_in("Eve").send(Server.inbox.list()).is_empty()
+    expect signed_in("Eve").send(Server.inbox.list()).is_empty()
   })
 }
 

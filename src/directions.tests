@@ -4,16 +4,17 @@ import calls { Edit, Seen }
 import test_tabs { BrowserTab, css }
 import server/scenarios { checkpoint, wait }
 import ../share/months { dates }
-import ../share/words { Contact, contact, keeps_its_order }
-import ./account { is_about_account, joined, signed_in }
+import ../share/words { Contact, keeps_its_order }
+import ../test/helpers/emails { is_about_account }
+import ../test/helpers/samples { contact, giving, reference }
+import ../test/helpers/users { invited, joined, signed_in }
+import ./account
 import ./checks
 import ./history { Entry, send_history }
 import ./holds
 import ./leads
 import ./main { play }
 import ./names
-import ./people { invited }
-import ./references { giving, reference }
 import ./reminders
 import ./requests
 import ./rows { Job }

@@ -1,19 +1,14 @@
-import test_tabs { BrowserTab, css }
+import test_tabs { css }
 import server/scenarios { TestClient, becomes_true }
-import ../share/months { dates }
-import ../share/words { Employer }
-import ./account { joined }
+import ../test/helpers/forms { begin_position, type_dates }
+import ../test/helpers/samples { giving, job, reference }
+import ../test/helpers/users { invited, joined }
 import ./checks { opened }
 import ./main { play }
-import ./people { invited }
-import ./references { giving, reference }
+import ./references
 import ./requests { ready_for_referees }
 
 with scenarios
-
-pub fn job(employer: Employer, start: Str, end: Str) -> Job {
-  Job { employer, title: "Designer", dates: dates(start, end) }
-}
 
 pub fn send_history(candidate: TestClient, check_id: Str) {
   entries = candidate.send(Server.history.get(check_id)).entries
@@ -101,22 +96,6 @@ test "nobody but the candidate writes their history, not even the recruiter" {
 }
 
 // ## Through the page
-
-// Takes months as in "March 2021".
-pub fn type_dates(tab: BrowserTab, start: Str, end: Str) {
-  for (label, typed) in [("First", start), ("Last", end)] {
-    (month, year) = typed.cut(' ')
-    tab.type("{label} month", month)
-    tab.type("{label} year", year else "")
-  }
-}
-
-pub fn begin_position(tab: BrowserTab, employer: Str, start: Str, end: Str) {
-  tab.click("Add a position")
-  tab.type("Employer", employer)
-  tab.type("Job title", "Designer")
-  type_dates(tab, start, end)
-}
 
 test "a candidate writes their history on the page, and sends it" with test_tabs {
   play(() => {

@@ -1,16 +1,16 @@
 import calls { Edit, Seen }
 import test_tabs { css }
 import server/scenarios { TestClient, becomes_true, checkpoint, wait }
-import ../share/words { contact }
-import ./account { joined, signed_in }
+import ../test/helpers/emails { notices_to }
+import ../test/helpers/samples { contact, giving, job, reference }
+import ../test/helpers/users { joined, signed_in }
 import ./checks { opened }
-import ./history { Entry, job, send_history }
+import ./history { Entry, send_history }
 import ./inbox
 import ./leads { Career, figures, referenced_career, sent_career }
 import ./main { play }
-import ./notices { notices_to }
 import ./overview
-import ./references { giving, reference }
+import ./references
 import ./reminders
 import ./report { Report }
 import ./requests

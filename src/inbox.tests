@@ -1,12 +1,10 @@
 import test_tabs { css }
 import server/scenarios
-import ../share/words { contact }
-import ./account { joined }
-import ./main { play }
-import ./people { invited }
-import ./references { giving, reference }
-import ./requests { ready_for_referees }
+import ../test/helpers/samples { contact, giving, reference }
+import ../test/helpers/users { invited, joined }
 import ./checks
+import ./main { play }
+import ./requests { ready_for_referees }
 
 with scenarios
 

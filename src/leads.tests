@@ -3,17 +3,15 @@
 import calls { Seen }
 import server/scenarios { TestClient }
 import ../share/months { dates }
-import ../share/words { contact }
-import ./account { joined, signed_in }
+import ../test/helpers/emails { news_since, notices_to }
+import ../test/helpers/samples { contact, giving, reference }
+import ../test/helpers/users { joined, signed_in }
 import ./checks { opened }
 import ./history { Entry, History, send_history }
 import ./holds
 import ./inbox
 import ./main { play }
 import ./names
-import ./news { news_since }
-import ./notices { notices_to }
-import ./references { giving, reference }
 import ./reminders
 import ./report { Report }
 import ./requests

@@ -1,16 +1,17 @@
 import calls { Edit, Seen }
 import test_tabs { css }
 import server/scenarios { becomes_true, checkpoint, wait }
-import ./account { joined, signed_in }
+import ../test/helpers/emails { notices_to }
+import ../test/helpers/samples { job, reference }
+import ../test/helpers/users { joined, signed_in }
 import ./checks
 import ./corrections { Correction }
-import ./history { job }
+import ./history
 import ./inbox { Progress }
 import ./leads { Career, drafted_career, referenced_career, sent_career }
 import ./main { play }
-import ./notices { notices_to }
 import ./overview
-import ./references { reference }
+import ./references
 import ./rows { Reference }
 import ./suggestions
 

@@ -1,18 +1,13 @@
-import server/scenarios { Checkpoint, checkpoint, wait }
-import ../share/words { contact }
+import server/scenarios { checkpoint, wait }
+import ../test/helpers/emails { news_since }
+import ../test/helpers/samples { contact }
 import ./checks
 import ./history { Entry }
 import ./leads { Career, drafted_career, referenced_career, sent_career }
 import ./main { play }
-import ./notices { notices_to }
 import ./suggestions
 
 with scenarios
-
-// This takes 20 seconds.
-pub fn news_since(since: Checkpoint) -> Int {
-  notices_to("Rita", since).count(text => text.starts_with("Ann has news about referees."))
-}
 
 test "a check causes one email of news in ten minutes, and a skipped one doesn't restart those" {
   play(() => {

@@ -1,13 +1,14 @@
 import calls { Edit }
-import server/scenarios { Checkpoint, checkpoint, wait }
-import ../share/words { contact }
-import ./account { joined, signed_in }
+import server/scenarios { checkpoint, wait }
+import ../test/helpers/emails { mailed_by, notices_to }
+import ../test/helpers/samples { contact, giving, reference }
+import ../test/helpers/users { id_of, joined, signed_in }
 import ./checks
 import ./history { send_history }
 import ./main { play }
 import ./names
-import ./people { id_of }
-import ./references { giving, reference }
+import ./people
+import ./references
 import ./reminders
 import ./report { under_way }
 import ./requests { Scene, ready_for_referees }
@@ -15,12 +16,6 @@ import ./rows { Reference }
 import ./suggestions
 
 with scenarios
-
-// The text of each notice that they've been sent, leaving out the mail about their account.
-pub fn notices_to(name: Str, since: Checkpoint) -> List<Text> {
-  wait(20s)
-  account.mail_to(name, since).filter(text => not account.is_about_account(text))
-}
 
 test "each person is emailed a link when it's their turn, and no email has a comment" {
   play(() => {
@@ -42,18 +37,6 @@ test "each person is emailed a link when it's their turn, and no email has a com
     expect first.contains("https://app.example/history/{scene.id}")
     expect second.contains("Please correct your work history.")
   })
-}
-
-// Every notice that a step causes, whoever it's to, with its address, its subject and all its text.
-pub fn mailed_by(step: fn()) -> Text {
-  wait(20s)
-  since = checkpoint()
-  step()
-  wait(20s)
-  sent = since.outgoing_calls("MAIL").filter(it => not account.is_about_account(it.body))
-  sent
-    .map(it => "{it.header("to")}: {it.header("subject")}\n{it.body.lines().join("\n")}")
-    .join("\n")
 }
 
 fn to_candidate(verb: Str, check_id: Str) -> Text {

@@ -1,11 +1,10 @@
 import test_tabs { BrowserTab, css }
 import server/scenarios
-import ../share/words { contact }
-import ./account { joined }
+import ../test/helpers/samples { contact, job }
+import ../test/helpers/users { invited, joined }
 import ./checks
-import ./history { job }
+import ./history
 import ./main { play }
-import ./people { invited }
 import ./references
 import ./report { under_way }
 import ./requests { ready_for_referees }

@@ -1,25 +1,12 @@
-import test_tabs { open_tab }
-import server/scenarios { TestClient, anonymous, checkpoint }
-import ../share/words { contact }
-import ./account { mailed_code, signed_in }
+import test_tabs
+import server/scenarios { anonymous, checkpoint }
+import ../test/helpers/emails { mailed_code }
+import ../test/helpers/samples { contact }
+import ../test/helpers/users { id_of, invited, signed_in }
 import ./main { play }
+import ./overview
 import ./people
 import ./reset
-import ./roles { Role }
-import ./overview
-
-// Returns someone whom the admin has invited, and their account's id.
-pub fn invited(name: Str, role: Role = :member) -> (TestClient, Text) {
-  (admin, since) = (signed_in("admin"), checkpoint())
-  admin.send(Server.people.invite(name, contact(name).email, role))
-  anonymous().send(Server.reset.set_password(mailed_code(name, since), "a-password"))
-  (signed_in(name), id_of(admin, name))
-}
-
-pub fn id_of(staff: TestClient, name: Str) -> Text {
-  everyone = staff.send(Server.people.list())
-  copy (everyone.first_where(it => it.email == "{contact(name).email}") else panic("not listed")).id
-}
 
 test "an admin invites someone as a recruiter, demotes them, and disables them"
     with scenarios, test_tabs {

@@ -1,30 +1,14 @@
 import test_tabs { BrowserTab, css, open_tab }
 import server/scenarios { TestClient }
-import ../share/months { dates }
-import ../share/ratings { Rating, Relationship }
-import ./account { join_by_form, joined, sign_in_by_form, signed_in }
-import ./history { type_dates }
+import ../share/ratings { Relationship }
+import ../test/helpers/forms { join_by_form, sign_in_by_form, type_dates }
+import ../test/helpers/samples { giving, reference }
+import ../test/helpers/users { invited, joined, signed_in }
 import ./leads { Career, figures, short_career }
 import ./main { play }
 import ./requests { ready_for_referees }
-import ./people
 
 with scenarios
-
-pub fn reference(
-  start: Str,
-  end: Str,
-  rating: Rating,
-  relationship: Relationship = :colleague,
-  comment: Comment = "",
-) -> Reference {
-  Reference { dates: dates(start, end), relationship, rating, comment }
-}
-
-// The call that gives a first reference.
-pub fn giving(request_id: Str, given: Reference) -> calls.ExportCall<Reference?> {
-  Server.references.give(request_id, Edit<Reference?>.of(none, given))
-}
 
 fn reply_of(referee: TestClient, request_id: Str) -> Reply {
   referee.send(Server.references.get(request_id)).reply
@@ -96,7 +80,7 @@ test "a request is for its own address in any case, and for no address that's on
   play(() => {
     scene = ready_for_referees()
     (id, _, _) = (scene.ask("bolund"), scene.ask("bo.lund"), scene.ask("bolund+x"))
-    for other in [joined("bo.lund"), joined("bolund+x"), people.invited("b.olund").0] {
+    for other in [joined("bo.lund"), joined("bolund+x"), invited("b.olund").0] {
       expect reply_of(other, id) fails e and e.kind is :not_found
     }
 
@@ -147,7 +131,7 @@ test "a referee declines on the page, and is offered the form again" with test_t
 test "someone who opens a link in the wrong account is told so, and can switch" with test_tabs {
   play(() => {
     id = ready_for_referees().ask("Bo")
-    tab = people.invited("Cy").0.open_tab("/references/{id}")
+    tab = invited("Cy").0.open_tab("/references/{id}")
     expect tab.is_visible("That request has been withdrawn, or is for another account.")
     tab.click("Use another account")
     join_by_form(tab, "Bo")

@@ -2,18 +2,18 @@ import calls { Seen }
 import test_tabs { BrowserTab, css }
 import time
 import server/scenarios { becomes_true, checkpoint, wait }
-import ../share/words { contact }
-import ./account { joined, signed_in }
+import ../test/helpers/emails { mailed_by, notices_to }
+import ../test/helpers/samples { contact, giving, reference }
+import ../test/helpers/users { id_of, joined, signed_in }
 import ./checks { opened }
 import ./history
 import ./leads { Career, drafted_career }
 import ./main { play }
-import ./notices { mailed_by, notices_to }
 import ./overview
-import ./people { id_of }
-import ./references { giving, reference }
-import ./requests { ready_for_referees }
+import ./people
+import ./references
 import ./report
+import ./requests { ready_for_referees }
 
 with scenarios
 

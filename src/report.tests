@@ -2,16 +2,16 @@ import calls { Seen }
 import test_tabs { BrowserTab, css }
 import server/scenarios
 import ../share/months { dates }
-import ../share/words { contact }
-import ./account { joined }
+import ../test/helpers/samples { contact, giving, job, reference }
+import ../test/helpers/users { invited, joined, signed_in }
 import ./checks { opened }
 import ./history { send_history }
+import ./inbox
 import ./main { play }
-import ./people { invited }
-import ./references { giving, reference }
+import ./people
+import ./references
 import ./requests { Scene }
 import ./rows { Job }
-import ./inbox
 
 with scenarios
 
@@ -63,7 +63,7 @@ test "a report adds up a whole history" {
 
 test "only its recruiter gets a report, and only while they're a recruiter" {
   play(() => {
-    ((rita, rita_id), admin) = (invited("Rita", :recruiter), account.signed_in("admin"))
+    ((rita, rita_id), admin) = (invited("Rita", :recruiter), signed_in("admin"))
     reading = Server.report.get(rita.send(Server.checks.open(contact("Ann"), "Recruiter")))
     for other in [copy admin, invited("Ann", :admin).0, invited("Rob", :recruiter).0] {
       expect other.send(reading) fails e and e.kind is :not_found
@@ -157,7 +157,7 @@ test "a referee who is out by decades covers nothing, and doesn't stretch the ti
 test "a career of 37 years has a label on every third" with test_tabs {
   play(() => {
     (rita, ann, id) = opened()
-    _ = ann.send(Server.history.add(id, history.job("Acme", "1990-06", "2026-02")))
+    _ = ann.send(Server.history.add(id, job("Acme", "1990-06", "2026-02")))
     years = rita.open_tab("/checks/{id}").texts(css(".years span"))
     expect (years.size, years[0], years[1], years[12]) == (13, "1990", "1993", "2026")
   })
@@ -280,7 +280,7 @@ test "someone with no mouse can find out how long the candidate was between posi
 test "on every screen, whatever has a tooltip can take the focus" with test_tabs {
   play(() => {
     Scene { rita, ann, id, .. } = under_way()
-    bo = account.signed_in("Bo")
+    bo = signed_in("Bo")
     for (person, path) in [
       (rita, "/checks"),
       (rita, "/checks/{id}"),
@@ -288,7 +288,7 @@ test "on every screen, whatever has a tooltip can take the focus" with test_tabs
       (ann, "/history/{id}"),
       (bo, "/inbox"),
       (bo, "/references/{bo.send(Server.inbox.list())[0].id}"),
-      (account.signed_in("admin"), "/people"),
+      (signed_in("admin"), "/people"),
     ] {
       // A thumbnail is left out, since its row links to the same timeline at its full size.
       mouse_only = ":is([data-tip], [title]):not(a[href], button, [tabindex='0'], .thumbnail *)"

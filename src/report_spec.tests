@@ -4,15 +4,16 @@ import calls { Edit, Seen }
 import server/scenarios { TestClient }
 import ../share/months { Dates }
 import ../share/ratings { Rating, Relationship }
-import ../share/words { contact }
+import ../test/helpers/samples { contact }
+import ../test/helpers/users { invited }
 import ./checks { opened }
 import ./corrections { Changed, Correction }
 import ./history { Entry, send_history }
 import ./main { play }
 import ./overview
-import ./people { invited }
 import ./references
 import ./reminders
+import ./report
 import ./requests
 import ./rows { Job, Reference }
 import ./suggestions

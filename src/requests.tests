@@ -1,10 +1,10 @@
 import calls { Edit }
 import server/scenarios { TestClient }
-import ../share/words { contact }
+import ../test/helpers/samples { contact, job }
+import ../test/helpers/users { invited }
 import ./checks { opened }
-import ./history { job, send_history }
+import ./history { send_history }
 import ./main { play }
-import ./people { invited }
 
 with scenarios
 

@@ -1,6 +1,8 @@
 import test_tabs { open_tab }
 import server/scenarios { anonymous, checkpoint }
-import ./account { mailed_code, sign_in_by_form }
+import ../test/helpers/emails { mailed_code }
+import ../test/helpers/forms { sign_in_by_form }
+import ./account
 import ./checks { opened }
 import ./main { play }
 

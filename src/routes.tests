@@ -3,21 +3,23 @@ import calls { Edit, Seen }
 import tasks
 import test_tabs { css }
 import server/scenarios { anonymous, becomes_true, checkpoint, kill, start, wait }
-import ../share/words { Name, contact }
-import ./account { joined }
+import ../share/words { Name }
+import ../test/helpers/emails { mailed_code, news_since, notices_to }
+import ../test/helpers/forms { begin_position, type_dates }
+import ../test/helpers/samples { contact, giving, job, reference }
+import ../test/helpers/users { invited, joined, signed_in, try_joining }
+import ./account
+import ./checks
 import ./corrections { Changed }
-import ./history { type_dates }
+import ./history
 import ./holds
 import ./main { play }
-import ./notices { notices_to }
-import ./people { invited }
-import ./references { giving, reference }
+import ./references
 import ./reminders
 import ./report { Report }
 import ./requests { Scene, ready_for_referees }
 import ./rows { Reference }
 import ./suggestions
-import ./news
 
 with scenarios
 
@@ -68,7 +70,7 @@ test "someone who joins as their request is withdrawn has an account just if the
     scene = ready_for_referees()
     (id, since, email) = (scene.ask("Bo"), checkpoint(), contact("Bo").email)
     anonymous().send(Server.account.join("Bo", email, "a-password", none))
-    joining = Server.account.join("Bo", email, "a-password", account.mailed_code("Bo", since))
+    joining = Server.account.join("Bo", email, "a-password", mailed_code("Bo", since))
     statuses = simulate(only: [], () => tasks.map_index(2, i => {
       if i == 0 { return anonymous().post_call(joining).status() }
       scene.rita.post_call(Server.requests.withdraw(id)).status()
@@ -128,7 +130,7 @@ test "suggestions that are made at once have each person once, and cause one ema
       ["Bo", "BO", "Cy"].map(it => Server.suggestions.add(scene.entry.id, contact(it), :boss))
     statuses =
       simulate(only: [], () => tasks.map_index(3, i => scene.ann.post_call(adding[i]).status()))
-    expect statuses.sorted() == [200, 200, 400] and news.news_since(since) == 1
+    expect statuses.sorted() == [200, 200, 400] and news_since(since) == 1
   })
 }
 
@@ -156,7 +158,7 @@ test "a candidate who reminds from two tabs, just as the recruiter does, is hear
 test "a history that's sent back twice at once, as it's being edited, is kept once and as it was sent" {
   play(() => {
     scene = ready_for_referees()
-    (before, after) = (scene.entry.job, history.job("Acme", "2020-01", "2020-03"))
+    (before, after) = (scene.entry.job, job("Acme", "2020-01", "2020-03"))
     statuses = simulate(only: [], () => tasks.map_index(3, i => {
       if i < 2 {
         return scene.rita.post_call(Server.checks.send_back(scene.id, "")).status()
@@ -201,7 +203,7 @@ test "a position is added once, whatever the network does" with test_tabs {
   play(() => {
     (_, ann, id) = checks.opened()
     tab = ann.open_tab("/history/{id}")
-    history.begin_position(tab, "Acme", "January 2020", "June 2020")
+    begin_position(tab, "Acme", "January 2020", "June 2020")
     tab.set_network(each(:lost_request(1), :lost_reply(1), :repeat(5s)))
     tab.click("Save")
     wait(45s)
@@ -297,15 +299,15 @@ test "whatever someone's part, all of their changes come to 2,000 a day" {
 test "one address can't get around that by making accounts" {
   set_time_limit(5m)
   play(() => {
-    admin = account.signed_in("admin")
+    admin = signed_in("admin")
     for number in 0..62 {
       _ = admin.send(Server.checks.open(contact("mal{number}"), "Cook"))
     }
 
     for number in 0..60 { _ = joined("mal{number}") }
-    expect account.try_joining("mal60").contains("There have been too many attempts.")
+    expect try_joining("mal60").contains("There have been too many attempts.")
     wait(1h)
-    expect account.try_joining("mal61").status() == 200
+    expect try_joining("mal61").status() == 200
   })
 }
 
@@ -315,7 +317,7 @@ test "in a day, a recruiter can ask and remind every referee of three of the lar
     (rita, ann, _) = checks.opened()
     for _ in 0..3 {
       id = rita.send(Server.checks.open(contact("Ann"), "Cook"))
-      adding = Server.history.add(id, history.job("Acme", "1950-01", "2027-03"))
+      adding = Server.history.add(id, job("Acme", "1950-01", "2027-03"))
       for _ in 0..30 { _ = ann.send(adding) }
       history.send_history(ann, id)
       for entry in ann.send(Server.history.get(id)).entries {

@@ -1,8 +1,6 @@
 // These tests break each rule in `State.rules` on purpose. The mutations never do, so nothing else
 // would notice if a rule were weakened or removed.
-import ../share/words { contact }
-import ./history { job }
-import ./references { reference }
+import ../test/helpers/samples { contact, job, reference }
 
 // Rita's check on Ann.
 fn sample_check() -> Check {

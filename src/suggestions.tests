@@ -1,19 +1,18 @@
 import calls { Edit, Seen }
 import test_tabs { css }
 import server/scenarios { becomes_true, checkpoint }
-import ../share/words { contact }
-import ./account { joined, signed_in }
-import ./history { Entry, job }
+import ../test/helpers/emails { notices_to }
+import ../test/helpers/samples { contact, giving, job, reference }
+import ../test/helpers/users { invited, joined, signed_in, try_joining }
+import ./checks
+import ./history { Entry }
 import ./inbox
 import ./leads {
   Career, Suggested, drafted_career, figures, referenced_career, sent_career, short_career,
 }
 import ./main { play }
-import ./notices { notices_to }
-import ./people { invited }
-import ./checks
 import ./overview
-import ./references { giving, reference }
+import ./references
 import ./reminders
 import ./report { Report }
 import ./requests
@@ -46,7 +45,7 @@ test "being suggested gives a person no email, no account and no sight of the ch
     ((cy, _), since) = (invited("Cy"), checkpoint())
     (_, id) = (career.suggest(career.acme, "Bo"), career.suggest(career.acme, "Cy"))
     expect notices_to("Bo", since).is_empty() and notices_to("Cy", since).is_empty()
-    expect account.try_joining("Bo").contains("Nobody has asked this address")
+    expect try_joining("Bo").contains("Nobody has asked this address")
     expect cy.send(Server.inbox.list()).is_empty()
     expect cy.send(Server.history.get(career.id)) fails e and e.kind is :not_found
     expect cy.send(Server.references.get(id)) fails e and e.kind is :not_found
