@@ -2,19 +2,20 @@ import calls { Edit, Seen }
 import server/access_test { Customer }
 import server/scenarios { Reply, TestClient, anonymous }
 import server/two_worlds
-import ../test/helpers/samples { contact, giving, job, reference }
+import ../test/helpers/samples { contact, designer, giving, job, reference }
+import ../test/helpers/scenes { Scene, sent }
 import ../test/helpers/users { id_of, invited, joined, signed_in }
 import ./account
 import ./checks
-import ./history { Entry, send_history }
+import ./history { Entry }
 import ./holds
 import ./main { play }
 import ./names
 import ./people
 import ./references
 import ./reminders
-import ./requests { Scene, ready_for_referees }
-import ./rows { Reference }
+import ./requests
+import ./rows { Job, Reference }
 import ./suggestions
 
 with scenarios
@@ -56,10 +57,11 @@ fn set_up_check(name: Str) -> Customer {
   // them on others if they're sent last.
   for (asker, asked) in [(copy recruiter, copy candidate), (copy colleague, copy recruiter)] {
     scene = begin_check(name, asker, asked)
-    send_history(asked, scene.id)
-    asker.send(Server.names.ask(scene.entry.id))
-    asked.send(Server.names.have_nobody_else(scene.entry.id))
-    asked.send(Server.reminders.from_candidate(scene.ask("silent-{name}")))
+    scene.send()
+    position_id = scene.entry(job_in(name)).id
+    asker.send(Server.names.ask(position_id))
+    asked.send(Server.names.have_nobody_else(position_id))
+    asked.send(Server.reminders.from_candidate(scene.ask(job_in(name), "silent-{name}")))
   }
 
   Customer {
@@ -77,38 +79,39 @@ fn set_up_check(name: Str) -> Customer {
 
 fn name_of(client: TestClient) -> Text { client.send(Server.account.me()).name }
 
-// Opens a check, to which the candidate adds a position.
+fn job_in(name: Str) -> Job { job("{name} employer", "2020-01", "2020-12") }
+
+// Opens a check with these two in the parts of Rita and Ann, and adds a position.
 fn begin_check(name: Str, recruiter: TestClient, candidate: TestClient) -> Scene {
   id = recruiter.send(Server.checks.open(contact(name_of(candidate)), "{name} vacancy"))
-  held = job("{name} employer", "2020-01", "2020-12")
-  entry = Entry { id: candidate.send(Server.history.add(id, held)), job: held }
-  Scene { rita: recruiter, ann: candidate, id, entry }
+  scene = Scene { rita: recruiter, ann: candidate, id }
+  scene.add(job_in(name))
+  scene
 }
 
 // The test copies these calls. It's left a check at each stage to try them on.
 fn use_each_route(name: Str, recruiter: TestClient, candidate: TestClient, referee: TestClient) {
-  sent = begin_check(name, recruiter, candidate)
-  send_history(candidate, sent.id)
-  request_id = sent.ask(name_of(referee))
+  (asking, held) = (begin_check(name, recruiter, candidate), job_in(name))
+  asking.send()
+  request_id = asking.ask(held, name_of(referee))
   referee.send(Server.references.decline(request_id, "{name} reason"))
   _ = referee.send(giving(request_id, reference("2020-01", "2020-06", 2, comment: "{name} said")))
   _ = referee.send(Server.references.get(request_id))
-  _ = sent.ask("silent-{name}")
+  _ = asking.ask(held, "silent-{name}")
   suggested = ["removed", "asked", "kept"].map(it => {
-    candidate.send(Server.suggestions.add(sent.entry.id, contact("{it}-{name}"), :boss))
+    candidate.send(Server.suggestions.add(asking.entry(held).id, contact("{it}-{name}"), :boss))
   })
 
   candidate.send(Server.suggestions.remove(suggested[0]))
-  _ = recruiter.send(Server.requests.ask_suggested(Seen.of(sent.entry), suggested[1]))
+  _ = recruiter.send(Server.requests.ask_suggested(Seen.of(asking.entry(held)), suggested[1]))
 
-  Scene { id, entry, .. } = begin_check(name, recruiter, candidate)
-  _ = candidate.send(Server.history.add(id, entry.job))
-  candidate.send(Server.holds.set_ticked(entry.id, true))
-  _ = candidate.send(Server.history.get(id))
-  _ = candidate.send(Server.history.update(entry.id, Edit.of(entry.job, entry.job)))
-  candidate.send(Server.history.remove(Seen.of(entry)))
+  writing = begin_check(name, recruiter, candidate)
+  writing.add(held)
+  candidate.send(Server.holds.set_ticked(writing.entry(held).id, true))
+  writing.change(held, held)
+  writing.remove(held)
 
-  recruiter.send(Server.checks.set_closed(begin_check(name, recruiter, candidate).id, true))
+  begin_check(name, recruiter, candidate).close()
 }
 
 // ## Secrets within a check
@@ -118,9 +121,9 @@ fn use_each_route(name: Str, recruiter: TestClient, candidate: TestClient, refer
 test "nobody else can tell what a referee said, not even a candidate who is an admin" {
   set_time_limit(10m)
   two_worlds.run(play, worlds => {
-    (scene, admin) = (ready_for_referees(), signed_in("admin"))
+    (scene, admin) = (sent([designer]), signed_in("admin"))
     admin.send(Server.people.set_role(id_of(admin, "Ann"), :admin))
-    (ann, to_bo, to_cy) = (signed_in("Ann"), scene.ask("Bo"), scene.ask("Cy"))
+    (ann, to_bo, to_cy) = (signed_in("Ann"), scene.ask(designer, "Bo"), scene.ask(designer, "Cy"))
     (bo, cy) = (joined("Bo"), joined("Cy"))
     _ = worlds.secretly_either(
       owner: scene.rita,
@@ -138,8 +141,9 @@ test "nobody else can tell what a referee said, not even a candidate who is an a
 test "nobody else can tell that a referee has declined" {
   set_time_limit(10m)
   two_worlds.run(play, worlds => {
-    scene = ready_for_referees()
-    (to_bo, to_cy, bo, cy) = (scene.ask("Bo"), scene.ask("Cy"), joined("Bo"), joined("Cy"))
+    scene = sent([designer])
+    (to_bo, to_cy, bo, cy) =
+      (scene.ask(designer, "Bo"), scene.ask(designer, "Cy"), joined("Bo"), joined("Cy"))
     _ = worlds.secretly(
       owner: scene.rita,
       outsiders: [scene.ann, copy cy],
@@ -153,9 +157,9 @@ test "nobody else can tell that a referee has declined" {
 test "no referee can tell what dates the candidate gave, not even one who is an admin" {
   set_time_limit(10m)
   two_worlds.run(play, worlds => {
-    (scene, (cy, _)) = (ready_for_referees(), invited("Cy", :admin))
-    (to_bo, to_cy, bo) = (scene.ask("Bo"), scene.ask("Cy"), joined("Bo"))
-    scene.rita.send(Server.checks.send_back(scene.id, ""))
+    (scene, (cy, _)) = (sent([designer]), invited("Cy", :admin))
+    (to_bo, to_cy, bo) = (scene.ask(designer, "Bo"), scene.ask(designer, "Cy"), joined("Bo"))
+    scene.send_back()
 
     // The first world keeps the dates that `try_writes` sends, so there its guesses are right.
     _ = worlds.secretly_either(
@@ -165,7 +169,7 @@ test "no referee can tell what dates the candidate gave, not even one who is an 
       () => correct_dates(scene, "2011-04", "2015-09"),
     )
 
-    send_history(scene.ann, scene.id)
+    scene.send()
     guess_dates(bo, to_bo)
     _ = cy.post_call(Server.references.get(to_cy))
     _ = cy.post_call(Server.references.decline(to_cy, ""))
@@ -177,8 +181,8 @@ test "no referee can tell what dates the candidate gave, not even one who is an 
 test "only the recruiter can tell what dates were sent before the present ones" {
   set_time_limit(10m)
   two_worlds.run(play, worlds => {
-    scene = ready_for_referees()
-    (to_bo, (bo, _)) = (scene.ask("Bo"), invited("Bo", :admin))
+    scene = sent([designer])
+    (to_bo, (bo, _)) = (scene.ask(designer, "Bo"), invited("Bo", :admin))
     _ = worlds.secretly_either(
       owner: scene.rita,
       outsiders: [scene.ann, copy bo],
@@ -193,18 +197,17 @@ test "only the recruiter can tell what dates were sent before the present ones" 
 
 // Ann sends these dates, and then sends her first ones again.
 fn send_and_take_back(scene: Scene, start: Str, end: Str) -> Reply {
-  Scene { rita, ann, id, entry } = scene
-  rita.send(Server.checks.send_back(id, ""))
-  _ = correct_dates(scene, start, end)
-  send_history(ann, id)
-  rita.send(Server.checks.send_back(id, ""))
-  _ = ann.send(Server.history.update(entry.id, Edit.of(job("Acme", start, end), entry.job)))
-  ann.post_call(Server.history.send(id, Seen.of([entry])))
+  scene.send_back()
+  scene.change(designer, job("Acme", start, end))
+  scene.send()
+  scene.send_back()
+  scene.change(job("Acme", start, end), designer)
+  scene.ann.post_call(Server.history.send(scene.id, Seen.of([scene.entry(designer)])))
 }
 
 fn correct_dates(scene: Scene, start: Str, end: Str) -> Reply {
-  change = Edit.of(scene.entry.job, job("Acme", start, end))
-  scene.ann.post_call(Server.history.update(scene.entry.id, change))
+  change = Edit.of(designer, job("Acme", start, end))
+  scene.ann.post_call(Server.history.update(scene.entry(designer).id, change))
 }
 
 // A referee tries dates that fit one world, the other, both and neither, and draws each refusal.
@@ -227,8 +230,8 @@ fn guess_dates(referee: TestClient, request_id: Str) {
 test "nobody else can tell that there's a suggestion, a hold or asking for names" {
   set_time_limit(10m)
   two_worlds.run(play, worlds => {
-    (scene, (cy, _)) = (ready_for_referees(), invited("Cy", :admin))
-    (to_bo, bo, position_id) = (scene.ask("Bo"), joined("Bo"), scene.entry.id)
+    (scene, (cy, _)) = (sent([designer]), invited("Cy", :admin))
+    (to_bo, bo, position_id) = (scene.ask(designer, "Bo"), joined("Bo"), scene.entry(designer).id)
     suggestion_id = suggest(scene, "Di")
     _ = worlds.secretly(owner: scene.rita, outsiders: [copy bo, copy cy], () => {
       _ = suggest(scene, "Cy")
@@ -236,30 +239,31 @@ test "nobody else can tell that there's a suggestion, a hold or asking for names
       scene.ann.post_call(Server.holds.set_ticked(position_id, true))
     })
 
-    send_writes(scene, [bo, cy], [to_bo], suggestion_id)
+    send_writes([bo, cy], scene.id, position_id, [to_bo], suggestion_id)
   })
 }
 
 test "a stranger can't tell whether a check exists, not even an admin who has its ids" {
   set_time_limit(10m)
   two_worlds.run(play, worlds => {
-    (scene, mal, admin) = (ready_for_referees(), invited("Mal").0, signed_in("admin"))
-    (request_id, suggestion_id) = (scene.ask("Bo"), suggest(scene, "Cy"))
-    scene.rita.send(Server.checks.set_closed(scene.id, true))
+    (scene, mal, admin) = (sent([designer]), invited("Mal").0, signed_in("admin"))
+    (request_id, suggestion_id) = (scene.ask(designer, "Bo"), suggest(scene, "Cy"))
+    position_id = scene.entry(designer).id
+    scene.close()
     _ = worlds.secretly(
       owner: scene.rita,
       outsiders: [copy mal, copy admin],
       () => scene.rita.post_call(Server.checks.delete(scene.id)),
     )
 
-    send_writes(scene, [mal, admin], [request_id], suggestion_id)
+    send_writes([mal, admin], scene.id, position_id, [request_id], suggestion_id)
   })
 }
 
 test "only an admin can tell what a member's email address is" {
   set_time_limit(10m)
   two_worlds.run(play, worlds => {
-    (admin, (bo, _), scene) = (signed_in("admin"), invited("bo"), ready_for_referees())
+    (admin, (bo, _), scene) = (signed_in("admin"), invited("bo"), sent([designer]))
     _ = worlds.secretly_either(
       owner: admin,
       outsiders: [copy bo, anonymous()],
@@ -267,26 +271,34 @@ test "only an admin can tell what a member's email address is" {
       () => admin.post_call(Server.people.invite("Di", contact("dee").email, :member)),
     )
 
-    try_writes(scene, [bo], [scene.ask("Bo")])
+    try_writes(scene, [bo], [scene.ask(designer, "Bo")])
   })
 }
 
 fn suggest(scene: Scene, name: Str) -> Text {
-  scene.ann.send(Server.suggestions.add(scene.entry.id, contact(name), :boss))
+  scene.ann.send(Server.suggestions.add(scene.entry(designer).id, contact(name), :boss))
 }
 
 // The recruiter asks for names and sends the history back, so that the candidate's writes can get
 // through.
 fn try_writes(scene: Scene, outsiders: [TestClient], request_ids: [Text]) {
-  suggestion_id = suggest(scene, "Yan")
-  scene.rita.send(Server.names.ask(scene.entry.id))
-  scene.rita.send(Server.checks.send_back(scene.id, ""))
-  send_writes(scene, outsiders, request_ids, suggestion_id)
+  entry = scene.history().entries[0]
+  suggestion_id = scene.ann.send(Server.suggestions.add(entry.id, contact("Yan"), :boss))
+  scene.rita.send(Server.names.ask(entry.id))
+  scene.send_back()
+  send_writes(outsiders, scene.id, entry.id, request_ids, suggestion_id)
 }
 
-// Has each outsider send the writes whose arguments two_worlds can't make up.
-fn send_writes(scene: Scene, outsiders: [TestClient], request_ids: [Text], suggestion_id: Str) {
-  Scene { id, entry, .. } = scene
+// Has each outsider send the writes whose arguments two_worlds can't make up. They send the same
+// dates in both worlds, whatever the position has by then.
+fn send_writes(
+  outsiders: [TestClient],
+  id: Str,
+  position_id: Str,
+  request_ids: [Text],
+  suggestion_id: Str,
+) {
+  entry = Entry { id: position_id, job: designer }
   for outsider in outsiders {
     _ = outsider.post_call(Server.checks.send_back(id, ""))
     _ = outsider.post_call(Server.requests.ask(Seen.of(entry), contact("Bo")))

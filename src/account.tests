@@ -3,14 +3,14 @@ import server/scenarios { Reply, anonymous, checkpoint }
 import server/two_worlds
 import ../test/helpers/emails { mailed_code }
 import ../test/helpers/forms { join_by_form, sign_in_by_form }
-import ../test/helpers/samples { contact }
+import ../test/helpers/samples { contact, designer }
+import ../test/helpers/scenes { opened, sent }
 import ../test/helpers/users { joined, post_join, signed_in, try_joining }
-import ./checks { opened }
-import ./history { Entry }
+import ./checks
 import ./inbox
 import ./main { play }
 import ./people
-import ./requests { Scene, ready_for_referees }
+import ./requests
 import ./reset
 
 test "signing in takes the right password, which its owner can change" with scenarios, test_tabs {
@@ -59,8 +59,9 @@ fn everyone() -> List<Text> {
 
 test "a stranger can't join until they're asked for something" with scenarios {
   play(() => {
-    scene = ready_for_referees()
-    asking = scene.rita.new_call(Server.requests.ask(calls.Seen.of(scene.entry), contact("Di")))
+    scene = sent([designer])
+    asking =
+      scene.rita.new_call(Server.requests.ask(calls.Seen.of(scene.entry(designer)), contact("Di")))
     as_typed = asking.body.replace("di@example.com", "Di@Example.com")
     expect as_typed != asking.body
       and scene.rita.post("/_calls/requests/ask", as_typed).status() == 200
@@ -88,24 +89,20 @@ test "a stranger can't join until they're asked for something" with scenarios {
 
 test "a request lets someone join only while it stands in an open check" with scenarios {
   play(() => {
-    first = ready_for_referees()
-    Scene { rita, ann, entry, .. } = first
-    id = rita.send(Server.checks.open(contact("Ann"), "Cook"))
-    position_id = ann.send(Server.history.add(id, entry.job))
-    history.send_history(ann, id)
-    second = Scene { ..first, id, entry: Entry { ..entry, id: position_id } }
-    (to_fay, _, since) = (first.ask("Fay"), second.ask("Gus"), checkpoint())
+    first = sent([designer])
+    second = first.another("Cook", [designer])
+    (to_fay, _, since) = (first.ask(designer, "Fay"), second.ask(designer, "Gus"), checkpoint())
 
     _ = post_join("Fay", none)
     code = mailed_code("Fay", since)
-    rita.send(Server.requests.withdraw(to_fay))
-    rita.send(Server.checks.set_closed(id, true))
+    first.withdraw(to_fay)
+    second.close()
     expect is_turned_away(post_join("Fay", code)) and is_turned_away(try_joining("Gus"))
 
-    rita.send(Server.checks.set_closed(id, false))
+    second.reopen()
     expect joined("Gus").send(Server.inbox.list()).size == 1
-    rita.send(Server.checks.set_closed(id, true))
-    rita.send(Server.checks.delete(id))
+    second.close()
+    second.delete()
     expect signed_in("Gus").send(Server.inbox.list()).is_empty()
 
     before_reset = checkpoint()
@@ -132,11 +129,11 @@ test "without the right code, nobody can tell whether an address was asked" with
   set_time_limit(10m)
   is_candidate = each(false, true)
   two_worlds.run(play, worlds => {
-    scene = ready_for_referees()
+    scene = sent([designer])
     asking = if is_candidate {
       Server.checks.open(contact("Di"), "Cook")
     } else {
-      Server.requests.ask(calls.Seen.of(scene.entry), contact("Di"))
+      Server.requests.ask(calls.Seen.of(scene.entry(designer)), contact("Di"))
     }
 
     _ = worlds.secretly(
@@ -161,7 +158,7 @@ test "without the right code, nobody can tell whether an address was asked" with
 test "someone who tries the wrong address is told so, and can go on with the right one"
     with scenarios, test_tabs {
   play(() => {
-    tab = open_tab("/references/{ready_for_referees().ask("Bo")}")
+    tab = open_tab("/references/{sent([designer]).ask(designer, "Bo")}")
     join_by_form(tab, "Bo.Home")
     expect tab.is_visible(nobody_asked)
 

@@ -1,58 +1,23 @@
 import calls { Edit, Seen }
 import test_tabs { BrowserTab, css }
 import server/scenarios
-import ../share/months { dates }
-import ../test/helpers/samples { contact, giving, job, reference }
+import ../test/helpers/samples { designer, giving, job, reference }
+import ../test/helpers/scenes { Scene, drafted, sent }
 import ../test/helpers/users { joined, signed_in }
-import ./checks { opened }
-import ./history { Entry, send_history }
+import ./history { Entry }
 import ./holds { opened_in_old_data }
 import ./inbox
 import ./main { play }
 import ./overview
 import ./references
-import ./report
-import ./requests { Scene }
 import ./rows { Job }
 
 with scenarios
 
-fn acme_until(end: Str) -> Job {
-  Job { employer: "Acme", title: "Analyst", dates: dates("2018-01", end) }
-}
-
-fn acme() -> Job { acme_until("2021-12") }
-
-fn birch() -> Job {
-  Job { employer: "Birch", title: "Clerk", dates: dates("2022-01", "2022-06") }
-}
-
-fn cedar() -> Job {
-  Job { employer: "Cedar", title: "Cook", dates: dates("2023-01", "2023-12") }
-}
-
-fn add(scene: Scene, job: Job) { _ = scene.ann.send(Server.history.add(scene.id, job)) }
-
-fn entry_of(scene: Scene, job: Job) -> Entry {
-  entries = scene.ann.send(Server.history.get(scene.id)).entries
-  entries.first_where(it => it.job == job) else panic("not in the history")
-}
-
-fn change(scene: Scene, was: Job, now: Job) {
-  _ = scene.ann.send(Server.history.update(entry_of(scene, was).id, Edit.of(was, now)))
-}
-
-fn remove(scene: Scene, job: Job) {
-  scene.ann.send(Server.history.remove(Seen.of(entry_of(scene, job))))
-}
-
-fn send(scene: Scene) { send_history(scene.ann, scene.id) }
-fn send_back(scene: Scene) { scene.rita.send(Server.checks.send_back(scene.id, "")) }
-
-fn close_and_delete(scene: Scene) {
-  scene.rita.send(Server.checks.set_closed(scene.id, true))
-  scene.rita.send(Server.checks.delete(scene.id))
-}
+const acme = job("Acme", "2018-01", "2021-12", title: "Analyst")
+const shorter_acme = job("Acme", "2018-01", "2020-10", title: "Analyst")
+const birch = job("Birch", "2022-01", "2022-06", title: "Clerk")
+const cedar = job("Cedar", "2023-01", "2023-12", title: "Cook")
 
 // The table of each row that names the check. This waits out the day for which the server holds
 // its answers, since the answer to opening a check is its id.
@@ -62,35 +27,25 @@ fn rows_of(scene: Scene) -> List<Text> {
   found.map(row => row.table).sorted()
 }
 
-// Ann has entered Acme and Birch, and hasn't sent them.
-fn drafted() -> Scene {
-  (rita, ann, id) = opened()
-  entry = Entry { id: ann.send(Server.history.add(id, acme())), job: acme() }
-  scene = Scene { rita, ann, id, entry }
-  add(scene, birch())
-  scene
-}
-
-// She has sent them. Bo and Cy disagree about Acme from November 2020, and nobody covers the rest.
+// Bo and Cy disagree about Acme from November 2020, and nobody covers 2021 or Birch.
 fn disputed() -> Scene {
-  scene = drafted()
-  send(scene)
-  (to_bo, to_cy) = (scene.ask("Bo"), scene.ask("Cy"))
+  scene = sent([acme, birch])
+  (to_bo, to_cy) = (scene.ask(acme, "Bo"), scene.ask(acme, "Cy"))
   _ = joined("Bo").send(giving(to_bo, reference("2018-01", "2020-12", 5)))
   _ = joined("Cy").send(giving(to_cy, reference("2020-11", "2020-12", 2)))
   scene
 }
 
 fn cut_out_bad_months(scene: Scene) {
-  send_back(scene)
-  change(scene, acme(), acme_until("2020-10"))
-  remove(scene, birch())
-  send(scene)
+  scene.send_back()
+  scene.change(acme, shorter_acme)
+  scene.remove(birch)
+  scene.send()
 }
 
 // The list of checks has to agree with the report each time.
 fn corrections_in(scene: Scene) -> List<Correction> {
-  found = scene.rita.send(Server.report.get(scene.id))
+  found = scene.report()
   listed = scene.rita.send(Server.overview.get(found.is_closed)).summaries
   expect listed.first_where(it => it.id == scene.id)?.is_history_changed
     == not found.corrections.is_empty()
@@ -99,7 +54,7 @@ fn corrections_in(scene: Scene) -> List<Correction> {
 
 // The months covered and worked, the disagreements, and the referees whose dates don't fit.
 fn figures_in(scene: Scene) -> (Int, Int, Int, Int) {
-  found = scene.rita.send(Server.report.get(scene.id))
+  found = scene.report()
   (
     found.coverage.covered,
     found.coverage.worked,
@@ -129,19 +84,19 @@ test "corrections are listed oldest first, and the figures go by the present his
     expect figures_in(scene) == (36, 54, 1, 0) and corrections_in(scene).is_empty()
 
     cut_out_bad_months(scene)
-    first = correction(changed: [(acme(), acme_until("2020-10"))], removed: [birch()])
+    first = correction(changed: [(acme, shorter_acme)], removed: [birch])
     expect figures_in(scene) == (34, 34, 0, 0) and corrections_in(scene) == [first]
     expect shown_to_referees() == to_referees
 
-    send_back(scene)
+    scene.send_back()
     expect corrections_in(scene) == [first]
-    change(scene, acme_until("2020-10"), acme())
-    add(scene, cedar())
-    second = correction(changed: [(acme_until("2020-10"), acme())], added: [cedar()])
+    scene.change(shorter_acme, acme)
+    scene.add(cedar)
+    second = correction(changed: [(shorter_acme, acme)], added: [cedar])
     expect figures_in(scene) == (36, 60, 1, 0)
     expect corrections_in(scene) == [first, Correction { ..second, is_sent: false }]
 
-    send(scene)
+    scene.send()
     expect corrections_in(scene) == [first, second]
     expect shown_to_referees() == to_referees
 
@@ -163,45 +118,44 @@ fn shown_to_referees() -> List<Text> {
 test "an edit isn't a correction if it's before the first sending, or is undone before the next"
     with test_tabs {
   play(() => {
-    scene = drafted()
-    remove(scene, birch())
+    scene = drafted([acme, birch])
+    scene.remove(birch)
     expect corrections_in(scene).is_empty()
-    send(scene)
-    send_back(scene)
-    retitled = Job { ..acme(), title: "Director" }
-    change(scene, acme(), retitled)
-    expect corrections_in(scene) == [correction(changed: [(acme(), retitled)], is_sent: false)]
-    change(scene, retitled, acme())
-    add(scene, cedar())
-    remove(scene, cedar())
-    send(scene)
+    scene.send()
+    scene.send_back()
+    retitled = Job { ..acme, title: "Director" }
+    scene.change(acme, retitled)
+    expect corrections_in(scene) == [correction(changed: [(acme, retitled)], is_sent: false)]
+    scene.change(retitled, acme)
+    scene.add(cedar)
+    scene.remove(cedar)
+    scene.send()
     expect corrections_in(scene).is_empty()
-    expect not scene.rita.open_tab("/checks/{scene.id}").screen().contains("was changed")
+    expect not scene.open_report().screen().contains("was changed")
   })
 }
 
 test "entering a position again undoes its removal, but only once" {
   play(() => {
     scene = disputed()
-    send_back(scene)
-    remove(scene, birch())
-    add(scene, birch())
+    scene.send_back()
+    scene.remove(birch)
+    scene.add(birch)
     expect corrections_in(scene).is_empty()
-    add(scene, birch())
-    send(scene)
-    expect corrections_in(scene) == [correction(added: [birch()])]
+    scene.add(birch)
+    scene.send()
+    expect corrections_in(scene) == [correction(added: [birch])]
   })
 }
 
 test "a copy of a position doesn't hide a change to the one that has the references" {
   play(() => {
     scene = disputed()
-    send_back(scene)
-    change(scene, acme(), acme_until("2020-10"))
-    add(scene, acme())
-    send(scene)
-    expect corrections_in(scene)
-      == [correction(changed: [(acme(), acme_until("2020-10"))], added: [acme()])]
+    scene.send_back()
+    scene.change(acme, shorter_acme)
+    scene.add(acme)
+    scene.send()
+    expect corrections_in(scene) == [correction(changed: [(acme, shorter_acme)], added: [acme])]
   })
 }
 
@@ -209,14 +163,13 @@ test "a deleted check leaves no row behind, and takes none of another's" {
   play(() => {
     scene = disputed()
     cut_out_bad_months(scene)
-    send_back(scene)
-    other = Scene { ..scene, id: scene.rita.send(Server.checks.open(contact("Ann"), "Cook")) }
-    add(other, birch())
-    send(other)
-    send_back(other)
+    scene.send_back()
+    other = scene.another("Cook", [birch])
+    other.send_back()
     expect rows_of(scene).count(table => table == "sendings") == 2
 
-    close_and_delete(scene)
+    scene.close()
+    scene.delete()
     expect rows_of(scene).is_empty()
     expect rows_of(other) == ["checks", "positions", "sendings"]
   })
@@ -234,27 +187,28 @@ test "in older data, a sent history is a first sending, and one that's sent back
     scenarios.start(["DATA=old"])
     scenarios.wait(25h)  // Every scene uses the same idempotency keys, so let that one's expire.
     (rita, ann) = (signed_in("Rita"), signed_in("Ann"))
-    [was_sent_back, was_sent] = rita.send(Server.overview.get(false)).summaries.map(it => {
-      Scene { rita, ann, id: it.id, entry: ann.send(Server.history.get(it.id)).entries[0] }
-    }) else panic("expected two")
+    [was_sent_back, was_sent] = rita.send(Server.overview.get(false)).summaries
+        .map(it => { Scene { rita, ann, id: it.id } })
+      else panic("expected two")
 
     expect corrections_in(was_sent).is_empty() and corrections_in(was_sent_back).is_empty()
     expect figures_in(was_sent) == (6, 12, 0, 0)
 
-    send_back(was_sent)
-    (before, after) = (was_sent.entry.job, job("Acme", "2020-01", "2020-06"))
-    for scene in [was_sent, was_sent_back] { change(scene, before, after) }
+    was_sent.send_back()
+    (before, after) = (designer, job("Acme", "2020-01", "2020-06"))
+    for scene in [was_sent, was_sent_back] { scene.change(before, after) }
     expect corrections_in(was_sent_back).is_empty()
-    for scene in [was_sent, was_sent_back] { send(scene) }
+    for scene in [was_sent, was_sent_back] { scene.send() }
     expect corrections_in(was_sent) == [correction(changed: [(before, after)])]
     expect corrections_in(was_sent_back).is_empty()
 
-    send_back(was_sent_back)
-    change(was_sent_back, after, before)
-    send(was_sent_back)
+    was_sent_back.send_back()
+    was_sent_back.change(after, before)
+    was_sent_back.send()
     expect corrections_in(was_sent_back) == [correction(changed: [(after, before)])]
 
-    close_and_delete(was_sent)
+    was_sent.close()
+    was_sent.delete()
     expect rows_of(was_sent).is_empty() and scenarios.stored_rows("references").is_empty()
     expect signed_in("Eve").send(Server.inbox.list()).is_empty()
   })
@@ -269,7 +223,7 @@ type Move = add(job: Pick) | change(position: Pick, job: Pick) | remove(position
 type Round = List<Move> where it.size <= 5
 type Rounds = List<Round> where it.size <= 5
 
-fn job_of(pick: Pick) -> Job { copy [acme(), acme_until("2020-10"), birch()][pick] }
+fn job_of(pick: Pick) -> Job { copy [acme, shorter_acme, birch][pick] }
 
 fn make_move(scene: Scene, edit held: List<Entry>, move: Move) {
   match move {
@@ -310,8 +264,8 @@ fn plain_difference(was: [Entry], now: [Entry], is_sent: Bool) -> List<Correctio
 test "a report lists the corrections that a plain model does" (rounds: Rounds) {
   set_time_limit(5m)
   play(() => {
-    scene = drafted()
-    var held: List<Entry> = [scene.entry, entry_of(scene, birch())]
+    scene = drafted([acme, birch])
+    var held: List<Entry> = [scene.entry(acme), scene.entry(birch)]
     var last_sent = List<Entry>(), listed = List<Correction>()
     for number, moves in rounds {
       for move in moves {
@@ -321,11 +275,11 @@ test "a report lists the corrections that a plain model does" (rounds: Rounds) {
       }
 
       if held.is_empty() { make_move(scene, edit held, :add(0)) }
-      send(scene)
+      scene.send()
       if number > 0 { listed += plain_difference(last_sent, held, true) }
       last_sent = copy held
       expect corrections_in(scene) == listed
-      send_back(scene)
+      scene.send_back()
       expect corrections_in(scene) == listed
     }
   })
@@ -336,7 +290,7 @@ test "a report lists the corrections that a plain model does" (rounds: Rounds) {
 test "a correction that wipes out a gap and a disagreement is in the report" with test_tabs {
   play(() => {
     scene = disputed()
-    tab = scene.rita.open_tab("/checks/{scene.id}")
+    tab = scene.open_report()
     expect tab.is_visible("36 of 54 months, 0 by a boss, 36 independently")
       and tab.count(css(".dispute")) == 1
     expect not tab.screen().contains("The history was changed")
@@ -359,16 +313,16 @@ test "the page lists each correction, and follows the changes that aren't sent y
   play(() => {
     scene = disputed()
     cut_out_bad_months(scene)
-    tab = scene.rita.open_tab("/checks/{scene.id}")
+    tab = scene.open_report()
     first = "Correction 1 Changed from Analyst at Acme, Jan 2018 – Dec 2021"
       + " into Analyst at Acme, Jan 2018 – Oct 2020 Removed Clerk at Birch, Jan 2022 – Jun 2022"
     expect corrections_on(tab) == first and tab.is_visible("Every month is covered")
     expect tab.texts(css("main > header + .changed"))
       == ["The history was changed after it was sent. See 1 correction"]
 
-    send_back(scene)
-    change(scene, acme_until("2020-10"), acme())
-    add(scene, cedar())
+    scene.send_back()
+    scene.change(shorter_acme, acme)
+    scene.add(cedar)
     second = "Changed from Analyst at Acme, Jan 2018 – Oct 2020"
       + " into Analyst at Acme, Jan 2018 – Dec 2021 Added Cook at Cedar, Jan 2023 – Dec 2023"
     expect scenarios.becomes_true(
@@ -378,7 +332,7 @@ test "the page lists each correction, and follows the changes that aren't sent y
     expect corrections_on(tab) == "{first} Not yet sent {second}"
     expect tab.is_visible("See 1 correction, and changes not yet sent")
 
-    send(scene)
+    scene.send()
     expect scenarios.becomes_true(5s, () => tab.is_visible("See 2 corrections"))
     expect corrections_on(tab) == "{first} Correction 2 {second}"
   })
@@ -387,12 +341,11 @@ test "the page lists each correction, and follows the changes that aren't sent y
 test "what was sent stays on the page, even if it's all removed and the check is closed"
     with test_tabs {
   play(() => {
-    scene = drafted()
-    send(scene)
-    send_back(scene)
-    for job in [acme(), birch()] { remove(scene, job) }
-    scene.rita.send(Server.checks.set_closed(scene.id, each(false, true)))
-    tab = scene.rita.open_tab("/checks/{scene.id}")
+    scene = sent([acme, birch])
+    scene.send_back()
+    for job in [acme, birch] { scene.remove(job) }
+    if each(false, true) { scene.close() }
+    tab = scene.open_report()
     expect tab.texts(css(".changed"))
       == ["The history was changed after it was sent. See the changes not yet sent"]
     expect tab.is_visible("There's no timeline, since Ann has removed every position.")
@@ -410,20 +363,17 @@ fn places_of_dates(tab: BrowserTab) -> List<F64> {
 test "in older data, U+202E in an employer or a title doesn't turn a correction's dates round"
     with test_tabs {
   play(() => {
-    (rita, ann, id) = opened_in_old_data("Chef")
-    tab = rita.open_tab("/checks/{id}")
+    scene = opened_in_old_data("Chef")
+    tab = scene.open_report()
     expect tab.texts(css("#corrections dd span")).join(", ")
       == List.filled(3, "Jan 2012 – Dec 2016, Jan 2010 – Dec 2016").join(", ")
 
     // Dates that are turned round come before their comma, so they start further left than these.
-    was = Job { employer: "Cedar", title: "Cook", dates: dates("2012-01", "2016-12") }
-    plain_id = rita.send(Server.checks.open(contact("Ann"), "Baker"))
-    entry = Entry { id: ann.send(Server.history.add(plain_id, was)), job: was }
-    plain = Scene { rita, ann, id: plain_id, entry }
-    send(plain)
-    send_back(plain)
-    change(plain, was, Job { ..was, dates: dates("2010-01", "2016-12") })
-    places = places_of_dates(rita.open_tab("/checks/{plain_id}"))
+    was = job("Cedar", "2012-01", "2016-12", title: "Cook")
+    plain = scene.another("Baker", [was])
+    plain.send_back()
+    plain.change(was, job("Cedar", "2010-01", "2016-12", title: "Cook"))
+    places = places_of_dates(plain.open_report())
     expect places_of_dates(tab)[..4] == places + places
   })
 }

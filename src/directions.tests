@@ -3,14 +3,14 @@
 import calls { Edit, Seen }
 import test_tabs { BrowserTab, css }
 import server/scenarios { checkpoint, wait }
-import ../share/months { dates }
 import ../share/words { Contact, keeps_its_order }
 import ../test/helpers/emails { is_about_account }
-import ../test/helpers/samples { contact, giving, reference }
+import ../test/helpers/samples { contact, giving, job, reference }
+import ../test/helpers/scenes { Scene }
 import ../test/helpers/users { invited, joined, signed_in }
 import ./account
 import ./checks
-import ./history { Entry, send_history }
+import ./history
 import ./holds
 import ./leads
 import ./main { play }
@@ -74,22 +74,24 @@ test "no name, employer or title turns the words around it, wherever it's shown"
     since = checkpoint()
     id = rita.send(Server.checks.open(to_ann, typed))
     ann = joined("Ann")
-    (report, own) = (rita.open_tab("/checks/{id}"), ann.open_tab("/history/{id}"))
+    scene = Scene { rita, ann, id }
+    (report, own) = (scene.open_report(), scene.open_history())
     read_afresh([report, own, ann.open_tab("/inbox"), signed_in("admin").open_tab("/people")])
     read_toast(report, css(".alert button"), "We're emailing")
     read_refusal(() => rita.send(Server.reminders.to_candidate(id)))
-    read_refusal(() => rita.send(Server.checks.send_back(id, "")))
+    read_refusal(() => scene.send_back())
 
     // The history is written and sent.
-    job = Job { employer: typed, title: typed, dates: dates("2018-01", "2020-12") }
-    entry = Entry { id: ann.send(Server.history.add(id, job)), job }
+    held = job(typed, "2018-01", "2020-12", title: typed)
+    scene.add(held)
+    entry = scene.entry(held)
     read_refusal(() => rita.send(Server.names.ask(entry.id)))
     own.reload()
     for button in [labeled("Remove"), labeled("Suggest"), css(".row > .primary")] {
       read_dialog(own, button)
     }
 
-    send_history(ann, id)
+    scene.send()
     read_refusal(() => rita.send(Server.reminders.to_candidate(id)))
 
     // Referees are found.
@@ -124,20 +126,17 @@ test "no name, employer or title turns the words around it, wherever it's shown"
       read_refusal(() => ann.send(Server.reminders.from_candidate(request_id)))
     }
 
-    read_refusal(() => rita.send(Server.requests.withdraw(bo_id)))
+    read_refusal(() => scene.withdraw(bo_id))
 
     // The history is corrected, and put on hold.
     report.click("More")
     read_dialog(report, "Send history back")
-    rita.send(Server.checks.send_back(id, ""))
+    scene.send_back()
     own.reload()
     read_dialog(own, labeled("Edit"))
-    _ = ann.send(Server.history.update(entry.id, Edit.of(job, Job {
-      ..job,
-      dates: dates("2018-02", "2020-12"),
-    })))
-
-    ann.send(Server.holds.set_ticked(ann.send(Server.history.add(id, job)), true))
+    scene.change(held, job(typed, "2018-02", "2020-12", title: typed))
+    scene.add(held)
+    ann.send(Server.holds.set_ticked(scene.entry(held).id, true))
     read_refusal(() => rita.send(Server.reminders.to_referee(di_id)))
     read_refusal(() => ann.send(Server.reminders.from_candidate(di_id)))
     read_afresh([report, own, rita.open_tab("/checks")])
@@ -146,7 +145,7 @@ test "no name, employer or title turns the words around it, wherever it's shown"
     }
 
     // The check ends.
-    rita.send(Server.checks.set_closed(id, true))
+    scene.close()
     read_afresh([report, own, form])
     report.click("More")
     report.click("Delete check")

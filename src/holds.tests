@@ -1,11 +1,12 @@
 import calls { Edit, Seen }
 import test_tabs { css }
-import server/scenarios { TestClient, becomes_true, checkpoint, wait }
+import server/scenarios { becomes_true, checkpoint, wait }
 import ../test/helpers/emails { notices_to }
 import ../test/helpers/samples { contact, giving, job, reference }
+import ../test/helpers/scenes { Scene, opened }
 import ../test/helpers/users { joined, signed_in }
-import ./checks { opened }
-import ./history { Entry, send_history }
+import ./checks
+import ./history { Entry }
 import ./inbox
 import ./leads { Career, figures, referenced_career, sent_career }
 import ./main { play }
@@ -203,7 +204,7 @@ test "a candidate ticks and unticks on the page, and both screens say what's on 
 test "a hold covers another spelling of its employer, and no other employer" {
   set_time_limit(5m)
   play(() => {
-    (rita, ann, _) = opened()
+    first = opened()
     for (one, other, is_same) in [
       ("Yapı Kredi", "YAPI KREDİ", true),
       ("İş Bankası", "iş bankası", true),
@@ -218,21 +219,19 @@ test "a hold covers another spelling of its employer, and no other employer" {
       ("Café", "Cafe", false),
     ] {
       for names in [[one, other], [other, one]] {
-        id = rita.send(Server.checks.open(contact("Ann"), "Cook"))
         jobs = names.map(it => job(it, "2018-01", "2020-12"))
-        entries = jobs.map(it => Entry { id: ann.send(Server.history.add(id, it)), job: it })
-        send_history(ann, id)
-        ann.send(Server.holds.set_ticked(entries[0].id, true))
-        found = rita.send(Server.report.get(id)).leads
-        expect entries.map(it => found[it.id].is_on_hold) == [true, is_same]
+        scene = first.another("Cook", jobs)
+        scene.ann.send(Server.holds.set_ticked(scene.entry(jobs[0]).id, true))
+        expect jobs.map(it => scene.report().leads[scene.entry(it).id].is_on_hold)
+          == [true, is_same]
 
-        (asking, since) = (Server.requests.ask(Seen.of(entries[1]), contact("Gus")), checkpoint())
+        since = checkpoint()
         if is_same {
-          expect rita.send(asking) fails e
+          expect scene.ask(jobs[1], "Gus") fails e
             and e.message.contains("not to contact anyone at")
             and e.message.contains(names[1])
         } else {
-          _ = rita.send(asking)
+          _ = scene.ask(jobs[1], "Gus")
         }
 
         expect notices_to("Gus", since).size == if is_same { 0 } else { 1 }
@@ -246,20 +245,19 @@ test "a hold covers another spelling of its employer, and no other employer" {
 // KREDİ. In "Chef", she corrected the first year of three positions from 2012 to 2010.
 const old_data = embed "before_spellings/"
 
-// Returns Rita, Ann and the id of the check for that vacancy.
-pub fn opened_in_old_data(vacancy: Str) -> (TestClient, TestClient, Text) {
+pub fn opened_in_old_data(vacancy: Str) -> Scene {
   scenarios.kill()
   for (name, contents) in old_data { scenarios.write_file("old/{name}", contents) }
   scenarios.start(["DATA=old"])
   wait(25h)  // Every scene uses the same idempotency keys, so let that one's expire.
   rita = signed_in("Rita")
   found = rita.send(Server.overview.get(false)).summaries.first_where(it => it.vacancy == vacancy)
-  (rita, signed_in("Ann"), copy (found else panic("no such check")).id)
+  Scene { rita, ann: signed_in("Ann"), id: (found else panic("no such check")).id }
 }
 
 test "in older data, a tick holds the other spelling, whose referee can still answer" {
   play(() => {
-    (rita, ann, id) = opened_in_old_data("Banker")
+    Scene { rita, ann, id } = opened_in_old_data("Banker")
     found = rita.send(Server.report.get(id))
     expect found.positions.map(it => it.entry.job.employer) == ["YAPI KREDİ", "Yapı Kredi"]
     expect found.leads.values().all(it => it.is_on_hold) and found.corrections.is_empty()

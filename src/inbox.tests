@@ -1,16 +1,16 @@
 import test_tabs { css }
 import server/scenarios
-import ../test/helpers/samples { contact, giving, reference }
+import ../test/helpers/samples { contact, designer, giving, reference }
+import ../test/helpers/scenes { sent }
 import ../test/helpers/users { invited, joined }
 import ./checks
 import ./main { play }
-import ./requests { ready_for_referees }
 
 with scenarios
 
 test "someone who hasn't been asked for anything is told so" with test_tabs {
   play(() => {
-    _ = ready_for_referees().ask("Bo")
+    _ = sent([designer]).ask(designer, "Bo")
     tab = invited("Mal").0.open_tab("/")
     expect tab.has_text(css(".empty"), "Nobody has asked mal@example.com for anything.")
     expect tab.texts(css("nav a")) == ["Asked of you"]
@@ -19,9 +19,9 @@ test "someone who hasn't been asked for anything is told so" with test_tabs {
 
 test "one person can be both a candidate and a referee, and sees what's left to do" with test_tabs {
   play(() => {
-    scene = ready_for_referees()
+    scene = sent([designer])
     _ = scene.rita.send(Server.checks.open(contact("Bo"), "Cook"))
-    (request_id, bo) = (scene.ask("Bo"), joined("Bo"))
+    (request_id, bo) = (scene.ask(designer, "Bo"), joined("Bo"))
     tab = bo.open_tab("/")
     (history, asked) = ("Your work history, for Cook", "A reference for Ann, Designer at Acme")
     expect tab.texts(css("main li a")) == [asked, history] and tab.texts(css("nav .badge")) == ["2"]
@@ -37,9 +37,9 @@ test "one person can be both a candidate and a referee, and sees what's left to 
 
 test "a closed check leaves nobody anything to do" with test_tabs {
   play(() => {
-    scene = ready_for_referees()
-    (_, bo) = (scene.ask("Bo"), joined("Bo"))
-    scene.rita.send(Server.checks.set_closed(scene.id, true))
+    scene = sent([designer])
+    (_, bo) = (scene.ask(designer, "Bo"), joined("Bo"))
+    scene.close()
     for person in [scene.ann, bo] {
       tab = person.open_tab("/")
       expect tab.texts(css("main .status")) == ["Closed"] and tab.count(css("nav .badge")) == 0

@@ -5,9 +5,10 @@ import server/scenarios { TestClient }
 import ../share/months { dates }
 import ../test/helpers/emails { news_since, notices_to }
 import ../test/helpers/samples { contact, giving, reference }
+import ../test/helpers/scenes { Scene, opened }
 import ../test/helpers/users { joined, signed_in }
-import ./checks { opened }
-import ./history { Entry, History, send_history }
+import ./checks
+import ./history { Entry, History }
 import ./holds
 import ./inbox
 import ./main { play }
@@ -30,7 +31,7 @@ pub data Career {
 
 // Ann hasn't sent them yet.
 pub fn drafted_career() -> Career {
-  (rita, ann, id) = opened()
+  Scene { rita, ann, id } = opened()
   [acme, cook, chef] = [
     Job { employer: "Acme", title: "Analyst", dates: dates("2018-01", "2020-12") },
     Job { employer: "Cedar", title: "Cook", dates: dates("2021-01", "2022-12") },
@@ -65,7 +66,7 @@ pub fn referenced_career() -> Career {
   career
 }
 
-pub fn Career.send(self) { send_history(@ann, @id) }
+pub fn Career.send(self) { (Scene { rita: @rita, ann: @ann, id: @id }).send() }
 pub fn Career.send_back(self) { @rita.send(Server.checks.send_back(@id, "")) }
 pub fn Career.close(self) { @rita.send(Server.checks.set_closed(@id, true)) }
 pub fn Career.report(self) -> Report { @rita.send(Server.report.get(@id)) }

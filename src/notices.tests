@@ -1,17 +1,15 @@
 import calls { Edit }
 import server/scenarios { checkpoint, wait }
 import ../test/helpers/emails { mailed_by, notices_to }
-import ../test/helpers/samples { contact, giving, reference }
+import ../test/helpers/samples { contact, designer, giving, harbor, reference }
+import ../test/helpers/scenes { Scene, sent, under_way }
 import ../test/helpers/users { id_of, joined, signed_in }
 import ./checks
-import ./history { send_history }
 import ./main { play }
 import ./names
 import ./people
 import ./references
 import ./reminders
-import ./report { under_way }
-import ./requests { Scene, ready_for_referees }
 import ./rows { Reference }
 import ./suggestions
 
@@ -20,8 +18,8 @@ with scenarios
 test "each person is emailed a link when it's their turn, and no email has a comment" {
   play(() => {
     since = checkpoint()
-    scene = ready_for_referees()
-    request_id = scene.ask("Bo")
+    scene = sent([designer])
+    request_id = scene.ask(designer, "Bo")
     [to_bo] = notices_to("Bo", since) else panic("expected one")
     expect to_bo.contains("Rita would like a reference for Ann's time at Acme.")
     expect to_bo.contains("https://app.example/references/{request_id}")
@@ -31,7 +29,7 @@ test "each person is emailed a link when it's their turn, and no email has a com
     expect notices_to("Rita", since).map(text => text.trim().lines().join("|"))
       == ["Ann has sent their work history.||{link}", "Bo has replied about Ann.||{link}"]
 
-    scene.rita.send(Server.checks.send_back(scene.id, ""))
+    scene.send_back()
     [first, second] = notices_to("Ann", since) else panic("expected two")
     expect first.contains("Please enter your work history.")
     expect first.contains("https://app.example/history/{scene.id}")
@@ -58,9 +56,10 @@ fn to_recruiter(news: Str, check_id: Str) -> Text {
 // These four begin from a check that has dates, ratings, comments and a decline to give away.
 test "a candidate's emails say this and no more" {
   play(() => {
-    Scene { rita, id, .. } = under_way()
-    sending_back = Server.checks.send_back(id, "Bo says that you left in 2020.")
-    expect mailed_by(() => rita.send(sending_back)) == to_candidate("correct", id)
+    scene = under_way()
+    Scene { rita, id, .. } = scene
+    expect mailed_by(() => scene.send_back(note: "Bo says that you left in 2020."))
+      == to_candidate("correct", id)
     expect mailed_by(() => rita.send(Server.reminders.to_candidate(id)))
       == to_candidate("correct", id)
 
@@ -76,15 +75,15 @@ test "a candidate's emails say this and no more" {
 
 test "an email that asks for names gives no reason and no months" {
   play(() => {
-    Scene { rita, id, entry, .. } = under_way()
-    expect mailed_by(() => rita.send(Server.names.ask(entry.id))) == """
+    scene = under_way()
+    expect mailed_by(() => scene.rita.send(Server.names.ask(scene.entry(harbor).id))) == """
       ann@example.com: Please suggest referees for Junior Designer at Harbor Bank
       Rita is checking your references for Head of Design.
       Please suggest referees for your time as Junior Designer at Harbor Bank.
 
       Open this link, and sign in or create an account with this email address:
 
-      https://app.example/history/{id}
+      https://app.example/history/{scene.id}
       """
   })
 }
@@ -93,7 +92,7 @@ test "a referee's emails say this and no more" {
   play(() => {
     scene = under_way()
     var id = ""
-    asking = mailed_by(() => { id = scene.ask("Hal") })
+    asking = mailed_by(() => { id = scene.ask(harbor, "Hal") })
     expect asking == """
       hal@example.com: Would you give a reference for Ann?
       Rita would like a reference for Ann's time at Harbor Bank.
@@ -111,7 +110,7 @@ test "a referee's emails say this and no more" {
 test "a recruiter's emails say this and no more, and nobody else hears of a reply" {
   play(() => {
     scene = under_way()
-    (id, hal) = (scene.ask("Hal"), joined("Hal"))
+    (id, hal) = (scene.ask(harbor, "Hal"), joined("Hal"))
     replied = to_recruiter("Hal has replied about Ann", scene.id)
     (first, second) =
       (reference("2016-01", "2016-06", 1, comment: "Late"), reference("2016-01", "2016-09", 2))
@@ -120,17 +119,13 @@ test "a recruiter's emails say this and no more, and nobody else hears of a repl
     revising = Server.references.give(id, Edit<Reference?>.of(first, second))
     expect mailed_by(() => { _ = hal.send(revising) }) == ""
 
-    suggesting = Server.suggestions.add(scene.entry.id, contact("Ivy"), :boss)
+    suggesting = Server.suggestions.add(scene.entry(harbor).id, contact("Ivy"), :boss)
     expect mailed_by(() => { _ = scene.ann.send(suggesting) })
       == to_recruiter("Ann has news about referees", scene.id)
 
-    scene.rita.send(Server.checks.send_back(scene.id, ""))
-    shorter = Edit.of(scene.entry.job, rows.Job { ..scene.entry.job, dates: first.dates })
-    expect mailed_by(() => {
-      _ = scene.ann.send(Server.history.update(scene.entry.id, shorter))
-    }) == ""
-
-    expect mailed_by(() => send_history(scene.ann, scene.id))
+    scene.send_back()
+    expect mailed_by(() => scene.change(harbor, rows.Job { ..harbor, dates: first.dates })) == ""
+    expect mailed_by(() => scene.send())
       == to_recruiter("Ann has sent their work history", scene.id)
   })
 }
@@ -138,7 +133,8 @@ test "a recruiter's emails say this and no more, and nobody else hears of a repl
 test "a referee can't fill the recruiter's mailbox, and one who has left hears nothing" {
   is_demoted = each(false, true)
   play(() => {
-    (request_id, bo, admin) = (ready_for_referees().ask("Bo"), joined("Bo"), signed_in("admin"))
+    (request_id, bo, admin) =
+      (sent([designer]).ask(designer, "Bo"), joined("Bo"), signed_in("admin"))
     wait(20s)
     since = checkpoint()
     for reason in ["a", "b", "c"] { bo.send(Server.references.decline(request_id, reason)) }

@@ -1,13 +1,11 @@
 import test_tabs { BrowserTab, css }
 import server/scenarios
-import ../test/helpers/samples { contact, job }
+import ../test/helpers/samples { contact, designer, job }
+import ../test/helpers/scenes { sent, under_way }
 import ../test/helpers/users { invited, joined }
 import ./checks
-import ./history
 import ./main { play }
 import ./references
-import ./report { under_way }
-import ./requests { ready_for_referees }
 
 with scenarios, test_tabs
 
@@ -47,14 +45,14 @@ test "the list has each check's figures, newest first" {
 
 test "a check goes from stage to stage, and then to the closed list" {
   play(() => {
-    scene = ready_for_referees()
+    scene = sent([designer])
     tab = scene.rita.open_tab("/checks")
     expect stages(tab) == ["Needs referees"]
-    request_id = scene.ask("Bo")
+    request_id = scene.ask(designer, "Bo")
     expect stages(tab) == ["Awaiting replies"]
     joined("Bo").send(Server.references.decline(request_id, ""))
     expect stages(tab) == ["All have replied"]
-    scene.rita.send(Server.checks.set_closed(scene.id, true))
+    scene.close()
     expect stages(tab).is_empty()
     tab.click("Closed")
     expect stages(tab) == ["Closed"]
@@ -63,16 +61,16 @@ test "a check goes from stage to stage, and then to the closed list" {
 
 test "the list says whose history was changed, even if that isn't sent and the check is closed" {
   play(() => {
-    scene = ready_for_referees()
+    scene = sent([designer])
     _ = scene.rita.send(Server.checks.open(contact("Zed"), "Cook"))
-    scene.rita.send(Server.checks.send_back(scene.id, ""))
+    scene.send_back()
     tab = scene.rita.open_tab("/checks")
     expect not tab.is_visible("History changed")
 
-    _ = scene.ann.send(Server.history.add(scene.id, job("Birch", "2021-01", "2021-12")))
+    scene.add(job("Birch", "2021-01", "2021-12"))
     tab.reload()
     expect tab.texts(css("tbody :is(a, .badge)")) == ["Zed", "Ann", "History changed"]
-    scene.rita.send(Server.checks.set_closed(scene.id, true))
+    scene.close()
     tab.click("Closed")
     expect tab.texts(css("tbody :is(a, .badge)")) == ["Ann", "History changed"]
   })

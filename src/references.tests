@@ -2,11 +2,12 @@ import test_tabs { BrowserTab, css, open_tab }
 import server/scenarios { TestClient }
 import ../share/ratings { Relationship }
 import ../test/helpers/forms { join_by_form, sign_in_by_form, type_dates }
-import ../test/helpers/samples { giving, reference }
+import ../test/helpers/samples { designer, giving, reference }
+import ../test/helpers/scenes { sent }
 import ../test/helpers/users { invited, joined, signed_in }
 import ./leads { Career, figures, short_career }
 import ./main { play }
-import ./requests { ready_for_referees }
+import ./requests
 
 with scenarios
 
@@ -16,7 +17,7 @@ fn reply_of(referee: TestClient, request_id: Str) -> Reply {
 
 test "a referee revises their reference, but not from a screen that's behind" {
   play(() => {
-    (id, bo) = (ready_for_referees().ask("Bo"), joined("Bo"))
+    (id, bo) = (sent([designer]).ask(designer, "Bo"), joined("Bo"))
     (first, second) = (reference("2020-01", "2020-06", 3), reference("2020-01", "2020-09", 4))
     expect reply_of(bo, id) is :waiting
     _ = bo.send(giving(id, first))
@@ -28,7 +29,7 @@ test "a referee revises their reference, but not from a screen that's behind" {
 
 test "a referee's dates may be outside the position, but not in the future" {
   play(() => {
-    (id, bo) = (ready_for_referees().ask("Bo"), joined("Bo"))
+    (id, bo) = (sent([designer]).ask(designer, "Bo"), joined("Bo"))
     expect bo.send(giving(id, reference("2020-01", "2027-04", 3))) fails e
       and e.message.contains("in the future")
     _ = bo.send(giving(id, reference("2025-01", "2027-03", 3)))
@@ -38,7 +39,7 @@ test "a referee's dates may be outside the position, but not in the future" {
 test "someone who declined can still give a reference, but can't take one back" {
   play(() => {
     (id, bo, given) =
-      (ready_for_referees().ask("Bo"), joined("Bo"), reference("2020-01", "2020-06", 3))
+      (sent([designer]).ask(designer, "Bo"), joined("Bo"), reference("2020-01", "2020-06", 3))
     bo.send(Server.references.decline(id, "Company policy"))
     expect reply_of(bo, id) == :declined("Company policy")
     _ = bo.send(giving(id, given))
@@ -52,21 +53,20 @@ test "someone who declined can still give a reference, but can't take one back" 
 
 test "a recruiter can't withdraw a request that has had a reply" {
   play(() => {
-    scene = ready_for_referees()
-    (answered, declined) = (scene.ask("Bo"), scene.ask("Cy"))
+    scene = sent([designer])
+    (answered, declined) = (scene.ask(designer, "Bo"), scene.ask(designer, "Cy"))
     _ = joined("Bo").send(giving(answered, reference("2020-01", "2020-06", 1)))
     joined("Cy").send(Server.references.decline(declined, ""))
     for id in [answered, declined] {
-      expect scene.rita.send(Server.requests.withdraw(id)) fails e
-        and e.message.contains("has already replied")
+      expect scene.withdraw(id) fails e and e.message.contains("has already replied")
     }
   })
 }
 
 test "nobody else can read or write a referee's reply as if it were theirs" {
   play(() => {
-    scene = ready_for_referees()
-    (id, _) = (scene.ask("Bo"), scene.ask("Cy"))
+    scene = sent([designer])
+    (id, _) = (scene.ask(designer, "Bo"), scene.ask(designer, "Cy"))
     for other in [scene.ann, scene.rita, joined("Cy")] {
       expect reply_of(other, id) fails e and e.kind is :not_found
       expect other.send(giving(id, reference("2020-01", "2020-06", 5))) fails e
@@ -78,8 +78,12 @@ test "nobody else can read or write a referee's reply as if it were theirs" {
 
 test "a request is for its own address in any case, and for no address that's only like it" {
   play(() => {
-    scene = ready_for_referees()
-    (id, _, _) = (scene.ask("bolund"), scene.ask("bo.lund"), scene.ask("bolund+x"))
+    scene = sent([designer])
+    (id, _, _) = (
+      scene.ask(designer, "bolund"),
+      scene.ask(designer, "bo.lund"),
+      scene.ask(designer, "bolund+x"),
+    )
     for other in [joined("bo.lund"), joined("bolund+x"), invited("b.olund").0] {
       expect reply_of(other, id) fails e and e.kind is :not_found
     }
@@ -92,7 +96,7 @@ test "a request is for its own address in any case, and for no address that's on
 
 test "a referee with no account follows their link, joins, and gives a reference" with test_tabs {
   play(() => {
-    tab = open_tab("/references/{ready_for_referees().ask("Bo")}")
+    tab = open_tab("/references/{sent([designer]).ask(designer, "Bo")}")
     join_by_form(tab, "Bo")
     expect tab.is_visible("Rita is asking about their time as Designer at Acme.")
     expect not tab.screen().contains("2020")
@@ -117,7 +121,7 @@ test "a referee with no account follows their link, joins, and gives a reference
 
 test "a referee declines on the page, and is offered the form again" with test_tabs {
   play(() => {
-    id = ready_for_referees().ask("Bo")
+    id = sent([designer]).ask(designer, "Bo")
     tab = joined("Bo").open_tab("/references/{id}")
     tab.click("I'd rather not")
     tab.type("Reason (optional)", "Company policy")
@@ -130,7 +134,7 @@ test "a referee declines on the page, and is offered the form again" with test_t
 
 test "someone who opens a link in the wrong account is told so, and can switch" with test_tabs {
   play(() => {
-    id = ready_for_referees().ask("Bo")
+    id = sent([designer]).ask(designer, "Bo")
     tab = invited("Cy").0.open_tab("/references/{id}")
     expect tab.is_visible("That request has been withdrawn, or is for another account.")
     tab.click("Use another account")
@@ -141,7 +145,7 @@ test "someone who opens a link in the wrong account is told so, and can switch" 
 
 test "a click that misses the dialog doesn't lose a referee's reason" with test_tabs {
   play(() => {
-    id = ready_for_referees().ask("Bo")
+    id = sent([designer]).ask(designer, "Bo")
     tab = joined("Bo").open_tab("/references/{id}")
     tab.click("I'd rather not")
     tab.type("Reason (optional)", "Company policy")

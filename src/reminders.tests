@@ -3,9 +3,10 @@ import test_tabs { BrowserTab, css }
 import time
 import server/scenarios { becomes_true, checkpoint, wait }
 import ../test/helpers/emails { mailed_by, notices_to }
-import ../test/helpers/samples { contact, giving, reference }
+import ../test/helpers/samples { contact, designer, giving, reference }
+import ../test/helpers/scenes { opened, sent }
 import ../test/helpers/users { id_of, joined, signed_in }
-import ./checks { opened }
+import ./checks
 import ./history
 import ./leads { Career, drafted_career }
 import ./main { play }
@@ -13,15 +14,15 @@ import ./overview
 import ./people
 import ./references
 import ./report
-import ./requests { ready_for_referees }
+import ./requests
 
 with scenarios
 
 test "a referee can be reminded once in 24 hours, until they reply" with test_tabs {
   play(() => {
-    (scene, since) = (ready_for_referees(), checkpoint())
-    id = scene.ask("Bo")
-    tab = scene.rita.open_tab("/checks/{scene.id}")
+    (scene, since) = (sent([designer]), checkpoint())
+    id = scene.ask(designer, "Bo")
+    tab = scene.open_report()
     tab.click("Remind Bo")
     expect tab.has_text(css(".replies"), "reminded") and notices_to("Bo", since).size == 2
     tab.close()
@@ -41,9 +42,9 @@ test "a referee can be reminded once in 24 hours, until they reply" with test_ta
 test "a candidate can be reminded, but not twice in a row" with test_tabs {
   play(() => {
     since = checkpoint()
-    (rita, _, id) = opened()
-    rita.open_tab("/checks/{id}").click("Remind Ann")
-    expect rita.send(Server.reminders.to_candidate(id)) fails e
+    scene = opened()
+    scene.open_report().click("Remind Ann")
+    expect scene.rita.send(Server.reminders.to_candidate(scene.id)) fails e
       and e.message.contains("in the last 24 hours")
     expect notices_to("Ann", since).size == 2
   })
@@ -51,11 +52,13 @@ test "a candidate can be reminded, but not twice in a row" with test_tabs {
 
 test "nobody is reminded of a history that they've sent, or of a closed check" {
   play(() => {
-    scene = ready_for_referees()
-    (to_ann, to_bo) =
-      (Server.reminders.to_candidate(scene.id), Server.reminders.to_referee(scene.ask("Bo")))
+    scene = sent([designer])
+    (to_ann, to_bo) = (
+      Server.reminders.to_candidate(scene.id),
+      Server.reminders.to_referee(scene.ask(designer, "Bo")),
+    )
     expect scene.rita.send(to_ann) fails e and e.message == "Ann has already sent their history."
-    scene.rita.send(Server.checks.set_closed(scene.id, true))
+    scene.close()
     for call in [to_ann, to_bo] {
       expect scene.rita.send(call) fails e and e.message.contains("has been closed")
     }

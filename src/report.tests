@@ -1,59 +1,19 @@
-import calls { Seen }
 import test_tabs { BrowserTab, css }
 import server/scenarios
-import ../share/months { dates }
-import ../test/helpers/samples { contact, giving, job, reference }
+import ../test/helpers/samples { contact, designer, giving, job, reference }
+import ../test/helpers/scenes { Scene, drafted, opened, sent, under_way }
 import ../test/helpers/users { invited, joined, signed_in }
-import ./checks { opened }
-import ./history { send_history }
+import ./checks
 import ./inbox
 import ./main { play }
 import ./people
-import ./references
-import ./requests { Scene }
-import ./rows { Job }
 
 with scenarios
-
-// Ann's check, well under way. The figures that the tests expect were worked out from this.
-//
-//   Harbor Bank   Sep 2015 to Aug 2017   24 months   Eli declined, and Flo hasn't replied.
-//   Northwind     Mar 2018 to Jun 2022   52 months   Bo covers 34 and Cy 18, of which they share 12.
-//   Lumen Health  Apr 2022 to Dec 2026   57 months   Di covers 48, which include all of Gus's.
-//
-// The last two positions share 3 months, so she worked 130, and 40 + 48 are covered.
-pub fn under_way() -> Scene {
-  (rita, ann, id) = opened()
-  [harbor, northwind, lumen] = [
-    Job { employer: "Harbor Bank", title: "Junior Designer", dates: dates("2015-09", "2017-08") },
-    Job { employer: "Northwind", title: "Product Designer", dates: dates("2018-03", "2022-06") },
-    Job { employer: "Lumen Health", title: "Design Lead", dates: dates("2022-04", "2026-12") },
-  ].map(job => Entry { id: ann.send(Server.history.add(id, job)), job }) else never
-  send_history(ann, id)
-
-  praise = "She rebuilt our checkout in a quarter, and brought the engineers with her."
-  doubt = "Talented, but her handoffs came late, and we often had to guess."
-  for (entry, name, given) in [
-    (northwind, "Bo", reference("2018-03", "2020-12", 5, relationship: :boss, comment: praise)),
-    (northwind, "Cy", reference("2020-01", "2021-06", 2, comment: doubt)),
-    (lumen, "Di", reference("2023-01", "2027-03", 4, relationship: :boss)),
-    (lumen, "Gus", reference("2024-06", "2027-02", 5)),
-  ] {
-    request_id = rita.send(Server.requests.ask(Seen.of(entry), contact(name)))
-    _ = joined(name).send(giving(request_id, given))
-  }
-
-  scene = Scene { rita, ann, id, entry: harbor }
-  to_eli = scene.ask("Eli")
-  joined("Eli").send(Server.references.decline(to_eli, "The bank doesn't allow it."))
-  _ = scene.ask("Flo")
-  scene
-}
 
 test "a report adds up a whole history" {
   play(() => {
     scene = under_way()
-    report = scene.rita.send(Server.report.get(scene.id))
+    report = scene.report()
     expect (report.coverage.covered, report.coverage.worked) == (88, 130)
     expect (report.covered_by_boss, report.answered, report.asked) == (82, 4, 6)
     expect report.positions.map(it => "{it.coverage.covered}/{it.coverage.worked}")
@@ -86,7 +46,7 @@ fn has_bar(tab: BrowserTab, lane: Str, kind: Str, label: Str, start: Int, size: 
 test "the totals and the timeline match what was worked out by hand" with test_tabs {
   play(() => {
     scene = under_way()
-    tab = scene.rita.open_tab("/checks/{scene.id}")
+    tab = scene.open_report()
     expect tab.texts(css(".stats dd")) == [
       "67%",
       "88 of 130 months, 82 by a boss, 88 independently",
@@ -127,8 +87,8 @@ test "the totals and the timeline match what was worked out by hand" with test_t
 
 test "the timeline's key explains each kind of bar" with test_tabs {
   play(() => {
-    scene = requests.ready_for_referees()
-    tab = scene.rita.open_tab("/checks/{scene.id}")
+    scene = sent([designer])
+    tab = scene.open_report()
     expect tab.texts(css(".legend li")) == [
       "Covered",
       "Covered, but referees disagree",
@@ -145,10 +105,10 @@ test "the timeline's key explains each kind of bar" with test_tabs {
 test "a referee who is out by decades covers nothing, and doesn't stretch the timeline"
     with test_tabs {
   play(() => {
-    scene = requests.ready_for_referees()
-    to_bo = scene.ask("Bo")
+    scene = sent([designer])
+    to_bo = scene.ask(designer, "Bo")
     _ = joined("Bo").send(giving(to_bo, reference("1990-01", "1990-12", 5)))
-    tab = scene.rita.open_tab("/checks/{scene.id}")
+    tab = scene.open_report()
     expect tab.texts(css(".years span")) == ["2019", "2020"]
     expect tab.is_visible("0%") and tab.is_visible("Off the chart: Jan 1990 – Dec 1990")
   })
@@ -156,17 +116,16 @@ test "a referee who is out by decades covers nothing, and doesn't stretch the ti
 
 test "a career of 37 years has a label on every third" with test_tabs {
   play(() => {
-    (rita, ann, id) = opened()
-    _ = ann.send(Server.history.add(id, job("Acme", "1990-06", "2026-02")))
-    years = rita.open_tab("/checks/{id}").texts(css(".years span"))
+    scene = drafted([job("Acme", "1990-06", "2026-02")])
+    years = scene.open_report().texts(css(".years span"))
     expect (years.size, years[0], years[1], years[12]) == (13, "1990", "1993", "2026")
   })
 }
 
 test "a check with no positions says why it has no timeline" with test_tabs {
   play(() => {
-    (rita, _, id) = opened()
-    tab = rita.open_tab("/checks/{id}")
+    scene = opened()
+    tab = scene.open_report()
     expect tab.is_visible("There's no timeline, since Ann hasn't added any positions.")
   })
 }
@@ -174,7 +133,7 @@ test "a check with no positions says why it has no timeline" with test_tabs {
 test "each position lists what to follow up, and what its referees said" with test_tabs {
   play(() => {
     scene = under_way()
-    tab = scene.rita.open_tab("/checks/{scene.id}")
+    tab = scene.open_report()
     expect tab.texts(css(".findings li > *")) == [
       "Nobody can speak for 9 months",
       "Apr 2022 – Dec 2022",
@@ -204,8 +163,8 @@ test "each position lists what to follow up, and what its referees said" with te
 
 test "a recruiter asks and withdraws on the page, and sees an answer arrive" with test_tabs {
   play(() => {
-    scene = requests.ready_for_referees()
-    tab = scene.rita.open_tab("/checks/{scene.id}")
+    scene = sent([designer])
+    tab = scene.open_report()
     for name in ["Bo", "Cy", "Ann"] {
       tab.click("Ask a referee about Acme")
       tab.type("Referee's name", name)
@@ -219,7 +178,7 @@ test "a recruiter asks and withdraws on the page, and sees an answer arrive" wit
     tab.click("Withdraw it")
     expect tab.texts(css(".replies strong")) == ["Bo"]
 
-    request_id = scene.rita.send(Server.report.get(scene.id)).positions[0].referees[0].id
+    request_id = scene.report().positions[0].referees[0].id
     _ = joined("Bo").send(giving(request_id, reference("2020-01", "2020-12", 4)))
     expect scenarios.becomes_true(5s, () => tab.is_visible("100%"))
     expect tab.texts(css(".findings li")) == ["Every month is covered"]
@@ -228,15 +187,15 @@ test "a recruiter asks and withdraws on the page, and sees an answer arrive" wit
 
 test "a recruiter sends a history back, closes the check and deletes it" with test_tabs {
   play(() => {
-    scene = requests.ready_for_referees()
-    _ = scene.ask("Bo")
-    tab = scene.rita.open_tab("/checks/{scene.id}")
+    scene = sent([designer])
+    _ = scene.ask(designer, "Bo")
+    tab = scene.open_report()
     tab.click("More")
     expect not tab.is_visible("Delete check")
     tab.click("Send history back")
     tab.type("What should they correct?", "Add your first job.")
     tab.click("Send back")
-    expect scene.ann.send(Server.history.get(scene.id)).status == :sent_back("Add your first job.")
+    expect scene.history().status == :sent_back("Add your first job.")
     expect not tab.is_visible("Ask a referee about Acme")
 
     tab.click("Close check")
@@ -266,7 +225,7 @@ test "someone with no mouse can find out how long the candidate was between posi
     with test_tabs {
   play(() => {
     scene = under_way()
-    tab = scene.rita.open_tab("/checks/{scene.id}")
+    tab = scene.open_report()
     tip = "Between positions: Sep 2017 – Feb 2018 · 6 months"
     tab.hover(css(".whole .between_positions"))
     scenarios.wait(1s)
@@ -279,7 +238,7 @@ test "someone with no mouse can find out how long the candidate was between posi
 
 test "on every screen, whatever has a tooltip can take the focus" with test_tabs {
   play(() => {
-    Scene { rita, ann, id, .. } = under_way()
+    Scene { rita, ann, id } = under_way()
     bo = signed_in("Bo")
     for (person, path) in [
       (rita, "/checks"),

@@ -1,19 +1,17 @@
 // Runs generated steps on the real server and on a plain model, and compares what the recruiter,
 // the candidate and the referees are then sent. The model uses none of the server's counting.
-import calls { Edit, Seen }
+import calls { Edit }
 import server/scenarios { TestClient }
 import ../share/months { Dates }
 import ../share/ratings { Rating, Relationship }
 import ../test/helpers/samples { contact }
+import ../test/helpers/scenes { Scene, sent }
 import ../test/helpers/users { invited }
-import ./checks { opened }
 import ./corrections { Changed, Correction }
-import ./history { Entry, send_history }
 import ./main { play }
 import ./overview
 import ./references
 import ./reminders
-import ./report
 import ./requests
 import ./rows { Job, Reference }
 import ./suggestions
@@ -64,14 +62,10 @@ data Asked {
   is_reminded: Bool = false,
 }
 
-data Held { id: Text, span: Span }
-
 data World {
-  rita: TestClient,
-  ann: TestClient,
+  checks: List<Scene>,
   referees: List<TestClient>,
-  check_ids: List<Text>,
-  held: List<Held> = [],
+  held: List<Span>,  // by Place
   asked: List<Asked> = [],
   suggested: List<(Place, Person)> = [],
   corrected: List<(Place, Changed)> = [],
@@ -82,28 +76,27 @@ fn job_at(place: Place, span: Span) -> Job {
 }
 
 fn World.new(spans: [Span]) -> World {
-  (rita, ann, id) = opened()
-  check_ids: List<Text> = [id, rita.send(Server.checks.open(contact("Ann"), "Cook"))]
-  held = Place.all.map(place => {
-    span = spans[Int(place)]
-    Held { id: ann.send(Server.history.add(check_ids[place.check], job_at(place, span))), span }
-  })
-
-  for check_id in check_ids { send_history(ann, check_id) }
-  World { rita, ann, referees: Person.all.map(it => invited(it.name).0), check_ids, held }
+  jobs = Place.all.map(place => job_at(place, spans[Int(place)]))
+  first = sent(jobs[..2])
+  checks: List<Scene> = [first, first.another("Cook", jobs[2..])]
+  World { checks, referees: Person.all.map(it => invited(it.name).0), held: spans }
 }
+
+fn World.job(self, place: Place) -> Job { job_at(place, @held[Int(place)]) }
 
 // Returns where the request is in `asked`.
 fn World.ask_once(edit self, place: Place, person: Person, suggests: Bool) -> Int {
   if @asked.find_where(it => it.place == place and it.person == person) is some(at) { return at }
-  entry = Entry { id: @held[Int(place)].id, job: job_at(place, @held[Int(place)].span) }
+  scene = copy @checks[place.check]
   if suggests and not @suggested.has((place, person)) {
-    _ = @ann.send(Server.suggestions.add(entry.id, contact(person.name), :boss))
+    _ = scene.ann.send(
+      Server.suggestions.add(scene.entry(@job(place)).id, contact(person.name), :boss)
+    )
     @suggested.push((place, person))
   }
 
   is_independent = not @suggested.any(it => it.0.check == place.check and it.1 == person)
-  id = @rita.send(Server.requests.ask(Seen.of(entry), contact(person.name)))
+  id = scene.ask(@job(place), person.name)
   @asked.push(Asked { id, place, person, is_independent })
   @asked.size - 1
 }
@@ -111,7 +104,7 @@ fn World.ask_once(edit self, place: Place, person: Person, suggests: Bool) -> In
 fn World.apply(edit self, step: Step) {
   at = @ask_once(step.place, step.person, step.suggests)
   was = copy @asked[at]
-  referee = copy @referees[Int(step.person)]
+  (scene, referee) = (copy @checks[step.place.check], copy @referees[Int(step.person)])
   match step.move {
     :give(said) => {
       change = Edit<Reference?>.of(was.said?.reference(), said.reference())
@@ -125,13 +118,13 @@ fn World.apply(edit self, step: Step) {
     }
     :withdraw => {
       is_waiting = was.said is none and not was.has_declined
-      status = @rita.post_call(Server.requests.withdraw(was.id)).status()
+      status = scene.rita.post_call(Server.requests.withdraw(was.id)).status()
       expect status == if is_waiting { 200 } else { 400 }
       if is_waiting { _ = @asked.remove(at) }
     }
     :remind => {
       is_allowed = was.said is none and not was.is_reminded
-      status = @ann.post_call(Server.reminders.from_candidate(was.id)).status()
+      status = scene.ann.post_call(Server.reminders.from_candidate(was.id)).status()
       expect status == if is_allowed { 200 } else { 400 }
       if is_allowed { @asked[at].is_reminded = true }
     }
@@ -140,17 +133,17 @@ fn World.apply(edit self, step: Step) {
 }
 
 fn World.correct_dates(edit self, place: Place, span: Span) {
-  @rita.send(Server.checks.send_back(@check_ids[place.check], ""))
-  (before, after) = (job_at(place, @held[Int(place)].span), job_at(place, span))
-  _ = @ann.send(Server.history.update(@held[Int(place)].id, Edit.of(before, after)))
-  send_history(@ann, @check_ids[place.check])
-  @held[Int(place)].span = span
+  (scene, before, after) = (copy @checks[place.check], @job(place), job_at(place, span))
+  scene.send_back()
+  scene.change(before, after)
+  scene.send()
+  @held[Int(place)] = span
   if before != after { @corrected.push((place, Changed { before, after })) }
 }
 
 // What's been said about one month of one position.
 fn World.said_about(self, place: Place, month: Int) -> List<Said> {
-  if not @held[Int(place)].span.has(month) { return [] }
+  if not @held[Int(place)].has(month) { return [] }
   @asked.filter(it => it.place == place).filter_map(it => it.said).filter(it => it.span.has(month))
 }
 
@@ -163,7 +156,7 @@ fn World.timeline(self, places: [Place]) -> List<Text> {
         "d"
       } else if ratings.any(given => not given.is_empty()) {
         "c"
-      } else if places.any(place => @held[Int(place)].span.has(month)) {
+      } else if places.any(place => @held[Int(place)].has(month)) {
         "g"
       } else {
         "."
@@ -186,9 +179,9 @@ fn expect_timeline(shown: Coverage, expected: [Text]) {
 }
 
 fn World.compare_check(self, number: Int) {
-  (id, places) = (@check_ids[number], Place.all.filter(it => it.check == number))
+  (scene, places) = (@checks[number], Place.all.filter(it => it.check == number))
   asked = @asked.filter(it => it.place.check == number)
-  found = @rita.send(Server.report.get(id))
+  found = scene.report()
   expect_timeline(found.coverage, @timeline(places))
   expect found.positions.size == places.size
   for place in places {
@@ -204,7 +197,7 @@ fn World.compare_check(self, number: Int) {
   expect found.covered_by_boss == by_boss.count(it => it)
 
   independently = List.filled_by(16, month => asked.any(it => {
-    it.is_independent and @held[Int(it.place)].span.has(month) and it.said?.span.has(month) == true
+    it.is_independent and @held[Int(it.place)].has(month) and it.said?.span.has(month) == true
   }))
 
   expect found.covered_independently == independently.count(it => it)
@@ -213,15 +206,15 @@ fn World.compare_check(self, number: Int) {
   expect found.corrections
     == changes.map(it => Correction { changed: [it], removed: [], added: [], is_sent: true })
 
-  listed = @rita.send(Server.overview.get(false))
-  summary = listed.summaries.first_where(it => it.id == id) else panic("not listed")
+  listed = scene.rita.send(Server.overview.get(false))
+  summary = listed.summaries.first_where(it => it.id == scene.id) else panic("not listed")
   expect (summary.asked, summary.answered) == (asked.size, asked.count(it => it.said is not none))
   expect summary.percent_covered == found.coverage.covered * 100 / found.coverage.worked
   expect summary.disputes == found.positions.sum(it => it.disputes.size)
   expect summary.is_history_changed == not changes.is_empty()
-  expect listed.timelines.get(id) == found.coverage
+  expect listed.timelines.get(scene.id) == found.coverage
 
-  told = @ann.send(Server.history.get(id)).referees
+  told = scene.history().referees
   expect told.map(it => "{it.employer} {it.name} {it.has_answered}").sorted()
     == asked.map(it => "{it.place.name} {it.person.name} {it.said is not none}").sorted()
 

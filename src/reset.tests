@@ -2,13 +2,13 @@ import test_tabs { open_tab }
 import server/scenarios { anonymous, checkpoint }
 import ../test/helpers/emails { mailed_code }
 import ../test/helpers/forms { sign_in_by_form }
+import ../test/helpers/scenes { opened }
 import ./account
-import ./checks { opened }
 import ./main { play }
 
 test "a mailed link replaces a forgotten password, and works once" with scenarios, test_tabs {
   play(() => {
-    (old_session, tab, since) = (opened().1, open_tab("/"), checkpoint())
+    (old_session, tab, since) = (opened().ann, open_tab("/"), checkpoint())
     tab.click("Forgot your password?")
     tab.type("Email", "ann@example.com")
     tab.click("Send a link")

@@ -6,7 +6,8 @@ import server/scenarios { anonymous, becomes_true, checkpoint, kill, start, wait
 import ../share/words { Name }
 import ../test/helpers/emails { mailed_code, news_since, notices_to }
 import ../test/helpers/forms { begin_position, type_dates }
-import ../test/helpers/samples { contact, giving, job, reference }
+import ../test/helpers/samples { contact, designer, giving, job, reference }
+import ../test/helpers/scenes { Scene, opened, sent, under_way }
 import ../test/helpers/users { invited, joined, signed_in, try_joining }
 import ./account
 import ./checks
@@ -16,19 +17,16 @@ import ./holds
 import ./main { play }
 import ./references
 import ./reminders
-import ./report { Report }
-import ./requests { Scene, ready_for_referees }
+import ./requests
 import ./rows { Reference }
 import ./suggestions
 
 with scenarios
 
-fn report_on(scene: Scene) -> Report { scene.rita.send(Server.report.get(scene.id)) }
-
 test "referees who answer at the same moment are all heard, and their months count once" {
   play(() => {
-    scene = ready_for_referees()
-    referees = ["Bo", "Cy", "Di"].map(name => (scene.ask(name), joined(name)))
+    scene = sent([designer])
+    referees = ["Bo", "Cy", "Di"].map(name => (scene.ask(designer, name), joined(name)))
     given = [
       reference("2019-01", "2020-04", 4), reference("2020-03", "2020-07", 4),
       reference("2020-03", "2020-07", 4),
@@ -37,15 +35,15 @@ test "referees who answer at the same moment are all heard, and their months cou
       tasks.map_index(3, i => referees[i].1.post_call(giving(referees[i].0, given[i])))
     })
 
-    expect (report_on(scene).answered, report_on(scene).coverage.covered) == (3, 7)
+    expect (scene.report().answered, scene.report().coverage.covered) == (3, 7)
   })
 }
 
 test "if a referee answers as the recruiter withdraws or closes, they're told the truth" {
   is_closing = each(false, true)
   play(() => {
-    scene = ready_for_referees()
-    (id, bo) = (scene.ask("Bo"), joined("Bo"))
+    scene = sent([designer])
+    (id, bo) = (scene.ask(designer, "Bo"), joined("Bo"))
     stopping = if is_closing {
       Server.checks.set_closed(scene.id, true)
     } else {
@@ -60,15 +58,15 @@ test "if a referee answers as the recruiter withdraws or closes, they're told th
       scene.rita.post_call(stopping).status()
     }))
 
-    expect (statuses[0] == 200) == (report_on(scene).answered == 1)
+    expect (statuses[0] == 200) == (scene.report().answered == 1)
     expect (statuses[1] == 200) == (is_closing or statuses[0] != 200)
   })
 }
 
 test "someone who joins as their request is withdrawn has an account just if they're told so" {
   play(() => {
-    scene = ready_for_referees()
-    (id, since, email) = (scene.ask("Bo"), checkpoint(), contact("Bo").email)
+    scene = sent([designer])
+    (id, since, email) = (scene.ask(designer, "Bo"), checkpoint(), contact("Bo").email)
     anonymous().send(Server.account.join("Bo", email, "a-password", none))
     joining = Server.account.join("Bo", email, "a-password", mailed_code("Bo", since))
     statuses = simulate(only: [], () => tasks.map_index(2, i => {
@@ -84,31 +82,32 @@ test "someone who joins as their request is withdrawn has an account just if the
 
 test "a referee who is asked from two tabs at once is asked once" {
   play(() => {
-    scene = ready_for_referees()
-    asking = Server.requests.ask(Seen.of(scene.entry), contact("Bo"))
+    scene = sent([designer])
+    asking = Server.requests.ask(Seen.of(scene.entry(designer)), contact("Bo"))
     statuses =
       simulate(only: [], () => tasks.map_index(2, _ => scene.rita.post_call(asking).status()))
-    expect statuses.sorted() == [200, 400] and report_on(scene).asked == 1
+    expect statuses.sorted() == [200, 400] and scene.report().asked == 1
   })
 }
 
 test "if a suggestion is asked as it's removed or put on hold, both people are told the truth" {
   is_ticking = each(false, true)
   play(() => {
-    scene = ready_for_referees()
-    id = scene.ann.send(Server.suggestions.add(scene.entry.id, contact("Bo"), :boss))
+    scene = sent([designer])
+    entry = scene.entry(designer)
+    id = scene.ann.send(Server.suggestions.add(entry.id, contact("Bo"), :boss))
     stopping = if is_ticking {
-      Server.holds.set_ticked(scene.entry.id, true)
+      Server.holds.set_ticked(entry.id, true)
     } else {
       Server.suggestions.remove(id)
     }
 
     statuses = simulate(only: [], () => tasks.map_index(2, i => {
       if i == 1 { return scene.ann.post_call(stopping).status() }
-      scene.rita.post_call(Server.requests.ask_suggested(Seen.of(scene.entry), id)).status()
+      scene.rita.post_call(Server.requests.ask_suggested(Seen.of(entry), id)).status()
     }))
 
-    found = report_on(scene)
+    found = scene.report()
     is_asked = found.asked == 1
     expect (statuses[0], statuses[1]) == match (is_ticking, is_asked) {
       (true, true) => (200, 200)
@@ -117,17 +116,18 @@ test "if a suggestion is asked as it's removed or put on hold, both people are t
       (false, false) => (404, 200)
     }
 
-    expect found.leads[scene.entry.id].is_on_hold == is_ticking
-    expect found.leads[scene.entry.id].suggestions.is_empty() == not (is_ticking or is_asked)
+    expect found.leads[entry.id].is_on_hold == is_ticking
+    expect found.leads[entry.id].suggestions.is_empty() == not (is_ticking or is_asked)
     expect found.positions[0].referees.all(it => it.origin == :suggested)
   })
 }
 
 test "suggestions that are made at once have each person once, and cause one email" {
   play(() => {
-    (scene, since) = (ready_for_referees(), checkpoint())
-    adding =
-      ["Bo", "BO", "Cy"].map(it => Server.suggestions.add(scene.entry.id, contact(it), :boss))
+    (scene, since) = (sent([designer]), checkpoint())
+    adding = ["Bo", "BO", "Cy"].map(
+      it => Server.suggestions.add(scene.entry(designer).id, contact(it), :boss)
+    )
     statuses =
       simulate(only: [], () => tasks.map_index(3, i => scene.ann.post_call(adding[i]).status()))
     expect statuses.sorted() == [200, 200, 400] and news_since(since) == 1
@@ -136,8 +136,8 @@ test "suggestions that are made at once have each person once, and cause one ema
 
 test "a candidate who reminds from two tabs, just as the recruiter does, is heard once" {
   play(() => {
-    scene = ready_for_referees()
-    id = scene.ask("Bo")
+    scene = sent([designer])
+    id = scene.ask(designer, "Bo")
     wait(20s)
     since = checkpoint()
     statuses = simulate(only: [], () => tasks.map_index(3, i => {
@@ -149,7 +149,7 @@ test "a candidate who reminds from two tabs, just as the recruiter does, is hear
     }))
 
     expect statuses[..2].sorted() == [200, 400] and statuses[2] == 200
-    bo = copy report_on(scene).positions[0].referees[0]
+    bo = copy scene.report().positions[0].referees[0]
     expect bo.reminded_at is not none and bo.candidate_reminded_at is not none
     expect notices_to("Bo", since).size == 2
   })
@@ -157,18 +157,19 @@ test "a candidate who reminds from two tabs, just as the recruiter does, is hear
 
 test "a history that's sent back twice at once, as it's being edited, is kept once and as it was sent" {
   play(() => {
-    scene = ready_for_referees()
-    (before, after) = (scene.entry.job, job("Acme", "2020-01", "2020-03"))
+    scene = sent([designer])
+    (before, after) = (designer, job("Acme", "2020-01", "2020-03"))
+    correcting = Server.history.update(scene.entry(before).id, Edit.of(before, after))
     statuses = simulate(only: [], () => tasks.map_index(3, i => {
       if i < 2 {
         return scene.rita.post_call(Server.checks.send_back(scene.id, "")).status()
       }
 
-      scene.ann.post_call(Server.history.update(scene.entry.id, Edit.of(before, after))).status()
+      scene.ann.post_call(correcting).status()
     }))
 
     expect statuses[..2].sorted() == [200, 400] and scenarios.stored_rows("sendings").size == 1
-    listed = report_on(scene).corrections.flat_map(it => it.changed)
+    listed = scene.report().corrections.flat_map(it => it.changed)
     expected: List<Changed> = if statuses[2] == 200 { [Changed { before, after }] } else { [] }
     expect listed == expected
   })
@@ -177,54 +178,54 @@ test "a history that's sent back twice at once, as it's being edited, is kept on
 test "a reference is saved and the recruiter told, even if the server crashes or its disk fails" {
   set_time_limit(5m)
   play(() => {
-    scene = ready_for_referees()
-    answering = giving(scene.ask("Bo"), reference("2020-01", "2020-06", 4))
+    scene = sent([designer])
+    answering = giving(scene.ask(designer, "Bo"), reference("2020-01", "2020-06", 4))
     same_call = joined("Bo").with_header("idempotency-key", "bo-answers")
     wait(20s)
     since = checkpoint()
     _ = simulate(() => same_call.post_call(answering))
     _ = same_call.send(answering)
-    expect report_on(scene).coverage.covered == 6
+    expect scene.report().coverage.covered == 6
     expect notices_to("Rita", since).any(text => text.starts_with("Bo has replied about Ann."))
   })
 }
 
 test "a report is the same after a restart" {
   play(() => {
-    scene = report.under_way()
-    before = report_on(scene)
+    scene = under_way()
+    before = scene.report()
     kill()
     start([])
-    expect report_on(scene) == before
+    expect scene.report() == before
   })
 }
 
 test "a position is added once, whatever the network does" with test_tabs {
   play(() => {
-    (_, ann, id) = checks.opened()
-    tab = ann.open_tab("/history/{id}")
+    scene = opened()
+    tab = scene.open_history()
     begin_position(tab, "Acme", "January 2020", "June 2020")
     tab.set_network(each(:lost_request(1), :lost_reply(1), :repeat(5s)))
     tab.click("Save")
     wait(45s)
-    expect ann.send(Server.history.get(id)).entries.size == 1 and not tab.is_visible("Save")
+    expect scene.history().entries.size == 1 and not tab.is_visible("Save")
   })
 }
 
 test "a referee whose answer is overtaken by the check's closing is told that it wasn't saved"
     with test_tabs {
   play(() => {
-    scene = ready_for_referees()
-    to_bo = scene.ask("Bo")
+    scene = sent([designer])
+    to_bo = scene.ask(designer, "Bo")
     tab = joined("Bo").open_tab("/references/{to_bo}")
     type_dates(tab, "January 2020", "June 2020")
     tab.click("Colleague")
     tab.click("3 Adequate")
     tab.set_network(:late_request(2s))
     tab.click("Send reference")
-    scene.rita.send(Server.checks.set_closed(scene.id, true))
+    scene.close()
     expect becomes_true(10s, () => tab.has_text(css("body"), "so nothing in it can change"))
-    expect report_on(scene).answered == 0
+    expect scene.report().answered == 0
   })
 }
 
@@ -233,7 +234,7 @@ const raw_reference = `{"id":"ID","change":{"was":null,"now":{"relationship":"bo
 
 test "the server refuses dates and ratings that the page wouldn't send" {
   play(() => {
-    (id, bo) = (ready_for_referees().ask("Bo"), joined("Bo"))
+    (id, bo) = (sent([designer]).ask(designer, "Bo"), joined("Bo"))
     for (end_month, rating, answer) in [
       (5, 3, "The last month can't be before the first."),
       (13, 3, "Choose a month."),
@@ -257,7 +258,7 @@ fn renaming(name: Name) -> calls.ExportCall<Name> { Server.account.rename(Edit.o
 test "someone who keeps saving their name is stopped for a day, and nobody else is" {
   set_time_limit(5m)
   play(() => {
-    (id, mal) = (ready_for_referees().ask("Bo"), invited("Mal").0)
+    (id, mal) = (sent([designer]).ask(designer, "Bo"), invited("Mal").0)
     for _ in 0..2_000 { _ = mal.send(renaming("Mal")) }
     expect mal.post_call(renaming("Mal")).status() == 429
     _ = joined("Bo").send(giving(id, reference("2020-01", "2020-06", 4)))
@@ -273,11 +274,12 @@ test "whatever someone's part, all of their changes come to 2,000 a day" {
   set_time_limit(5m)
   part = each(Part.candidate, :referee, :recruiter)
   play(() => {
-    scene = ready_for_referees()
-    Scene { rita, ann, id, entry } = scene
-    (request_id, bo, given) = (scene.ask("Bo"), joined("Bo"), reference("2020-01", "2020-06", 4))
+    scene = sent([designer])
+    (Scene { rita, ann, id }, entry) = (scene, scene.entry(designer))
+    (request_id, bo, given) =
+      (scene.ask(designer, "Bo"), joined("Bo"), reference("2020-01", "2020-06", 4))
     _ = bo.send(giving(request_id, given))
-    rita.send(Server.checks.send_back(id, ""))
+    scene.send_back()
     wait(25h)
 
     correcting = Server.history.update(entry.id, Edit.of(entry.job, entry.job))
@@ -314,20 +316,18 @@ test "one address can't get around that by making accounts" {
 test "in a day, a recruiter can ask and remind every referee of three of the largest checks" {
   set_time_limit(5m)
   play(() => {
-    (rita, ann, _) = checks.opened()
+    first = opened()
+    rita = first.rita
     for _ in 0..3 {
-      id = rita.send(Server.checks.open(contact("Ann"), "Cook"))
-      adding = Server.history.add(id, job("Acme", "1950-01", "2027-03"))
-      for _ in 0..30 { _ = ann.send(adding) }
-      history.send_history(ann, id)
-      for entry in ann.send(Server.history.get(id)).entries {
+      scene = first.another("Cook", List.filled(30, job("Acme", "1950-01", "2027-03")))
+      for entry in scene.history().entries {
         for number in 0..10 {
           request_id = rita.send(Server.requests.ask(Seen.of(entry), contact("Referee{number}")))
           rita.send(Server.reminders.to_referee(request_id))
         }
       }
 
-      expect rita.send(Server.report.get(id)).asked == 300
+      expect scene.report().asked == 300
     }
   })
 }

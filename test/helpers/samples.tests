@@ -3,7 +3,7 @@ import calls { Edit }
 import email { Email }
 import ../../share/months { dates }
 import ../../share/ratings { Rating, Relationship }
-import ../../share/words { Comment, Contact, Employer, Name }
+import ../../share/words { Comment, Contact, Employer, JobTitle, Name }
 import ../../src/references
 import ../../src/rows { Job, Reference }
 
@@ -12,9 +12,15 @@ pub fn contact(name: Name) -> Contact {
   Contact { name, email: Email.read("{name}@example.com") else panic("not an address") }
 }
 
-pub fn job(employer: Employer, start: Str, end: Str) -> Job {
-  Job { employer, title: "Designer", dates: dates(start, end) }
+pub fn job(employer: Employer, start: Str, end: Str, title: JobTitle = "Designer") -> Job {
+  Job { employer, title, dates: dates(start, end) }
 }
+
+// For a test that needs only one position.
+pub const designer = job("Acme", "2020-01", "2020-12")
+
+// The position in `scenes.under_way` that nobody covers.
+pub const harbor = job("Harbor Bank", "2015-09", "2017-08", title: "Junior Designer")
 
 pub fn reference(
   start: Str,

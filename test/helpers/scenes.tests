@@ -1,0 +1,120 @@
+// How every test sets up a check and plays it. Begin with `opened`, `drafted` or `sent`, inside
+// `play`, and go on with the Scene's methods. Write out a `Server.…` call only to send it as
+// someone else, from a screen that's behind or in a race, or to read its raw reply.
+import calls { Edit, Seen }
+import test_tabs { BrowserTab }
+import server/scenarios { TestClient }
+import ../../share/words { Comment, JobTitle }
+import ../../src/checks
+import ../../src/history { Entry, History }
+import ../../src/references
+import ../../src/report { Report }
+import ../../src/requests
+import ../../src/rows { Job }
+import ./samples { contact, giving, harbor, job, reference }
+import ./users { invited, joined }
+
+// Rita's check on Ann.
+pub data Scene { rita: TestClient, ann: TestClient, id: Text }
+
+// ## Where to begin
+
+// Ann has joined, and has entered nothing.
+pub fn opened() -> Scene {
+  (rita, _) = invited("Rita", :recruiter)
+  id = rita.send(Server.checks.open(contact("Ann"), "Head of Design"))
+  Scene { rita, ann: joined("Ann"), id }
+}
+
+// She has entered these positions, and hasn't sent them.
+pub fn drafted(jobs: [Job]) -> Scene {
+  scene = opened()
+  for job in jobs { scene.add(job) }
+  scene
+}
+
+// She has sent them, and nobody has been asked.
+pub fn sent(jobs: [Job]) -> Scene {
+  scene = drafted(jobs)
+  scene.send()
+  scene
+}
+
+// Rita opens a second check on Ann, who sends these positions.
+pub fn Scene.another(self, vacancy: JobTitle, jobs: [Job]) -> Scene {
+  other = Scene { ..self, id: @rita.send(Server.checks.open(contact("Ann"), vacancy)) }
+  for job in jobs { other.add(job) }
+  other.send()
+  other
+}
+
+// The figures that the tests expect of this one were worked out by hand.
+//
+//   Harbor Bank   Sep 2015 to Aug 2017   24 months   Eli declined, and Flo hasn't replied.
+//   Northwind     Mar 2018 to Jun 2022   52 months   Bo covers 34 and Cy 18, of which they share 12.
+//   Lumen Health  Apr 2022 to Dec 2026   57 months   Di covers 48, which include all of Gus's.
+//
+// The last two positions share 3 months, so she worked 130, and 40 + 48 are covered.
+pub fn under_way() -> Scene {
+  northwind = job("Northwind", "2018-03", "2022-06", title: "Product Designer")
+  lumen = job("Lumen Health", "2022-04", "2026-12", title: "Design Lead")
+  scene = sent([harbor, northwind, lumen])
+
+  praise = "She rebuilt our checkout in a quarter, and brought the engineers with her."
+  doubt = "Talented, but her handoffs came late, and we often had to guess."
+  for (held, name, given) in [
+    (northwind, "Bo", reference("2018-03", "2020-12", 5, relationship: :boss, comment: praise)),
+    (northwind, "Cy", reference("2020-01", "2021-06", 2, comment: doubt)),
+    (lumen, "Di", reference("2023-01", "2027-03", 4, relationship: :boss)),
+    (lumen, "Gus", reference("2024-06", "2027-02", 5)),
+  ] {
+    request_id = scene.ask(held, name)
+    _ = joined(name).send(giving(request_id, given))
+  }
+
+  to_eli = scene.ask(harbor, "Eli")
+  joined("Eli").send(Server.references.decline(to_eli, "The bank doesn't allow it."))
+  _ = scene.ask(harbor, "Flo")
+  scene
+}
+
+// ## What Ann does
+// Here and below, a position is named by its job, as that now stands in the history.
+
+pub fn Scene.add(self, job: Job) { _ = @ann.send(Server.history.add(@id, job)) }
+
+pub fn Scene.change(self, was: Job, now: Job) {
+  _ = @ann.send(Server.history.update(@entry(was).id, Edit.of(was, now)))
+}
+
+pub fn Scene.remove(self, job: Job) { @ann.send(Server.history.remove(Seen.of(@entry(job)))) }
+
+pub fn Scene.send(self) {
+  @ann.send(Server.history.send(@id, Seen.of(@history().entries)))
+}
+
+// ## What Rita does
+
+// She types them in. Returns the request's id.
+pub fn Scene.ask(self, job: Job, name: Str) -> Text {
+  @rita.send(Server.requests.ask(Seen.of(@entry(job)), contact(name)))
+}
+
+pub fn Scene.withdraw(self, request_id: Str) { @rita.send(Server.requests.withdraw(request_id)) }
+pub fn Scene.send_back(self, note: Comment = "") { @rita.send(Server.checks.send_back(@id, note)) }
+pub fn Scene.close(self) { @rita.send(Server.checks.set_closed(@id, true)) }
+pub fn Scene.reopen(self) { @rita.send(Server.checks.set_closed(@id, false)) }
+pub fn Scene.delete(self) { @rita.send(Server.checks.delete(@id)) }
+
+// ## What they're sent
+
+pub fn Scene.history(self) -> History { @ann.send(Server.history.get(@id)) }
+pub fn Scene.report(self) -> Report { @rita.send(Server.report.get(@id)) }
+pub fn Scene.open_history(self) -> BrowserTab { @ann.open_tab("/history/{@id}") }
+pub fn Scene.open_report(self) -> BrowserTab { @rita.open_tab("/checks/{@id}") }
+
+// This never fails, so that a test can't take its failure for the refusal that it expects.
+pub fn Scene.entry(self, job: Job) -> Entry {
+  own = @history() catch refusal { panic("Ann can't read her history: {refusal.message}") }
+  own.entries.first_where(it => it.job == job) else panic("not in the history")
+}
