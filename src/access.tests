@@ -58,10 +58,9 @@ fn set_up_check(name: Str) -> Customer {
   for (asker, asked) in [(copy recruiter, copy candidate), (copy colleague, copy recruiter)] {
     scene = begin_check(name, asker, asked)
     scene.send()
-    position_id = scene.entry(job_in(name)).id
-    asker.send(Server.names.ask(position_id))
-    asked.send(Server.names.have_nobody_else(position_id))
-    asked.send(Server.reminders.from_candidate(scene.ask(job_in(name), "silent-{name}")))
+    scene.ask_for_names(job_in(name))
+    scene.have_nobody_else(job_in(name))
+    scene.remind_as_ann(scene.ask(job_in(name), "silent-{name}"))
   }
 
   Customer {
@@ -98,16 +97,13 @@ fn use_each_route(name: Str, recruiter: TestClient, candidate: TestClient, refer
   _ = referee.send(giving(request_id, reference("2020-01", "2020-06", 2, comment: "{name} said")))
   _ = referee.send(Server.references.get(request_id))
   _ = asking.ask(held, "silent-{name}")
-  suggested = ["removed", "asked", "kept"].map(it => {
-    candidate.send(Server.suggestions.add(asking.entry(held).id, contact("{it}-{name}"), :boss))
-  })
-
-  candidate.send(Server.suggestions.remove(suggested[0]))
-  _ = recruiter.send(Server.requests.ask_suggested(Seen.of(asking.entry(held)), suggested[1]))
+  suggested = ["removed", "asked", "kept"].map(it => asking.suggest(held, "{it}-{name}"))
+  asking.unsuggest(suggested[0])
+  _ = asking.ask_suggested(held, suggested[1])
 
   writing = begin_check(name, recruiter, candidate)
   writing.add(held)
-  candidate.send(Server.holds.set_ticked(writing.entry(held).id, true))
+  writing.tick(held)
   writing.change(held, held)
   writing.remove(held)
 
@@ -232,10 +228,10 @@ test "nobody else can tell that there's a suggestion, a hold or asking for names
   two_worlds.run(play, worlds => {
     (scene, (cy, _)) = (sent([designer]), invited("Cy", :admin))
     (to_bo, bo, position_id) = (scene.ask(designer, "Bo"), joined("Bo"), scene.entry(designer).id)
-    suggestion_id = suggest(scene, "Di")
+    suggestion_id = scene.suggest(designer, "Di")
     _ = worlds.secretly(owner: scene.rita, outsiders: [copy bo, copy cy], () => {
-      _ = suggest(scene, "Cy")
-      scene.rita.send(Server.names.ask(position_id))
+      _ = scene.suggest(designer, "Cy")
+      scene.ask_for_names(designer)
       scene.ann.post_call(Server.holds.set_ticked(position_id, true))
     })
 
@@ -247,7 +243,7 @@ test "a stranger can't tell whether a check exists, not even an admin who has it
   set_time_limit(10m)
   two_worlds.run(play, worlds => {
     (scene, mal, admin) = (sent([designer]), invited("Mal").0, signed_in("admin"))
-    (request_id, suggestion_id) = (scene.ask(designer, "Bo"), suggest(scene, "Cy"))
+    (request_id, suggestion_id) = (scene.ask(designer, "Bo"), scene.suggest(designer, "Cy"))
     position_id = scene.entry(designer).id
     scene.close()
     _ = worlds.secretly(
@@ -275,16 +271,12 @@ test "only an admin can tell what a member's email address is" {
   })
 }
 
-fn suggest(scene: Scene, name: Str) -> Text {
-  scene.ann.send(Server.suggestions.add(scene.entry(designer).id, contact(name), :boss))
-}
-
 // The recruiter asks for names and sends the history back, so that the candidate's writes can get
 // through.
 fn try_writes(scene: Scene, outsiders: [TestClient], request_ids: [Text]) {
   entry = scene.history().entries[0]
-  suggestion_id = scene.ann.send(Server.suggestions.add(entry.id, contact("Yan"), :boss))
-  scene.rita.send(Server.names.ask(entry.id))
+  suggestion_id = scene.suggest(entry.job, "Yan")
+  scene.ask_for_names(entry.job)
   scene.send_back()
   send_writes(outsiders, scene.id, entry.id, request_ids, suggestion_id)
 }

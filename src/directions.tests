@@ -5,16 +5,12 @@ import test_tabs { BrowserTab, css }
 import server/scenarios { checkpoint, wait }
 import ../share/words { Contact, keeps_its_order }
 import ../test/helpers/emails { is_about_account }
-import ../test/helpers/samples { contact, giving, job, reference }
-import ../test/helpers/scenes { Scene }
+import ../test/helpers/samples { analyst, chef, contact, cook, giving, job, reference }
+import ../test/helpers/scenes { Scene, drafted }
 import ../test/helpers/users { invited, joined, signed_in }
 import ./account
 import ./checks
-import ./history
-import ./holds
-import ./leads
 import ./main { play }
-import ./names
 import ./reminders
 import ./requests
 import ./rows { Job }
@@ -85,7 +81,7 @@ test "no name, employer or title turns the words around it, wherever it's shown"
     held = job(typed, "2018-01", "2020-12", title: typed)
     scene.add(held)
     entry = scene.entry(held)
-    read_refusal(() => rita.send(Server.names.ask(entry.id)))
+    read_refusal(() => scene.ask_for_names(held))
     own.reload()
     for button in [labeled("Remove"), labeled("Suggest"), css(".row > .primary")] {
       read_dialog(own, button)
@@ -99,13 +95,13 @@ test "no name, employer or title turns the words around it, wherever it's shown"
     read_dialog(report, labeled("Ask a referee"))
     read_toast(report, labeled("Ask for names"), "We're emailing")
     read_afresh([own])
-    ann.send(Server.names.have_nobody_else(entry.id))
+    scene.have_nobody_else(held)
     read_afresh([report, own])
     suggestion = ann.send(Server.suggestions.add(entry.id, to_di, :boss))
     _ = ann.send(Server.suggestions.add(entry.id, to_eli, :boss))
     [bo_id, cy_id, di_id] =
       [to_bo, to_cy, to_di].map(it => rita.send(Server.requests.ask(Seen.of(entry), it))) else never
-    read_refusal(() => ann.send(Server.suggestions.remove(suggestion)))
+    read_refusal(() => scene.unsuggest(suggestion))
 
     // Two of them disagree, and Bo's dates don't fit. Di is reminded.
     bo = joined("Bo")
@@ -122,8 +118,8 @@ test "no name, employer or title turns the words around it, wherever it's shown"
     read_toast(report, labeled("Remind"), "We're emailing")
     read_toast(own, labeled("Remind"), "You've reminded")
     for request_id in [bo_id, di_id] {
-      read_refusal(() => rita.send(Server.reminders.to_referee(request_id)))
-      read_refusal(() => ann.send(Server.reminders.from_candidate(request_id)))
+      read_refusal(() => scene.remind_as_rita(request_id))
+      read_refusal(() => scene.remind_as_ann(request_id))
     }
 
     read_refusal(() => scene.withdraw(bo_id))
@@ -136,9 +132,9 @@ test "no name, employer or title turns the words around it, wherever it's shown"
     read_dialog(own, labeled("Edit"))
     scene.change(held, job(typed, "2018-02", "2020-12", title: typed))
     scene.add(held)
-    ann.send(Server.holds.set_ticked(scene.entry(held).id, true))
-    read_refusal(() => rita.send(Server.reminders.to_referee(di_id)))
-    read_refusal(() => ann.send(Server.reminders.from_candidate(di_id)))
+    scene.tick(held)
+    read_refusal(() => scene.remind_as_rita(di_id))
+    read_refusal(() => scene.remind_as_ann(di_id))
     read_afresh([report, own, rita.open_tab("/checks")])
     for mail in since.outgoing_calls("MAIL") {
       if not is_about_account(mail.body) { check(mail.header("subject") + "\n" + mail.body) }
@@ -157,12 +153,11 @@ test "no name, employer or title turns the words around it, wherever it's shown"
 // The sentence is Stet's, and site/catalogs/en.json puts the isolate in it.
 test "an employer that changed during an edit doesn't turn the message that quotes it" {
   play(() => {
-    career = leads.drafted_career()
-    (tab, cook) = (career.ann.open_tab("/history/{career.id}"), career.cook)
+    scene = drafted([analyst, cook, chef])
+    tab = scene.open_history()
     tab.click("Edit Cook at Cedar")
     tab.type("Employer", "Birch")
-    elsewhere = Job { ..cook.job, employer: "Ж\u{202E}" }
-    _ = career.ann.send(Server.history.update(cook.id, Edit.of(cook.job, elsewhere)))
+    scene.change(cook, Job { ..cook, employer: "Ж\u{202E}" })
     tab.click("Save")
     check(tab.texts(css(".field-error"))[0])
   })

@@ -1,123 +1,109 @@
-import calls { Edit, Seen }
 import test_tabs { css }
 import server/scenarios { becomes_true, checkpoint, wait }
 import ../test/helpers/emails { notices_to }
-import ../test/helpers/samples { contact, giving, job, reference }
-import ../test/helpers/scenes { Scene, opened }
+import ../test/helpers/samples { analyst, chef, contact, cook, giving, job, reference }
+import ../test/helpers/scenes { Scene, opened, referenced, sent }
 import ../test/helpers/users { joined, signed_in }
-import ./checks
-import ./history { Entry }
 import ./inbox
-import ./leads { Career, figures, referenced_career, sent_career }
+import ./leads { figures }
 import ./main { play }
 import ./overview
 import ./references
-import ./reminders
 import ./report { Report }
-import ./requests
 
 with scenarios
 
 const not_cedar = "Ann has asked you not to contact anyone at Cedar yet."
 
 // The title of each position that's on hold, latest first.
-fn on_hold(career: Career) -> List<Text> {
-  career.history().entries.filter(it => career.leads(it).is_on_hold).map(it => Text(it.job.title))
+fn on_hold(scene: Scene) -> List<Text> {
+  scene.history().entries.filter(it => scene.leads(it.job).is_on_hold).map(it => Text(it.job.title))
 }
 
 test "a tick holds its employer's positions and those suggested for them, and changes no figure" {
   play(() => {
-    (career, since) = (referenced_career(), checkpoint())
-    Career { acme, cook, chef, .. } = career
-    (eli, before) = (career.suggest(cook, "Eli"), career.report())
-    career.tick(chef)
-    expect on_hold(career) == ["Chef", "Cook"] and not career.leads(cook).is_ticked
-    expect figures(career.report()) == (30, 72, 24, 12)
-    expect before == Report { ..career.report(), leads: before.leads }
+    (scene, since) = (referenced(), checkpoint())
+    (eli, before) = (scene.suggest(cook, "Eli"), scene.report())
+    scene.tick(chef)
+    expect on_hold(scene) == ["Chef", "Cook"] and not scene.leads(cook).is_ticked
+    expect figures(scene.report()) == (30, 72, 24, 12)
+    expect before == Report { ..scene.report(), leads: before.leads }
 
-    expect career.ask_suggested(cook, eli) fails e and e.message == not_cedar
-    expect career.ask(acme, "ELI") fails e and e.message == not_cedar
-    expect career.ask(chef, "Fay") fails e and e.message == not_cedar.replace("Cedar", "CEDAR")
+    expect scene.ask_suggested(cook, eli) fails e and e.message == not_cedar
+    expect scene.ask(analyst, "ELI") fails e and e.message == not_cedar
+    expect scene.ask(chef, "Fay") fails e and e.message == not_cedar.replace("Cedar", "CEDAR")
     expect notices_to("Eli", since).is_empty() and notices_to("Fay", since).is_empty()
-    _ = career.ask(acme, "Fay")
+    _ = scene.ask(analyst, "Fay")
 
-    career.untick(chef)
-    _ = career.ask_suggested(cook, eli)
-    expect on_hold(career).is_empty() and notices_to("Eli", since).size == 1
+    scene.untick(chef)
+    _ = scene.ask_suggested(cook, eli)
+    expect on_hold(scene).is_empty() and notices_to("Eli", since).size == 1
   })
 }
 
 test "an earlier request can be answered or withdrawn, but its referee can't be reminded" {
   play(() => {
-    career = referenced_career()
-    Career { rita, acme, cook, .. } = career
-    (to_gus, to_eli, gus) = (career.ask(cook, "Gus"), career.ask(acme, "Eli"), joined("Gus"))
+    scene = referenced()
+    (to_gus, to_eli, gus) = (scene.ask(cook, "Gus"), scene.ask(analyst, "Eli"), joined("Gus"))
     shown = (gus.send(Server.references.get(to_gus)), gus.send(Server.inbox.list()))
-    career.tick(cook)
-    _ = career.suggest(cook, "Eli")
+    scene.tick(cook)
+    _ = scene.suggest(cook, "Eli")
     for id in [to_gus, to_eli] {
-      expect rita.send(Server.reminders.to_referee(id)) fails e and e.message == not_cedar
+      expect scene.remind_as_rita(id) fails e and e.message == not_cedar
     }
 
     expect (gus.send(Server.references.get(to_gus)), gus.send(Server.inbox.list())) == shown
     _ = gus.send(giving(to_gus, reference("2021-01", "2021-12", 3)))
-    rita.send(Server.requests.withdraw(to_eli))
-    expect figures(career.report()) == (42, 72, 24, 24)
+    scene.withdraw(to_eli)
+    expect figures(scene.report()) == (42, 72, 24, 24)
   })
 }
 
 test "only the candidate lifts a hold, and nobody can tick or untick in a closed check" {
   play(() => {
-    career = sent_career()
-    _ = career.ask(career.cook, "Gus")
-    career.tick(career.cook)
-    for other in [career.rita, signed_in("admin"), joined("Gus")] {
-      expect other.send(Server.holds.set_ticked(career.cook.id, false)) fails e
+    scene = sent([analyst, cook, chef])
+    _ = scene.ask(cook, "Gus")
+    scene.tick(cook)
+    for other in [scene.rita, signed_in("admin"), joined("Gus")] {
+      expect other.send(Server.holds.set_ticked(scene.entry(cook).id, false)) fails e
         and e.kind is :not_found
     }
 
-    career.send_back()
-    career.close()
-    expect career.tick(career.acme) fails e and e.message.contains("has been closed")
-    expect career.untick(career.cook) fails e and e.message.contains("has been closed")
-    career.rita.send(Server.checks.set_closed(career.id, false))
+    scene.send_back()
+    scene.close()
+    expect scene.tick(analyst) fails e and e.message.contains("has been closed")
+    expect scene.untick(cook) fails e and e.message.contains("has been closed")
+    scene.reopen()
     scenarios.kill()
     scenarios.start([])
-    expect on_hold(career) == ["Chef", "Cook"]
+    expect on_hold(scene) == ["Chef", "Cook"]
   })
 }
 
 test "a hold lasts while any of its positions is ticked, and follows the history's edits" {
   play(() => {
-    career = sent_career()
-    Career { ann, id, cook, chef, .. } = career
-    for entry in [cook, chef] { career.tick(entry) }
-    career.untick(cook)
-    expect on_hold(career) == ["Chef", "Cook"]
+    scene = sent([analyst, cook, chef])
+    for held in [cook, chef] { scene.tick(held) }
+    scene.untick(cook)
+    expect on_hold(scene) == ["Chef", "Cook"]
 
-    career.send_back()
-    moved = Entry { ..chef, job: rows.Job { ..chef.job, employer: "Café Straße" } }
-    _ = ann.send(Server.history.update(chef.id, Edit.of(chef.job, moved.job)))
-    expect on_hold(career) == ["Chef"]
-    _ = ann.send(Server.history.add(id, job("CAFE\u{301} STRASSE ", "2024-01", "2024-12")))
-    expect on_hold(career) == ["Designer", "Chef"]
-    ann.send(Server.history.remove(Seen.of(moved)))
-    expect on_hold(career).is_empty()
+    scene.send_back()
+    moved = rows.Job { ..chef, employer: "Café Straße" }
+    scene.change(chef, moved)
+    expect on_hold(scene) == ["Chef"]
+    scene.add(job("CAFE\u{301} STRASSE ", "2024-01", "2024-12"))
+    expect on_hold(scene) == ["Designer", "Chef"]
+    scene.remove(moved)
+    expect on_hold(scene).is_empty()
   })
 }
 
 test "a hold and a suggestion count only in their own check" {
   play(() => {
-    career = sent_career()
-    _ = career.suggest(career.cook, "Eli")
-    career.tick(career.cook)
-    other = Career { ..career, id: career.rita.send(Server.checks.open(contact("Ann"), "Baker")) }
-    cook = Entry {
-      ..career.cook,
-      id: other.ann.send(Server.history.add(other.id, career.cook.job)),
-    }
-
-    other.send()
+    scene = sent([analyst, cook, chef])
+    _ = scene.suggest(cook, "Eli")
+    scene.tick(cook)
+    other = scene.another("Baker", [cook])
     _ = other.ask(cook, "Eli")
     expect other.report().positions[0].referees[0].origin == :independent
   })
@@ -125,41 +111,41 @@ test "a hold and a suggestion count only in their own check" {
 
 test "an email that's still waiting to go when a hold begins isn't sent" {
   play(() => {
-    career = sent_career()
+    scene = sent([analyst, cook, chef])
     wait(20s)
     scenarios.set_peer("smtp", :down)
-    (to_gus, _) = (career.ask(career.cook, "Gus"), career.ask(career.acme, "Fay"))
+    (to_gus, _) = (scene.ask(cook, "Gus"), scene.ask(analyst, "Fay"))
     wait(1m)
-    career.tick(career.cook)
+    scene.tick(cook)
     since = checkpoint()
     scenarios.set_peer("smtp", :ok)
     wait(1h)
     expect notices_to("Gus", since).is_empty() and notices_to("Fay", since).size == 1
 
-    career.untick(career.cook)
-    career.rita.send(Server.reminders.to_referee(to_gus))
+    scene.untick(cook)
+    scene.remind_as_rita(to_gus)
     expect notices_to("Gus", since).size == 1
   })
 }
 
 test "a recruiter's reminder that a hold drops still counts toward the 24 hours" {
   play(() => {
-    career = sent_career()
-    reminding = Server.reminders.to_referee(career.ask(career.cook, "Gus"))
+    scene = sent([analyst, cook, chef])
+    to_gus = scene.ask(cook, "Gus")
     wait(20s)
     scenarios.set_peer("smtp", :down)
-    career.rita.send(reminding)
+    scene.remind_as_rita(to_gus)
     wait(1m)
-    career.tick(career.cook)
+    scene.tick(cook)
     since = checkpoint()
     scenarios.set_peer("smtp", :ok)
     wait(1h)
-    career.untick(career.cook)
-    expect career.rita.send(reminding) fails e and e.message.contains("in the last 24 hours")
+    scene.untick(cook)
+    expect scene.remind_as_rita(to_gus) fails e and e.message.contains("in the last 24 hours")
     expect notices_to("Gus", since).is_empty()
 
     wait(23h)
-    career.rita.send(reminding)
+    scene.remind_as_rita(to_gus)
     expect notices_to("Gus", since).size == 1
   })
 }
@@ -167,11 +153,11 @@ test "a recruiter's reminder that a hold drops still counts toward the 24 hours"
 test "a candidate ticks and unticks on the page, and both screens say what's on hold"
     with test_tabs {
   play(() => {
-    career = referenced_career()
-    _ = (career.suggest(career.cook, "Eli"), career.ask(career.cook, "Gus"))
-    hers = career.ann.open_tab("/history/{career.id}")
-    chef = css("[aria-label='Referees for Chef at CEDAR'] input")
-    hers.click(chef)
+    scene = referenced()
+    _ = (scene.suggest(cook, "Eli"), scene.ask(cook, "Gus"))
+    hers = scene.open_history()
+    checkbox = css("[aria-label='Referees for Chef at CEDAR'] input")
+    hers.click(checkbox)
     expect hers.texts(css(".leads :is(h3, .badge)"))
       == ["Chef at CEDAR", "On hold", "Cook at Cedar", "On hold", "Analyst at Acme", "Asked"]
     still = "Requests already made can still be answered or withdrawn."
@@ -181,7 +167,7 @@ test "a candidate ticks and unticks on the page, and both screens say what's on 
       "This stops new requests and reminders about Acme. {still}",
     ]
 
-    theirs = career.rita.open_tab("/checks/{career.id}")
+    theirs = scene.open_report()
     asking = css("button:is([aria-label^='Ask a referee'], [aria-label^='Ask Eli'])")
     expect theirs.texts(css("[aria-label='Cook at Cedar'] .hold")) == ["On hold. {not_cedar}"]
     expect theirs.count(css(".hold")) == 2 and theirs.count(asking) == 1
@@ -190,12 +176,12 @@ test "a candidate ticks and unticks on the page, and both screens say what's on 
     expect theirs.is_visible(not_cedar)
 
     hers.reload()
-    expect hers.is_checked(chef)
-    hers.click(chef)
+    expect hers.is_checked(checkbox)
+    hers.click(checkbox)
     expect hers.texts(css(".leads .badge")) == ["Asked"]
     expect becomes_true(5s, () => theirs.count(css(".hold")) == 0 and theirs.count(asking) == 4)
-    career.close()
-    expect becomes_true(5s, () => hers.is_disabled(chef))
+    scene.close()
+    expect becomes_true(5s, () => hers.is_disabled(checkbox))
   })
 }
 
@@ -221,9 +207,8 @@ test "a hold covers another spelling of its employer, and no other employer" {
       for names in [[one, other], [other, one]] {
         jobs = names.map(it => job(it, "2018-01", "2020-12"))
         scene = first.another("Cook", jobs)
-        scene.ann.send(Server.holds.set_ticked(scene.entry(jobs[0]).id, true))
-        expect jobs.map(it => scene.report().leads[scene.entry(it).id].is_on_hold)
-          == [true, is_same]
+        scene.tick(jobs[0])
+        expect jobs.map(it => scene.leads(it).is_on_hold) == [true, is_same]
 
         since = checkpoint()
         if is_same {
@@ -257,31 +242,30 @@ pub fn opened_in_old_data(vacancy: Str) -> Scene {
 
 test "in older data, a tick holds the other spelling, whose referee can still answer" {
   play(() => {
-    Scene { rita, ann, id } = opened_in_old_data("Banker")
-    found = rita.send(Server.report.get(id))
+    scene = opened_in_old_data("Banker")
+    found = scene.report()
     expect found.positions.map(it => it.entry.job.employer) == ["YAPI KREDİ", "Yapı Kredi"]
     expect found.leads.values().all(it => it.is_on_hold) and found.corrections.is_empty()
 
     (to_gus, since) = (copy found.positions[0].referees[0].id, checkpoint())
-    expect rita.send(Server.reminders.to_referee(to_gus)) fails e
+    expect scene.remind_as_rita(to_gus) fails e
       and e.message == not_cedar.replace("Cedar", "YAPI KREDİ")
-    expect ann.send(Server.reminders.from_candidate(to_gus)) fails e
-      and e.message == "You've put YAPI KREDİ on hold."
+    expect scene.remind_as_ann(to_gus) fails e and e.message == "You've put YAPI KREDİ on hold."
     expect notices_to("Gus", since).is_empty()
     _ = joined("Gus").send(giving(to_gus, reference("2021-01", "2022-12", 4)))
-    expect figures(rita.send(Server.report.get(id))) == (24, 60, 0, 24)
+    expect figures(scene.report()) == (24, 60, 0, 24)
   })
 }
 
 test "a respelling that keeps a hold is still a correction" {
   play(() => {
-    career = sent_career()
-    career.tick(career.chef)
-    career.send_back()
-    respelled = rows.Job { ..career.cook.job, employer: "Ce\u{200B}dar" }
-    _ = career.ann.send(Server.history.update(career.cook.id, Edit.of(career.cook.job, respelled)))
-    expect career.report().corrections[0].changed[0].after == respelled
-    expect on_hold(career) == ["Chef", "Cook"]
+    scene = sent([analyst, cook, chef])
+    scene.tick(chef)
+    scene.send_back()
+    respelled = rows.Job { ..cook, employer: "Ce\u{200B}dar" }
+    scene.change(cook, respelled)
+    expect scene.report().corrections[0].changed[0].after == respelled
+    expect on_hold(scene) == ["Chef", "Cook"]
   })
 }
 

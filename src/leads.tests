@@ -1,115 +1,15 @@
-// The scene that the tests of suggestions, holds and asking for names begin from, and a plain
-// model of all three.
-import calls { Seen }
-import server/scenarios { TestClient }
-import ../share/months { dates }
+// Runs generated steps on the real server and on a plain model of NOTES.md's rules for suggestions,
+// holds, marks, asking for names and both kinds of reminder, with the emails that those cause.
+import calls
+import server/scenarios
 import ../test/helpers/emails { news_since, notices_to }
-import ../test/helpers/samples { contact, giving, reference }
-import ../test/helpers/scenes { Scene, opened }
-import ../test/helpers/users { joined, signed_in }
-import ./checks
-import ./history { Entry, History }
-import ./holds
+import ../test/helpers/samples { analyst, chef, cook }
+import ../test/helpers/scenes { Scene, sent }
+import ../test/helpers/users { signed_in }
 import ./inbox
 import ./main { play }
-import ./names
-import ./reminders
 import ./report { Report }
-import ./requests
 import ./rows { Job }
-import ./suggestions
-
-// Rita's check on Ann, and her three positions, two of which have the same employer.
-pub data Career {
-  rita: TestClient,
-  ann: TestClient,
-  id: Text,
-  acme: Entry,
-  cook: Entry,
-  chef: Entry,
-}
-
-// Ann hasn't sent them yet.
-pub fn drafted_career() -> Career {
-  Scene { rita, ann, id } = opened()
-  [acme, cook, chef] = [
-    Job { employer: "Acme", title: "Analyst", dates: dates("2018-01", "2020-12") },
-    Job { employer: "Cedar", title: "Cook", dates: dates("2021-01", "2022-12") },
-    Job { employer: "CEDAR", title: "Chef", dates: dates("2023-01", "2023-12") },
-  ].map(job => Entry { id: ann.send(Server.history.add(id, job)), job }) else never
-  Career { rita, ann, id, acme, cook, chef }
-}
-
-pub fn sent_career() -> Career {
-  career = drafted_career()
-  career.send()
-  career
-}
-
-// She has sent only Acme and Cook, which make 60 months.
-pub fn short_career() -> Career {
-  career = drafted_career()
-  career.ann.send(Server.history.remove(Seen.of(career.chef)))
-  career.send()
-  career
-}
-
-// Acme has two references. Bo, whom Ann suggested, covers 24 months as a boss. Cy, whom she didn't,
-// covers 12 as a colleague, and they share 6.
-pub fn referenced_career() -> Career {
-  career = drafted_career()
-  bo = career.suggest(career.acme, "Bo", relationship: :boss)
-  career.send()
-  (to_bo, to_cy) = (career.ask_suggested(career.acme, bo), career.ask(career.acme, "Cy"))
-  _ = joined("Bo").send(giving(to_bo, reference("2018-01", "2019-12", 5, relationship: :boss)))
-  _ = joined("Cy").send(giving(to_cy, reference("2019-07", "2020-06", 4)))
-  career
-}
-
-pub fn Career.send(self) { (Scene { rita: @rita, ann: @ann, id: @id }).send() }
-pub fn Career.send_back(self) { @rita.send(Server.checks.send_back(@id, "")) }
-pub fn Career.close(self) { @rita.send(Server.checks.set_closed(@id, true)) }
-pub fn Career.report(self) -> Report { @rita.send(Server.report.get(@id)) }
-pub fn Career.history(self) -> History { @ann.send(Server.history.get(@id)) }
-
-// Returns the suggestion's id.
-pub fn Career.suggest(
-  self,
-  entry: Entry,
-  name: Str,
-  relationship: Relationship = :colleague,
-) -> Text {
-  @ann.send(Server.suggestions.add(entry.id, contact(name), relationship))
-}
-
-// Rita types them in. Returns the request's id.
-pub fn Career.ask(self, entry: Entry, name: Str) -> Text {
-  @rita.send(Server.requests.ask(Seen.of(entry), contact(name)))
-}
-
-pub fn Career.ask_suggested(self, entry: Entry, suggestion_id: Str) -> Text {
-  @rita.send(Server.requests.ask_suggested(Seen.of(entry), suggestion_id))
-}
-
-pub fn Career.tick(self, entry: Entry) { @ann.send(Server.holds.set_ticked(entry.id, true)) }
-pub fn Career.untick(self, entry: Entry) { @ann.send(Server.holds.set_ticked(entry.id, false)) }
-
-pub fn Career.ask_for_names(self, entry: Entry) { @rita.send(Server.names.ask(entry.id)) }
-
-pub fn Career.have_nobody_else(self, entry: Entry) {
-  @ann.send(Server.names.have_nobody_else(entry.id))
-}
-
-// Ann and Rita have to be sent the same each time.
-pub fn Career.leads(self, entry: Entry) -> Leads {
-  found = @report().leads
-  expect found == @history().leads
-  copy found[entry.id]
-}
-
-pub fn Career.suggested(self, entry: Entry) -> List<Text> {
-  @leads(entry).suggestions.map(it => Text(it.person.name))
-}
 
 // The months covered, worked, covered by a boss and covered independently.
 pub fn figures(found: Report) -> (Int, Int, Int, Int) {
@@ -120,9 +20,6 @@ pub fn figures(found: Report) -> (Int, Int, Int, Int) {
     found.covered_independently,
   )
 }
-
-// ## Against a plain model
-// The model is written from the ticket, and says of each step whether it's accepted.
 
 table Place | employer: Str {
   acme      | "acme"
@@ -164,7 +61,7 @@ data Model {
   mailed: List<Person> = [],
 }
 
-fn Career.entry(self, place: Place) -> Entry { copy [@acme, @cook, @chef][Int(place)] }
+fn Place.job(self) -> Job { copy [analyst, cook, chef][Int(self)] }
 
 fn Model.holds(self, place: Place) -> Bool { @ticked.any(it => it.employer == place.employer) }
 
@@ -179,9 +76,10 @@ fn Model.add_news(edit self) {
 // A broken rule fails too, but as the server's own fault.
 fn is_refusal(error: calls.CallError) -> Bool { error.kind is :invalid | :not_found }
 
-fn Model.apply(edit self, career: Career, step: Step) {
-  (Career { rita, ann, .. }, Step { move, place, person }) = (career, step)
-  entry = career.entry(place)
+// Takes the step on the server too, and expects it to be accepted just when the model accepts it.
+fn Model.apply(edit self, scene: Scene, step: Step) {
+  Step { move, place, person } = step
+  job = place.job()
   pair = (place, person)
   suggestion_id = copy (@suggestion_ids.get(pair) else "none")
   request_id = copy (@request_ids.get(pair) else "none")
@@ -190,69 +88,66 @@ fn Model.apply(edit self, career: Career, step: Step) {
   is_held = @holds(place) or suggested_at.any(it => @holds(it))
   match move {
     :suggest if is_suggested or is_asked =>
-      expect career.suggest(entry, person.name) fails e and is_refusal(e)
+      expect scene.suggest(job, person.name) fails e and is_refusal(e)
     :suggest => {
-      @suggestion_ids[pair] = career.suggest(entry, person.name)
+      @suggestion_ids[pair] = scene.suggest(job, person.name)
       if @answers.has(place) { @answers[place] = :suggested }
       @add_news()
     }
     :unsuggest if is_asked or not is_suggested =>
-      expect ann.send(Server.suggestions.remove(suggestion_id)) fails e and is_refusal(e)
+      expect scene.unsuggest(suggestion_id) fails e and is_refusal(e)
     :unsuggest => {
-      ann.send(Server.suggestions.remove(suggestion_id))
+      scene.unsuggest(suggestion_id)
       _ = @suggestion_ids.swap_remove(pair)
     }
     :tick => {
-      career.tick(entry)
+      scene.tick(job)
       @ticked.push(place)
     }
     :untick => {
-      career.untick(entry)
+      scene.untick(job)
       if @ticked.has(place) { @add_news() }
       @ticked.retain(it => it != place)
     }
     :ask if is_asked or is_held or not @is_sent =>
-      expect career.ask(entry, person.name) fails e and is_refusal(e)
+      expect scene.ask(job, person.name) fails e and is_refusal(e)
     :ask => {
-      id = career.ask(entry, person.name)
+      id = scene.ask(job, person.name)
       is_marked = @request_ids.any((key, other) => key.1 == person and @marks[other] == :suggested)
       @request_ids[pair] = id
       @marks[id] = if suggested_at.is_empty() and not is_marked { :independent } else { :suggested }
       @mailed.push(person)
     }
     :remind if is_asked and not is_held and @has_passed(24 * 60, @reminded_at.get(request_id)) => {
-      rita.send(Server.reminders.to_referee(request_id))
+      scene.remind_as_rita(request_id)
       @reminded_at[request_id] = @minutes
       @mailed.push(person)
     }
-    :remind => expect rita.send(Server.reminders.to_referee(request_id)) fails e and is_refusal(e)
+    :remind => expect scene.remind_as_rita(request_id) fails e and is_refusal(e)
     :candidate_reminds => {
-      reminding = Server.reminders.from_candidate(request_id)
       if is_asked and not is_held and @has_passed(72 * 60, @candidate_reminded_at.get(request_id)) {
-        ann.send(reminding)
+        scene.remind_as_ann(request_id)
         @candidate_reminded_at[request_id] = @minutes
         @mailed.push(person)
       } else {
-        expect ann.send(reminding) fails e and is_refusal(e)
+        expect scene.remind_as_ann(request_id) fails e and is_refusal(e)
       }
     }
-    :withdraw => if @request_ids.swap_remove(pair) is some(id) {
-      rita.send(Server.requests.withdraw(id))
-    }
+    :withdraw => if @request_ids.swap_remove(pair) is some(id) { scene.withdraw(id) }
     :want_names if @is_sent and @has_passed(24 * 60, @wanted_at.get(place)) => {
-      career.ask_for_names(entry)
+      scene.ask_for_names(job)
       @wanted_at[place] = @minutes
       @answers[place] = :waiting
     }
-    :want_names => expect career.ask_for_names(entry) fails e and is_refusal(e)
+    :want_names => expect scene.ask_for_names(job) fails e and is_refusal(e)
     :nobody_else if @answers.get(place) == :waiting => {
-      career.have_nobody_else(entry)
+      scene.have_nobody_else(job)
       @answers[place] = :nobody_else
       @add_news()
     }
-    :nobody_else => expect career.have_nobody_else(entry) fails e and is_refusal(e)
+    :nobody_else => expect scene.have_nobody_else(job) fails e and is_refusal(e)
     :send_or_send_back => {
-      if @is_sent { career.send_back() } else { career.send() }
+      if @is_sent { scene.send_back() } else { scene.send() }
       @is_sent = not @is_sent
     }
     :wait_a_little | :wait_a_day => {
@@ -263,11 +158,11 @@ fn Model.apply(edit self, career: Career, step: Step) {
   }
 }
 
-fn Model.compare(self, career: Career) {
-  found = career.report()
-  expect found.leads == career.history().leads and found.corrections.is_empty()
+fn Model.compare(self, scene: Scene) {
+  found = scene.report()
+  expect found.leads == scene.history().leads and found.corrections.is_empty()
   for place in Place.all {
-    shown = found.leads[career.entry(place).id]
+    shown = found.leads[scene.entry(place.job()).id]
     expect (shown.is_ticked, shown.is_on_hold) == (@ticked.has(place), @holds(place))
     expect shown.names == @answers.get(place)
     people = Person.all.filter(it => @suggestion_ids.has((place, it)))
@@ -277,28 +172,28 @@ fn Model.compare(self, career: Career) {
 
   expect found.asked == @request_ids.size
   expect found.positions.flat_map(it => it.referees).all(it => it.origin == @marks[it.id])
-  for referee in career.history().referees {
+  for referee in scene.history().referees {
     expect (referee.reminded_at is not none) == @candidate_reminded_at.has(referee.id)
   }
 
-  expect (career.ann.send(Server.inbox.list())[0].progress is :to_do)
+  expect (scene.ann.send(Server.inbox.list())[0].progress is :to_do)
     == (not @is_sent or @answers.values().has(:waiting))
 }
 
 fn compare_with_model(steps: [Step]) {
   play(() => {
-    var career = sent_career(), model = Model {}
+    var scene = sent([analyst, cook, chef]), model = Model {}
     since = scenarios.checkpoint()
     for step in steps {
-      model.apply(career, step)
+      model.apply(scene, step)
 
       // A session lasts for 30 days, and a run can be longer.
       if step.move is :wait_a_day {
-        career = Career { ..career, rita: signed_in("Rita"), ann: signed_in("Ann") }
+        scene = Scene { ..scene, rita: signed_in("Rita"), ann: signed_in("Ann") }
       }
 
       scenarios.wait(2s)  // so that any email has gone
-      model.compare(career)
+      model.compare(scene)
     }
 
     expect news_since(since) == model.news_at.size

@@ -1,67 +1,57 @@
 import server/scenarios { checkpoint, wait }
 import ../test/helpers/emails { news_since }
-import ../test/helpers/samples { contact }
-import ./checks
-import ./history { Entry }
-import ./leads { Career, drafted_career, referenced_career, sent_career }
+import ../test/helpers/samples { analyst, chef, cook }
+import ../test/helpers/scenes { drafted, referenced, sent }
 import ./main { play }
-import ./suggestions
 
 with scenarios
 
 test "a check causes one email of news in ten minutes, and a skipped one doesn't restart those" {
   play(() => {
     since = checkpoint()
-    career = referenced_career()
-    _ = career.suggest(career.cook, "Cy")
+    scene = referenced()
+    _ = scene.suggest(cook, "Cy")
     wait(1m)
-    _ = career.suggest(career.cook, "Di")
+    _ = scene.suggest(cook, "Di")
     expect news_since(since) == 1
 
     wait(8m + 30s)
-    _ = career.suggest(career.acme, "Eli")
+    _ = scene.suggest(analyst, "Eli")
     expect news_since(since) == 1
-    career.tick(career.chef)
-    career.untick(career.chef)
+    scene.tick(chef)
+    scene.untick(chef)
     expect news_since(since) == 2
 
-    other = Career { ..career, id: career.rita.send(Server.checks.open(contact("Ann"), "Baker")) }
-    cook = Entry {
-      ..career.cook,
-      id: other.ann.send(Server.history.add(other.id, career.cook.job)),
-    }
-
-    other.send()
-    _ = other.suggest(cook, "Cy")
+    _ = scene.another("Baker", [cook]).suggest(cook, "Cy")
     expect news_since(since) == 3
   })
 }
 
 test "having nobody else is news, but ticking, removing and unticking what isn't ticked are not" {
   play(() => {
-    career = drafted_career()
-    (bo, since) = (career.suggest(career.acme, "Bo"), checkpoint())
-    career.send()
-    career.ann.send(Server.suggestions.remove(bo))
-    career.tick(career.chef)
-    career.untick(career.cook)
-    career.ask_for_names(career.acme)
+    scene = drafted([analyst, cook, chef])
+    (bo, since) = (scene.suggest(analyst, "Bo"), checkpoint())
+    scene.send()
+    scene.unsuggest(bo)
+    scene.tick(chef)
+    scene.untick(cook)
+    scene.ask_for_names(analyst)
     expect news_since(since) == 0
-    career.have_nobody_else(career.acme)
+    scene.have_nobody_else(analyst)
     expect news_since(since) == 1
   })
 }
 
 test "nothing is news while the history is sent back" {
   play(() => {
-    (career, since) = (sent_career(), checkpoint())
-    career.ask_for_names(career.acme)
-    career.send_back()
-    career.have_nobody_else(career.acme)
-    _ = career.suggest(career.acme, "Bo")
-    career.tick(career.acme)
-    career.untick(career.acme)
-    career.send()
+    (scene, since) = (sent([analyst, cook, chef]), checkpoint())
+    scene.ask_for_names(analyst)
+    scene.send_back()
+    scene.have_nobody_else(analyst)
+    _ = scene.suggest(analyst, "Bo")
+    scene.tick(analyst)
+    scene.untick(analyst)
+    scene.send()
     expect news_since(since) == 0
   })
 }

@@ -6,12 +6,10 @@ import ../test/helpers/scenes { Scene, sent, under_way }
 import ../test/helpers/users { id_of, joined, signed_in }
 import ./checks
 import ./main { play }
-import ./names
 import ./people
 import ./references
 import ./reminders
 import ./rows { Reference }
-import ./suggestions
 
 with scenarios
 
@@ -76,7 +74,7 @@ test "a candidate's emails say this and no more" {
 test "an email that asks for names gives no reason and no months" {
   play(() => {
     scene = under_way()
-    expect mailed_by(() => scene.rita.send(Server.names.ask(scene.entry(harbor).id))) == """
+    expect mailed_by(() => scene.ask_for_names(harbor)) == """
       ann@example.com: Please suggest referees for Junior Designer at Harbor Bank
       Rita is checking your references for Head of Design.
       Please suggest referees for your time as Junior Designer at Harbor Bank.
@@ -102,8 +100,8 @@ test "a referee's emails say this and no more" {
 
       https://app.example/references/{id}
       """
-    expect mailed_by(() => scene.rita.send(Server.reminders.to_referee(id))) == asking
-    expect mailed_by(() => scene.ann.send(Server.reminders.from_candidate(id))) == asking
+    expect mailed_by(() => scene.remind_as_rita(id)) == asking
+    expect mailed_by(() => scene.remind_as_ann(id)) == asking
   })
 }
 
@@ -119,8 +117,7 @@ test "a recruiter's emails say this and no more, and nobody else hears of a repl
     revising = Server.references.give(id, Edit<Reference?>.of(first, second))
     expect mailed_by(() => { _ = hal.send(revising) }) == ""
 
-    suggesting = Server.suggestions.add(scene.entry(harbor).id, contact("Ivy"), :boss)
-    expect mailed_by(() => { _ = scene.ann.send(suggesting) })
+    expect mailed_by(() => { _ = scene.suggest(harbor, "Ivy") })
       == to_recruiter("Ann has news about referees", scene.id)
 
     scene.send_back()

@@ -2,12 +2,11 @@ import test_tabs { BrowserTab, css, open_tab }
 import server/scenarios { TestClient }
 import ../share/ratings { Relationship }
 import ../test/helpers/forms { join_by_form, sign_in_by_form, type_dates }
-import ../test/helpers/samples { designer, giving, reference }
-import ../test/helpers/scenes { sent }
+import ../test/helpers/samples { analyst, cook, designer, giving, reference }
+import ../test/helpers/scenes { Scene, sent }
 import ../test/helpers/users { invited, joined, signed_in }
-import ./leads { Career, figures, short_career }
+import ./leads { figures }
 import ./main { play }
-import ./requests
 
 with scenarios
 
@@ -165,23 +164,23 @@ test "a click that misses the dialog doesn't lose a referee's reason" with test_
 
 // Bo has been asked about Acme, and has opened his link. What keys do and what's kept of typing are
 // up to the browser, so this measures the form, which moves the test to Chromium.
-fn form_in_chromium() -> (Career, BrowserTab) {
-  career = short_career()
-  id = career.ask(career.acme, "Bo")
+fn form_in_chromium() -> (Scene, BrowserTab) {
+  scene = sent([analyst, cook])
+  id = scene.ask(analyst, "Bo")
   tab = joined("Bo").open_tab("/references/{id}")
   _ = tab.bounding_box(css("form"))
-  (career, tab)
+  (scene, tab)
 }
 
 // Bo's reply, as Rita is sent it.
-fn reported(career: Career) -> Reply {
-  copy career.report().positions.flat_map(it => it.referees)[0].reply
+fn reported(scene: Scene) -> Reply {
+  copy scene.report().positions.flat_map(it => it.referees)[0].reply
 }
 
 test "an arrow key stays within its question, in a first reference and in a revision"
     with test_tabs {
   play(() => {
-    (career, tab) = form_in_chromium()
+    (scene, tab) = form_in_chromium()
     type_dates(tab, "January 2018", "December 2019")
     tab.click("Colleague")
     tab.click("5 Outstanding")
@@ -189,15 +188,15 @@ test "an arrow key stays within its question, in a first reference and in a revi
     expect tab.is_checked("Colleague")
     tab.press("left")
     tab.click("Send reference")
-    expect reported(career).reference() == reference("2018-01", "2019-12", 5)
-    expect figures(career.report()) == (24, 60, 0, 24)
+    expect reported(scene).reference() == reference("2018-01", "2019-12", 5)
+    expect figures(scene.report()) == (24, 60, 0, 24)
 
     tab.click("Revise it")
     tab.click("Colleague")
     tab.press("down")
     tab.click("Send reference")
-    expect reported(career).reference() == reference("2018-01", "2019-12", 5, relationship: :boss)
-    expect figures(career.report()) == (24, 60, 24, 24)
+    expect reported(scene).reference() == reference("2018-01", "2019-12", 5, relationship: :boss)
+    expect figures(scene.report()) == (24, 60, 24, 24)
   })
 }
 
@@ -211,7 +210,7 @@ test "any arrow on any choice moves that answer by one, and what's chosen is wha
     with test_tabs {
   set_time_limit(5m)
   play(() => {
-    (career, tab) = form_in_chromium()
+    (scene, tab) = form_in_chromium()
     type_dates(tab, "January 2018", "December 2019")
     var chosen = [0, 2]
     for question, choices in questions { tab.click(choices[chosen[question]]) }
@@ -225,7 +224,7 @@ test "any arrow on any choice moves that answer by one, and what's chosen is wha
             == [questions[0][chosen[0]], questions[1][chosen[1]]]
 
           tab.click("Send reference")
-          expect reported(career).reference() == reference(
+          expect reported(scene).reference() == reference(
             "2018-01",
             "2019-12",
             chosen[1] + 1,
@@ -281,17 +280,16 @@ test "an unsent reference comes back whole, and the recruiter has none of it unt
   set_time_limit(5m)
   how = each(Leaving.all)
   play(() => {
-    (career, first) = form_in_chromium()
+    (scene, first) = form_in_chromium()
     fill_in(first)
     tab = leave_and_return(first, how)
     expect form_of(tab)
       == ["1", "2018", "12", "2019", "Calm under pressure.", "Boss", "5 Outstanding"]
     expect not tab.screen().contains("This page has changed")
-    expect career.rita.open_tab("/checks/{career.id}").texts(css(".replies .badge"))
-      == ["No reply yet"]
+    expect scene.open_report().texts(css(".replies .badge")) == ["No reply yet"]
 
     tab.click("Send reference")
-    expect reported(career).reference()
+    expect reported(scene).reference()
       == reference("2018-01", "2019-12", 5, relationship: :boss, comment: "Calm under pressure.")
   })
 }
@@ -323,8 +321,8 @@ fn shows_typing(tab: BrowserTab) -> Bool { tab.screen().contains("Calm under pre
 type Earlier = no_reply | given | declined
 
 // Bo has the form open.
-fn form_after(earlier: Earlier) -> (Career, BrowserTab) {
-  (career, tab) = form_in_chromium()
+fn form_after(earlier: Earlier) -> (Scene, BrowserTab) {
+  (scene, tab) = form_in_chromium()
   match earlier {
     :no_reply => {}
     :given => {
@@ -336,16 +334,16 @@ fn form_after(earlier: Earlier) -> (Career, BrowserTab) {
     }
   }
 
-  (career, tab)
+  (scene, tab)
 }
 
 test "a form comes back as it was left, however it was opened, filled in and left" with test_tabs {
   set_time_limit(5m)
   earlier = each(Earlier.all)
   play(() => {
-    (career, first) = form_after(earlier)
+    (scene, first) = form_after(earlier)
     var tab = first
-    before = reported(career)
+    before = reported(scene)
     for step in 0..4 {
       match step {
         0 => tab.click("4 Strong")
@@ -362,7 +360,7 @@ test "a form comes back as it was left, however it was opened, filled in and lef
       }
     }
 
-    expect reported(career) == before
+    expect reported(scene) == before
   })
 }
 
@@ -392,13 +390,9 @@ test "an unsent reference can still be read if its check is closed or its reques
     with test_tabs {
   is_withdrawn = each(false, true)
   play(() => {
-    (career, tab) = form_in_chromium()
+    (scene, tab) = form_in_chromium()
     fill_in(tab)
-    if is_withdrawn {
-      career.rita.send(Server.requests.withdraw(career.history().referees[0].id))
-    } else {
-      career.close()
-    }
+    if is_withdrawn { scene.withdraw(scene.request_to("Bo")) } else { scene.close() }
 
     tab.reload()
     expect tab.count(css("form")) == 0 and shows_typing(tab)
@@ -409,20 +403,20 @@ test "an unsent reference can still be read if its check is closed or its reques
 
 test "an unsent reference doesn't replace one that was sent from another device" with test_tabs {
   play(() => {
-    (career, tab) = form_in_chromium()
+    (scene, tab) = form_in_chromium()
     fill_in(tab)
     sent = reference("2018-06", "2019-06", 2, comment: "On reflection, no.")
-    _ = signed_in("Bo").send(giving(career.history().referees[0].id, sent))
+    _ = signed_in("Bo").send(giving(scene.request_to("Bo"), sent))
     tab.reload()
     tab.click("Send reference")
-    expect reported(career).reference() == sent
+    expect reported(scene).reference() == sent
   })
 }
 
 test "each request keeps its own unsent reference" with test_tabs {
   play(() => {
-    (career, tab) = form_in_chromium()
-    _ = career.ask(career.cook, "Bo")
+    (scene, tab) = form_in_chromium()
+    _ = scene.ask(cook, "Bo")
     fill_in(tab)
     about_acme = form_of(tab)
     tab.click(css("nav a[href='/inbox']"))

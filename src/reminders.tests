@@ -1,20 +1,17 @@
-import calls { Seen }
 import test_tabs { BrowserTab, css }
 import time
 import server/scenarios { becomes_true, checkpoint, wait }
 import ../test/helpers/emails { mailed_by, notices_to }
-import ../test/helpers/samples { contact, designer, giving, reference }
-import ../test/helpers/scenes { opened, sent }
+import ../test/helpers/samples { analyst, contact, cook, designer, giving, reference }
+import ../test/helpers/scenes { Scene, drafted, opened, sent }
 import ../test/helpers/users { id_of, joined, signed_in }
 import ./checks
 import ./history
-import ./leads { Career, drafted_career }
 import ./main { play }
 import ./overview
 import ./people
 import ./references
 import ./report
-import ./requests
 
 with scenarios
 
@@ -27,15 +24,14 @@ test "a referee can be reminded once in 24 hours, until they reply" with test_ta
     expect tab.has_text(css(".replies"), "reminded") and notices_to("Bo", since).size == 2
     tab.close()
 
-    reminding = Server.reminders.to_referee(id)
     wait(23h)
-    expect scene.rita.send(reminding) fails e and e.message.contains("in the last 24 hours")
+    expect scene.remind_as_rita(id) fails e and e.message.contains("in the last 24 hours")
     wait(1h)
-    scene.rita.send(reminding)
+    scene.remind_as_rita(id)
     expect notices_to("Bo", since).size == 3
 
     joined("Bo").send(Server.references.decline(id, ""))
-    expect scene.rita.send(reminding) fails e and e.message == "Bo has already replied."
+    expect scene.remind_as_rita(id) fails e and e.message == "Bo has already replied."
   })
 }
 
@@ -67,26 +63,24 @@ test "nobody is reminded of a history that they've sent, or of a closed check" {
 
 // ## By the candidate
 
-// Ann has sent Acme and Cook, and suggested Eli for Cook. Rita has asked Bo, Cy and Eli about Acme,
-// and Gus about Cook. Only Bo has replied.
-data Chase { career: Career, to_bo: Text, to_cy: Text, to_eli: Text, to_gus: Text }
-
-fn Chase.new() -> Chase {
-  career = drafted_career()
-  career.ann.send(Server.history.remove(Seen.of(career.chef)))
-  _ = career.suggest(career.cook, "Eli")
-  career.send()
-  [to_bo, to_cy, to_eli] = ["Bo", "Cy", "Eli"].map(it => career.ask(career.acme, it)) else never
-  to_gus = career.ask(career.cook, "Gus")
-  _ = joined("Bo").send(giving(to_bo, reference("2018-01", "2019-12", 5, relationship: :boss)))
-  Chase { career, to_bo, to_cy, to_eli, to_gus }
+// Ann has sent Analyst and Cook, and suggested Eli for Cook. Rita has asked Bo, Cy and Eli about
+// Analyst, and Gus about Cook. Only Bo has replied.
+fn awaiting_replies() -> Scene {
+  scene = drafted([analyst, cook])
+  _ = scene.suggest(cook, "Eli")
+  scene.send()
+  for name in ["Bo", "Cy", "Eli"] { _ = scene.ask(analyst, name) }
+  _ = scene.ask(cook, "Gus")
+  given = reference("2018-01", "2019-12", 5, relationship: :boss)
+  _ = joined("Bo").send(giving(scene.request_to("Bo"), given))
+  scene
 }
 
 // Ann sends her reminder. Returns her refusal, or else the address of everyone who is emailed.
-fn Career.remind(self, request_id: Str) -> Text {
+fn try_reminding(scene: Scene, request_id: Str) -> Text {
   var refusal = ""
   mail = mailed_by(() => {
-    @ann.send(Server.reminders.from_candidate(request_id)) catch e { refusal = copy e.message }
+    scene.remind_as_ann(request_id) catch e { refusal = copy e.message }
   })
 
   refusal + mail.lines().filter(it => it.contains("@")).map(it => it.cut(':').0).join(" ")
@@ -94,45 +88,54 @@ fn Career.remind(self, request_id: Str) -> Text {
 
 test "a candidate reminds each referee once in three days, but not one who has answered" {
   play(() => {
-    Chase { career, to_bo, to_cy, to_gus, .. } = Chase()
-    expect career.remind(to_cy) == "cy@example.com"
-    expect career.remind(to_cy) == "You've reminded Cy in the last three days."
-    expect career.remind(to_gus) == "gus@example.com"
-    expect career.remind(to_bo) == "Bo has already replied."
+    scene = awaiting_replies()
+    (to_bo, to_cy, to_gus) =
+      (scene.request_to("Bo"), scene.request_to("Cy"), scene.request_to("Gus"))
+    expect try_reminding(scene, to_cy) == "cy@example.com"
+    expect try_reminding(scene, to_cy) == "You've reminded Cy in the last three days."
+    expect try_reminding(scene, to_gus) == "gus@example.com"
+    expect try_reminding(scene, to_bo) == "Bo has already replied."
   })
 }
 
 test "reminding a referee who declined goes as for a silent one, but they aren't emailed" {
   play(() => {
-    Chase { career, to_cy, to_gus, .. } = Chase()
+    scene = awaiting_replies()
+    (to_cy, to_gus) = (scene.request_to("Cy"), scene.request_to("Gus"))
     joined("Cy").send(Server.references.decline(to_cy, "Never again"))
     joined("Gus").send(Server.references.decline(to_gus, ""))
-    expect career.remind(to_cy) == ""
-    expect career.remind(to_cy) == "You've reminded Cy in the last three days."
-    career.tick(career.cook)
-    expect career.remind(to_gus) == "You've put Cedar on hold."
+    expect try_reminding(scene, to_cy) == ""
+    expect try_reminding(scene, to_cy) == "You've reminded Cy in the last three days."
+    scene.tick(cook)
+    expect try_reminding(scene, to_gus) == "You've put Cedar on hold."
   })
 }
 
 test "a hold stops a candidate's reminder wherever it stops the recruiter's" {
   play(() => {
-    Chase { career, to_cy, to_eli, to_gus, .. } = Chase()
-    career.tick(career.cook)
-    for id in [to_gus, to_eli] { expect career.remind(id) == "You've put Cedar on hold." }
-    expect career.remind(to_cy) == "cy@example.com"
-    expect career.remind(career.ask(career.acme, "Gus")) == "gus@example.com"
+    scene = awaiting_replies()
+    (to_cy, to_eli, to_gus) =
+      (scene.request_to("Cy"), scene.request_to("Eli"), scene.request_to("Gus"))
+    scene.tick(cook)
+    for id in [to_gus, to_eli] {
+      expect try_reminding(scene, id) == "You've put Cedar on hold."
+    }
 
-    career.untick(career.cook)
-    expect career.remind(to_eli) == "eli@example.com"
-    expect career.remind(to_gus) == "gus@example.com"
+    expect try_reminding(scene, to_cy) == "cy@example.com"
+    expect try_reminding(scene, scene.ask(analyst, "Gus")) == "gus@example.com"
+
+    scene.untick(cook)
+    expect try_reminding(scene, to_eli) == "eli@example.com"
+    expect try_reminding(scene, to_gus) == "gus@example.com"
   })
 }
 
 test "anyone else who sends a candidate's reminder is told that there's no such request" {
   play(() => {
-    Chase { career, to_cy, .. } = Chase()
-    _ = career.rita.send(Server.checks.open(contact("Dan"), "Cook"))
-    others = [copy career.rita, signed_in("admin"), joined("Cy"), joined("Dan")]
+    scene = awaiting_replies()
+    to_cy = scene.request_to("Cy")
+    _ = scene.rita.send(Server.checks.open(contact("Dan"), "Cook"))
+    others = [copy scene.rita, signed_in("admin"), joined("Cy"), joined("Dan")]
     mail = mailed_by(() => {
       for other in others {
         [real, made_up] = [copy to_cy, "none"].map(id => {
@@ -144,20 +147,22 @@ test "anyone else who sends a candidate's reminder is told that there's no such 
       }
     })
 
-    expect mail == "" and career.remind(to_cy) == "cy@example.com"
+    expect mail == "" and try_reminding(scene, to_cy) == "cy@example.com"
   })
 }
 
 test "a candidate's reminder isn't emailed in the name of a recruiter who has left" {
   play(() => {
-    (Chase { career, to_cy, .. }, admin) = (Chase(), signed_in("admin"))
+    scene = awaiting_replies()
+    to_cy = scene.request_to("Cy")
+    admin = signed_in("admin")
     admin.send(Server.people.set_disabled(id_of(admin, "Rita"), true))
-    expect career.remind(to_cy) == ""
+    expect try_reminding(scene, to_cy) == ""
   })
 }
 
-// The DATA folder of a `Chase` that ran on the last build in which only recruiters reminded. Rita
-// reminded Cy on March 2 at 11:00.
+// The DATA folder of `awaiting_replies`, as it ran on the last build in which only recruiters
+// reminded. Rita reminded Cy on March 2 at 11:00.
 const old_data = embed "before_reminders/"
 
 test "in older data, the recruiter's reminder is still hers, and the candidate has sent none" {
@@ -182,11 +187,6 @@ test "in older data, the recruiter's reminder is still hers, and the candidate h
 
 // ## On the two screens
 
-// Ann's screen and Rita's.
-fn Career.open_tabs(self) -> (BrowserTab, BrowserTab) {
-  (@ann.open_tab("/history/{@id}"), @rita.open_tab("/checks/{@id}"))
-}
-
 // Each referee's name, followed by any note of Ann's reminder, and on her screen any button.
 fn listed(tab: BrowserTab) -> Text {
   wait(5s)
@@ -200,8 +200,9 @@ test "a candidate reminds a referee on the page, and both screens say so until h
     with test_tabs {
   play(() => {
     since = checkpoint()
-    Chase { career, to_cy, .. } = Chase()
-    (hers, theirs) = career.open_tabs()
+    scene = awaiting_replies()
+    to_cy = scene.request_to("Cy")
+    (hers, theirs) = (scene.open_history(), scene.open_report())
     expect listed(hers) == "Gus|Remind|Bo|Cy|Remind|Eli|Remind"
 
     mail = mailed_by(() => hers.click(remind_cy))
@@ -234,23 +235,24 @@ fn wait_until(day: Int, time_of_day: Str) {
 
 test "the candidate's three days and the recruiter's one are counted apart" with test_tabs {
   play(() => {
-    Chase { career, to_cy, to_gus, .. } = Chase()
+    scene = awaiting_replies()
+    (to_cy, to_gus) = (scene.request_to("Cy"), scene.request_to("Gus"))
     wait_until(8, "09:00:00")
-    expect career.remind(to_cy) == "cy@example.com"
+    expect try_reminding(scene, to_cy) == "cy@example.com"
     wait_until(8, "09:05:00")
     since = checkpoint()
-    for id in [to_cy, to_gus] { career.rita.send(Server.reminders.to_referee(id)) }
+    for id in [to_cy, to_gus] { scene.remind_as_rita(id) }
     expect notices_to("Cy", since).size == 1
-    expect career.history().referees[2].reminded_at is some(at)
+    expect scene.history().referees[2].reminded_at is some(at)
       and "{at}".starts_with("2027-03-08T09:00")
     wait_until(8, "09:06:00")
-    expect career.remind(to_gus) == "gus@example.com"
+    expect try_reminding(scene, to_gus) == "gus@example.com"
 
     wait_until(11, "08:59:00")
-    expect career.remind(to_cy) == "You've reminded Cy in the last three days."
+    expect try_reminding(scene, to_cy) == "You've reminded Cy in the last three days."
     wait_until(11, "09:00:01")
-    expect career.remind(to_cy) == "cy@example.com"
-    (hers, theirs) = career.open_tabs()
+    expect try_reminding(scene, to_cy) == "cy@example.com"
+    (hers, theirs) = (scene.open_history(), scene.open_report())
     times = ["Mar 8, 2027, 9:06 AM", "Mar 11, 2027, 9:00 AM"]
     expect hers.texts(css(".reminded")) == times.map(it => "You reminded them on {it}")
     expect theirs.texts(css(".reminded")) == times.map(it => "Reminded by Ann on {it}")
@@ -260,9 +262,10 @@ test "the candidate's three days and the recruiter's one are counted apart" with
 test "a decline takes the reminder off the report, and changes nothing in the candidate's list"
     with test_tabs {
   play(() => {
-    Chase { career, to_cy, .. } = Chase()
-    _ = career.remind(to_cy)
-    (hers, theirs) = career.open_tabs()
+    scene = awaiting_replies()
+    to_cy = scene.request_to("Cy")
+    _ = try_reminding(scene, to_cy)
+    (hers, theirs) = (scene.open_history(), scene.open_report())
     before = listed(hers)
     joined("Cy").send(Server.references.decline(to_cy, ""))
     expect listed(hers) == before and listed(theirs) == "Gus|Bo|Cy|Eli"
@@ -272,27 +275,30 @@ test "a decline takes the reminder off the report, and changes nothing in the ca
 test "a request that's made again starts afresh, and reminding lasts until the check is closed"
     with test_tabs {
   play(() => {
-    Chase { career, to_cy, to_eli, to_gus, .. } = Chase()
-    (hers, theirs) = career.open_tabs()
-    _ = career.remind(to_cy)
-    career.rita.send(Server.requests.withdraw(to_cy))
-    again = career.ask(career.acme, "Cy")
+    scene = awaiting_replies()
+    (to_cy, to_eli, to_gus) =
+      (scene.request_to("Cy"), scene.request_to("Eli"), scene.request_to("Gus"))
+    (hers, theirs) = (scene.open_history(), scene.open_report())
+    _ = try_reminding(scene, to_cy)
+    scene.withdraw(to_cy)
+    again = scene.ask(analyst, "Cy")
     expect listed(hers) == "Gus|Remind|Bo|Eli|Remind|Cy|Remind"
     expect listed(theirs) == "Gus|Bo|Eli|Cy"
-    expect career.remind(again) == "cy@example.com"
+    expect try_reminding(scene, again) == "cy@example.com"
 
-    career.send_back()
+    scene.send_back()
     expect listed(hers).contains("Eli|Remind")
-    expect career.remind(to_eli) == "eli@example.com"
-    career.close()
+    expect try_reminding(scene, to_eli) == "eli@example.com"
+    scene.close()
     expect listed(hers).starts_with("Gus|Bo|Eli|You reminded them")
     expect hers.count(css(".referees button")) == 0
-    expect career.remind(to_gus) == "This check has been closed, so nothing in it can change."
+    expect try_reminding(scene, to_gus)
+      == "This check has been closed, so nothing in it can change."
 
     for tab in [hers, theirs] { tab.close() }
-    career.rita.send(Server.checks.delete(career.id))
+    scene.delete()
     wait(25h)  // The answers to changes are held for a day.
-    ids = [career.id, to_cy, again, to_eli]
+    ids = [scene.id, to_cy, again, to_eli]
     expect not scenarios.stored_rows()
       .any(row => ids.any(id => "{row.key} {row.value}".contains(id)))
   })

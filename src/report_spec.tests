@@ -4,7 +4,6 @@ import calls { Edit }
 import server/scenarios { TestClient }
 import ../share/months { Dates }
 import ../share/ratings { Rating, Relationship }
-import ../test/helpers/samples { contact }
 import ../test/helpers/scenes { Scene, sent }
 import ../test/helpers/users { invited }
 import ./corrections { Changed, Correction }
@@ -14,7 +13,6 @@ import ./references
 import ./reminders
 import ./requests
 import ./rows { Job, Reference }
-import ./suggestions
 
 // Ann has two checks. The first has Acme and Birch, and the second has Cedar.
 table Place | check: Int {
@@ -89,9 +87,7 @@ fn World.ask_once(edit self, place: Place, person: Person, suggests: Bool) -> In
   if @asked.find_where(it => it.place == place and it.person == person) is some(at) { return at }
   scene = copy @checks[place.check]
   if suggests and not @suggested.has((place, person)) {
-    _ = scene.ann.send(
-      Server.suggestions.add(scene.entry(@job(place)).id, contact(person.name), :boss)
-    )
+    _ = scene.suggest(@job(place), person.name, relationship: :boss)
     @suggested.push((place, person))
   }
 

@@ -95,7 +95,7 @@ test "if a suggestion is asked as it's removed or put on hold, both people are t
   play(() => {
     scene = sent([designer])
     entry = scene.entry(designer)
-    id = scene.ann.send(Server.suggestions.add(entry.id, contact("Bo"), :boss))
+    id = scene.suggest(designer, "Bo")
     stopping = if is_ticking {
       Server.holds.set_ticked(entry.id, true)
     } else {
@@ -317,13 +317,12 @@ test "in a day, a recruiter can ask and remind every referee of three of the lar
   set_time_limit(5m)
   play(() => {
     first = opened()
-    rita = first.rita
     for _ in 0..3 {
       scene = first.another("Cook", List.filled(30, job("Acme", "1950-01", "2027-03")))
       for entry in scene.history().entries {
         for number in 0..10 {
-          request_id = rita.send(Server.requests.ask(Seen.of(entry), contact("Referee{number}")))
-          rita.send(Server.reminders.to_referee(request_id))
+          asking = Server.requests.ask(Seen.of(entry), contact("Referee{number}"))
+          scene.remind_as_rita(scene.rita.send(asking))
         }
       }
 

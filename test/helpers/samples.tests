@@ -19,6 +19,11 @@ pub fn job(employer: Employer, start: Str, end: Str, title: JobTitle = "Designer
 // For a test that needs only one position.
 pub const designer = job("Acme", "2020-01", "2020-12")
 
+// A career of 36, 24 and 12 months. The last two have the same employer, as far as a hold goes.
+pub const analyst = job("Acme", "2018-01", "2020-12", title: "Analyst")
+pub const cook = job("Cedar", "2021-01", "2022-12", title: "Cook")
+pub const chef = job("CEDAR", "2023-01", "2023-12", title: "Chef")
+
 // The position in `scenes.under_way` that nobody covers.
 pub const harbor = job("Harbor Bank", "2015-09", "2017-08", title: "Junior Designer")
 

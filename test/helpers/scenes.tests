@@ -4,14 +4,20 @@
 import calls { Edit, Seen }
 import test_tabs { BrowserTab }
 import server/scenarios { TestClient }
+import ../../share/ratings { Relationship }
 import ../../share/words { Comment, JobTitle }
 import ../../src/checks
 import ../../src/history { Entry, History }
+import ../../src/holds
+import ../../src/leads { Leads }
+import ../../src/names
 import ../../src/references
+import ../../src/reminders
 import ../../src/report { Report }
 import ../../src/requests
 import ../../src/rows { Job }
-import ./samples { contact, giving, harbor, job, reference }
+import ../../src/suggestions
+import ./samples { analyst, chef, contact, cook, giving, harbor, job, reference }
 import ./users { invited, joined }
 
 // Rita's check on Ann.
@@ -46,6 +52,18 @@ pub fn Scene.another(self, vacancy: JobTitle, jobs: [Job]) -> Scene {
   for job in jobs { other.add(job) }
   other.send()
   other
+}
+
+// Ann has sent Analyst, Cook and Chef, and the first has two references. Bo, whom she suggested,
+// covers 24 months as a boss. Cy, whom she didn't, covers 12 as a colleague, and they share 6.
+pub fn referenced() -> Scene {
+  scene = drafted([analyst, cook, chef])
+  bo = scene.suggest(analyst, "Bo", relationship: :boss)
+  scene.send()
+  (to_bo, to_cy) = (scene.ask_suggested(analyst, bo), scene.ask(analyst, "Cy"))
+  _ = joined("Bo").send(giving(to_bo, reference("2018-01", "2019-12", 5, relationship: :boss)))
+  _ = joined("Cy").send(giving(to_cy, reference("2019-07", "2020-06", 4)))
+  scene
 }
 
 // The figures that the tests expect of this one were worked out by hand.
@@ -93,6 +111,23 @@ pub fn Scene.send(self) {
   @ann.send(Server.history.send(@id, Seen.of(@history().entries)))
 }
 
+// Returns the suggestion's id.
+pub fn Scene.suggest(self, job: Job, name: Str, relationship: Relationship = :colleague) -> Text {
+  @ann.send(Server.suggestions.add(@entry(job).id, contact(name), relationship))
+}
+
+pub fn Scene.unsuggest(self, id: Str) { @ann.send(Server.suggestions.remove(id)) }
+pub fn Scene.tick(self, job: Job) { @ann.send(Server.holds.set_ticked(@entry(job).id, true)) }
+pub fn Scene.untick(self, job: Job) { @ann.send(Server.holds.set_ticked(@entry(job).id, false)) }
+
+pub fn Scene.have_nobody_else(self, job: Job) {
+  @ann.send(Server.names.have_nobody_else(@entry(job).id))
+}
+
+pub fn Scene.remind_as_ann(self, request_id: Str) {
+  @ann.send(Server.reminders.from_candidate(request_id))
+}
+
 // ## What Rita does
 
 // She types them in. Returns the request's id.
@@ -100,6 +135,15 @@ pub fn Scene.ask(self, job: Job, name: Str) -> Text {
   @rita.send(Server.requests.ask(Seen.of(@entry(job)), contact(name)))
 }
 
+pub fn Scene.ask_suggested(self, job: Job, suggestion_id: Str) -> Text {
+  @rita.send(Server.requests.ask_suggested(Seen.of(@entry(job)), suggestion_id))
+}
+
+pub fn Scene.remind_as_rita(self, request_id: Str) {
+  @rita.send(Server.reminders.to_referee(request_id))
+}
+
+pub fn Scene.ask_for_names(self, job: Job) { @rita.send(Server.names.ask(@entry(job).id)) }
 pub fn Scene.withdraw(self, request_id: Str) { @rita.send(Server.requests.withdraw(request_id)) }
 pub fn Scene.send_back(self, note: Comment = "") { @rita.send(Server.checks.send_back(@id, note)) }
 pub fn Scene.close(self) { @rita.send(Server.checks.set_closed(@id, true)) }
@@ -112,6 +156,19 @@ pub fn Scene.history(self) -> History { @ann.send(Server.history.get(@id)) }
 pub fn Scene.report(self) -> Report { @rita.send(Server.report.get(@id)) }
 pub fn Scene.open_history(self) -> BrowserTab { @ann.open_tab("/history/{@id}") }
 pub fn Scene.open_report(self) -> BrowserTab { @rita.open_tab("/checks/{@id}") }
+
+// Ann and Rita have to be sent the same each time.
+pub fn Scene.leads(self, job: Job) -> Leads {
+  found = @report().leads
+  expect found == @history().leads
+  copy found[@entry(job).id]
+}
+
+// The id of the one request that's been made to someone.
+pub fn Scene.request_to(self, name: Str) -> Text {
+  [referee] = @history().referees.filter(it => it.name == name) else panic("expected one")
+  copy referee.id
+}
 
 // This never fails, so that a test can't take its failure for the refusal that it expects.
 pub fn Scene.entry(self, job: Job) -> Entry {
