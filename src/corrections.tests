@@ -2,7 +2,7 @@ import calls { Edit, Seen }
 import test_tabs { BrowserTab, css }
 import server/scenarios
 import ../test/helpers/samples { designer, giving, job, reference }
-import ../test/helpers/scenes { Scene, drafted, sent }
+import ../test/helpers/scenes { Figures, Scene, drafted, sent }
 import ../test/helpers/users { joined, signed_in }
 import ./history { Entry }
 import ./holds { opened_in_old_data }
@@ -52,17 +52,6 @@ fn corrections_in(scene: Scene) -> List<Correction> {
   found.corrections
 }
 
-// The months covered and worked, the disagreements, and the referees whose dates don't fit.
-fn figures_in(scene: Scene) -> (Int, Int, Int, Int) {
-  found = scene.report()
-  (
-    found.coverage.covered,
-    found.coverage.worked,
-    found.positions.sum(it => it.disputes.size),
-    found.positions.sum(it => it.mismatches.size),
-  )
-}
-
 fn correction(
   changed: [(Job, Job)] = [],
   removed: [Job] = [],
@@ -81,11 +70,13 @@ test "corrections are listed oldest first, and the figures go by the present his
   play(() => {
     scene = disputed()
     to_referees = shown_to_referees()
-    expect figures_in(scene) == (36, 54, 1, 0) and corrections_in(scene).is_empty()
+    expect scene.figures() == Figures { covered: 36, worked: 54, independently: 36, disputes: 1 }
+    expect corrections_in(scene).is_empty()
 
     cut_out_bad_months(scene)
     first = correction(changed: [(acme, shorter_acme)], removed: [birch])
-    expect figures_in(scene) == (34, 34, 0, 0) and corrections_in(scene) == [first]
+    expect scene.figures() == Figures { covered: 34, worked: 34, independently: 34 }
+    expect corrections_in(scene) == [first]
     expect shown_to_referees() == to_referees
 
     scene.send_back()
@@ -93,7 +84,7 @@ test "corrections are listed oldest first, and the figures go by the present his
     scene.change(shorter_acme, acme)
     scene.add(cedar)
     second = correction(changed: [(shorter_acme, acme)], added: [cedar])
-    expect figures_in(scene) == (36, 60, 1, 0)
+    expect scene.figures() == Figures { covered: 36, worked: 60, independently: 36, disputes: 1 }
     expect corrections_in(scene) == [first, Correction { ..second, is_sent: false }]
 
     scene.send()
@@ -192,7 +183,7 @@ test "in older data, a sent history is a first sending, and one that's sent back
       else panic("expected two")
 
     expect corrections_in(was_sent).is_empty() and corrections_in(was_sent_back).is_empty()
-    expect figures_in(was_sent) == (6, 12, 0, 0)
+    expect was_sent.figures() == Figures { covered: 6, worked: 12 }
 
     was_sent.send_back()
     (before, after) = (designer, job("Acme", "2020-01", "2020-06"))

@@ -2,10 +2,9 @@ import test_tabs { css }
 import server/scenarios { becomes_true, checkpoint, wait }
 import ../test/helpers/emails { notices_to }
 import ../test/helpers/samples { analyst, chef, contact, cook, giving, job, reference }
-import ../test/helpers/scenes { Scene, opened, referenced, sent }
+import ../test/helpers/scenes { Figures, Scene, opened, referenced, sent }
 import ../test/helpers/users { joined, signed_in }
 import ./inbox
-import ./leads { figures }
 import ./main { play }
 import ./overview
 import ./references
@@ -26,7 +25,7 @@ test "a tick holds its employer's positions and those suggested for them, and ch
     (eli, before) = (scene.suggest(cook, "Eli"), scene.report())
     scene.tick(chef)
     expect on_hold(scene) == ["Chef", "Cook"] and not scene.leads(cook).is_ticked
-    expect figures(scene.report()) == (30, 72, 24, 12)
+    expect scene.figures() == Figures { covered: 30, worked: 72, by_boss: 24, independently: 12 }
     expect before == Report { ..scene.report(), leads: before.leads }
 
     expect scene.ask_suggested(cook, eli) fails e and e.message == not_cedar
@@ -55,7 +54,7 @@ test "an earlier request can be answered or withdrawn, but its referee can't be 
     expect (gus.send(Server.references.get(to_gus)), gus.send(Server.inbox.list())) == shown
     _ = gus.send(giving(to_gus, reference("2021-01", "2021-12", 3)))
     scene.withdraw(to_eli)
-    expect figures(scene.report()) == (42, 72, 24, 24)
+    expect scene.figures() == Figures { covered: 42, worked: 72, by_boss: 24, independently: 24 }
   })
 }
 
@@ -253,7 +252,7 @@ test "in older data, a tick holds the other spelling, whose referee can still an
     expect scene.remind_as_ann(to_gus) fails e and e.message == "You've put YAPI KREDİ on hold."
     expect notices_to("Gus", since).is_empty()
     _ = joined("Gus").send(giving(to_gus, reference("2021-01", "2022-12", 4)))
-    expect figures(scene.report()) == (24, 60, 0, 24)
+    expect scene.figures() == Figures { covered: 24, worked: 60, independently: 24 }
   })
 }
 

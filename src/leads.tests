@@ -8,18 +8,7 @@ import ../test/helpers/scenes { Scene, sent }
 import ../test/helpers/users { signed_in }
 import ./inbox
 import ./main { play }
-import ./report { Report }
 import ./rows { Job }
-
-// The months covered, worked, covered by a boss and covered independently.
-pub fn figures(found: Report) -> (Int, Int, Int, Int) {
-  (
-    found.coverage.covered,
-    found.coverage.worked,
-    found.covered_by_boss,
-    found.covered_independently,
-  )
-}
 
 table Place | employer: Str {
   acme      | "acme"

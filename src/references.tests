@@ -3,9 +3,8 @@ import server/scenarios { TestClient }
 import ../share/ratings { Relationship }
 import ../test/helpers/forms { join_by_form, sign_in_by_form, type_dates }
 import ../test/helpers/samples { analyst, cook, designer, giving, reference }
-import ../test/helpers/scenes { Scene, sent }
+import ../test/helpers/scenes { Figures, Scene, sent }
 import ../test/helpers/users { invited, joined, signed_in }
-import ./leads { figures }
 import ./main { play }
 
 with scenarios
@@ -189,14 +188,14 @@ test "an arrow key stays within its question, in a first reference and in a revi
     tab.press("left")
     tab.click("Send reference")
     expect reported(scene).reference() == reference("2018-01", "2019-12", 5)
-    expect figures(scene.report()) == (24, 60, 0, 24)
+    expect scene.figures() == Figures { covered: 24, worked: 60, independently: 24 }
 
     tab.click("Revise it")
     tab.click("Colleague")
     tab.press("down")
     tab.click("Send reference")
     expect reported(scene).reference() == reference("2018-01", "2019-12", 5, relationship: :boss)
-    expect figures(scene.report()) == (24, 60, 24, 24)
+    expect scene.figures() == Figures { covered: 24, worked: 60, by_boss: 24, independently: 24 }
   })
 }
 

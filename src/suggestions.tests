@@ -3,15 +3,15 @@ import test_tabs { css }
 import server/scenarios { becomes_true, checkpoint }
 import ../test/helpers/emails { notices_to }
 import ../test/helpers/samples { analyst, chef, contact, cook, giving, job, reference }
-import ../test/helpers/scenes { Scene, drafted, referenced, sent }
+import ../test/helpers/scenes { Figures, Scene, drafted, referenced, sent }
 import ../test/helpers/users { invited, joined, signed_in, try_joining }
 import ./history { Entry }
 import ./inbox
-import ./leads { Suggested, figures }
+import ./leads { Suggested }
 import ./main { play }
 import ./overview
 import ./references
-import ./report { Report }
+import ./report
 import ./requests
 import ./rows { Job }
 
@@ -159,35 +159,35 @@ test "asking someone without typing follows all the rules for asking" {
 
 // ## Marks
 
-fn marks(found: Report) -> List<Text> {
-  referees = found.positions.flat_map(it => it.referees)
+fn marks(scene: Scene) -> List<Text> {
+  referees = scene.report().positions.flat_map(it => it.referees)
   referees.map(it => "{it.contact.name} {it.origin?.name else "unmarked"}")
 }
 
 test "a request is marked by what was suggested anywhere in the check when it was made" {
   play(() => {
     scene = referenced()
-    expect figures(scene.report()) == (30, 72, 24, 12)
+    expect scene.figures() == Figures { covered: 30, worked: 72, by_boss: 24, independently: 12 }
     (cy, di) = (scene.suggest(cook, "Cy"), scene.suggest(cook, "Di"))
-    expect marks(scene.report()) == ["Bo suggested", "Cy independent"]
+    expect marks(scene) == ["Bo suggested", "Cy independent"]
     expect scene.report().corrections.is_empty()
 
     to_di = scene.ask(analyst, "DI")
     _ = joined("Di").send(giving(to_di, reference("2020-07", "2020-12", 4)))
-    expect figures(scene.report()) == (36, 72, 24, 12)
+    expect scene.figures() == Figures { covered: 36, worked: 72, by_boss: 24, independently: 12 }
     scene.unsuggest(di)
-    expect marks(scene.report()) == ["Bo suggested", "Cy independent", "DI suggested"]
-    expect figures(scene.report()) == (36, 72, 24, 12)
+    expect marks(scene) == ["Bo suggested", "Cy independent", "DI suggested"]
+    expect scene.figures() == Figures { covered: 36, worked: 72, by_boss: 24, independently: 12 }
 
     for _ in 0..2 {
       to_cy = scene.ask_suggested(cook, cy)
-      expect marks(scene.report())[0] == "Cy suggested"
+      expect marks(scene)[0] == "Cy suggested"
       scene.withdraw(to_cy)
     }
 
     scene.unsuggest(cy)
     _ = scene.ask(cook, "Cy")
-    expect marks(scene.report())[0] == "Cy independent"
+    expect marks(scene)[0] == "Cy independent"
   })
 }
 
@@ -200,16 +200,16 @@ test "the candidate's pick stays marked as suggested once the suggestion is remo
     about_cook = scene.ask(cook, "ELI")
     _ = joined("Eli")
       .send(giving(about_cook, reference("2021-01", "2022-12", 5, relationship: :boss)))
-    expect marks(scene.report()) == ["ELI suggested", "Eli suggested"]
-    expect figures(scene.report()) == (24, 60, 24, 0)
+    expect marks(scene) == ["ELI suggested", "Eli suggested"]
+    expect scene.figures() == Figures { covered: 24, worked: 60, by_boss: 24 }
 
     scene.withdraw(about_acme)
     _ = scene.ask(analyst, "Eli")
-    expect marks(scene.report()) == ["ELI suggested", "Eli suggested"]
+    expect marks(scene) == ["ELI suggested", "Eli suggested"]
 
     other = scene.another("Baker", [cook])
     _ = other.ask(cook, "Eli")
-    expect marks(other.report()) == ["Eli independent"]
+    expect marks(other) == ["Eli independent"]
   })
 }
 
@@ -220,7 +220,7 @@ test "an earlier mark stays, and a suggestion that's removed before any request 
     _ = scene.ask_suggested(cook, scene.suggest(cook, "Cy"))
     scene.unsuggest(scene.suggest(cook, "Di"))
     _ = scene.ask(cook, "Di")
-    expect marks(scene.report()) == ["Cy suggested", "Di independent", "Cy independent"]
+    expect marks(scene) == ["Cy suggested", "Di independent", "Cy independent"]
   })
 }
 
@@ -234,7 +234,7 @@ test "a hold goes by the present suggestions, and not by a mark" {
     scene.remind_as_rita(about_acme)
     scene.withdraw(about_acme)
     _ = scene.ask(analyst, "Eli")
-    expect marks(scene.report()) == ["Eli independent"]
+    expect marks(scene) == ["Eli independent"]
   })
 }
 
@@ -251,8 +251,8 @@ test "in older data, a request has no mark, and covers nothing independently" wi
     (rita, ann) = (signed_in("Rita"), signed_in("Ann"))
     id = copy rita.send(Server.overview.get(false)).summaries[0].id
     scene = Scene { rita, ann, id }
-    found = scene.report()
-    expect figures(found) == (24, 36, 24, 0) and marks(found) == ["Bo unmarked"]
+    expect scene.figures() == Figures { covered: 24, worked: 36, by_boss: 24 }
+    expect marks(scene) == ["Bo unmarked"]
 
     expect not scene.leads(analyst).is_on_hold
     _ = scene.ask_suggested(analyst, scene.suggest(analyst, "Di"))

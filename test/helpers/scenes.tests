@@ -157,6 +157,28 @@ pub fn Scene.report(self) -> Report { @rita.send(Server.report.get(@id)) }
 pub fn Scene.open_history(self) -> BrowserTab { @ann.open_tab("/history/{@id}") }
 pub fn Scene.open_report(self) -> BrowserTab { @rita.open_tab("/checks/{@id}") }
 
+// A report's totals. The first four are in months.
+pub data Figures {
+  covered: Int,
+  worked: Int,
+  by_boss: Int = 0,
+  independently: Int = 0,
+  disputes: Int = 0,
+  mismatches: Int = 0,
+}
+
+pub fn Scene.figures(self) -> Figures {
+  found = @report()
+  Figures {
+    covered: found.coverage.covered,
+    worked: found.coverage.worked,
+    by_boss: found.covered_by_boss,
+    independently: found.covered_independently,
+    disputes: found.positions.sum(it => it.disputes.size),
+    mismatches: found.positions.sum(it => it.mismatches.size),
+  }
+}
+
 // Ann and Rita have to be sent the same each time.
 pub fn Scene.leads(self, job: Job) -> Leads {
   found = @report().leads
