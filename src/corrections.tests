@@ -1,11 +1,11 @@
 import calls { Edit, Seen }
 import test_tabs { BrowserTab, css }
 import server/scenarios
+import ../test/helpers/old_data { before_corrections, before_spellings, old_check, restart_on }
 import ../test/helpers/samples { designer, giving, job, reference }
 import ../test/helpers/scenes { Figures, Scene, drafted, sent }
 import ../test/helpers/users { joined, signed_in }
 import ./history { Entry }
-import ./holds { opened_in_old_data }
 import ./inbox
 import ./main { play }
 import ./overview
@@ -166,22 +166,10 @@ test "a deleted check leaves no row behind, and takes none of another's" {
   })
 }
 
-// The DATA folder of a scene that ran on the last build that kept no sendings. Rita has two checks
-// on Ann, each with Acme for all of 2020. The one for Head of Design is sent and has Bo's
-// reference, and the one for Cook is sent back. Eve has joined, though nobody asked her.
-const old_data = embed "before_corrections/"
-
 test "in older data, a sent history is a first sending, and one that's sent back has had none" {
   play(() => {
-    scenarios.kill()
-    for (name, contents) in old_data { scenarios.write_file("old/{name}", contents) }
-    scenarios.start(["DATA=old"])
-    scenarios.wait(25h)  // Every scene uses the same idempotency keys, so let that one's expire.
-    (rita, ann) = (signed_in("Rita"), signed_in("Ann"))
-    [was_sent_back, was_sent] = rita.send(Server.overview.get(false)).summaries
-        .map(it => { Scene { rita, ann, id: it.id } })
-      else panic("expected two")
-
+    restart_on(before_corrections)
+    (was_sent, was_sent_back) = (old_check(), old_check(vacancy: "Cook"))
     expect corrections_in(was_sent).is_empty() and corrections_in(was_sent_back).is_empty()
     expect was_sent.figures() == Figures { covered: 6, worked: 12 }
 
@@ -354,7 +342,8 @@ fn places_of_dates(tab: BrowserTab) -> List<F64> {
 test "in older data, U+202E in an employer or a title doesn't turn a correction's dates round"
     with test_tabs {
   play(() => {
-    scene = opened_in_old_data("Chef")
+    restart_on(before_spellings)
+    scene = old_check(vacancy: "Chef")
     tab = scene.open_report()
     expect tab.texts(css("#corrections dd span")).join(", ")
       == List.filled(3, "Jan 2012 – Dec 2016, Jan 2010 – Dec 2016").join(", ")

@@ -1,12 +1,12 @@
 import test_tabs { css }
 import server/scenarios { becomes_true, checkpoint, wait }
 import ../test/helpers/emails { notices_to }
+import ../test/helpers/old_data { before_spellings, old_check, restart_on }
 import ../test/helpers/samples { analyst, chef, contact, cook, giving, job, reference }
 import ../test/helpers/scenes { Figures, Scene, opened, referenced, sent }
 import ../test/helpers/users { joined, signed_in }
 import ./inbox
 import ./main { play }
-import ./overview
 import ./references
 import ./report { Report }
 
@@ -224,24 +224,10 @@ test "a hold covers another spelling of its employer, and no other employer" {
   })
 }
 
-// The DATA folder of a scene that ran on the last build whose holds ignored little but case. Rita
-// has two checks on Ann. In "Banker", Ann ticked Yapı Kredi, and Gus was then asked about YAPI
-// KREDİ. In "Chef", she corrected the first year of three positions from 2012 to 2010.
-const old_data = embed "before_spellings/"
-
-pub fn opened_in_old_data(vacancy: Str) -> Scene {
-  scenarios.kill()
-  for (name, contents) in old_data { scenarios.write_file("old/{name}", contents) }
-  scenarios.start(["DATA=old"])
-  wait(25h)  // Every scene uses the same idempotency keys, so let that one's expire.
-  rita = signed_in("Rita")
-  found = rita.send(Server.overview.get(false)).summaries.first_where(it => it.vacancy == vacancy)
-  Scene { rita, ann: signed_in("Ann"), id: (found else panic("no such check")).id }
-}
-
 test "in older data, a tick holds the other spelling, whose referee can still answer" {
   play(() => {
-    scene = opened_in_old_data("Banker")
+    restart_on(before_spellings)
+    scene = old_check(vacancy: "Banker")
     found = scene.report()
     expect found.positions.map(it => it.entry.job.employer) == ["YAPI KREDİ", "Yapı Kredi"]
     expect found.leads.values().all(it => it.is_on_hold) and found.corrections.is_empty()

@@ -2,16 +2,14 @@ import test_tabs { BrowserTab, css }
 import time
 import server/scenarios { becomes_true, checkpoint, wait }
 import ../test/helpers/emails { mailed_by, notices_to }
+import ../test/helpers/old_data { before_reminders, old_check, restart_on }
 import ../test/helpers/samples { analyst, contact, cook, designer, giving, reference }
 import ../test/helpers/scenes { Scene, drafted, opened, sent }
 import ../test/helpers/users { id_of, joined, signed_in }
 import ./checks
-import ./history
 import ./main { play }
-import ./overview
 import ./people
 import ./references
-import ./report
 
 with scenarios
 
@@ -161,26 +159,18 @@ test "a candidate's reminder isn't emailed in the name of a recruiter who has le
   })
 }
 
-// The DATA folder of `awaiting_replies`, as it ran on the last build in which only recruiters
-// reminded. Rita reminded Cy on March 2 at 11:00.
-const old_data = embed "before_reminders/"
-
 test "in older data, the recruiter's reminder is still hers, and the candidate has sent none" {
   play(() => {
-    scenarios.kill()
-    wait_until(2, "12:00:00")
-    for (name, contents) in old_data { scenarios.write_file("old/{name}", contents) }
-    scenarios.start(["DATA=old"])
-    (rita, ann) = (signed_in("Rita"), signed_in("Ann"))
-    id = copy rita.send(Server.overview.get(false)).summaries[0].id
-    hers = ann.send(Server.history.get(id)).referees
-    theirs = rita.send(Server.report.get(id)).positions.flat_map(it => it.referees)
+    restart_on(before_reminders)
+    scene = old_check()
+    hers = scene.history().referees
+    theirs = scene.report().positions.flat_map(it => it.referees)
     expect hers.map(it => it.reminded_at) == [none, none, none, none]
     expect theirs.all(it => it.candidate_reminded_at is none)
 
     [cy] = theirs.filter(it => it.reminded_at is not none) else panic("expected one")
-    expect mailed_by(() => ann.send(Server.reminders.from_candidate(cy.id))).starts_with("cy@")
-    expect rita.send(Server.reminders.to_referee(cy.id)) fails e
+    expect mailed_by(() => scene.remind_as_ann(cy.id)).starts_with("cy@")
+    expect scene.remind_as_rita(cy.id) fails e
       and e.message.starts_with("Cy has been reminded in the last 24 hours.")
   })
 }

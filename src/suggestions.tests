@@ -2,6 +2,7 @@ import calls { Seen }
 import test_tabs { css }
 import server/scenarios { becomes_true, checkpoint }
 import ../test/helpers/emails { notices_to }
+import ../test/helpers/old_data { before_suggestions, old_check, restart_on }
 import ../test/helpers/samples { analyst, chef, contact, cook, giving, job, reference }
 import ../test/helpers/scenes { Figures, Scene, drafted, referenced, sent }
 import ../test/helpers/users { invited, joined, signed_in, try_joining }
@@ -9,7 +10,6 @@ import ./history { Entry }
 import ./inbox
 import ./leads { Suggested }
 import ./main { play }
-import ./overview
 import ./references
 import ./report
 import ./requests
@@ -238,19 +238,10 @@ test "a hold goes by the present suggestions, and not by a mark" {
   })
 }
 
-// The DATA folder of a scene that ran on the last build that had no suggestions. Ann has sent Acme,
-// from 2018 to 2020, and Bo has spoken for the first two years as her boss.
-const old_data = embed "before_suggestions/"
-
 test "in older data, a request has no mark, and covers nothing independently" with test_tabs {
   play(() => {
-    scenarios.kill()
-    for (name, contents) in old_data { scenarios.write_file("old/{name}", contents) }
-    scenarios.start(["DATA=old"])
-    scenarios.wait(25h)  // Every scene uses the same idempotency keys, so let that one's expire.
-    (rita, ann) = (signed_in("Rita"), signed_in("Ann"))
-    id = copy rita.send(Server.overview.get(false)).summaries[0].id
-    scene = Scene { rita, ann, id }
+    restart_on(before_suggestions)
+    scene = old_check()
     expect scene.figures() == Figures { covered: 24, worked: 36, by_boss: 24 }
     expect marks(scene) == ["Bo unmarked"]
 
