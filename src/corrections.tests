@@ -3,7 +3,7 @@ import test_tabs { BrowserTab, css }
 import server/scenarios
 import ../test/helpers/old_data { before_corrections, before_spellings, old_check, restart_on }
 import ../test/helpers/samples { designer, giving, job, reference }
-import ../test/helpers/scenes { Figures, Scene, drafted, sent }
+import ../test/helpers/scenes { Figures, Scene, drafted, sent, tables_with }
 import ../test/helpers/users { joined, signed_in }
 import ./history { Entry }
 import ./inbox
@@ -18,14 +18,6 @@ const acme = job("Acme", "2018-01", "2021-12", title: "Analyst")
 const shorter_acme = job("Acme", "2018-01", "2020-10", title: "Analyst")
 const birch = job("Birch", "2022-01", "2022-06", title: "Clerk")
 const cedar = job("Cedar", "2023-01", "2023-12", title: "Cook")
-
-// The table of each row that names the check. This waits out the day for which the server holds
-// its answers, since the answer to opening a check is its id.
-fn rows_of(scene: Scene) -> List<Text> {
-  scenarios.wait(25h)
-  found = scenarios.stored_rows().filter(row => "{row.key} {row.value}".contains(scene.id))
-  found.map(row => row.table).sorted()
-}
 
 // Bo and Cy disagree about Acme from November 2020, and nobody covers 2021 or Birch.
 fn disputed() -> Scene {
@@ -157,12 +149,12 @@ test "a deleted check leaves no row behind, and takes none of another's" {
     scene.send_back()
     other = scene.another("Cook", [birch])
     other.send_back()
-    expect rows_of(scene).count(table => table == "sendings") == 2
+    expect tables_with([scene.id]).count(table => table == "sendings") == 2
 
     scene.close()
     scene.delete()
-    expect rows_of(scene).is_empty()
-    expect rows_of(other) == ["checks", "positions", "sendings"]
+    expect tables_with([scene.id]).is_empty()
+    expect tables_with([other.id]) == ["checks", "positions", "sendings"]
   })
 }
 
@@ -188,7 +180,7 @@ test "in older data, a sent history is a first sending, and one that's sent back
 
     was_sent.close()
     was_sent.delete()
-    expect rows_of(was_sent).is_empty() and scenarios.stored_rows("references").is_empty()
+    expect tables_with([was_sent.id]).is_empty() and scenarios.stored_rows("references").is_empty()
     expect signed_in("Eve").send(Server.inbox.list()).is_empty()
   })
 }

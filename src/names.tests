@@ -3,7 +3,7 @@ import test_tabs { css }
 import server/scenarios { becomes_true, checkpoint, wait }
 import ../test/helpers/emails { notices_to }
 import ../test/helpers/samples { analyst, chef, cook, job, reference }
-import ../test/helpers/scenes { Scene, drafted, referenced, sent }
+import ../test/helpers/scenes { Scene, drafted, referenced, sent, tables_with }
 import ../test/helpers/users { joined, signed_in }
 import ./corrections { Correction }
 import ./inbox { Progress }
@@ -103,11 +103,7 @@ test "a position takes its suggestions, tick and asking with it, and so does a c
     expect scene.have_nobody_else(cook) fails e and e.message.contains("has been closed")
 
     scene.delete()
-    wait(25h)  // The server holds its answers for a day, and some of those are ids.
-    left =
-      scenarios.stored_rows().filter(row => { ids.any(it => "{row.key} {row.value}".contains(it)) })
-
-    expect left.is_empty()
+    expect tables_with(ids).is_empty()
   })
 }
 

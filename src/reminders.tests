@@ -4,7 +4,7 @@ import server/scenarios { becomes_true, checkpoint, wait }
 import ../test/helpers/emails { mailed_by, notices_to }
 import ../test/helpers/old_data { before_reminders, old_check, restart_on }
 import ../test/helpers/samples { analyst, contact, cook, designer, giving, reference }
-import ../test/helpers/scenes { Scene, drafted, opened, sent }
+import ../test/helpers/scenes { Scene, drafted, opened, sent, tables_with }
 import ../test/helpers/users { id_of, joined, signed_in }
 import ./checks
 import ./main { play }
@@ -287,9 +287,6 @@ test "a request that's made again starts afresh, and reminding lasts until the c
 
     for tab in [hers, theirs] { tab.close() }
     scene.delete()
-    wait(25h)  // The answers to changes are held for a day.
-    ids = [scene.id, to_cy, again, to_eli]
-    expect not scenarios.stored_rows()
-      .any(row => ids.any(id => "{row.key} {row.value}".contains(id)))
+    expect tables_with([scene.id, to_cy, again, to_eli]).is_empty()
   })
 }

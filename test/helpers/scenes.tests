@@ -197,3 +197,13 @@ pub fn Scene.entry(self, job: Job) -> Entry {
   own = @history() catch refusal { panic("Ann can't read her history: {refusal.message}") }
   own.entries.first_where(it => it.job == job) else panic("not in the history")
 }
+
+// ## What's saved
+
+// The table of each saved row that has any of these ids. This first waits out the day for which the
+// server holds its answers to changes, since some of those are ids.
+pub fn tables_with(ids: [Text]) -> List<Text> {
+  scenarios.wait(25h)
+  found = scenarios.stored_rows().filter(row => ids.any(id => "{row.key} {row.value}".contains(id)))
+  found.map(row => row.table).sorted()
+}
