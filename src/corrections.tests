@@ -8,7 +8,6 @@ import ../test/helpers/users { joined, signed_in }
 import ./history { Entry }
 import ./inbox
 import ./main { play }
-import ./overview
 import ./references
 import ./rows { Job }
 
@@ -38,9 +37,7 @@ fn cut_out_bad_months(scene: Scene) {
 // The list of checks has to agree with the report each time.
 fn corrections_in(scene: Scene) -> List<Correction> {
   found = scene.report()
-  listed = scene.rita.send(Server.overview.get(found.is_closed)).summaries
-  expect listed.first_where(it => it.id == scene.id)?.is_history_changed
-    == not found.corrections.is_empty()
+  expect scene.summary().is_history_changed == not found.corrections.is_empty()
   found.corrections
 }
 

@@ -8,7 +8,6 @@ import ../test/helpers/users { joined, signed_in }
 import ./corrections { Correction }
 import ./inbox { Progress }
 import ./main { play }
-import ./overview
 import ./references
 import ./rows { Reference }
 
@@ -91,7 +90,7 @@ test "a position takes its suggestions, tick and asking with it, and so does a c
     expect not scene.leads(cook).is_on_hold and progress(scene) is :sent
     expect scene.report().corrections
       == [Correction { changed: [], removed: [chef], added: [], is_sent: true }]
-    expect scene.rita.send(Server.overview.get(false)).summaries[0].is_history_changed
+    expect scene.summary().is_history_changed
 
     scene.tick(cook)
     scene.ask_for_names(cook)

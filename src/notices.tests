@@ -1,8 +1,8 @@
 import calls { Edit }
 import server/scenarios { checkpoint, wait }
 import ../test/helpers/emails { mailed_by, notices_to }
-import ../test/helpers/samples { contact, designer, giving, harbor, reference }
-import ../test/helpers/scenes { Scene, sent, under_way }
+import ../test/helpers/samples { analyst, contact, cook, designer, giving, harbor, reference }
+import ../test/helpers/scenes { Figures, Scene, sent, under_way }
 import ../test/helpers/users { id_of, joined, signed_in }
 import ./checks
 import ./main { play }
@@ -146,5 +146,22 @@ test "a referee can't fill the recruiter's mailbox, and one who has left hears n
 
     _ = bo.send(giving(request_id, reference("2020-01", "2020-06", 1)))
     expect notices_to("Rita", since).size == 1
+  })
+}
+
+test "a reference that's given while the recruiter is disabled is kept, but she isn't emailed" {
+  play(() => {
+    (scene, admin) = (sent([analyst, cook]), signed_in("admin"))
+    (rita_id, since) = (id_of(admin, "Rita"), checkpoint())
+    to_di = scene.ask(analyst, "Di")
+    expect notices_to("Di", since).size == 1
+
+    admin.send(Server.people.set_disabled(rita_id, true))
+    _ = joined("Di").send(giving(to_di, reference("2018-01", "2019-12", 4, relationship: :boss)))
+    wait(1m)
+    admin.send(Server.people.set_disabled(rita_id, false))
+    restored = Scene { ..scene, rita: signed_in("Rita") }
+    expect restored.figures() == Figures { covered: 24, worked: 60, by_boss: 24, independently: 24 }
+    expect not notices_to("Rita", since).any(text => text.contains("Di has replied"))
   })
 }

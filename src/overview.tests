@@ -1,6 +1,6 @@
 import test_tabs { BrowserTab, css }
 import server/scenarios
-import ../test/helpers/samples { contact, designer, job }
+import ../test/helpers/samples { analyst, contact, cook, designer, giving, job, reference }
 import ../test/helpers/scenes { sent, under_way }
 import ../test/helpers/users { invited, joined }
 import ./checks
@@ -73,5 +73,39 @@ test "the list says whose history was changed, even if that isn't sent and the c
     scene.close()
     tab.click("Closed")
     expect tab.texts(css("tbody :is(a, .badge)")) == ["Ann", "History changed"]
+  })
+}
+
+test "the list agrees with a report that has marks, a disagreement, a correction and a hold" {
+  play(() => {
+    scene = sent([analyst, cook])
+    to_bo = scene.ask_suggested(analyst, scene.suggest(analyst, "Bo"))
+    to_cy = scene.ask(analyst, "Cy")
+    _ = joined("Bo").send(giving(to_bo, reference("2018-01", "2019-12", 5, relationship: :boss)))
+    _ = joined("Cy").send(giving(to_cy, reference("2019-07", "2020-06", 2)))
+    scene.tick(cook)
+    scene.send_back()
+    scene.change(analyst, job("Acme", "2018-07", "2020-12", title: "Analyst"))
+    scene.send()
+
+    tab = scene.open_report()
+    expect tab.is_visible("24 of 54 months, 18 by a boss, 12 independently")
+    expect tab.texts(css(".findings li:not(.uncovered) > *")) == [
+      "Bo and Cy sharply disagree",
+      "They rate the work 5 and 2, and share Jul 2019 – Dec 2019.",
+      "Bo's dates don't fit",
+      "6 of their months are outside this position, and don't count.",
+    ]
+    expect tab.texts(css("#corrections :is(h3, dd)")) == [
+      "Correction 1",
+      "Analyst at Acme, Jan 2018 – Dec 2020",
+      "Analyst at Acme, Jul 2018 – Dec 2020",
+    ]
+    expect tab.texts(css("section:has(> .hold) h2")) == ["Cook at Cedar"]
+
+    tab.click("Checks")
+    expect tab.texts(css("tbody :is(.badge, .status, .number)"))
+      == ["History changed", "All have replied", "44%", "1"]
+    expect tab.is_visible("2 of 2")
   })
 }

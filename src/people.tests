@@ -1,8 +1,9 @@
-import test_tabs
+import test_tabs { css }
 import server/scenarios { anonymous, checkpoint }
 import ../test/helpers/emails { mailed_code }
-import ../test/helpers/samples { contact }
-import ../test/helpers/users { id_of, invited, signed_in }
+import ../test/helpers/samples { analyst, contact, cook }
+import ../test/helpers/scenes { sent }
+import ../test/helpers/users { id_of, invited, joined, signed_in, try_joining }
 import ./main { play }
 import ./overview
 import ./people
@@ -48,5 +49,22 @@ test "an admin can disable another, even the first, but not themselves" with sce
     ann.send(Server.people.set_disabled(id_of(ann, "admin"), true))
     expect first.send(Server.people.list()) fails e and e.kind is :signed_out
     expect ann.send(Server.people.set_disabled(ann_id, true)) fails e and e.kind is :forbidden
+  })
+}
+
+test "an invitation keeps a referee from joining by herself, until it's withdrawn"
+    with scenarios, test_tabs {
+  play(() => {
+    (scene, admin, since) = (sent([analyst, cook]), signed_in("admin"), checkpoint())
+    admin.send(Server.people.invite("Ivy", contact("Ivy").email, :member))
+    invitation = mailed_code("Ivy", since)
+    _ = scene.ask(cook, "Ivy")
+    expect try_joining("Ivy").contains("You've already been invited.")
+
+    admin.send(Server.people.withdraw(id_of(admin, "Ivy")))
+    expect anonymous().send(Server.reset.set_password(invitation, "a-password")) fails e
+      and e.message == "This link has been used or has expired."
+    expect joined("Ivy").open_tab("/inbox").texts(css("main li :is(a, .status)"))
+      == ["A reference for Ann, Cook at Cedar", "To do"]
   })
 }

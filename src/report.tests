@@ -1,6 +1,6 @@
 import test_tabs { BrowserTab, css }
 import server/scenarios
-import ../test/helpers/samples { contact, designer, giving, job, reference }
+import ../test/helpers/samples { analyst, contact, designer, giving, job, reference }
 import ../test/helpers/scenes { Scene, drafted, opened, sent, under_way }
 import ../test/helpers/users { invited, joined, signed_in }
 import ./checks
@@ -158,6 +158,27 @@ test "each position lists what to follow up, and what its referees said" with te
 
     tab.click("Ask a referee about Northwind")
     expect tab.is_visible("Still to cover: Jul 2021 – Jun 2022")
+  })
+}
+
+test "a boss who saw a promotion covers only the positions that he's asked about" with test_tabs {
+  play(() => {
+    manager = job("Acme", "2021-01", "2023-12", title: "Manager")
+    scene = sent([analyst, manager])
+    given = reference("2018-01", "2023-12", 4, relationship: :boss)
+    (about_analyst, bo) = (scene.ask(analyst, "Bo"), joined("Bo"))
+    _ = bo.send(giving(about_analyst, given))
+    tab = scene.open_report()
+    findings = css("section h2, .findings li:not(.uncovered) > span")
+    outside = "36 of their months are outside this position, and don't count."
+    expect tab.is_visible("36 of 72 months, 36 by a boss, 36 independently")
+    expect tab.texts(findings) == ["Manager at Acme", "Analyst at Acme", outside]
+
+    _ = bo.send(giving(scene.ask(manager, "Bo"), given))
+    tab.reload()
+    expect tab.is_visible("72 of 72 months, 72 by a boss, 72 independently")
+    expect tab.texts(css(".stats > :last-child > *")) == ["References", "2", "of 2 asked for"]
+    expect tab.texts(findings) == ["Manager at Acme", outside, "Analyst at Acme", outside]
   })
 }
 

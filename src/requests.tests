@@ -1,10 +1,11 @@
 import calls
 import server/scenarios
-import ../test/helpers/samples { contact, designer, job }
+import ../test/helpers/samples { analyst, contact, cook, designer, job }
 import ../test/helpers/scenes { sent }
-import ../test/helpers/users { invited }
+import ../test/helpers/users { invited, joined }
 import ./checks
 import ./main { play }
+import ./references
 
 with scenarios
 
@@ -30,6 +31,19 @@ test "a position has up to ten referees, and withdrawing one makes room" {
       and e.message == "A position can have up to 10 referees."
     scene.withdraw(first)
     _ = scene.ask(designer, "Cy")
+  })
+}
+
+test "a referee who declined keeps his place among the ten, and only the candidate can remind him" {
+  play(() => {
+    scene = sent([analyst, cook])
+    to_cy = scene.ask(cook, "Cy")
+    joined("Cy").send(Server.references.decline(to_cy, ""))
+    for number in 2..=10 { _ = scene.ask(cook, "Referee{number}") }
+    expect scene.ask(cook, "Gus") fails e and e.message == "A position can have up to 10 referees."
+    expect scene.withdraw(to_cy) fails e and e.message == "Cy has already replied."
+    expect scene.remind_as_rita(to_cy) fails e and e.message == "Cy has already replied."
+    expect scene.remind_as_ann(to_cy) succeeds
   })
 }
 

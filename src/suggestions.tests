@@ -11,7 +11,6 @@ import ./inbox
 import ./leads { Suggested }
 import ./main { play }
 import ./references
-import ./report
 import ./requests
 import ./rows { Job }
 

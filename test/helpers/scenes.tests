@@ -1,6 +1,6 @@
-// How every test sets up a check and plays it. Begin with `opened`, `drafted` or `sent`, inside
-// `play`, and go on with the Scene's methods. Write out a `Server.…` call only to send it as
-// someone else, from a screen that's behind or in a race, or to read its raw reply.
+// How the tests set up a check and play it. Inside `play`, begin with `opened`, `drafted` or
+// `sent`, and go on with the Scene's methods. Write out a `Server.…` call only where those won't
+// do, as for another caller, a screen that's behind, a race, or two positions that are alike.
 import calls { Edit, Seen }
 import test_tabs { BrowserTab }
 import server/scenarios { TestClient }
@@ -11,6 +11,7 @@ import ../../src/history { Entry, History }
 import ../../src/holds
 import ../../src/leads { Leads }
 import ../../src/names
+import ../../src/overview { Summary }
 import ../../src/references
 import ../../src/reminders
 import ../../src/report { Report }
@@ -156,6 +157,12 @@ pub fn Scene.history(self) -> History { @ann.send(Server.history.get(@id)) }
 pub fn Scene.report(self) -> Report { @rita.send(Server.report.get(@id)) }
 pub fn Scene.open_history(self) -> BrowserTab { @ann.open_tab("/history/{@id}") }
 pub fn Scene.open_report(self) -> BrowserTab { @rita.open_tab("/checks/{@id}") }
+
+// Its row in Rita's list of checks.
+pub fn Scene.summary(self) -> Summary {
+  listed = @rita.send(Server.overview.get(@report().is_closed)).summaries
+  listed.first_where(it => it.id == @id) else panic("not listed")
+}
 
 // A report's totals. The first four are in months.
 pub data Figures {
