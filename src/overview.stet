@@ -4,7 +4,8 @@ import server/backend { User }
 import ../share/coverage { Coverage }
 import ./access
 import ./corrections
-import ./report { Report }
+import ./report { Assessment }
+import ./rows { Check }
 import ./state { State }
 
 pub type Stage = awaiting_history | needs_referees | awaiting_replies | all_replied | closed
@@ -42,7 +43,7 @@ export query get(user: User, db: State, is_closed: Bool) -> Overview {
 
   var overview = Overview {}
   for own in reverse access.checks_of_recruiter(db, user, is_closed) {
-    found = report.of_check(db, user, own)
+    found = report.assess(db, user, own)
     overview.summaries.push(summary_of(db, own, found))
     overview.timelines[own.id] = found.coverage
   }
@@ -50,13 +51,13 @@ export query get(user: User, db: State, is_closed: Bool) -> Overview {
   overview
 }
 
-fn summary_of(db: State, own: access.AsRecruiter, found: Report) -> Summary {
+fn summary_of(db: State, own: access.AsRecruiter, found: Assessment) -> Summary {
   Summary {
     id: own.id,
-    candidate: found.candidate.name,
-    vacancy: found.vacancy,
+    candidate: own.check.candidate.name,
+    vacancy: own.check.vacancy,
     opened_at: own.check.opened_at,
-    stage: stage_of(found),
+    stage: stage_of(own.check, found),
     asked: found.asked,
     answered: found.answered,
     percent_covered: found.coverage.percent(),
@@ -65,9 +66,9 @@ fn summary_of(db: State, own: access.AsRecruiter, found: Report) -> Summary {
   }
 }
 
-fn stage_of(found: Report) -> Stage {
-  if found.is_closed { return :closed }
-  if found.history is not :sent { return :awaiting_history }
+fn stage_of(saved: Check, found: Assessment) -> Stage {
+  if saved.is_closed { return :closed }
+  if saved.history is not :sent { return :awaiting_history }
   if found.asked == 0 { return :needs_referees }
 
   is_waiting = found.positions.any(it => it.referees.any(referee => referee.reply is :waiting))

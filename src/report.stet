@@ -32,6 +32,14 @@ pub data PositionReport {
   mismatches: List<Mismatch>,
 }
 
+// What the report and the list of checks both draw on. It goes by the present history alone.
+pub data Assessment {
+  positions: List<PositionReport>,
+  coverage: Coverage,
+  asked: Int,
+  answered: Int,
+}
+
 pub data Report {
   candidate: Contact,
   vacancy: Text,
@@ -42,9 +50,9 @@ pub data Report {
   covered_by_boss: Int,
   asked: Int,
   answered: Int,
-  covered_independently: Int = 0,
-  corrections: List<Correction> = [],
-  leads: Map<Text, Leads> = Map(),  // by position id
+  covered_independently: Int,
+  corrections: List<Correction>,
+  leads: Map<Text, Leads>,  // by position id
 }
 
 // Whose word counts toward a figure.
@@ -59,24 +67,38 @@ export query get(user: User, db: State, id: Text) -> Report {
     result.covered_independently == report_spec.covered_by(result, :independents)
   }
 
+  // No figure makes a candidate look better vouched for than they could be.
+  claim if succeeds {
+    result.covered_by_boss <= result.coverage.covered <= result.coverage.worked
+  }
+
   claim if succeeds { result.covered_independently <= result.coverage.covered }
 
   own = access.as_recruiter(db, user, id)
-  found = of_check(db, user, own)
-  independently = coverage_by(found.positions, :independents)
-  proof some_cover_a_part(found.coverage, independently, found.positions, :independents)
+  Assessment { positions, coverage: whole, asked, answered } = assess(db, user, own)
+  by_boss = coverage_by(positions, :bosses)
+  independently = coverage_by(positions, :independents)
+  proof some_cover_a_part(whole, by_boss, positions, :bosses)
+  proof some_cover_a_part(whole, independently, positions, :independents)
   Report {
-    ..found,
+    candidate: own.check.candidate,
+    vacancy: own.check.vacancy,
+    history: own.check.history,
+    is_closed: own.check.is_closed,
+    positions,
+    coverage: whole,
+    covered_by_boss: by_boss.covered,
+    asked,
+    answered,
     covered_independently: independently.covered,
     corrections: corrections.list(own.sendings(db), db.jobs_in(id), own.check.history is :sent),
     leads: leads.in_check(db, id),
   }
 }
 
-// This goes by the present history alone. It leaves out what `get` adds, which the list of checks
-// has no use for.
-pub fn of_check(db: State, user: User, own: AsRecruiter) -> Report {
-  claim if succeeds { report_spec.is_report_on(result, db, own.id) }
+// The list of checks calls this for every check, so what only the report shows belongs in `get`.
+pub fn assess(db: State, user: User, own: AsRecruiter) -> Assessment {
+  claim if succeeds { report_spec.is_assessment_of(result, db, own.id) }
 
   // The whole timeline marks a month as disputed just when a listed disagreement is about it.
   claim if succeeds {
@@ -86,28 +108,18 @@ pub fn of_check(db: State, user: User, own: AsRecruiter) -> Report {
     }
   }
 
-  // No figure makes a candidate look better vouched for than they could be.
-  claim if succeeds {
-    result.covered_by_boss <= result.coverage.covered <= result.coverage.worked
-  }
-
+  claim if succeeds { result.coverage.covered <= result.coverage.worked }
   claim if succeeds { result.answered <= result.asked }
 
   positions = positions_of(db, user, own)
   referees = positions.flat_map(position => position.referees)
-  (whole, by_boss) = (coverage_by(positions, :everyone), coverage_by(positions, :bosses))
+  whole = coverage_by(positions, :everyone)
   proof disputes_add_up(whole, positions)
-  proof some_cover_a_part(whole, by_boss, positions, :bosses)
   prove referees.size == positions.sum(it => it.referees.size)
   prove referees.count(referee => referee.reply.reference() is not none)
     == positions.sum(it => it.referees.count(one => one.reply is :given(_, _)))
-  Report {
-    candidate: own.check.candidate,
-    vacancy: own.check.vacancy,
-    history: own.check.history,
-    is_closed: own.check.is_closed,
+  Assessment {
     coverage: whole,
-    covered_by_boss: by_boss.covered,
     asked: referees.size,
     answered: referees.count(referee => referee.reply.reference() is not none),
     positions,

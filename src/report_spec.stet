@@ -2,15 +2,20 @@
 import ../share/coverage { Coverage, Opinion, is_marked }
 import ./access
 import ./findings { Statement }
-import ./report { Counted, PositionReport, RefereeReport, Report }
+import ./report { Assessment, Counted, PositionReport, RefereeReport, Report }
 import ./state { State }
 
 pub spec fn is_report_on(found: Report, db: State, check_id: Str) -> Bool {
+  Report { positions, coverage: whole, asked, answered, .. } = found
+  is_assessment_of(Assessment { positions, coverage: whole, asked, answered }, db, check_id)
+    and found.covered_by_boss == covered_by(found, :bosses)
+}
+
+pub spec fn is_assessment_of(found: Assessment, db: State, check_id: Str) -> Bool {
   positions = found.positions
   are_saved_positions(positions, db, check_id)
     and is_coverage_of(found.coverage, positions, :everyone)
     and (every it in positions { is_worked_out(it) })
-    and found.covered_by_boss == covered_by(found, :bosses)
     and found.asked == positions.sum(it => it.referees.size)
     and found.answered == positions.sum(it => it.referees.count(one => one.reply is :given(_, _)))
 }
