@@ -5,7 +5,8 @@ import ../share/words { Comment, Contact, JobTitle, isolated }
 import ./access
 import ./notices
 import ./rows { Check, Sending }
-import ./state { State, remove_all }
+import ./state { State }
+import ./tables { remove_all }
 
 // Returns the new check's id.
 export mutation open(

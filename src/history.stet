@@ -7,6 +7,7 @@ import ./leads { Leads }
 import ./notices
 import ./rows { HistoryStatus, Job, Position }
 import ./state { State }
+import ./tables { remove_all }
 
 const max_positions = 30
 const only_dates = "A referee has been asked about this position, so only its dates can change."
@@ -122,7 +123,7 @@ export mutation remove(user: User, edit db: State, seen: Seen<Entry>) {
   if db.is_asked_about(id) { fail calls.invalid(only_dates) }
   in_check = db.suggestions.all_with_key(it => it.check, position.check_id).keys()
   suggestion_ids = in_check.filter(it => db.suggestions.get(it)?.position_id == id)
-  state.remove_all(edit db.suggestions, suggestion_ids)
+  remove_all(edit db.suggestions, suggestion_ids)
   db.ticks.remove((position.check_id, id))
   db.names_wanted.remove((position.check_id, id))
   db.positions.remove(id)

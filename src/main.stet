@@ -17,6 +17,7 @@ import ./people
 import ./privacy
 import ./routes
 import ./state { database }
+import ./store_settings
 
 // Only access.reply_to can look inside a saved reference or decline, and no index has a part of
 // one.
@@ -29,7 +30,7 @@ fn main() {
   port = settings.port("PORT") else 8080
   routes.config().validate(host)  // so that a bad setting stops it before it upgrades the data
   var page = built_page.load()
-  with saved_state.Store = database.open(state.store_options) {
+  with saved_state.Store = database.open(store_settings.options) {
     // After a deploy, a returning visitor then downloads only what has changed in the scripts.
     earlier_pages.remember(edit page, database.upload_folder().path)
     people.add_first_admin()

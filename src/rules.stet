@@ -1,5 +1,5 @@
-// What each of the rules in `State.rules` tests. A rule compares the State before a change with the
-// one after it, and looks only at the rows that differ.
+// What each of the rules that state/enforced.stet names tests. A rule compares the State before a
+// change with the one after it, and looks only at the rows that differ.
 import email { Email }
 import server/saved_state { Tx }
 import ./roles { Role }
