@@ -6,7 +6,7 @@ import server/scenarios { checkpoint, wait }
 import ../share/words { Contact, keeps_its_order }
 import ../test/helpers/emails { is_about_account }
 import ../test/helpers/samples { analyst, chef, contact, cook, giving, job, reference }
-import ../test/helpers/scenes { Scene, drafted }
+import ../test/helpers/scenes { Scene, drafted, sent }
 import ../test/helpers/users { invited, joined, signed_in }
 import ./account
 import ./checks
@@ -160,5 +160,32 @@ test "an employer that changed during an edit doesn't turn the message that quot
     scene.change(cook, Job { ..cook, employer: "Ж\u{202E}" })
     tab.click("Save")
     check(tab.texts(css(".field-error"))[0])
+  })
+}
+
+// With « and » in place of the marks that begin and end an isolate.
+fn label_of(tab: BrowserTab, selector: Str) -> Text {
+  label = tab.attribute(css(selector), "aria-label") else panic("it has no label")
+  label.replace("\u{2068}", "«").replace("\u{2069}", "»")
+}
+
+test "a label has its names as they were typed, unless it reuses the ones that are shown" {
+  play(() => {
+    held = job("בנק", "2018-01", "2020-12", title: "פקיד")
+    scene = sent([held])
+    person = Contact { ..contact("Di"), name: "דנה" }
+    _ = scene.ann.send(Server.suggestions.add(scene.entry(held).id, person, :boss))
+
+    (report, own) = (scene.open_report(), scene.open_history())
+    expect label_of(report, "main > section") == "פקיד at בנק"
+    expect label_of(report, ".timeline .position") == "פקיד at בנק"
+    expect label_of(report, ".leads .row button") == "Ask for names for פקיד at בנק"
+    expect label_of(report, ".suggestion button") == "Ask דנה about פקיד at בנק"
+    expect label_of(own, ".suggestion button") == "Remove דנה from «פקיד» at «בנק»"
+
+    report.click(css(".suggestion button"))
+    own.reload()
+    expect label_of(report, ".replies button.end") == "Remind «דנה»"
+    expect label_of(own, ".referees button") == "Remind «דנה» about «פקיד» at «בנק»"
   })
 }
