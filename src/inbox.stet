@@ -9,7 +9,7 @@ pub type Kind = history | reference
 
 pub type Progress = to_do | sent | declined | closed
 
-// `id` is a history's check, or a reference's request.
+// `id` is a history's check, or a reference's request. `title` is a whole phrase, ready to show.
 pub data Task { key id: Text, kind: Kind, title: Text, recruiter: Text, progress: Progress }
 
 // What's still to do comes first, and then the newest.

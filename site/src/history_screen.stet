@@ -68,11 +68,12 @@ view Guidance(own: History) {
       if not note.is_blank() { <blockquote>{note}</blockquote> }
     </div>
     :sent if not wanting_names.is_empty() => <div class="alert warning">
-      positions = wanting_names.map(it => position_label(it.job.title, it.job.employer)).join(", ")
+      shown_positions =
+        wanting_names.map(it => position_label(it.job.title, it.job.employer)).join(", ")
       <p>
         "You've sent your history. {isolated(own.recruiter)} would like you to "
         <a href="#leads">"suggest referees"</a>
-        " for {positions}."
+        " for {shown_positions}."
       </p>
     </div>
     :sent => <p class="alert success">
@@ -83,25 +84,25 @@ view Guidance(own: History) {
 
 view EntryRow(entry: Entry, may_edit: Bool, is_asked_about: Bool) {
   live decision = calls.deciding_on(entry)
-  live name = position_label(entry.job.title, entry.job.employer)
+  live shown_position = position_label(entry.job.title, entry.job.employer)
   var is_editing = false
 
   <li>
     <div>
-      <strong>{@name}</strong>
+      <strong>{@shown_position}</strong>
       <small>{entry.job.dates.period().label_with_length()}</small>
     </div>
     if may_edit {
-      <button class="ghost small" aria-label="Edit {@name}" on.click={@is_editing = true}>
+      <button class="ghost small" aria-label="Edit {@shown_position}" on.click={@is_editing = true}>
         "Edit"
       </button>
     }
     if may_edit and not is_asked_about {
       <button
         class="ghost small"
-        aria-label="Remove {@name}"
+        aria-label="Remove {@shown_position}"
         on.click={
-          (question, detail) = ("Remove {@name}?", "Any suggestions and tick go with it.")
+          (question, detail) = ("Remove {@shown_position}?", "Any suggestions and tick go with it.")
           if await dialog.confirm(
             question,
             detail: detail,
@@ -159,13 +160,14 @@ view Referees(referees: List<Referee>, is_open: Bool) {
 }
 
 view RefereeRow(referee: Referee, is_open: Bool) {
-  position = position_label(referee.title, referee.employer)
+  shown_name = isolated(referee.name)
+  shown_position = position_label(referee.title, referee.employer)
 
   <li class="referee">
     <Avatar name={referee.name}/>
     <div>
-      <strong>{isolated(referee.name)}</strong>
-      <small>{position}</small>
+      <strong>{shown_name}</strong>
+      <small>{shown_position}</small>
       if not referee.has_answered and referee.reminded_at is some(at) {
         <small class="reminded">"You reminded them on {locale.date_time(at)}"</small>
       }
@@ -173,11 +175,11 @@ view RefereeRow(referee: Referee, is_open: Bool) {
     if is_open and not referee.has_answered {
       <button
         class="ghost small"
-        aria-label="Remind {isolated(referee.name)} about {position}"
+        aria-label="Remind {shown_name} about {shown_position}"
         on.click={
           await Server.reminders.from_candidate(referee.id)
           // This promises no email, since none goes to someone who has declined.
-          toasts.show("You've reminded {isolated(referee.name)}.", kind: :success)
+          toasts.show("You've reminded {shown_name}.", kind: :success)
         }
       >
         "Remind"

@@ -1,7 +1,7 @@
 // What the recruiter is shown of the candidate's help in finding one position's referees.
 import calls
 import widgets/toasts
-import ../../share/words { isolated }
+import ../../share/words { isolated, spoken_position_label }
 import ../../src/history { Entry }
 import ../../src/leads { Leads }
 import ../../src/names
@@ -10,7 +10,7 @@ import ./suggestion_row { SuggestionRow }
 
 pub view Suggestions(candidate: Str, entry: Entry, found: Leads, may_ask: Bool) {
   live decision = calls.deciding_on(entry)
-  live name = "{entry.job.title} at {entry.job.employer}"
+  live spoken_position = spoken_position_label(entry.job.title, entry.job.employer)
 
   <div class="leads stack">
     <div class="row">
@@ -19,7 +19,7 @@ pub view Suggestions(candidate: Str, entry: Entry, found: Leads, may_ask: Bool) 
       if may_ask {
         <button
           class="small end"
-          aria-label="Ask for names for {@name}"
+          aria-label="Ask for names for {@spoken_position}"
           on.click={
             await Server.names.ask(entry.id)
             toasts.show("We're emailing {isolated(candidate)} to ask for names.", kind: :success)
@@ -41,7 +41,7 @@ pub view Suggestions(candidate: Str, entry: Entry, found: Leads, may_ask: Bool) 
             if may_ask and not found.is_on_hold {
               <button
                 class="small"
-                aria-label="Ask {suggested.person.name} about {@name}"
+                aria-label="Ask {suggested.person.name} about {@spoken_position}"
                 on.click={_ = await Server.requests.ask_suggested(@decision.seen, suggested.id)}
               >
                 "Ask"

@@ -25,17 +25,17 @@ pub view OwnLeads(own: History) {
 }
 
 view PositionCard(own: History, entry: Entry, found: Leads) {
-  live name = position_label(entry.job.title, entry.job.employer)
+  live shown_position = position_label(entry.job.title, entry.job.employer)
   var is_suggesting = false
 
-  <div class="card stack" role="group" aria-label="Referees for {@name}">
+  <div class="card stack" role="group" aria-label="Referees for {@shown_position}">
     <div class="row">
-      <h3>{@name}</h3>
+      <h3>{@shown_position}</h3>
       if found.is_on_hold { <span class="badge warning">"On hold"</span> }
       if not own.is_closed {
         <button
           class="small end"
-          aria-label="Suggest someone for {@name}"
+          aria-label="Suggest someone for {@shown_position}"
           on.click={@is_suggesting = true}
         >
           <Icon name={icons.user_plus}/>"Suggest someone"
@@ -47,7 +47,7 @@ view PositionCard(own: History, entry: Entry, found: Leads) {
         <p>"{isolated(own.recruiter)} has asked you for names for this position."</p>
         <button
           class="small end"
-          aria-label="I have nobody else for {@name}"
+          aria-label="I have nobody else for {@shown_position}"
           on.click={await Server.names.have_nobody_else(entry.id)}
         >
           "I have nobody else"
@@ -65,7 +65,7 @@ view PositionCard(own: History, entry: Entry, found: Leads) {
             if not own.is_closed {
               <button
                 class="ghost small"
-                aria-label="Remove {suggested.person.name} from {@name}"
+                aria-label="Remove {suggested.person.name} from {@shown_position}"
                 on.click={await Server.suggestions.remove(suggested.id)}
               >
                 "Remove"
@@ -77,7 +77,7 @@ view PositionCard(own: History, entry: Entry, found: Leads) {
     }
     <HoldTick own={own} entry={entry} found={found}/>
     if @is_suggesting {
-      <SuggestDialog position_id={entry.id} position={@name} on.close={@is_suggesting = false}/>
+      <SuggestDialog entry={entry} on.close={@is_suggesting = false}/>
     }
   </div>
 }
@@ -106,15 +106,15 @@ view HoldTick(own: History, entry: Entry, found: Leads) {
   </div>
 }
 
-view SuggestDialog(position_id: Text, position: Str, on.close) {
+view SuggestDialog(entry: Entry, on.close) {
   <FormDialog label="New suggestion" on.close={on.close()}>
     <form
       on.submit={
-        _ = await Server.suggestions.add(position_id, form)
+        _ = await Server.suggestions.add(entry.id, form)
         await on.close()
       }
     >
-      <h2>"Suggest someone for {position}"</h2>
+      <h2>"Suggest someone for {position_label(entry.job.title, entry.job.employer)}"</h2>
       <Field label="Their name" name="person.name" required autocomplete="off" autofocus/>
       <Field label="Their email" name="person.email" type="email" required autocomplete="off"/>
       <fieldset>

@@ -4,7 +4,7 @@ import locale
 import widgets/dialog
 import widgets/toasts
 import ../../share/months { length_label }
-import ../../share/words { hold_message, isolated, position_label }
+import ../../share/words { hold_message, isolated, position_label, spoken_position_label }
 import ../../src/leads { Leads }
 import ../../src/reminders
 import ../../src/report { PositionReport, RefereeReport }
@@ -22,7 +22,7 @@ pub view PositionSection(
 ) {
   job = position.entry.job
 
-  <section aria-label="{job.title} at {job.employer}">
+  <section aria-label={spoken_position_label(job.title, job.employer)}>
     <header>
       <hgroup>
         <h2>{position_label(job.title, job.employer)}</h2>
@@ -121,7 +121,7 @@ view RefereeCard(candidate: Str, referee: RefereeReport, is_open: Bool) {
 }
 
 view Unanswered(candidate: Str, referee: RefereeReport, is_open: Bool) {
-  live name = isolated(referee.contact.name)
+  live shown_name = isolated(referee.contact.name)
 
   <div class="row">
     <div class="times">
@@ -138,19 +138,19 @@ view Unanswered(candidate: Str, referee: RefereeReport, is_open: Bool) {
     if is_open {
       <button
         class="ghost small end"
-        aria-label="Remind {@name}"
+        aria-label="Remind {@shown_name}"
         on.click={
           await Server.reminders.to_referee(referee.id)
-          toasts.show("We're emailing {@name} a reminder.", kind: :success)
+          toasts.show("We're emailing {@shown_name} a reminder.", kind: :success)
         }
       >
         "Remind"
       </button>
       <button
         class="ghost small"
-        aria-label="Withdraw the request to {@name}"
+        aria-label="Withdraw the request to {@shown_name}"
         on.click={
-          question = "Withdraw the request to {@name}?"
+          question = "Withdraw the request to {@shown_name}?"
           if await dialog.confirm(question, accept: "Withdraw it", is_destructive: true) {
             await Server.requests.withdraw(referee.id)
           }

@@ -10,8 +10,8 @@ import ./reference_form { DeclineDialog, ReferenceForm, draft_name }
 view ReferenceScreen(id: Text) at "/references/{id}" in ReadingPage {
   live question = await Server.references.get(id)
   live saved: Reference? = if @question.reply is :given(reference, _) { reference } else { none }
-  live candidate = isolated(@question.candidate)
-  live recruiter = isolated(@question.recruiter)
+  live shown_candidate = isolated(@question.candidate)
+  live shown_recruiter = isolated(@question.recruiter)
   var is_revising = @question.reply is not :waiting and drafts.exists(draft_name)
   var is_declining = false
 
@@ -19,18 +19,18 @@ view ReferenceScreen(id: Text) at "/references/{id}" in ReadingPage {
     for draft in drafts.all.filter(it => it.path == "/references/{id}") { drafts.discard(draft) }
   }
 
-  <title>"A reference for {@candidate}"</title>
+  <title>"A reference for {@shown_candidate}"</title>
   <hgroup>
-    <h1>"A reference for {@candidate}"</h1>
+    <h1>"A reference for {@shown_candidate}"</h1>
     <p>
-      "{@recruiter} is asking about their time as {position_label(@question.title, @question.employer)}."
+      "{@shown_recruiter} is asking about their time as {position_label(@question.title, @question.employer)}."
     </p>
   </hgroup>
   <p class="alert">
-    "Only {@recruiter} can read what you say. {@candidate} sees whether you've answered, and nothing more."
+    "Only {@shown_recruiter} can read what you say. {@shown_candidate} sees whether you've answered, and nothing more."
   </p>
   if @question.is_closed {
-    <p class="alert warning">"{@recruiter} has closed this check, and needs nothing more."</p>
+    <p class="alert warning">"{@shown_recruiter} has closed this check, and needs nothing more."</p>
     <OwnReply question={@question}/>
   } else if @question.reply is :waiting or @is_revising {
     <ReferenceForm

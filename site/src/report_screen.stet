@@ -47,21 +47,21 @@ view ReportScreen(id: Text) at "/checks/{id}" in Shell {
 }
 
 view Status(id: Text, found: Report) {
-  live name = isolated(found.candidate.name)
+  live shown_name = isolated(found.candidate.name)
 
   if found.is_closed {
     <p class="alert">"This check is closed, so nobody can change anything in it."</p>
   } else if found.history is not :sent {
     <div class="alert warning row">
-      <p>"You can ask referees once {@name} sends their history."</p>
+      <p>"You can ask referees once {@shown_name} sends their history."</p>
       <button
         class="small end"
         on.click={
           await Server.reminders.to_candidate(id)
-          toasts.show("We're emailing {@name} a reminder.", kind: :success)
+          toasts.show("We're emailing {@shown_name} a reminder.", kind: :success)
         }
       >
-        "Remind {@name}"
+        "Remind {@shown_name}"
       </button>
     </div>
   }

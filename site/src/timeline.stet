@@ -2,7 +2,7 @@
 import ../../share/coverage { Coverage }
 import ../../share/months { Period }
 import ../../share/ratings { rating_label }
-import ../../share/words { isolated }
+import ../../share/words { isolated, spoken_position_label }
 import ../../src/report { PositionReport, RefereeReport, Report }
 import ../../src/rows { Reference }
 import ./track { Bar, CoverageTrack, Legend, Track }
@@ -58,7 +58,7 @@ view Share(coverage: Coverage) {
 view PositionLanes(axis: Period, position: PositionReport) {
   job = position.entry.job
 
-  <div class="position" role="group" aria-label="{job.title} at {job.employer}">
+  <div class="position" role="group" aria-label={spoken_position_label(job.title, job.employer)}>
     <div class="lane">
       <div class="name">
         <div>
@@ -77,11 +77,9 @@ view PositionLanes(axis: Period, position: PositionReport) {
 
 // `held` is when the candidate held the position.
 view RefereeLane(axis: Period, held: Period, referee: RefereeReport) {
-  name = isolated(referee.contact.name)
-
   <div class="lane referee">
     <div class="name">
-      <span>{name}</span>
+      <span>{isolated(referee.contact.name)}</span>
       match referee.reply {
         :waiting => <small>"No reply yet"</small>
         :declined(_) => <small>"Declined"</small>
@@ -92,7 +90,7 @@ view RefereeLane(axis: Period, held: Period, referee: RefereeReport) {
     </div>
     <div class="plot">
       if referee.reply is :given(reference, _) {
-        <ReferenceTrack axis={axis} held={held} name={name} reference={reference}/>
+        <ReferenceTrack axis={axis} held={held} name={referee.contact.name} reference={reference}/>
       }
     </div>
   </div>
@@ -104,14 +102,19 @@ view ReferenceTrack(axis: Period, held: Period, name: Str, reference: Reference)
 
   <Track axis={axis}>
     if stated.overlap(held) != stated {
-      <Bar axis={axis} period={stated} class="stated" label="{name} says {stated.label()}"/>
+      <Bar
+        axis={axis}
+        period={stated}
+        class="stated"
+        label="{isolated(name)} says {stated.label()}"
+      />
     }
     if stated.overlap(held) is some(counted) {
       <Bar
         axis={axis}
         period={counted}
         class="counted {reference.relationship.name}"
-        label="{name} speaks for {counted.label()}"
+        label="{isolated(name)} speaks for {counted.label()}"
       >
         <span class="score">"{reference.rating}"</span>
         <span class="word">{rating_label(reference.rating)}</span>
