@@ -24,7 +24,7 @@ export mutation to_candidate(user: User, edit db: State, edit tx: Tx, id: Text) 
 export mutation to_referee(user: User, edit db: State, edit tx: Tx, id: Text) {
   (own, request) = access.request_of_recruiter(db, user, id)
   rows.refuse_if_closed(own.check.is_closed)
-  if db.has_reply(id) { fail already_replied(request) }
+  if db.has_reply(id) { fail request.already_replied() }
   holds.refuse_if_held(db, own, request)
   refuse_nagging(request.referee.name, request.reminded_at, tx.now)
 
@@ -50,7 +50,7 @@ export mutation from_candidate(user: User, edit db: State, edit tx: Tx, id: Text
 
   (own, request) = access.request_of_candidate(db, user, id)
   rows.refuse_if_closed(own.check.is_closed)
-  if db.references.has(id) { fail already_replied(request) }
+  if db.references.has(id) { fail request.already_replied() }
   if db.hold_against(request) is some(employer) {
     fail calls.invalid("You've put {isolated(employer)} on hold.")
   }
@@ -61,10 +61,6 @@ export mutation from_candidate(user: User, edit db: State, edit tx: Tx, id: Text
 
   db.requests.put(id, Request { ..request, candidate_reminded_at: tx.now })
   notices.queue(edit tx, :reference_wanted(id))
-}
-
-fn already_replied(request: Request) -> calls.CallError {
-  calls.invalid("{isolated(request.referee.name)} has already replied.")
 }
 
 fn refuse_nagging(name: Str, reminded_at: Moment?, now: Moment) {

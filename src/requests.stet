@@ -1,7 +1,7 @@
 // A recruiter asks referees about a candidate's positions.
 import calls { Seen }
 import server/backend { Tx, User }
-import ../share/words { Contact, isolated }
+import ../share/words { Contact }
 import ./access
 import ./history { Entry }
 import ./holds
@@ -80,9 +80,6 @@ fn objection_to(db: State, own: access.AsRecruiter, position_id: Str, referee: C
 export mutation withdraw(user: User, edit db: State, id: Text) {
   (own, request) = access.request_of_recruiter(db, user, id)
   rows.refuse_if_closed(own.check.is_closed)
-  if db.has_reply(id) {
-    fail calls.invalid("{isolated(request.referee.name)} has already replied.")
-  }
-
+  if db.has_reply(id) { fail request.already_replied() }
   db.requests.remove(id)
 }

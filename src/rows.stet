@@ -117,6 +117,10 @@ pub data Request {
   candidate_reminded_at: Moment? = none,
 }
 
+pub fn Request.already_replied(self) -> calls.CallError {
+  calls.invalid("{isolated(@referee.name)} has already replied.")
+}
+
 pub data RequestIndexes {
   check: store.Index<Text>,
   position: store.Index<Text>,
