@@ -43,6 +43,7 @@ view ErrorPage(error: CallError) at else in Layout {
         <a class="button primary" href="/">"Back to the start"</a>
         <button on.click={Server.sign_out("/")}>"Use another account"</button>
       </div>
+      // A referee whose request was withdrawn lands here, and may want to copy what they had typed.
       <drafts.UnsavedDrafts/>
     </main>
   }

@@ -9,7 +9,16 @@ import ./dates_fields { DatesFields }
 import ./layout { FormButtons, FormDialog }
 
 // What's been entered is kept on the device under this name, apart for each request's screen.
-pub const draft_name = "reference"
+const draft_name = "reference"
+
+// Whether the screen that's open has an unsent reference.
+pub fn has_draft() -> Bool { drafts.exists(draft_name) }
+
+// Stet can't discard a draft by its name, so this goes by the address of the request's screen. It
+// doesn't ask the router for that, since the referee may have left before a decline is saved.
+pub fn discard_draft(request_id: Str) {
+  for draft in drafts.all.filter(it => it.path == "/references/{request_id}") { drafts.discard(draft) }
+}
 
 // `saved` is none until a reference has been given. `children` go beside the button that sends it.
 pub view ReferenceForm(id: Text, candidate: Str, saved: Reference?, on.saved, children: view()) {

@@ -5,19 +5,15 @@ import ../../src/references { Question }
 import ../../src/rows { Reference }
 import ./layout { ReadingPage }
 import ./rating { RatingDots }
-import ./reference_form { DeclineDialog, ReferenceForm, draft_name }
+import ./reference_form { DeclineDialog, ReferenceForm, discard_draft, has_draft }
 
 view ReferenceScreen(id: Text) at "/references/{id}" in ReadingPage {
   live question = await Server.references.get(id)
   live saved: Reference? = if @question.reply is :given(reference, _) { reference } else { none }
   live shown_candidate = isolated(@question.candidate)
   live shown_recruiter = isolated(@question.recruiter)
-  var is_revising = @question.reply is not :waiting and drafts.exists(draft_name)
+  var is_revising = @question.reply is not :waiting and has_draft()
   var is_declining = false
-
-  fn discard_draft() {
-    for draft in drafts.all.filter(it => it.path == "/references/{id}") { drafts.discard(draft) }
-  }
 
   <title>"A reference for {@shown_candidate}"</title>
   <hgroup>
@@ -43,7 +39,7 @@ view ReferenceScreen(id: Text) at "/references/{id}" in ReadingPage {
         <button
           type="button"
           on.click={
-            discard_draft()
+            discard_draft(id)
             @is_revising = false
           }
         >
@@ -58,12 +54,13 @@ view ReferenceScreen(id: Text) at "/references/{id}" in ReadingPage {
   } else {
     <OwnReply question={@question} on.revise={@is_revising = true}/>
   }
+  // The form goes if the check is closed, and this then shows what was in it.
   <drafts.UnsavedDrafts/>
   if @is_declining {
     <DeclineDialog
       id={id}
       recruiter={@question.recruiter}
-      on.declined={discard_draft()}
+      on.declined={discard_draft(id)}
       on.close={@is_declining = false}
     />
   }
