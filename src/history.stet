@@ -121,8 +121,11 @@ export mutation remove(user: User, edit db: State, seen: Seen<Entry>) {
   _ = to_edit(db, user, position.check_id)
   seen.check_unchanged(Entry { id, job: position.job })
   if db.is_asked_about(id) { fail calls.invalid(only_dates) }
-  in_check = db.suggestions.all_with_key(it => it.check, position.check_id).keys()
-  suggestion_ids = in_check.filter(it => db.suggestions.get(it)?.position_id == id)
+
+  // These are all in the position's check. But the proof that only its candidate removes them can't
+  // assume that stored rows agree with each other, so this tests it.
+  for_position = db.suggestions.all_with_key(it => it.position, id).keys()
+  suggestion_ids = for_position.filter(it => db.suggestions.get(it)?.check_id == position.check_id)
   remove_all(edit db.suggestions, suggestion_ids)
   db.ticks.remove((position.check_id, id))
   db.names_wanted.remove((position.check_id, id))
