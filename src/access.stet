@@ -380,8 +380,8 @@ fn requests_in(db: State, check_id: Str, position_id: Str) -> List<(Text, Reques
     every j, other in result { i == j or one.0 != other.0 }
   }
 
-  // Callers were let into the check, and may pass any position, so this keeps to that check. Nor can
-  // a proof assume that a request is in the same check as its position.
+  // Callers were let into the check, and may pass any position, so this keeps to that check. Nor
+  // can a proof assume that a request is in the same check as its position.
   found = db.requests.all_with_key(it => it.position, position_id).to_list()
   found.filter(((_, request)) => request.check_id == check_id)
 }

@@ -17,7 +17,9 @@ pub fn has_draft() -> Bool { drafts.exists(draft_name) }
 // Stet can't discard a draft by its name, so this goes by the address of the request's screen. It
 // doesn't ask the router for that, since the referee may have left before a decline is saved.
 pub fn discard_draft(request_id: Str) {
-  for draft in drafts.all.filter(it => it.path == "/references/{request_id}") { drafts.discard(draft) }
+  for draft in drafts.all.filter(it => it.path == "/references/{request_id}") {
+    drafts.discard(draft)
+  }
 }
 
 // `saved` is none until a reference has been given. `children` go beside the button that sends it.

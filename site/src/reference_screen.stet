@@ -54,6 +54,7 @@ view ReferenceScreen(id: Text) at "/references/{id}" in ReadingPage {
   } else {
     <OwnReply question={@question} on.revise={@is_revising = true}/>
   }
+
   // The form goes if the check is closed, and this then shows what was in it.
   <drafts.UnsavedDrafts/>
   if @is_declining {
