@@ -1,5 +1,7 @@
 // Scenes run the real main on a simulated network, disk and clock.
+import test_tabs { css, open_tab }
 import server/scenarios { anonymous }
+import ../test/helpers/forms { join_by_form, sign_in_by_form, type_dates }
 import ../test/helpers/samples { contact }
 import ../test/helpers/users { joined, signed_in }
 import ./account
@@ -35,5 +37,44 @@ test "with no MAIL_FROM the server runs, but refuses whatever would wait for an 
       and e.message == refusal
     expect anonymous().send(Server.reset.send_link("admin@example.com")) fails e
       and e.message == refusal
+  })
+}
+
+test "the example in README.md gives the figures that it says" with scenarios, test_tabs {
+  play(() => {
+    tab = open_tab("/")
+    sign_in_by_form(tab, "admin", "a-password")
+    tab.click("New check")
+    tab.type("Candidate's name", "Ann")
+    tab.type("Candidate's email", "ann@example.com")
+    tab.type("Applying for", "Chef")
+    for target in ["Open the check", "Sign out"] { tab.click(target) }
+
+    join_by_form(tab, "Ann")
+    for target in ["Your work history, for Chef", "Add a position"] { tab.click(target) }
+    tab.type("Employer", "Cedar")
+    tab.type("Job title", "Cook")
+    type_dates(tab, "January 2020", "December 2022")
+    for target in ["Save", "Send to Admin", "Send it", "Sign out"] { tab.click(target) }
+
+    sign_in_by_form(tab, "admin", "a-password")
+    for target in ["Ann", "Ask a referee about Cedar"] { tab.click(target) }
+    tab.type("Referee's name", "Bo")
+    tab.type("Referee's email", "bo@example.com")
+    for target in ["Ask", "Sign out"] { tab.click(target) }
+
+    join_by_form(tab, "Bo")
+    tab.click("A reference for Ann, Cook at Cedar")
+    type_dates(tab, "January 2021", "December 2022")
+    for target in ["Boss", "4 Strong", "Send reference", "Sign out"] { tab.click(target) }
+
+    sign_in_by_form(tab, "admin", "a-password")
+    tab.click("Ann")
+    expect tab.texts(css(".stats dd"))[..4] == [
+      "66%",
+      "24 of 36 months, 24 by a boss, 24 independently",
+      "12 months",
+      "Longest: Jan 2020 – Dec 2020",
+    ]
   })
 }
