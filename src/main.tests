@@ -41,6 +41,7 @@ test "with no MAIL_FROM the server runs, but refuses whatever would wait for an 
 }
 
 test "the example in README.md gives the figures that it says" with scenarios, test_tabs {
+  set_time_limit(2m)
   play(() => {
     tab = open_tab("/")
     sign_in_by_form(tab, "admin", "a-password")
